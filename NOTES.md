@@ -1,0 +1,25 @@
+# Notes
+
+## Open questions
+- **Is the packing count added up before the most is taken?** We take it so: add each piece's sections together, and pack for the largest piece. A chair that the horns use in one piece can seat a violist in the next.
+- **May the stage manager fill in an entry for an absent leader?** The brief only says that leaders edit their own. So they may not, unless they first name themselves as one of that section's leaders, which everyone can see.
+- **How do players become chairs and stands?** The brief doesn't say. Each section has a usual seating, such as a chair each and a stand between two, and a leader can give other numbers for one piece.
+
+## Rules that always hold
+Who may see and do what:
+- A visitor sees nothing but the sign-in form. People join only by invitation.
+- A player sees every piece, entry and program, and changes none of them.
+- A section leader is anyone whom a stage manager has named for a section. They fill in, correct and clear its entries, and may add to the list of instruments.
+- A stage manager keeps the pieces, programs, sections and instruments, ticks off the packing, and invites players.
+- An admin is a stage manager who also gives out roles.
+- Only stage managers and admins see email addresses.
+
+What the orchestra relies on:
+- The packing count for each item is the most that any one piece needs, with all its sections added together. No piece is ever short, and nothing travels that no piece needs.
+- Every changeover leaves exactly the next piece's setup. Nothing is carried off that isn't there, and nothing is carried off only to be carried on again.
+- A blank is never mistaken for nobody. A section that isn't playing says so, and a figure that rests on a blank is marked as unfinished.
+- Nobody edits an entry unless they lead its section, and it carries the name of whoever did.
+- Saving one section's entry never changes another's, so simultaneous edits both survive.
+- Nobody overwrites or deletes a change that they haven't seen.
+- A section that isn't playing needs nothing on stage.
+- No program lists a piece that's gone, and no entry names a piece, a section or an instrument that's gone.
