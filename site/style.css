@@ -8,6 +8,10 @@
 .brand { font-family: var(--font-heading); font-size: 1.1rem }
 .me { display: flex; align-items: center; gap: .5rem; color: inherit; text-decoration: none }
 
+.columns.top { align-items: start }
+.with-aside { display: grid; gap: 2rem 3rem; grid-template-columns: minmax(0, 1fr); align-items: start }
+@media (width > 56rem) { .with-aside { grid-template-columns: minmax(0, 1fr) 22rem } }
+
 /* Signing in */
 .foyer { max-width: 28rem; padding-top: 10vh }
 .foyer .brand { display: flex; align-items: center; justify-content: center; gap: .6rem; font-size: 1.4rem; color: inherit; text-decoration: none }

@@ -17,10 +17,10 @@ fn is_allowed(user_id: Str, role: Int = 0, make_edit: fn(edit State)) -> Bool {
 test "only staff can set someone else's name" {
   expect is_allowed("ann", current => current.names.put("ann", "Ann"))
   expect not is_allowed("bo", current => current.names.put("ann", "Ann"))
-  expect is_allowed("bo", Role.staff.rank(), current => current.names.put("ann", "Ann"))
+  expect is_allowed("bo", Role.stage_manager.rank, current => current.names.put("ann", "Ann"))
 }
 
 test "only a stage manager changes the pieces" {
-  expect is_allowed("sam", Role.staff.rank(), current => current.pieces.remove("bolero"))
+  expect is_allowed("sam", Role.stage_manager.rank, current => current.pieces.remove("bolero"))
   expect not is_allowed("ann", current => current.pieces.remove("bolero"))
 }

@@ -2,6 +2,7 @@
 import avatar { Avatar }
 import icons { Icon }
 import router
+import widgets/toasts
 import ../../src/account
 import ./sign_in { SignInAgain }
 
@@ -19,7 +20,7 @@ pub view Layout(children: view()) {
 
 // Goes around the screens that need an account.
 pub view Shell(children: view()) in Layout {
-  live name = await Server.account.my_name()
+  live me = await Server.account.me()
 
   // Leaders correct their entries while the stage manager is looking at the totals.
   task live { await Server.follow_changes() }
@@ -28,15 +29,15 @@ pub view Shell(children: view()) in Layout {
     <header>
       <Brand/>
       <nav>
-        <a href="/" aria-current={if router.segments().is_empty() { "page" }}>
-          <Icon name={icons.library}/>
-          "Repertoire"
-        </a>
+        <NavLink href="/" area="" label="Repertoire"><Icon name={icons.library}/></NavLink>
+        if @me.is_manager {
+          <NavLink href="/people" area="people" label="People"><Icon name={icons.users}/></NavLink>
+        }
       </nav>
       <div class="row">
         <a class="me" href="/account" aria-label="Your account">
-          <Avatar name={@name}/>
-          <span class="wide-only">{@name}</span>
+          <Avatar name={@me.name}/>
+          <span class="wide-only">{@me.name}</span>
         </a>
         <button
           class="ghost icon"
@@ -50,6 +51,15 @@ pub view Shell(children: view()) in Layout {
     </header>
     <main class="flow">children()</main>
   </div>
+  <toasts.ToastList/>
+}
+
+// `area` is the first segment of the addresses that the link stands for.
+view NavLink(area: Str, label: Str, children: view(), ...a) {
+  <a aria-current={if (router.segments().first() else "") == area { "page" }} ...>
+    children()
+    {label}
+  </a>
 }
 
 // A narrow page for someone who may not be signed in.

@@ -1,0 +1,17 @@
+// Who may do what. Everyone who is signed in has been invited, and may read all of the orchestra's
+// data. An export that takes `Staff` is for stage managers and admins, and every other test of who
+// the user is goes here.
+import calls
+import server/backend { Staff, User }
+import ../share/roles { Role }
+
+pub fn is_manager(user: User) -> Bool { user.role >= Role.stage_manager.rank }
+pub fn is_admin(user: User) -> Bool { user.role >= Role.admin.rank }
+
+pub fn check_may_give_roles(staff: Staff) {
+  if staff.role < Role.admin.rank { fail calls.forbidden("Only an admin can give out roles.") }
+}
+
+pub fn may_change_account(staff: Staff, id: Str, rank: Int) -> Bool {
+  rank < staff.role or (rank == staff.role and staff.role >= Role.admin.rank and id != staff.id)
+}
