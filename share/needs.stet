@@ -5,10 +5,10 @@ pub type Count = Int where 0 <= it <= 200, "Enter a number from 0 to 200."
 pub type Quantity = Int where 1 <= it <= 200, "Enter a number from 1 to 200."
 pub type Note = Text where it.char_count() <= 300, "Keep the note to 300 characters."
 
-pub table Seat | one: Str      | several: Str {
-  chair        | "chair"       | "chairs"
-  stool        | "high stool"  | "high stools"
-  bench        | "bench"       | "benches"
+pub table Seat | one: Str     | several: Str {
+  chair        | "chair"      | "chairs"
+  stool        | "high stool" | "high stools"
+  bench        | "bench"      | "benches"
 }
 
 pub table StandUse | label: Str {
@@ -31,10 +31,15 @@ pub data Needs {
   instruments: List<InstrumentNeed> = [],
   note: Note = "",
 }
+  where players > 0 or ((seats else 0) == 0 and (stands else 0) == 0 and instruments.is_empty()),
+    "With no players, a section can't need seats, stands or instruments."
 
 pub fn Needs.seat_count(self, seating: Seating) -> Count {
   // Unless their leader says otherwise, everyone who sits has a seat, and there are none to spare.
-  claim if @seats is none { result == if seating.seat is none { 0 } else { @players } }
+  claim if @seats is none {
+    result == if seating.seat is none { 0 } else { @players }
+  }
+
   claim if @seats is some(asked) { result == asked }
 
   if @seats is some(asked) { return asked }

@@ -1,9 +1,8 @@
 // The repertoire, which is every piece that the orchestra plays.
 import extra/text_order
 import server/backend { User }
+import ./rows { PieceDetails }
 import ./state { State }
-
-pub type PieceDetails = state.PieceDetails
 
 pub data ListedPiece { key id: Text, details: PieceDetails }
 

@@ -4,31 +4,36 @@ import server/members
 import server/saved_state
 import server/store
 import ../share/roles { Role }
-
-// A form shows the message that follows each `where`.
-pub type UserName = Text
-  where not it.is_blank() and it.char_count() <= 100, "Enter a name of up to 100 characters."
-
-pub type Title = Text
-  where not it.is_blank() and it.char_count() <= 120, "Enter a title of up to 120 characters."
-
-pub type Name = Text
-  where not it.is_blank() and it.char_count() <= 60, "Enter a name of up to 60 characters."
-
-pub type Minutes = Int where 1 <= it <= 999, "Enter from 1 to 999 minutes."
-
-// A row's details are the part of it that a form edits.
-pub data PieceDetails { title: Title, composer: Name, minutes: Minutes? = none }
-pub data Piece { details: PieceDetails }
+import ./rows { Entry, Instrument, Piece, Program, Section, UserName }
 
 // Everyone in the orchestra may see all of these rows, so none is private.
 pub type State {
   // By user id. Show these to others, and not email addresses.
   pub names: store.Table<Text, UserName> = store.Table(),
-  pub pieces: store.Table<Text, Piece> = store.Table(),  // by id
+  pub sections: store.Table<Text, Section> = store.Table(),
+  pub instruments: store.Table<Text, Instrument> = store.Table(),
+  pub pieces: store.Table<Text, Piece> = store.Table(),
+  pub programs: store.Table<Text, Program> = store.Table(),
+
+  // By piece and section. Each section has a row of its own, so leaders never write over each
+  // other, and a blank is a row that isn't there.
+  pub entries: store.Table<(Text, Text), Entry> = store.Table(),
 }
 
 pub State is store.Tables
+
+pub fn State.leads(self, user_id: Str, section_id: Str) -> Bool {
+  // The rules and the mutations both call this, so only this claim would notice a mistake in it.
+  claim result
+    == (@sections.row(section_id) is some(saved)
+      and any id in saved.details.leader_ids { id == user_id })
+
+  @sections.get(section_id) is some(section) and section.details.leader_ids.has(user_id)
+}
+
+pub fn State.leads_a_section(self, user_id: Str) -> Bool {
+  @sections.all().values().any(section => section.details.leader_ids.has(user_id))
+}
 
 pub const database = saved_state.Database<State>.new()
 
@@ -49,20 +54,89 @@ pub State is saved_state.Stored {
   staff_role = Role.stage_manager.rank  // The lowest rank for an export that takes `Staff`.
 
   // This runs after every change, whichever mutation, job or sign-up made it. If a rule is broken,
-  // nothing is saved. To add a rule, copy one of these, and test it in state.tests.
+  // nothing is saved.
   fn rules(before: State, after: State, edit tx: saved_state.Tx) {
-    // A new table won't compile until it's listed here. Give it a rule, or write `name: _`.
-    State { names, pieces } = after
+    State { names, sections, instruments, pieces, programs, entries } = after
+    is_manager = tx.role >= Role.stage_manager.rank
 
     only_own_name = names.all_changes(before.names, (member_id, _, _) => member_id == tx.user_id)
+    tx.guard_rule("only a stage manager sets someone else's name", only_own_name or is_manager)
+
+    plans_are_untouched = sections.all_changes(before.sections, (_, _, _) => false)
+      and pieces.all_changes(before.pieces, (_, _, _) => false)
+      and programs.all_changes(before.programs, (_, _, _) => false)
+    kept_plans = tx.keeps_rule(
+      "only a stage manager changes sections, pieces and programs",
+      is_manager or plans_are_untouched,
+    )
+    proved require kept_plans
+
+    only_added_by_leader = instruments.all_changes(before.instruments, (_, old_row, _) => {
+      old_row is none and before.leads_a_section(tx.user_id)
+    })
+
     tx.guard_rule(
-      "only staff can set someone else's name",
-      only_own_name or tx.role >= Role.stage_manager.rank,
+      "a leader may add an instrument, and only a stage manager does more",
+      is_manager or only_added_by_leader,
     )
 
-    is_manager = tx.role >= Role.stage_manager.rank
-    only_managers = is_manager or pieces.all_changes(before.pieces, (_, _, _) => false)
-    kept_only_managers = tx.keeps_rule("only a stage manager changes the pieces", only_managers)
-    proved require kept_only_managers
+    // An entry also goes when its piece or its section does.
+    only_own_sections = entries.all_changes(before.entries, ((piece_id, section_id), _, entry) => {
+      before.leads(tx.user_id, section_id)
+        or (entry is none and not (pieces.has(piece_id) and sections.has(section_id)))
+    })
+
+    kept_own_sections =
+      tx.keeps_rule("only a section's leaders edit its entries", only_own_sections)
+    proved require kept_own_sections
+
+    is_signed = entries.all_changes(before.entries, (_, _, entry) => {
+      entry is none or entry?.author_id == tx.user_id
+    })
+
+    kept_signed = tx.keeps_rule("an entry names whoever saved it", is_signed)
+    proved require kept_signed
+  }
+
+  // Each reference takes two rules, since it can be broken from either end.
+  fn invariants(before: State, after: State, edit checks: saved_state.Checks) {
+    State { sections, instruments, pieces, programs, entries, .. } = after
+
+    entries_are_sound = entries.all_changes(before.entries, ((piece_id, section_id), _, row) => {
+      entry = row else return true
+      pieces.has(piece_id)
+        and sections.has(section_id)
+        and entry.needs.instruments.all(need => instruments.has(need.instrument_id))
+    })
+
+    checks.guard_rule("an entry's piece, section and instruments exist", entries_are_sound)
+
+    programs_are_sound = programs.all_new_values(
+      before.programs,
+      program => program.slots,
+      slots => {
+        slots.all(slot => if slot.feature is :piece(id) { pieces.has(id) } else { true })
+      },
+    )
+    checks.guard_rule("a program's pieces exist", programs_are_sound)
+
+    pieces_stay = pieces.all_changes(before.pieces, (id, _, piece) => {
+      piece is not none
+        or (entries.count_under(id) == 0 and not programs.all().values().any(it => it.plays(id)))
+    })
+
+    checks.guard_rule("a piece that's in use isn't removed", pieces_stay)
+
+    sections_stay = sections.all_changes(before.sections, (id, _, section) => {
+      section is not none or not entries.all().keys().any(((_, section_id)) => section_id == id)
+    })
+
+    checks.guard_rule("a section's entries go with it", sections_stay)
+
+    instruments_stay = instruments.all_changes(before.instruments, (id, _, instrument) => {
+      instrument is not none or not entries.all().values().any(entry => entry.asks_for(id))
+    })
+
+    checks.guard_rule("an instrument that's in use isn't removed", instruments_stay)
   }
 }

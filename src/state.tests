@@ -1,26 +1,100 @@
-// These tests break each rule in `State.rules` on purpose. The mutations never do, so nothing else
-// would notice if a rule were weakened or removed. The same works for a rule that you add.
+// These tests break each rule on purpose. The mutations never do, so nothing else would notice if a
+// rule were weakened or removed.
+import ../share/needs { InstrumentNeed, Needs, Seating }
+import ./rows { PieceDetails, ProgramDetails, SectionDetails, Slot }
 
-// Returns whether the rules let `user_id` make this edit, starting from a State with one piece.
-fn is_allowed(user_id: Str, role: Int = 0, make_edit: fn(edit State)) -> Bool {
-  var before = State {}
-  before.pieces.insert("bolero", Piece {
-    details: PieceDetails { title: "Boléro", composer: "Ravel" },
-  })
+// Ann leads the harps, who have filled in Boléro, and Bo leads the horns. Pat leads nothing, and
+// Sam is the stage manager.
+fn sample_state() -> State {
+  var sample = State {}
+  sample.sections.insert("harps", section_led_by("ann"))
+  sample.sections.insert("horns", section_led_by("bo"))
+  for id in ["harp", "gong"] { sample.instruments.insert(id, Instrument { name: "Large" }) }
+  for id in ["bolero", "pavane"] { sample.pieces.insert(id, a_piece) }
+  sample.entries.insert(("bolero", "harps"), entry_by("ann", 1))
+  sample.programs.insert("gala", program_of("pavane"))
+  sample
+}
 
-  var after = copy before, tx = saved_state.fake_tx(user_id, Moment.epoch(), role)
+const a_piece = Piece { details: PieceDetails { title: "A piece", composer: "Ravel" } }
+
+fn section_led_by(leader_id: Str) -> Section {
+  seating = Seating { seat: :chair, stands: :own }
+  Section {
+    details: SectionDetails { name: "A section", family: :brass, seating, leader_ids: [leader_id] },
+  }
+}
+
+fn entry_by(author_id: Str, players: Int, instrument_id: Str = "harp") -> Entry {
+  needs = Needs { players, instruments: [InstrumentNeed { instrument_id }] }
+  Entry { needs, author_id, saved_at: Moment.epoch() }
+}
+
+fn program_of(piece_id: Str) -> Program {
+  Program {
+    details: ProgramDetails { title: "Gala" },
+    slots: [Slot { id: "1", feature: :piece(piece_id) }],
+  }
+}
+
+fn is_allowed(user_id: Str, make_edit: fn(edit State)) -> Bool {
+  role: Role = if user_id == "sam" { :stage_manager } else { :player }
+  before = sample_state()
+  var after = copy before, tx = saved_state.fake_tx(user_id, Moment.epoch(), role.rank)
   make_edit(edit after)
   saved_state.run_rules(before, after, edit tx)
-  tx.broken_rule is none  // It's an Error, whose text() is the rule's message, or else its name.
+  tx.broken_rule is none
 }
 
-test "only staff can set someone else's name" {
-  expect is_allowed("ann", current => current.names.put("ann", "Ann"))
-  expect not is_allowed("bo", current => current.names.put("ann", "Ann"))
-  expect is_allowed("bo", Role.stage_manager.rank, current => current.names.put("ann", "Ann"))
+test "only a stage manager sets someone else's name" {
+  expect is_allowed(each("ann", "sam"), db => db.names.put("ann", "Ann"))
+  expect not is_allowed("bo", db => db.names.put("ann", "Ann"))
 }
 
-test "only a stage manager changes the pieces" {
-  expect is_allowed("sam", Role.stage_manager.rank, current => current.pieces.remove("bolero"))
-  expect not is_allowed("ann", current => current.pieces.remove("bolero"))
+test "only a stage manager changes sections, pieces and programs" {
+  user = each("ann", "pat", "sam")
+  expect is_allowed(user, db => db.sections.put("horns", section_led_by(user))) == (user == "sam")
+  expect is_allowed(user, db => db.pieces.put("valse", a_piece)) == (user == "sam")
+  expect is_allowed(user, db => db.programs.remove("gala")) == (user == "sam")
+}
+
+test "a leader may add an instrument, and only a stage manager does more" {
+  (user, celesta) = (each("ann", "pat", "sam"), Instrument { name: "Celesta" })
+  expect is_allowed(user, db => db.instruments.put("celesta", celesta)) == (user != "pat")
+  expect is_allowed(user, db => db.instruments.put("gong", celesta)) == (user == "sam")
+  expect is_allowed(user, db => db.instruments.remove("gong")) == (user == "sam")
+}
+
+test "only a section's leaders edit its entries" {
+  user = each("ann", "bo", "pat", "sam")
+  is_leader = user == "ann"
+  expect is_allowed(user, db => db.entries.put(("pavane", "harps"), entry_by(user, 2))) == is_leader
+  expect is_allowed(user, db => db.entries.put(("bolero", "harps"), entry_by(user, 2))) == is_leader
+  expect is_allowed(user, db => db.entries.remove(("bolero", "harps"))) == is_leader
+}
+
+test "an entry names whoever saved it" {
+  expect not is_allowed("ann", db => db.entries.put(("bolero", "harps"), entry_by("bo", 2)))
+}
+
+test "nothing new refers to what isn't there" {
+  expect not is_allowed("ann", db => db.entries.put(("valse", "harps"), entry_by("ann", 1)))
+  expect not is_allowed(
+    "ann",
+    db => db.entries.put(("bolero", "harps"), entry_by("ann", 1, "lyre")),
+  )
+  expect not is_allowed("sam", db => db.programs.put("gala", program_of("valse")))
+}
+
+test "nothing that's in use is removed" {
+  expect not is_allowed("sam", db => db.pieces.remove(each("bolero", "pavane")))
+  expect not is_allowed("sam", db => db.sections.remove("harps"))
+  expect not is_allowed("sam", db => db.instruments.remove("harp"))
+}
+
+test "an entry can go along with its piece or its section" {
+  expect is_allowed("sam", db => {
+    db.entries.remove(("bolero", "harps"))
+    if each(true, false) { db.pieces.remove("bolero") } else { db.sections.remove("harps") }
+  })
 }

@@ -1,0 +1,55 @@
+// The rows that the server saves. A row's details are the part of it that a form edits, and a form
+// shows the message that follows each `where`.
+import time
+import ../share/families { Family }
+import ../share/needs { Needs, Seating }
+import ./staging { Counts }
+
+pub type UserName = Text
+  where not it.is_blank() and it.char_count() <= 100, "Enter a name of up to 100 characters."
+
+pub type Name = Text
+  where not it.is_blank() and it.char_count() <= 60, "Enter a name of up to 60 characters."
+
+pub type Title = Text
+  where not it.is_blank() and it.char_count() <= 120, "Enter a title of up to 120 characters."
+
+pub type Venue = Text where it.char_count() <= 120, "Keep the venue to 120 characters."
+pub type Minutes = Int where 1 <= it <= 999, "Enter from 1 to 999 minutes."
+
+pub data SectionDetails {
+  name: Name,
+  family: Family,
+  seating: Seating,
+  leader_ids: List<Text> = [],
+}
+
+pub data Section { details: SectionDetails }
+
+// Sections pick from one list, so that a celesta is the same item whoever asks for it.
+pub data Instrument { name: Name }
+
+pub data PieceDetails { title: Title, composer: Name, minutes: Minutes? = none }
+pub data Piece { details: PieceDetails }
+
+// One section's answer for one piece. `previous` is what it said before its latest correction.
+pub data Entry { needs: Needs, previous: Needs? = none, author_id: Text, saved_at: Moment }
+
+pub fn Entry.asks_for(self, instrument_id: Str) -> Bool {
+  @needs.instruments.any(need => need.instrument_id == instrument_id)
+}
+
+pub type Feature = piece(id: Text) | intermission
+
+// A place in a running order. It has an id of its own, since an encore may repeat a piece.
+pub data Slot { id: Text, feature: Feature }
+
+pub data ProgramDetails { title: Title, venue: Venue = "", date: time.Date? = none }
+
+// `loaded` has a count and not a tick for each item, so that a later correction shows up as a
+// shortfall.
+pub data Program { details: ProgramDetails, slots: List<Slot> = [], loaded: Counts = Map() }
+
+pub fn Program.plays(self, piece_id: Str) -> Bool {
+  @slots.any(slot => slot.feature is :piece(id) and id == piece_id)
+}
