@@ -11,6 +11,25 @@
 .columns.top { align-items: start }
 .with-aside { display: grid; gap: 2rem 3rem; grid-template-columns: minmax(0, 1fr); align-items: start }
 @media (width > 56rem) { .with-aside { grid-template-columns: minmax(0, 1fr) 22rem } }
+.actions { display: inline-flex; align-items: center; gap: .25rem; flex: none }
+
+/* Each family of sections has one color, in lists and on the stage plot. */
+.family-woodwind { --family: light-dark(#2f7d5b, #6cc59c) }
+.family-brass { --family: light-dark(#b07a10, #e5b552) }
+.family-percussion { --family: light-dark(#35659f, #82aee6) }
+.family-keyboards { --family: light-dark(#7a4fa3, #bb98e0) }
+.family-soloists { --family: light-dark(#4a4440, #c9c1ba) }
+.family-strings { --family: light-dark(#a8324a, #ec8a9d) }
+.families { display: grid; gap: 1.5rem; grid-template-columns: minmax(0, 1fr) }
+h2.family { margin-bottom: .35rem; color: var(--muted-foreground); font: 600 .75rem/1.5 var(--font-sans); letter-spacing: .07em; text-transform: uppercase }
+h2.family::before { content: ""; display: inline-block; width: .6rem; height: .6rem; margin-inline-end: .5rem; border-radius: 50%; background: var(--family) }
+
+/* Forms in dialogs */
+.form-dialog { width: 34rem }
+.form-dialog hgroup { margin-bottom: 1.25rem }
+.field-row { display: grid; gap: 1rem; grid-template-columns: repeat(auto-fit, minmax(5.5rem, 1fr)); align-items: start }
+.picker { display: grid; gap: .375rem }
+.save-or-cancel .end { margin-inline-start: auto }
 
 /* Signing in */
 .foyer { max-width: 28rem; padding-top: 10vh }

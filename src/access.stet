@@ -4,6 +4,8 @@
 import calls
 import server/backend { Staff, User }
 import ../share/roles { Role }
+import ./rows { Section }
+import ./state { State }
 
 pub fn is_manager(user: User) -> Bool { user.role >= Role.stage_manager.rank }
 pub fn is_admin(user: User) -> Bool { user.role >= Role.admin.rank }
@@ -14,4 +16,10 @@ pub fn check_may_give_roles(staff: Staff) {
 
 pub fn may_change_account(staff: Staff, id: Str, rank: Int) -> Bool {
   rank < staff.role or (rank == staff.role and staff.role >= Role.admin.rank and id != staff.id)
+}
+
+// ## Rows that anyone in the orchestra may read
+
+pub fn section(db: State, id: Str) -> Section {
+  db.sections.get(id) else fail calls.not_found("That section has been removed.")
 }

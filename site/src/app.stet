@@ -4,6 +4,7 @@ import calls { CallError }
 import site
 import ./layout { Foyer, Layout }
 import ./account_screen
+import ./orchestra_screen
 import ./people_screen
 import ./repertoire_screen
 import ./reset_screens

@@ -2,6 +2,7 @@
 import avatar { Avatar }
 import icons { Icon }
 import router
+import widgets/dialog
 import widgets/toasts
 import ../../src/account
 import ./sign_in { SignInAgain }
@@ -30,6 +31,9 @@ pub view Shell(children: view()) in Layout {
       <Brand/>
       <nav>
         <NavLink href="/" area="" label="Repertoire"><Icon name={icons.library}/></NavLink>
+        <NavLink href="/orchestra" area="orchestra" label="Orchestra">
+          <Icon name={icons.armchair}/>
+        </NavLink>
         if @me.is_manager {
           <NavLink href="/people" area="people" label="People"><Icon name={icons.users}/></NavLink>
         }
@@ -51,6 +55,7 @@ pub view Shell(children: view()) in Layout {
     </header>
     <main class="flow">children()</main>
   </div>
+  <dialog.ConfirmDialog/>
   <toasts.ToastList/>
 }
 

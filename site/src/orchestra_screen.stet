@@ -1,0 +1,88 @@
+// The orchestra's sections and their leaders.
+import calls
+import icons { Icon }
+import locale
+import widgets/dialog
+import ../../share/families { Family }
+import ../../src/account
+import ../../src/sections { ListedSection }
+import ./layout { Shell }
+import ./section_form { NewSectionDialog, SectionDialog }
+
+view OrchestraScreen() at "/orchestra" in Shell {
+  live me = await Server.account.me()
+  live all_sections = await Server.sections.list()
+  var is_adding = false
+
+  <title>"Orchestra"</title>
+  <header>
+    <hgroup>
+      <h1>"Orchestra"</h1><p>"Who leads each section, and how it's usually seated."</p>
+    </hgroup>
+    if @me.is_manager {
+      <button class="primary" on.click={@is_adding = true}>
+        <Icon name={icons.plus}/>"New section"
+      </button>
+    }
+  </header>
+  if @is_adding { <NewSectionDialog on.close={@is_adding = false}/> }
+  <div class="with-aside">
+    <div class="families">
+      if @all_sections.is_empty() { <p class="empty">"There are no sections yet."</p> }
+      for family in Family.all key family {
+        members = @all_sections.filter(section => section.details.family == family)
+        if members.is_empty() { continue }
+        <div>
+          <h2 class="family family-{family.name}">{family.label}</h2>
+          <ul class="list sections">
+            for section in members {
+              <SectionRow section={section} may_edit={@me.is_manager}/>
+            }
+          </ul>
+        </div>
+      }
+    </div>
+  </div>
+}
+
+view SectionRow(section: ListedSection, may_edit: Bool) {
+  live name = section.details.name
+  live decision = calls.deciding_on(section)
+  var is_editing = false
+
+  action remove() {
+    skip if running
+
+    detail = "It has {section.entry_count.with_noun("entry", "entries")}, which will go too."
+    if await dialog.confirm(
+      "Remove {@name}?",
+      detail: detail,
+      accept: "Remove",
+      is_destructive: true,
+    ) {
+      await Server.sections.remove(@decision.seen)
+    }
+  }
+
+  <li>
+    <div><strong>{@name}</strong><small>{section.details.seating.describe()}</small></div>
+    if section.leader_names.is_empty() {
+      <span class="leaders badge warning">"No leader"</span>
+    } else {
+      <span class="leaders">{locale.list(section.leader_names)}</span>
+    }
+    if may_edit {
+      <span class="actions">
+        <button class="ghost icon" aria-label="Edit {@name}" on.click={@is_editing = true}>
+          <Icon name={icons.pencil}/>
+        </button>
+        <button class="ghost icon" aria-label="Remove {@name}" on.click={remove()}>
+          <Icon name={icons.trash_2}/>
+        </button>
+      </span>
+    }
+    if @is_editing {
+      <SectionDialog section={section} on.close={@is_editing = false}/>
+    }
+  </li>
+}

@@ -1,0 +1,22 @@
+// Small views that several screens use.
+import widgets/dialog
+
+// A dialog for a form. A stray click outside it doesn't throw away what has been typed.
+pub view FormDialog(title: Str, subtitle: Str = "", on.close, children: view()) {
+  <dialog.AlertDialog class="form-dialog" aria-label={title} on.close={on.close()}>
+    <hgroup>
+      <h2>{title}</h2>
+      if not subtitle.is_empty() { <p>{subtitle}</p> }
+    </hgroup>
+    children()
+  </dialog.AlertDialog>
+}
+
+// `children` are any other buttons, which go at the far end from Save.
+pub view SaveOrCancel(on.cancel, children: view()) {
+  <footer class="save-or-cancel">
+    children()
+    <button type="button" class="end" on.click={on.cancel()}>"Cancel"</button>
+    <button class="primary">"Save"</button>
+  </footer>
+}

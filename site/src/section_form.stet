@@ -1,0 +1,102 @@
+// The dialogs in which a stage manager adds a section, or changes one.
+import editing { Draft }
+import text_search
+import widgets/combobox { MultiSelect, Option }
+import ../../share/families { Family }
+import ../../share/needs { Seat, Seating, StandUse }
+import ../../src/people
+import ../../src/sections { ListedSection, SectionDetails }
+import ./layout { Field }
+import ./parts { FormDialog, SaveOrCancel }
+
+pub view NewSectionDialog(on.close) {
+  var draft = Draft<SectionDetails>.blank().preset((edit new) => {
+    new.family.set(:strings)
+    new.seating.set(Seating { seat: :chair, stands: :own })
+  })
+
+  <FormDialog title="New section" on.close={on.close()}>
+    <form
+      edits={edit @draft}
+      key="new"
+      on.submit={
+        _ = await Server.sections.add(form)
+        on.close()
+      }
+    >
+      <SectionFields section={edit @draft}/>
+      <SaveOrCancel on.cancel={on.close()}/>
+    </form>
+  </FormDialog>
+}
+
+pub view SectionDialog(section: ListedSection, on.close) {
+  var draft = Draft.of(section.details)
+
+  <FormDialog title="Edit section" on.close={on.close()}>
+    <form
+      edits={edit @draft}
+      key={section.id}
+      on.submit={
+        await Server.sections.update(section.id, form)
+        on.close()
+      }
+    >
+      <SectionFields section={edit @draft}/>
+      <SaveOrCancel on.cancel={on.close()}/>
+    </form>
+  </FormDialog>
+}
+
+view SectionFields(edit section: Draft<SectionDetails>) {
+  <div class="field-row">
+    <Field label="Name" value={edit @section.name} required autofocus autocomplete="off"/>
+    <label>
+      "Family"
+      <select value={edit @section.family}>
+        for family in Family.all key family { <option value={family}>{family.label}</option> }
+      </select>
+    </label>
+  </div>
+  <div class="field-row">
+    <label>
+      "They sit on"
+      <select value={edit @section.seating.seat}>
+        for seat in Seat.all key seat { <option value={seat}>{seat.several}</option> }
+        <option value="">"nothing, they stand"</option>
+      </select>
+    </label>
+    <label>
+      "They read from"
+      <select value={edit @section.seating.stands}>
+        for stands in StandUse.all key stands { <option value={stands}>{stands.label}</option> }
+      </select>
+    </label>
+  </div>
+  <LeaderPicker leader_ids={edit @section.leader_ids}/>
+}
+
+view LeaderPicker(edit leader_ids: Draft<List<Text>>) {
+  var typed = ""
+  live everyone = Server.people.list()
+  live options = (@everyone else [])
+    .filter(person => not person.is_disabled)
+    .map(person => Option { value: person.id, label: person.name })
+  live chosen = (@leader_ids.value() else []).map(id => Option {
+    value: id,
+    label: @options.first_where(option => option.value == id)?.label else "…",
+  })
+
+  <div class="picker" form-part={edit @leader_ids}>
+    <label for="leaders">"Leaders"</label>
+    <MultiSelect
+      id="leaders"
+      chosen={@chosen}
+      options={@options.filter(option => text_search.contains(option.label, @typed))}
+      no_options="Nobody by that name. Invite them from People."
+      on.search={@typed = value}
+      on.change={@leader_ids.set(value.map(option => option.value))}
+    />
+    <small class="muted">"Only they can fill in this section's entries."</small>
+  </div>
+}

@@ -1,0 +1,99 @@
+// The orchestra's sections, and who leads them.
+import calls { Edit, Seen }
+import unicode
+import server/backend { Staff, Tx, User }
+import ./access
+import ./account
+import ./rows { Section }
+import ./state { State }
+
+pub type SectionDetails = rows.SectionDetails
+
+// Removing a section removes its entries, so this has enough about them to notice a new or a
+// corrected one.
+pub data ListedSection {
+  key id: Text,
+  details: SectionDetails,
+  leader_names: List<Text>,
+  entry_count: Int,
+  last_saved_at: Moment?,
+}
+
+export query list(_user: User, db: State) -> List<ListedSection> {
+  in_score_order(db).map(((id, section)) => listed(db, id, section))
+}
+
+export mutation add(_: Staff, edit db: State, edit tx: Tx, details: SectionDetails) -> Text {
+  id = tx.new_id()
+  check_details(db, tx, id, details)
+  db.sections.insert(id, Section { details })
+  id
+}
+
+export mutation update(
+  _: Staff,
+  edit db: State,
+  edit tx: Tx,
+  id: Text,
+  change: Edit<SectionDetails>,
+) -> SectionDetails {
+  details = change.over(access.section(db, id).details)
+  check_details(db, tx, id, details)
+  db.sections.put(id, Section { details })
+  details
+}
+
+export mutation remove(_: Staff, edit db: State, seen: Seen<ListedSection>) {
+  id = seen.value.id
+  seen.check_unchanged(listed(db, id, access.section(db, id)))
+  db.sections.remove(id)
+  for piece_id in db.pieces.all().keys() { db.entries.remove((piece_id, id)) }
+}
+
+// By family, and then in the order that they were added.
+pub fn in_score_order(db: State) -> List<(Text, Section)> {
+  db.sections.all().to_list().sorted_by(((_, section)) => Int(section.details.family))
+}
+
+pub fn leader_names(db: State, section: Section) -> List<Text> {
+  section.details.leader_ids.map(id => Text(account.name_of(db, id)))
+}
+
+// For someone who has left, so that nobody goes on waiting for their entries.
+pub fn dismiss_leader(edit db: State, user_id: Str) {
+  for id in db.sections.all().keys() {
+    _ = db.sections.update(id, section => {
+      section.details.leader_ids.retain(it => it != user_id)
+    })
+  }
+}
+
+fn listed(db: State, id: Str, section: Section) -> ListedSection {
+  entries = db.pieces.all().keys().filter_map(piece_id => db.entries.get((piece_id, id)))
+  ListedSection {
+    id,
+    details: section.details,
+    leader_names: leader_names(db, section),
+    entry_count: entries.size,
+    last_saved_at: entries.map(entry => entry.saved_at).max(),
+  }
+}
+
+fn check_details(db: State, tx: Tx, id: Str, details: SectionDetails) {
+  for row in db.sections.all() {
+    name = row.value().details.name
+    if row.key() != id and unicode.name_key(name) == unicode.name_key(details.name) {
+      fail calls.invalid("There's already a section called {name}.", field: "name")
+    }
+  }
+
+  if Set.of(details.leader_ids).size < details.leader_ids.size {
+    fail calls.invalid("Name each leader only once.")
+  }
+
+  for leader_id in details.leader_ids {
+    if tx.members.get(leader_id)?.disabled != false {
+      fail calls.invalid("One of those leaders can no longer sign in. Choose someone else.")
+    }
+  }
+}

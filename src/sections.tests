@@ -1,0 +1,79 @@
+import test_tabs { css, role }
+import server/scenarios { TestClient }
+import ../share/families { Family }
+import ../share/needs { Seating }
+import ./account { signed_in }
+import ./main { play }
+import ./people { invited }
+
+pub fn details_of(name: Str, family: Family, leader_ids: List<Text> = []) -> SectionDetails {
+  seating = match family {
+    :strings => Seating { seat: :chair, stands: :shared }
+    :percussion => Seating { seat: none, stands: :own }
+    else => Seating { seat: :chair, stands: :own }
+  }
+
+  SectionDetails { name, family, seating, leader_ids }
+}
+
+pub fn section_with_id(client: TestClient, id: Str) -> ListedSection {
+  client.send(Server.sections.list()).first_where(it => it.id == id) else panic("not listed")
+}
+
+test "a stage manager adds a section, names its leader, and removes it" with scenarios, test_tabs {
+  play(() => {
+    _ = invited("ann")
+    tab = signed_in("admin").open_tab("/orchestra")
+    tab.click("New section")
+    tab.type("Name", "Violas")
+    tab.type("They read from", "a stand between two")
+    tab.click("Save")
+    expect tab.is_visible("On chairs, a stand between two") and tab.is_visible("No leader")
+
+    tab.click("Edit Violas")
+    tab.type("They sit on", "nothing, they stand")
+    tab.type("Leaders", "an")
+    tab.click(role(:option, "ann"))
+    tab.click("Save")
+    expect tab.texts(css(".leaders")) == ["ann"] and tab.is_visible("Standing, a stand between two")
+
+    tab.click("Remove Violas")
+    tab.click("Remove")
+    expect tab.count(css(".sections li")) == 0
+  })
+}
+
+test "a player sees the sections in score order, with no buttons" with scenarios, test_tabs {
+  play(() => {
+    admin = signed_in("admin")
+    for details in [
+      details_of("Violas", :strings), details_of("Horns", :brass), details_of("Cellos", :strings),
+    ] {
+      _ = admin.send(Server.sections.add(details))
+    }
+
+    tab = invited("pat").0.open_tab("/orchestra")
+    expect tab.texts(css(".sections strong")) == ["Horns", "Violas", "Cellos"]
+    expect tab.count(css("main button")) == 0
+  })
+}
+
+test "a section needs a name of its own, and leaders who can sign in" with scenarios {
+  play(() => {
+    admin = signed_in("admin")
+    _ = admin.send(Server.sections.add(details_of("Horns", :brass)))
+    expect admin.send(Server.sections.add(details_of(" HORNS", :brass))) fails e
+      and e.message == "There's already a section called Horns."
+    expect admin.send(Server.sections.add(details_of("Tuba", :brass, ["nobody"]))) fails e
+      and e.message.contains("can no longer sign in")
+  })
+}
+
+test "someone who is disabled stops leading their section" with scenarios {
+  play(() => {
+    (admin, (_, ann_id), (_, bo_id)) = (signed_in("admin"), invited("ann"), invited("bo"))
+    horns = admin.send(Server.sections.add(details_of("Horns", :brass, [ann_id, bo_id])))
+    admin.send(Server.people.set_disabled(ann_id, true))
+    expect section_with_id(admin, horns).leader_names == ["bo"]
+  })
+}
