@@ -11,6 +11,7 @@
 .columns.top { align-items: start }
 .with-aside { display: grid; gap: 2rem 3rem; grid-template-columns: minmax(0, 1fr); align-items: start }
 @media (width > 56rem) { .with-aside { grid-template-columns: minmax(0, 1fr) 22rem } }
+.list.compact > li { min-height: 2.4rem; padding-block: .1rem }
 .actions { display: inline-flex; align-items: center; gap: .25rem; flex: none }
 
 /* Each family of sections has one color, in lists and on the stage plot. */

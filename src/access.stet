@@ -4,7 +4,7 @@
 import calls
 import server/backend { Staff, User }
 import ../share/roles { Role }
-import ./rows { Section }
+import ./rows { Instrument, Piece, Section }
 import ./state { State }
 
 pub fn is_manager(user: User) -> Bool { user.role >= Role.stage_manager.rank }
@@ -18,8 +18,23 @@ pub fn may_change_account(staff: Staff, id: Str, rank: Int) -> Bool {
   rank < staff.role or (rank == staff.role and staff.role >= Role.admin.rank and id != staff.id)
 }
 
+// A leader shouldn't have to wait for the stage manager before they can ask for a cimbalom.
+pub fn check_may_add_instrument(db: State, user: User) {
+  if not (is_manager(user) or db.leads_a_section(user.id)) {
+    fail calls.forbidden("Only a section leader or a stage manager can add an instrument.")
+  }
+}
+
 // ## Rows that anyone in the orchestra may read
 
 pub fn section(db: State, id: Str) -> Section {
   db.sections.get(id) else fail calls.not_found("That section has been removed.")
+}
+
+pub fn instrument(db: State, id: Str) -> Instrument {
+  db.instruments.get(id) else fail calls.not_found("That instrument has been removed.")
+}
+
+pub fn piece(db: State, id: Str) -> Piece {
+  db.pieces.get(id) else fail calls.not_found("That piece isn't in the repertoire.")
 }

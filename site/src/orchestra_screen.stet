@@ -1,17 +1,22 @@
-// The orchestra's sections and their leaders.
+// The orchestra's sections, their leaders, and its large instruments.
 import calls
 import icons { Icon }
 import locale
 import widgets/dialog
 import ../../share/families { Family }
 import ../../src/account
+import ../../src/instruments
 import ../../src/sections { ListedSection }
+import ../../src/standard_orchestra
+import ./instrument_list { InstrumentList }
 import ./layout { Shell }
 import ./section_form { NewSectionDialog, SectionDialog }
+import ./parts
 
 view OrchestraScreen() at "/orchestra" in Shell {
   live me = await Server.account.me()
   live all_sections = await Server.sections.list()
+  live all_instruments = await Server.instruments.list()
   var is_adding = false
 
   <title>"Orchestra"</title>
@@ -28,7 +33,7 @@ view OrchestraScreen() at "/orchestra" in Shell {
   if @is_adding { <NewSectionDialog on.close={@is_adding = false}/> }
   <div class="with-aside">
     <div class="families">
-      if @all_sections.is_empty() { <p class="empty">"There are no sections yet."</p> }
+      if @all_sections.is_empty() { <NoSections may_edit={@me.is_manager}/> }
       for family in Family.all key family {
         members = @all_sections.filter(section => section.details.family == family)
         if members.is_empty() { continue }
@@ -42,6 +47,18 @@ view OrchestraScreen() at "/orchestra" in Shell {
         </div>
       }
     </div>
+    <InstrumentList listed={@all_instruments} me={@me}/>
+  </div>
+}
+
+view NoSections(may_edit: Bool) {
+  <div class="empty">
+    <p>"There are no sections yet."</p>
+    if may_edit {
+      <button on.click={await Server.standard_orchestra.set_up()}>
+        "Start with a symphony orchestra"
+      </button>
+    }
   </div>
 }
 
@@ -72,14 +89,7 @@ view SectionRow(section: ListedSection, may_edit: Bool) {
       <span class="leaders">{locale.list(section.leader_names)}</span>
     }
     if may_edit {
-      <span class="actions">
-        <button class="ghost icon" aria-label="Edit {@name}" on.click={@is_editing = true}>
-          <Icon name={icons.pencil}/>
-        </button>
-        <button class="ghost icon" aria-label="Remove {@name}" on.click={remove()}>
-          <Icon name={icons.trash_2}/>
-        </button>
-      </span>
+      <parts.EditOrRemove name={@name} on.change={@is_editing = true} on.remove={remove()}/>
     }
     if @is_editing {
       <SectionDialog section={section} on.close={@is_editing = false}/>

@@ -1,4 +1,5 @@
 // Small views that several screens use.
+import icons { Icon }
 import widgets/dialog
 
 // A dialog for a form. A stray click outside it doesn't throw away what has been typed.
@@ -19,4 +20,15 @@ pub view SaveOrCancel(on.cancel, children: view()) {
     <button type="button" class="end" on.click={on.cancel()}>"Cancel"</button>
     <button class="primary">"Save"</button>
   </footer>
+}
+
+pub view EditOrRemove(name: Str, on.change, on.remove) {
+  <span class="actions">
+    <button class="ghost icon" aria-label="Edit {name}" data-tip="Edit" on.click={on.change()}>
+      <Icon name={icons.pencil}/>
+    </button>
+    <button class="ghost icon" aria-label="Remove {name}" data-tip="Remove" on.click={on.remove()}>
+      <Icon name={icons.trash_2}/>
+    </button>
+  </span>
 }

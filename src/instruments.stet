@@ -1,0 +1,66 @@
+// The list of large instruments that sections pick from.
+import calls { Edit, Seen }
+import unicode
+import extra/text_order
+import server/backend { Staff, Tx, User }
+import ./access
+import ./rows { Instrument }
+import ./state { State }
+
+pub type InstrumentName = rows.Name
+
+pub data ListedInstrument { key id: Text, name: InstrumentName }
+
+export query list(_user: User, db: State) -> List<ListedInstrument> { by_name(db) }
+
+export mutation add(user: User, edit db: State, edit tx: Tx, name: InstrumentName) -> Text {
+  access.check_may_add_instrument(db, user)
+  id = tx.new_id()
+  check_name(db, id, name)
+  db.instruments.insert(id, Instrument { name })
+  id
+}
+
+export mutation rename(
+  _: Staff,
+  edit db: State,
+  id: Text,
+  change: Edit<InstrumentName>,
+) -> InstrumentName {
+  name = change.over(access.instrument(db, id).name)
+  check_name(db, id, name)
+  db.instruments.put(id, Instrument { name })
+  name
+}
+
+export mutation remove(_: Staff, edit db: State, seen: Seen<ListedInstrument>) {
+  id = seen.value.id
+  name = access.instrument(db, id).name
+  seen.check_unchanged(ListedInstrument { id, name })
+  for row in db.entries.all() {
+    if row.value().asks_for(id) {
+      title = access.piece(db, row.key().0).details.title
+      fail calls.invalid("{name} can't be removed while {title} needs it.")
+    }
+  }
+
+  db.instruments.remove(id)
+}
+
+pub fn by_name(db: State) -> List<ListedInstrument> {
+  var listed =
+    db.instruments.all().map(row => ListedInstrument { id: row.key(), name: row.value().name })
+  text_order.sort_by(edit listed, instrument => instrument.name)
+  listed
+}
+
+pub fn called(db: State, name: Str) -> ListedInstrument? {
+  by_name(db).first_where(it => unicode.name_key(it.name) == unicode.name_key(name))
+}
+
+// An instrument that was listed twice would be packed twice.
+fn check_name(db: State, id: Str, name: Str) {
+  if called(db, name) is some(other) and other.id != id {
+    fail calls.invalid("{other.name} is already on the list.")
+  }
+}
