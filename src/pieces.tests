@@ -1,6 +1,6 @@
-import test_tabs { open_tab }
+import test_tabs { open_tab, role }
 import server/scenarios { anonymous }
-import ./account { join_by_form }
+import ./account { join_by_form, signed_in }
 import ./main { play }
 
 test "a visitor can't read the repertoire" with scenarios {
@@ -16,5 +16,41 @@ test "the repertoire starts empty, and a sign-out clears every tab" with scenari
     expect tab.is_visible("There are no pieces yet.")
     open_tab("/").click("Sign out")
     expect tab.is_visible("Sign in") and not tab.is_visible("There are no pieces yet.")
+  })
+}
+
+test "a stage manager adds a piece, corrects it, and removes it" with scenarios, test_tabs {
+  play(() => {
+    tab = signed_in("admin").open_tab("/")
+    tab.click("New piece")
+    tab.type("Title", "Boléro")
+    tab.type(role(:field, "Composer"), "Ravel")
+    tab.click("Save")
+    tab.click("Edit this piece")
+    tab.type("Length in minutes", "0")
+    tab.click("Save")
+    expect tab.is_visible("Enter from 1 to 999 minutes.")
+    tab.type("Length in minutes", "15")
+    tab.click("Save")
+    expect tab.is_visible("Ravel · 15 min")
+
+    tab.click("Remove this piece")
+    tab.click("Remove")
+    expect tab.is_visible("There are no pieces yet.")
+  })
+}
+
+test "a piece is listed once, though two composers can share a title" with scenarios {
+  play(() => {
+    admin = signed_in("admin")
+    _ = admin.send(Server.pieces.add(PieceDetails { title: "Pavane", composer: "Ravel" }))
+    _ = admin.send(Server.pieces.add(PieceDetails { title: "Pavane", composer: "Fauré" }))
+    expect admin.send(Server.pieces.add(PieceDetails {
+      title: "pavane ",
+      composer: "FAURÉ",
+    })) fails e and e.message == "That piece is already in the repertoire."
+
+    expect admin.send(Server.pieces.list()).map(it => Text(it.details.composer))
+      == ["Fauré", "Ravel"]
   })
 }

@@ -6,6 +6,7 @@ import ./layout { Foyer, Layout }
 import ./account_screen
 import ./orchestra_screen
 import ./people_screen
+import ./piece_screen
 import ./repertoire_screen
 import ./reset_screens
 import ./sign_in { SignInForm }

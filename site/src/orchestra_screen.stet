@@ -10,8 +10,9 @@ import ../../src/sections { ListedSection }
 import ../../src/standard_orchestra
 import ./instrument_list { InstrumentList }
 import ./layout { Shell }
+import ./parts { EditOrRemove }
 import ./section_form { NewSectionDialog, SectionDialog }
-import ./parts
+import ./wording
 
 view OrchestraScreen() at "/orchestra" in Shell {
   live me = await Server.account.me()
@@ -70,7 +71,7 @@ view SectionRow(section: ListedSection, may_edit: Bool) {
   action remove() {
     skip if running
 
-    detail = "It has {section.entry_count.with_noun("entry", "entries")}, which will go too."
+    detail = wording.entries_go_too(section.entry_count)
     if await dialog.confirm(
       "Remove {@name}?",
       detail: detail,
@@ -89,7 +90,7 @@ view SectionRow(section: ListedSection, may_edit: Bool) {
       <span class="leaders">{locale.list(section.leader_names)}</span>
     }
     if may_edit {
-      <parts.EditOrRemove name={@name} on.change={@is_editing = true} on.remove={remove()}/>
+      <EditOrRemove name={@name} on.change={@is_editing = true} on.remove={remove()}/>
     }
     if @is_editing {
       <SectionDialog section={section} on.close={@is_editing = false}/>

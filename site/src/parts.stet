@@ -32,3 +32,11 @@ pub view EditOrRemove(name: Str, on.change, on.remove) {
     </button>
   </span>
 }
+
+pub view Completeness(blank_count: Int) {
+  if blank_count == 0 {
+    <span class="badge success">"Complete"</span>
+  } else {
+    <span class="badge warning">"{blank_count} to fill in"</span>
+  }
+}

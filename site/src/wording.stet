@@ -1,0 +1,23 @@
+// Phrases that several screens use.
+import ../../src/pieces { PieceDetails }
+
+pub fn byline(piece: PieceDetails) -> Text {
+  if piece.minutes is some(minutes) {
+    "{piece.composer} · {minutes} min"
+  } else {
+    "{piece.composer}"
+  }
+}
+
+// A total that leaves out a blank section can only grow, so it's never shown as a plain number.
+pub fn figure(count: Int, is_finished: Bool) -> Text {
+  if is_finished { "{count}" } else if count == 0 { "?" } else { "{count}+" }
+}
+
+pub fn entries_go_too(count: Int) -> Text {
+  if count == 0 {
+    "It has no entries."
+  } else {
+    "Its {count.with_noun("entry", "entries")} will go too."
+  }
+}
