@@ -5,10 +5,10 @@ pub type Count = Int where 0 <= it <= 200, "Enter a number from 0 to 200."
 pub type Quantity = Int where 1 <= it <= 200, "Enter a number from 1 to 200."
 pub type Note = Text where it.char_count() <= 300, "Keep the note to 300 characters."
 
-pub table Seat | one: Str     | several: Str {
-  chair        | "chair"      | "chairs"
-  stool        | "high stool" | "high stools"
-  bench        | "bench"      | "benches"
+pub table Seat | label: Str    | one: Str     | several: Str {
+  chair        | "Chairs"      | "chair"      | "chairs"
+  stool        | "High stools" | "high stool" | "high stools"
+  bench        | "Benches"     | "bench"      | "benches"
 }
 
 pub table StandUse | label: Str {

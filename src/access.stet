@@ -3,6 +3,7 @@
 // the user is goes here.
 import calls
 import server/backend { Staff, User }
+import ../share/needs { Needs }
 import ../share/roles { Role }
 import ./rows { Instrument, Piece, Section }
 import ./state { State }
@@ -23,6 +24,20 @@ pub fn check_may_add_instrument(db: State, user: User) {
   if not (is_manager(user) or db.leads_a_section(user.id)) {
     fail calls.forbidden("Only a section leader or a stage manager can add an instrument.")
   }
+}
+
+// Returns what an entry says, or none if it's blank, to someone who may change it.
+pub fn own_needs(db: State, user_id: Str, piece_id: Str, section_id: Str) -> Needs? {
+  // The store's rules would all hold if every leader were refused, so this says who is let through.
+  claim succeeds == (db.leads(user_id, section_id) and db.pieces.row(piece_id) is not none)
+
+  _ = piece(db, piece_id)
+  name = section(db, section_id).details.name
+  if not db.leads(user_id, section_id) {
+    fail calls.forbidden("Only a leader of {name} can change its entries.")
+  }
+
+  db.entries.get((piece_id, section_id))?.needs
 }
 
 // ## Rows that anyone in the orchestra may read

@@ -36,6 +36,7 @@ const only_for_admins = """
 const not_for_players = """
   /_calls/* except /_calls/account/* /_calls/reset/* /_calls/session /_calls/sign_out
   /_calls/pieces/list /_calls/pieces/one /_calls/sections/list /_calls/instruments/list
+  /_calls/entries/sheet
   """
 
 const not_for_visitors = """

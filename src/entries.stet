@@ -1,0 +1,88 @@
+// What section leaders record for each piece.
+import calls { Edit, Seen }
+import server/backend { Tx, User }
+import ../share/needs { Needs }
+import ./access
+import ./lineup { Line, Load }
+import ./rows { Entry }
+import ./state { State }
+
+// `on_stage` leaves out the lines that are blank.
+pub data Sheet { lines: List<Line>, on_stage: List<Load> }
+
+export query sheet(_user: User, db: State, piece_id: Text) -> Sheet {
+  _ = access.piece(db, piece_id)
+  Sheet {
+    lines: lineup.lines_of(db, piece_id),
+    on_stage: lineup.loads(db, lineup.setup_of(db, piece_id).counts),
+  }
+}
+
+// Fills in an entry, or corrects it. The Edit begins from none if the leader saw a blank.
+export mutation save(
+  edit db: State,
+  edit tx: Tx,
+  piece_id: Text,
+  section_id: Text,
+  change: Edit<Needs?>,
+) -> Needs? {
+  saved = access.own_needs(db, tx.user_id, piece_id, section_id)
+  needs = change.over(saved) else fail calls.invalid("Enter how many players the piece needs.")
+  record(edit db, piece_id, section_id, needs, tx.user_id, tx.now)
+  needs
+}
+
+// The short way to fill in a blank for a piece that the section doesn't play.
+export mutation mark_tacet(edit db: State, edit tx: Tx, piece_id: Text, section_id: Text) {
+  if access.own_needs(db, tx.user_id, piece_id, section_id) is not none {
+    fail calls.invalid("Someone has just filled that in. Check it, and correct it if it's wrong.")
+  }
+
+  record(edit db, piece_id, section_id, Needs { players: 0 }, tx.user_id, tx.now)
+}
+
+// Makes an entry blank again, for a leader who is no longer sure of it.
+export mutation clear(
+  edit db: State,
+  edit tx: Tx,
+  piece_id: Text,
+  section_id: Text,
+  seen: Seen<Needs?>,
+) {
+  claim db.entries.differs_only_at((old db).entries, (piece_id, section_id))
+
+  seen.check_unchanged(access.own_needs(db, tx.user_id, piece_id, section_id))
+  db.entries.remove((piece_id, section_id))
+}
+
+fn record(
+  edit db: State,
+  piece_id: Text,
+  section_id: Text,
+  needs: Needs,
+  author_id: Str,
+  now: Moment,
+) {
+  // The leader's answer is saved, and every other entry stays as it was. So edits to different
+  // sections both survive, whichever arrives first.
+  claim if succeeds { db.entries.row((piece_id, section_id))?.needs == needs }
+  claim db.entries.differs_only_at((old db).entries, (piece_id, section_id))
+
+  check_instruments(db, needs)
+  previous = db.entries.get((piece_id, section_id))?.needs
+
+  // Saving the form as it was isn't a correction.
+  if previous == needs { return }
+  db.entries.put((piece_id, section_id), Entry { needs, previous, author_id, saved_at: now })
+}
+
+fn check_instruments(db: State, needs: Needs) {
+  var listed = Set<Text>()
+  for need in needs.instruments {
+    instrument = db.instruments.get(need.instrument_id)
+      else fail calls.invalid("One of those instruments has been taken off the orchestra's list.")
+    if not listed.add(need.instrument_id) {
+      fail calls.invalid("{instrument.name} is listed twice.")
+    }
+  }
+}

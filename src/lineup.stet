@@ -1,0 +1,81 @@
+// Feeds a piece's saved entries to staging.stet, and puts names to the counts that come back.
+import extra/text_order
+import ../share/families { Family }
+import ../share/needs { Needs, Seating }
+import ./account
+import ./rows { Section }
+import ./sections
+import ./staging { Counts, Item, Part, Setup }
+import ./state { State }
+
+// Some of one item. `name` heads a row, as "Chairs" does, and `text` reads as "12 chairs".
+pub data Load { key item: Item, name: Text, count: Int, text: Text }
+
+pub data ShownEntry { needs: Needs, loads: List<Load>, author: Text, saved_at: Moment }
+
+// One section's line on a piece's sheet. `entry` is none while it's blank.
+pub data Line {
+  key section_id: Text,
+  section: Text,
+  family: Family,
+  seating: Seating,
+  leader_names: List<Text>,
+  entry: ShownEntry?,
+}
+
+// This goes by the sections and not by the entries, so that a section with no entry is noticed.
+pub fn setup_of(db: State, piece_id: Str) -> Setup {
+  staging.setup_for(sections.in_score_order(db).map(((section_id, section)) => Part {
+    section_id,
+    seating: section.details.seating,
+    needs: db.entries.get((piece_id, section_id))?.needs,
+  }))
+}
+
+pub fn lines_of(db: State, piece_id: Str) -> List<Line> {
+  sections.in_score_order(db).map(((id, section)) => line_of(db, piece_id, id, section))
+}
+
+pub fn line_of(db: State, piece_id: Str, section_id: Str, section: Section) -> Line {
+  details = section.details
+  Line {
+    section_id,
+    section: details.name,
+    family: details.family,
+    seating: details.seating,
+    leader_names: sections.leader_names(db, section),
+    entry: db.entries.get((piece_id, section_id)).map(entry => ShownEntry {
+      needs: entry.needs,
+      loads: loads_for(db, Part { section_id, seating: details.seating, needs: entry.needs }),
+      author: account.name_of(db, entry.author_id),
+      saved_at: entry.saved_at,
+    }),
+  }
+}
+
+fn loads_for(db: State, part: Part) -> List<Load> { loads(db, staging.setup_for([part]).counts) }
+
+// Lists the seats, then the stands, and then the instruments by name.
+pub fn loads(db: State, counts: Counts) -> List<Load> {
+  counts.map((item, count) => load(db, item, count)).sorted_by(it => match it.item {
+    :seat(seat) => (0, Int(seat), Text(""))
+    :stand => (1, 0, Text(""))
+    :instrument(_) => (2, 0, text_order.sort_key(it.name))
+  })
+}
+
+fn load(db: State, item: Item, count: Int) -> Load {
+  match item {
+    :seat(seat) => Load {
+      item,
+      name: seat.label,
+      count,
+      text: count.with_noun(seat.one, seat.several),
+    }
+    :stand => Load { item, name: "Stands", count, text: count.with_noun("stand", "stands") }
+    :instrument(id) => {
+      name: Text = db.instruments.get(id)?.name else "A removed instrument"
+      Load { item, name, count, text: if count == 1 { name } else { "{name} × {count}" } }
+    }
+  }
+}
