@@ -3,7 +3,11 @@
 /* The red of a concert hall's seats, on the paper of a printed program. */
 @palette { color: #8c1d35; gray: warm }
 
-:root { --font-heading: "Iowan Old Style", "Palatino Linotype", Palatino, Georgia, serif }
+:root {
+  --font-heading: "Iowan Old Style", "Palatino Linotype", Palatino, Georgia, serif;
+  --blank: light-dark(#8a5a00, #f0bf5e);
+  --blank-fill: light-dark(#fdf3dc, #3a2e14);
+}
 
 .brand { font-family: var(--font-heading); font-size: 1.1rem }
 .me { display: flex; align-items: center; gap: .5rem; color: inherit; text-decoration: none }
@@ -25,11 +29,23 @@
 h2.family { margin-bottom: .35rem; color: var(--muted-foreground); font: 600 .75rem/1.5 var(--font-sans); letter-spacing: .07em; text-transform: uppercase }
 h2.family::before { content: ""; display: inline-block; width: .6rem; height: .6rem; margin-inline-end: .5rem; border-radius: 50%; background: var(--family) }
 
+/* Entries. Amber and a dashed edge always mean that something is still to be filled in. */
+.players { display: inline-grid; place-items: center; flex: none; width: 2.9rem; height: 2.1rem; border-radius: var(--radius); background: var(--muted); font-weight: 600; font-variant-numeric: tabular-nums }
+.players.is-tacet { background: none; color: var(--muted-foreground); font: italic .95rem var(--font-heading) }
+.players.is-blank { border: 1.5px dashed var(--blank); background: var(--blank-fill); color: var(--blank) }
+.lines .needs, .lines q { display: block; font-size: .9em }
+.lines q { color: var(--muted-foreground); font-style: italic }
+.totals { display: grid; grid-template-columns: 1fr; gap: 0 }
+.totals > div { display: flex; justify-content: space-between; gap: 1rem; padding-block: .35rem; border-top: 1px solid var(--border) }
+.totals dd { margin: 0; font-weight: 600; font-variant-numeric: tabular-nums }
+
 /* Forms in dialogs */
 .form-dialog { width: 34rem }
 .form-dialog hgroup { margin-bottom: 1.25rem }
 .field-row { display: grid; gap: 1rem; grid-template-columns: repeat(auto-fit, minmax(5.5rem, 1fr)); align-items: start }
 .picker { display: grid; gap: .375rem }
+.instrument-need > span { flex: 1 }
+.instrument-need > input { flex: none; width: 4.5rem }
 .save-or-cancel .end { margin-inline-start: auto }
 
 /* Signing in */

@@ -19,6 +19,10 @@ pub fn may_change_account(staff: Staff, id: Str, rank: Int) -> Bool {
   rank < staff.role or (rank == staff.role and staff.role >= Role.admin.rank and id != staff.id)
 }
 
+pub fn led_section_ids(db: State, user: User) -> List<Text> {
+  db.sections.all().keys().filter(id => db.leads(user.id, id))
+}
+
 // A leader shouldn't have to wait for the stage manager before they can ask for a cimbalom.
 pub fn check_may_add_instrument(db: State, user: User) {
   if not (is_manager(user) or db.leads_a_section(user.id)) {

@@ -1,9 +1,17 @@
+import calls { Seen }
 import server/access_test { Customer }
 import server/scenarios { anonymous }
 import server/two_worlds
+import ../share/needs { Needs }
 import ./account { joined, signed_in }
+import ./company { fill_in, playing }
 import ./main { play }
 import ./people { invited }
+import ./pieces { PieceDetails }
+import ./sections { details_of }
+import ./standard_orchestra
+import ./instruments
+import ./entries
 
 // The whole orchestra works on the same data, so what this tests is the roles. It finds each export
 // by itself, and fails if a player or someone who has left can use one that isn't listed for them.
@@ -24,6 +32,8 @@ test "only a stage manager can tell what someone's email address is" with scenar
       () => admin.post_call(Server.people.invite("Ann", "ann@example.com", :player)),
       () => admin.post_call(Server.people.invite("Ann", "amy@example.com", :player)),
     )
+    _ = bo.post_call(Server.standard_orchestra.set_up())
+    _ = anonymous().post_call(Server.standard_orchestra.set_up())
   })
 }
 
@@ -39,6 +49,8 @@ const not_for_players = """
   /_calls/entries/sheet
   """
 
+const not_for_leaders = "{not_for_players} /_calls/entries/* /_calls/instruments/add"
+
 const not_for_visitors = """
   /_calls/* except /_calls/account/join /_calls/account/sign_in /_calls/reset/* /_calls/session
   /_calls/sign_out
@@ -53,15 +65,28 @@ fn set_up_users(name: Str) -> Customer {
   admin.send(Server.people.set_disabled(leaver_id, true))
   signed_out = signed_in(name)
   expect signed_out.post("/_calls/sign_out", "").status() == 204
+  leader = leader_with_entries(manager, name)
   Customer {
-    people: [copy player],
+    people: [copy leader, copy player],
     staff: [admin, copy manager],
     staff_only: ["/_calls/people/*"],
     refused: [
       (signed_out, not_for_visitors),
       (leaver, not_for_visitors),
       (player, not_for_players),
+      (leader, not_for_leaders),
       (manager, only_for_admins),
     ],
   }
+}
+
+fn leader_with_entries(manager: scenarios.TestClient, name: Str) -> scenarios.TestClient {
+  (leader, leader_id) = invited("leader-{name}")
+  section = manager.send(Server.sections.add(details_of("{name} horns", :brass, [leader_id])))
+  piece = manager.send(Server.pieces.add(PieceDetails { title: "{name} suite", composer: name }))
+  alphorn = leader.send(Server.instruments.add("{name} alphorn"))
+  leader.send(Server.entries.mark_tacet(piece, section))
+  leader.send(Server.entries.clear(piece, section, Seen.of(some(Needs { players: 0 }))))
+  fill_in(leader, piece, section, playing(1, alphorn, 1))
+  leader
 }

@@ -12,12 +12,12 @@ pub type UserName = rows.UserName
 pub fn name_of(db: State, user_id: Str) -> UserName { db.names.get(user_id) else "Someone" }
 
 // Who the user is, and so which buttons the page offers them.
-pub data Me { name: UserName, is_leader: Bool, is_manager: Bool, is_admin: Bool }
+pub data Me { name: UserName, led_section_ids: List<Text>, is_manager: Bool, is_admin: Bool }
 
 export query me(user: User, db: State) -> Me {
   Me {
     name: name_of(db, user.id),
-    is_leader: db.leads_a_section(user.id),
+    led_section_ids: access.led_section_ids(db, user),
     is_manager: access.is_manager(user),
     is_admin: access.is_admin(user),
   }

@@ -13,7 +13,7 @@ pub view InstrumentList(listed: List<ListedInstrument>, me: Me) {
       <h2>"Large instruments"</h2>
       <p>"Every section picks from this list, so nothing is packed twice."</p>
     </hgroup>
-    if me.is_manager or me.is_leader {
+    if me.is_manager or not me.led_section_ids.is_empty() {
       <form
         class="row"
         on.submit={

@@ -1,9 +1,15 @@
 // One piece, and what each section needs for it.
 import calls
+import locale
 import router
 import widgets/dialog
+import ../../share/families { Family }
 import ../../src/account
+import ../../src/entries { Sheet }
+import ../../src/lineup { Line }
 import ../../src/pieces { ListedPiece }
+import ./entry_form { EntryDialog }
+import ./entry_parts { EntryButtons, EntrySummary, PlayerCount, Signature }
 import ./layout { Shell }
 import ./parts { EditOrRemove }
 import ./piece_form { PieceDialog }
@@ -12,9 +18,32 @@ import ./wording
 view PieceScreen(id: Text) at "/pieces/{id}" in Shell {
   live me = await Server.account.me()
   live piece = await Server.pieces.one(id)
+  live sheet = await Server.entries.sheet(id)
 
   <title>{@piece.details.title}</title>
   <PieceHeader piece={@piece} may_edit={@me.is_manager}/>
+  <div class="with-aside">
+    <div class="families">
+      if @sheet.lines.is_empty() { <p class="empty">"The orchestra has no sections yet."</p> }
+      for family in Family.all key family {
+        lines = @sheet.lines.filter(line => line.family == family)
+        if lines.is_empty() { continue }
+        <div>
+          <h2 class="family family-{family.name}">{family.label}</h2>
+          <ul class="list lines">
+            for line in lines {
+              <LineRow
+                piece={@piece}
+                line={line}
+                may_edit={@me.led_section_ids.has(line.section_id)}
+              />
+            }
+          </ul>
+        </div>
+      }
+    </div>
+    <Totals sheet={@sheet} players={@piece.players}/>
+  </div>
 }
 
 view PieceHeader(piece: ListedPiece, may_edit: Bool) {
@@ -46,4 +75,60 @@ view PieceHeader(piece: ListedPiece, may_edit: Bool) {
   if @is_editing {
     <PieceDialog piece={piece} on.close={@is_editing = false}/>
   }
+}
+
+view LineRow(piece: ListedPiece, line: Line, may_edit: Bool) {
+  var is_editing = false
+
+  <li tabindex="-1">
+    <PlayerCount players={line.entry?.needs.players}/>
+    <div>
+      <strong>{line.section}</strong>
+      if line.entry is some(entry) {
+        <EntrySummary entry={entry}/>
+      } else if line.leader_names.is_empty() {
+        <span class="needs warning">"Not filled in, and has no leader"</span>
+      } else {
+        <span class="needs warning">
+          "Waiting for {locale.list(line.leader_names, :disjunction)}"
+        </span>
+      }
+    </div>
+    if line.entry is some(entry) { <Signature entry={entry}/> }
+    if may_edit {
+      <EntryButtons
+        piece_id={piece.id}
+        line={line}
+        subject={line.section}
+        on.open={@is_editing = true}
+      />
+    }
+    if @is_editing {
+      <EntryDialog
+        piece_id={piece.id}
+        piece_title={piece.details.title}
+        line={line}
+        on.close={@is_editing = false}
+      />
+    }
+  </li>
+}
+
+view Totals(sheet: Sheet, players: Int) {
+  live blank_count = sheet.lines.count(line => line.entry is none)
+
+  <aside class="card stack">
+    <h2>"On stage"</h2>
+    if @blank_count > 0 {
+      <p class="alert warning">
+        "With {@blank_count.with_noun("section", "sections")} still to fill in, these may grow."
+      </p>
+    }
+    <dl class="totals">
+      <div><dt>"Players"</dt><dd>{wording.figure(players, @blank_count == 0)}</dd></div>
+      for load in sheet.on_stage {
+        <div><dt>{load.name}</dt><dd>{wording.figure(load.count, @blank_count == 0)}</dd></div>
+      }
+    </dl>
+  </aside>
 }

@@ -1,4 +1,5 @@
 // Phrases that several screens use.
+import ../../src/lineup { Load }
 import ../../src/pieces { PieceDetails }
 
 pub fn byline(piece: PieceDetails) -> Text {
@@ -20,4 +21,8 @@ pub fn entries_go_too(count: Int) -> Text {
   } else {
     "Its {count.with_noun("entry", "entries")} will go too."
   }
+}
+
+pub fn loads(listed: [Load]) -> Text {
+  if listed.is_empty() { "Nothing to set out" } else { listed.map(load => load.text).join(", ") }
 }
