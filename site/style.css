@@ -15,6 +15,7 @@
 .columns.top { align-items: start }
 .with-aside { display: grid; gap: 2rem 3rem; grid-template-columns: minmax(0, 1fr); align-items: start }
 @media (width > 56rem) { .with-aside { grid-template-columns: minmax(0, 1fr) 22rem } }
+.list > li { align-items: center }
 .list.compact > li { min-height: 2.4rem; padding-block: .1rem }
 .actions { display: inline-flex; align-items: center; gap: .25rem; flex: none }
 
@@ -37,6 +38,7 @@ h2.family::before { content: ""; display: inline-block; width: .6rem; height: .6
 .lines q { color: var(--muted-foreground); font-style: italic }
 .totals { display: grid; grid-template-columns: 1fr; gap: 0 }
 .totals > div { display: flex; justify-content: space-between; gap: 1rem; padding-block: .35rem; border-top: 1px solid var(--border) }
+.totals dt { color: inherit; font-size: inherit }
 .totals dd { margin: 0; font-weight: 600; font-variant-numeric: tabular-nums }
 
 /* Forms in dialogs */
@@ -44,7 +46,8 @@ h2.family::before { content: ""; display: inline-block; width: .6rem; height: .6
 .form-dialog hgroup { margin-bottom: 1.25rem }
 .field-row { display: grid; gap: 1rem; grid-template-columns: repeat(auto-fit, minmax(5.5rem, 1fr)); align-items: start }
 .picker { display: grid; gap: .375rem }
-.instrument-need > span { flex: 1 }
+.picker small { white-space: normal }
+.instrument-need > span { padding-inline-start: .7rem; font-weight: 600; flex: 1 }
 .instrument-need > input { flex: none; width: 4.5rem }
 .save-or-cancel .end { margin-inline-start: auto }
 

@@ -33,7 +33,7 @@ test "a blank and a tacet look different, and a blank leaves the totals open" {
     fill_in(it.ann, it.overture, it.violas, Needs { players: 9 })
     tab = it.bo.open_tab("/pieces/{it.overture}")
     expect tab.count(css(".lines button")) == 2
-    tab.click("Not playing: Horns")
+    tab.click("Mark tacet: Horns")
     expect tab.texts(css(".lines .players")) == ["tacet", "?", "9"]
     expect tab.texts(css(".lines .needs"))
       == ["Not playing", "Waiting for cy", "9 chairs, 5 stands"]
@@ -56,12 +56,12 @@ test "a leader fills in an entry, corrects it, and clears it" {
     tab.click("Save")
     expect tab.is_visible("9 chairs, 5 stands")
 
-    tab.click("Correct Violas")
+    tab.click("Edit Violas")
     tab.type("Stands", "6")
     tab.click("Save")
     expect tab.is_visible("9 chairs, 6 stands")
 
-    tab.click("Correct Violas")
+    tab.click("Edit Violas")
     tab.click("Clear entry")
     tab.click("Clear")
     expect tab.is_visible("Waiting for ann") and not tab.is_visible("Save")

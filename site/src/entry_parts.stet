@@ -33,15 +33,15 @@ pub view EntryButtons(piece_id: Text, line: Line, subject: Str, on.open) {
   <span class="actions">
     if line.entry is none {
       <button
-        class="ghost small"
-        aria-label="Not playing: {subject}"
+        class="small"
+        aria-label="Mark tacet: {subject}"
         on.click={await Server.entries.mark_tacet(piece_id, line.section_id)}
       >
-        "Not playing"
+        "Mark tacet"
       </button>
       <button class="small" aria-label="Fill in {subject}" on.click={on.open()}>"Fill in"</button>
     } else {
-      <button class="small" aria-label="Correct {subject}" on.click={on.open()}>"Correct"</button>
+      <button class="small" aria-label="Edit {subject}" on.click={on.open()}>"Edit"</button>
     }
   </span>
 }
