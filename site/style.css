@@ -41,6 +41,18 @@ h2.family::before { content: ""; display: inline-block; width: .6rem; height: .6
 .totals dt { color: inherit; font-size: inherit }
 .totals dd { margin: 0; font-weight: 600; font-variant-numeric: tabular-nums }
 
+/* Programs */
+.bills { display: grid; gap: 1.25rem; grid-template-columns: repeat(auto-fill, minmax(min(19rem, 100%), 1fr)); padding: 0; list-style: none }
+.bill { position: relative; display: flex; flex-direction: column; align-items: center; gap: 1.1rem; padding: 1.6rem 1.4rem 1.4rem; border-top: 4px solid var(--primary); text-align: center; overflow-wrap: anywhere }
+.bill:hover { box-shadow: 0 4px 18px #0002 }
+.past .bill { border-top-color: var(--border) }
+.bill h2 { font: 600 1.4rem/1.25 var(--font-heading) }
+.bill h2 a { color: inherit; text-decoration: none }
+.bill h2 a::after { content: ""; position: absolute; inset: 0 }
+.bill ol { flex: 1; display: grid; align-content: start; gap: .6rem; width: 100%; margin: 0; padding: 1.1rem 0 0; border-top: 1px solid var(--border); list-style: none; font: 1.05rem/1.3 var(--font-heading) }
+.composer { display: block; color: var(--primary-text); font: 600 .7rem/1.5 var(--font-sans); letter-spacing: .1em; text-transform: uppercase }
+.intermission { color: var(--muted-foreground); font: italic 1rem var(--font-heading) }
+
 /* Forms in dialogs */
 .form-dialog { width: 34rem }
 .form-dialog hgroup { margin-bottom: 1.25rem }

@@ -5,7 +5,7 @@ import calls
 import server/backend { Staff, User }
 import ../share/needs { Needs }
 import ../share/roles { Role }
-import ./rows { Instrument, Piece, Section }
+import ./rows { Instrument, Piece, Program, Section }
 import ./state { State }
 
 pub fn is_manager(user: User) -> Bool { user.role >= Role.stage_manager.rank }
@@ -56,4 +56,8 @@ pub fn instrument(db: State, id: Str) -> Instrument {
 
 pub fn piece(db: State, id: Str) -> Piece {
   db.pieces.get(id) else fail calls.not_found("That piece isn't in the repertoire.")
+}
+
+pub fn program(db: State, id: Str) -> Program {
+  db.programs.get(id) else fail calls.not_found("That program has been removed.")
 }

@@ -24,9 +24,7 @@ export query list(_user: User, db: State) -> List<ListedPiece> {
   by_composer(db).map(((id, piece)) => listed(db, id, piece))
 }
 
-export query one(_user: User, db: State, id: Text) -> ListedPiece {
-  listed(db, id, access.piece(db, id))
-}
+export query one(_user: User, db: State, id: Text) -> ListedPiece { with_id(db, id) }
 
 export mutation add(_: Staff, edit db: State, edit tx: Tx, details: PieceDetails) -> Text {
   id = tx.new_id()
@@ -49,7 +47,7 @@ export mutation update(
 
 export mutation remove(_: Staff, edit db: State, seen: Seen<ListedPiece>) {
   id = seen.value.id
-  seen.check_unchanged(listed(db, id, access.piece(db, id)))
+  seen.check_unchanged(with_id(db, id))
   if db.programs.all().values().first_where(it => it.plays(id)) is some(program) {
     fail calls.invalid("Take it out of “{program.details.title}” first.")
   }
@@ -63,6 +61,8 @@ pub fn by_composer(db: State) -> List<(Text, Piece)> {
   text_order.sort_by(edit pieces, ((_, piece)) => "{piece.details.composer} {piece.details.title}")
   pieces
 }
+
+pub fn with_id(db: State, id: Str) -> ListedPiece { listed(db, id, access.piece(db, id)) }
 
 fn listed(db: State, id: Str, piece: Piece) -> ListedPiece {
   entries = db.entries.all().under(id).values()

@@ -11,17 +11,17 @@ test "a visitor can't read the repertoire" with scenarios {
 
 test "the repertoire starts empty, and a sign-out clears every tab" with scenarios, test_tabs {
   play(() => {
-    tab = open_tab("/")
+    tab = open_tab("/pieces")
     join_by_form(tab, "ann")
     expect tab.is_visible("There are no pieces yet.")
-    open_tab("/").click("Sign out")
+    open_tab("/pieces").click("Sign out")
     expect tab.is_visible("Sign in") and not tab.is_visible("There are no pieces yet.")
   })
 }
 
 test "a stage manager adds a piece, corrects it, and removes it" with scenarios, test_tabs {
   play(() => {
-    tab = signed_in("admin").open_tab("/")
+    tab = signed_in("admin").open_tab("/pieces")
     tab.click("New piece")
     tab.type("Title", "Boléro")
     tab.type(role(:field, "Composer"), "Ravel")

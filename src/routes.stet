@@ -7,6 +7,7 @@ import ./entries
 import ./instruments
 import ./people
 import ./pieces
+import ./programs
 import ./reset
 import ./sections
 import ./standard_orchestra
@@ -26,6 +27,7 @@ pub fn add(edit router: backend.Router) {
   instruments.add_routes(edit router)
   people.add_routes(edit router)
   pieces.add_routes(edit router)
+  programs.add_routes(edit router)
   reset.add_routes(edit router)
   sections.add_routes(edit router)
   standard_orchestra.add_routes(edit router)

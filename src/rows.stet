@@ -53,3 +53,13 @@ pub data Program { details: ProgramDetails, slots: List<Slot> = [], loaded: Coun
 pub fn Program.plays(self, piece_id: Str) -> Bool {
   @slots.any(slot => slot.feature is :piece(id) and id == piece_id)
 }
+
+// In concert order, and just once for a piece that's repeated.
+pub fn Program.piece_ids(self) -> List<Text> {
+  var ids = List<Text>()
+  for slot in @slots {
+    if slot.feature is :piece(id) and not ids.has(id) { ids.push(id) }
+  }
+
+  ids
+}

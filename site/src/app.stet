@@ -7,6 +7,8 @@ import ./account_screen
 import ./orchestra_screen
 import ./people_screen
 import ./piece_screen
+import ./program_screen
+import ./programs_screen
 import ./repertoire_screen
 import ./reset_screens
 import ./sign_in { SignInForm }

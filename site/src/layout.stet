@@ -31,7 +31,10 @@ pub view Shell(children: view()) in Layout {
     <header>
       <Brand/>
       <nav>
-        <NavLink href="/" area="" label="Repertoire"><Icon name={icons.library}/></NavLink>
+        <NavLink href="/" area="programs" label="Programs"><Icon name={icons.list_music}/></NavLink>
+        <NavLink href="/pieces" area="pieces" label="Repertoire">
+          <Icon name={icons.library}/>
+        </NavLink>
         <NavLink href="/orchestra" area="orchestra" label="Orchestra">
           <Icon name={icons.armchair}/>
         </NavLink>
@@ -63,7 +66,7 @@ pub view Shell(children: view()) in Layout {
 
 // `area` is the first segment of the addresses that the link stands for.
 view NavLink(area: Str, label: Str, children: view(), ...a) {
-  <a aria-current={if (router.segments().first() else "") == area { "page" }} ...>
+  <a aria-current={if (router.segments().first() else "programs") == area { "page" }} ...>
     children()
     {label}
   </a>

@@ -62,7 +62,7 @@ view PieceHeader(piece: ListedPiece, may_edit: Bool) {
       is_destructive: true,
     ) {
       await Server.pieces.remove(@decision.seen)
-      router.replace("/")
+      router.replace("/pieces")
     }
   }
 

@@ -24,7 +24,7 @@ fn PieceRow.new(piece: ListedPiece) -> PieceRow {
   }
 }
 
-view RepertoireScreen() at "/" in Shell {
+view RepertoireScreen() at "/pieces" in Shell {
   live me = await Server.account.me()
   live repertoire = await Server.pieces.list()
   live columns = [

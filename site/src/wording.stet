@@ -1,6 +1,8 @@
 // Phrases that several screens use.
+import locale
 import ../../src/lineup { Load }
 import ../../src/pieces { PieceDetails }
+import ../../src/programs { ProgramDetails }
 
 pub fn byline(piece: PieceDetails) -> Text {
   if piece.minutes is some(minutes) {
@@ -25,4 +27,14 @@ pub fn entries_go_too(count: Int) -> Text {
 
 pub fn loads(listed: [Load]) -> Text {
   if listed.is_empty() { "Nothing to set out" } else { listed.map(load => load.text).join(", ") }
+}
+
+pub fn when_and_where(program: ProgramDetails) -> Text {
+  day = if program.date is some(date) { locale.date(date) } else { "No date yet" }
+  if program.venue.is_blank() { day } else { "{day} · {program.venue}" }
+}
+
+// A tour's concerts often share a title.
+pub fn program_label(program: ProgramDetails) -> Text {
+  "{program.title} ({when_and_where(program)})"
 }

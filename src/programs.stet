@@ -1,0 +1,85 @@
+// The concerts' programs. running_order.stet changes what's in one.
+import calls { Edit, Seen }
+import server/backend { Staff, Tx, User }
+import ./access
+import ./pieces { ListedPiece }
+import ./rows { Program, Slot }
+import ./state { State }
+
+pub type ProgramDetails = rows.ProgramDetails
+
+// What a stage manager has made of a program, and so what they decide on when they remove it.
+pub data Outline { id: Text, details: ProgramDetails, slot_ids: List<Text> }
+
+// `piece` is none for an intermission.
+pub data ListedSlot { key id: Text, piece: ListedPiece? }
+
+pub data ListedProgram { outline: Outline, slots: List<ListedSlot>, blank_count: Int }
+
+// Gives the programs by date, and then those that have none.
+export query list(_user: User, db: State) -> List<ListedProgram> {
+  by_date(db).map(((id, program)) => listed(db, id, program))
+}
+
+export query one(_user: User, db: State, id: Text) -> ListedProgram {
+  listed(db, id, access.program(db, id))
+}
+
+// On tour, most concerts repeat an earlier one, so a program can begin with another's running
+// order.
+export mutation add(
+  _: Staff,
+  edit db: State,
+  edit tx: Tx,
+  details: ProgramDetails,
+  same_as: Text?,
+) -> Text {
+  var slots = List<Slot>()
+  if same_as is some(other_id) { slots = access.program(db, other_id).slots }
+  id = tx.new_id()
+  db.programs.insert(id, Program { details, slots })
+  id
+}
+
+export mutation update(
+  _: Staff,
+  edit db: State,
+  id: Text,
+  change: Edit<ProgramDetails>,
+) -> ProgramDetails {
+  program = access.program(db, id)
+  details = change.over(program.details)
+  db.programs.put(id, Program { ..program, details })
+  details
+}
+
+export mutation remove(_: Staff, edit db: State, seen: Seen<Outline>) {
+  id = seen.value.id
+  seen.check_unchanged(outline(id, access.program(db, id)))
+  db.programs.remove(id)
+}
+
+pub fn by_date(db: State) -> List<(Text, Program)> {
+  db.programs.all().to_list().sorted_by(((_, program)) => {
+    if program.details.date is some(date) {
+      (0, date.year, date.month, date.day)
+    } else {
+      (1, 0, 0, 0)
+    }
+  })
+}
+
+fn outline(id: Str, program: Program) -> Outline {
+  Outline { id, details: program.details, slot_ids: program.slots.map(slot => slot.id) }
+}
+
+fn listed(db: State, id: Str, program: Program) -> ListedProgram {
+  ListedProgram {
+    outline: outline(id, program),
+    slots: program.slots.map(slot => match slot.feature {
+      :piece(piece_id) => ListedSlot { id: slot.id, piece: pieces.with_id(db, piece_id) }
+      :intermission => ListedSlot { id: slot.id, piece: none }
+    }),
+    blank_count: program.piece_ids().sum(piece_id => pieces.with_id(db, piece_id).blank_count),
+  }
+}
