@@ -52,6 +52,7 @@ h2.family::before { content: ""; display: inline-block; width: .6rem; height: .6
 .bill ol { flex: 1; display: grid; align-content: start; gap: .6rem; width: 100%; margin: 0; padding: 1.1rem 0 0; border-top: 1px solid var(--border); list-style: none; font: 1.05rem/1.3 var(--font-heading) }
 .composer { display: block; color: var(--primary-text); font: 600 .7rem/1.5 var(--font-sans); letter-spacing: .1em; text-transform: uppercase }
 .intermission { color: var(--muted-foreground); font: italic 1rem var(--font-heading) }
+.slot { flex: 1; display: grid; min-width: 0; overflow-wrap: anywhere }
 
 /* Forms in dialogs */
 .form-dialog { width: 34rem }

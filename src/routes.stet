@@ -9,6 +9,7 @@ import ./people
 import ./pieces
 import ./programs
 import ./reset
+import ./running_order
 import ./sections
 import ./standard_orchestra
 import ./state { database }
@@ -29,6 +30,7 @@ pub fn add(edit router: backend.Router) {
   pieces.add_routes(edit router)
   programs.add_routes(edit router)
   reset.add_routes(edit router)
+  running_order.add_routes(edit router)
   sections.add_routes(edit router)
   standard_orchestra.add_routes(edit router)
   backend.add_sign_out(edit router, database)

@@ -5,6 +5,7 @@ import widgets/dialog
 import ../../src/account
 import ../../src/programs { Outline }
 import ./layout { Shell }
+import ./order_editor { RunningOrder }
 import ./parts { EditOrRemove }
 import ./program_form { ProgramDialog }
 import ./today { is_past }
@@ -19,6 +20,7 @@ view ProgramScreen(id: Text) at "/programs/{id}" in Shell {
   if is_past(@program.outline.details.date) {
     <p class="alert">"This concert is over. Its figures follow the entries as they are today."</p>
   }
+  <RunningOrder program_id={id} slots={@program.slots} may_edit={@me.is_manager}/>
 }
 
 view ProgramHeader(program: Outline, may_edit: Bool) {

@@ -1,0 +1,37 @@
+// Putting a program's pieces in concert order. Each change names its slots by id, and never sends
+// the whole order, so it can't undo another stage manager's.
+import calls
+import server/backend { Staff, Tx }
+import ../share/ordering
+import ./access
+import ./rows { Slot }
+import ./state { State }
+
+export mutation add_piece(_: Staff, edit db: State, edit tx: Tx, program_id: Text, piece_id: Text) {
+  _ = access.piece(db, piece_id)
+  append(edit db, program_id, Slot { id: tx.new_id(), feature: :piece(piece_id) })
+}
+
+export mutation add_intermission(_: Staff, edit db: State, edit tx: Tx, program_id: Text) {
+  append(edit db, program_id, Slot { id: tx.new_id(), feature: :intermission })
+}
+
+// Puts a slot just before another, or last if `before_id` is none.
+export mutation move(_: Staff, edit db: State, program_id: Text, slot_id: Text, before_id: Text?) {
+  var program = access.program(db, program_id)
+  program.slots = ordering.moved(program.slots, slot => slot.id, slot_id, before_id)
+    else fail calls.invalid("The running order has just changed. Check it, and move that again.")
+  db.programs.put(program_id, program)
+}
+
+export mutation remove(_: Staff, edit db: State, program_id: Text, slot_id: Text) {
+  var program = access.program(db, program_id)
+  program.slots.retain(slot => slot.id != slot_id)
+  db.programs.put(program_id, program)
+}
+
+fn append(edit db: State, program_id: Str, slot: Slot) {
+  var program = access.program(db, program_id)
+  program.slots.push(slot)
+  db.programs.put(program_id, program)
+}

@@ -1,0 +1,97 @@
+import calls { Seen }
+import test_tabs { css, role, wait }
+import server/scenarios { TestClient }
+import ./company { new_company, rehearsed_company }
+import ./main { play }
+import ./pieces
+import ./programs { add_program }
+
+// Adds a program of these pieces, where "" stands for an intermission, and returns its id.
+pub fn program_of(
+  manager: TestClient,
+  piece_ids: List<Text>,
+  title: Str = "Gala",
+  date: Str = "",
+) -> Text {
+  id = add_program(manager, title, date)
+  for piece_id in piece_ids {
+    if piece_id.is_empty() {
+      manager.send(Server.running_order.add_intermission(id))
+    } else {
+      manager.send(Server.running_order.add_piece(id, piece_id))
+    }
+  }
+
+  id
+}
+
+pub fn titles_in(client: TestClient, program_id: Str) -> List<Text> {
+  slots = client.send(Server.programs.one(program_id)).slots
+  slots.map(slot => Text(slot.piece?.details.title else "Intermission"))
+}
+
+test "a stage manager adds pieces, reorders them, and takes one out" with scenarios, test_tabs {
+  play(() => {
+    it = new_company()
+    gala = program_of(it.sam, [it.symphony])
+    tab = it.sam.open_tab("/programs/{gala}")
+    tab.click("Add an intermission")
+    tab.type("Add a piece", "over web")
+    tab.click(role(:option, "Weber: Overture"))
+
+    tab.set_network(:late_request(5s))
+    tab.focus(css(".running-order li:last-child button:first-of-type"))
+    for key in ["enter", "arrowup", "arrowup", "enter"] { tab.press(key) }
+    expect tab.texts(css(".slot strong")) == ["Overture", "Symphony", "Intermission"]
+    tab.set_network(:ok)
+    wait(10s)
+
+    tab.click("Take out Intermission")
+    expect titles_in(it.sam, gala) == ["Overture", "Symphony"]
+  })
+}
+
+test "a new program can copy another's running order, and then goes its own way"
+    with scenarios, test_tabs {
+  play(() => {
+    it = new_company()
+    gala = program_of(it.sam, [it.overture, "", it.symphony, it.overture])
+    tab = it.sam.open_tab("/")
+    expect tab.texts(css(".bill li"))
+      == ["Weber Overture", "Intermission", "Price Symphony", "Weber Overture"]
+    expect tab.is_visible("6 to fill in")
+
+    tab.click("New program")
+    tab.type("Title", "Matinee")
+    tab.type("Copy the running order from", "Gala (No date yet)")
+    tab.click("Save")
+    tab.click("Take out Symphony")
+    expect tab.texts(css(".slot strong")) == ["Overture", "Intermission", "Overture"]
+    expect titles_in(it.sam, gala).size == 4
+  })
+}
+
+test "a move from a screen that's behind keeps a newer piece, or else is refused" with scenarios {
+  play(() => {
+    it = new_company()
+    gala = program_of(it.sam, [it.overture, it.symphony])
+    slots = it.sam.send(Server.programs.one(gala)).outline.slot_ids
+    it.sam.send(Server.running_order.add_piece(gala, it.nocturne))
+    it.sam.send(Server.running_order.move(gala, slots[1], slots[0]))
+    expect titles_in(it.sam, gala) == ["Symphony", "Overture", "Nocturne"]
+
+    it.sam.send(Server.running_order.remove(gala, slots[1]))
+    expect it.sam.send(Server.running_order.move(gala, slots[0], slots[1])) fails e
+      and e.message.contains("The running order has just changed.")
+  })
+}
+
+test "a piece stays in the repertoire while a program has it" with scenarios {
+  play(() => {
+    it = rehearsed_company()
+    _ = program_of(it.sam, [it.overture])
+    seen = Seen.of(it.sam.send(Server.pieces.one(it.overture)))
+    expect it.sam.send(Server.pieces.remove(seen)) fails e
+      and e.message == "Take it out of “Gala” first."
+  })
+}
