@@ -54,6 +54,31 @@ h2.family::before { content: ""; display: inline-block; width: .6rem; height: .6
 .intermission { color: var(--muted-foreground); font: italic 1rem var(--font-heading) }
 .slot { flex: 1; display: grid; min-width: 0; overflow-wrap: anywhere }
 
+/* The cues hang from a line that runs through the concert. */
+.cues { margin: 0; padding: 0; list-style: none }
+.cues > li { position: relative; display: grid; grid-template-columns: 2rem minmax(0, 1fr); gap: 1rem; margin: 0; padding-bottom: 1.4rem; break-inside: avoid }
+.cues > li:not(:last-child)::before { content: ""; position: absolute; inset-block: 0; inset-inline-start: calc(1rem - 1px); border-inline-start: 2px solid var(--border) }
+.cues .stack { --gap: .5rem; align-content: start; min-width: 0; overflow-wrap: anywhere }
+.marker { position: relative; display: grid; place-items: center; width: 2rem; height: 2rem; border: 2px solid var(--border); border-radius: 50%; background: var(--background); color: var(--muted-foreground) }
+.cue .marker { margin-top: 1.3rem; border-color: var(--primary); background: var(--primary); color: var(--primary-foreground); font-weight: 600; print-color-adjust: exact }
+.cue h3 { font: 600 1.3rem/1.25 var(--font-heading) }
+.cue h3 a { color: inherit; text-decoration: none }
+.cue h3 a:hover { text-decoration: underline }
+.on-stage { color: var(--muted-foreground) }
+.crew-note { padding-inline-start: .6rem; border-inline-start: 2px solid var(--primary) }
+.change h3 { font-size: 1rem; line-height: 2rem }
+.is-provisional .marker { border: 2px dashed var(--blank); background: var(--blank-fill); color: var(--blank) }
+.provisional { color: var(--blank); font-weight: 500 }
+.carry { display: grid; grid-template-columns: 5.2rem minmax(0, 1fr); align-items: baseline }
+.carry.off { --tone: light-dark(#a12a2a, #f29b9b) }
+.carry.on { --tone: light-dark(#1f6b45, #7fd3a5) }
+.carry.reseating { --tone: var(--muted-foreground) }
+.carry h4 { color: var(--tone); font-size: .7rem; letter-spacing: .06em; text-transform: uppercase }
+.carry ul { display: flex; flex-wrap: wrap; gap: .3rem; margin: 0; padding: 0; list-style: none }
+.carry li { margin: 0; padding: .15rem .6rem; border: 1px solid transparent; border-radius: 1rem; background: color-mix(in srgb, var(--tone) 11%, transparent); color: var(--tone); font-weight: 600 }
+.is-provisional .carry li { border: 1px dashed; background: none }
+.cues .carry.reseating li { padding: 0; margin-inline-end: .6rem; border: 0; background: none; font-size: .9em; font-weight: 400; line-height: 1.2 }
+
 /* Forms in dialogs */
 .form-dialog { width: 34rem }
 .form-dialog hgroup { margin-bottom: 1.25rem }

@@ -55,6 +55,13 @@ pub fn in_score_order(db: State) -> List<(Text, Section)> {
   db.sections.all().to_list().sorted_by(((_, section)) => Int(section.details.family))
 }
 
+// Names each of these sections once, in score order.
+pub fn names(db: State, ids: [Text]) -> List<Text> {
+  in_score_order(db)
+    .filter(((id, _)) => ids.has(id))
+    .map(((_, section)) => Text(section.details.name))
+}
+
 pub fn leader_names(db: State, section: Section) -> List<Text> {
   section.details.leader_ids.map(id => Text(account.name_of(db, id)))
 }

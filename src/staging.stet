@@ -16,7 +16,8 @@ pub data Part { section_id: Text, seating: Seating, needs: Needs? }
 // together so that nobody gets a total without learning whether it's finished.
 pub data Setup { counts: Counts = Map(), blank_section_ids: List<Text> = [] }
 
-pub data Changeover { carry_off: Counts, carry_on: Counts }
+// A changeover is only as sure as the setups on both sides of it.
+pub data Changeover { carry_off: Counts, carry_on: Counts, blank_section_ids: List<Text> }
 
 spec fn needed_by(part: Part, item: Item) -> Int {
   needs = part.needs else return 0
@@ -101,20 +102,49 @@ fn top_up(edit packed: Counts, wanted: Counts) {
   }
 }
 
-pub fn changeover(from: Counts, to: Counts) -> Changeover {
-  // It leaves exactly the next piece's setup.
-  claim every item: Item {
-    count_of(from, item) - count_of(result.carry_off, item) + count_of(result.carry_on, item)
+spec fn leaves_exactly(change: Changeover, from: Counts, to: Counts) -> Bool {
+  every item: Item {
+    count_of(from, item) - count_of(change.carry_off, item) + count_of(change.carry_on, item)
       == count_of(to, item)
   }
+}
+
+// Returns the changeover before each piece, and then the one that clears the stage.
+pub fn changeovers_for(setups: [Setup]) -> List<Changeover> {
+  claim result.size == setups.size + 1
+
+  // Every changeover leaves exactly the next piece's setup, and the stage is bare at both ends.
+  claim every i in 1..setups.size {
+    leaves_exactly(result[i], setups[i - 1].counts, setups[i].counts)
+  }
+
+  claim if setups.first() is some(first) { leaves_exactly(result[0], Map(), first.counts) }
+  claim if setups.last() is some(last) { leaves_exactly(result[setups.size], last.counts, Map()) }
+
+  bare = Setup {}
+  List.filled_by(
+    setups.size + 1,
+    i => changeover(setups.get(i - 1) else bare, setups.get(i) else bare),
+  )
+}
+
+fn changeover(from: Setup, to: Setup) -> Changeover {
+  claim leaves_exactly(result, from.counts, to.counts)
 
   // The crew is never sent for what isn't there, or to carry something off and then on again.
-  claim every item: Item { count_of(result.carry_off, item) <= count_of(from, item) }
+  claim every item: Item {
+    count_of(result.carry_off, item) <= count_of(from.counts, item)
+  }
+
   claim every item: Item {
     count_of(result.carry_off, item) == 0 or count_of(result.carry_on, item) == 0
   }
 
-  Changeover { carry_off: surplus(from, to), carry_on: surplus(to, from) }
+  Changeover {
+    carry_off: surplus(from.counts, to.counts),
+    carry_on: surplus(to.counts, from.counts),
+    blank_section_ids: from.blank_section_ids + to.blank_section_ids,
+  }
 }
 
 // What `counts` has beyond what `other` does.
@@ -135,6 +165,9 @@ fn surplus(counts: Counts, other: Counts) -> Counts {
 // played.
 pub proof fn the_wings_never_run_out(setups: [Setup], from: Size, to: Size, item: Item) {
   require from < setups.size and to < setups.size
-  claim count_of(changeover(setups[from].counts, setups[to].counts).carry_on, item)
+  claim count_of(changeover(setups[from], setups[to]).carry_on, item)
     <= count_of(packing_for(setups), item) - count_of(setups[from].counts, item)
+
+  prove count_of(setups[from].counts, item) <= count_of(packing_for(setups), item)
+  prove count_of(setups[to].counts, item) <= count_of(packing_for(setups), item)
 }

@@ -49,7 +49,7 @@ test "an empty program packs nothing" { expect packing_for([]).is_empty() }
 test "a changeover carries only the difference" {
   from = setup_for([part("violas", desks, Needs { players: 10 })])
   to = setup_for([part("violas", desks, with_celesta(9))])
-  change = changeover(from.counts, to.counts)
+  change = changeover(from, to)
   expect change.carry_off.keys() == [chair] and change.carry_off.values() == [1]
   expect change.carry_on.keys() == [:instrument("celesta")] and change.carry_on.values() == [1]
 }

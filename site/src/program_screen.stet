@@ -3,7 +3,9 @@ import calls
 import router
 import widgets/dialog
 import ../../src/account
+import ../../src/cue_sheet
 import ../../src/programs { Outline }
+import ./cue_list { CueList }
 import ./layout { Shell }
 import ./order_editor { RunningOrder }
 import ./parts { EditOrRemove }
@@ -14,13 +16,17 @@ import ./wording
 view ProgramScreen(id: Text) at "/programs/{id}" in Shell {
   live me = await Server.account.me()
   live program = await Server.programs.one(id)
+  live sheet = await Server.cue_sheet.of_program(id)
 
   <title>{@program.outline.details.title}</title>
   <ProgramHeader program={@program.outline} may_edit={@me.is_manager}/>
   if is_past(@program.outline.details.date) {
     <p class="alert">"This concert is over. Its figures follow the entries as they are today."</p>
   }
-  <RunningOrder program_id={id} slots={@program.slots} may_edit={@me.is_manager}/>
+  <div class="with-aside">
+    <CueList sheet={@sheet}/>
+    <RunningOrder program_id={id} slots={@program.slots} may_edit={@me.is_manager}/>
+  </div>
 }
 
 view ProgramHeader(program: Outline, may_edit: Bool) {

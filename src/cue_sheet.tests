@@ -1,0 +1,74 @@
+import calls { Seen }
+import test_tabs { BrowserTab, css }
+import server/scenarios { becomes_true }
+import ../share/needs { Needs }
+import ./company { fill_in, new_company, rehearsed_company }
+import ./main { play }
+import ./running_order { program_of }
+import ./entries
+
+with scenarios, test_tabs
+
+// One of a change's lists. The change before the concert is number 0.
+fn listed(tab: BrowserTab, change: Int, list: Str) -> List<Text> {
+  tab.texts(css(".cues > li:nth-child({2 * change + 1}) .{list} li"))
+}
+
+test "the crew goes from a bare stage, through each piece's setup, and back" {
+  play(() => {
+    it = rehearsed_company()
+    gala = program_of(it.sam, [it.overture, it.nocturne, "", it.symphony])
+    tab = it.bo.open_tab("/programs/{gala}")
+    expect tab.texts(css(".change h3"))
+      == ["Before the concert", "Changeover", "During the intermission", "After the concert"]
+    expect listed(tab, 0, "off").is_empty()
+    expect listed(tab, 0, "on") == ["13 chairs", "10 stands", "Timpani × 2"]
+    expect listed(tab, 1, "off") == ["1 stand", "Timpani × 2"]
+    expect listed(tab, 1, "on") == ["2 chairs", "Celesta"]
+    expect listed(tab, 1, "reseating") == ["Horns 4 → 2", "Percussion 1 → 2", "Violas 9 → 12"]
+    expect listed(tab, 2, "off") == ["8 chairs", "Celesta"]
+    expect listed(tab, 2, "on") == ["2 stands", "Timpani × 4"]
+    expect listed(tab, 3, "off") == ["7 chairs", "11 stands", "Timpani × 4"]
+    expect listed(tab, 3, "on").is_empty()
+
+    expect tab.texts(css(".on-stage"))[1] == "16 players: 15 chairs, 9 stands, Celesta"
+    expect tab.texts(css(".crew-note")) == ["Horns: Second horn starts offstage"]
+    expect tab.count(css(".provisional")) == 0 and tab.count(css(".running-order button")) == 0
+  })
+}
+
+test "the changes on both sides of a blank are provisional until it's filled in" {
+  play(() => {
+    it = rehearsed_company()
+    it.bo.send(Server.entries.clear(it.overture, it.horns, Seen.of(some(Needs { players: 4 }))))
+    gala = program_of(it.sam, [it.nocturne, it.overture, it.symphony])
+    tab = it.bo.open_tab("/programs/{gala}")
+    expect tab.texts(css(".is-provisional h3")) == ["Changeover", "Changeover"]
+    expect tab.texts(css(".provisional"))[0] == "Provisional: still waiting for Horns."
+    expect listed(tab, 1, "reseating") == ["Percussion 2 → 1", "Violas 12 → 9"]
+    expect tab.texts(css(".on-stage"))[1] == "10 players so far: 9 chairs, 6 stands, Timpani × 2"
+
+    fill_in(it.bo, it.overture, it.horns, Needs { players: 8 })
+    expect becomes_true(5s, () => tab.count(css(".provisional")) == 0)
+    expect listed(tab, 1, "on") == ["2 chairs", "5 stands", "Timpani × 2"]
+  })
+}
+
+test "a repeated piece needs no change" {
+  play(() => {
+    it = rehearsed_company()
+    tab = it.bo.open_tab("/programs/{program_of(it.sam, [it.overture, it.overture])}")
+    expect tab.is_visible("Nothing is carried on or off.") and tab.count(css(".cue")) == 2
+  })
+}
+
+test "two pieces that nobody has filled in aren't said to need no change" {
+  play(() => {
+    it = new_company()
+    tab = it.bo.open_tab("/programs/{program_of(it.sam, [it.overture, it.symphony])}")
+    expect not tab.is_visible("Nothing is carried on or off.")
+    expect tab.texts(css(".provisional"))[1]
+      == "Provisional: still waiting for Horns, Percussion, and Violas."
+    expect tab.texts(css(".on-stage"))[0] == "No section has filled this in yet."
+  })
+}
