@@ -79,6 +79,19 @@ h2.family::before { content: ""; display: inline-block; width: .6rem; height: .6
 .is-provisional .carry li { border: 1px dashed; background: none }
 .cues .carry.reseating li { padding: 0; margin-inline-end: .6rem; border: 0; background: none; font-size: .9em; font-weight: 400; line-height: 1.2 }
 
+/* Tables with a column for each piece */
+.explanation { justify-content: space-between }
+.matrix thead th, .matrix thead th * { white-space: normal; vertical-align: bottom }
+.to-pack { font-size: 1.15rem }
+.needed { color: var(--muted-foreground) }
+.needed.is-most { color: var(--primary-text); font-weight: 700 }
+.loaded { display: inline-flex; align-items: center; gap: .5rem; vertical-align: middle }
+
+@media print {
+  main button:not(th button), [role=tablist], .running-order, .me { display: none }
+  .with-aside { display: block }
+}
+
 /* Forms in dialogs */
 .form-dialog { width: 34rem }
 .form-dialog hgroup { margin-bottom: 1.25rem }

@@ -9,7 +9,7 @@ import ./staging { Counts, Item, Part, Setup }
 import ./state { State }
 
 // Some of one item. `name` heads a row, as "Chairs" does, and `text` reads as "12 chairs".
-pub data Load { key item: Item, name: Text, count: Int, text: Text }
+pub data Load { key item: Item, name: Text, count: Size, text: Text }
 
 pub data ShownEntry { needs: Needs, loads: List<Load>, author: Text, saved_at: Moment }
 
@@ -64,7 +64,7 @@ pub fn loads(db: State, counts: Counts) -> List<Load> {
   })
 }
 
-fn load(db: State, item: Item, count: Int) -> Load {
+fn load(db: State, item: Item, count: Size) -> Load {
   match item {
     :seat(seat) => Load {
       item,

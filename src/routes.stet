@@ -6,6 +6,7 @@ import ./account_mail
 import ./cue_sheet
 import ./entries
 import ./instruments
+import ./packing
 import ./people
 import ./pieces
 import ./programs
@@ -28,6 +29,7 @@ pub fn add(edit router: backend.Router) {
   cue_sheet.add_routes(edit router)
   entries.add_routes(edit router)
   instruments.add_routes(edit router)
+  packing.add_routes(edit router)
   people.add_routes(edit router)
   pieces.add_routes(edit router)
   programs.add_routes(edit router)

@@ -40,3 +40,9 @@ pub view Completeness(blank_count: Int) {
     <span class="badge warning">"{blank_count} to fill in"</span>
   }
 }
+
+pub view PrintButton() {
+  <button class="ghost wide-only" on.click={Window.print()}>
+    <Icon name={icons.printer}/>"Print"
+  </button>
+}

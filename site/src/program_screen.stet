@@ -1,32 +1,73 @@
-// One program.
+// One program: its running order, its changeovers and its packing list.
 import calls
 import router
 import widgets/dialog
+import widgets/tabs
 import ../../src/account
 import ../../src/cue_sheet
-import ../../src/programs { Outline }
+import ../../src/packing
+import ../../src/programs { ListedSlot, Outline }
 import ./cue_list { CueList }
 import ./layout { Shell }
 import ./order_editor { RunningOrder }
-import ./parts { EditOrRemove }
+import ./packing_summary { Figure, PackingSummary }
+import ./packing_table { DownloadButton, PackingTable }
+import ./parts { EditOrRemove, PrintButton }
 import ./program_form { ProgramDialog }
 import ./today { is_past }
 import ./wording
 
-view ProgramScreen(id: Text) at "/programs/{id}" in Shell {
+table Pane    | label: Str {
+  changeovers | "Changeovers"
+  packing     | "Packing list"
+}
+
+view ProgramScreen(id: Text, edit show: Pane = :changeovers) at "/programs/{id}" in Shell {
   live me = await Server.account.me()
   live program = await Server.programs.one(id)
   live sheet = await Server.cue_sheet.of_program(id)
+  live list = await Server.packing.of_program(id)
 
   <title>{@program.outline.details.title}</title>
   <ProgramHeader program={@program.outline} may_edit={@me.is_manager}/>
   if is_past(@program.outline.details.date) {
     <p class="alert">"This concert is over. Its figures follow the entries as they are today."</p>
   }
-  <div class="with-aside">
-    <CueList sheet={@sheet}/>
-    <RunningOrder program_id={id} slots={@program.slots} may_edit={@me.is_manager}/>
-  </div>
+  <PackingSummary list={@list}>
+    <Figure label="Music" value={playing_time(@program.slots)}/>
+  </PackingSummary>
+  <tabs.Tabs
+    id="panes"
+    aria-label="Views of the program"
+    items={Pane.all}
+    selected={@show}
+    on.select={@show = value}
+  >
+    view label(pane) { {pane.label} }
+  </tabs.Tabs>
+  <tabs.Panel id="panes" class="stack">
+    match @show {
+      :changeovers => {
+        <div class="with-aside">
+          <CueList sheet={@sheet}/>
+          <RunningOrder program_id={id} slots={@program.slots} may_edit={@me.is_manager}/>
+        </div>
+      }
+      :packing => {
+        <div class="row explanation">
+          <p class="muted">"Each item is packed for the piece that needs the most of it."</p>
+          <DownloadButton list={@list} title={@program.outline.details.title}/>
+        </div>
+        <PackingTable list={@list} program_id={id} may_tick={@me.is_manager}/>
+      }
+    }
+  </tabs.Panel>
+}
+
+fn playing_time(slots: [ListedSlot]) -> Text {
+  played = slots.filter_map(slot => slot.piece?.details)
+  lengths = played.filter_map(piece => piece.minutes)
+  "{wording.figure(lengths.sum(minutes => Int(minutes)), lengths.size == played.size)} min"
 }
 
 view ProgramHeader(program: Outline, may_edit: Bool) {
@@ -51,6 +92,7 @@ view ProgramHeader(program: Outline, may_edit: Bool) {
 
   <header>
     <hgroup><h1>{@title}</h1><p>{wording.when_and_where(program.details)}</p></hgroup>
+    <PrintButton/>
     if may_edit {
       <EditOrRemove name="this program" on.change={@is_editing = true} on.remove={remove()}/>
     }

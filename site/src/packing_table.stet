@@ -1,0 +1,118 @@
+// A packing list, with the counts that each of its totals was taken from.
+import browser
+import csv
+import fields
+import icons { Icon }
+import locale
+import extra/data_table { Column }
+import ../../src/packing { PackingLine, PackingList }
+import ./wording
+
+// A data table wants flat rows, so `position` leads back to the line.
+data Row { position: Size, name: Text, count: Int }
+
+Row is fields.Fields
+
+// With a `program_id`, there's a column for what has been loaded.
+pub view PackingTable(list: PackingList, program_id: Text? = none, may_tick: Bool = false) {
+  live rows = List.filled_by(list.lines.size, position => {
+    Row { position, name: list.lines[position].load.name, count: list.lines[position].load.count }
+  })
+
+  live columns = columns_of(list, has_ticks: program_id is not none)
+  live table =
+    data_table.table(@rows, row => "{row.position} {row.name}", @columns, is_paged: false)
+
+  <data_table.Table
+    table={@table}
+    label="Packing list"
+    empty="There's nothing to pack yet."
+    cards={false}
+    class="matrix pin-first"
+  >
+    view cell(row, field) {
+      line = list.lines.get(row.position) else return
+      if field.to_int() is some(source) {
+        <Needed list={list} line={line} source={source}/>
+      } else if field == "count" {
+        <strong class="to-pack">{wording.figure(row.count, list.waiting_for.is_empty())}</strong>
+      } else if field == "loaded" and program_id is some(id) {
+        <Loaded program_id={id} line={line} may_tick={may_tick}/>
+      } else {
+        <span class="item">{row.name}</span>
+      }
+    }
+  </data_table.Table>
+}
+
+// A source's column is named by its position.
+fn columns_of(list: PackingList, has_ticks: Bool) -> List<Column> {
+  var columns: List<Column> = [
+    data_table.column("name", "Item"), data_table.column("count", "Pack"),
+  ]
+  if has_ticks {
+    columns.push(data_table.column("loaded", "On the truck", has_data: false))
+  }
+
+  for i, source in list.sources {
+    columns.push(data_table.column("{i}", source.title, numeric: true, has_data: false))
+  }
+
+  columns
+}
+
+view Needed(list: PackingList, line: PackingLine, source: Int) {
+  count = line.needed.get(source) else return
+  is_finished = list.sources[source].is_finished
+
+  <span class="needed" class.is-most={count > 0 and count == line.load.count}>
+    if count == 0 and is_finished { "–" } else { {wording.figure(count, is_finished)} }
+  </span>
+}
+
+view Loaded(program_id: Text, line: PackingLine, may_tick: Bool) {
+  live wanted = line.load.count
+
+  // A tick shows at once, and goes back if it can't be saved.
+  live loaded: Int = Server.packing.set_loaded.pending.last_where(
+    call => call.args.program_id == program_id and call.args.item == line.load.item
+  )?.args.count else line.loaded
+
+  <span class="loaded">
+    <input
+      type="checkbox"
+      aria-label="Loaded: {line.load.name}"
+      disabled={not may_tick}
+      checked={@loaded > 0 and @loaded >= @wanted}
+      on.change={Server.packing.set_loaded(
+        program_id,
+        line.load.item,
+        if checked { @wanted } else { 0 },
+      )}
+    />
+    if 0 < @loaded < @wanted {
+      <span class="badge danger">"{@wanted - @loaded} more to load"</span>
+    } else if @loaded > @wanted {
+      <span class="badge">"{@loaded} loaded"</span>
+    }
+  </span>
+}
+
+pub view DownloadButton(list: PackingList, title: Str) {
+  <button class="ghost" on.click={Files.download(File([spreadsheet(list)], "{title}.csv"))}>
+    <Icon name={icons.download}/>
+    "Spreadsheet"
+  </button>
+}
+
+fn spreadsheet(list: PackingList) -> Text {
+  var sheet = csv.Writer.for_people(',', [:words])
+  sheet.write_row(["Item", if list.waiting_for.is_empty() { "Pack" } else { "Pack at least" }])
+  for line in list.lines { sheet.write_row([line.load.name, "{line.load.count}"]) }
+  if not list.waiting_for.is_empty() {
+    sheet.write_row(["Still waiting for {locale.list(list.waiting_for)}", ""])
+  }
+
+  // Without the byte-order mark, Excel garbles accented letters.
+  "\u{feff}{sheet.take_text()}"
+}

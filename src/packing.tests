@@ -1,0 +1,71 @@
+import calls { Seen }
+import test_tabs { css, wait }
+import server/scenarios { becomes_true }
+import ../share/needs { Needs }
+import ./company { fill_in, rehearsed_company }
+import ./main { play }
+import ./running_order { program_of }
+import ./sections { details_of }
+
+with scenarios, test_tabs
+
+test "each item is packed for the piece that needs the most of it" {
+  play(() => {
+    it = rehearsed_company()
+    gala = program_of(it.sam, [it.overture, it.nocturne, "", it.symphony, it.overture])
+    tab = it.ann.open_tab("/programs/{gala}")
+    expect tab.texts(css(".stats .figure")) == ["15", "11", "5", "82 min"]
+    tab.click("Packing list")
+    expect tab.texts(css(".item")) == ["Chairs", "Stands", "Celesta", "Timpani"]
+    expect tab.texts(css(".to-pack")) == ["15", "11", "1", "4"]
+    expect tab.texts(css("thead th"))[3..] == ["Overture", "Nocturne", "Symphony"]
+    expect tab.texts(css(".needed")).join(" ") == "13 15 7 10 9 11 – 1 – 2 – 4"
+    expect tab.texts(css(".is-most")) == ["15", "11", "1", "4"]
+    expect tab.is_disabled("Loaded: Chairs")
+
+    tab.click("Spreadsheet")
+    expect tab.downloads()[0].text()
+      == "\u{feff}Item,Pack\r\nChairs,15\r\nStands,11\r\nCelesta,1\r\nTimpani,4\r\n"
+  })
+}
+
+test "a section that's added later reopens a finished list, on screen and in its spreadsheet" {
+  play(() => {
+    it = rehearsed_company()
+    gala = program_of(it.sam, [it.overture, it.nocturne])
+    _ = it.sam.send(Server.sections.add(details_of("Harps", :keyboards)))
+    tab = it.sam.open_tab("/programs/{gala}?show=packing")
+    expect tab.texts(css(".to-pack")) == ["15+", "10+", "1+", "2+"]
+    expect tab.texts(css(".stats .figure")) == ["15+", "10+", "3+", "17 min"]
+    expect tab.texts(css(".needed")).join(" ") == "13+ 15+ 10+ 9+ ? 1+ 2+ ?"
+    expect tab.has_text(css(".alert"), "Still waiting for Harps")
+
+    tab.click("Spreadsheet")
+    sheet = tab.downloads()[0].text()
+    expect sheet.contains("Pack at least") and sheet.contains("Still waiting for Harps")
+  })
+}
+
+test "a correction after loading shows what's still to load" {
+  play(() => {
+    it = rehearsed_company()
+    tab = it.sam.open_tab("/programs/{program_of(it.sam, [it.nocturne])}?show=packing")
+    tab.click("Loaded: Chairs")
+    tab.click("Loaded: Celesta")
+    tab.reload()
+    expect tab.is_checked("Loaded: Chairs") and not tab.is_checked("Loaded: Stands")
+
+    fill_in(it.cy, it.nocturne, it.percussion, Needs { players: 0 })
+    fill_in(it.bo, it.nocturne, it.horns, Needs { players: 6 })
+    expect becomes_true(
+      5s,
+      () => tab.texts(css(".loaded .badge")) == ["3 more to load", "1 loaded"],
+    )
+    expect tab.texts(css(".to-pack")) == ["18", "12", "0"] and not tab.is_checked("Loaded: Chairs")
+
+    wait(1s)
+    tab.click("Loaded: Chairs")
+    tab.click("Loaded: Celesta")
+    expect tab.count(css(".loaded .badge")) == 0 and tab.texts(css(".item")) == ["Chairs", "Stands"]
+  })
+}
