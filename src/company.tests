@@ -81,7 +81,7 @@ pub fn playing(players: Int, instrument_id: Str, count: Int) -> Needs {
 
 pub fn saved_needs(client: TestClient, piece_id: Str, section_id: Str) -> Needs? {
   lines = client.send(Server.entries.sheet(piece_id)).lines
-  lines.first_where(line => line.section_id == section_id)?.entry?.needs
+  lines.first_where(line => line.section_id == section_id)?.entry?.answer.needs
 }
 
 // Saves an entry from a screen that's up to date.

@@ -72,3 +72,23 @@ test "two pieces that nobody has filled in aren't said to need no change" {
     expect tab.texts(css(".on-stage"))[0] == "No section has filled this in yet."
   })
 }
+
+test "the sections' grid tells blanks from tacets, and lists corrections newest first" {
+  play(() => {
+    it = rehearsed_company()
+    it.ann.send(Server.entries.clear(it.overture, it.violas, Seen.of(some(Needs { players: 9 }))))
+    fill_in(it.ann, it.symphony, it.violas, Needs { players: 8 })
+    fill_in(it.bo, it.overture, it.horns, Needs { players: 5 })
+    fill_in(it.bo, it.symphony, it.horns, Needs { players: 0 })  // This changes nothing.
+    fill_in(it.bo, it.nocturne, it.horns, Needs { players: 1 })  // This isn't in the program.
+
+    gala = program_of(it.sam, [it.overture, it.symphony, it.overture])
+    tab = it.sam.open_tab("/programs/{gala}?show=sections")
+    expect tab.texts(css("thead th")) == ["Section", "Overture", "Symphony"]
+    expect tab.texts(css("tbody small")) == ["bo", "cy", "ann"]
+    expect tab.texts(css("tbody .players")) == ["5", "tacet", "1", "3", "?", "8"]
+    expect tab.texts(css(".correction strong")) == ["Horns, Overture", "Violas, Symphony"]
+    expect tab.texts(css(".correction del"))[0] == "4 players: 4 chairs, 4 stands"
+    expect tab.texts(css(".correction ins"))[0] == "5 players: 5 chairs, 5 stands"
+  })
+}

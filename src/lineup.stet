@@ -11,7 +11,10 @@ import ./state { State }
 // Some of one item. `name` heads a row, as "Chairs" does, and `text` reads as "12 chairs".
 pub data Load { key item: Item, name: Text, count: Size, text: Text }
 
-pub data ShownEntry { needs: Needs, loads: List<Load>, author: Text, saved_at: Moment }
+// What a leader asked for, and what that puts on stage.
+pub data Answer { needs: Needs, loads: List<Load> }
+
+pub data ShownEntry { answer: Answer, previous: Answer?, author: Text, saved_at: Moment }
 
 // One section's line on a piece's sheet. `entry` is none while it's blank.
 pub data Line {
@@ -45,15 +48,18 @@ pub fn line_of(db: State, piece_id: Str, section_id: Str, section: Section) -> L
     seating: details.seating,
     leader_names: sections.leader_names(db, section),
     entry: db.entries.get((piece_id, section_id)).map(entry => ShownEntry {
-      needs: entry.needs,
-      loads: loads_for(db, Part { section_id, seating: details.seating, needs: entry.needs }),
+      answer: answer(db, section_id, details.seating, entry.needs),
+      previous: entry.previous.map(needs => answer(db, section_id, details.seating, needs)),
       author: account.name_of(db, entry.author_id),
       saved_at: entry.saved_at,
     }),
   }
 }
 
-fn loads_for(db: State, part: Part) -> List<Load> { loads(db, staging.setup_for([part]).counts) }
+fn answer(db: State, section_id: Str, seating: Seating, needs: Needs) -> Answer {
+  setup = staging.setup_for([Part { section_id, seating, needs }])
+  Answer { needs, loads: loads(db, setup.counts) }
+}
 
 // Lists the seats, then the stands, and then the instruments by name.
 pub fn loads(db: State, counts: Counts) -> List<Load> {

@@ -65,8 +65,10 @@ view Carry(label: Str, loads: List<Load>, ...div) {
 // moved.
 view Reseating(before: List<Line>, after: List<Line>) {
   live changes = after.filter_map(line => {
-    was = try before.first_where(it => it.section_id == line.section_id)?.entry?.needs.players
-    players = try line.entry?.needs.players
+    was = try before.first_where(
+      it => it.section_id == line.section_id
+    )?.entry?.answer.needs.players
+    players = try line.entry?.answer.needs.players
     if players == was { none } else { some(Text("{line.section} {was} → {players}")) }
   })
 
@@ -93,7 +95,7 @@ view PieceStep(number: Int, cue: Cue) {
         </hgroup>
         <p class="on-stage">{on_stage(cue)}</p>
         for line in cue.lines {
-          note = line.entry?.needs.note else ""
+          note = line.entry?.answer.needs.note else ""
           if not note.is_blank() {
             <p class="crew-note"><strong>"{line.section}: "</strong>{note}</p>
           }

@@ -13,7 +13,7 @@ import ./layout { Field }
 import ./parts { FormDialog, SaveOrCancel }
 
 pub view EntryDialog(piece_id: Text, piece_title: Str, line: Line, on.close) {
-  live saved: Needs? = line.entry?.needs
+  live saved: Needs? = line.entry?.answer.needs
   live decision = calls.deciding_on(@saved)
   var draft = Draft.of(@saved)
 

@@ -14,12 +14,12 @@ pub view PlayerCount(players: Int?) {
 }
 
 pub view EntrySummary(entry: ShownEntry) {
-  if entry.needs.players == 0 {
+  if entry.answer.needs.players == 0 {
     <span class="needs muted">"Not playing"</span>
   } else {
-    <span class="needs">{wording.loads(entry.loads)}</span>
+    <span class="needs">{wording.loads(entry.answer.loads)}</span>
   }
-  if not entry.needs.note.is_blank() { <q>{entry.needs.note}</q> }
+  if not entry.answer.needs.note.is_blank() { <q>{entry.answer.needs.note}</q> }
 }
 
 pub view Signature(entry: ShownEntry) {

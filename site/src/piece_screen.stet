@@ -81,7 +81,7 @@ view LineRow(piece: ListedPiece, line: Line, may_edit: Bool) {
   var is_editing = false
 
   <li tabindex="-1">
-    <PlayerCount players={line.entry?.needs.players}/>
+    <PlayerCount players={line.entry?.answer.needs.players}/>
     <div>
       <strong>{line.section}</strong>
       if line.entry is some(entry) {

@@ -14,12 +14,14 @@ import ./packing_summary { Figure, PackingSummary }
 import ./packing_table { DownloadButton, PackingTable }
 import ./parts { EditOrRemove, PrintButton }
 import ./program_form { ProgramDialog }
+import ./section_grid { SectionGrid }
 import ./today { is_past }
 import ./wording
 
 table Pane    | label: Str {
   changeovers | "Changeovers"
   packing     | "Packing list"
+  sections    | "Sections"
 }
 
 view ProgramScreen(id: Text, edit show: Pane = :changeovers) at "/programs/{id}" in Shell {
@@ -53,6 +55,7 @@ view ProgramScreen(id: Text, edit show: Pane = :changeovers) at "/programs/{id}"
           <RunningOrder program_id={id} slots={@program.slots} may_edit={@me.is_manager}/>
         </div>
       }
+      :sections => <SectionGrid cues={@sheet.cues}/>
       :packing => {
         <div class="row explanation">
           <p class="muted">"Each item is packed for the piece that needs the most of it."</p>
