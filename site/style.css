@@ -36,6 +36,9 @@ h2.family::before { content: ""; display: inline-block; width: .6rem; height: .6
 .players.is-blank { border: 1.5px dashed var(--blank); background: var(--blank-fill); color: var(--blank) }
 .lines .needs, .lines q { display: block; font-size: .9em }
 .lines q { color: var(--muted-foreground); font-style: italic }
+.work { color: inherit; font: 600 1.1rem/1.3 var(--font-heading); text-decoration: none }
+.work:hover { text-decoration: underline }
+input.search { width: 16rem }
 .totals { display: grid; grid-template-columns: 1fr; gap: 0 }
 .totals > div { display: flex; justify-content: space-between; gap: 1rem; padding-block: .35rem; border-top: 1px solid var(--border) }
 .totals dt { color: inherit; font-size: inherit }

@@ -4,6 +4,7 @@ import server/http
 import ./account
 import ./account_mail
 import ./cue_sheet
+import ./duties
 import ./entries
 import ./instruments
 import ./packing
@@ -27,6 +28,7 @@ pub fn config() -> http.Config {
 pub fn add(edit router: backend.Router) {
   account.add_routes(edit router)
   cue_sheet.add_routes(edit router)
+  duties.add_routes(edit router)
   entries.add_routes(edit router)
   instruments.add_routes(edit router)
   packing.add_routes(edit router)

@@ -5,7 +5,8 @@ import router
 import widgets/dialog
 import widgets/toasts
 import widgets/tooltips
-import ../../src/account
+import ../../src/account { Me }
+import ../../src/duties
 import ./sign_in { SignInAgain }
 
 // Goes around every screen, including those that a visitor sees.
@@ -23,6 +24,7 @@ pub view Layout(children: view()) {
 // Goes around the screens that need an account.
 pub view Shell(children: view()) in Layout {
   live me = await Server.account.me()
+  live blank_count = await Server.duties.blank_count()
 
   // Leaders correct their entries while the stage manager is looking at the totals.
   task live { await Server.follow_changes() }
@@ -30,18 +32,7 @@ pub view Shell(children: view()) in Layout {
   <div class="shell">
     <header>
       <Brand/>
-      <nav>
-        <NavLink href="/" area="programs" label="Programs"><Icon name={icons.list_music}/></NavLink>
-        <NavLink href="/pieces" area="pieces" label="Repertoire">
-          <Icon name={icons.library}/>
-        </NavLink>
-        <NavLink href="/orchestra" area="orchestra" label="Orchestra">
-          <Icon name={icons.armchair}/>
-        </NavLink>
-        if @me.is_manager {
-          <NavLink href="/people" area="people" label="People"><Icon name={icons.users}/></NavLink>
-        }
-      </nav>
+      <Navigation me={@me} blank_count={@blank_count}/>
       <div class="row">
         <a class="me" href="/account" aria-label="Your account">
           <Avatar name={@me.name}/>
@@ -64,11 +55,32 @@ pub view Shell(children: view()) in Layout {
   <tooltips.Tooltips/>
 }
 
+view Navigation(me: Me, blank_count: Int) {
+  <nav>
+    <NavLink href="/" area="programs"><Icon name={icons.list_music}/>"Programs"</NavLink>
+    if not me.led_section_ids.is_empty() {
+      <NavLink href="/my-entries" area="my-entries">
+        <Icon name={icons.pencil_line}/>
+        "My entries"
+        if blank_count > 0 {
+          <span class="badge warning" aria-label="{blank_count} to fill in">"{blank_count}"</span>
+        }
+      </NavLink>
+    }
+    <NavLink href="/pieces" area="pieces"><Icon name={icons.library}/>"Repertoire"</NavLink>
+    <NavLink href="/orchestra" area="orchestra"><Icon name={icons.armchair}/>"Orchestra"</NavLink>
+    if me.is_manager {
+      <NavLink href="/people" area="people"><Icon name={icons.users}/>"People"</NavLink>
+    }
+  </nav>
+}
+
 // `area` is the first segment of the addresses that the link stands for.
-view NavLink(area: Str, label: Str, children: view(), ...a) {
-  <a aria-current={if (router.segments().first() else "programs") == area { "page" }} ...>
+view NavLink(area: Str, children: view(), ...a) {
+  live is_current = (router.segments().first() else "programs") == area
+
+  <a aria-current={if @is_current { "page" }} ...>
     children()
-    {label}
   </a>
 }
 

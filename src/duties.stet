@@ -1,0 +1,34 @@
+// A leader's own entries, across the whole repertoire.
+import server/backend { User }
+import ./access
+import ./lineup { Line }
+import ./pieces { PieceDetails }
+import ./programs { ProgramDetails }
+import ./state { State }
+
+// One of the user's sections in one piece. `concerts` are the programs that have it, by date.
+pub data Duty { piece_id: Text, piece: PieceDetails, line: Line, concerts: List<ProgramDetails> }
+
+export query mine(user: User, db: State) -> List<Duty> {
+  section_ids = access.led_section_ids(db, user)
+  concerts = programs.by_date(db).map(((_, program)) => program)
+  var duties = List<Duty>()
+  for (piece_id, piece) in pieces.by_composer(db) {
+    for section_id in section_ids {
+      duties.push(Duty {
+        piece_id,
+        piece: piece.details,
+        line: lineup.line_of(db, piece_id, section_id, access.section(db, section_id)),
+        concerts: concerts.filter(it => it.plays(piece_id)).map(it => it.details),
+      })
+    }
+  }
+
+  duties
+}
+
+export query blank_count(user: User, db: State) -> Int {
+  access.led_section_ids(db, user).sum(section_id => {
+    Int(db.pieces.all().keys().count(piece_id => not db.entries.has((piece_id, section_id))))
+  })
+}
