@@ -21,7 +21,7 @@
 
 /* Each family of sections has one color, in lists and on the stage plot. */
 .family-woodwind { --family: light-dark(#2f7d5b, #6cc59c) }
-.family-brass { --family: light-dark(#b07a10, #e5b552) }
+.family-brass { --family: light-dark(#b4531a, #f0a070) }
 .family-percussion { --family: light-dark(#35659f, #82aee6) }
 .family-keyboards { --family: light-dark(#7a4fa3, #bb98e0) }
 .family-soloists { --family: light-dark(#4a4440, #c9c1ba) }
@@ -64,6 +64,9 @@ input.search { width: 16rem }
 .cues .stack { --gap: .5rem; align-content: start; min-width: 0; overflow-wrap: anywhere }
 .marker { position: relative; display: grid; place-items: center; width: 2rem; height: 2rem; border: 2px solid var(--border); border-radius: 50%; background: var(--background); color: var(--muted-foreground) }
 .cue .marker { margin-top: 1.3rem; border-color: var(--primary); background: var(--primary); color: var(--primary-foreground); font-weight: 600; print-color-adjust: exact }
+.cue .card { display: flex; flex-wrap: wrap; align-items: start; gap: 1rem 1.25rem }
+.cue .card > .stack { flex: 1 1 13rem }
+.cue .plot { flex: 1 1 21rem; min-width: 0 }
 .cue h3 { font: 600 1.3rem/1.25 var(--font-heading) }
 .cue h3 a { color: inherit; text-decoration: none }
 .cue h3 a:hover { text-decoration: underline }
@@ -81,6 +84,17 @@ input.search { width: 16rem }
 .carry li { margin: 0; padding: .15rem .6rem; border: 1px solid transparent; border-radius: 1rem; background: color-mix(in srgb, var(--tone) 11%, transparent); color: var(--tone); font-weight: 600 }
 .is-provisional .carry li { border: 1px dashed; background: none }
 .cues .carry.reseating li { padding: 0; margin-inline-end: .6rem; border: 0; background: none; font-size: .9em; font-weight: 400; line-height: 1.2 }
+
+/* The stage plot */
+.plot { width: 100%; max-width: 40rem; height: auto; margin-inline: auto; print-color-adjust: exact }
+.plot path { fill: color-mix(in srgb, var(--family) 13%, var(--card)); stroke: var(--card); stroke-width: 3 }
+.plot circle, .plot text { fill: var(--family) }
+.plot text { text-anchor: middle; dominant-baseline: central }
+.plot .is-tacet path { fill: color-mix(in srgb, var(--muted) 55%, var(--card)) }
+.plot .is-tacet text { fill: var(--muted-foreground); opacity: .6; font-style: italic }
+.plot .is-blank path { fill: var(--blank-fill); stroke: var(--blank); stroke-width: 1.5; stroke-dasharray: 5 4; transform-box: fill-box; transform-origin: center; scale: .92 }
+.plot .is-blank text { fill: var(--blank) }
+.plot .unknown { font-size: 24px; font-weight: 700 }
 
 /* Tables with a column for each piece */
 .explanation { justify-content: space-between }

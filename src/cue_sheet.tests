@@ -32,6 +32,7 @@ test "the crew goes from a bare stage, through each piece's setup, and back" {
     expect listed(tab, 3, "on").is_empty()
 
     expect tab.texts(css(".on-stage"))[1] == "16 players: 15 chairs, 9 stands, Celesta"
+    expect tab.count(css(".cues > li:nth-child(4) .plot circle")) == 16
     expect tab.texts(css(".crew-note")) == ["Horns: Second horn starts offstage"]
     expect tab.count(css(".provisional")) == 0 and tab.count(css(".running-order button")) == 0
   })

@@ -101,3 +101,16 @@ test "an empty form isn't saved as nobody, and a mistake is explained" {
     expect saved_needs(it.cy, it.overture, it.percussion) is none
   })
 }
+
+test "the stage plot has a dot for each player, and a question mark for a blank" {
+  play(() => {
+    it = new_company()
+    fill_in(it.ann, it.overture, it.violas, Needs { players: 9, seats: 10 })
+    fill_in(it.bo, it.overture, it.horns, Needs { players: 0 })
+    tab = it.sam.open_tab("/pieces/{it.overture}")
+    expect tab.count(css(".plot circle")) == 9
+      and tab.count(css(".plot .family-strings circle")) == 9
+    expect tab.texts(css(".plot .is-blank text")) == ["Percussion", "?"]
+    expect tab.texts(css(".plot .is-tacet text")) == ["Horns"]
+  })
+}

@@ -3,6 +3,7 @@ import icons { Icon }
 import locale
 import ../../src/cue_sheet { Cue, CueSheet, StageChange }
 import ../../src/lineup { Line, Load }
+import ./stage_plot { StagePlot }
 import ./wording
 
 pub view CueList(sheet: CueSheet) {
@@ -101,6 +102,7 @@ view PieceStep(number: Int, cue: Cue) {
           }
         }
       </div>
+      <StagePlot lines={cue.lines}/>
     </div>
   </li>
 }

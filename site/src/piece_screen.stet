@@ -13,6 +13,7 @@ import ./entry_parts { EntryButtons, EntrySummary, PlayerCount, Signature }
 import ./layout { Shell }
 import ./parts { EditOrRemove }
 import ./piece_form { PieceDialog }
+import ./stage_plot { StagePlot }
 import ./wording
 
 view PieceScreen(id: Text) at "/pieces/{id}" in Shell {
@@ -24,6 +25,7 @@ view PieceScreen(id: Text) at "/pieces/{id}" in Shell {
   <PieceHeader piece={@piece} may_edit={@me.is_manager}/>
   <div class="with-aside">
     <div class="families">
+      if not @sheet.lines.is_empty() { <StagePlot lines={@sheet.lines}/> }
       if @sheet.lines.is_empty() { <p class="empty">"The orchestra has no sections yet."</p> }
       for family in Family.all key family {
         lines = @sheet.lines.filter(line => line.family == family)
