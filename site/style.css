@@ -12,6 +12,7 @@
 .brand { font-family: var(--font-heading); font-size: 1.1rem }
 .me { display: flex; align-items: center; gap: .5rem; color: inherit; text-decoration: none }
 
+p.alert { max-width: none }
 .columns.top { align-items: start }
 .with-aside { display: grid; gap: 2rem 3rem; grid-template-columns: minmax(0, 1fr); align-items: start }
 @media (width > 56rem) { .with-aside { grid-template-columns: minmax(0, 1fr) 22rem } }
@@ -38,7 +39,8 @@ h2.family::before { content: ""; display: inline-block; width: .6rem; height: .6
 .lines q { color: var(--muted-foreground); font-style: italic }
 .work { color: inherit; font: 600 1.1rem/1.3 var(--font-heading); text-decoration: none }
 .work:hover { text-decoration: underline }
-input.search { width: 16rem }
+input.search { flex: 0 1 16rem; width: 16rem }
+nav .badge { background: var(--blank-fill); color: var(--blank); font-weight: 700 }
 .totals { display: grid; grid-template-columns: 1fr; gap: 0 }
 .totals > div { display: flex; justify-content: space-between; gap: 1rem; padding-block: .35rem; border-top: 1px solid var(--border) }
 .totals dt { color: inherit; font-size: inherit }
@@ -55,6 +57,7 @@ input.search { width: 16rem }
 .bill ol { flex: 1; display: grid; align-content: start; gap: .6rem; width: 100%; margin: 0; padding: 1.1rem 0 0; border-top: 1px solid var(--border); list-style: none; font: 1.05rem/1.3 var(--font-heading) }
 .composer { display: block; color: var(--primary-text); font: 600 .7rem/1.5 var(--font-sans); letter-spacing: .1em; text-transform: uppercase }
 .intermission { color: var(--muted-foreground); font: italic 1rem var(--font-heading) }
+.running-order { --gap: .6rem }
 .slot { flex: 1; display: grid; min-width: 0; overflow-wrap: anywhere }
 
 /* The cues hang from a line that runs through the concert. */
@@ -71,6 +74,8 @@ input.search { width: 16rem }
 .cue h3 a { color: inherit; text-decoration: none }
 .cue h3 a:hover { text-decoration: underline }
 .on-stage { color: var(--muted-foreground) }
+.on-stage strong { color: var(--foreground) }
+.on-stage span { white-space: nowrap }
 .crew-note { padding-inline-start: .6rem; border-inline-start: 2px solid var(--primary) }
 .change h3 { font-size: 1rem; line-height: 2rem }
 .is-provisional .marker { border: 2px dashed var(--blank); background: var(--blank-fill); color: var(--blank) }
@@ -103,6 +108,9 @@ input.search { width: 16rem }
 .needed { color: var(--muted-foreground) }
 .needed.is-most { color: var(--primary-text); font-weight: 700 }
 .loaded { display: inline-flex; align-items: center; gap: .5rem; vertical-align: middle }
+.correction { display: grid; gap: .15rem; padding-top: .75rem; border-top: 1px solid var(--border); overflow-wrap: anywhere }
+.correction del { color: var(--muted-foreground) }
+.correction ins { text-decoration: none }
 
 @media print {
   main button:not(th button), [role=tablist], .running-order, .me { display: none }

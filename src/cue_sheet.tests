@@ -22,16 +22,16 @@ test "the crew goes from a bare stage, through each piece's setup, and back" {
     expect tab.texts(css(".change h3"))
       == ["Before the concert", "Changeover", "During the intermission", "After the concert"]
     expect listed(tab, 0, "off").is_empty()
-    expect listed(tab, 0, "on") == ["13 chairs", "10 stands", "Timpani × 2"]
-    expect listed(tab, 1, "off") == ["1 stand", "Timpani × 2"]
-    expect listed(tab, 1, "on") == ["2 chairs", "Celesta"]
+    expect listed(tab, 0, "on") == ["13 chairs", "10 stands", "2 × Timpani"]
+    expect listed(tab, 1, "off") == ["1 stand", "2 × Timpani"]
+    expect listed(tab, 1, "on") == ["2 chairs", "1 × Celesta"]
     expect listed(tab, 1, "reseating") == ["Horns 4 → 2", "Percussion 1 → 2", "Violas 9 → 12"]
-    expect listed(tab, 2, "off") == ["8 chairs", "Celesta"]
-    expect listed(tab, 2, "on") == ["2 stands", "Timpani × 4"]
-    expect listed(tab, 3, "off") == ["7 chairs", "11 stands", "Timpani × 4"]
+    expect listed(tab, 2, "off") == ["8 chairs", "1 × Celesta"]
+    expect listed(tab, 2, "on") == ["2 stands", "4 × Timpani"]
+    expect listed(tab, 3, "off") == ["7 chairs", "11 stands", "4 × Timpani"]
     expect listed(tab, 3, "on").is_empty()
 
-    expect tab.texts(css(".on-stage"))[1] == "16 players: 15 chairs, 9 stands, Celesta"
+    expect tab.texts(css(".on-stage"))[1] == "16 players: 15 chairs, 9 stands, 1 × Celesta"
     expect tab.count(css(".cues > li:nth-child(4) .plot circle")) == 16
     expect tab.texts(css(".crew-note")) == ["Horns: Second horn starts offstage"]
     expect tab.count(css(".provisional")) == 0 and tab.count(css(".running-order button")) == 0
@@ -47,11 +47,11 @@ test "the changes on both sides of a blank are provisional until it's filled in"
     expect tab.texts(css(".is-provisional h3")) == ["Changeover", "Changeover"]
     expect tab.texts(css(".provisional"))[0] == "Provisional: still waiting for Horns."
     expect listed(tab, 1, "reseating") == ["Percussion 2 → 1", "Violas 12 → 9"]
-    expect tab.texts(css(".on-stage"))[1] == "10 players so far: 9 chairs, 6 stands, Timpani × 2"
+    expect tab.texts(css(".on-stage"))[1] == "10 players so far: 9 chairs, 6 stands, 2 × Timpani"
 
     fill_in(it.bo, it.overture, it.horns, Needs { players: 8 })
     expect becomes_true(5s, () => tab.count(css(".provisional")) == 0)
-    expect listed(tab, 1, "on") == ["2 chairs", "5 stands", "Timpani × 2"]
+    expect listed(tab, 1, "on") == ["2 chairs", "5 stands", "2 × Timpani"]
   })
 }
 

@@ -20,7 +20,7 @@ test "a piece's screen shows each section's needs, and adds them up" {
     expect tab.texts(css(".lines strong")) == ["Horns", "Percussion", "Violas"]
     expect tab.texts(css(".lines .players")) == ["2", "2", "12"]
     expect tab.texts(css(".lines .needs"))
-      == ["2 chairs, 2 stands", "1 chair, 1 stand, Celesta", "12 chairs, 6 stands"]
+      == ["2 chairs, 2 stands", "1 chair, 1 stand, 1 × Celesta", "12 chairs, 6 stands"]
     expect tab.texts(css(".totals dt")) == ["Players", "Chairs", "Stands", "Celesta"]
     expect tab.texts(css(".totals dd")) == ["16", "15", "9", "1"]
     expect tab.is_visible("Second horn starts offstage") and tab.count(css("main button")) == 0
@@ -80,7 +80,7 @@ test "a leader picks instruments, and adds one that isn't on the list" {
     pick_instrument(tab, "Anvil", "Add “Anvil” to the orchestra's list")
     tab.click("Drop Celesta")
     tab.click("Save")
-    expect tab.is_visible("2 stands, Anvil, Timpani × 4")
+    expect tab.is_visible("2 stands, 1 × Anvil, 4 × Timpani")
   })
 }
 

@@ -81,7 +81,7 @@ fn load(db: State, item: Item, count: Size) -> Load {
     :stand => Load { item, name: "Stands", count, text: count.with_noun("stand", "stands") }
     :instrument(id) => {
       name: Text = db.instruments.get(id)?.name else "A removed instrument"
-      Load { item, name, count, text: if count == 1 { name } else { "{name} × {count}" } }
+      Load { item, count, text: "{count} × {name}", name }
     }
   }
 }

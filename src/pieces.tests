@@ -34,6 +34,9 @@ test "a stage manager adds a piece, corrects it, and removes it" with scenarios,
     tab.click("Save")
     expect tab.is_visible("Ravel · 15 min")
 
+    tab.click("Repertoire")
+    expect tab.is_visible("No sections yet") and not tab.is_visible("Complete")
+    tab.click("Boléro")
     tab.click("Remove this piece")
     tab.click("Remove")
     expect tab.is_visible("There are no pieces yet.")

@@ -94,7 +94,7 @@ view PieceStep(number: Int, cue: Cue) {
           <span class="composer">{@piece.details.composer}</span>
           <h3><a href="/pieces/{@piece.id}">{@piece.details.title}</a></h3>
         </hgroup>
-        <p class="on-stage">{on_stage(cue)}</p>
+        <OnStage cue={cue}/>
         for line in cue.lines {
           note = line.entry?.answer.needs.note else ""
           if not note.is_blank() {
@@ -107,9 +107,19 @@ view PieceStep(number: Int, cue: Cue) {
   </li>
 }
 
-fn on_stage(cue: Cue) -> Text {
-  if cue.piece.entry_count == 0 { return "No section has filled this in yet." }
-  players = cue.piece.players.with_noun("player", "players")
-  known = if cue.piece.blank_count == 0 { players } else { "{players} so far" }
-  if cue.on_stage.is_empty() { known } else { "{known}: {wording.loads(cue.on_stage)}" }
+view OnStage(cue: Cue) {
+  <p class="on-stage">
+    if cue.piece.entry_count == 0 {
+      "No section has filled this in yet."
+    } else {
+      <strong>
+        {cue.piece.players.with_noun("player", "players")}
+        if cue.piece.blank_count > 0 { " so far" }
+      </strong>
+    }
+    for i, load in cue.on_stage {
+      if i == 0 { ": " } else { ", " }
+      <span>{load.text}</span>
+    }
+  </p>
 }

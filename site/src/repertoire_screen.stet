@@ -36,6 +36,7 @@ view RepertoireScreen() at "/pieces" in Shell {
   ]
   live rows = @repertoire.map(piece => PieceRow(piece))
   live table = data_table.table(@rows, row => row.id, @columns)
+  live has_sections = @repertoire.any(piece => piece.entry_count + piece.blank_count > 0)
   var is_adding = false
 
   <title>"Repertoire"</title>
@@ -52,7 +53,8 @@ view RepertoireScreen() at "/pieces" in Shell {
     view cell(row, field) {
       match field {
         "title" => <a class="row-link" href="/pieces/{row.id}">{row.title}</a>
-        "players" => "{wording.figure(row.players, row.blanks == 0)}"
+        "players" => "{wording.figure(row.players, @has_sections and row.blanks == 0)}"
+        "blanks" if not @has_sections => <span class="badge">"No sections yet"</span>
         "blanks" => <Completeness blank_count={row.blanks}/>
         else => "{@table.cell_text(row, field)}"
       }
