@@ -47,7 +47,7 @@ const not_for_players = """
   /_calls/* except /_calls/account/* /_calls/reset/* /_calls/session /_calls/sign_out
   /_calls/pieces/list /_calls/pieces/one /_calls/sections/list /_calls/instruments/list
   /_calls/entries/sheet /_calls/programs/list /_calls/programs/one /_calls/cue_sheet/of_program
-  /_calls/packing/of_program /_calls/duties/mine /_calls/duties/blank_count
+  /_calls/packing/of_program /_calls/duties/mine /_calls/duties/blank_count /_calls/packing/of_tour
   """
 
 const not_for_leaders = "{not_for_players} /_calls/entries/* /_calls/instruments/add"

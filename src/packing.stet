@@ -2,11 +2,13 @@
 import server/backend { Staff, User }
 import ./access
 import ./lineup { Load }
+import ./programs
+import ./rows { Program }
 import ./sections
 import ./staging { Counts, Item, Setup, count_of }
 import ./state { State }
 
-// One of the things that a list packs for, which gets a column.
+// A piece of a program, or a concert of a tour. Each gets a column.
 pub data Source { title: Text, is_finished: Bool }
 
 // `load` is what to pack, and `needed` has a count for each source.
@@ -22,6 +24,13 @@ export query of_program(_user: User, db: State, program_id: Text) -> PackingList
   list_for(db, titles, setups, program.loaded)
 }
 
+// A program that has been removed is left out, so that an old link to a tour still works.
+export query of_tour(_user: User, db: State, program_ids: List<Text>) -> PackingList {
+  concerts = programs.by_date(db).filter(((id, _)) => program_ids.has(id))
+  titles = concerts.map(((_, program)) => Text(program.details.title))
+  list_for(db, titles, concerts.map(((_, program)) => whole_concert(db, program)), Map())
+}
+
 // `count` is what the stage manager saw when they ticked the box. If a leader has asked for more
 // since, the list goes on showing the rest as still to load.
 export mutation set_loaded(_: Staff, edit db: State, program_id: Text, item: Item, count: Size) {
@@ -34,6 +43,14 @@ export mutation set_loaded(_: Staff, edit db: State, program_id: Text, item: Ite
   }
 
   db.programs.put(program_id, program)
+}
+
+fn whole_concert(db: State, program: Program) -> Setup {
+  setups = program.piece_ids().map(id => lineup.setup_of(db, id))
+  Setup {
+    counts: staging.packing_for(setups),
+    blank_section_ids: setups.flat_map(setup => setup.blank_section_ids),
+  }
 }
 
 fn list_for(db: State, titles: [Text], setups: [Setup], loaded: Counts) -> PackingList {

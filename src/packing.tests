@@ -1,11 +1,12 @@
 import calls { Seen }
-import test_tabs { css, wait }
+import test_tabs { css, role, wait }
 import server/scenarios { becomes_true }
 import ../share/needs { Needs }
-import ./company { fill_in, rehearsed_company }
+import ./company { fill_in, rehearsed_company, saved_needs }
 import ./main { play }
 import ./running_order { program_of }
 import ./sections { details_of }
+import ./entries
 
 with scenarios, test_tabs
 
@@ -67,5 +68,30 @@ test "a correction after loading shows what's still to load" {
     tab.click("Loaded: Chairs")
     tab.click("Loaded: Celesta")
     expect tab.count(css(".loaded .badge")) == 0 and tab.texts(css(".item")) == ["Chairs", "Stands"]
+  })
+}
+
+test "a tour packs for the largest piece in the concerts that are chosen" {
+  play(() => {
+    it = rehearsed_company()
+    it.bo.send(
+      Server.entries.clear(
+        it.nocturne,
+        it.horns,
+        Seen.of(saved_needs(it.bo, it.nocturne, it.horns)),
+      )
+    )
+    _ = program_of(it.sam, [it.nocturne, it.overture], "York", "2027-01-10")
+    _ = program_of(it.sam, [it.overture, it.symphony], "Leeds", "2027-03-12")
+    _ = program_of(it.sam, [it.overture], "Hull", "2027-03-10")
+    tab = it.sam.open_tab("/")
+    tab.click("Pack for a tour")
+    expect tab.texts(css("thead th"))[2..] == ["Hull", "Leeds"]
+    expect tab.texts(css(".to-pack")) == ["13", "11", "4"]
+    expect tab.texts(css(".needed")).join(" ") == "13 13 10 11 2 4"
+
+    tab.type("Concerts", "york")
+    tab.click(role(:option, "York (Jan 10, 2027)"))
+    expect becomes_true(5s, () => tab.texts(css(".to-pack")) == ["13+", "11+", "1+", "4+"])
   })
 }

@@ -13,6 +13,7 @@ import ./programs_screen
 import ./repertoire_screen
 import ./reset_screens
 import ./sign_in { SignInForm }
+import ./tour_screen
 
 // The page's settings, which an ordinary app leaves as they are.
 const config = site.Config {}

@@ -18,6 +18,12 @@ view ProgramsScreen() at "/" in Shell {
   <title>"Programs"</title>
   <header>
     <hgroup><h1>"Programs"</h1><p>"What has to travel, and what moves between pieces."</p></hgroup>
+    if @coming.size > 1 {
+      <a class="button ghost" href="/tour?concerts={@coming.map(it => it.outline.id).join(",")}">
+        <Icon name={icons.truck}/>
+        "Pack for a tour"
+      </a>
+    }
     if @me.is_manager {
       <button class="primary" on.click={@is_adding = true}>
         <Icon name={icons.plus}/>"New program"
