@@ -107,13 +107,22 @@ nav .badge { background: var(--blank-fill); color: var(--blank); font-weight: 70
 .to-pack { font-size: 1.15rem }
 .needed { color: var(--muted-foreground) }
 .needed.is-most { color: var(--primary-text); font-weight: 700 }
-.loaded { display: inline-flex; align-items: center; gap: .5rem; vertical-align: middle }
+.loaded { display: inline-flex; flex-wrap: wrap; align-items: center; gap: .25rem .5rem; vertical-align: middle }
 .correction { display: grid; gap: .15rem; padding-top: .75rem; border-top: 1px solid var(--border); overflow-wrap: anywhere }
 .correction del { color: var(--muted-foreground) }
 .correction ins { text-decoration: none }
 
+@media (width < 36rem) {
+  main > header:has(> .actions) { flex-wrap: nowrap; align-items: start }
+  .stats { display: grid; grid-template-columns: repeat(4, auto); gap: .75rem }
+  .stats dt { font-size: .75rem }
+  .stats .figure { font-size: 1.4rem; white-space: nowrap }
+  .lines .actions { flex-direction: column-reverse; align-items: stretch }
+  .carry { grid-template-columns: minmax(0, 1fr); gap: .25rem }
+}
+
 @media print {
-  main button:not(th button), [role=tablist], .running-order, .me { display: none }
+  main button, [role=tablist], .running-order, .shell > header > .row { display: none }
   .with-aside { display: block }
 }
 
@@ -129,6 +138,7 @@ nav .badge { background: var(--blank-fill); color: var(--blank); font-weight: 70
 
 /* Signing in */
 .foyer { max-width: 28rem; padding-top: 10vh }
+.foyer .card { border-top: 4px solid var(--primary) }
 .foyer .brand { display: flex; align-items: center; justify-content: center; gap: .6rem; font-size: 1.4rem; color: inherit; text-decoration: none }
 .sign-in { width: 100%; max-width: 24rem; margin-inline: auto }
 .signed-out { visibility: hidden }

@@ -1,11 +1,11 @@
-import calls { Seen }
+import calls { Edit, Seen }
 import test_tabs { css, role, wait }
 import server/scenarios { becomes_true }
-import ../share/needs { Needs }
+import ../share/needs { Needs, Seating }
 import ./company { fill_in, rehearsed_company, saved_needs }
 import ./main { play }
 import ./running_order { program_of }
-import ./sections { details_of }
+import ./sections { SectionDetails, details_of, section_with_id }
 import ./entries
 
 with scenarios, test_tabs
@@ -93,5 +93,17 @@ test "a tour packs for the largest piece in the concerts that are chosen" {
     tab.type("Concerts", "york")
     tab.click(role(:option, "York (Jan 10, 2027)"))
     expect becomes_true(5s, () => tab.texts(css(".to-pack")) == ["13+", "11+", "1+", "4+"])
+  })
+}
+
+test "stools are counted apart from chairs, and follow a change to a section's seating" {
+  play(() => {
+    it = rehearsed_company()
+    details = section_with_id(it.sam, it.violas).details
+    on_stools = SectionDetails { ..details, seating: Seating { seat: :stool, stands: :own } }
+    _ = it.sam.send(Server.sections.update(it.violas, Edit.of(details, on_stools)))
+    tab = it.sam.open_tab("/programs/{program_of(it.sam, [it.overture, it.nocturne])}")
+    expect tab.texts(css(".stats .figure")) == ["16", "15", "3", "17 min"]
+    expect tab.texts(css(".stats .kinds")) == ["4 chairs, 12 high stools"]
   })
 }

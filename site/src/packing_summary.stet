@@ -14,7 +14,12 @@ pub view PackingSummary(list: PackingList, children: view()) {
 
   <dl class="stats">
     <Figure label="Seats to pack" value={total(@seats, @is_finished)}>
-      if @seats.size > 1 { <dd>{wording.loads(@seats)}</dd> }
+      if @seats.size > 1 {
+        <dd class="kinds wide-only">
+          if not @is_finished { "At least " }
+          {wording.loads(@seats)}
+        </dd>
+      }
     </Figure>
     <Figure label="Stands" value={total(@stands, @is_finished)}/>
     <Figure label="Large instruments" value={total(@instruments, @is_finished)}/>
