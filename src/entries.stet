@@ -26,6 +26,8 @@ export mutation save(
   section_id: Text,
   change: Edit<Needs?>,
 ) -> Needs? {
+  claim db.entries.differs_only_at((old db).entries, (piece_id, section_id))
+
   saved = access.own_needs(db, tx.user_id, piece_id, section_id)
   needs = change.over(saved) else fail calls.invalid("Enter how many players the piece needs.")
   record(edit db, piece_id, section_id, needs, tx.user_id, tx.now)
@@ -34,6 +36,8 @@ export mutation save(
 
 // The short way to fill in a blank for a piece that the section doesn't play.
 export mutation mark_tacet(edit db: State, edit tx: Tx, piece_id: Text, section_id: Text) {
+  claim db.entries.differs_only_at((old db).entries, (piece_id, section_id))
+
   if access.own_needs(db, tx.user_id, piece_id, section_id) is not none {
     fail calls.invalid("Someone has just filled that in. Check it, and correct it if it's wrong.")
   }
