@@ -20,6 +20,22 @@ What the orchestra relies on:
 - A blank is never mistaken for nobody. A section that isn't playing says so, and a figure that rests on a blank is marked as unfinished.
 - Nobody edits an entry unless they lead its section, and it carries the name of whoever did.
 - Saving one section's entry never changes another's, so simultaneous edits both survive.
-- Nobody overwrites or deletes a change that they haven't seen.
+- No form overwrites a change that its user hasn't seen, and no entry is removed by someone whose screen is behind it.
 - A section that isn't playing needs nothing on stage.
 - No program lists a piece that's gone, and no entry names a piece, a section or an instrument that's gone.
+
+## Other rules
+- Chairs, high stools and benches are counted apart. A section that usually stands gets chairs if it asks for seats.
+- Stands are shared within a section, and an odd player gets their own.
+- If two sections ask for the same instrument in one piece, that's two of them. If they share one, only one should list it.
+- The conductor and any soloists are sections like the others, and count as players.
+- A total that rests on a blank is shown as "12+", or as "?" if nothing is known. A changeover next to a blank is marked provisional.
+- A new section starts blank in every piece. Changing a section's usual seating changes every piece that doesn't give its own numbers.
+- A changeover is the net change for the whole stage, so a chair that passes between sections isn't carried. An intermission doesn't clear the stage.
+- A program may repeat a piece. A copied running order doesn't follow the original.
+- A tick on a packing list records the count that was shown, so a later correction shows how many more to load. The latest tick wins. A tour's list has no ticks.
+- An entry remembers only its latest correction, and a program shows the eight newest. Clearing an entry forgets its correction too.
+- A concert is past from the day after its date, where the reader is. It can still be edited, and its figures follow today's entries.
+- Removing a piece or a section removes its entries. A piece can't be removed while any program has it, nor an instrument while an entry asks for it.
+- No two sections or instruments share a name, and no two pieces share a composer and a title, whatever the capitals.
+- Someone who is disabled stops leading their sections, and has to be named again if they come back.
