@@ -13,7 +13,7 @@ pub view RunningOrder(program_id: Text, slots: List<ListedSlot>, may_edit: Bool)
   <aside class="card stack running-order">
     <h2>"Running order"</h2>
     if may_edit {
-      <OrderEditor program_id={program_id} slots={slots}/>
+      if not slots.is_empty() { <OrderEditor program_id={program_id} slots={slots}/> }
       <PiecePicker program_id={program_id}/>
       <button class="ghost" on.click={await Server.running_order.add_intermission(program_id)}>
         <Icon name={icons.coffee}/>

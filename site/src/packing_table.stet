@@ -52,7 +52,7 @@ fn columns_of(list: PackingList, has_ticks: Bool) -> List<Column> {
     data_table.column("count", "Pack", sortable: false, width: 72),
   ]
   if has_ticks {
-    columns.push(data_table.column("loaded", "On the truck", has_data: false))
+    columns.push(data_table.column("loaded", "On the truck", width: 176, has_data: false))
   }
 
   for i, source in list.sources {
