@@ -3,7 +3,7 @@ import test_tabs { css, role, wait }
 import server/scenarios { TestClient }
 import ./company { new_company, rehearsed_company }
 import ./main { play }
-import ./pieces
+import ./pieces { PieceDetails }
 import ./programs { add_program }
 
 // Adds a program of these pieces, where "" stands for an intermission, and returns its id.
@@ -93,5 +93,37 @@ test "a piece stays in the repertoire while a program has it" with scenarios {
     seen = Seen.of(it.sam.send(Server.pieces.one(it.overture)))
     expect it.sam.send(Server.pieces.remove(seen)) fails e
       and e.message == "Take it out of “Gala” first."
+  })
+}
+
+test "a program isn't removed by someone who hasn't seen its newest piece" with scenarios {
+  play(() => {
+    it = new_company()
+    gala = program_of(it.sam, [])
+    seen = Seen.of(it.sam.send(Server.programs.one(gala)).outline)
+    it.sam.send(Server.running_order.add_piece(gala, it.overture))
+    expect it.sam.send(Server.programs.remove(seen)) fails e and e.code == "changed_elsewhere"
+  })
+}
+
+test "a piece of unknown length leaves the playing time open" with scenarios, test_tabs {
+  play(() => {
+    it = new_company()
+    encore = it.sam.send(Server.pieces.add(PieceDetails { title: "Encore", composer: "Elgar" }))
+    tab = it.sam.open_tab("/programs/{program_of(it.sam, [it.overture, encore])}")
+    expect tab.is_visible("10+ min")
+  })
+}
+
+test "a leader isn't offered a stage manager's buttons" with scenarios, test_tabs {
+  play(() => {
+    it = new_company()
+    _ = program_of(it.sam, [it.overture])
+    tab = it.ann.open_tab("/")
+    expect not tab.is_visible("New program") and not tab.is_visible("People")
+    tab.click("Gala")
+    expect not tab.is_visible("Edit this program") and not tab.is_visible("Add a piece")
+    tab.click("Repertoire")
+    expect not tab.is_visible("New piece")
   })
 }
