@@ -109,17 +109,34 @@ spec fn leaves_exactly(change: Changeover, from: Counts, to: Counts) -> Bool {
   }
 }
 
+// The crew is never sent for what isn't there, or to carry something off and then on again.
+spec fn wastes_no_trip(change: Changeover, from: Counts) -> Bool {
+  every item: Item {
+    count_of(change.carry_off, item) <= count_of(from, item)
+      and (count_of(change.carry_off, item) == 0 or count_of(change.carry_on, item) == 0)
+  }
+}
+
+pub spec fn leads_between(change: Changeover, from: Setup, to: Setup) -> Bool {
+  leaves_exactly(change, from.counts, to.counts)
+    and wastes_no_trip(change, from.counts)
+    and change.blank_section_ids == from.blank_section_ids + to.blank_section_ids
+}
+
+// The stage is bare before the first piece and after the last.
+pub spec fn stage_at(setups: [Setup], position: Int) -> Setup {
+  if 0 <= position < setups.size { setups[position] } else { Setup {} }
+}
+
 // Returns the changeover before each piece, and then the one that clears the stage.
 pub fn changeovers_for(setups: [Setup]) -> List<Changeover> {
   claim result.size == setups.size + 1
 
-  // Every changeover leaves exactly the next piece's setup, and the stage is bare at both ends.
-  claim every i in 1..setups.size {
-    leaves_exactly(result[i], setups[i - 1].counts, setups[i].counts)
+  // Every changeover leaves exactly the next piece's setup, carries no more than it has to, and
+  // reports the blanks on both sides of it.
+  claim every i, change in result {
+    leads_between(change, stage_at(setups, i - 1), stage_at(setups, i))
   }
-
-  claim if setups.first() is some(first) { leaves_exactly(result[0], Map(), first.counts) }
-  claim if setups.last() is some(last) { leaves_exactly(result[setups.size], last.counts, Map()) }
 
   bare = Setup {}
   List.filled_by(
@@ -129,16 +146,7 @@ pub fn changeovers_for(setups: [Setup]) -> List<Changeover> {
 }
 
 fn changeover(from: Setup, to: Setup) -> Changeover {
-  claim leaves_exactly(result, from.counts, to.counts)
-
-  // The crew is never sent for what isn't there, or to carry something off and then on again.
-  claim every item: Item {
-    count_of(result.carry_off, item) <= count_of(from.counts, item)
-  }
-
-  claim every item: Item {
-    count_of(result.carry_off, item) == 0 or count_of(result.carry_on, item) == 0
-  }
+  claim leads_between(result, from, to)
 
   Changeover {
     carry_off: surplus(from.counts, to.counts),

@@ -53,3 +53,13 @@ test "a changeover carries only the difference" {
   expect change.carry_off.keys() == [chair] and change.carry_off.values() == [1]
   expect change.carry_on.keys() == [:instrument("celesta")] and change.carry_on.values() == [1]
 }
+
+test "a changeover rests on the blanks on both sides of it, and on no others" {
+  setups = [
+    setup_for([part("violas", desks, none)]),
+    setup_for([part("violas", desks, Needs { players: 0 })]),
+    setup_for([part("cellos", desks, none)]),
+  ]
+  expect changeovers_for(setups).map(change => change.blank_section_ids.join(" "))
+    == ["violas", "violas", "cellos", "cellos"]
+}
