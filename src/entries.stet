@@ -28,6 +28,20 @@ export mutation save(
 ) -> Needs? {
   claim db.entries.differs_only_at((old db).entries, (piece_id, section_id))
 
+  // The leader had seen the entry as it was, and it's now what they typed, and never a blank.
+  spec was = needs_in(old db, piece_id, section_id)
+  claim if succeeds { change.over(was) == result }
+  claim if succeeds {
+    result is not none and needs_in(db, piece_id, section_id) == result
+  }
+
+  // A leader whose screen is up to date is only refused for a mistake in their instruments.
+  claim if change.over(was) returns some(typed) {
+    succeeds
+      == (may_edit(old db, old tx.user_id, piece_id, section_id)
+        and has_known_instruments(old db, typed))
+  }
+
   saved = access.own_needs(db, tx.user_id, piece_id, section_id)
   needs = change.over(saved) else fail calls.invalid("Enter how many players the piece needs.")
   record(edit db, piece_id, section_id, needs, tx.user_id, tx.now)
@@ -37,6 +51,12 @@ export mutation save(
 // The short way to fill in a blank for a piece that the section doesn't play.
 export mutation mark_tacet(edit db: State, edit tx: Tx, piece_id: Text, section_id: Text) {
   claim db.entries.differs_only_at((old db).entries, (piece_id, section_id))
+
+  // It works for any of a leader's blanks, and never replaces an answer.
+  claim succeeds
+    == (may_edit(old db, old tx.user_id, piece_id, section_id)
+      and needs_in(old db, piece_id, section_id) is none)
+  claim if succeeds { needs_in(db, piece_id, section_id) == Needs { players: 0 } }
 
   if access.own_needs(db, tx.user_id, piece_id, section_id) is not none {
     fail calls.invalid("Someone has just filled that in. Check it, and correct it if it's wrong.")
@@ -54,6 +74,12 @@ export mutation clear(
   seen: Seen<Needs?>,
 ) {
   claim db.entries.differs_only_at((old db).entries, (piece_id, section_id))
+
+  // It works just when the leader has seen the entry as it is.
+  claim succeeds
+    == (may_edit(old db, old tx.user_id, piece_id, section_id)
+      and seen.value == needs_in(old db, piece_id, section_id))
+  claim if succeeds { db.entries.row((piece_id, section_id)) is none }
 
   seen.check_unchanged(access.own_needs(db, tx.user_id, piece_id, section_id))
   db.entries.remove((piece_id, section_id))
@@ -81,6 +107,8 @@ fn record(
 }
 
 fn check_instruments(db: State, needs: Needs) {
+  claim succeeds == has_known_instruments(db, needs)
+
   var listed = Set<Text>()
   for need in needs.instruments {
     instrument = db.instruments.get(need.instrument_id)
@@ -89,4 +117,18 @@ fn check_instruments(db: State, needs: Needs) {
       fail calls.invalid("{instrument.name} is listed twice.")
     }
   }
+}
+
+spec fn needs_in(db: State, piece_id: Text, section_id: Text) -> Needs? {
+  db.entries.row((piece_id, section_id))?.needs
+}
+
+spec fn may_edit(db: State, user_id: Str, piece_id: Str, section_id: Str) -> Bool {
+  db.leads(user_id, section_id) and db.pieces.row(piece_id) is not none
+}
+
+// Each is on the orchestra's list, and is given once.
+spec fn has_known_instruments(db: State, needs: Needs) -> Bool {
+  needs.instruments.all_distinct(need => need.instrument_id)
+    and every need in needs.instruments { db.instruments.row(need.instrument_id) is not none }
 }
