@@ -24,6 +24,11 @@ export query me(user: User, db: State) -> Me {
 }
 
 export mutation rename(user: User, edit db: State, name: Edit<UserName>) -> UserName {
+  // The form had shown the name as it was, and what was typed is saved.
+  claim if succeeds {
+    name.over(name_of(old db, user.id)) == result and db.names.row(user.id) == result
+  }
+
   new_name = name.over(name_of(db, user.id))
   db.names.put(user.id, new_name)
   new_name

@@ -27,6 +27,13 @@ export mutation rename(
   id: Text,
   change: Edit<InstrumentName>,
 ) -> InstrumentName {
+  // The form had shown the name as it was, and what was typed is saved.
+  claim if succeeds {
+    (old db).instruments.row(id) is some(was) and change.over(was.name) == result
+  }
+
+  claim if succeeds { db.instruments.row(id)?.name == result }
+
   name = change.over(access.instrument(db, id).name)
   check_name(db, id, name)
   db.instruments.put(id, Instrument { name })

@@ -39,6 +39,10 @@ export mutation update(
   id: Text,
   change: Edit<PieceDetails>,
 ) -> PieceDetails {
+  // The form had shown the piece as it was, and what was typed is saved.
+  claim if succeeds { (old db).pieces.row(id) is some(was) and change.over(was.details) == result }
+  claim if succeeds { db.pieces.row(id)?.details == result }
+
   details = change.over(access.piece(db, id).details)
   check_details(db, id, details)
   db.pieces.put(id, Piece { details })

@@ -47,6 +47,14 @@ export mutation update(
   id: Text,
   change: Edit<ProgramDetails>,
 ) -> ProgramDetails {
+  // The form had shown the heading as it was. It doesn't show the running order or the ticks, so it
+  // leaves those alone.
+  claim if succeeds {
+    (old db).programs.row(id) is some(was)
+      and change.over(was.details) == result
+      and db.programs.row(id) == Program { ..was, details: result }
+  }
+
   program = access.program(db, id)
   details = change.over(program.details)
   db.programs.put(id, Program { ..program, details })

@@ -37,6 +37,13 @@ export mutation update(
   id: Text,
   change: Edit<SectionDetails>,
 ) -> SectionDetails {
+  // The form had shown the section as it was, so it can't put back a leader who has been replaced.
+  claim if succeeds {
+    (old db).sections.row(id) is some(was) and change.over(was.details) == result
+  }
+
+  claim if succeeds { db.sections.row(id)?.details == result }
+
   details = change.over(access.section(db, id).details)
   check_details(db, tx, id, details)
   db.sections.put(id, Section { details })

@@ -1,0 +1,135 @@
+// A form or a button that has been on the screen while someone else made a change.
+import calls { Edit, Seen }
+import test_tabs { css }
+import server/scenarios
+import ../share/needs { Seating }
+import ./account
+import ./company { new_company }
+import ./entries
+import ./instruments { ListedInstrument }
+import ./main { play }
+import ./packing
+import ./people { invited }
+import ./pieces { PieceDetails }
+import ./programs { ProgramDetails }
+import ./running_order { program_of, titles_in }
+import ./sections { SectionDetails, section_with_id }
+
+with scenarios
+
+test "a section's form doesn't put back a leader who has been replaced" {
+  play(() => {
+    (it, (di, di_id)) = (new_company(), invited("di"))
+    was = section_with_id(it.sam, it.violas).details
+    replaced = SectionDetails { ..was, leader_ids: [di_id] }
+    _ = it.sam.send(Server.sections.update(it.violas, Edit.of(was, replaced)))
+
+    on_stools = SectionDetails { ..was, seating: Seating { seat: :stool, stands: :own } }
+    expect it.sam.send(Server.sections.update(it.violas, Edit.of(was, on_stools))) fails e
+      and e.code == "changed_elsewhere"
+    expect section_with_id(it.sam, it.violas).details == replaced
+    expect it.ann.send(Server.entries.mark_tacet(it.overture, it.violas)) fails e
+      and e.kind is :forbidden
+    di.send(Server.entries.mark_tacet(it.overture, it.violas))
+  })
+}
+
+test "a section's dialog that was left open doesn't put back the leader either" with test_tabs {
+  play(() => {
+    (it, (_, di_id)) = (new_company(), invited("di"))
+    tab = it.sam.open_tab("/orchestra")
+    tab.click("Edit Violas")
+    tab.type("They sit on", "high stools")
+    was = section_with_id(it.sam, it.violas).details
+    replaced = SectionDetails { ..was, leader_ids: [di_id] }
+    _ = it.sam.send(Server.sections.update(it.violas, Edit.of(was, replaced)))
+    tab.click("Save")
+    expect section_with_id(it.sam, it.violas).details == replaced
+
+    // The dialog now has the new leader along with what was typed.
+    expect tab.has_text(css("form"), "This changed while you were editing.")
+    tab.click("Save")
+    expect section_with_id(it.sam, it.violas).details
+      == SectionDetails { ..replaced, seating: Seating { seat: :stool, stands: :shared } }
+  })
+}
+
+test "a piece's form doesn't undo a change that it hasn't shown" {
+  play(() => {
+    it = new_company()
+    was = it.sam.send(Server.pieces.one(it.overture)).details
+    (longer, renamed) =
+      (PieceDetails { ..was, minutes: 12 }, PieceDetails { ..was, title: "Oberon" })
+    _ = it.sam.send(Server.pieces.update(it.overture, Edit.of(was, longer)))
+    expect it.sam.send(Server.pieces.update(it.overture, Edit.of(was, renamed))) fails e
+      and e.code == "changed_elsewhere"
+    expect it.sam.send(Server.pieces.one(it.overture)).details == longer
+  })
+}
+
+test "a program's form doesn't undo a new heading, a new piece or a tick" {
+  play(() => {
+    it = new_company()
+    gala = program_of(it.sam, [it.overture])
+    was = it.sam.send(Server.programs.one(gala)).outline.details
+    it.sam.send(Server.running_order.add_piece(gala, it.symphony))
+    it.sam.send(Server.packing.set_loaded(gala, :stand, 3))
+
+    (moved, renamed) =
+      (ProgramDetails { ..was, venue: "Hull" }, ProgramDetails { ..was, title: "Prom" })
+    _ = it.sam.send(Server.programs.update(gala, Edit.of(was, moved)))
+    expect it.sam.send(Server.programs.update(gala, Edit.of(was, renamed))) fails e
+      and e.code == "changed_elsewhere"
+    expect it.sam.send(Server.programs.one(gala)).outline.details == moved
+    expect titles_in(it.sam, gala) == ["Overture", "Symphony"]
+    expect it.sam.send(Server.packing.of_program(gala)).lines.map(line => line.loaded) == [3]
+  })
+}
+
+test "an instrument isn't renamed or removed by someone who hasn't seen its new name" {
+  play(() => {
+    it = new_company()
+    _ = it.sam.send(Server.instruments.rename(it.celesta, Edit.of("Celesta", "Piano")))
+    expect it.sam.send(Server.instruments.rename(it.celesta, Edit.of("Celesta", "Celeste"))) fails e
+      and e.code == "changed_elsewhere"
+    seen = Seen.of(ListedInstrument { id: it.celesta, name: "Celesta" })
+    expect it.sam.send(Server.instruments.remove(seen)) fails e and e.code == "changed_elsewhere"
+    expect it.sam.send(Server.instruments.list()).map(listed => Text(listed.name))
+      == ["Piano", "Timpani"]
+  })
+}
+
+test "someone's second tab doesn't undo their new name" {
+  play(() => {
+    (ann, _) = invited("ann")
+    _ = ann.send(Server.account.rename(Edit.of("ann", "Ann Lee")))
+    expect ann.send(Server.account.rename(Edit.of("ann", "Ann"))) fails e
+      and e.code == "changed_elsewhere"
+    expect ann.send(Server.account.me()).name == "Ann Lee"
+  })
+}
+
+test "a form doesn't bring back what has been removed" {
+  play(() => {
+    it = new_company()
+    gala = program_of(it.sam, [])
+    (section, piece) =
+      (section_with_id(it.sam, it.horns), it.sam.send(Server.pieces.one(it.overture)))
+    program = it.sam.send(Server.programs.one(gala)).outline
+    it.sam.send(Server.pieces.remove(Seen.of(piece)))
+    it.sam.send(Server.sections.remove(Seen.of(section)))
+    it.sam.send(Server.programs.remove(Seen.of(program)))
+    it.sam.send(Server.instruments.remove(Seen.of(ListedInstrument {
+      id: it.celesta,
+      name: "Celesta",
+    })))
+
+    replies = [
+      it.sam.post_call(Server.sections.update(it.horns, Edit.of(section.details, section.details))),
+      it.sam.post_call(Server.pieces.update(it.overture, Edit.of(piece.details, piece.details))),
+      it.sam.post_call(Server.programs.update(gala, Edit.of(program.details, program.details))),
+      it.sam.post_call(Server.instruments.rename(it.celesta, Edit.of("Celesta", "Celeste"))),
+    ]
+    expect replies.map(reply => Int(reply.status())) == [404, 404, 404, 404]
+  })
+}
