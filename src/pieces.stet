@@ -4,20 +4,21 @@ import unicode
 import extra/text_order
 import server/backend { Staff, Tx, User }
 import ./access
+import ./fingerprint
 import ./rows { Piece }
 import ./state { State }
 
 pub type PieceDetails = rows.PieceDetails
 
 // `players` leaves out the sections that are blank. Removing a piece removes its entries, so
-// `last_saved_at` is here to notice one that has just been corrected.
+// `fingerprint` is here to notice one that has just been corrected.
 pub data ListedPiece {
   key id: Text,
   details: PieceDetails,
   players: Int,
   entry_count: Int,
   blank_count: Int,
-  last_saved_at: Moment?,
+  fingerprint: Text,
 }
 
 export query list(_user: User, db: State) -> List<ListedPiece> {
@@ -40,7 +41,10 @@ export mutation update(
   change: Edit<PieceDetails>,
 ) -> PieceDetails {
   // The form had shown the piece as it was, and what was typed is saved.
-  claim if succeeds { (old db).pieces.row(id) is some(was) and change.over(was.details) == result }
+  claim if succeeds {
+    (old db).pieces.row(id) is some(was) and change.over(was.details) == result
+  }
+
   claim if succeeds { db.pieces.row(id)?.details == result }
 
   details = change.over(access.piece(db, id).details)
@@ -76,7 +80,7 @@ fn listed(db: State, id: Str, piece: Piece) -> ListedPiece {
     players: entries.sum(entry => Int(entry.needs.players)),
     entry_count: entries.size,
     blank_count: db.sections.size() - entries.size,
-    last_saved_at: entries.map(entry => entry.saved_at).max(),
+    fingerprint: fingerprint.of(entries),
   }
 }
 

@@ -4,6 +4,7 @@ import unicode
 import server/backend { Staff, Tx, User }
 import ./access
 import ./account
+import ./fingerprint
 import ./rows { Section }
 import ./state { State }
 
@@ -16,7 +17,7 @@ pub data ListedSection {
   details: SectionDetails,
   leader_names: List<Text>,
   entry_count: Int,
-  last_saved_at: Moment?,
+  fingerprint: Text,
 }
 
 export query list(_user: User, db: State) -> List<ListedSection> {
@@ -89,7 +90,7 @@ fn listed(db: State, id: Str, section: Section) -> ListedSection {
     details: section.details,
     leader_names: leader_names(db, section),
     entry_count: entries.size,
-    last_saved_at: entries.map(entry => entry.saved_at).max(),
+    fingerprint: fingerprint.of(entries),
   }
 }
 

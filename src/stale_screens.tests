@@ -1,10 +1,10 @@
 // A form or a button that has been on the screen while someone else made a change.
 import calls { Edit, Seen }
 import test_tabs { css }
-import server/scenarios
-import ../share/needs { Seating }
+import server/scenarios { move_clock }
+import ../share/needs { Needs, Seating }
 import ./account
-import ./company { new_company }
+import ./company { fill_in, new_company, rehearsed_company }
 import ./entries
 import ./instruments { ListedInstrument }
 import ./main { play }
@@ -131,5 +131,21 @@ test "a form doesn't bring back what has been removed" {
       it.sam.post_call(Server.instruments.rename(it.celesta, Edit.of("Celesta", "Celeste"))),
     ]
     expect replies.map(reply => Int(reply.status())) == [404, 404, 404, 404]
+  })
+}
+
+// After a short step back the correction keeps the entry's time, and after a long one another entry
+// is still the newest.
+test "a correction holds up a removal, even if the server's clock has been set back" {
+  play(() => {
+    it = rehearsed_company()
+    move_clock(each(-30s, -1h))
+    fill_in(it.ann, it.overture, it.violas, Needs { players: 9, stands: 5 })
+    piece = Seen.of(it.sam.send(Server.pieces.one(it.overture)))
+    section = Seen.of(section_with_id(it.sam, it.violas))
+    fill_in(it.ann, it.overture, it.violas, Needs { players: 9, stands: 6 })
+
+    expect it.sam.send(Server.pieces.remove(piece)) fails e and e.code == "changed_elsewhere"
+    expect it.sam.send(Server.sections.remove(section)) fails e and e.code == "changed_elsewhere"
   })
 }
