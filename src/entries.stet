@@ -3,14 +3,24 @@ import calls { Edit, Seen }
 import server/backend { Tx, User }
 import ../share/needs { Needs }
 import ./access
-import ./lineup { Line, Load }
+import ./facts
+import ./lineup { Line, Load, count_in }
 import ./rows { Entry }
+import ./staging { Item }
 import ./state { State }
 
 // `on_stage` leaves out the lines that are blank.
 pub data Sheet { lines: List<Line>, on_stage: List<Load> }
 
 export query sheet(_user: User, db: State, piece_id: Text) -> Sheet {
+  claim succeeds == (db.pieces.row(piece_id) is not none)
+  claim if succeeds { lineup.shows_entries(db, piece_id, result.lines) }
+  claim if succeeds {
+    every item: Item {
+      count_in(result.on_stage, item) == facts.needed(db, piece_id, item)
+    }
+  }
+
   _ = access.piece(db, piece_id)
   Sheet {
     lines: lineup.lines_of(db, piece_id),

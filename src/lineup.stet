@@ -3,13 +3,18 @@ import extra/text_order
 import ../share/families { Family }
 import ../share/needs { Needs, Seating }
 import ./account
+import ./facts
 import ./rows { Section }
 import ./sections
-import ./staging { Counts, Item, Part, Setup }
+import ./staging { Counts, Item, Part, Setup, count_of }
 import ./state { State }
 
 // Some of one item. `name` heads a row, as "Chairs" does, and `text` reads as "12 chairs".
 pub data Load { key item: Item, name: Text, count: Size, text: Text }
+
+pub spec fn count_in(listed: [Load], item: Item) -> Int {
+  listed.sum(load => if load.item == item { load.count } else { 0 })
+}
 
 // What a leader asked for, and what that puts on stage.
 pub data Answer { needs: Needs, loads: List<Load> }
@@ -26,8 +31,27 @@ pub data Line {
   entry: ShownEntry?,
 }
 
+// Each section has a line, which gives what its leader saved, or else is blank.
+pub spec fn shows_entries(db: State, piece_id: Text, lines: [Line]) -> Bool {
+  lines.size == db.sections.entries().size
+    and (every (id, _) in db.sections.entries() {
+      any line in lines { line.section_id == id }
+    })
+    and every line in lines {
+      line.entry?.answer.needs == db.entries.row((piece_id, line.section_id))?.needs
+    }
+}
+
 // This goes by the sections and not by the entries, so that a section with no entry is noticed.
 pub fn setup_of(db: State, piece_id: Str) -> Setup {
+  claim every item: Item {
+    count_of(result.counts, item) == facts.needed(db, piece_id, item)
+  }
+
+  claim every id: Text {
+    result.blank_section_ids.has(id) == facts.is_blank(db, piece_id, id)
+  }
+
   staging.setup_for(sections.in_score_order(db).map(((section_id, section)) => Part {
     section_id,
     seating: section.details.seating,
@@ -36,6 +60,8 @@ pub fn setup_of(db: State, piece_id: Str) -> Setup {
 }
 
 pub fn lines_of(db: State, piece_id: Str) -> List<Line> {
+  claim shows_entries(db, piece_id, result)
+
   sections.in_score_order(db).map(((id, section)) => line_of(db, piece_id, id, section))
 }
 
@@ -63,6 +89,14 @@ fn answer(db: State, section_id: Str, seating: Seating, needs: Needs) -> Answer 
 
 // Lists the seats, then the stands, and then the instruments by name.
 pub fn loads(db: State, counts: Counts) -> List<Load> {
+  claim every item: Item { count_in(result, item) == count_of(counts, item) }
+  claim every load in result { load.count == count_of(counts, load.item) }
+  claim every item, _ in counts {
+    any load in result { load.item == item }
+  }
+
+  claim result.all_distinct(load => load.item)
+
   counts.map((item, count) => load(db, item, count)).sorted_by(it => match it.item {
     :seat(seat) => (0, Int(seat), Text(""))
     :stand => (1, 0, Text(""))

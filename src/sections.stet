@@ -60,6 +60,8 @@ export mutation remove(_: Staff, edit db: State, seen: Seen<ListedSection>) {
 
 // By family, and then in the order that they were added.
 pub fn in_score_order(db: State) -> List<(Text, Section)> {
+  claim is_permutation(result, db.sections.entries())
+
   db.sections.all().to_list().sorted_by(((_, section)) => Int(section.details.family))
 }
 

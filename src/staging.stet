@@ -19,7 +19,7 @@ pub data Setup { counts: Counts = Map(), blank_section_ids: List<Text> = [] }
 // A changeover is only as sure as the setups on both sides of it.
 pub data Changeover { carry_off: Counts, carry_on: Counts, blank_section_ids: List<Text> }
 
-spec fn needed_by(part: Part, item: Item) -> Int {
+pub spec fn needed_by(part: Part, item: Item) -> Int {
   needs = part.needs else return 0
   match item {
     :seat(seat) => if seat == (part.seating.seat else :chair) {
