@@ -1,5 +1,6 @@
 // What the saved rows say, in the brief's words, for the claims on what the screens are sent. It's
 // never built, and reads the tables itself, so that it doesn't share a slip with the code.
+import ./rows { Program }
 import ./staging { Item, Part, needed_by }
 import ./state { State }
 
@@ -14,4 +15,40 @@ pub spec fn needed(db: State, piece_id: Text, item: Item) -> Int {
     needs = db.entries.row((piece_id, section_id))?.needs
     needed_by(Part { section_id, seating: section.details.seating, needs }, item)
   })
+}
+
+// A program's pieces in concert order, as often as each is played.
+pub spec fn pieces_in(program: Program) -> [Text] {
+  claim every id: Text {
+    result.has(id) == any slot in program.slots { slot.feature == :piece(id) }
+  }
+
+  program.slots.filter_map(slot => if slot.feature is :piece(id) { some(id) } else { none })
+}
+
+// A program that has been removed plays nothing.
+pub spec fn played(db: State, program_id: Text) -> [Text] {
+  if db.programs.row(program_id) is some(program) { pieces_in(program) } else { [] }
+}
+
+pub spec fn toured(db: State, program_ids: [Text]) -> [Text] {
+  claim every id in result { id.size <= Size.max_items() }
+
+  program_ids.flat_map(id => played(db, id))
+}
+
+// No piece is short with this many, and nothing travels that no piece needs.
+pub spec fn is_most_needed(db: State, piece_ids: [Text], item: Item, count: Int) -> Bool {
+  (every piece_id in piece_ids { needed(db, piece_id, item) <= count })
+    and (count == 0 or any piece_id in piece_ids { needed(db, piece_id, item) == count })
+}
+
+// These are the names of just the sections that are blank in any of the pieces.
+pub spec fn names_the_blanks(db: State, piece_ids: [Text], names: [Text]) -> Bool {
+  every name: Text {
+    names.has(name) == any (section_id, section) in db.sections.entries() {
+      section.details.name == name
+        and any piece_id in piece_ids { is_blank(db, piece_id, section_id) }
+    }
+  }
 }

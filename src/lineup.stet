@@ -42,15 +42,18 @@ pub spec fn shows_entries(db: State, piece_id: Text, lines: [Line]) -> Bool {
     }
 }
 
+pub spec fn is_setup_of(db: State, piece_id: Text, setup: Setup) -> Bool {
+  (every item: Item {
+    count_of(setup.counts, item) == facts.needed(db, piece_id, item)
+  })
+    and every id: Text {
+      setup.blank_section_ids.has(id) == facts.is_blank(db, piece_id, id)
+    }
+}
+
 // This goes by the sections and not by the entries, so that a section with no entry is noticed.
 pub fn setup_of(db: State, piece_id: Str) -> Setup {
-  claim every item: Item {
-    count_of(result.counts, item) == facts.needed(db, piece_id, item)
-  }
-
-  claim every id: Text {
-    result.blank_section_ids.has(id) == facts.is_blank(db, piece_id, id)
-  }
+  claim is_setup_of(db, piece_id, result)
 
   staging.setup_for(sections.in_score_order(db).map(((section_id, section)) => Part {
     section_id,

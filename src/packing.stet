@@ -1,12 +1,15 @@
 // What has to travel, and how much of it is on the truck.
 import server/backend { Staff, User }
 import ./access
+import ./facts
 import ./lineup { Load }
 import ./programs
 import ./rows { Program }
 import ./sections
 import ./staging { Counts, Item, Setup, count_of }
 import ./state { State }
+
+part proofs/packing
 
 // A piece of a program, or a concert of a tour. Each gets a column.
 pub data Source { title: Text, is_finished: Bool }
@@ -17,18 +20,45 @@ pub data PackingLine { load: Load, needed: List<Int>, loaded: Int }
 // The counts may grow until `waiting_for` has no sections left in it.
 pub data PackingList { sources: List<Source>, lines: List<PackingLine>, waiting_for: List<Text> }
 
+// Whatever one of the pieces needs has one line, with the most that any of them needs. The list
+// waits for just the sections that are blank in any of them.
+spec fn packs_for(db: State, piece_ids: [Text], list: PackingList) -> Bool {
+  list.lines.all_distinct(line => line.load.item)
+    and (every item: Item {
+      is_listed(list, item) or facts.is_most_needed(db, piece_ids, item, 0)
+    })
+    and (every line in list.lines {
+      facts.is_most_needed(db, piece_ids, line.load.item, line.load.count)
+    })
+    and facts.names_the_blanks(db, piece_ids, list.waiting_for)
+}
+
+spec fn is_listed(list: PackingList, item: Item) -> Bool {
+  any line in list.lines { line.load.item == item }
+}
+
 export query of_program(_user: User, db: State, program_id: Text) -> PackingList {
+  claim if succeeds { packs_for(db, facts.played(db, program_id), result) }
+
   program = access.program(db, program_id)
   titles = program.piece_ids().map(id => Text(access.piece(db, id).details.title))
-  setups = program.piece_ids().map(id => lineup.setup_of(db, id))
-  list_for(db, titles, setups, program.loaded)
+  setups = setups_in(db, program)
+  list = list_for(db, titles, setups, program.loaded)
+  proof list_covers(db, facts.pieces_in(program), setups, list)
+  list
 }
 
 // A program that has been removed is left out, so that an old link to a tour still works.
 export query of_tour(_user: User, db: State, program_ids: List<Text>) -> PackingList {
+  claim succeeds and packs_for(db, facts.toured(db, program_ids), result)
+
   concerts = programs.by_date(db).filter(((id, _)) => program_ids.has(id))
   titles = concerts.map(((_, program)) => Text(program.details.title))
-  list_for(db, titles, concerts.map(((_, program)) => whole_concert(db, program)), Map())
+  setups = concerts.map(((_, program)) => whole_concert(db, program))
+  list = list_for(db, titles, setups, Map())
+  proof concerts_stand_for_tour(db, program_ids, concerts, setups)
+  proof list_covers(db, facts.toured(db, program_ids), setups, list)
+  list
 }
 
 // `count` is what the stage manager saw when they ticked the box. If a leader has asked for more
@@ -45,8 +75,19 @@ export mutation set_loaded(_: Staff, edit db: State, program_id: Text, item: Ite
   db.programs.put(program_id, program)
 }
 
+fn setups_in(db: State, program: Program) -> List<Setup> {
+  claim stand_for(db, result, facts.pieces_in(program))
+
+  piece_ids = program.piece_ids()
+  setups = piece_ids.map(id => lineup.setup_of(db, id))
+  proof setups_stand_for_pieces(db, piece_ids, setups, facts.pieces_in(program))
+  setups
+}
+
 fn whole_concert(db: State, program: Program) -> Setup {
-  setups = program.piece_ids().map(id => lineup.setup_of(db, id))
+  claim covers(db, facts.pieces_in(program), result)
+
+  setups = setups_in(db, program)
   Setup {
     counts: staging.packing_for(setups),
     blank_section_ids: setups.flat_map(setup => setup.blank_section_ids),
@@ -54,10 +95,20 @@ fn whole_concert(db: State, program: Program) -> Setup {
 }
 
 fn list_for(db: State, titles: [Text], setups: [Setup], loaded: Counts) -> PackingList {
+  claim combines(db, setups, result)
+
   var packed = staging.packing_for(setups)
+  spec most = packed
 
   // What's on the truck stays on the list, even once nothing needs it.
   for item, _ in loaded { packed[item] = count_of(packed, item) }
+
+  prove every item: Item { count_of(packed, item) == count_of(most, item) }
+  prove every item: Item { is_most_in(setups, item, count_of(packed, item)) }
+  blank_ids = setups.flat_map(setup => setup.blank_section_ids)
+  prove every id: Text {
+    blank_ids.has(id) == any setup in setups { setup.blank_section_ids.has(id) }
+  }
 
   PackingList {
     sources: List.filled_by(setups.size, i => Source {
@@ -69,6 +120,6 @@ fn list_for(db: State, titles: [Text], setups: [Setup], loaded: Counts) -> Packi
       loaded: count_of(loaded, load.item),
       load,
     }),
-    waiting_for: sections.names(db, setups.flat_map(setup => setup.blank_section_ids)),
+    waiting_for: sections.names(db, blank_ids),
   }
 }

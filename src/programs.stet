@@ -68,6 +68,8 @@ export mutation remove(_: Staff, edit db: State, seen: Seen<Outline>) {
 }
 
 pub fn by_date(db: State) -> List<(Text, Program)> {
+  claim is_permutation(result, db.programs.entries())
+
   db.programs.all().to_list().sorted_by(((_, program)) => {
     if program.details.date is some(date) {
       (0, date.year, date.month, date.day)

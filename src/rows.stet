@@ -56,6 +56,12 @@ pub fn Program.plays(self, piece_id: Str) -> Bool {
 
 // In concert order, and just once for a piece that's repeated.
 pub fn Program.piece_ids(self) -> List<Text> {
+  claim every id: Text {
+    result.has(id) == any slot in @slots { slot.feature == :piece(id) }
+  }
+
+  claim result.all_distinct(id => id)
+
   var ids = List<Text>()
   for slot in @slots {
     if slot.feature is :piece(id) and not ids.has(id) { ids.push(id) }

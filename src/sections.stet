@@ -67,6 +67,11 @@ pub fn in_score_order(db: State) -> List<(Text, Section)> {
 
 // Names each of these sections once, in score order.
 pub fn names(db: State, ids: [Text]) -> List<Text> {
+  claim every name: Text {
+    result.has(name)
+      == any (id, section) in db.sections.entries() { section.details.name == name and ids.has(id) }
+  }
+
   in_score_order(db)
     .filter(((id, _)) => ids.has(id))
     .map(((_, section)) => Text(section.details.name))
