@@ -43,6 +43,12 @@ pub spec fn is_most_needed(db: State, piece_ids: [Text], item: Item, count: Int)
     and (count == 0 or any piece_id in piece_ids { needed(db, piece_id, item) == count })
 }
 
+pub spec fn are_filled_in(db: State, piece_ids: [Text]) -> Bool {
+  every piece_id in piece_ids {
+    every section_id: Text { not is_blank(db, piece_id, section_id) }
+  }
+}
+
 // These are the names of just the sections that are blank in any of the pieces.
 pub spec fn names_the_blanks(db: State, piece_ids: [Text], names: [Text]) -> Bool {
   every name: Text {

@@ -37,14 +37,55 @@ spec fn is_listed(list: PackingList, item: Item) -> Bool {
   any line in list.lines { line.load.item == item }
 }
 
+// The column gives what these pieces need, and is finished just when they have no blank.
+spec fn has_column(
+  db: State,
+  list: PackingList,
+  column: Int,
+  title: Text?,
+  piece_ids: [Text],
+) -> Bool {
+  source = list.sources.get(column) else return false
+  title == source.title
+    and source.is_finished == facts.are_filled_in(db, piece_ids)
+    and every line in list.lines {
+      line.needed.get(column) is some(count)
+        and facts.is_most_needed(db, piece_ids, line.load.item, count)
+    }
+}
+
+// Whatever is on the truck stays on the list, with the count that was ticked.
+spec fn shows_ticks(list: PackingList, loaded: Counts) -> Bool {
+  (every line in list.lines { line.loaded == count_of(loaded, line.load.item) })
+    and every item, _ in loaded { is_listed(list, item) }
+}
+
 export query of_program(_user: User, db: State, program_id: Text) -> PackingList {
   claim if succeeds { packs_for(db, facts.played(db, program_id), result) }
+  claim if succeeds {
+    db.programs.row(program_id) is some(saved) and shows_ticks(result, saved.loaded)
+  }
+
+  // Each piece has one column, however often it's played.
+  claim if succeeds {
+    db.programs.row(program_id) is some(saved)
+      and result.sources.size == saved.piece_ids().size
+      and every i, id in saved.piece_ids() {
+        has_column(db, result, i, db.pieces.row(id)?.details.title, [id])
+      }
+  }
 
   program = access.program(db, program_id)
   titles = program.piece_ids().map(id => Text(access.piece(db, id).details.title))
   setups = setups_in(db, program)
   list = list_for(db, titles, setups, program.loaded)
   proof list_covers(db, facts.pieces_in(program), setups, list)
+  prove every i, id in program.piece_ids() {
+    has_column(db, list, i, db.pieces.row(id)?.details.title, [id])
+  } by {
+    column_covers(db, list, i, titles[i], [id], setups[i])
+  }
+
   list
 }
 
@@ -52,12 +93,26 @@ export query of_program(_user: User, db: State, program_id: Text) -> PackingList
 export query of_tour(_user: User, db: State, program_ids: List<Text>) -> PackingList {
   claim succeeds and packs_for(db, facts.toured(db, program_ids), result)
 
+  // Each column is one of the concerts.
+  claim succeeds and every i in 0..result.sources.size {
+    any id in program_ids {
+      has_column(db, result, i, db.programs.row(id)?.details.title, facts.played(db, id))
+    }
+  }
+
   concerts = programs.by_date(db).filter(((id, _)) => program_ids.has(id))
   titles = concerts.map(((_, program)) => Text(program.details.title))
   setups = concerts.map(((_, program)) => whole_concert(db, program))
   list = list_for(db, titles, setups, Map())
   proof concerts_stand_for_tour(db, program_ids, concerts, setups)
   proof list_covers(db, facts.toured(db, program_ids), setups, list)
+  prove every i, (id, program) in concerts {
+    program_ids.has(id)
+      and has_column(db, list, i, db.programs.row(id)?.details.title, facts.played(db, id))
+  } by {
+    column_covers(db, list, i, titles[i], facts.pieces_in(program), setups[i])
+  }
+
   list
 }
 
@@ -77,6 +132,8 @@ export mutation set_loaded(_: Staff, edit db: State, program_id: Text, item: Ite
 
 fn setups_in(db: State, program: Program) -> List<Setup> {
   claim stand_for(db, result, facts.pieces_in(program))
+  claim result.size == program.piece_ids().size
+  claim every i, id in program.piece_ids() { lineup.is_setup_of(db, id, result[i]) }
 
   piece_ids = program.piece_ids()
   setups = piece_ids.map(id => lineup.setup_of(db, id))
@@ -95,7 +152,11 @@ fn whole_concert(db: State, program: Program) -> Setup {
 }
 
 fn list_for(db: State, titles: [Text], setups: [Setup], loaded: Counts) -> PackingList {
+  require titles.size == setups.size
   claim combines(db, setups, result)
+  claim shows_ticks(result, loaded)
+  claim result.sources.size == setups.size
+  claim every i, setup in setups { shows_setup(result, i, titles[i], setup) }
 
   var packed = staging.packing_for(setups)
   spec most = packed

@@ -84,3 +84,24 @@ proof fn setups_stand_for_pieces(db: State, each_once: [Text], setups: [Setup], 
 
   prove every i in 0..setups.size { piece_ids.has(each_once[i]) }
 }
+
+spec fn shows_setup(list: PackingList, column: Int, title: Text, setup: Setup) -> Bool {
+  list.sources.get(column) == Source { title, is_finished: setup.blank_section_ids.is_empty() }
+    and every line in list.lines {
+      line.needed.get(column) == Int(count_of(setup.counts, line.load.item))
+    }
+}
+
+proof fn column_covers(
+  db: State,
+  list: PackingList,
+  column: Int,
+  title: Text,
+  piece_ids: [Text],
+  setup: Setup,
+) {
+  require covers(db, piece_ids, setup) and shows_setup(list, column, title, setup)
+  claim has_column(db, list, column, title, piece_ids)
+
+  if setup.blank_section_ids.first() is some(id) { prove setup.blank_section_ids.has(id) }
+}
