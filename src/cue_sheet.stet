@@ -1,12 +1,15 @@
 // What the crew does before, between and after a program's pieces.
 import server/backend { User }
 import ./access
-import ./lineup { Line, Load }
+import ./facts
+import ./lineup { Line, Load, count_in }
 import ./pieces { ListedPiece }
 import ./rows { Program }
 import ./sections
-import ./staging { Changeover }
+import ./staging { Changeover, Item, Setup, count_of, stage_at }
 import ./state { State }
+
+part proofs/cue_sheet
 
 // `waiting_for` names the sections that are blank in the piece on either side. Until it's empty,
 // this may carry off a chair that the next piece turns out to need.
@@ -25,12 +28,62 @@ pub data Cue {
 // `strike` clears the stage after the last piece.
 pub data CueSheet { cues: List<Cue>, strike: StageChange }
 
+// The stage is bare before the first piece and after the last.
+spec fn on_stage(db: State, order: [Text], position: Int, item: Item) -> Int {
+  if 0 <= position < order.size { facts.needed(db, order[position], item) } else { 0 }
+}
+
+// The change leaves exactly the setup of the piece at `next`. It doesn't carry off what isn't
+// there, or carry anything both ways, and it waits for just the sections that are blank on either
+// side.
+spec fn leads_up_to(db: State, order: [Text], next: Int, change: StageChange) -> Bool {
+  (every item: Item {
+    before = on_stage(db, order, next - 1, item)
+    (off, on) = (count_in(change.carry_off, item), count_in(change.carry_on, item))
+    before - off + on == on_stage(db, order, next, item)
+      and 0 <= off <= before
+      and (off == 0 or on == 0)
+  })
+    and 0 <= next <= order.size
+    and facts.names_the_blanks(
+      db,
+      order[max(next - 1, 0)..min(next + 1, order.size)],
+      change.waiting_for,
+    )
+}
+
+spec fn shows_piece(db: State, piece_id: Text, cue: Cue) -> Bool {
+  cue.piece.id == piece_id and lineup.shows_entries(db, piece_id, cue.lines) and every item: Item {
+    count_in(cue.on_stage, item) == facts.needed(db, piece_id, item)
+  }
+}
+
 export query of_program(_user: User, db: State, program_id: Text) -> CueSheet {
+  spec order = facts.played(db, program_id)
+  claim if succeeds {
+    result.cues.size == order.size and every i, cue in result.cues {
+      shows_piece(db, order[i], cue) and leads_up_to(db, order, i, cue.change)
+    }
+  }
+
+  claim if succeeds { leads_up_to(db, order, order.size, result.strike) }
+
   turns = turns_in(access.program(db, program_id))
   setups = turns.map(turn => lineup.setup_of(db, turn.piece_id))
-  changes = staging.changeovers_for(setups).map(change => stage_change(db, change))
+  changeovers = staging.changeovers_for(setups)
+  changes = changeovers.map(change => stage_change(db, change))
+  prove every i, setup in setups { lineup.is_setup_of(db, order[i], setup) }
+  prove every i, change in changes { leads_up_to(db, order, i, change) } by {
+    change_leads_up(db, order, setups, i, changeovers[i], change)
+  }
+
   var cues = List<Cue>()
   for i, turn in turns {
+    invariant cues.size == i
+    invariant every done, cue in cues {
+      shows_piece(db, order[done], cue) and identical(cue.change, changes[done])
+    }
+
     cues.push(Cue {
       slot_id: turn.slot_id,
       follows_intermission: turn.follows_intermission,
@@ -48,6 +101,8 @@ export query of_program(_user: User, db: State, program_id: Text) -> CueSheet {
 data Turn { slot_id: Text, piece_id: Text, follows_intermission: Bool }
 
 fn turns_in(program: Program) -> List<Turn> {
+  claim result.map(turn => turn.piece_id) == facts.pieces_in(program)
+
   var turns = List<Turn>()
   for i, slot in program.slots {
     :piece(piece_id) = slot.feature else continue
@@ -59,6 +114,8 @@ fn turns_in(program: Program) -> List<Turn> {
 }
 
 fn stage_change(db: State, change: Changeover) -> StageChange {
+  claim puts_in_words(db, change, result)
+
   StageChange {
     carry_off: lineup.loads(db, change.carry_off),
     carry_on: lineup.loads(db, change.carry_on),
