@@ -35,6 +35,30 @@ pub fn State.leads_a_section(self, user_id: Str) -> Bool {
   @sections.all().values().any(section => section.details.leader_ids.has(user_id))
 }
 
+// No entry or program names a piece, a section or an instrument that's gone.
+pub spec fn State.is_valid(self) -> Bool {
+  (every piece_id: Text {
+    every section_id: Text {
+      if @entries.row((piece_id, section_id)) is some(entry) {
+        @pieces.row(piece_id) is not none
+          and @sections.row(section_id) is not none
+          and every need in entry.needs.instruments {
+            @instruments.row(need.instrument_id) is not none
+          }
+      }
+    }
+  })
+    and every program_id: Text {
+      if @programs.row(program_id) is some(program) {
+        every slot in program.slots {
+          if slot.feature is :piece(id) { @pieces.row(id) is not none }
+        }
+      }
+    }
+}
+
+pub proof fn new_state_is_valid() { claim State {}.is_valid() }
+
 pub const database = saved_state.Database<State>.new()
 
 // Users sign in with an email address that they've shown is theirs. Their session is in a cookie.
@@ -96,6 +120,11 @@ pub State is saved_state.Stored {
 
     kept_signed = tx.keeps_rule("an entry names whoever saved it", is_signed)
     proved require kept_signed
+
+    // Every mutation keeps the references whole by itself, without being stopped by `invariants`.
+    if not tx.skips_proof {
+      proved require if before.is_valid() { after.is_valid() }
+    }
   }
 
   // Each reference takes two rules, since it can be broken from either end.
@@ -138,5 +167,8 @@ pub State is saved_state.Stored {
     })
 
     checks.guard_rule("an instrument that's in use isn't removed", instruments_stay)
+
+    // Those guards miss nothing, so a server doesn't start on rows that aren't valid.
+    proved require if before.is_valid() and checks.have_passed() { after.is_valid() }
   }
 }
