@@ -53,9 +53,12 @@ spec fn leads_up_to(db: State, order: [Text], next: Int, change: StageChange) ->
 }
 
 spec fn shows_piece(db: State, piece_id: Text, cue: Cue) -> Bool {
-  cue.piece.id == piece_id and lineup.shows_entries(db, piece_id, cue.lines) and every item: Item {
-    count_in(cue.on_stage, item) == facts.needed(db, piece_id, item)
-  }
+  cue.piece.id == piece_id
+    and pieces.counts_blanks(db, cue.piece)
+    and lineup.shows_entries(db, piece_id, cue.lines)
+    and every item: Item {
+      count_in(cue.on_stage, item) == facts.needed(db, piece_id, item)
+    }
 }
 
 export query of_program(_user: User, db: State, program_id: Text) -> CueSheet {

@@ -1,6 +1,7 @@
 // A leader's own entries, across the whole repertoire.
 import server/backend { User }
 import ./access
+import ./facts
 import ./lineup { Line }
 import ./pieces { PieceDetails }
 import ./programs { ProgramDetails }
@@ -28,7 +29,20 @@ export query mine(user: User, db: State) -> List<Duty> {
 }
 
 export query blank_count(user: User, db: State) -> Int {
-  access.led_section_ids(db, user).sum(section_id => {
-    Int(db.pieces.all().keys().count(piece_id => not db.entries.has((piece_id, section_id))))
-  })
+  claim succeeds
+    and result == db.sections.entries().sum(((id, _)) => {
+      if db.leads(user.id, id) { facts.blanks_of(db, id) } else { 0 }
+    })
+
+  section_ids = access.led_section_ids(db, user)
+  prove every id in section_ids { db.sections.row(id) is not none }
+  count = section_ids.sum(section_id => unanswered(db, section_id))
+  prove count == section_ids.sum(id => facts.blanks_of(db, id))
+  count
+}
+
+fn unanswered(db: State, section_id: Text) -> Int {
+  claim if db.sections.row(section_id) is not none { result == facts.blanks_of(db, section_id) }
+
+  db.pieces.all().keys().count(piece_id => not db.entries.has((piece_id, section_id)))
 }

@@ -1,12 +1,37 @@
 // What the saved rows say, in the brief's words, for the claims on what the screens are sent. It's
 // never built, and reads the tables itself, so that it doesn't share a slip with the code.
-import ./rows { Program }
+import ./rows { Piece, Program, Section }
 import ./staging { Item, Part, needed_by }
 import ./state { State }
 
 // One of the orchestra's sections has no entry for the piece. A tacet is an entry.
 pub spec fn is_blank(db: State, piece_id: Text, section_id: Text) -> Bool {
   db.sections.row(section_id) is not none and db.entries.row((piece_id, section_id)) is none
+}
+
+pub spec fn blanks_in(db: State, piece_id: Text) -> Int {
+  db.sections.entries().count(((section_id, _)) => is_blank(db, piece_id, section_id))
+}
+
+pub spec fn blanks_of(db: State, section_id: Text) -> Int {
+  db.pieces.entries().count(((piece_id, _)) => is_blank(db, piece_id, section_id))
+}
+
+// The leaders are asked for as many blanks as the repertoire shows.
+pub proof fn blanks_agree(db: State) {
+  claim db.pieces.entries().sum(((id, _)) => blanks_in(db, id))
+    == db.sections.entries().sum(((id, _)) => blanks_of(db, id))
+
+  count_both_ways(db, db.pieces.entries(), db.sections.entries())
+}
+
+proof fn count_both_ways(db: State, pieces: [(Text, Piece)], sections: [(Text, Section)]) {
+  claim pieces.sum(
+    ((piece_id, _)) => sections.count(((section_id, _)) => is_blank(db, piece_id, section_id))
+  )
+    == sections.sum(
+      ((section_id, _)) => pieces.count(((piece_id, _)) => is_blank(db, piece_id, section_id))
+    )
 }
 
 // How many of an item a piece needs, with all the sections added together.

@@ -54,12 +54,21 @@ pub spec fn is_setup_of(db: State, piece_id: Text, setup: Setup) -> Bool {
 // This goes by the sections and not by the entries, so that a section with no entry is noticed.
 pub fn setup_of(db: State, piece_id: Str) -> Setup {
   claim is_setup_of(db, piece_id, result)
+  claim result.blank_section_ids.size == facts.blanks_in(db, piece_id)
 
-  staging.setup_for(sections.in_score_order(db).map(((section_id, section)) => Part {
+  ordered = sections.in_score_order(db)
+  parts = ordered.map(((section_id, section)) => Part {
     section_id,
     seating: section.details.seating,
     needs: db.entries.get((piece_id, section_id))?.needs,
-  }))
+  })
+
+  prove every i, (id, _) in ordered { (parts[i].needs is none) == facts.is_blank(db, piece_id, id) }
+  prove parts.count(part => part.needs is none)
+    == ordered.count(((id, _)) => facts.is_blank(db, piece_id, id))
+  prove ordered.count(((id, _)) => facts.is_blank(db, piece_id, id))
+    == facts.blanks_in(db, piece_id)
+  staging.setup_for(parts)
 }
 
 pub fn lines_of(db: State, piece_id: Str) -> List<Line> {

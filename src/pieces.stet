@@ -4,9 +4,12 @@ import unicode
 import extra/text_order
 import server/backend { Staff, Tx, User }
 import ./access
+import ./facts
 import ./fingerprint
 import ./rows { Piece }
 import ./state { State }
+
+part proofs/pieces
 
 pub type PieceDetails = rows.PieceDetails
 
@@ -21,11 +24,23 @@ pub data ListedPiece {
   fingerprint: Text,
 }
 
+// The count is found by a subtraction, which an entry for a section that's gone would throw out.
+// The rows are always valid (state.stet), so there's no such entry.
+pub spec fn counts_blanks(db: State, piece: ListedPiece) -> Bool {
+  if db.is_valid() { piece.blank_count == facts.blanks_in(db, piece.id) }
+}
+
 export query list(_user: User, db: State) -> List<ListedPiece> {
+  claim succeeds and every piece in result { counts_blanks(db, piece) }
+
   by_composer(db).map(((id, piece)) => listed(db, id, piece))
 }
 
-export query one(_user: User, db: State, id: Text) -> ListedPiece { with_id(db, id) }
+export query one(_user: User, db: State, id: Text) -> ListedPiece {
+  claim if succeeds { result.id == id and counts_blanks(db, result) }
+
+  with_id(db, id)
+}
 
 export mutation add(_: Staff, edit db: State, edit tx: Tx, details: PieceDetails) -> Text {
   id = tx.new_id()
@@ -70,10 +85,25 @@ pub fn by_composer(db: State) -> List<(Text, Piece)> {
   pieces
 }
 
-pub fn with_id(db: State, id: Str) -> ListedPiece { listed(db, id, access.piece(db, id)) }
+pub fn with_id(db: State, id: Str) -> ListedPiece {
+  claim succeeds == (db.pieces.row(id) is not none)
+  claim if succeeds { result.id == id and counts_blanks(db, result) }
+
+  listed(db, id, access.piece(db, id))
+}
 
 fn listed(db: State, id: Str, piece: Piece) -> ListedPiece {
+  claim result.id == id and counts_blanks(db, result)
+
   entries = db.entries.all().under(id).values()
+  spec keys = db.entries.all().under(id).rows_left().keys()
+  prove entries.size == keys.size
+  prove if db.is_valid() {
+    db.sections.entries().size - keys.size == facts.blanks_in(db, id)
+  } by {
+    each_section_is_filled_or_blank(db, id, keys)
+  }
+
   ListedPiece {
     id,
     details: piece.details,

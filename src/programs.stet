@@ -2,6 +2,7 @@
 import calls { Edit, Seen }
 import server/backend { Staff, Tx, User }
 import ./access
+import ./facts
 import ./pieces { ListedPiece }
 import ./rows { Program, Slot }
 import ./state { State }
@@ -16,12 +17,27 @@ pub data ListedSlot { key id: Text, piece: ListedPiece? }
 
 pub data ListedProgram { outline: Outline, slots: List<ListedSlot>, blank_count: Int }
 
+// A piece that's played twice has its blanks counted once.
+spec fn blanks_in(db: State, program: Program) -> Int {
+  program.piece_ids().sum(piece_id => facts.blanks_in(db, piece_id))
+}
+
+spec fn counts_blanks(db: State, shown: ListedProgram) -> Bool {
+  db.programs.row(shown.outline.id) is some(program) and shown.blank_count == blanks_in(db, program)
+}
+
 // Gives the programs by date, and then those that have none.
 export query list(_user: User, db: State) -> List<ListedProgram> {
+  claim if succeeds and db.is_valid() {
+    every shown in result { counts_blanks(db, shown) }
+  }
+
   by_date(db).map(((id, program)) => listed(db, id, program))
 }
 
 export query one(_user: User, db: State, id: Text) -> ListedProgram {
+  claim if succeeds and db.is_valid() { counts_blanks(db, result) }
+
   listed(db, id, access.program(db, id))
 }
 
@@ -84,6 +100,10 @@ fn outline(id: Str, program: Program) -> Outline {
 }
 
 fn listed(db: State, id: Str, program: Program) -> ListedProgram {
+  claim if succeeds {
+    result.outline.id == id and (if db.is_valid() { result.blank_count == blanks_in(db, program) })
+  }
+
   ListedProgram {
     outline: outline(id, program),
     slots: program.slots.map(slot => match slot.feature {

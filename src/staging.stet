@@ -44,6 +44,7 @@ pub fn setup_for(parts: [Part]) -> Setup {
   // Every blank is reported, and a tacet section is never taken for one.
   claim result.blank_section_ids
     == parts.filter(part => part.needs is none).map(part => part.section_id)
+  claim result.blank_section_ids.size == parts.count(part => part.needs is none)
 
   var counts: Counts = Map()
   for part in parts { add_part(edit counts, part) }
