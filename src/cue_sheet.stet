@@ -63,6 +63,7 @@ spec fn shows_piece(db: State, piece_id: Text, cue: Cue) -> Bool {
 
 export query of_program(_user: User, db: State, program_id: Text) -> CueSheet {
   spec order = facts.played(db, program_id)
+  claim if db.is_valid() { succeeds == (db.programs.row(program_id) is not none) }
   claim if succeeds {
     result.cues.size == order.size and every i, cue in result.cues {
       shows_piece(db, order[i], cue) and leads_up_to(db, order, i, cue.change)

@@ -61,6 +61,7 @@ spec fn shows_ticks(list: PackingList, loaded: Counts) -> Bool {
 }
 
 export query of_program(_user: User, db: State, program_id: Text) -> PackingList {
+  claim if db.is_valid() { succeeds == (db.programs.row(program_id) is not none) }
   claim if succeeds { packs_for(db, facts.played(db, program_id), result) }
   claim if succeeds {
     db.programs.row(program_id) is some(saved) and shows_ticks(result, saved.loaded)
@@ -119,6 +120,18 @@ export query of_tour(_user: User, db: State, program_ids: List<Text>) -> Packing
 // `count` is what the stage manager saw when they ticked the box. If a leader has asked for more
 // since, the list goes on showing the rest as still to load.
 export mutation set_loaded(_: Staff, edit db: State, program_id: Text, item: Item, count: Size) {
+  // A tick changes one item's count, and nothing else about the program.
+  claim if succeeds {
+    (old db).programs.row(program_id) is some(was)
+      and db.programs.row(program_id) is some(saved)
+      and saved.details == was.details
+      and saved.slots == was.slots
+      and every other: Item {
+        count_of(saved.loaded, other)
+          == if other == item { count } else { count_of(was.loaded, other) }
+      }
+  }
+
   var program = access.program(db, program_id)
   if count == 0 {
     _ = program.loaded.swap_remove(item)

@@ -87,6 +87,10 @@ export mutation set_disabled(
   id: Text,
   is_disabled: Bool,
 ) {
+  claim if succeeds and is_disabled {
+    every section_id: Text { not db.leads(id, section_id) }
+  }
+
   if is_disabled {
     members.disable(edit tx, id, members.as_staff(staff), database)
     sections.dismiss_leader(edit db, id)

@@ -69,6 +69,12 @@ export mutation update(
 }
 
 export mutation remove(_: Staff, edit db: State, seen: Seen<ListedPiece>) {
+  // The piece goes, and no other piece's entry goes with it.
+  claim if succeeds { db.pieces.row(seen.value.id) is none }
+  claim every key: (Text, Text) {
+    key.0 == seen.value.id or db.entries.row(key) == (old db).entries.row(key)
+  }
+
   id = seen.value.id
   seen.check_unchanged(with_id(db, id))
   if db.programs.all().values().first_where(it => it.plays(id)) is some(program) {

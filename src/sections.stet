@@ -52,6 +52,12 @@ export mutation update(
 }
 
 export mutation remove(_: Staff, edit db: State, seen: Seen<ListedSection>) {
+  // The section goes, and no other section's entry goes with it.
+  claim if succeeds { db.sections.row(seen.value.id) is none }
+  claim every key: (Text, Text) {
+    key.1 == seen.value.id or db.entries.row(key) == (old db).entries.row(key)
+  }
+
   id = seen.value.id
   seen.check_unchanged(listed(db, id, access.section(db, id)))
   db.sections.remove(id)
@@ -83,6 +89,13 @@ pub fn leader_names(db: State, section: Section) -> List<Text> {
 
 // For someone who has left, so that nobody goes on waiting for their entries.
 pub fn dismiss_leader(edit db: State, user_id: Str) {
+  claim every id: Text { not db.leads(user_id, id) }
+  claim every other: Text {
+    every id: Text {
+      other == user_id or db.leads(other, id) == (old db).leads(other, id)
+    }
+  }
+
   for id in db.sections.all().keys() {
     _ = db.sections.update(id, section => {
       section.details.leader_ids.retain(it => it != user_id)
