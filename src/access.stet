@@ -2,7 +2,7 @@
 // data. An export that takes `Staff` is for stage managers and admins, and every other test of who
 // the user is goes here.
 import calls
-import server/backend { Staff, User }
+import server/backend { Staff, Tx, User }
 import ../share/needs { Needs }
 import ../share/roles { Role }
 import ./rows { Instrument, Piece, Program, Section }
@@ -24,8 +24,8 @@ pub fn led_section_ids(db: State, user: User) -> List<Text> {
 }
 
 // A leader shouldn't have to wait for the stage manager before they can ask for a cimbalom.
-pub fn check_may_add_instrument(db: State, user: User) {
-  if not (is_manager(user) or db.leads_a_section(user.id)) {
+pub fn check_may_add_instrument(db: State, tx: Tx) {
+  if not (tx.role >= Role.stage_manager.rank or db.leads_a_section(tx.user_id)) {
     fail calls.forbidden("Only a section leader or a stage manager can add an instrument.")
   }
 }

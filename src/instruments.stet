@@ -13,8 +13,8 @@ pub data ListedInstrument { key id: Text, name: InstrumentName }
 
 export query list(_user: User, db: State) -> List<ListedInstrument> { by_name(db) }
 
-export mutation add(user: User, edit db: State, edit tx: Tx, name: InstrumentName) -> Text {
-  access.check_may_add_instrument(db, user)
+export mutation add(edit db: State, edit tx: Tx, name: InstrumentName) -> Text {
+  access.check_may_add_instrument(db, tx)
   id = tx.new_id()
   check_name(db, id, name)
   db.instruments.insert(id, Instrument { name })

@@ -32,6 +32,8 @@ pub fn State.leads(self, user_id: Str, section_id: Str) -> Bool {
 }
 
 pub fn State.leads_a_section(self, user_id: Str) -> Bool {
+  claim result == any (section_id, _) in @sections.entries() { @leads(user_id, section_id) }
+
   @sections.all().values().any(section => section.details.leader_ids.has(user_id))
 }
 
@@ -99,10 +101,11 @@ pub State is saved_state.Stored {
       old_row is none and before.leads_a_section(tx.user_id)
     })
 
-    tx.guard_rule(
+    kept_instruments = tx.keeps_rule(
       "a leader may add an instrument, and only a stage manager does more",
       is_manager or only_added_by_leader,
     )
+    proved require kept_instruments
 
     // An entry also goes when its piece or its section does.
     only_own_sections = entries.all_changes(before.entries, ((piece_id, section_id), _, entry) => {
