@@ -1,17 +1,20 @@
 import calls { Seen }
 import server/access_test { Customer }
-import server/scenarios { anonymous }
+import server/scenarios { Reply, TestClient, anonymous, as_user, checkpoint }
 import server/two_worlds
 import ../share/needs { Needs }
-import ./account { joined, signed_in }
+import ./account { joined, mailed_code, signed_in }
 import ./company { fill_in, playing }
 import ./main { play }
 import ./people { invited }
 import ./pieces { PieceDetails }
+import ./running_order { program_of }
 import ./sections { details_of }
 import ./standard_orchestra
 import ./instruments
 import ./entries
+import ./reset
+import ./programs
 
 // The whole orchestra works on the same data, so what this tests is the roles. It finds each export
 // by itself, and fails if a player or someone who has left can use one that isn't listed for them.
@@ -35,6 +38,47 @@ test "only a stage manager can tell what someone's email address is" with scenar
     _ = bo.post_call(Server.standard_orchestra.set_up())
     _ = anonymous().post_call(Server.standard_orchestra.set_up())
   })
+}
+
+// In the test above Ann never comes to anyone's notice. Here she leads a section and signs an
+// entry, so she's named on most screens, and others are refused her section. Signing in is left to
+// that test, since the outsiders would try the password that she chooses here.
+test "nor can a player or a leader tell a leader's address" with scenarios {
+  set_time_limit(5m)
+  two_worlds.run(
+    play,
+    worlds => {
+      (admin, (bo, bo_id), (pat, _)) = (signed_in("admin"), invited("bo"), invited("pat"))
+      login = worlds.secretly_either(
+        owner: admin,
+        outsiders: [copy bo, copy pat, anonymous()],
+        () => ann_joins_as(admin, "ann"),
+        () => ann_joins_as(admin, "amy"),
+      )
+      ann = admin.send(Server.people.list()).first_where(it => it.name == "Ann")
+        else panic("not listed")
+      violas = admin.send(Server.sections.add(details_of("Violas", :strings, [ann.id])))
+      _ = admin.send(Server.sections.add(details_of("Horns", :brass, [bo_id])))
+      piece = admin.send(Server.pieces.add(PieceDetails { title: "Pavane", composer: "Ravel" }))
+      _ = program_of(admin, [piece])
+      fill_in(as_user("ann").with_login(login), piece, violas, Needs { players: 9 })
+      for other in [bo, pat] {
+        expect other.post_call(Server.entries.mark_tacet(piece, violas)).status() == 403
+        _ = other.post_call(Server.standard_orchestra.set_up())
+      }
+
+      _ = anonymous().post_call(Server.standard_orchestra.set_up())
+    },
+    except: ["POST /_calls/account/sign_in"],
+  )
+}
+
+fn ann_joins_as(admin: TestClient, mailbox: Str) -> Reply {
+  since = checkpoint()
+  admin.send(Server.people.invite("Ann", "{mailbox}@example.com", :player))
+  new_tab = anonymous()
+  new_tab.send(Server.reset.set_password(mailed_code(mailbox, since), "her-own-password"))
+  new_tab.post_call(Server.account.sign_in("{mailbox}@example.com", "her-own-password"))
 }
 
 // List what a lower role may use after `except`, so that a route that's added later is refused too.
@@ -81,13 +125,18 @@ fn set_up_users(name: Str) -> Customer {
   }
 }
 
-fn leader_with_entries(manager: scenarios.TestClient, name: Str) -> scenarios.TestClient {
+fn leader_with_entries(manager: TestClient, name: Str) -> TestClient {
   (leader, leader_id) = invited("leader-{name}")
-  section = manager.send(Server.sections.add(details_of("{name} horns", :brass, [leader_id])))
+  (_, deputy_id) = invited("deputy-{name}")
+  section =
+    manager.send(Server.sections.add(details_of("{name} horns", :brass, [leader_id, deputy_id])))
   piece = manager.send(Server.pieces.add(PieceDetails { title: "{name} suite", composer: name }))
   alphorn = leader.send(Server.instruments.add("{name} alphorn"))
   leader.send(Server.entries.mark_tacet(piece, section))
   leader.send(Server.entries.clear(piece, section, Seen.of(some(Needs { players: 0 }))))
   fill_in(leader, piece, section, playing(1, alphorn, 1))
+  gala = manager.send(Server.programs.one(program_of(manager, [piece, ""]))).outline
+  manager.send(Server.running_order.move(gala.id, gala.slot_ids[1], gala.slot_ids[0]))
+  _ = manager.send(Server.programs.add(gala.details, gala.id))
   leader
 }
