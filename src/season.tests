@@ -1,0 +1,288 @@
+// Plays generated seasons on the server and on the model. It reads back what the claims leave out
+// as well: the wording and order of each list, the players, the corrections and the intermissions.
+import calls { Edit, Seen }
+import server/scenarios { TestClient, kill, start }
+import ../share/needs { InstrumentNeed, Needs, Seating }
+import ./company { Company, fill_in, new_company, saved_needs }
+import ./cue_sheet { StageChange }
+import ./duties
+import ./entries
+import ./lineup { Line, Load }
+import ./main { play }
+import ./packing { PackingList }
+import ./pieces
+import ./programs
+import ./running_order { program_of }
+import ./season_model { Concert, Desk, Few, Request, Season, Thing, Work, in_words, once_each }
+import ./sections { SectionDetails, section_with_id }
+import ./staging { Item }
+
+type Night = first | second
+
+type Step =
+  | fill(Work, Desk, Request)
+  | tacet(Work, Desk)
+  | clear(Work, Desk)
+  | reseat(Desk, Seating)
+  | disband(Desk)
+  | append(Night, Work?)
+  | move(Night, from: Few, to: Few)
+  | take_out(Night, at: Few)
+  | tick(Night, Thing, Few)
+  | restart
+
+type Steps = List<Step> where it.size <= 12
+
+// The server's side of a season.
+data Tour { company: Company, program_ids: List<Text> }
+
+// It begins partly filled in, since a few generated steps would seldom get two pieces on one bill.
+test "the server agrees with a plain model of a season" (
+  requests: [Request?; 9],
+  orders: [[Work?; 4]; 2],
+  steps: Steps,
+) with scenarios {
+  set_time_limit(3m)
+  play(() => {
+    company = new_company()
+    program_ids = Night.all.map(night => program_of(company.sam, [], night.name))
+    tour = Tour { company, program_ids }
+    var season = Season {
+      seatings: Map.of(Desk.all, desk => {
+        (desk, section_with_id(tour.company.sam, tour.section(desk)).details.seating)
+      }),
+    }
+
+    for i, given in requests {
+      if given is some(request) {
+        take_step(tour, edit season, :fill(Work.all[i / 3], Desk.all[i % 3], request))
+      }
+    }
+
+    for night in Night.all {
+      for work in orders[Int(night)] { take_step(tour, edit season, :append(night, work)) }
+    }
+
+    compare(tour, season)
+    for step in steps {
+      take_step(tour, edit season, step)
+      compare(tour, season)
+    }
+  })
+}
+
+// ## Taking a step on both sides
+
+fn take_step(tour: Tour, edit season: Season, step: Step) {
+  sam = tour.company.sam
+  match step {
+    :fill(work, desk, request) => if season.seatings.has(desk) {
+      fill_in(
+        tour.leader(desk),
+        tour.piece(work),
+        tour.section(desk),
+        tour.needs(request.as_saved()),
+      )
+      season.write(work, desk, request.as_saved())
+    }
+    :tacet(work, desk) => {
+      marking = Server.entries.mark_tacet(tour.piece(work), tour.section(desk))
+      is_blank = season.seatings.has(desk) and not season.entries.has((work, desk))
+      expect (tour.leader(desk).post_call(marking).status() == 200) == is_blank
+      if is_blank { season.write(work, desk, season_model.tacet) }
+    }
+    :clear(work, desk) => if season.seatings.has(desk) {
+      seen = Seen.of(saved_needs(sam, tour.piece(work), tour.section(desk)))
+      tour.leader(desk).send(Server.entries.clear(tour.piece(work), tour.section(desk), seen))
+      _ = season.entries.swap_remove((work, desk))
+    }
+    :reseat(desk, seating) => if season.seatings.has(desk) {
+      was = section_with_id(sam, tour.section(desk)).details
+      change = Edit.of(was, SectionDetails { ..was, seating })
+      _ = sam.send(Server.sections.update(tour.section(desk), change))
+      season.seatings[desk] = seating
+    }
+    :disband(desk) => if season.seatings.swap_remove(desk) is not none {
+      sam.send(Server.sections.remove(Seen.of(section_with_id(sam, tour.section(desk)))))
+    }
+    :append(night, work) => {
+      if work is some(piece) {
+        sam.send(Server.running_order.add_piece(tour.program(night), tour.piece(piece)))
+      } else {
+        sam.send(Server.running_order.add_intermission(tour.program(night)))
+      }
+
+      season.concerts[Int(night)].order.push(work)
+    }
+    :move(night, from, to) => if tour.slot_ids(night).get(from) is some(id) and from != to {
+      sam.send(Server.running_order.move(tour.program(night), id, tour.slot_ids(night).get(to)))
+      edit order = season.concerts[Int(night)].order
+      moving = order.remove(from)
+      order.insert(min(if to > from { to - 1 } else { to }, order.size), moving)
+    }
+    :take_out(night, at) => if tour.slot_ids(night).get(at) is some(id) {
+      sam.send(Server.running_order.remove(tour.program(night), id))
+      _ = season.concerts[Int(night)].order.remove(at)
+    }
+    :tick(night, thing, count) => {
+      sam.send(Server.packing.set_loaded(tour.program(night), tour.item(thing), count))
+      season.concerts[Int(night)].ticks[thing] = count
+    }
+    :restart => {
+      kill()
+      start([])
+    }
+  }
+}
+
+fn Tour.program(self, night: Night) -> Text { @program_ids[Int(night)] }
+
+fn Tour.slot_ids(self, night: Night) -> List<Text> {
+  @company.sam.send(Server.programs.one(@program(night))).outline.slot_ids
+}
+
+fn Tour.piece(self, work: Work) -> Text {
+  [@company.nocturne, @company.symphony, @company.overture][Int(work)]
+}
+
+fn Tour.section(self, desk: Desk) -> Text {
+  [@company.horns, @company.percussion, @company.violas][Int(desk)]
+}
+
+fn Tour.leader(self, desk: Desk) -> TestClient {
+  match desk {
+    :horns => copy @company.bo
+    :percussion => copy @company.cy
+    :violas => copy @company.ann
+  }
+}
+
+fn Tour.item(self, thing: Thing) -> Item {
+  match thing {
+    :chair => :seat(:chair)
+    :stool => :seat(:stool)
+    :bench => :seat(:bench)
+    :stand => :stand
+    :celesta => :instrument(@company.celesta)
+    :timpani => :instrument(@company.timpani)
+  }
+}
+
+fn Tour.needs(self, request: Request) -> Needs {
+  var instruments = List<InstrumentNeed>()
+  for (instrument_id, count) in [
+    (@company.timpani, request.timpani),
+    (@company.celesta, request.celestas),
+  ] {
+    if count > 0 { instruments.push(InstrumentNeed { instrument_id, count }) }
+  }
+
+  Needs { players: request.players, seats: request.seats, stands: request.stands, instruments }
+}
+
+// ## Comparing what each screen is sent
+
+fn compare(tour: Tour, season: Season) {
+  compare_repertoire(tour, season)
+  for night in Night.all {
+    (id, concert) = (tour.program(night), season.concerts[Int(night)])
+    works = once_each(concert.works())
+    columns = works.map(work => (Text(work.title), List<Work>() + [work]))
+    compare_packing(
+      season,
+      tour.company.ann.send(Server.packing.of_program(id)),
+      columns,
+      concert.ticks,
+    )
+    compare_cues(tour, season, night)
+    listed = tour.company.ann.send(Server.programs.one(id))
+    expect listed.slots.map(slot => slot.piece?.id)
+      == concert.order.map(work => work.map(it => tour.piece(it)))
+    expect listed.blank_count == works.sum(work => season.waiting_for([work]).size)
+  }
+
+  // A link to a tour may name a concert twice, or one that has gone.
+  both =
+    tour.company.ann.send(Server.packing.of_tour(tour.program_ids + tour.program_ids + ["gone"]))
+  nights = Night.all.map(night => (Text(night.name), season.concerts[Int(night)].works()))
+  compare_packing(season, both, nights, Map())
+}
+
+fn compare_repertoire(tour: Tour, season: Season) {
+  listed = tour.company.sam.send(Server.pieces.list())
+  expect listed.map(piece => (piece.id, piece.players, piece.blank_count)) == Work.all.map(
+    work => (tour.piece(work), season.players(work), Int(season.waiting_for([work]).size))
+  )
+
+  for desk in Desk.all {
+    works = Work.all.filter(_ => season.seatings.has(desk))
+    blanks = works.filter(work => not season.entries.has((work, desk)))
+    expect tour.leader(desk).send(Server.duties.blank_count()) == blanks.size
+    mine = tour.leader(desk).send(Server.duties.mine())
+    expect mine.map(duty => duty.piece_id) == works.map(work => tour.piece(work))
+    for i, work in works { compare_line(tour, season, mine[i].line, work, desk) }
+  }
+}
+
+fn compare_line(tour: Tour, season: Season, line: Line, work: Work, desk: Desk) {
+  written = season.entries.get((work, desk))
+  expect line.section == desk.title
+  expect line.entry?.author == written.map(_ => Text(desk.leader))
+  expect line.entry?.answer.needs == written.map(it => tour.needs(it.now))
+  expect line.entry?.previous?.needs == written?.before.map(it => tour.needs(it))
+  expect line.entry.map(it => texts(it.answer.loads))
+    == written.map(it => in_words(thing => season.asked(desk, it.now, thing)))
+}
+
+fn compare_packing(
+  season: Season,
+  list: PackingList,
+  columns: [(Text, List<Work>)],
+  ticks: Map<Thing, Int>,
+) {
+  works = columns.flat_map(column => column.1)
+  things = Thing.all.filter(thing => season.most(works, thing) > 0 or (ticks.get(thing) else 0) > 0)
+  expect list.lines.map(line => line.load.name) == things.map(thing => Text(thing.title))
+  for i, thing in things {
+    expect list.lines[i].load.count == season.most(works, thing)
+    expect list.lines[i].needed == columns.map(column => season.most(column.1, thing))
+    expect list.lines[i].loaded == (ticks.get(thing) else 0)
+  }
+
+  expect list.sources.map(source => (source.title, source.is_finished))
+    == columns.map(column => (column.0, season.waiting_for(column.1).is_empty()))
+  expect list.waiting_for == season.waiting_for(works)
+}
+
+fn compare_cues(tour: Tour, season: Season, night: Night) {
+  concert = season.concerts[Int(night)]
+  sheet = tour.company.ann.send(Server.cue_sheet.of_program(tour.program(night)))
+  expect sheet.cues.size == concert.works().size
+
+  var position = 0, playing: Work? = none, is_interval = false
+  for slot in concert.order {
+    if slot is some(work) {
+      cue = sheet.cues[position]
+      expect cue.piece.details.title == work.title and cue.follows_intermission == is_interval
+      expect texts(cue.on_stage) == in_words(thing => season.on_stage(work, thing))
+      for i, desk in season.desks() { compare_line(tour, season, cue.lines[i], work, desk) }
+      compare_change(season, cue.change, playing, work)
+      position += 1
+      playing = work
+    }
+
+    is_interval = slot is none
+  }
+
+  compare_change(season, sheet.strike, playing, none)
+}
+
+fn compare_change(season: Season, change: StageChange, from: Work?, to: Work?) {
+  expect texts(change.carry_off)
+    == in_words(it => season.on_stage(from, it) - season.on_stage(to, it))
+  expect texts(change.carry_on)
+    == in_words(it => season.on_stage(to, it) - season.on_stage(from, it))
+  expect change.waiting_for == season.waiting_for([from, to].filter_map(work => work))
+}
+
+fn texts(loads: [Load]) -> List<Text> { loads.map(load => load.text) }
