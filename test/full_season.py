@@ -1,8 +1,9 @@
 #!/usr/bin/env python3
 """Runs the built server at a real orchestra's size, and checks it against sums worked out here.
 
-All the sections save their entries at the same time. A crew then follows a long program's
-changeovers, with only what the packing list put on the truck.
+All the sections save their entries at the same time, and leave a few blank. A crew follows a long
+program's changeovers, with only what the packing list put on the truck. The truck is ticked off,
+the leaders correct their entries and fill in the blanks, and the crew goes through it all again.
 """
 import json
 import os
@@ -21,6 +22,9 @@ browser = urllib.request.build_opener(
     urllib.request.HTTPCookieProcessor(), urllib.request.ProxyHandler({})
 )
 dice = random.Random(1)
+
+# What has been saved, and the items that it puts on stage, by piece and section.
+entries = {}
 
 
 def call(route, **arguments):
@@ -54,58 +58,132 @@ def draw_entry(seating, instruments):
     if "seat" in seating:
         items[SEAT_NAMES[seating["seat"]]] = players
     listed = [{"instrument_id": it["id"], "count": count} for it, count in picked]
-    return {"players": players, "instruments": listed, "note": ""}, items
+    needs = {"players": players, "instruments": listed, "note": ""}
+    if players and dice.random() < 0.2:
+        needs["seats"] = items[SEAT_NAMES[seating.get("seat", "chair")]] = dice.randint(0, 20)
+    if players and dice.random() < 0.2:
+        needs["stands"] = items["Stands"] = dice.randint(0, 20)
+    return needs, items
 
 
-def fill_repertoire(sections):
-    """Returns each piece's setup, by its id."""
-    instruments, setups, saves = call("instruments/list"), {}, []
-    for number in range(REPERTOIRE_SIZE):
-        piece_id = call("pieces/add", details={"title": f"Dance {number}", "composer": "Haydn"})
-        setups[piece_id] = Counter()
-        for section in sections:
-            needs, items = draw_entry(section["details"]["seating"], instruments)
-            setups[piece_id] += items
-            saves.append(dict(piece_id=piece_id, section_id=section["id"], change={"now": needs}))
+def save_entries(sections, places):
+    """Fills in or corrects the entry for each piece and section, with every leader at work."""
+    instruments, saves = call("instruments/list"), []
+    for piece_id, section in places:
+        needs, items = draw_entry(section["details"]["seating"], instruments)
+        change = {"now": needs}
+        if (piece_id, section["id"]) in entries:
+            change["was"] = entries[piece_id, section["id"]][0]
+        entries[piece_id, section["id"]] = needs, items
+        saves.append(dict(piece_id=piece_id, section_id=section["id"], change=change))
     with ThreadPoolExecutor(len(sections)) as leaders:
         list(leaders.map(lambda save: call("entries/save", **save), saves))
-    return setups
+
+
+def setup_of(sections, piece_id):
+    """Returns what's on stage for a piece, or nothing for None."""
+    keys = [(piece_id, section["id"]) for section in sections]
+    return sum((entries[key][1] for key in keys if key in entries), Counter())
+
+
+def blank_in(sections, piece_ids):
+    return [
+        section["details"]["name"]
+        for section in sections
+        if any((piece_id, section["id"]) not in entries for piece_id in piece_ids)
+    ]
 
 
 def counted(loads):
     return Counter({load["name"]: load["count"] for load in loads})
 
 
-def check_concert(setups):
+def add_program(piece_ids):
+    """Returns its id and its running order. An intermission comes before every seventh piece."""
     program_id = call("programs/add", details={"title": "Marathon", "venue": ""})
-    order = dice.choices(list(setups), k=PROGRAM_SIZE)
-    for piece_id in order:
+    order = dice.choices(piece_ids, k=PROGRAM_SIZE - 1)
+    order.append(order[0])
+    for position, piece_id in enumerate(order):
+        if position % 7 == 6:
+            call("running_order/add_intermission", program_id=program_id)
         call("running_order/add_piece", program_id=program_id, piece_id=piece_id)
+    return program_id, order
 
+
+def check_truck(sections, packing, piece_ids):
+    truck = counted(line["load"] for line in packing["lines"])
+    most = Counter()
+    for piece_id in piece_ids:
+        most |= setup_of(sections, piece_id)
+    assert +truck == most
+    assert packing["waiting_for"] == blank_in(sections, piece_ids)
+    return truck
+
+
+def check_concert(sections, program_id, order):
+    """Returns the packing list."""
     began = time.monotonic()
-    lines = call("packing/of_program", program_id=program_id)["lines"]
+    packing = call("packing/of_program", program_id=program_id)
     sheet = call("cue_sheet/of_program", program_id=program_id)
     print(f"The packing list and changeovers took {time.monotonic() - began:.3f} s.")
+    truck = check_truck(sections, packing, order)
 
-    truck = counted(line["load"] for line in lines)
-    items = {item for piece_id in order for item in setups[piece_id]}
-    assert truck == {item: max(setups[piece_id][item] for piece_id in order) for item in items}
-
-    stage = Counter()
-    assert len(sheet["cues"]) == len(order)
-    for piece_id, cue in zip(order, sheet["cues"]):
-        off, on = counted(cue["change"]["carry_off"]), counted(cue["change"]["carry_on"])
+    cues, stage = sheet["cues"], Counter()
+    assert [cue["piece"]["id"] for cue in cues] == order
+    assert [cue["follows_intermission"] for cue in cues] == [i % 7 == 6 for i in range(len(order))]
+    changes = [cue["change"] for cue in cues] + [sheet["strike"]]
+    for before, after, change in zip([None] + order, order + [None], changes):
+        off, on = counted(change["carry_off"]), counted(change["carry_on"])
         assert not off - stage, "something is carried off that isn't there"
+        assert not off & on, "something is carried both ways"
         stage = stage - off + on
-        assert stage == setups[piece_id] and not stage - truck
-    assert counted(sheet["strike"]["carry_off"]) == stage
+        assert stage == setup_of(sections, after) and not stage - truck
+        assert change["waiting_for"] == blank_in(sections, [it for it in (before, after) if it])
+    return packing
+
+
+def check_blank_counts(sections, piece_ids):
+    blanks = {piece_id: len(blank_in(sections, [piece_id])) for piece_id in piece_ids}
+    assert {piece["id"]: piece["blank_count"] for piece in call("pieces/list")} == blanks
+    assert call("duties/blank_count") == sum(blanks.values())
+
+
+def play_season(sections):
+    piece_ids = [
+        call("pieces/add", details={"title": f"Dance {number}", "composer": "Haydn"})
+        for number in range(REPERTOIRE_SIZE)
+    ]
+    places = [(piece_id, section) for piece_id in piece_ids for section in sections]
+    save_entries(sections, [place for place in places if dice.random() < 0.98])
+    check_blank_counts(sections, piece_ids)
+    program_id, order = add_program(piece_ids)
+    ticked = check_concert(sections, program_id, order)
+    assert 0 < len(ticked["waiting_for"]) < len(sections)
+    for load in (line["load"] for line in ticked["lines"]):
+        call("packing/set_loaded", program_id=program_id, item=load["item"], count=load["count"])
+
+    revisited = [
+        (piece_id, section)
+        for piece_id, section in places
+        if (piece_id, section["id"]) not in entries or dice.random() < 0.3
+    ]
+    save_entries(sections, revisited)
+    check_blank_counts(sections, piece_ids)
+    lines = check_concert(sections, program_id, order)["lines"]
+    on_truck = Counter({line["load"]["name"]: line["loaded"] for line in lines})
+    assert +on_truck == counted(line["load"] for line in ticked["lines"])
+    assert any(line["loaded"] < line["load"]["count"] for line in lines)
+
+    other_id, other_order = add_program(piece_ids)
+    tour = call("packing/of_tour", program_ids=[program_id, other_id])
+    check_truck(sections, tour, order + other_order)
 
 
 settings = {"ADMIN_EMAIL": LOGIN["email"], "ADMIN_PASSWORD": LOGIN["password"], "DATA": "data"}
 server = subprocess.Popen(os.environ["PROGRAM"], env=os.environ | settings, stdout=subprocess.PIPE)
 try:
     assert server.stdout.readline().startswith(b"ready")
-    check_concert(fill_repertoire(lead_every_section()))
+    play_season(lead_every_section())
 finally:
     server.terminate()
     server.wait()
