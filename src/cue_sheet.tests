@@ -93,3 +93,19 @@ test "the sections' grid tells blanks from tacets, and lists corrections newest 
     expect tab.texts(css(".correction ins"))[0] == "5 players: 5 chairs, 5 stands"
   })
 }
+
+test "of nine corrections, the oldest isn't shown" {
+  play(() => {
+    it = rehearsed_company()
+    piece_ids = [it.overture, it.nocturne, it.symphony]
+    for piece_id in piece_ids {
+      fill_in(it.ann, piece_id, it.violas, Needs { players: 20 })
+      fill_in(it.bo, piece_id, it.horns, Needs { players: 20 })
+      fill_in(it.cy, piece_id, it.percussion, Needs { players: 20 })
+    }
+
+    tab = it.sam.open_tab("/programs/{program_of(it.sam, piece_ids)}?show=sections")
+    shown = tab.texts(css(".correction strong"))
+    expect shown.size == 8 and shown[0] == "Percussion, Symphony" and shown[7] == "Horns, Overture"
+  })
+}

@@ -46,3 +46,15 @@ test "the standard orchestra is set up once, around any instruments that are the
       and e.message == "The orchestra already has sections."
   })
 }
+
+test "an instrument can't take another's name, but can have its own capitals mended"
+    with scenarios {
+  play(() => {
+    admin = signed_in("admin")
+    _ = admin.send(Server.instruments.add("Harp"))
+    tuba = admin.send(Server.instruments.add("tuba"))
+    expect admin.send(Server.instruments.rename(tuba, Edit.of("tuba", "HARP"))) fails e
+      and e.message == "Harp is already on the list."
+    expect admin.send(Server.instruments.rename(tuba, Edit.of("tuba", "Tuba"))) == "Tuba"
+  })
+}

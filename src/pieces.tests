@@ -57,3 +57,15 @@ test "a piece is listed once, though two composers can share a title" with scena
       == ["Fauré", "Ravel"]
   })
 }
+
+test "a piece can't be edited into another" with scenarios {
+  play(() => {
+    admin = signed_in("admin")
+    ravel = PieceDetails { title: "Pavane", composer: "Ravel" }
+    faure = PieceDetails { title: "Pavane", composer: "Fauré" }
+    _ = admin.send(Server.pieces.add(ravel))
+    id = admin.send(Server.pieces.add(faure))
+    expect admin.send(Server.pieces.update(id, Edit.of(faure, ravel))) fails e
+      and e.message == "That piece is already in the repertoire."
+  })
+}

@@ -14,13 +14,13 @@ pub table Work | title: Str {
   overture     | "Overture"
 }
 
-pub table Thing | title: Str    | one: Str       | several: Str {
-  chair         | "Chairs"      | "chair"        | "chairs"
-  stool         | "High stools" | "high stool"   | "high stools"
-  bench         | "Benches"     | "bench"        | "benches"
-  stand         | "Stands"      | "stand"        | "stands"
-  celesta       | "Celesta"     | "× Celesta"    | "× Celesta"
-  timpani       | "Timpani"     | "× Timpani"    | "× Timpani"
+pub table Thing | title: Str    | one: Str     | several: Str {
+  chair         | "Chairs"      | "chair"      | "chairs"
+  stool         | "High stools" | "high stool" | "high stools"
+  bench         | "Benches"     | "bench"      | "benches"
+  stand         | "Stands"      | "stand"      | "stands"
+  celesta       | "Celesta"     | "× Celesta"  | "× Celesta"
+  timpani       | "Timpani"     | "× Timpani"  | "× Timpani"
 }
 
 pub type Few = Int where 0 <= it <= 7
@@ -30,7 +30,9 @@ pub data Request { players: Few, seats: Few?, stands: Few?, celestas: Few, timpa
 
 pub const tacet = Request { players: 0, seats: none, stands: none, celestas: 0, timpani: 0 }
 
-pub fn Request.as_saved(self) -> Request { if @players > 0 { self } else { tacet } }
+pub fn Request.as_saved(self) -> Request {
+  if @players > 0 { self } else { tacet }
+}
 
 pub data Written { now: Request, before: Request? }
 

@@ -88,3 +88,18 @@ test "an invitee can be named as a leader, until their invitation is withdrawn" 
     expect section_with_id(admin, horns).leader_names.is_empty()
   })
 }
+
+test "a section can't be renamed to another's name, or given the same leader twice" with scenarios {
+  play(() => {
+    (admin, (_, ann_id)) = (signed_in("admin"), invited("ann"))
+    _ = admin.send(Server.sections.add(details_of("Horns", :brass)))
+    was = details_of("Tubas", :brass)
+    tubas = admin.send(Server.sections.add(was))
+    expect admin.send(
+      Server.sections.update(tubas, Edit.of(was, details_of("horns", :brass)))
+    ) fails e and e.message == "There's already a section called Horns."
+    twice = details_of("Tubas", :brass, [ann_id, ann_id])
+    expect admin.send(Server.sections.update(tubas, Edit.of(was, twice))) fails e
+      and e.message == "Name each leader only once."
+  })
+}

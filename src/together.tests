@@ -68,6 +68,28 @@ test "of two leaders who save one section at once, one is saved and the other is
   })
 }
 
+test "a correction that races its piece's removal is either kept or refused, and never lost" {
+  play(() => {
+    it = rehearsed_company()
+    piece = Seen.of(it.sam.send(Server.pieces.one(it.overture)))
+    change = Edit<Needs?>.of(Needs { players: 9 }, Needs { players: 9, stands: 9 })
+    simulate(only: [], () => {
+      replies = tasks.map_index(2, i => if i == 0 {
+        it.sam.post_call(Server.pieces.remove(piece))
+      } else {
+        it.ann.post_call(Server.entries.save(it.overture, it.violas, change))
+      })
+
+      if replies[0].status() == 200 {
+        expect replies[1].status() == 404
+      } else {
+        expect replies[0].contains("changed_elsewhere") and replies[1].status() == 200
+        expect saved_needs(it.sam, it.overture, it.violas)?.stands == 9
+      }
+    })
+  })
+}
+
 test "another section's save doesn't disturb a form that's open" with test_tabs {
   play(() => {
     it = new_company()
