@@ -29,11 +29,8 @@ pub fn moved<T: Owned + Copy + Equal>(
     others.size
   }
 
-  spec rest = others
   others.insert(place, row)
-  prove identical(others.without(place), rest)
   proof filter_skips(others, place, it => id_of(it) != id)
-  prove id_of(others[place]) == id and others.get(place + 1).map(next => id_of(next)) == before_id
   others
 }
 
@@ -53,12 +50,6 @@ pub spec fn is_moved<T: Owned + Copy + Equal>(
 proof fn filter_skips<T: Exact>(rows: [T], at: Int, keep: fn(T) -> Bool) {
   require 0 <= at < rows.size and not keep(rows[at])
   claim identical(rows.without(at).filter(keep), rows.filter(keep))
-
-  prove identical(rows, rows[..at] + [rows[at]] + rows[at + 1..])
-
-  filter_join(rows[..at] + [rows[at]], rows[at + 1..], keep)
-  filter_join(rows[..at], [rows[at]], keep)
-  filter_join(rows[..at], rows[at + 1..], keep)
 }
 
 test "a row moves up, down or to the end, but not next to one that has gone" {

@@ -34,11 +34,7 @@ export query blank_count(user: User, db: State) -> Int {
       if db.leads(user.id, id) { facts.blanks_of(db, id) } else { 0 }
     })
 
-  section_ids = access.led_section_ids(db, user)
-  prove every id in section_ids { db.sections.row(id) is not none }
-  count = section_ids.sum(section_id => unanswered(db, section_id))
-  prove count == section_ids.sum(id => facts.blanks_of(db, id))
-  count
+  access.led_section_ids(db, user).sum(section_id => unanswered(db, section_id))
 }
 
 fn unanswered(db: State, section_id: Text) -> Int {

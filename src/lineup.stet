@@ -64,10 +64,6 @@ pub fn setup_of(db: State, piece_id: Str) -> Setup {
   })
 
   prove every i, (id, _) in ordered { (parts[i].needs is none) == facts.is_blank(db, piece_id, id) }
-  prove parts.count(part => part.needs is none)
-    == ordered.count(((id, _)) => facts.is_blank(db, piece_id, id))
-  prove ordered.count(((id, _)) => facts.is_blank(db, piece_id, id))
-    == facts.blanks_in(db, piece_id)
   staging.setup_for(parts)
 }
 

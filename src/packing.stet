@@ -80,6 +80,8 @@ export query of_program(_user: User, db: State, program_id: Text) -> PackingList
   titles = program.piece_ids().map(id => Text(access.piece(db, id).details.title))
   setups = setups_in(db, program)
   list = list_for(db, titles, setups, program.loaded)
+
+  // The list is right for the setups, and they're right for the pieces.
   proof list_covers(db, facts.pieces_in(program), setups, list)
   prove every i, id in program.piece_ids() {
     has_column(db, list, i, db.pieces.row(id)?.details.title, [id])

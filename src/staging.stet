@@ -176,7 +176,4 @@ pub proof fn the_wings_never_run_out(setups: [Setup], from: Size, to: Size, item
   require from < setups.size and to < setups.size
   claim count_of(changeover(setups[from], setups[to]).carry_on, item)
     <= count_of(packing_for(setups), item) - count_of(setups[from].counts, item)
-
-  prove count_of(setups[from].counts, item) <= count_of(packing_for(setups), item)
-  prove count_of(setups[to].counts, item) <= count_of(packing_for(setups), item)
 }

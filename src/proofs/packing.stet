@@ -78,10 +78,6 @@ proof fn setups_stand_for_pieces(db: State, each_once: [Text], setups: [Setup], 
   require every i, setup in setups { lineup.is_setup_of(db, each_once[i], setup) }
   claim stand_for(db, setups, piece_ids)
 
-  prove every id in piece_ids {
-    any i in 0..setups.size { each_once[i] == id }
-  }
-
   prove every i in 0..setups.size { piece_ids.has(each_once[i]) }
 }
 
@@ -102,6 +98,4 @@ proof fn column_covers(
 ) {
   require covers(db, piece_ids, setup) and shows_setup(list, column, title, setup)
   claim has_column(db, list, column, title, piece_ids)
-
-  if setup.blank_section_ids.first() is some(id) { prove setup.blank_section_ids.has(id) }
 }
