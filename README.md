@@ -13,32 +13,40 @@ Open http://127.0.0.1:8081 and sign in. Invite the leaders from People, name the
     stet accept             # records the saved types, after they change
 
 ## What's proved
-For any entries, in src/staging.stet and share/needs.stet:
-- A piece's setup is its sections' needs added together, and it lists exactly the sections that are blank. Players who share stands get enough for an odd one out.
-- The packing count for each item is the most that any one piece needs.
-- Every changeover leaves exactly the next piece's setup, from a bare stage and back to one. It never carries off what isn't there, carries the same thing both ways, or calls for more than was packed.
+Of what the server sends, whatever has been saved. src/facts.stet says what the rows mean, and the claims are on the queries that the screens call:
+- A piece's setup is its sections' needs added together. Players who share stands get enough for an odd one out. Each section has a line with what its leader saved, or else a blank.
+- A program's or a tour's packing list has one line for each item, with the most that any one of its pieces needs. Each column's counts are right, and a program's list shows its ticks.
+- The changeovers follow the running order, and each leaves exactly the next piece's setup, from a bare stage and back to one. None carries off what isn't there, or carries the same thing both ways.
+- A packing list or a changeover names exactly the blank sections that it rests on, and a column is finished just when it has none.
+- The numbers of blanks for a piece, a program and a leader all count the same thing: a section with no entry. A tacet is never one.
+- A piece's sheet, a packing list and the changeovers are given for any piece or program that exists.
 
-For every mutation, in src/state.stet:
+For every mutation, including any that's added later, in src/state.stet:
 - Only a section's leaders change its entries, unless the piece or the section itself is being removed. An entry names whoever saved it.
-- Only a stage manager or an admin changes sections, pieces and programs.
+- Only a stage manager or an admin changes sections, pieces and programs, or renames or removes an instrument. A leader may also add one.
+- No entry or program is left naming a piece, a section or an instrument that's gone, and a server won't start on rows that do.
 
-And in src/entries.stet and share/ordering.stet:
-- Filling in, correcting or clearing one entry leaves every other as it was.
-- Moving a piece in a running order never drops or repeats one.
+Of particular mutations:
+- Filling in, correcting, marking tacet and clearing each do that to the one entry, and leave every other as it was. A leader is refused only if their screen is behind, the piece has gone, the form is empty, or an instrument is unknown or given twice.
+- A form for an entry, a section, a piece, a program, an instrument or one's own name is only saved over the value that it showed, and saves what was typed. A program's form leaves its running order and ticks alone.
+- A piece that's added to a running order goes last, and one that's moved lands where it was dropped. The others keep their order, as they do when one is taken out.
+- Removing a piece or a section takes only its own entries. A tick changes only its own item's count. Someone who is disabled leads nothing afterwards.
 
-The proofs take Stet's store on trust.
+The proofs stop at the server's replies, and are about calls that don't panic. They take on trust Stet's store, its sign-in, and that the page says truly what a form showed.
 
 ## What's checked on every save
-No program or entry refers to something that's gone. Only leaders and stage managers add instruments, and only stage managers rename or remove them. A section with no players asks for nothing.
+A section with no players asks for nothing. Only a stage manager sets someone else's name.
 
 ## What's only tested
-- Feeding the saved entries and the running order to that arithmetic, and putting names to its answers. test/full_season.py checks that on 300 pieces against sums of its own.
-- Everything on the page, including that blanks are marked wherever they affect a figure.
-- That a stale screen can't overwrite a newer change, and that races, lost replies and crashes lose nothing.
-- That visitors see nothing, and players see no email addresses. No table is private, since the whole orchestra may read every row. Addresses are kept with the accounts.
+- The rest of each reply: the names, wording and order of its lines, each section's own chairs and stands, the number of players, the corrections, where the intermissions fall, a leader's own list, and that no piece or concert is missing from a list. src/season.tests compares those with a plain model over generated seasons, and test/full_season.py runs 300 pieces through the built server.
+- Everything on the page, including its own totals, and that blanks are marked wherever they affect a figure.
+- That a stage manager's valid changes are accepted, and that no two sections, instruments or pieces share a name.
+- That a piece, a section, a program or an instrument isn't removed from a screen that's behind. For entries that go with a piece or a section, that compares a 64-bit fingerprint.
+- That races, lost replies and crashes lose nothing.
+- That visitors see nothing, who may manage accounts, and that no reply to a player or a leader depends on someone's email address. No table is private, since the whole orchestra may read every row. Addresses are kept with the accounts.
 
 ## Reading the code
-Start with src/staging.stet for the arithmetic, src/rows.stet and src/state.stet for the data and its rules, and src/access.stet for who may do what. The other files in src/ export what the screens in site/src/ call, and both sides use share/. src/company.tests is the small orchestra that most tests play with.
+Start with src/staging.stet for the arithmetic, src/rows.stet and src/state.stet for the data and its rules, and src/access.stet for who may do what. The other files in src/ export what the screens in site/src/ call, and both sides use share/. src/proofs/ has only the steps of proofs. src/company.tests is the small orchestra that most tests play with.
 
 The page uses Stet's look, data table, sortable list, dialogs, tabs, menus, toasts, tooltips and comboboxes. It leaves out:
 - The table's editable grid, since an entry has a list of instruments and is saved as a whole.

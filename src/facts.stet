@@ -56,7 +56,9 @@ pub spec fn played(db: State, program_id: Text) -> [Text] {
   if db.programs.row(program_id) is some(program) { pieces_in(program) } else { [] }
 }
 
+// The pieces of all these programs.
 pub spec fn toured(db: State, program_ids: [Text]) -> [Text] {
+  // A proof's text has no limit, so it needs this to look these ids up.
   claim every id in result { id.size <= Size.max_items() }
 
   program_ids.flat_map(id => played(db, id))
