@@ -11,6 +11,11 @@ proof fn each_section_is_filled_or_blank(db: State, piece_id: Text, keys: [(Text
   claim db.sections.entries().size - keys.size == facts.blanks_in(db, piece_id)
 
   spec answered = db.sections.entries().filter(((id, _)) => not facts.is_blank(db, piece_id, id))
+
+  // A table's keys all differ. Without these steps the proof is slow.
+  prove db.sections.entries().all_distinct(((id, _)) => id)
+  prove answered.all_distinct(((id, _)) => id)
+  prove answered.all_distinct(((id, _)) => (piece_id, id))
   pigeonhole(keys, key => key.1, answered.map(((id, _)) => id))
   pigeonhole(answered, ((id, _)) => (piece_id, id), keys)
 }
