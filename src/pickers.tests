@@ -2,6 +2,7 @@
 import test_tabs { css, role, wait }
 import server/scenarios
 import ./company { new_company, playing, saved_needs }
+import ./entries
 import ./main { play }
 import ./sections { section_with_id }
 
@@ -58,5 +59,60 @@ test "a section isn't saved without a leader who has been typed but not picked" 
     tab.click(role(:option, "ann"))
     tab.click("Save")
     expect section_with_id(it.sam, it.percussion).leader_names == ["cy", "ann"]
+  })
+}
+
+// The orchestra's list has the first two.
+type Wanted = celesta | timpani | anvil | gong
+type Ending = enter | tab | nothing | delete
+data Request { wanted: Wanted, ending: Ending, is_slow: Bool }
+type Requests = List<Request> where it.size <= 3
+
+test "a form that closes has saved every instrument that its leader picked or left typed" (
+  requests: Requests,
+) {
+  set_time_limit(2m)
+  play(() => {
+    it = new_company()
+    tab = it.cy.open_tab("/pieces/{it.overture}")
+    tab.click("Fill in Percussion")
+    tab.type("Players", "2")
+    var picked = Set<Text>(), left: Text? = none, is_waiting = false
+    for request in requests {
+      name = request.wanted.name
+      if picked.has(name) { continue }
+      tab.type("Large instruments", name)
+      left = name
+      match request.ending {
+        :enter => {
+          is_slow = request.is_slow and request.wanted is :anvil | :gong
+          if is_slow { tab.set_network(:late_request(5s), optional: true) }
+          tab.press("enter")
+          _ = picked.add(name)
+          left = none
+          is_waiting = is_waiting or is_slow
+        }
+        :tab => tab.press("tab")
+        :nothing => {}
+        :delete => {
+          tab.type("Large instruments", "")
+          left = none
+        }
+      }
+    }
+
+    tab.press_in("Players", "enter")
+    wait(30s)
+    if tab.is_visible("Save") {
+      // It's only held up while something is unfinished.
+      expect left is not none or is_waiting
+      expect saved_needs(it.cy, it.overture, it.percussion) is none
+    } else {
+      if left is some(name) { _ = picked.add(name) }
+      on_stage = it.cy.send(Server.entries.sheet(it.overture)).on_stage
+      saved =
+        on_stage.filter(load => load.item is :instrument(_)).map(load => load.name.lower_ascii())
+      expect picked.size == saved.size and saved.all(name => picked.has(name))
+    }
   })
 }
