@@ -40,3 +40,4 @@ What the orchestra relies on:
 - Removing a piece or a section removes its entries. A piece can't be removed while any program has it, nor an instrument while an entry asks for it.
 - No two sections or instruments share a name, and no two pieces share a composer and a title, whatever the capitals.
 - Someone who is disabled stops leading their sections, and has to be named again if they come back.
+- An entry or a section isn't saved while an instrument or a leader has been typed but not picked from the list.

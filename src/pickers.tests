@@ -62,6 +62,21 @@ test "a section isn't saved without a leader who has been typed but not picked" 
   })
 }
 
+test "a section is held up just while the leaders' field shows a name" {
+  play(() => {
+    it = new_company()
+    tab = it.sam.open_tab("/orchestra")
+    tab.click("New section")
+    tab.type("Name", "Harps")
+    tab.type("Leaders", each("a", "nobody"))
+    tab.press(each("escape", "backspace", "enter", "down"))
+    tab.press("tab")
+    is_left_typed = not tab.value("Leaders").is_empty()
+    tab.press_in("Name", "enter")
+    expect tab.is_visible("Save") == is_left_typed
+  })
+}
+
 // The orchestra's list has the first two.
 type Wanted = celesta | timpani | anvil | gong
 type Ending = enter | tab | nothing | delete

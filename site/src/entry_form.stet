@@ -16,6 +16,18 @@ pub view EntryDialog(piece_id: Text, piece_title: Str, line: Line, on.close) {
   live saved: Needs? = line.entry?.answer.needs
   live decision = calls.deciding_on(@saved)
   var draft = Draft.of(@saved)
+  var typed_instrument = ""
+
+  // The entry would be saved without that instrument, which then wouldn't be packed.
+  fn check_none_is_half_entered() {
+    if not Server.instruments.add.pending.is_empty() {
+      fail calls.invalid("That instrument is still being added. Save again once it's shown.")
+    }
+
+    if not @typed_instrument.is_blank() {
+      fail calls.invalid("Pick that instrument from the list, or delete it.")
+    }
+  }
 
   action clear() {
     skip if running
@@ -37,12 +49,13 @@ pub view EntryDialog(piece_id: Text, piece_title: Str, line: Line, on.close) {
       edits={edit @draft}
       key="{piece_id} {line.section_id}"
       on.submit={
+        check_none_is_half_entered()
         await Server.entries.save(piece_id, line.section_id, form)
         on.close()
       }
     >
       <SeatingFields needs={edit @draft} seating={line.seating}/>
-      <InstrumentFields chosen={edit @draft.instruments}/>
+      <InstrumentFields chosen={edit @draft.instruments} typed={edit @typed_instrument}/>
       <Field
         label="Note for the crew"
         value={edit @draft.note}
@@ -87,8 +100,7 @@ view SeatingFields(edit needs: Draft<Needs?>, seating: Seating) {
 // `id` is none for the offer to add what has been typed to the orchestra's list.
 data Choice { id: Text?, name: InstrumentName }
 
-view InstrumentFields(edit chosen: Draft<List<InstrumentNeed>>) {
-  var typed = ""
+view InstrumentFields(edit chosen: Draft<List<InstrumentNeed>>, edit typed: Text) {
   live loaded = Server.instruments.list()
   live listed = @loaded else []
   live chosen_ids = @chosen.map(need => Text(need.instrument_id.text()))

@@ -1,4 +1,5 @@
 // The dialogs in which a stage manager adds a section, or changes one.
+import calls
 import editing { Draft }
 import text_search
 import widgets/combobox { MultiSelect, Option }
@@ -15,16 +16,19 @@ pub view NewSectionDialog(on.close) {
     new.seating.set(Seating { seat: :chair, stands: :own })
   })
 
+  var typed_leader = ""
+
   <FormDialog title="New section" on.close={on.close()}>
     <form
       edits={edit @draft}
       key="new"
       on.submit={
+        check_is_picked(@typed_leader)
         _ = await Server.sections.add(form)
         on.close()
       }
     >
-      <SectionFields section={edit @draft}/>
+      <SectionFields section={edit @draft} typed_leader={edit @typed_leader}/>
       <SaveOrCancel on.cancel={on.close()}/>
     </form>
   </FormDialog>
@@ -32,23 +36,32 @@ pub view NewSectionDialog(on.close) {
 
 pub view SectionDialog(section: ListedSection, on.close) {
   var draft = Draft.of(section.details)
+  var typed_leader = ""
 
   <FormDialog title="Edit section" on.close={on.close()}>
     <form
       edits={edit @draft}
       key={section.id}
       on.submit={
+        check_is_picked(@typed_leader)
         await Server.sections.update(section.id, form)
         on.close()
       }
     >
-      <SectionFields section={edit @draft}/>
+      <SectionFields section={edit @draft} typed_leader={edit @typed_leader}/>
       <SaveOrCancel on.cancel={on.close()}/>
     </form>
   </FormDialog>
 }
 
-view SectionFields(edit section: Draft<SectionDetails>) {
+// The section would be saved without that leader.
+fn check_is_picked(typed_leader: Str) {
+  if not typed_leader.is_blank() {
+    fail calls.invalid("Pick that person from the list, or delete their name.")
+  }
+}
+
+view SectionFields(edit section: Draft<SectionDetails>, edit typed_leader: Text) {
   <div class="field-row">
     <Field label="Name" value={edit @section.name} required autofocus autocomplete="off"/>
     <label>
@@ -73,11 +86,10 @@ view SectionFields(edit section: Draft<SectionDetails>) {
       </select>
     </label>
   </div>
-  <LeaderPicker leader_ids={edit @section.leader_ids}/>
+  <LeaderPicker leader_ids={edit @section.leader_ids} typed={edit @typed_leader}/>
 }
 
-view LeaderPicker(edit leader_ids: Draft<List<Text>>) {
-  var typed = ""
+view LeaderPicker(edit leader_ids: Draft<List<Text>>, edit typed: Text) {
   live everyone = Server.people.list()
   live options = (@everyone else [])
     .filter(person => not person.is_disabled)
