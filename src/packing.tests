@@ -2,8 +2,10 @@ import calls { Edit, Seen }
 import test_tabs { css, role, wait }
 import server/scenarios { becomes_true }
 import ../share/needs { Needs, Seating }
+import ./account { signed_in }
 import ./company { fill_in, rehearsed_company, saved_needs }
 import ./main { play }
+import ./pieces { PieceDetails }
 import ./running_order { program_of }
 import ./sections { SectionDetails, details_of, section_with_id }
 import ./entries
@@ -105,5 +107,32 @@ test "stools are counted apart from chairs, and follow a change to a section's s
     tab = it.sam.open_tab("/programs/{program_of(it.sam, [it.overture, it.nocturne])}")
     expect tab.texts(css(".stats .figure")) == ["16", "15", "3", "17 min"]
     expect tab.texts(css(".stats .kinds")) == ["4 chairs, 12 high stools"]
+  })
+}
+
+test "with no sections nobody has answered, so no screen says that nothing is needed" {
+  play(() => {
+    admin = signed_in("admin")
+    pavane = admin.send(Server.pieces.add(PieceDetails { title: "Pavane", composer: "Ravel" }))
+    gala = program_of(admin, [pavane])
+    tab = admin.open_tab("/")
+    expect tab.texts(css(".bill .badge")) == ["No sections yet"]
+
+    tab.visit("/pieces/{pavane}")
+    expect tab.texts(css(".totals dd")) == ["?"]
+
+    awaited = "the orchestra's sections to be set up"
+    tab.visit("/tour?concerts={gala}")
+    expect tab.texts(css(".stats .figure")) == ["?", "?", "?"]
+    tab.visit("/programs/{gala}")
+    expect tab.texts(css(".stats .figure")) == ["?", "?", "?", "? min"]
+    expect tab.has_text(css(".alert"), "Still waiting for {awaited}")
+    expect tab.texts(css(".provisional"))
+      == List.filled(2, "Provisional: still waiting for {awaited}.")
+
+    tab.click("Packing list")
+    tab.click("Spreadsheet")
+    expect tab.downloads()[0].text()
+      == "\u{feff}Item,Pack at least\r\nStill waiting for {awaited},\r\n"
   })
 }
