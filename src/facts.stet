@@ -70,8 +70,9 @@ pub spec fn is_most_needed(db: State, piece_ids: [Text], item: Item, count: Int)
     and (count == 0 or any piece_id in piece_ids { needed(db, piece_id, item) == count })
 }
 
+// Every section has answered. With no sections there are no blanks, but nobody has answered either.
 pub spec fn are_filled_in(db: State, piece_ids: [Text]) -> Bool {
-  every piece_id in piece_ids {
+  db.sections.entries().size > 0 and every piece_id in piece_ids {
     every section_id: Text { not is_blank(db, piece_id, section_id) }
   }
 }

@@ -250,7 +250,7 @@ fn compare_packing(
   }
 
   expect list.sources.map(source => (source.title, source.is_finished))
-    == columns.map(column => (column.0, season.waiting_for(column.1).is_empty()))
+    == columns.map(column => (column.0, season.is_finished(column.1)))
   expect list.waiting_for == season.waiting_for(works)
 }
 

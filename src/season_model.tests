@@ -98,6 +98,10 @@ pub fn Season.waiting_for(self, works: [Work]) -> List<Text> {
     .map(desk => Text(desk.title))
 }
 
+pub fn Season.is_finished(self, works: [Work]) -> Bool {
+  not @desks().is_empty() and @waiting_for(works).is_empty()
+}
+
 // Such as "3 chairs" and "1 × Celesta", for each thing of which there are some.
 pub fn in_words(count_of: fn(Thing) -> Int) -> List<Text> {
   Thing.all.filter(thing => count_of(thing) > 0).map(thing => {
