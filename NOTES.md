@@ -30,7 +30,7 @@ What the orchestra relies on:
 - If two sections ask for the same instrument in one piece, that's two of them. If they share one, only one should list it.
 - The conductor and any soloists are sections like the others, and count as players.
 - A total that rests on a blank is shown as "12+", or as "?" if nothing is known. A changeover next to a blank is marked provisional.
-- An orchestra with no sections has no blanks, so until it has one a program reads as complete, with nothing to pack.
+- Until the orchestra has a section, nobody has answered, so every figure is unfinished.
 - A new section starts blank in every piece. Changing a section's usual seating changes every piece that doesn't give its own numbers.
 - A changeover is the net change for the whole stage, so a chair that passes between sections isn't carried. An intermission doesn't clear the stage.
 - A program may repeat a piece. A copied running order doesn't follow the original.

@@ -11,9 +11,14 @@ import ./state { State }
 
 part proofs/cue_sheet
 
-// `waiting_for` names the sections that are blank in the piece on either side. Until it's empty,
-// this may carry off a chair that the next piece turns out to need.
-pub data StageChange { carry_off: List<Load>, carry_on: List<Load>, waiting_for: List<Text> }
+// `waiting_for` names the sections that are blank in the piece on either side. Until it's
+// finished, this may carry off a chair that the next piece turns out to need.
+pub data StageChange {
+  carry_off: List<Load>,
+  carry_on: List<Load>,
+  waiting_for: List<Text>,
+  is_finished: Bool,
+}
 
 // A piece, and the change that leads up to it.
 pub data Cue {
@@ -37,6 +42,8 @@ spec fn on_stage(db: State, order: [Text], position: Int, item: Item) -> Int {
 // there, or carry anything both ways, and it waits for just the sections that are blank on either
 // side.
 spec fn leads_up_to(db: State, order: [Text], next: Int, change: StageChange) -> Bool {
+  if not (0 <= next <= order.size) { return false }
+  neighbors = order[max(next - 1, 0)..min(next + 1, order.size)]
   (every item: Item {
     before = on_stage(db, order, next - 1, item)
     (off, on) = (count_in(change.carry_off, item), count_in(change.carry_on, item))
@@ -44,12 +51,8 @@ spec fn leads_up_to(db: State, order: [Text], next: Int, change: StageChange) ->
       and 0 <= off <= before
       and (off == 0 or on == 0)
   })
-    and 0 <= next <= order.size
-    and facts.names_the_blanks(
-      db,
-      order[max(next - 1, 0)..min(next + 1, order.size)],
-      change.waiting_for,
-    )
+    and facts.names_the_blanks(db, neighbors, change.waiting_for)
+    and change.is_finished == facts.are_filled_in(db, neighbors)
 }
 
 spec fn shows_piece(db: State, piece_id: Text, cue: Cue) -> Bool {
@@ -124,5 +127,6 @@ fn stage_change(db: State, change: Changeover) -> StageChange {
     carry_off: lineup.loads(db, change.carry_off),
     carry_on: lineup.loads(db, change.carry_on),
     waiting_for: sections.names(db, change.blank_section_ids),
+    is_finished: lineup.is_finished(db, change.blank_section_ids.size),
   }
 }

@@ -10,7 +10,7 @@ import ./staging { Item }
 import ./state { State }
 
 // `on_stage` leaves out the lines that are blank.
-pub data Sheet { lines: List<Line>, on_stage: List<Load> }
+pub data Sheet { lines: List<Line>, on_stage: List<Load>, is_finished: Bool }
 
 export query sheet(_user: User, db: State, piece_id: Text) -> Sheet {
   claim succeeds == (db.pieces.row(piece_id) is not none)
@@ -21,10 +21,14 @@ export query sheet(_user: User, db: State, piece_id: Text) -> Sheet {
     }
   }
 
+  claim if succeeds { result.is_finished == facts.are_filled_in(db, [piece_id]) }
+
   _ = access.piece(db, piece_id)
+  setup = lineup.setup_of(db, piece_id)
   Sheet {
     lines: lineup.lines_of(db, piece_id),
-    on_stage: lineup.loads(db, lineup.setup_of(db, piece_id).counts),
+    on_stage: lineup.loads(db, setup.counts),
+    is_finished: lineup.is_finished(db, setup.blank_section_ids.size),
   }
 }
 

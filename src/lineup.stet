@@ -67,6 +67,11 @@ pub fn setup_of(db: State, piece_id: Str) -> Setup {
   staging.setup_for(parts)
 }
 
+// Whether a figure that rests on this many blanks is final. With no sections, nobody has answered.
+pub fn is_finished(db: State, blank_count: Int) -> Bool {
+  db.sections.size() > 0 and blank_count == 0
+}
+
 pub fn lines_of(db: State, piece_id: Str) -> List<Line> {
   claim shows_entries(db, piece_id, result)
 

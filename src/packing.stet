@@ -17,8 +17,13 @@ pub data Source { title: Text, is_finished: Bool }
 // `load` is what to pack, and `needed` has a count for each source.
 pub data PackingLine { load: Load, needed: List<Int>, loaded: Int }
 
-// The counts may grow until `waiting_for` has no sections left in it.
-pub data PackingList { sources: List<Source>, lines: List<PackingLine>, waiting_for: List<Text> }
+// The counts may grow until it's finished. `waiting_for` names the sections that are blank.
+pub data PackingList {
+  sources: List<Source>,
+  lines: List<PackingLine>,
+  waiting_for: List<Text>,
+  is_finished: Bool,
+}
 
 // Whatever one of the pieces needs has one line, with the most that any of them needs. The list
 // waits for just the sections that are blank in any of them.
@@ -31,6 +36,7 @@ spec fn packs_for(db: State, piece_ids: [Text], list: PackingList) -> Bool {
       facts.is_most_needed(db, piece_ids, line.load.item, line.load.count)
     })
     and facts.names_the_blanks(db, piece_ids, list.waiting_for)
+    and list.is_finished == facts.are_filled_in(db, piece_ids)
 }
 
 spec fn is_listed(list: PackingList, item: Item) -> Bool {
@@ -171,7 +177,7 @@ fn list_for(db: State, titles: [Text], setups: [Setup], loaded: Counts) -> Packi
   claim combines(db, setups, result)
   claim shows_ticks(result, loaded)
   claim result.sources.size == setups.size
-  claim every i, setup in setups { shows_setup(result, i, titles[i], setup) }
+  claim every i, setup in setups { shows_setup(db, result, i, titles[i], setup) }
 
   var packed = staging.packing_for(setups)
   spec most = packed
@@ -189,7 +195,7 @@ fn list_for(db: State, titles: [Text], setups: [Setup], loaded: Counts) -> Packi
   PackingList {
     sources: List.filled_by(setups.size, i => Source {
       title: titles[i],
-      is_finished: setups[i].blank_section_ids.is_empty(),
+      is_finished: lineup.is_finished(db, setups[i].blank_section_ids.size),
     }),
     lines: lineup.loads(db, packed).map(load => PackingLine {
       needed: setups.map(setup => Int(count_of(setup.counts, load.item))),
@@ -197,5 +203,6 @@ fn list_for(db: State, titles: [Text], setups: [Setup], loaded: Counts) -> Packi
       load,
     }),
     waiting_for: sections.names(db, blank_ids),
+    is_finished: lineup.is_finished(db, blank_ids.size),
   }
 }

@@ -6,6 +6,7 @@ import server/backend { Staff, Tx, User }
 import ./access
 import ./facts
 import ./fingerprint
+import ./lineup
 import ./rows { Piece }
 import ./state { State }
 
@@ -21,13 +22,17 @@ pub data ListedPiece {
   players: Int,
   entry_count: Int,
   blank_count: Int,
+  is_finished: Bool,
   fingerprint: Text,
 }
 
 // The count is found by a subtraction, which an entry for a section that's gone would throw out.
 // The rows are always valid (state.stet), so there's no such entry.
 pub spec fn counts_blanks(db: State, piece: ListedPiece) -> Bool {
-  if db.is_valid() { piece.blank_count == facts.blanks_in(db, piece.id) }
+  if db.is_valid() {
+    piece.blank_count == facts.blanks_in(db, piece.id)
+      and piece.is_finished == facts.are_filled_in(db, [piece.id])
+  }
 }
 
 export query list(_user: User, db: State) -> List<ListedPiece> {
@@ -110,12 +115,14 @@ fn listed(db: State, id: Str, piece: Piece) -> ListedPiece {
     each_section_is_filled_or_blank(db, id, keys)
   }
 
+  blank_count = db.sections.size() - entries.size
   ListedPiece {
     id,
     details: piece.details,
     players: entries.sum(entry => Int(entry.needs.players)),
     entry_count: entries.size,
-    blank_count: db.sections.size() - entries.size,
+    blank_count,
+    is_finished: lineup.is_finished(db, blank_count),
     fingerprint: fingerprint.of(entries),
   }
 }

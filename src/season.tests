@@ -213,6 +213,7 @@ fn compare_repertoire(tour: Tour, season: Season) {
   expect listed.map(piece => (piece.id, piece.players, piece.blank_count)) == Work.all.map(
     work => (tour.piece(work), season.players(work), Int(season.waiting_for([work]).size))
   )
+  expect listed.map(piece => piece.is_finished) == Work.all.map(work => season.is_finished([work]))
 
   for desk in Desk.all {
     works = Work.all.filter(_ => season.seatings.has(desk))
@@ -252,6 +253,7 @@ fn compare_packing(
   expect list.sources.map(source => (source.title, source.is_finished))
     == columns.map(column => (column.0, season.is_finished(column.1)))
   expect list.waiting_for == season.waiting_for(works)
+  expect list.is_finished == season.is_finished(works)
 }
 
 fn compare_cues(tour: Tour, season: Season, night: Night) {
@@ -282,7 +284,9 @@ fn compare_change(season: Season, change: StageChange, from: Work?, to: Work?) {
     == in_words(it => season.on_stage(from, it) - season.on_stage(to, it))
   expect texts(change.carry_on)
     == in_words(it => season.on_stage(to, it) - season.on_stage(from, it))
-  expect change.waiting_for == season.waiting_for([from, to].filter_map(work => work))
+  neighbors = [from, to].filter_map(work => work)
+  expect change.waiting_for == season.waiting_for(neighbors)
+  expect change.is_finished == season.is_finished(neighbors)
 }
 
 fn texts(loads: [Load]) -> List<Text> { loads.map(load => load.text) }

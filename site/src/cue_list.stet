@@ -1,6 +1,5 @@
 // A concert from the crew's side: each piece, and what's carried on and off around it.
 import icons { Icon }
-import locale
 import ../../src/cue_sheet { Cue, CueSheet, StageChange }
 import ../../src/lineup { Line, Load }
 import ./stage_plot { StagePlot }
@@ -31,15 +30,13 @@ fn change_title(position: Int, cue: Cue) -> Text {
 }
 
 view ChangeStep(title: Str, change: StageChange, children: view()) {
-  live is_final = change.waiting_for.is_empty()
-
-  <li class="change" class.is-provisional={not @is_final}>
+  <li class="change" class.is-provisional={not change.is_finished}>
     <span class="marker"><Icon name={icons.arrow_left_right}/></span>
     <div class="stack">
       <h3>{title}</h3>
-      if not @is_final {
+      if not change.is_finished {
         <p class="provisional">
-          "Provisional: still waiting for {locale.list(change.waiting_for)}."
+          "Provisional: still waiting for {wording.awaited(change.waiting_for)}."
         </p>
       } else if change.carry_off.is_empty() and change.carry_on.is_empty() {
         <p class="muted">"Nothing is carried on or off."</p>
@@ -114,7 +111,7 @@ view OnStage(cue: Cue) {
     } else {
       <strong>
         {cue.piece.players.with_noun("player", "players")}
-        if cue.piece.blank_count > 0 { " so far" }
+        if not cue.piece.is_finished { " so far" }
       </strong>
     }
     for i, load in cue.on_stage {

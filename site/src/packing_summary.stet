@@ -1,33 +1,31 @@
 // The few figures that head a packing list, and a warning if they aren't final.
-import locale
 import ../../src/lineup { Load }
 import ../../src/packing { PackingList }
 import ./wording
 
 // `children` are any further figures.
 pub view PackingSummary(list: PackingList, children: view()) {
-  live is_finished = list.waiting_for.is_empty()
   live loads = list.lines.map(line => line.load).filter(load => load.count > 0)
   live seats = @loads.filter(load => load.item is :seat(_))
   live stands = @loads.filter(load => load.item is :stand)
   live instruments = @loads.filter(load => load.item is :instrument(_))
 
   <dl class="stats">
-    <Figure label="Seats to pack" value={total(@seats, @is_finished)}>
+    <Figure label="Seats to pack" value={total(@seats, list.is_finished)}>
       if @seats.size > 1 {
         <dd class="kinds wide-only">
-          if not @is_finished { "At least " }
+          if not list.is_finished { "At least " }
           {wording.loads(@seats)}
         </dd>
       }
     </Figure>
-    <Figure label="Stands" value={total(@stands, @is_finished)}/>
-    <Figure label="Large instruments" value={total(@instruments, @is_finished)}/>
+    <Figure label="Stands" value={total(@stands, list.is_finished)}/>
+    <Figure label="Large instruments" value={total(@instruments, list.is_finished)}/>
     children()
   </dl>
-  if not @is_finished {
+  if not list.is_finished {
     <p class="alert warning">
-      "Still waiting for {locale.list(list.waiting_for)}, so these counts may grow."
+      "Still waiting for {wording.awaited(list.waiting_for)}, so these counts may grow."
     </p>
   }
 }

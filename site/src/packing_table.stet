@@ -3,7 +3,6 @@ import browser
 import csv
 import fields
 import icons { Icon }
-import locale
 import extra/data_table { Column }
 import ../../src/packing { PackingLine, PackingList }
 import ./wording
@@ -35,7 +34,7 @@ pub view PackingTable(list: PackingList, program_id: Text? = none, may_tick: Boo
       if field.to_int() is some(source) {
         <Needed list={list} line={line} source={source}/>
       } else if field == "count" {
-        <strong class="to-pack">{wording.figure(row.count, list.waiting_for.is_empty())}</strong>
+        <strong class="to-pack">{wording.figure(row.count, list.is_finished)}</strong>
       } else if field == "loaded" and program_id is some(id) {
         <Loaded program_id={id} line={line} may_tick={may_tick}/>
       } else {
@@ -108,10 +107,10 @@ pub view DownloadButton(list: PackingList, title: Str) {
 
 fn spreadsheet(list: PackingList) -> Text {
   var sheet = csv.Writer.for_people(',', [:words])
-  sheet.write_row(["Item", if list.waiting_for.is_empty() { "Pack" } else { "Pack at least" }])
+  sheet.write_row(["Item", if list.is_finished { "Pack" } else { "Pack at least" }])
   for line in list.lines { sheet.write_row([line.load.name, "{line.load.count}"]) }
-  if not list.waiting_for.is_empty() {
-    sheet.write_row(["Still waiting for {locale.list(list.waiting_for)}", ""])
+  if not list.is_finished {
+    sheet.write_row(["Still waiting for {wording.awaited(list.waiting_for)}", ""])
   }
 
   // Without the byte-order mark, Excel garbles accented letters.

@@ -33,9 +33,11 @@ pub view EditOrRemove(name: Str, on.change, on.remove) {
   </span>
 }
 
-pub view Completeness(blank_count: Int) {
-  if blank_count == 0 {
+pub view Completeness(is_finished: Bool, blank_count: Int) {
+  if is_finished {
     <span class="badge success">"Complete"</span>
+  } else if blank_count == 0 {
+    <span class="badge">"No sections yet"</span>
   } else {
     <span class="badge warning">"{blank_count} to fill in"</span>
   }

@@ -127,9 +127,9 @@ view Totals(sheet: Sheet, players: Int) {
       </p>
     }
     <dl class="totals">
-      <div><dt>"Players"</dt><dd>{wording.figure(players, @blank_count == 0)}</dd></div>
+      <div><dt>"Players"</dt><dd>{wording.figure(players, sheet.is_finished)}</dd></div>
       for load in sheet.on_stage {
-        <div><dt>{load.name}</dt><dd>{wording.figure(load.count, @blank_count == 0)}</dd></div>
+        <div><dt>{load.name}</dt><dd>{wording.figure(load.count, sheet.is_finished)}</dd></div>
       }
     </dl>
   </aside>

@@ -67,6 +67,7 @@ view NoConcerts(is_first_visit: Bool) {
 // A program, laid out as it would be on a poster.
 view Bill(program: ListedProgram) {
   live details = program.outline.details
+  live played = program.slots.filter_map(slot => slot.piece)
 
   <li class="card bill">
     <hgroup>
@@ -82,10 +83,13 @@ view Bill(program: ListedProgram) {
         }
       }
     </ol>
-    if program.slots.any(slot => slot.piece is not none) {
-      <Completeness blank_count={program.blank_count}/>
-    } else {
+    if @played.is_empty() {
       <span class="badge">"No pieces yet"</span>
+    } else {
+      <Completeness
+        is_finished={@played.all(piece => piece.is_finished)}
+        blank_count={program.blank_count}
+      />
     }
   </li>
 }

@@ -9,7 +9,15 @@ import ./parts { Completeness }
 import ./piece_form { NewPieceDialog }
 import ./wording
 
-data PieceRow { id: Text, title: Text, composer: Text, minutes: Int?, players: Int, blanks: Int }
+data PieceRow {
+  id: Text,
+  title: Text,
+  composer: Text,
+  minutes: Int?,
+  players: Int,
+  blanks: Int,
+  is_finished: Bool,
+}
 
 PieceRow is fields.Fields
 
@@ -21,6 +29,7 @@ fn PieceRow.new(piece: ListedPiece) -> PieceRow {
     minutes: piece.details.minutes,
     players: piece.players,
     blanks: piece.blank_count,
+    is_finished: piece.is_finished,
   }
 }
 
@@ -36,7 +45,6 @@ view RepertoireScreen() at "/pieces" in Shell {
   ]
   live rows = @repertoire.map(piece => PieceRow(piece))
   live table = data_table.table(@rows, row => row.id, @columns)
-  live has_sections = @repertoire.any(piece => piece.entry_count + piece.blank_count > 0)
   var is_adding = false
 
   <title>"Repertoire"</title>
@@ -53,9 +61,8 @@ view RepertoireScreen() at "/pieces" in Shell {
     view cell(row, field) {
       match field {
         "title" => <a class="row-link" href="/pieces/{row.id}">{row.title}</a>
-        "players" => "{wording.figure(row.players, @has_sections and row.blanks == 0)}"
-        "blanks" if not @has_sections => <span class="badge">"No sections yet"</span>
-        "blanks" => <Completeness blank_count={row.blanks}/>
+        "players" => "{wording.figure(row.players, row.is_finished)}"
+        "blanks" => <Completeness is_finished={row.is_finished} blank_count={row.blanks}/>
         else => "{@table.cell_text(row, field)}"
       }
     }

@@ -17,6 +17,12 @@ pub fn figure(count: Int, is_finished: Bool) -> Text {
   if is_finished { "{count}" } else if count == 0 { "?" } else { "{count}+" }
 }
 
+// Why a figure isn't finished. If no section is blank, it's because there are none.
+pub fn awaited(blank_sections: [Text]) -> Text {
+  if blank_sections.is_empty() { return "the orchestra's sections to be set up" }
+  locale.list(blank_sections)
+}
+
 pub fn entries_go_too(count: Int) -> Text {
   if count == 0 {
     "It has no entries."

@@ -6,6 +6,8 @@ spec fn puts_in_words(db: State, change: Changeover, shown: StageChange) -> Bool
     count_in(shown.carry_off, item) == count_of(change.carry_off, item)
       and count_in(shown.carry_on, item) == count_of(change.carry_on, item)
   })
+    and shown.is_finished
+      == (db.sections.entries().size > 0 and change.blank_section_ids.is_empty())
     and every name: Text {
       shown.waiting_for.has(name) == any (id, section) in db.sections.entries() {
         section.details.name == name and change.blank_section_ids.has(id)

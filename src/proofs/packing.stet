@@ -22,6 +22,9 @@ spec fn combines(db: State, setups: [Setup], list: PackingList) -> Bool {
   list.lines.all_distinct(line => line.load.item)
     and (every item: Item { is_listed(list, item) or is_most_in(setups, item, 0) })
     and (every line in list.lines { is_most_in(setups, line.load.item, line.load.count) })
+    and list.is_finished
+      == (db.sections.entries().size > 0
+        and every setup in setups { setup.blank_section_ids.is_empty() })
     and every name: Text {
       list.waiting_for.has(name) == any (id, section) in db.sections.entries() {
         section.details.name == name and any setup in setups { setup.blank_section_ids.has(id) }
@@ -45,6 +48,14 @@ spec fn stand_for(db: State, setups: [Setup], piece_ids: [Text]) -> Bool {
 proof fn list_covers(db: State, piece_ids: [Text], setups: [Setup], list: PackingList) {
   require stand_for(db, setups, piece_ids) and combines(db, setups, list)
   claim packs_for(db, piece_ids, list)
+
+  prove every setup in setups {
+    setup.blank_section_ids.is_empty() or not facts.are_filled_in(db, piece_ids)
+  } by {
+    if setup.blank_section_ids.first() is some(id) {
+      prove any piece_id in piece_ids { facts.is_blank(db, piece_id, id) }
+    }
+  }
 }
 
 proof fn concerts_stand_for_tour(
@@ -81,11 +92,11 @@ proof fn setups_stand_for_pieces(db: State, each_once: [Text], setups: [Setup], 
   prove every i in 0..setups.size { piece_ids.has(each_once[i]) }
 }
 
-spec fn shows_setup(list: PackingList, column: Int, title: Text, setup: Setup) -> Bool {
-  list.sources.get(column) == Source { title, is_finished: setup.blank_section_ids.is_empty() }
-    and every line in list.lines {
-      line.needed.get(column) == Int(count_of(setup.counts, line.load.item))
-    }
+spec fn shows_setup(db: State, list: PackingList, column: Int, title: Text, setup: Setup) -> Bool {
+  is_finished = db.sections.entries().size > 0 and setup.blank_section_ids.is_empty()
+  list.sources.get(column) == Source { title, is_finished } and every line in list.lines {
+    line.needed.get(column) == Int(count_of(setup.counts, line.load.item))
+  }
 }
 
 proof fn column_covers(
@@ -96,6 +107,6 @@ proof fn column_covers(
   piece_ids: [Text],
   setup: Setup,
 ) {
-  require covers(db, piece_ids, setup) and shows_setup(list, column, title, setup)
+  require covers(db, piece_ids, setup) and shows_setup(db, list, column, title, setup)
   claim has_column(db, list, column, title, piece_ids)
 }
