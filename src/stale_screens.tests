@@ -149,3 +149,15 @@ test "a correction holds up a removal, even if the server's clock has been set b
     expect it.sam.send(Server.sections.remove(section)) fails e and e.code == "changed_elsewhere"
   })
 }
+
+test "another section's entry holds up a removal, even if it says the same at the same time" {
+  play(() => {
+    it = new_company()
+    move_clock(-30s)
+    it.bo.send(Server.entries.mark_tacet(it.overture, it.horns))
+    piece = Seen.of(it.sam.send(Server.pieces.one(it.overture)))
+    it.bo.send(Server.entries.clear(it.overture, it.horns, Seen.of(some(Needs { players: 0 }))))
+    it.ann.send(Server.entries.mark_tacet(it.overture, it.violas))
+    expect it.sam.send(Server.pieces.remove(piece)) fails e and e.code == "changed_elsewhere"
+  })
+}
