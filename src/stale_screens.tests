@@ -4,7 +4,7 @@ import test_tabs { css }
 import server/scenarios { move_clock }
 import ../share/needs { Needs, Seating }
 import ./account
-import ./company { fill_in, new_company, rehearsed_company }
+import ./company { Company, fill_in, new_company, rehearsed_company, saved_needs }
 import ./entries
 import ./instruments { ListedInstrument }
 import ./main { play }
@@ -159,5 +159,46 @@ test "another section's entry holds up a removal, even if it says the same at th
     it.bo.send(Server.entries.clear(it.overture, it.horns, Seen.of(some(Needs { players: 0 }))))
     it.ann.send(Server.entries.mark_tacet(it.overture, it.violas))
     expect it.sam.send(Server.pieces.remove(piece)) fails e and e.code == "changed_elsewhere"
+  })
+}
+
+// What the horns and the violas say about the overture and the nocturne: a blank, 0 or 1 player.
+type Players = Int where 0 <= it <= 1
+type Answers = [[Players?; 2]; 2]
+
+fn answer_with(it: Company, answers: Answers) {
+  for row, piece_id in [it.overture, it.nocturne] {
+    for column, (leader, section_id) in [(it.bo, it.horns), (it.ann, it.violas)] {
+      if answers[row][column] is some(players) {
+        fill_in(leader, piece_id, section_id, Needs { players })
+      } else {
+        seen = Seen.of(saved_needs(leader, piece_id, section_id))
+        leader.send(Server.entries.clear(piece_id, section_id, seen))
+      }
+    }
+  }
+}
+
+// The clock stands still after a short step back, so the entries' times are no help.
+test "a piece or a section is removed just when its entries are as they were shown" (
+  shown: Answers,
+  later: Answers,
+  is_piece: Bool,
+) {
+  set_time_limit(2m)
+  play(() => {
+    it = new_company()
+    move_clock(-30s)
+    answer_with(it, shown)
+    piece = Seen.of(it.sam.send(Server.pieces.one(it.overture)))
+    section = Seen.of(section_with_id(it.sam, it.horns))
+    answer_with(it, later)
+    if is_piece {
+      is_removed = it.sam.post_call(Server.pieces.remove(piece)).status() == 200
+      expect is_removed == (later[0] == shown[0])
+    } else {
+      is_removed = it.sam.post_call(Server.sections.remove(section)).status() == 200
+      expect is_removed == (later.map(row => row[0]) == shown.map(row => row[0]))
+    }
   })
 }
