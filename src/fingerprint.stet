@@ -6,9 +6,13 @@ import xxh
 import ../share/needs { Needs }
 import ./rows { Entry }
 
-data Version is Json { needs: Needs, saved_at: Moment }
+data Version is Json { piece_id: Text, section_id: Text, needs: Needs, saved_at: Moment }
 
-pub fn of(entries: [Entry]) -> Text {
-  versions = entries.map(entry => Version { needs: entry.needs, saved_at: entry.saved_at })
+// Each entry comes with its piece and its section.
+pub fn of(entries: [((Text, Text), Entry)]) -> Text {
+  versions = entries.map((((piece_id, section_id), entry)) => {
+    Version { piece_id, section_id, needs: entry.needs, saved_at: entry.saved_at }
+  })
+
   xxh.xxh64(json.encode(versions)).hex(16)
 }

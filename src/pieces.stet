@@ -106,7 +106,7 @@ pub fn with_id(db: State, id: Str) -> ListedPiece {
 fn listed(db: State, id: Str, piece: Piece) -> ListedPiece {
   claim result.id == id and counts_blanks(db, result)
 
-  entries = db.entries.all().under(id).values()
+  entries = db.entries.all().under(id).to_list()
   spec keys = db.entries.all().under(id).rows_left().keys()
   prove entries.size == keys.size
   prove if db.is_valid() {
@@ -119,7 +119,7 @@ fn listed(db: State, id: Str, piece: Piece) -> ListedPiece {
   ListedPiece {
     id,
     details: piece.details,
-    players: entries.sum(entry => Int(entry.needs.players)),
+    players: entries.sum(((_, entry)) => Int(entry.needs.players)),
     entry_count: entries.size,
     blank_count,
     is_finished: lineup.is_finished(db, blank_count),

@@ -104,7 +104,8 @@ pub fn dismiss_leader(edit db: State, user_id: Str) {
 }
 
 fn listed(db: State, id: Str, section: Section) -> ListedSection {
-  entries = db.pieces.all().keys().filter_map(piece_id => db.entries.get((piece_id, id)))
+  keys = db.pieces.all().keys().map(piece_id => (piece_id, Text(id)))
+  entries = keys.filter_map(key => db.entries.get(key).map(entry => (key, entry)))
   ListedSection {
     id,
     details: section.details,
