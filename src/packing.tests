@@ -4,6 +4,7 @@ import server/scenarios { becomes_true }
 import ../share/needs { Needs, Seating }
 import ./account { signed_in }
 import ./company { fill_in, rehearsed_company, saved_needs }
+import ./instruments { ListedInstrument }
 import ./main { play }
 import ./pieces { PieceDetails }
 import ./running_order { program_of }
@@ -134,5 +135,23 @@ test "with no sections nobody has answered, so no screen says that nothing is ne
     tab.click("Spreadsheet")
     expect tab.downloads()[0].text()
       == "\u{feff}Item,Pack at least\r\nStill waiting for {awaited},\r\n"
+  })
+}
+
+test "an instrument stays on the orchestra's list while it's on a truck" {
+  play(() => {
+    it = rehearsed_company()
+    gala = program_of(it.sam, [it.nocturne], "Gala", "2027-03-12")
+    it.sam.send(Server.packing.set_loaded(gala, :instrument(it.celesta), 1))
+    fill_in(it.cy, it.nocturne, it.percussion, Needs { players: 0 })
+    removing =
+      Server.instruments.remove(Seen.of(ListedInstrument { id: it.celesta, name: "Celesta" }))
+    expect it.sam.send(removing) fails e
+      and e.message == "Celesta is on the truck for “Gala” (2027-03-12). Untick it there first."
+
+    tab = it.sam.open_tab("/programs/{gala}?show=packing")
+    tab.click("Loaded: Celesta")
+    expect becomes_true(5s, () => tab.texts(css(".item")) == ["Chairs", "Stands"])
+    it.sam.send(removing)
   })
 }
