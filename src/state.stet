@@ -59,7 +59,19 @@ pub spec fn State.is_valid(self) -> Bool {
     }
 }
 
-pub proof fn new_state_is_valid() { claim State {}.is_valid() }
+// Whatever is on a truck still has a name. This isn't part of `is_valid`, which a server needs in
+// order to start, since earlier releases didn't keep it.
+spec fn State.ticks_are_named(self) -> Bool {
+  every program_id: Text {
+    every id: Text {
+      if @programs.row(program_id) is some(program) and program.loaded.has(:instrument(id)) {
+        @instruments.row(id) is not none
+      }
+    }
+  }
+}
+
+pub proof fn new_state_is_valid() { claim State {}.is_valid() and State {}.ticks_are_named() }
 
 pub const database = saved_state.Database<State>.new()
 
@@ -127,6 +139,7 @@ pub State is saved_state.Stored {
     // Every mutation keeps the references whole by itself, without being stopped by `invariants`.
     if not tx.skips_proof {
       proved require if before.is_valid() { after.is_valid() }
+      proved require if before.ticks_are_named() { after.ticks_are_named() }
     }
   }
 
