@@ -22,7 +22,7 @@ What the orchestra relies on:
 - Saving one section's entry never changes another's, so simultaneous edits both survive.
 - No form overwrites a change that its user hasn't seen, and no entry is removed by someone whose screen is behind it.
 - A section that isn't playing needs nothing on stage.
-- No program lists a piece that's gone, and no entry names a piece, a section or an instrument that's gone.
+- No program lists a piece or has ticked an instrument that's gone, and no entry is for a piece or a section, or asks for an instrument, that's gone.
 
 ## Other rules
 - Chairs, high stools and benches are counted apart. A section that usually stands gets chairs if it asks for seats.
@@ -37,7 +37,7 @@ What the orchestra relies on:
 - A tick on a packing list records the count that was shown, so a later correction shows how many more to load. The latest tick wins. A tour's list has no ticks.
 - An entry remembers only its latest correction, and a program shows the eight newest. Clearing an entry forgets its correction too.
 - A concert is past from the day after its date, where the reader is. It can still be edited, and its figures follow today's entries.
-- Removing a piece or a section removes its entries. A piece can't be removed while any program has it, nor an instrument while an entry asks for it.
+- Removing a piece or a section removes its entries. A piece can't be removed while any program has it, nor an instrument while an entry asks for it or any program has it ticked. What an entry said before its correction doesn't count, and then reads "A removed instrument".
 - No two sections or instruments share a name, and no two pieces share a composer and a title, whatever the capitals.
 - Someone who is disabled stops leading their sections, and has to be named again if they come back.
 - An entry or a section isn't saved while an instrument or a leader has been typed but not picked from the list.

@@ -24,7 +24,8 @@ Of what the server sends, whatever has been saved. src/facts.stet says what the 
 For every mutation, including any that's added later, in src/state.stet:
 - Only a section's leaders change its entries, unless the piece or the section itself is being removed. An entry names whoever saved it.
 - Only a stage manager or an admin changes sections, pieces and programs, or renames or removes an instrument. A leader may also add one.
-- No entry or program is left naming a piece, a section or an instrument that's gone, and a server won't start on rows that do.
+- No entry or running order is left naming a piece, a section or an instrument that's gone, and a server won't start on rows that do. That leaves out what an entry said before its correction.
+- No tick is left naming an instrument that's gone, provided that none did before. A server doesn't test for that when it starts.
 
 Of particular mutations:
 - Filling in, correcting, marking tacet and clearing each do that to the one entry, and leave every other as it was. A leader is refused only if their screen is behind, the piece has gone, the form is empty, or an instrument is unknown or given twice.

@@ -51,6 +51,11 @@ export mutation remove(_: Staff, edit db: State, seen: Seen<ListedInstrument>) {
     }
   }
 
+  if db.programs.all().values().first_where(it => it.loaded.has(:instrument(id))) is some(program) {
+    concert = program.details.mention()
+    fail calls.invalid("{name} is on the truck for {concert}. Untick it there first.")
+  }
+
   db.instruments.remove(id)
 }
 

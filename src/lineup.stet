@@ -127,6 +127,7 @@ fn load(db: State, item: Item, count: Size) -> Load {
     }
     :stand => Load { item, name: "Stands", count, text: count.with_noun("stand", "stands") }
     :instrument(id) => {
+      // What an entry said before its correction may name one, and so may an old release's tick.
       name: Text = db.instruments.get(id)?.name else "A removed instrument"
       Load { item, count, text: "{count} × {name}", name }
     }

@@ -46,6 +46,11 @@ pub data Slot { id: Text, feature: Feature }
 
 pub data ProgramDetails { title: Title, venue: Venue = "", date: time.Date? = none }
 
+// For a message. It has the date, since a tour's concerts often share a title.
+pub fn ProgramDetails.mention(self) -> Text {
+  if @date is some(date) { "“{@title}” ({date})" } else { "“{@title}”" }
+}
+
 // `loaded` has a count and not a tick for each item, so that a later correction shows up as a
 // shortfall.
 pub data Program { details: ProgramDetails, slots: List<Slot> = [], loaded: Counts = Map() }
