@@ -56,7 +56,7 @@ test "a section isn't saved without a leader who has been typed but not picked" 
     expect tab.has_text(css("dialog"), "Pick that person from the list, or delete their name.")
 
     tab.type("Leaders", "ann")
-    tab.click(role(:option, "ann"))
+    tab.click(role(:option, "ann (ann@example.com)"))
     tab.click("Save")
     expect section_with_id(it.sam, it.percussion).leader_names == ["cy", "ann"]
   })

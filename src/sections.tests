@@ -33,7 +33,7 @@ test "a stage manager adds a section, names its leader, and removes it" with sce
     tab.click("Edit Violas")
     tab.type("They sit on", "nothing, they stand")
     tab.type("Leaders", "an")
-    tab.click(role(:option, "ann"))
+    tab.click(role(:option, "ann (ann@example.com)"))
     tab.click("Save")
     expect tab.texts(css(".leaders")) == ["ann"] and tab.is_visible("Standing, a stand between two")
 

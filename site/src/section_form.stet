@@ -5,7 +5,7 @@ import text_search
 import widgets/combobox { MultiSelect, Option }
 import ../../share/families { Family }
 import ../../share/needs { Seat, Seating, StandUse }
-import ../../src/people
+import ../../src/people { Person }
 import ../../src/sections { ListedSection, SectionDetails }
 import ./layout { Field }
 import ./parts { FormDialog, SaveOrCancel }
@@ -91,12 +91,11 @@ view SectionFields(edit section: Draft<SectionDetails>, edit typed_leader: Text)
 
 view LeaderPicker(edit leader_ids: Draft<List<Text>>, edit typed: Text) {
   live everyone = Server.people.list()
-  live options = (@everyone else [])
-    .filter(person => not person.is_disabled)
-    .map(person => Option { value: person.id, label: person.name })
+  live eligible = (@everyone else []).filter(person => not person.is_disabled)
+  live matches = @eligible.filter(person => text_search.contains(person.name, @typed))
   live chosen = (@leader_ids.value() else []).map(id => Option {
     value: id,
-    label: @options.first_where(option => option.value == id)?.label else "…",
+    label: @eligible.first_where(person => person.id == id).map(person => label_of(person)) else "…",
   })
 
   <div class="picker" form-part={edit @leader_ids}>
@@ -104,7 +103,7 @@ view LeaderPicker(edit leader_ids: Draft<List<Text>>, edit typed: Text) {
     <MultiSelect
       id="leaders"
       chosen={@chosen}
-      options={@options.filter(option => text_search.contains(option.label, @typed))}
+      options={@matches.map(person => Option { value: person.id, label: label_of(person) })}
       no_options="Nobody by that name. Invite them from People."
       on.search={@typed = value}
       on.change={@leader_ids.set(value.map(option => option.value))}
@@ -112,3 +111,6 @@ view LeaderPicker(edit leader_ids: Draft<List<Text>>, edit typed: Text) {
     <small class="muted">"Only they can fill in this section's entries."</small>
   </div>
 }
+
+// People choose their own names, so only the address says who someone is.
+fn label_of(person: Person) -> Text { "{person.name} ({person.email})" }
