@@ -2,10 +2,13 @@
 import calls { Edit }
 import test_tabs { css, role }
 import server/scenarios
+import ../share/needs { Needs }
 import ./account
-import ./company { new_company }
+import ./company { fill_in, new_company, rehearsed_company }
 import ./main { play }
 import ./people { invited }
+import ./pieces { PieceDetails }
+import ./running_order { program_of }
 import ./sections { section_with_id }
 
 with scenarios, test_tabs
@@ -38,5 +41,27 @@ test "whatever people call themselves, picking by an address names its owner as 
     tab.click(role(:option, offered[0]))
     tab.click("Save")
     expect section_with_id(it.sam, it.horns).details.leader_ids[1..] == [id]
+  })
+}
+
+test "two composers' symphonies get a column each, and so do two nights of a gala" {
+  play(() => {
+    it = rehearsed_company()
+    other = it.sam.send(Server.pieces.add(PieceDetails { title: "Symphony", composer: "Beach" }))
+    fill_in(it.ann, it.symphony, it.violas, Needs { players: 8 })
+    friday = program_of(it.sam, [it.overture, it.symphony, other], "Gala", "2027-03-12")
+    _ = program_of(it.sam, [it.overture], "Gala", "2027-03-13")
+    _ = program_of(it.sam, [it.overture], "Prom", "2027-03-14")
+
+    headings: List<Text> = ["Overture", "Symphony (Price)", "Symphony (Beach)"]
+    tab = it.sam.open_tab("/programs/{friday}?show=packing")
+    expect tab.texts(css("thead th"))[3..] == headings
+    tab.click("Sections")
+    expect tab.texts(css("thead th"))[1..] == headings
+    expect tab.texts(css(".correction strong")) == ["Violas, Symphony (Price)"]
+
+    tab.click("Programs")
+    tab.click("Pack for a tour")
+    expect tab.texts(css("thead th"))[2..] == ["Gala (Mar 12, 2027)", "Gala (Mar 13, 2027)", "Prom"]
   })
 }
