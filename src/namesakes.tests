@@ -65,3 +65,29 @@ test "two composers' symphonies get a column each, and so do two nights of a gal
     expect tab.texts(css("thead th"))[2..] == ["Gala (Mar 12, 2027)", "Gala (Mar 13, 2027)", "Prom"]
   })
 }
+
+test "no two columns have the same heading, whichever pieces and concerts share a title" (
+  is_suite: [Bool; 3],
+) {
+  set_time_limit(2m)
+  play(() => {
+    it = new_company()
+    var piece_ids = List<Text>(), program_ids = List<Text>()
+    for i, composer in ["Bach", "Grieg", "Holst"] {
+      title = if is_suite[i] { "Suite" } else { "Dances" }
+      piece_ids.push(it.sam.send(Server.pieces.add(PieceDetails { title, composer })))
+      program_ids.push(program_of(it.sam, piece_ids, title, "2027-04-0{i + 1}"))
+    }
+
+    tab = it.sam.open_tab("/")
+    for address in [
+      "/programs/{program_ids[2]}?show=packing",
+      "/programs/{program_ids[2]}?show=sections",
+      "/tour?concerts={program_ids.join(",")}",
+    ] {
+      tab.visit(address)
+      headings = tab.texts(css("thead th"))
+      expect headings.size > 3 and Set.of(headings).size == headings.size
+    }
+  })
+}
