@@ -42,3 +42,4 @@ What the orchestra relies on:
 - People choose their own names, and two may share one. A stage manager sees their addresses when naming a leader.
 - Someone who is disabled stops leading their sections, and has to be named again if they come back.
 - An entry or a section isn't saved while an instrument or a leader has been typed but not picked from the list.
+- Columns that would share a title also give their composer, or their date and venue.

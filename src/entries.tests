@@ -49,7 +49,7 @@ test "an instrument stays on the list while an entry asks for it" {
     removal =
       Server.instruments.remove(Seen.of(ListedInstrument { id: it.celesta, name: "Celesta" }))
     expect it.sam.send(removal) fails e
-      and e.message == "Celesta can't be removed while Nocturne needs it."
+      and e.message == "Celesta can't be removed while Nocturne (Boulanger) needs it."
     fill_in(it.cy, it.nocturne, it.percussion, Needs { players: 1 })
     it.sam.send(removal)
   })

@@ -46,8 +46,8 @@ export mutation remove(_: Staff, edit db: State, seen: Seen<ListedInstrument>) {
   seen.check_unchanged(ListedInstrument { id, name })
   for row in db.entries.all() {
     if row.value().asks_for(id) {
-      title = access.piece(db, row.key().0).details.title
-      fail calls.invalid("{name} can't be removed while {title} needs it.")
+      piece = access.piece(db, row.key().0).details
+      fail calls.invalid("{name} can't be removed while {piece.title} ({piece.composer}) needs it.")
     }
   }
 

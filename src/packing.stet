@@ -4,7 +4,7 @@ import ./access
 import ./facts
 import ./lineup { Load }
 import ./programs
-import ./rows { Program }
+import ./rows { PieceDetails, Program, ProgramDetails }
 import ./sections
 import ./staging { Counts, Item, Setup, count_of }
 import ./state { State }
@@ -12,7 +12,8 @@ import ./state { State }
 part proofs/packing
 
 // A piece of a program, or a concert of a tour. Each gets a column.
-pub data Source { title: Text, is_finished: Bool }
+pub type Subject = piece(PieceDetails) | concert(ProgramDetails)
+pub data Source { subject: Subject, is_finished: Bool }
 
 // `load` is what to pack, and `needed` has a count for each source.
 pub data PackingLine { load: Load, needed: List<Int>, loaded: Int }
@@ -48,16 +49,24 @@ spec fn has_column(
   db: State,
   list: PackingList,
   column: Int,
-  title: Text?,
+  subject: Subject?,
   piece_ids: [Text],
 ) -> Bool {
   source = list.sources.get(column) else return false
-  title == source.title
+  subject == source.subject
     and source.is_finished == facts.are_filled_in(db, piece_ids)
     and every line in list.lines {
       line.needed.get(column) is some(count)
         and facts.is_most_needed(db, piece_ids, line.load.item, count)
     }
+}
+
+spec fn piece_at(db: State, id: Text) -> Subject? {
+  db.pieces.row(id).map(piece => Subject.piece(piece.details))
+}
+
+spec fn concert_at(db: State, id: Text) -> Subject? {
+  db.programs.row(id).map(program => Subject.concert(program.details))
 }
 
 // Whatever is on the truck stays on the list, with the count that was ticked.
@@ -77,22 +86,18 @@ export query of_program(_user: User, db: State, program_id: Text) -> PackingList
   claim if succeeds {
     db.programs.row(program_id) is some(saved)
       and result.sources.size == saved.piece_ids().size
-      and every i, id in saved.piece_ids() {
-        has_column(db, result, i, db.pieces.row(id)?.details.title, [id])
-      }
+      and every i, id in saved.piece_ids() { has_column(db, result, i, piece_at(db, id), [id]) }
   }
 
   program = access.program(db, program_id)
-  titles = program.piece_ids().map(id => Text(access.piece(db, id).details.title))
+  subjects = program.piece_ids().map(id => Subject.piece(access.piece(db, id).details))
   setups = setups_in(db, program)
-  list = list_for(db, titles, setups, program.loaded)
+  list = list_for(db, subjects, setups, program.loaded)
 
   // The list is right for the setups, and they're right for the pieces.
   proof list_covers(db, facts.pieces_in(program), setups, list)
-  prove every i, id in program.piece_ids() {
-    has_column(db, list, i, db.pieces.row(id)?.details.title, [id])
-  } by {
-    column_covers(db, list, i, titles[i], [id], setups[i])
+  prove every i, id in program.piece_ids() { has_column(db, list, i, piece_at(db, id), [id]) } by {
+    column_covers(db, list, i, subjects[i], [id], setups[i])
   }
 
   list
@@ -105,21 +110,20 @@ export query of_tour(_user: User, db: State, program_ids: List<Text>) -> Packing
   // Each column is one of the concerts.
   claim succeeds and every i in 0..result.sources.size {
     any id in program_ids {
-      has_column(db, result, i, db.programs.row(id)?.details.title, facts.played(db, id))
+      has_column(db, result, i, concert_at(db, id), facts.played(db, id))
     }
   }
 
   concerts = programs.by_date(db).filter(((id, _)) => program_ids.has(id))
-  titles = concerts.map(((_, program)) => Text(program.details.title))
+  subjects = concerts.map(((_, program)) => Subject.concert(program.details))
   setups = concerts.map(((_, program)) => whole_concert(db, program))
-  list = list_for(db, titles, setups, Map())
+  list = list_for(db, subjects, setups, Map())
   proof concerts_stand_for_tour(db, program_ids, concerts, setups)
   proof list_covers(db, facts.toured(db, program_ids), setups, list)
   prove every i, (id, program) in concerts {
-    program_ids.has(id)
-      and has_column(db, list, i, db.programs.row(id)?.details.title, facts.played(db, id))
+    program_ids.has(id) and has_column(db, list, i, concert_at(db, id), facts.played(db, id))
   } by {
-    column_covers(db, list, i, titles[i], facts.pieces_in(program), setups[i])
+    column_covers(db, list, i, subjects[i], facts.pieces_in(program), setups[i])
   }
 
   list
@@ -172,12 +176,12 @@ fn whole_concert(db: State, program: Program) -> Setup {
   }
 }
 
-fn list_for(db: State, titles: [Text], setups: [Setup], loaded: Counts) -> PackingList {
-  require titles.size == setups.size
+fn list_for(db: State, subjects: [Subject], setups: [Setup], loaded: Counts) -> PackingList {
+  require subjects.size == setups.size
   claim combines(db, setups, result)
   claim shows_ticks(result, loaded)
   claim result.sources.size == setups.size
-  claim every i, setup in setups { shows_setup(db, result, i, titles[i], setup) }
+  claim every i, setup in setups { shows_setup(db, result, i, subjects[i], setup) }
 
   var packed = staging.packing_for(setups)
   spec most = packed
@@ -194,7 +198,7 @@ fn list_for(db: State, titles: [Text], setups: [Setup], loaded: Counts) -> Packi
 
   PackingList {
     sources: List.filled_by(setups.size, i => Source {
-      title: titles[i],
+      subject: subjects[i],
       is_finished: lineup.is_finished(db, setups[i].blank_section_ids.size),
     }),
     lines: lineup.loads(db, packed).map(load => PackingLine {

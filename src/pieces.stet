@@ -83,7 +83,7 @@ export mutation remove(_: Staff, edit db: State, seen: Seen<ListedPiece>) {
   id = seen.value.id
   seen.check_unchanged(with_id(db, id))
   if db.programs.all().values().first_where(it => it.plays(id)) is some(program) {
-    fail calls.invalid("Take it out of “{program.details.title}” first.")
+    fail calls.invalid("Take it out of {program.details.mention()} first.")
   }
 
   db.pieces.remove(id)

@@ -9,7 +9,7 @@ import ./duties
 import ./entries
 import ./lineup { Line, Load }
 import ./main { play }
-import ./packing { PackingList }
+import ./packing { PackingList, Subject }
 import ./pieces
 import ./programs
 import ./running_order { program_of }
@@ -250,10 +250,17 @@ fn compare_packing(
     expect list.lines[i].loaded == (ticks.get(thing) else 0)
   }
 
-  expect list.sources.map(source => (source.title, source.is_finished))
+  expect list.sources.map(source => (title_of(source.subject), source.is_finished))
     == columns.map(column => (column.0, season.is_finished(column.1)))
   expect list.waiting_for == season.waiting_for(works)
   expect list.is_finished == season.is_finished(works)
+}
+
+fn title_of(subject: Subject) -> Text {
+  match subject {
+    :piece(details) => details.title
+    :concert(details) => details.title
+  }
 }
 
 fn compare_cues(tour: Tour, season: Season, night: Night) {

@@ -54,8 +54,21 @@ fn columns_of(list: PackingList, has_ticks: Bool) -> List<Column> {
     columns.push(data_table.column("loaded", "On the truck", width: 176, has_data: false))
   }
 
+  pieces =
+    list.sources.filter_map(it => if it.subject is :piece(piece) { some(piece) } else { none })
+  concerts = list.sources.filter_map(it => if it.subject is :concert(concert) {
+    some(concert)
+  } else {
+    none
+  })
+
   for i, source in list.sources {
-    columns.push(data_table.column("{i}", source.title, numeric: true, has_data: false))
+    heading = match source.subject {
+      :piece(piece) => wording.piece_heading(piece, pieces)
+      :concert(concert) => wording.program_heading(concert, concerts)
+    }
+
+    columns.push(data_table.column("{i}", heading, numeric: true, has_data: false))
   }
 
   columns

@@ -95,7 +95,8 @@ view LeaderPicker(edit leader_ids: Draft<List<Text>>, edit typed: Text) {
   live matches = @eligible.filter(person => text_search.contains(person.name, @typed))
   live chosen = (@leader_ids.value() else []).map(id => Option {
     value: id,
-    label: @eligible.first_where(person => person.id == id).map(person => label_of(person)) else "…",
+    label: @eligible.first_where(person => person.id == id).map(person => label_of(person))
+      else "…",
   })
 
   <div class="picker" form-part={edit @leader_ids}>

@@ -60,11 +60,15 @@ fn columns_of(cues: [Cue]) -> List<Column> {
   var columns: List<Column> = [data_table.column("section", "Section", sortable: false)]
   for i, cue in cues {
     columns.push(
-      data_table.column("{i}", cue.piece.details.title, width: 116, numeric: true, has_data: false)
+      data_table.column("{i}", heading_of(cue, cues), width: 116, numeric: true, has_data: false)
     )
   }
 
   columns
+}
+
+fn heading_of(cue: Cue, cues: [Cue]) -> Text {
+  wording.piece_heading(cue.piece.details, cues.map(other => other.piece.details))
 }
 
 data Correction { key subject: (Text, Text), heading: Text, was: Answer, entry: ShownEntry }
@@ -77,7 +81,7 @@ fn latest_corrections(cues: [Cue]) -> List<Correction> {
     for line in cue.lines {
       entry = line.entry else continue
       was = entry.previous else continue
-      heading = "{line.section}, {cue.piece.details.title}"
+      heading = "{line.section}, {heading_of(cue, cues)}"
       found.push(Correction { subject: (cue.piece.id, line.section_id), heading, was, entry })
     }
   }

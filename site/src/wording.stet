@@ -1,5 +1,6 @@
 // Phrases that several screens use.
 import locale
+import text_search
 import ../../src/lineup { Load }
 import ../../src/pieces { PieceDetails }
 import ../../src/programs { ProgramDetails }
@@ -43,4 +44,15 @@ pub fn when_and_where(program: ProgramDetails) -> Text {
 // A tour's concerts often share a title.
 pub fn program_label(program: ProgramDetails) -> Text {
   "{program.title} ({when_and_where(program)})"
+}
+
+// These two give just the title, unless another of those that are shown has it too.
+pub fn piece_heading(piece: PieceDetails, shown: [PieceDetails]) -> Text {
+  is_shared = shown.count(other => text_search.equals_no_case(other.title, piece.title)) > 1
+  if is_shared { "{piece.title} ({piece.composer})" } else { "{piece.title}" }
+}
+
+pub fn program_heading(program: ProgramDetails, shown: [ProgramDetails]) -> Text {
+  is_shared = shown.count(other => text_search.equals_no_case(other.title, program.title)) > 1
+  if is_shared { program_label(program) } else { "{program.title}" }
 }

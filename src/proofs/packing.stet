@@ -92,9 +92,15 @@ proof fn setups_stand_for_pieces(db: State, each_once: [Text], setups: [Setup], 
   prove every i in 0..setups.size { piece_ids.has(each_once[i]) }
 }
 
-spec fn shows_setup(db: State, list: PackingList, column: Int, title: Text, setup: Setup) -> Bool {
+spec fn shows_setup(
+  db: State,
+  list: PackingList,
+  column: Int,
+  subject: Subject,
+  setup: Setup,
+) -> Bool {
   is_finished = db.sections.entries().size > 0 and setup.blank_section_ids.is_empty()
-  list.sources.get(column) == Source { title, is_finished } and every line in list.lines {
+  list.sources.get(column) == Source { subject, is_finished } and every line in list.lines {
     line.needed.get(column) == Int(count_of(setup.counts, line.load.item))
   }
 }
@@ -103,10 +109,10 @@ proof fn column_covers(
   db: State,
   list: PackingList,
   column: Int,
-  title: Text,
+  subject: Subject,
   piece_ids: [Text],
   setup: Setup,
 ) {
-  require covers(db, piece_ids, setup) and shows_setup(db, list, column, title, setup)
-  claim has_column(db, list, column, title, piece_ids)
+  require covers(db, piece_ids, setup) and shows_setup(db, list, column, subject, setup)
+  claim has_column(db, list, column, subject, piece_ids)
 }
