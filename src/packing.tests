@@ -155,3 +155,21 @@ test "an instrument stays on the orchestra's list while it's on a truck" {
     it.sam.send(removing)
   })
 }
+
+test "a phone shows the whole name of each item and section, since two may differ only at the end" {
+  play(() => {
+    it = rehearsed_company()
+    _ = it.sam.send(
+      Server.instruments.rename(it.timpani, Edit.of("Timpani", "Pedal timpani, 32 inch"))
+    )
+    _ = it.sam.send(Server.sections.add(details_of("Offstage trumpets, left", :brass)))
+    gala = program_of(it.sam, [it.overture, it.nocturne, it.symphony])
+    (pane, name) = each(("packing", ".item"), ("sections", ".slot strong"))
+    tab = it.sam.open_tab("/programs/{gala}?show={pane}")
+    tab.resize(390, 800)
+    cells = tab.bounding_boxes(css("tbody td:first-child, tbody th"))
+    for i, box in tab.bounding_boxes(css("tbody {name}")) {
+      expect box.x + box.width <= cells[i].x + cells[i].width
+    }
+  })
+}
