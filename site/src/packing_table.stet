@@ -47,7 +47,7 @@ pub view PackingTable(list: PackingList, program_id: Text? = none, may_tick: Boo
 // A source's column is named by its position.
 fn columns_of(list: PackingList, has_ticks: Bool) -> List<Column> {
   var columns: List<Column> = [
-    data_table.column("name", "Item", sortable: false),
+    data_table.column("name", "Item", sortable: false, cell_class: "wrap"),
     data_table.column("count", "Pack", sortable: false, width: 72),
   ]
   if has_ticks {
