@@ -197,3 +197,19 @@ test "a player who makes a stage manager's call is told why it's refused" {
       and e.message == "You don't have permission to do that."
   })
 }
+
+test "a leader's form stays open when their section moves to another family" with test_tabs {
+  play(() => {
+    it = new_company()
+    tab = it.cy.open_tab("/pieces/{it.overture}")
+    tab.click("Fill in Percussion")
+    tab.type("Players", "5")
+    was = section_with_id(it.sam, it.percussion).details
+    moved = SectionDetails { ..was, family: :keyboards }
+    _ = it.sam.send(Server.sections.update(it.percussion, Edit.of(was, moved)))
+    wait(5s)
+    expect tab.is_visible("Save")
+    tab.click("Save")
+    expect saved_needs(it.sam, it.overture, it.percussion) == Needs { players: 5 }
+  })
+}
