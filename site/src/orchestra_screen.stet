@@ -20,6 +20,9 @@ view OrchestraScreen() at "/orchestra" in Shell {
   live all_instruments = await Server.instruments.list()
   var is_adding = false
 
+  // The dialog isn't in its row, which moves if the section changes family.
+  var open_id: Text? = none
+
   <title>"Orchestra"</title>
   <header>
     <hgroup>
@@ -32,6 +35,9 @@ view OrchestraScreen() at "/orchestra" in Shell {
     }
   </header>
   if @is_adding { <NewSectionDialog on.close={@is_adding = false}/> }
+  if @all_sections.first_where(section => @open_id == section.id) is some(open) {
+    <SectionDialog section={open} on.close={@open_id = none}/>
+  }
   <div class="with-aside">
     <div class="families">
       if @all_sections.is_empty() { <NoSections may_edit={@me.is_manager}/> }
@@ -42,7 +48,11 @@ view OrchestraScreen() at "/orchestra" in Shell {
           <h2 class="family family-{family.name}">{family.label}</h2>
           <ul class="list sections">
             for section in members {
-              <SectionRow section={section} may_edit={@me.is_manager}/>
+              <SectionRow
+                section={section}
+                may_edit={@me.is_manager}
+                on.open={@open_id = section.id}
+              />
             }
           </ul>
         </div>
@@ -63,10 +73,9 @@ view NoSections(may_edit: Bool) {
   </div>
 }
 
-view SectionRow(section: ListedSection, may_edit: Bool) {
+view SectionRow(section: ListedSection, may_edit: Bool, on.open) {
   live name = section.details.name
   live decision = calls.deciding_on(section)
-  var is_editing = false
 
   action remove() {
     skip if running
@@ -90,10 +99,7 @@ view SectionRow(section: ListedSection, may_edit: Bool) {
       <span class="leaders">{locale.list(section.leader_names)}</span>
     }
     if may_edit {
-      <EditOrRemove name={@name} on.change={@is_editing = true} on.remove={remove()}/>
-    }
-    if @is_editing {
-      <SectionDialog section={section} on.close={@is_editing = false}/>
+      <EditOrRemove name={@name} on.change={on.open()} on.remove={remove()}/>
     }
   </li>
 }

@@ -21,6 +21,9 @@ view PieceScreen(id: Text) at "/pieces/{id}" in Shell {
   live piece = await Server.pieces.one(id)
   live sheet = await Server.entries.sheet(id)
 
+  // The dialog isn't in its row, which moves if the section changes family.
+  var open_id: Text? = none
+
   <title>{@piece.details.title}</title>
   <PieceHeader piece={@piece} may_edit={@me.is_manager}/>
   <div class="with-aside">
@@ -35,9 +38,10 @@ view PieceScreen(id: Text) at "/pieces/{id}" in Shell {
           <ul class="list lines">
             for line in lines {
               <LineRow
-                piece={@piece}
+                piece_id={id}
                 line={line}
                 may_edit={@me.led_section_ids.has(line.section_id)}
+                on.open={@open_id = line.section_id}
               />
             }
           </ul>
@@ -46,6 +50,14 @@ view PieceScreen(id: Text) at "/pieces/{id}" in Shell {
     </div>
     <Totals sheet={@sheet} players={@piece.players}/>
   </div>
+  if @sheet.lines.first_where(line => @open_id == line.section_id) is some(open) {
+    <EntryDialog
+      piece_id={id}
+      piece_title={@piece.details.title}
+      line={open}
+      on.close={@open_id = none}
+    />
+  }
 }
 
 view PieceHeader(piece: ListedPiece, may_edit: Bool) {
@@ -79,9 +91,7 @@ view PieceHeader(piece: ListedPiece, may_edit: Bool) {
   }
 }
 
-view LineRow(piece: ListedPiece, line: Line, may_edit: Bool) {
-  var is_editing = false
-
+view LineRow(piece_id: Text, line: Line, may_edit: Bool, on.open) {
   <li tabindex="-1">
     <PlayerCount players={line.entry?.answer.needs.players}/>
     <div>
@@ -98,20 +108,7 @@ view LineRow(piece: ListedPiece, line: Line, may_edit: Bool) {
     </div>
     if line.entry is some(entry) { <Signature entry={entry}/> }
     if may_edit {
-      <EntryButtons
-        piece_id={piece.id}
-        line={line}
-        subject={line.section}
-        on.open={@is_editing = true}
-      />
-    }
-    if @is_editing {
-      <EntryDialog
-        piece_id={piece.id}
-        piece_title={piece.details.title}
-        line={line}
-        on.close={@is_editing = false}
-      />
+      <EntryButtons piece_id={piece_id} line={line} subject={line.section} on.open={on.open()}/>
     }
   </li>
 }

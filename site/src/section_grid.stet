@@ -57,7 +57,9 @@ fn rows_of(cues: [Cue]) -> List<Row> {
 
 // A piece's column is named by its position.
 fn columns_of(cues: [Cue]) -> List<Column> {
-  var columns: List<Column> = [data_table.column("section", "Section", sortable: false, cell_class: "wrap")]
+  var columns: List<Column> = [
+    data_table.column("section", "Section", sortable: false, cell_class: "wrap"),
+  ]
   for i, cue in cues {
     columns.push(
       data_table.column("{i}", heading_of(cue, cues), width: 116, numeric: true, has_data: false)
