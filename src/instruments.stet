@@ -33,6 +33,7 @@ export mutation rename(
   }
 
   claim if succeeds { db.instruments.row(id)?.name == result }
+  claim db.instruments.differs_only_at((old db).instruments, id)
 
   name = change.over(access.instrument(db, id).name)
   check_name(db, id, name)
@@ -41,6 +42,13 @@ export mutation rename(
 }
 
 export mutation remove(_: Staff, edit db: State, seen: Seen<ListedInstrument>) {
+  // Just that instrument goes, and the screen had shown its name as it was.
+  claim db.instruments.differs_only_at((old db).instruments, seen.value.id)
+  claim if succeeds {
+    db.instruments.row(seen.value.id) is none
+      and (old db).instruments.row(seen.value.id)?.name == seen.value.name
+  }
+
   id = seen.value.id
   name = access.instrument(db, id).name
   seen.check_unchanged(ListedInstrument { id, name })

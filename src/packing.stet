@@ -107,7 +107,13 @@ export query of_program(_user: User, db: State, program_id: Text) -> PackingList
 export query of_tour(_user: User, db: State, program_ids: List<Text>) -> PackingList {
   claim succeeds and packs_for(db, facts.toured(db, program_ids), result)
 
-  // Each column is one of the concerts.
+  // Each concert has a column, and each column is one of the concerts.
+  claim succeeds and every id in program_ids {
+    db.programs.row(id) is none or any i in 0..result.sources.size {
+      has_column(db, result, i, concert_at(db, id), facts.played(db, id))
+    }
+  }
+
   claim succeeds and every i in 0..result.sources.size {
     any id in program_ids {
       has_column(db, result, i, concert_at(db, id), facts.played(db, id))
@@ -132,7 +138,8 @@ export query of_tour(_user: User, db: State, program_ids: List<Text>) -> Packing
 // `count` is what the stage manager saw when they ticked the box. If a leader has asked for more
 // since, the list goes on showing the rest as still to load.
 export mutation set_loaded(_: Staff, edit db: State, program_id: Text, item: Item, count: Size) {
-  // A tick changes one item's count, and nothing else about the program.
+  // A tick changes one item's count, and nothing else about any program.
+  claim db.programs.differs_only_at((old db).programs, program_id)
   claim if succeeds {
     (old db).programs.row(program_id) is some(was)
       and db.programs.row(program_id) is some(saved)

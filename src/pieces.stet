@@ -36,6 +36,12 @@ pub spec fn counts_blanks(db: State, piece: ListedPiece) -> Bool {
 }
 
 export query list(_user: User, db: State) -> List<ListedPiece> {
+  claim succeeds
+    and result.size == db.pieces.entries().size
+    and every (id, _) in db.pieces.entries() {
+      any piece in result { piece.id == id }
+    }
+
   claim succeeds and every piece in result { counts_blanks(db, piece) }
 
   by_composer(db).map(((id, piece)) => listed(db, id, piece))
@@ -66,6 +72,7 @@ export mutation update(
   }
 
   claim if succeeds { db.pieces.row(id)?.details == result }
+  claim db.pieces.differs_only_at((old db).pieces, id)
 
   details = change.over(access.piece(db, id).details)
   check_details(db, id, details)
@@ -74,8 +81,12 @@ export mutation update(
 }
 
 export mutation remove(_: Staff, edit db: State, seen: Seen<ListedPiece>) {
-  // The piece goes, and no other piece's entry goes with it.
+  // The screen had shown just what it would be sent now.
+  claim if succeeds { with_id(old db, seen.value.id) == seen.value }
+
+  // The piece goes, and no other piece or its entries go with it.
   claim if succeeds { db.pieces.row(seen.value.id) is none }
+  claim db.pieces.differs_only_at((old db).pieces, seen.value.id)
   claim every key: (Text, Text) {
     key.0 == seen.value.id or db.entries.row(key) == (old db).entries.row(key)
   }
@@ -91,9 +102,11 @@ export mutation remove(_: Staff, edit db: State, seen: Seen<ListedPiece>) {
 }
 
 pub fn by_composer(db: State) -> List<(Text, Piece)> {
-  var pieces = db.pieces.all().to_list()
-  text_order.sort_by(edit pieces, ((_, piece)) => "{piece.details.composer} {piece.details.title}")
-  pieces
+  claim is_permutation(result, db.pieces.entries())
+
+  db.pieces.all().to_list().sorted_by(((_, piece)) => {
+    text_order.sort_key("{piece.details.composer} {piece.details.title}")
+  })
 }
 
 pub fn with_id(db: State, id: Str) -> ListedPiece {

@@ -28,6 +28,12 @@ spec fn counts_blanks(db: State, shown: ListedProgram) -> Bool {
 
 // Gives the programs by date, and then those that have none.
 export query list(_user: User, db: State) -> List<ListedProgram> {
+  claim if succeeds {
+    result.size == db.programs.entries().size and every (id, _) in db.programs.entries() {
+      any shown in result { shown.outline.id == id }
+    }
+  }
+
   claim if succeeds and db.is_valid() {
     every shown in result { counts_blanks(db, shown) }
   }
@@ -50,6 +56,19 @@ export mutation add(
   details: ProgramDetails,
   same_as: Text?,
 ) -> Text {
+  // It has the other's running order or else none, and nothing is on its truck yet.
+  claim if succeeds {
+    db.programs.differs_only_at((old db).programs, result)
+      and db.programs.row(result) is some(added)
+      and added.details == details
+      and added.loaded.is_empty()
+      and if same_as is some(other_id) {
+        (old db).programs.row(other_id)?.slots == added.slots
+      } else {
+        added.slots.is_empty()
+      }
+  }
+
   var slots = List<Slot>()
   if same_as is some(other_id) { slots = access.program(db, other_id).slots }
   id = tx.new_id()
@@ -63,6 +82,8 @@ export mutation update(
   id: Text,
   change: Edit<ProgramDetails>,
 ) -> ProgramDetails {
+  claim db.programs.differs_only_at((old db).programs, id)
+
   // The form had shown the heading as it was. It doesn't show the running order or the ticks, so it
   // leaves those alone.
   claim if succeeds {
@@ -78,6 +99,16 @@ export mutation update(
 }
 
 export mutation remove(_: Staff, edit db: State, seen: Seen<Outline>) {
+  // Just that program goes, and the screen had shown its heading and its running order as they
+  // were.
+  claim db.programs.differs_only_at((old db).programs, seen.value.id)
+  claim if succeeds {
+    db.programs.row(seen.value.id) is none
+      and (old db).programs.row(seen.value.id) is some(was)
+      and was.details == seen.value.details
+      and was.slots.map(slot => slot.id) == seen.value.slot_ids
+  }
+
   id = seen.value.id
   seen.check_unchanged(outline(id, access.program(db, id)))
   db.programs.remove(id)

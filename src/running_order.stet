@@ -8,6 +8,7 @@ import ./rows { Feature, Slot }
 import ./state { State }
 
 export mutation add_piece(_: Staff, edit db: State, edit tx: Tx, program_id: Text, piece_id: Text) {
+  claim keeps_the_rest(old db, db, program_id)
   claim if succeeds {
     features(db, program_id) == features(old db, program_id) + [:piece(piece_id)]
   }
@@ -17,6 +18,7 @@ export mutation add_piece(_: Staff, edit db: State, edit tx: Tx, program_id: Tex
 }
 
 export mutation add_intermission(_: Staff, edit db: State, edit tx: Tx, program_id: Text) {
+  claim keeps_the_rest(old db, db, program_id)
   claim if succeeds {
     features(db, program_id) == features(old db, program_id) + [:intermission]
   }
@@ -26,6 +28,7 @@ export mutation add_intermission(_: Staff, edit db: State, edit tx: Tx, program_
 
 // Puts a slot just before another, or last if `before_id` is none.
 export mutation move(_: Staff, edit db: State, program_id: Text, slot_id: Text, before_id: Text?) {
+  claim keeps_the_rest(old db, db, program_id)
   claim if succeeds {
     is_permutation(slots(db, program_id), slots(old db, program_id))
   }
@@ -47,6 +50,7 @@ export mutation move(_: Staff, edit db: State, program_id: Text, slot_id: Text, 
 }
 
 export mutation remove(_: Staff, edit db: State, program_id: Text, slot_id: Text) {
+  claim keeps_the_rest(old db, db, program_id)
   claim if succeeds {
     slots(db, program_id) == slots(old db, program_id).filter(slot => slot.id != slot_id)
   }
@@ -60,6 +64,14 @@ fn append(edit db: State, program_id: Str, slot: Slot) {
   var program = access.program(db, program_id)
   program.slots.push(slot)
   db.programs.put(program_id, program)
+}
+
+// The program keeps its heading and its ticks. No other changes, though a copy has the same slots.
+spec fn keeps_the_rest(before: State, after: State, program_id: Text) -> Bool {
+  (was, now) = (before.programs.row(program_id), after.programs.row(program_id))
+  after.programs.differs_only_at(before.programs, program_id)
+    and identical(now?.details, was?.details)
+    and identical(now?.loaded, was?.loaded)
 }
 
 spec fn slots(db: State, program_id: Str) -> [Slot] { db.programs.row(program_id)?.slots else [] }

@@ -44,6 +44,7 @@ export mutation update(
   }
 
   claim if succeeds { db.sections.row(id)?.details == result }
+  claim db.sections.differs_only_at((old db).sections, id)
 
   details = change.over(access.section(db, id).details)
   check_details(db, tx, id, details)
@@ -52,8 +53,15 @@ export mutation update(
 }
 
 export mutation remove(_: Staff, edit db: State, seen: Seen<ListedSection>) {
-  // The section goes, and no other section's entry goes with it.
+  // The screen had shown just what it would be sent now.
+  claim if succeeds {
+    (old db).sections.row(seen.value.id) is some(was)
+      and listed(old db, seen.value.id, was) == seen.value
+  }
+
+  // The section goes, and no other section or its entries go with it.
   claim if succeeds { db.sections.row(seen.value.id) is none }
+  claim db.sections.differs_only_at((old db).sections, seen.value.id)
   claim every key: (Text, Text) {
     key.1 == seen.value.id or db.entries.row(key) == (old db).entries.row(key)
   }
