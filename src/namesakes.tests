@@ -5,6 +5,7 @@ import server/scenarios
 import ../share/needs { Needs }
 import ./account
 import ./company { fill_in, new_company, rehearsed_company }
+import ./instruments
 import ./main { play }
 import ./people { invited }
 import ./pieces { PieceDetails }
@@ -89,5 +90,14 @@ test "no two columns have the same heading, whichever pieces and concerts share 
       headings = tab.texts(css("thead th"))
       expect headings.size > 3 and Set.of(headings).size == headings.size
     }
+  })
+}
+
+test "a second space doesn't make a second bass drum" {
+  play(() => {
+    it = new_company()
+    _ = it.sam.send(Server.instruments.add("Bass drum"))
+    expect it.cy.send(Server.instruments.add("Bass  drum")) fails e
+      and e.message == "Bass drum is already on the list."
   })
 }
