@@ -3,14 +3,14 @@ import calls { Edit }
 import test_tabs { css, role }
 import server/scenarios
 import ../share/needs { Needs }
-import ./account
+import ./account { signed_in }
 import ./company { fill_in, new_company, rehearsed_company }
 import ./instruments
 import ./main { play }
 import ./people { invited }
 import ./pieces { PieceDetails }
 import ./running_order { program_of }
-import ./sections { section_with_id }
+import ./sections { details_of, section_with_id }
 
 with scenarios, test_tabs
 
@@ -99,5 +99,45 @@ test "a second space doesn't make a second bass drum" {
     _ = it.sam.send(Server.instruments.add("Bass drum"))
     expect it.cy.send(Server.instruments.add("Bass  drum")) fails e
       and e.message == "Bass drum is already on the list."
+  })
+}
+
+table Gap  | text: Str {
+  space    | " "
+  no_break | "\u{a0}"
+  tab_stop | "\t"
+}
+
+type Gaps = List<Gap> where it.size <= 2
+
+// What comes before, between and after two words.
+data Spacing { before: Gaps, between: Gap, further: Gaps, after: Gaps, is_shouted: Bool }
+
+fn Spacing.spell(self, first: Str, second: Str) -> Text {
+  gaps = [@before, @further, @after].map(run => run.map(gap => gap.text).join(""))
+  name = "{gaps[0]}{first}{@between.text}{gaps[1]}{second}{gaps[2]}"
+  if @is_shouted { name.upper_ascii() } else { name }
+}
+
+test "two names are the same just when their words are, however they're spaced" (
+  taken: Spacing,
+  typed: Spacing,
+  is_same: Bool,
+) {
+  play(() => {
+    admin = signed_in("admin")
+    second = if is_same { typed.spell("Bass", "drum") } else { typed.spell("Bassd", "rum") }
+    for (name, status) in [
+      (taken.spell("Bass", "drum"), 200),
+      (second, if is_same { 400 } else { 200 }),
+    ] {
+      replies = [
+        admin.post_call(Server.instruments.add(name)),
+        admin.post_call(Server.sections.add(details_of(name, :brass))),
+        admin.post_call(Server.pieces.add(PieceDetails { title: name, composer: "Ives" })),
+        admin.post_call(Server.pieces.add(PieceDetails { title: "Suite", composer: name })),
+      ]
+      expect replies.all(reply => reply.status() == status)
+    }
   })
 }
