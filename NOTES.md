@@ -38,7 +38,7 @@ What the orchestra relies on:
 - An entry remembers only its latest correction, and a program shows the eight newest. Clearing an entry forgets its correction too.
 - A concert is past from the day after its date, where the reader is. It can still be edited, and its figures follow today's entries.
 - Removing a piece or a section removes its entries. A piece can't be removed while any program has it, nor an instrument while an entry asks for it or any program has it ticked. What an entry said before its correction doesn't count, and then reads "A removed instrument".
-- No two sections or instruments share a name, and no two pieces share a composer and a title, whatever the capitals.
+- No two sections or instruments share a name, and no two pieces share a composer and a title, whatever the capitals or the spacing.
 - People choose their own names, and two may share one. A stage manager sees their addresses when naming a leader.
 - Someone who is disabled stops leading their sections, and has to be named again if they come back.
 - An entry or a section isn't saved while an instrument or a leader has been typed but not picked from the list.

@@ -1,9 +1,9 @@
 // The list of large instruments that sections pick from.
 import calls { Edit, Seen }
-import unicode
 import extra/text_order
 import server/backend { Staff, Tx, User }
 import ./access
+import ./naming
 import ./rows { Instrument }
 import ./state { State }
 
@@ -75,7 +75,7 @@ pub fn by_name(db: State) -> List<ListedInstrument> {
 }
 
 pub fn called(db: State, name: Str) -> ListedInstrument? {
-  by_name(db).first_where(it => unicode.name_key(it.name) == unicode.name_key(name))
+  by_name(db).first_where(it => naming.key(it.name) == naming.key(name))
 }
 
 // An instrument that was listed twice would be packed twice.

@@ -1,12 +1,12 @@
 // The repertoire, which is every piece that the orchestra plays.
 import calls { Edit, Seen }
-import unicode
 import extra/text_order
 import server/backend { Staff, Tx, User }
 import ./access
 import ./facts
 import ./fingerprint
 import ./lineup
+import ./naming
 import ./rows { Piece }
 import ./state { State }
 
@@ -150,5 +150,5 @@ fn check_details(db: State, id: Str, details: PieceDetails) {
 }
 
 fn identity(details: PieceDetails) -> (Text, Text) {
-  (unicode.name_key(details.composer), unicode.name_key(details.title))
+  (naming.key(details.composer), naming.key(details.title))
 }

@@ -1,10 +1,10 @@
 // The orchestra's sections, and who leads them.
 import calls { Edit, Seen }
-import unicode
 import server/backend { Staff, Tx, User }
 import ./access
 import ./account
 import ./fingerprint
+import ./naming
 import ./rows { Section }
 import ./state { State }
 
@@ -126,7 +126,7 @@ fn listed(db: State, id: Str, section: Section) -> ListedSection {
 fn check_details(db: State, tx: Tx, id: Str, details: SectionDetails) {
   for row in db.sections.all() {
     name = row.value().details.name
-    if row.key() != id and unicode.name_key(name) == unicode.name_key(details.name) {
+    if row.key() != id and naming.key(name) == naming.key(details.name) {
       fail calls.invalid("There's already a section called {name}.", field: "name")
     }
   }
