@@ -67,15 +67,13 @@ test "two composers' symphonies get a column each, and so do two nights of a gal
   })
 }
 
-test "no two columns have the same heading, whichever pieces and concerts share a title" (
-  is_suite: [Bool; 3],
-) {
+test "no two columns have the same heading, whichever pieces and concerts share a title" {
   set_time_limit(2m)
   play(() => {
     it = new_company()
     var piece_ids = List<Text>(), program_ids = List<Text>()
     for i, composer in ["Bach", "Grieg", "Holst"] {
-      title = if is_suite[i] { "Suite" } else { "Dances" }
+      title = each("Suite", "Dances")
       piece_ids.push(it.sam.send(Server.pieces.add(PieceDetails { title, composer })))
       program_ids.push(program_of(it.sam, piece_ids, title, "2027-04-0{i + 1}"))
     }
