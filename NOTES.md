@@ -2,8 +2,11 @@
 
 ## Open questions
 - **Is the packing count added up before the most is taken?** We take it so: add each piece's sections together, and pack for the largest piece. A chair that the horns use in one piece can seat a violist in the next.
-- **May the stage manager fill in an entry for an absent leader?** The brief only says that leaders edit their own. So they may not, unless they first name themselves as one of that section's leaders, which everyone can see.
+- **May the stage manager fill in an entry for an absent leader?** The brief only says that leaders edit their own. So they may not, unless they first name themselves as one of that section's leaders. They can undo that straight afterwards, and then only their name on the entry shows it.
 - **How do players become chairs and stands?** The brief doesn't say. Each section has a usual seating, such as a chair each and a stand between two, and a leader can give other numbers for one piece.
+- **May people change their own names?** They may, even to someone else's, and an entry shows its author's name as it is today. So a leader could pass off an entry as another's. The alternative is that only a stage manager sets names.
+- **Is a tour's list final while one of its concerts has no pieces?** We show it as final, with dashes in that concert's column. The alternative is to mark it unfinished, as for a blank section.
+- **Should there be a limit on instruments?** There's none, since everyone is invited. A leader who asked for thousands would slow each screen that shows those pieces.
 
 ## Rules that always hold
 Who may see and do what:
@@ -41,5 +44,6 @@ What the orchestra relies on:
 - No two sections or instruments share a name, and no two pieces share a composer and a title, whatever the capitals or the spacing.
 - People choose their own names, and two may share one. A stage manager sees their addresses when naming a leader.
 - Someone who is disabled stops leading their sections, and has to be named again if they come back.
+- A reload closes a form, and only quotes what had been typed in it.
 - An entry or a section isn't saved while an instrument or a leader has been typed but not picked from the list.
 - Columns that would share a title also give their composer, or their date and venue.

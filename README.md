@@ -15,11 +15,11 @@ Open http://127.0.0.1:8081 and sign in. Invite the leaders from People, name the
 ## What's proved
 Of what the server sends, whatever has been saved. src/facts.stet says what the rows mean, and the claims are on the queries that the screens call:
 - A piece's setup is its sections' needs added together. Players who share stands get enough for an odd one out. Each section has a line with what its leader saved, or else a blank.
-- A program's or a tour's packing list has one line for each item, with the most that any one of its pieces needs. Each column's counts are right, and a program's list shows its ticks.
+- A program's or a tour's packing list has one line for each item, with the most that any one of its pieces needs. Each piece or concert has a column with its own counts, and a program's list shows its ticks.
 - The changeovers follow the running order, and each leaves exactly the next piece's setup, from a bare stage and back to one. None carries off what isn't there, or carries the same thing both ways.
-- A packing list or a changeover names exactly the blank sections that it rests on, and a column is finished just when it has none.
+- A packing list or a changeover names exactly the blank sections that it rests on. Those, a column and a piece are each called finished just when the orchestra has sections and none of them is blank.
 - The numbers of blanks for a piece, a program and a leader all count the same thing: a section with no entry. A tacet is never one.
-- A piece's sheet, a packing list and the changeovers are given for any piece or program that exists.
+- A piece's sheet, a packing list and the changeovers are given for any piece or program that exists. The repertoire lists every piece, and the list of programs every program.
 
 For every mutation, including any that's added later, in src/state.stet:
 - Only a section's leaders change its entries, unless the piece or the section itself is being removed. An entry names whoever saved it.
@@ -29,8 +29,10 @@ For every mutation, including any that's added later, in src/state.stet:
 
 Of particular mutations:
 - Filling in, correcting, marking tacet and clearing each do that to the one entry, and leave every other as it was. A leader is refused only if their screen is behind, the piece has gone, the form is empty, or an instrument is unknown or given twice.
-- A form for an entry, a section, a piece, a program, an instrument or one's own name is only saved over the value that it showed, and saves what was typed. A program's form leaves its running order and ticks alone.
-- A piece that's added to a running order goes last, and one that's moved lands where it was dropped. The others keep their order, as they do when one is taken out.
+- A form for an entry, a section, a piece, a program, an instrument or one's own name is only saved over the value that it showed, and saves what was typed. The first five change no other of their kind, and a program's form leaves its running order and ticks alone.
+- A piece that's added to a running order goes last, and one that's moved lands where it was dropped. The others keep their order, as they do when one is taken out. None of that changes the ticks, or another program.
+- A new program has the running order that was copied, or none, and no ticks.
+- A piece, a section, a program or an instrument is only removed from a screen that showed what it would be sent now, and no other goes with it. A program's ticks aren't compared, and entries are compared by a fingerprint.
 - Removing a piece or a section takes only its own entries. A tick changes only its own item's count. Someone who is disabled leads nothing afterwards.
 
 The proofs stop at the server's replies, and are about calls that don't panic. They take on trust Stet's store, its sign-in, and that the page says truly what a form showed.
@@ -39,10 +41,10 @@ The proofs stop at the server's replies, and are about calls that don't panic. T
 A section with no players asks for nothing. Only a stage manager sets someone else's name.
 
 ## What's only tested
-- The rest of each reply: the names, wording and order of its lines, each section's own chairs and stands, the number of players, the corrections, where the intermissions fall, a leader's own list, and that no piece or concert is missing from a list. src/season.tests compares those with a plain model over generated seasons, and test/full_season.py runs 300 pieces through the built server.
-- Everything on the page, including its own totals, and that blanks are marked wherever they affect a figure.
+- The rest of each reply: the names, wording and order of its lines, each section's own chairs and stands, the number of players, the corrections, where the intermissions fall, and a leader's own list. src/season.tests compares those with a plain model over generated seasons, and test/full_season.py runs 300 pieces through the built server.
+- Everything on the page, including its own totals, that blanks are marked wherever they affect a figure, and that a form sends all that was entered in it.
 - That a stage manager's valid changes are accepted, and that no two sections, instruments or pieces share a name.
-- That a piece, a section, a program or an instrument isn't removed from a screen that's behind. For entries that go with a piece or a section, that compares a 64-bit fingerprint.
+- That the 64-bit fingerprint of a piece's or a section's entries changes when they do.
 - That races, lost replies and crashes lose nothing.
 - That visitors see nothing, who may manage accounts, and that no reply to a player or a leader depends on someone's email address. No table is private, since the whole orchestra may read every row. Addresses are kept with the accounts.
 
