@@ -4,7 +4,9 @@ import csv
 import fields
 import icons { Icon }
 import extra/data_table { Column }
-import ../../src/packing { PackingLine, PackingList }
+import ../../src/packing { PackingLine, PackingList, Source }
+import ../../src/pieces { PieceDetails }
+import ../../src/programs { ProgramDetails }
 import ./wording
 
 // A data table wants flat rows, so `position` leads back to the line.
@@ -54,17 +56,11 @@ fn columns_of(list: PackingList, has_ticks: Bool) -> List<Column> {
     columns.push(data_table.column("loaded", "On the truck", width: 176, has_data: false))
   }
 
-  pieces =
-    list.sources.filter_map(it => if it.subject is :piece(piece) { some(piece) } else { none })
-  concerts = list.sources.filter_map(it => if it.subject is :concert(concert) {
-    some(concert)
-  } else {
-    none
-  })
-
+  works = list.sources.filter_map(source => piece_of(source))
+  concerts = list.sources.filter_map(source => concert_of(source))
   for i, source in list.sources {
     heading = match source.subject {
-      :piece(piece) => wording.piece_heading(piece, pieces)
+      :piece(piece) => wording.piece_heading(piece, works)
       :concert(concert) => wording.program_heading(concert, concerts)
     }
 
@@ -72,6 +68,14 @@ fn columns_of(list: PackingList, has_ticks: Bool) -> List<Column> {
   }
 
   columns
+}
+
+fn piece_of(source: Source) -> PieceDetails? {
+  if source.subject is :piece(piece) { piece } else { none }
+}
+
+fn concert_of(source: Source) -> ProgramDetails? {
+  if source.subject is :concert(concert) { concert } else { none }
 }
 
 view Needed(list: PackingList, line: PackingLine, source: Int) {
