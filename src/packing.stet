@@ -132,6 +132,15 @@ export query of_tour(_user: User, db: State, program_ids: List<Text>) -> Packing
     column_covers(db, list, i, subjects[i], facts.pieces_in(program), setups[i])
   }
 
+  prove every i in 0..list.sources.size {
+    any id in program_ids {
+      has_column(db, list, i, concert_at(db, id), facts.played(db, id))
+    }
+  } by {
+    spec id = concerts[i].0
+    prove program_ids.has(id) and has_column(db, list, i, concert_at(db, id), facts.played(db, id))
+  }
+
   list
 }
 
@@ -196,6 +205,7 @@ fn list_for(db: State, subjects: [Subject], setups: [Setup], loaded: Counts) -> 
   // What's on the truck stays on the list, even once nothing needs it.
   for item, _ in loaded { packed[item] = count_of(packed, item) }
 
+  prove every item, _ in loaded { packed.has(item) }
   prove every item: Item { count_of(packed, item) == count_of(most, item) }
   prove every item: Item { is_most_in(setups, item, count_of(packed, item)) }
   blank_ids = setups.flat_map(setup => setup.blank_section_ids)
@@ -203,12 +213,17 @@ fn list_for(db: State, subjects: [Subject], setups: [Setup], loaded: Counts) -> 
     blank_ids.has(id) == any setup in setups { setup.blank_section_ids.has(id) }
   }
 
+  to_pack = lineup.loads(db, packed)
+  prove every item, _ in loaded {
+    any load in to_pack { load.item == item }
+  }
+
   PackingList {
     sources: List.filled_by(setups.size, i => Source {
       subject: subjects[i],
       is_finished: lineup.is_finished(db, setups[i].blank_section_ids.size),
     }),
-    lines: lineup.loads(db, packed).map(load => PackingLine {
+    lines: to_pack.map(load => PackingLine {
       needed: setups.map(setup => Int(count_of(setup.counts, load.item))),
       loaded: count_of(loaded, load.item),
       load,

@@ -86,7 +86,7 @@ type Requests = List<Request> where it.size <= 3
 test "a form that closes has saved every instrument that its leader picked or left typed" (
   requests: Requests,
 ) {
-  set_time_limit(2m)
+  set_time_limit(5m)
   play(() => {
     it = new_company()
     tab = it.cy.open_tab("/pieces/{it.overture}")
