@@ -1,0 +1,140 @@
+// Dates are booked before their programs are chosen, so a concert may have no pieces yet.
+import calls { Seen }
+import test_tabs { BrowserTab, css }
+import server/scenarios { TestClient, becomes_true }
+import ../share/needs { Needs }
+import ./company { fill_in }
+import ./main { play }
+import ./people { invited }
+import ./pieces { PieceDetails }
+import ./running_order { program_of }
+import ./sections { details_of }
+import ./entries
+import ./programs
+
+with scenarios, test_tabs
+
+// Sam is the stage manager, and leads both sections. The other fields are ids.
+data Booking {
+  sam: TestClient,
+  violins: Text,
+  horns: Text,
+  overture: Text,
+  symphony: Text,
+  leeds: Text,
+  york: Text,
+}
+
+// Overture takes 12 chairs and 7 stands. Symphony takes 14 and 7 so far, since its horns are blank.
+// Leeds plays Overture, and York has no pieces.
+fn booking() -> Booking {
+  (sam, sam_id) = invited("sam", :stage_manager)
+  violins = sam.send(Server.sections.add(details_of("Violins", :strings, [sam_id])))
+  horns = sam.send(Server.sections.add(details_of("Horns", :brass, [sam_id])))
+  (overture, symphony) = (add_piece(sam, "Overture"), add_piece(sam, "Symphony"))
+  fill_in(sam, overture, violins, Needs { players: 10 })
+  fill_in(sam, overture, horns, Needs { players: 2 })
+  fill_in(sam, symphony, violins, Needs { players: 14 })
+  (leeds, york) = (program_of(sam, [overture], "Leeds"), program_of(sam, [], "York"))
+  Booking { sam, violins, horns, overture, symphony, leeds, york }
+}
+
+fn add_piece(manager: TestClient, title: Str) -> Text {
+  manager.send(Server.pieces.add(PieceDetails { title, composer: "Holst", minutes: 9 }))
+}
+
+fn tour_of(program_ids: List<Text>) -> Text { "/tour?concerts={program_ids.join(",")}" }
+
+// Each line's count to pack, and then its count in each column.
+fn table_in(tab: BrowserTab) -> Text { tab.texts(css(".to-pack, .needed")).join(" ") }
+
+fn warnings_in(tab: BrowserTab) -> List<Text> { tab.texts(css(".alert.warning")) }
+
+fn spreadsheet_of(tab: BrowserTab) -> List<Text> {
+  tab.click("Spreadsheet")
+  file = tab.downloads().last() else panic("nothing was downloaded")
+  file.text().replace("\u{feff}", "").lines().map(line => Text(line))
+}
+
+const york_is_empty = "York has no pieces yet, so these counts may grow."
+
+test "a tour is unfinished while one of its concerts has no pieces" {
+  play(() => {
+    it = booking()
+    tab = it.sam.open_tab(tour_of([it.leeds, it.york]))
+    expect tab.texts(css(".stats .figure")) == ["12+", "7+", "?"]
+    expect tab.texts(css("thead th"))[2..] == ["Leeds", "York"]
+    expect table_in(tab) == "12+ 12 ? 7+ 7 ?"
+    expect warnings_in(tab) == [york_is_empty]
+    expect spreadsheet_of(tab)
+      == ["Item,Pack at least", "Chairs,12", "Stands,7", "York has no pieces yet,"]
+  })
+}
+
+test "a concert's own figures are unknown until it has a piece, and an intermission isn't one" {
+  play(() => {
+    it = booking()
+    if each(false, true) { it.sam.send(Server.running_order.add_intermission(it.york)) }
+    tab = it.sam.open_tab("/programs/{it.york}?show=packing")
+    expect tab.texts(css(".stats .figure")) == ["?", "?", "?", "0 min"]
+    expect warnings_in(tab) == [york_is_empty]
+    expect spreadsheet_of(tab) == ["Item,Pack at least", "York has no pieces yet,"]
+    tab.visit(tour_of([it.leeds, it.york]))
+    expect table_in(tab) == "12+ 12 ? 7+ 7 ?" and warnings_in(tab) == [york_is_empty]
+
+    it.sam.send(Server.running_order.add_piece(it.york, it.overture))
+    expect becomes_true(5s, () => table_in(tab) == "12 12 12 7 7 7")
+    expect warnings_in(tab).is_empty()
+  })
+}
+
+test "a tour's warning names both a concert with no pieces and a blank section" {
+  play(() => {
+    it = booking()
+    hull = program_of(it.sam, [it.symphony], "Hull")
+    tab = it.sam.open_tab(tour_of([it.leeds, it.york, hull]))
+    expect table_in(tab) == "14+ 12 ? 14+ 7+ 7 ? 7+"
+    expect warnings_in(tab)
+      == ["York has no pieces yet. Still waiting for Horns, so these counts may grow."]
+    expect spreadsheet_of(tab)[3..] == ["York has no pieces yet,", "Still waiting for Horns,"]
+
+    tab.visit(tour_of([it.leeds, hull]))
+    expect warnings_in(tab) == ["Still waiting for Horns, so these counts may grow."]
+  })
+}
+
+test "a concert in which every section is tacet is finished" {
+  play(() => {
+    it = booking()
+    silence = add_piece(it.sam, "Silence")
+    for section in [it.violins, it.horns] {
+      it.sam.send(Server.entries.mark_tacet(silence, section))
+    }
+
+    it.sam.send(Server.running_order.add_piece(it.york, silence))
+    tab = it.sam.open_tab(tour_of([it.leeds, it.york]))
+    expect table_in(tab) == "12 12 – 7 7 –" and warnings_in(tab).is_empty()
+  })
+}
+
+test "what's on the truck stays listed when a concert's last piece is taken out" {
+  play(() => {
+    it = booking()
+    tab = it.sam.open_tab("/programs/{it.leeds}?show=packing")
+    tab.click("Loaded: Chairs")
+    slot_id = it.sam.send(Server.programs.one(it.leeds)).outline.slot_ids[0]
+    it.sam.send(Server.running_order.remove(it.leeds, slot_id))
+    expect becomes_true(5s, () => tab.texts(css(".item")) == ["Chairs"])
+    expect table_in(tab) == "?" and tab.texts(css(".loaded .badge")) == ["12 loaded"]
+    expect warnings_in(tab) == ["Leeds has no pieces yet, so these counts may grow."]
+  })
+}
+
+test "a tour doesn't wait for a concert that has been removed" {
+  play(() => {
+    it = booking()
+    it.sam.send(Server.programs.remove(Seen.of(it.sam.send(Server.programs.one(it.york)).outline)))
+    tab = it.sam.open_tab(tour_of([it.leeds, it.york]))
+    expect table_in(tab) == "12 12 7 7" and warnings_in(tab).is_empty()
+  })
+}
