@@ -138,3 +138,49 @@ test "a tour doesn't wait for a concert that has been removed" {
     expect table_in(tab) == "12 12 7 7" and warnings_in(tab).is_empty()
   })
 }
+
+// The last concert shares its title with the first, so its heading depends on what else is chosen.
+test "whichever concerts are chosen, a tour gives just the reasons that it isn't final" {
+  set_time_limit(3m)
+  play(() => {
+    (it, has_sections) = (booking(), each(true, false))
+    hull = program_of(it.sam, ["", it.symphony], "Hull")
+    return_visit = program_of(it.sam, ["", ""], "Leeds", "2027-04-01")
+    if not has_sections {
+      for section in it.sam.send(Server.sections.list()) {
+        it.sam.send(Server.sections.remove(Seen.of(section)))
+      }
+    }
+
+    concerts = [it.leeds, it.york, hull, return_visit]
+    tab = it.sam.open_tab("/")
+    for choice in 0..16 {
+      var chosen = List<Text>()
+      for i, id in concerts {
+        if (choice >> i) % 2 == 1 { chosen.push(id) }
+      }
+
+      tab.visit(tour_of(chosen))
+      return_heading = if chosen.has(it.leeds) { "Leeds (Apr 1, 2027)" } else { "Leeds" }
+      reasons: [(Text, Bool)] = [
+        (return_heading, chosen.has(return_visit)),
+        ("York", chosen.has(it.york)),
+        ("no pieces yet", chosen.has(return_visit) or chosen.has(it.york)),
+        ("Horns", has_sections and chosen.has(hull)),
+        ("sections to be set up", not has_sections),
+        ("Hull", false),
+        ("Violins", false),
+      ]
+
+      (warning, sheet) = (warnings_in(tab).join(" "), spreadsheet_of(tab).join(" "))
+      for (words, applies) in reasons {
+        expect (words, warning.contains(words), sheet.contains(words)) == (words, applies, applies)
+      }
+
+      is_final = not reasons.any(reason => reason.1)
+      expect warning.is_empty() == is_final and sheet.contains("Pack at least") == not is_final
+      expect tab.texts(css(".stats .figure")).all(text => (text.to_int() is not none) == is_final)
+      expect tab.texts(css("thead th")).has(return_heading) or not chosen.has(return_visit)
+    }
+  })
+}

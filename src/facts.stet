@@ -77,6 +77,12 @@ pub spec fn are_filled_in(db: State, piece_ids: [Text]) -> Bool {
   }
 }
 
+// Its program has yet to be chosen. Intermissions aren't pieces, and a removed concert needs none.
+pub spec fn lacks_pieces(db: State, program_id: Text) -> Bool {
+  db.programs.row(program_id) is some(program)
+    and every slot in program.slots { slot.feature is :intermission }
+}
+
 // These are the names of just the sections that are blank in any of the pieces.
 pub spec fn names_the_blanks(db: State, piece_ids: [Text], names: [Text]) -> Bool {
   every name: Text {

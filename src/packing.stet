@@ -37,14 +37,31 @@ spec fn packs_for(db: State, piece_ids: [Text], list: PackingList) -> Bool {
       facts.is_most_needed(db, piece_ids, line.load.item, line.load.count)
     })
     and facts.names_the_blanks(db, piece_ids, list.waiting_for)
-    and list.is_finished == facts.are_filled_in(db, piece_ids)
+}
+
+// It's final just when each of the concerts has a piece, and all of their pieces are filled in.
+spec fn says_if_final(db: State, program_ids: [Text], list: PackingList) -> Bool {
+  list.is_finished
+    == (facts.are_filled_in(db, facts.toured(db, program_ids))
+      and every id in program_ids { not facts.lacks_pieces(db, id) })
+}
+
+// A truck is never packed as final for a concert about which no leader has said anything.
+spec fn rests_on_answers(db: State, program_ids: [Text], list: PackingList) -> Bool {
+  not list.is_finished or every id in program_ids {
+    db.programs.row(id) is none or any piece_id in facts.played(db, id) {
+      any (section_id, _) in db.sections.entries() {
+        db.entries.row((piece_id, section_id)) is not none
+      }
+    }
+  }
 }
 
 spec fn is_listed(list: PackingList, item: Item) -> Bool {
   any line in list.lines { line.load.item == item }
 }
 
-// The column gives what these pieces need, and is finished just when they have no blank.
+// The column gives what these pieces need, and is finished just when there are some, with no blank.
 spec fn has_column(
   db: State,
   list: PackingList,
@@ -54,7 +71,7 @@ spec fn has_column(
 ) -> Bool {
   source = list.sources.get(column) else return false
   subject == source.subject
-    and source.is_finished == facts.are_filled_in(db, piece_ids)
+    and source.is_finished == (piece_ids.size > 0 and facts.are_filled_in(db, piece_ids))
     and every line in list.lines {
       line.needed.get(column) is some(count)
         and facts.is_most_needed(db, piece_ids, line.load.item, count)
@@ -78,6 +95,8 @@ spec fn shows_ticks(list: PackingList, loaded: Counts) -> Bool {
 export query of_program(_user: User, db: State, program_id: Text) -> PackingList {
   claim if db.is_valid() { succeeds == (db.programs.row(program_id) is not none) }
   claim if succeeds { packs_for(db, facts.played(db, program_id), result) }
+  claim if succeeds { says_if_final(db, [program_id], result) }
+  claim if succeeds { rests_on_answers(db, [program_id], result) }
   claim if succeeds {
     db.programs.row(program_id) is some(saved) and shows_ticks(result, saved.loaded)
   }
@@ -106,6 +125,8 @@ export query of_program(_user: User, db: State, program_id: Text) -> PackingList
 // A program that has been removed is left out, so that an old link to a tour still works.
 export query of_tour(_user: User, db: State, program_ids: List<Text>) -> PackingList {
   claim succeeds and packs_for(db, facts.toured(db, program_ids), result)
+  claim succeeds and says_if_final(db, program_ids, result)
+  claim succeeds and rests_on_answers(db, program_ids, result)
 
   // Each concert has a column, and each column is one of the concerts.
   claim succeeds and every id in program_ids {

@@ -187,13 +187,10 @@ fn compare(tour: Tour, season: Season) {
   for night in Night.all {
     (id, concert) = (tour.program(night), season.concerts[Int(night)])
     works = once_each(concert.works())
-    columns = works.map(work => (Text(work.title), List<Work>() + [work]))
-    compare_packing(
-      season,
-      tour.company.ann.send(Server.packing.of_program(id)),
-      columns,
-      concert.ticks,
-    )
+    columns = works.map(work => (Text(work.title), Concert { order: [some(work)] }))
+    list = tour.company.ann.send(Server.packing.of_program(id))
+    compare_packing(season, list, columns, concert.ticks)
+    compare_readiness(season, list, [night])
     compare_cues(tour, season, night)
     listed = tour.company.ann.send(Server.programs.one(id))
     expect listed.slots.map(slot => slot.piece?.id)
@@ -204,8 +201,9 @@ fn compare(tour: Tour, season: Season) {
   // A link to a tour may name a concert twice, or one that has gone.
   both =
     tour.company.ann.send(Server.packing.of_tour(tour.program_ids + tour.program_ids + ["gone"]))
-  nights = Night.all.map(night => (Text(night.name), season.concerts[Int(night)].works()))
+  nights = Night.all.map(night => (Text(night.name), season.concerts[Int(night)]))
   compare_packing(season, both, nights, Map())
+  compare_readiness(season, both, Night.all)
 }
 
 fn compare_repertoire(tour: Tour, season: Season) {
@@ -238,22 +236,25 @@ fn compare_line(tour: Tour, season: Season, line: Line, work: Work, desk: Desk) 
 fn compare_packing(
   season: Season,
   list: PackingList,
-  columns: [(Text, List<Work>)],
+  columns: [(Text, Concert)],
   ticks: Map<Thing, Int>,
 ) {
-  works = columns.flat_map(column => column.1)
+  works = columns.flat_map(column => column.1.works())
   things = Thing.all.filter(thing => season.most(works, thing) > 0 or (ticks.get(thing) else 0) > 0)
   expect list.lines.map(line => line.load.name) == things.map(thing => Text(thing.title))
   for i, thing in things {
     expect list.lines[i].load.count == season.most(works, thing)
-    expect list.lines[i].needed == columns.map(column => season.most(column.1, thing))
+    expect list.lines[i].needed == columns.map(column => season.most(column.1.works(), thing))
     expect list.lines[i].loaded == (ticks.get(thing) else 0)
   }
 
   expect list.sources.map(source => (title_of(source.subject), source.is_finished))
-    == columns.map(column => (column.0, season.is_finished(column.1)))
+    == columns.map(column => (column.0, season.is_final([column.1])))
   expect list.waiting_for == season.waiting_for(works)
-  expect list.is_finished == season.is_finished(works)
+}
+
+fn compare_readiness(season: Season, list: PackingList, nights: [Night]) {
+  expect list.is_finished == season.is_final(nights.map(night => season.concerts[Int(night)]))
 }
 
 fn title_of(subject: Subject) -> Text {

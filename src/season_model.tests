@@ -102,6 +102,12 @@ pub fn Season.is_finished(self, works: [Work]) -> Bool {
   not @desks().is_empty() and @waiting_for(works).is_empty()
 }
 
+// Whether a packing list for these concerts is final.
+pub fn Season.is_final(self, concerts: [Concert]) -> Bool {
+  not @desks().is_empty()
+    and concerts.all(it => not it.works().is_empty() and @waiting_for(it.works()).is_empty())
+}
+
 // Such as "3 chairs" and "1 × Celesta", for each thing of which there are some.
 pub fn in_words(count_of: fn(Thing) -> Int) -> List<Text> {
   Thing.all.filter(thing => count_of(thing) > 0).map(thing => {
