@@ -5,7 +5,6 @@
 - **May the stage manager fill in an entry for an absent leader?** The brief only says that leaders edit their own. So they may not, unless they first name themselves as one of that section's leaders. They can undo that straight afterwards, and then only their name on the entry shows it.
 - **How do players become chairs and stands?** The brief doesn't say. Each section has a usual seating, such as a chair each and a stand between two, and a leader can give other numbers for one piece.
 - **May people change their own names?** They may, even to someone else's, and an entry shows its author's name as it is today. So a leader could pass off an entry as another's. The alternative is that only a stage manager sets names.
-- **Is a tour's list final while one of its concerts has no pieces?** We show it as final, with dashes in that concert's column. The alternative is to mark it unfinished, as for a blank section.
 - **Should there be a limit on instruments?** There's none, since everyone is invited. A leader who asked for thousands would slow each screen that shows those pieces.
 
 ## Rules that always hold
@@ -21,6 +20,7 @@ What the orchestra relies on:
 - The packing count for each item is the most that any one piece needs, with all its sections added together. No piece is ever short, and nothing travels that no piece needs.
 - Every changeover leaves exactly the next piece's setup. Nothing is carried off that isn't there, and nothing is carried off only to be carried on again.
 - A blank is never mistaken for nobody. A section that isn't playing says so, and a figure that rests on a blank is marked as unfinished.
+- A packing list for one or more concerts is final just when each of them has a piece, the orchestra has sections, and none of those is blank in any of the pieces.
 - Nobody edits an entry unless they lead its section, and it carries the name of whoever did.
 - Saving one section's entry never changes another's, so simultaneous edits both survive.
 - No form overwrites a change that its user hasn't seen, and no entry is removed by someone whose screen is behind it.
@@ -34,6 +34,9 @@ What the orchestra relies on:
 - The conductor and any soloists are sections like the others, and count as players.
 - A total that rests on a blank is shown as "12+", or as "?" if nothing is known. A changeover next to a blank is marked provisional.
 - Until the orchestra has a section, nobody has answered, so every figure is unfinished.
+- A concert with no pieces, or only intermissions, is unfinished, and its counts are "?". One in which every section is tacet is finished.
+- An unfinished packing list and its spreadsheet give the same reasons: each concert with no pieces, as its column is headed, and the blank sections, or that there are no sections.
+- A tour leaves out a program that has been removed. With no concerts it has nothing to pack, and is final if the orchestra has sections.
 - A new section starts blank in every piece. Changing a section's usual seating changes every piece that doesn't give its own numbers.
 - A changeover is the net change for the whole stage, so a chair that passes between sections isn't carried. An intermission doesn't clear the stage.
 - A program may repeat a piece. A copied running order doesn't follow the original.

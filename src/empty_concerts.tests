@@ -139,6 +139,22 @@ test "a tour doesn't wait for a concert that has been removed" {
   })
 }
 
+test "a tour with no concerts has nothing to pack, and no warning" {
+  play(() => {
+    tab = booking().sam.open_tab("/tour")
+    expect tab.texts(css(".stats .figure")) == ["0", "0", "0"] and warnings_in(tab).is_empty()
+    expect spreadsheet_of(tab) == ["Item,Pack"]
+  })
+}
+
+test "a spreadsheet doesn't run a concert's title as a formula" {
+  play(() => {
+    it = booking()
+    tab = it.sam.open_tab(tour_of([it.york, program_of(it.sam, [], "=1+1", "2027-04-01")]))
+    expect spreadsheet_of(tab)[1].contains("'=1+1 and York have no pieces yet")
+  })
+}
+
 // The last concert shares its title with the first, so its heading depends on what else is chosen.
 test "whichever concerts are chosen, a tour gives just the reasons that it isn't final" {
   set_time_limit(3m)

@@ -48,6 +48,8 @@ pub spec fn pieces_in(program: Program) -> [Text] {
     result.has(id) == any slot in program.slots { slot.feature == :piece(id) }
   }
 
+  claim result.is_empty() == every slot in program.slots { slot.feature is :intermission }
+
   program.slots.filter_map(slot => if slot.feature is :piece(id) { some(id) } else { none })
 }
 

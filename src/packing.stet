@@ -18,11 +18,14 @@ pub data Source { subject: Subject, is_finished: Bool }
 // `load` is what to pack, and `needed` has a count for each source.
 pub data PackingLine { load: Load, needed: List<Int>, loaded: Int }
 
-// The counts may grow until it's finished. `waiting_for` names the sections that are blank.
+// The counts may grow until it's finished. That waits for the concerts that are `without_pieces`,
+// for the blank sections that `waiting_for` names, and for the orchestra to have sections at all.
 pub data PackingList {
   sources: List<Source>,
   lines: List<PackingLine>,
+  without_pieces: List<ProgramDetails>,
   waiting_for: List<Text>,
+  has_sections: Bool,
   is_finished: Bool,
 }
 
@@ -39,11 +42,18 @@ spec fn packs_for(db: State, piece_ids: [Text], list: PackingList) -> Bool {
     and facts.names_the_blanks(db, piece_ids, list.waiting_for)
 }
 
-// It's final just when each of the concerts has a piece, and all of their pieces are filled in.
+// It's final just when each of the concerts has a piece, and all of their pieces are filled in. It
+// names just the concerts that have none, and says truly whether the orchestra has sections.
 spec fn says_if_final(db: State, program_ids: [Text], list: PackingList) -> Bool {
   list.is_finished
-    == (facts.are_filled_in(db, facts.toured(db, program_ids))
-      and every id in program_ids { not facts.lacks_pieces(db, id) })
+      == (facts.are_filled_in(db, facts.toured(db, program_ids))
+        and every id in program_ids { not facts.lacks_pieces(db, id) })
+    and list.has_sections == (db.sections.entries().size > 0)
+    and every details: ProgramDetails {
+      list.without_pieces.has(details) == any id in program_ids {
+        facts.lacks_pieces(db, id) and db.programs.row(id)?.details == details
+      }
+    }
 }
 
 // A truck is never packed as final for a concert about which no leader has said anything.
@@ -111,7 +121,12 @@ export query of_program(_user: User, db: State, program_id: Text) -> PackingList
   program = access.program(db, program_id)
   subjects = program.piece_ids().map(id => Subject.piece(access.piece(db, id).details))
   setups = setups_in(db, program)
-  list = list_for(db, subjects, setups, program.loaded)
+  sources = List.filled_by(setups.size, i => Source {
+    subject: subjects[i],
+    is_finished: lineup.is_finished(db, setups[i].blank_section_ids.size),
+  })
+
+  list = list_for(db, [program], sources, setups, program.loaded)
 
   // The list is right for the setups, and they're right for the pieces.
   proof list_covers(db, facts.pieces_in(program), setups, list)
@@ -142,15 +157,33 @@ export query of_tour(_user: User, db: State, program_ids: List<Text>) -> Packing
   }
 
   concerts = programs.by_date(db).filter(((id, _)) => program_ids.has(id))
-  subjects = concerts.map(((_, program)) => Subject.concert(program.details))
-  setups = concerts.map(((_, program)) => whole_concert(db, program))
-  list = list_for(db, subjects, setups, Map())
+  on_tour = concerts.map(((_, program)) => program)
+  setups = on_tour.map(program => whole_concert(db, program))
+  sources = List.filled_by(setups.size, i => Source {
+    subject: :concert(on_tour[i].details),
+    is_finished: on_tour[i].has_pieces()
+      and lineup.is_finished(db, setups[i].blank_section_ids.size),
+  })
+
+  list = list_for(db, on_tour, sources, setups, Map())
   proof concerts_stand_for_tour(db, program_ids, concerts, setups)
   proof list_covers(db, facts.toured(db, program_ids), setups, list)
+  proof list_waits(db, program_ids, on_tour, setups, list)
+  proof final_list_rests_on_answers(db, program_ids, list)
   prove every i, (id, program) in concerts {
     program_ids.has(id) and has_column(db, list, i, concert_at(db, id), facts.played(db, id))
   } by {
-    column_covers(db, list, i, subjects[i], facts.pieces_in(program), setups[i])
+    column_covers(db, list, i, sources[i].subject, facts.pieces_in(program), setups[i])
+  }
+
+  prove every id in program_ids {
+    db.programs.row(id) is none or any i in 0..list.sources.size {
+      has_column(db, list, i, concert_at(db, id), facts.played(db, id))
+    }
+  } by {
+    if db.programs.row(id) is some(program) and concerts.find((id, program)) is some(i) {
+      prove has_column(db, list, i, concert_at(db, id), facts.played(db, id))
+    }
   }
 
   prove every i in 0..list.sources.size {
@@ -213,12 +246,20 @@ fn whole_concert(db: State, program: Program) -> Setup {
   }
 }
 
-fn list_for(db: State, subjects: [Subject], setups: [Setup], loaded: Counts) -> PackingList {
-  require subjects.size == setups.size
+// The list for these concerts, with a column for each source and its setup.
+fn list_for(
+  db: State,
+  concerts: [Program],
+  sources: [Source],
+  setups: [Setup],
+  loaded: Counts,
+) -> PackingList {
+  require sources.size == setups.size
   claim combines(db, setups, result)
+  claim waits_for(db, concerts, setups, result)
   claim shows_ticks(result, loaded)
-  claim result.sources.size == setups.size
-  claim every i, setup in setups { shows_setup(db, result, i, subjects[i], setup) }
+  claim result.sources == sources
+  claim every i, setup in setups { shows_setup(result, i, setup) }
 
   var packed = staging.packing_for(setups)
   spec most = packed
@@ -239,17 +280,17 @@ fn list_for(db: State, subjects: [Subject], setups: [Setup], loaded: Counts) -> 
     any load in to_pack { load.item == item }
   }
 
+  without_pieces = concerts.filter(concert => not concert.has_pieces()).map(it => it.details)
   PackingList {
-    sources: List.filled_by(setups.size, i => Source {
-      subject: subjects[i],
-      is_finished: lineup.is_finished(db, setups[i].blank_section_ids.size),
-    }),
+    sources,
     lines: to_pack.map(load => PackingLine {
       needed: setups.map(setup => Int(count_of(setup.counts, load.item))),
       loaded: count_of(loaded, load.item),
       load,
     }),
     waiting_for: sections.names(db, blank_ids),
-    is_finished: lineup.is_finished(db, blank_ids.size),
+    has_sections: db.sections.size() > 0,
+    is_finished: without_pieces.is_empty() and lineup.is_finished(db, blank_ids.size),
+    without_pieces,
   }
 }

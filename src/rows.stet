@@ -59,6 +59,9 @@ pub fn Program.plays(self, piece_id: Str) -> Bool {
   @slots.any(slot => slot.feature is :piece(id) and id == piece_id)
 }
 
+// An intermission isn't one.
+pub fn Program.has_pieces(self) -> Bool { @slots.any(slot => slot.feature is :piece(_)) }
+
 // In concert order, and just once for a piece that's repeated.
 pub fn Program.piece_ids(self) -> List<Text> {
   claim every id: Text {

@@ -255,6 +255,9 @@ fn compare_packing(
 
 fn compare_readiness(season: Season, list: PackingList, nights: [Night]) {
   expect list.is_finished == season.is_final(nights.map(night => season.concerts[Int(night)]))
+  expect list.has_sections == not season.desks().is_empty()
+  unplanned = nights.filter(night => season.concerts[Int(night)].works().is_empty())
+  expect list.without_pieces.map(it => Text(it.title)) == unplanned.map(night => Text(night.name))
 }
 
 fn title_of(subject: Subject) -> Text {

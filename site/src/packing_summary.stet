@@ -1,6 +1,7 @@
 // The few figures that head a packing list, and a warning if they aren't final.
 import ../../src/lineup { Load }
 import ../../src/packing { PackingList }
+import ./packing_table { why_unfinished }
 import ./wording
 
 // `children` are any further figures.
@@ -24,9 +25,7 @@ pub view PackingSummary(list: PackingList, children: view()) {
     children()
   </dl>
   if not list.is_finished {
-    <p class="alert warning">
-      "Still waiting for {wording.awaited(list.waiting_for)}, so these counts may grow."
-    </p>
+    <p class="alert warning">"{why_unfinished(list).join(". ")}, so these counts may grow."</p>
   }
 }
 

@@ -3,6 +3,7 @@ import browser
 import csv
 import fields
 import icons { Icon }
+import locale
 import extra/data_table { Column }
 import ../../src/packing { PackingLine, PackingList, Source }
 import ../../src/pieces { PieceDetails }
@@ -78,6 +79,23 @@ fn concert_of(source: Source) -> ProgramDetails? {
   if source.subject is :concert(concert) { concert } else { none }
 }
 
+// The sentences, without their periods, that both the page and the spreadsheet give.
+pub fn why_unfinished(list: PackingList) -> List<Text> {
+  var reasons = List<Text>()
+  concerts = list.sources.filter_map(source => concert_of(source))
+  headings = list.without_pieces.map(concert => wording.program_heading(concert, concerts))
+  if not headings.is_empty() {
+    verb = if headings.size == 1 { "has" } else { "have" }
+    reasons.push("{locale.list(headings)} {verb} no pieces yet")
+  }
+
+  if not list.has_sections or not list.waiting_for.is_empty() {
+    reasons.push("Still waiting for {wording.awaited(list.waiting_for)}")
+  }
+
+  reasons
+}
+
 view Needed(list: PackingList, line: PackingLine, source: Int) {
   count = line.needed.get(source) else return
   is_finished = list.sources[source].is_finished
@@ -126,9 +144,7 @@ fn spreadsheet(list: PackingList) -> Text {
   var sheet = csv.Writer.for_people(',', [:words])
   sheet.write_row(["Item", if list.is_finished { "Pack" } else { "Pack at least" }])
   for line in list.lines { sheet.write_row([line.load.name, "{line.load.count}"]) }
-  if not list.is_finished {
-    sheet.write_row(["Still waiting for {wording.awaited(list.waiting_for)}", ""])
-  }
+  for reason in why_unfinished(list) { sheet.write_row([reason, ""]) }
 
   // Without the byte-order mark, Excel garbles accented letters.
   "\u{feff}{sheet.take_text()}"

@@ -18,7 +18,7 @@ pub fn figure(count: Int, is_finished: Bool) -> Text {
   if is_finished { "{count}" } else if count == 0 { "?" } else { "{count}+" }
 }
 
-// Why a figure isn't finished. If no section is blank, it's because there are none.
+// The sections that a figure is waiting for. If none is blank, it's because there are none.
 pub fn awaited(blank_sections: [Text]) -> Text {
   if blank_sections.is_empty() { return "the orchestra's sections to be set up" }
   locale.list(blank_sections)

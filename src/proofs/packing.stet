@@ -22,13 +22,26 @@ spec fn combines(db: State, setups: [Setup], list: PackingList) -> Bool {
   list.lines.all_distinct(line => line.load.item)
     and (every item: Item { is_listed(list, item) or is_most_in(setups, item, 0) })
     and (every line in list.lines { is_most_in(setups, line.load.item, line.load.count) })
-    and list.is_finished
-      == (db.sections.entries().size > 0
-        and every setup in setups { setup.blank_section_ids.is_empty() })
     and every name: Text {
       list.waiting_for.has(name) == any (id, section) in db.sections.entries() {
         section.details.name == name and any setup in setups { setup.blank_section_ids.has(id) }
       }
+    }
+}
+
+// This is `facts.are_filled_in`, said of setups.
+spec fn have_no_blanks(db: State, setups: [Setup]) -> Bool {
+  db.sections.entries().size > 0 and every setup in setups { setup.blank_section_ids.is_empty() }
+}
+
+// This is `says_if_final`, said of programs and their setups.
+spec fn waits_for(db: State, concerts: [Program], setups: [Setup], list: PackingList) -> Bool {
+  list.has_sections == (db.sections.entries().size > 0)
+    and list.is_finished
+      == (have_no_blanks(db, setups) and every concert in concerts { concert.has_pieces() })
+    and every details: ProgramDetails {
+      list.without_pieces.has(details)
+        == any concert in concerts { not concert.has_pieces() and concert.details == details }
     }
 }
 
@@ -48,12 +61,50 @@ spec fn stand_for(db: State, setups: [Setup], piece_ids: [Text]) -> Bool {
 proof fn list_covers(db: State, piece_ids: [Text], setups: [Setup], list: PackingList) {
   require stand_for(db, setups, piece_ids) and combines(db, setups, list)
   claim packs_for(db, piece_ids, list)
+  claim facts.are_filled_in(db, piece_ids) == have_no_blanks(db, setups)
 
   prove every setup in setups {
     setup.blank_section_ids.is_empty() or not facts.are_filled_in(db, piece_ids)
   } by {
     if setup.blank_section_ids.first() is some(id) {
       prove any piece_id in piece_ids { facts.is_blank(db, piece_id, id) }
+    }
+  }
+}
+
+proof fn list_waits(
+  db: State,
+  program_ids: [Text],
+  concerts: [Program],
+  setups: [Setup],
+  list: PackingList,
+) {
+  require every concert in concerts {
+    any id in program_ids { db.programs.row(id) == concert }
+  }
+
+  require every id in program_ids {
+    if db.programs.row(id) is some(program) { concerts.has(program) }
+  }
+
+  require facts.are_filled_in(db, facts.toured(db, program_ids)) == have_no_blanks(db, setups)
+  require waits_for(db, concerts, setups, list)
+  claim says_if_final(db, program_ids, list)
+}
+
+proof fn final_list_rests_on_answers(db: State, program_ids: [Text], list: PackingList) {
+  require says_if_final(db, program_ids, list)
+  claim rests_on_answers(db, program_ids, list)
+
+  if not list.is_finished { return }
+  spec section_id = db.sections.entries()[0].0
+  prove every id in program_ids {
+    db.programs.row(id) is none
+      or any piece_id in facts.played(db, id) { db.entries.row((piece_id, section_id)) is not none }
+  } by {
+    if facts.played(db, id).first() is some(piece_id) {
+      prove facts.toured(db, program_ids).has(piece_id)
+      prove not facts.is_blank(db, piece_id, section_id)
     }
   }
 }
@@ -92,15 +143,8 @@ proof fn setups_stand_for_pieces(db: State, each_once: [Text], setups: [Setup], 
   prove every i in 0..setups.size { piece_ids.has(each_once[i]) }
 }
 
-spec fn shows_setup(
-  db: State,
-  list: PackingList,
-  column: Int,
-  subject: Subject,
-  setup: Setup,
-) -> Bool {
-  is_finished = db.sections.entries().size > 0 and setup.blank_section_ids.is_empty()
-  list.sources.get(column) == Source { subject, is_finished } and every line in list.lines {
+spec fn shows_setup(list: PackingList, column: Int, setup: Setup) -> Bool {
+  every line in list.lines {
     line.needed.get(column) == Int(count_of(setup.counts, line.load.item))
   }
 }
@@ -113,6 +157,13 @@ proof fn column_covers(
   piece_ids: [Text],
   setup: Setup,
 ) {
-  require covers(db, piece_ids, setup) and shows_setup(db, list, column, subject, setup)
+  require covers(db, piece_ids, setup) and shows_setup(list, column, setup)
+  require list.sources.get(column) == Source {
+    subject,
+    is_finished: piece_ids.size > 0
+      and db.sections.entries().size > 0
+      and setup.blank_section_ids.is_empty(),
+  }
+
   claim has_column(db, list, column, subject, piece_ids)
 }
