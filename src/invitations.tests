@@ -1,6 +1,7 @@
 // An invitation is renewed by inviting the same address again.
-import test_tabs { BrowserTab, css }
+import test_tabs { BrowserTab, wait }
 import server/scenarios { TestClient, anonymous, checkpoint }
+import ../share/roles { Role }
 import ./account { mailed_code, signed_in }
 import ./main { play }
 import ./people { Person, invited }
@@ -67,5 +68,46 @@ test "a player who is invited again as an admin stays a player, until their menu
     expect sam.send(Server.people.invite("Ann", "ann@example.com", :player)) fails e
       and e.kind is :forbidden
     expect person_at(admin, "ann@example.com").role is :stage_manager
+  })
+}
+
+type Standing = pending | expired | disabled | joined
+
+// Each of the form's roles is tried in turn, and the address is typed with and without capitals.
+test "whoever invites someone again, as whatever role, changes no more than their name" {
+  set_time_limit(3m)
+  play(() => {
+    (held, standing) = (Role.all[each(0..Role.all.size)], Standing.all[each(0..Standing.all.size)])
+    (admin, (sam, _), since) = (signed_in("admin"), invited("sam", :stage_manager), checkpoint())
+    expect admin.post_call(Server.people.invite("Zoë", "zoe@example.com", held)).status() == 200
+    (zoe, code) = (person_at(admin, "zoe@example.com"), mailed_code("zoe", since))
+    expect zoe.role == held
+    _ = admin.send(Server.sections.add(details_of("Horns", :brass, [zoe.id])))
+    match standing {
+      :pending => {}
+      :expired => wait(192h)
+      :disabled => admin.send(Server.people.set_disabled(zoe.id, true))
+      :joined => anonymous().send(Server.reset.set_password(code, "a-password"))
+    }
+
+    var everyone = admin.send(Server.people.list())
+    sections = admin.send(Server.sections.list()).map(section => section.details)
+    for (inviter, is_admin) in [(copy sam, false), (copy admin, true)] {
+      for asked in Role.all {
+        for email in ["zoe@example.com", "Zoe@EXAMPLE.com"] {
+          name: Text = "{asked.label} {email} {is_admin}"
+          is_allowed =
+            standing is :pending | :expired and (is_admin or (held is :player and asked is :player))
+          reply = inviter.post_call(Server.people.invite(name, email, asked))
+          expect if is_allowed { reply.status() == 200 } else { reply.status() is 403 | 409 }
+          for edit person in everyone {
+            if is_allowed and person.id == zoe.id { person.name = name }
+          }
+
+          expect admin.send(Server.people.list()) == everyone
+          expect admin.send(Server.sections.list()).map(section => section.details) == sections
+        }
+      }
+    }
   })
 }

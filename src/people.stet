@@ -60,6 +60,10 @@ data Invitation { name: UserName, email: Text, role: Role }
 
 Invitation is backend.Change {
   fn save(self, staff: Staff, edit db: State, edit tx: Tx) {
+    // Inviting someone again sets nobody's role, and no invitation changes who leads what.
+    claim if (old tx).members.by_name(@email) is not none { members.set_role never called }
+    claim identical(db.sections, (old db).sections)
+
     if @role is not :player { access.check_may_give_roles(staff) }
     member = password_reset.invite(edit tx, @email, members.as_staff(staff), database)
     members.set_role(edit tx, member.id, @role.rank, members.as_staff(staff), database)
