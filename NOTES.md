@@ -14,6 +14,7 @@ Who may see and do what:
 - A section leader is anyone whom a stage manager has named for a section. They fill in, correct and clear its entries, and may add to the list of instruments.
 - A stage manager keeps the pieces, programs, sections and instruments, ticks off the packing, and invites players.
 - An admin is a stage manager who also gives out roles.
+- Inviting someone again never changes their role or the sections that they lead.
 - Only stage managers and admins see email addresses.
 
 What the orchestra relies on:
@@ -46,6 +47,8 @@ What the orchestra relies on:
 - Removing a piece or a section removes its entries. A piece can't be removed while any program has it, nor an instrument while an entry asks for it or any program has it ticked. What an entry said before its correction doesn't count, and then reads "A removed instrument".
 - No two sections or instruments share a name, and no two pieces share a composer and a title, whatever the capitals or the spacing.
 - People choose their own names, and two may share one. A stage manager sees their addresses when naming a leader.
+- An invitation lasts a week. Inviting the address again sends a new link and takes the name that was typed, and the page says which role they keep. Roles are changed from the person's menu.
+- A stage manager can only invite again someone who is a player, and as a player. An address that has joined or is disabled can't be invited.
 - Someone who is disabled stops leading their sections, and has to be named again if they come back.
 - A reload closes a form, and only quotes what had been typed in it.
 - An entry or a section isn't saved while an instrument or a leader has been typed but not picked from the list.

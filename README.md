@@ -35,8 +35,9 @@ Of particular mutations:
 - A new program has the running order that was copied, or none, and no ticks.
 - A piece, a section, a program or an instrument is only removed from a screen that showed what it would be sent now, and no other goes with it. A program's ticks aren't compared, and entries are compared by a fingerprint.
 - Removing a piece or a section takes only its own entries. A tick changes only its own item's count. Someone who is disabled leads nothing afterwards.
+- Inviting an address that already has an account sets nobody's role, and no invitation changes a section or its leaders. No other mutation sets a role, apart from the one in a person's menu.
 
-The proofs stop at the server's replies, and are about calls that don't panic. They take on trust Stet's store, its sign-in, and that the page says truly what a form showed.
+The proofs stop at the server's replies, and are about calls that don't panic. They take on trust Stet's store, its sign-in and accounts, and that the page says truly what a form showed.
 
 ## What's checked on every save
 A section with no players asks for nothing. Only a stage manager sets someone else's name.
@@ -45,6 +46,7 @@ A section with no players asks for nothing. Only a stage manager sets someone el
 - The rest of each reply: the names, wording and order of its lines, each section's own chairs and stands, the number of players, the corrections, where the intermissions fall, and a leader's own list. src/season.tests compares those with a plain model over generated seasons, and test/full_season.py runs 300 pieces through the built server.
 - Everything on the page, including its own totals, that blanks and concerts with no pieces are marked wherever they affect a figure, that the warning and the spreadsheet give the right reasons, and that a form sends all that was entered in it.
 - That a stage manager's valid changes are accepted, and that no two sections, instruments or pieces share a name.
+- That a second invitation is accepted or refused as it should be, sends a new link, takes the new name and reports the role, and that an address is recognized however it's spelled.
 - That the 64-bit fingerprint of a piece's or a section's entries changes when they do.
 - That races, lost replies and crashes lose nothing.
 - That visitors see nothing, who may manage accounts, and that no reply to a player or a leader depends on someone's email address. No table is private, since the whole orchestra may read every row. Addresses are kept with the accounts.

@@ -75,7 +75,7 @@ test "nor can a player or a leader tell a leader's address" with scenarios {
 
 fn ann_joins_as(admin: TestClient, mailbox: Str) -> Reply {
   since = checkpoint()
-  admin.send(Server.people.invite("Ann", "{mailbox}@example.com", :player))
+  _ = admin.send(Server.people.invite("Ann", "{mailbox}@example.com", :player))
   new_tab = anonymous()
   new_tab.send(Server.reset.set_password(mailed_code(mailbox, since), "her-own-password"))
   new_tab.post_call(Server.account.sign_in("{mailbox}@example.com", "her-own-password"))

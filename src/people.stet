@@ -48,10 +48,17 @@ export query list(staff: Staff) -> List<Person> {
   })
 }
 
-// Adds a member, and mails them a link. Until they've used it, inviting them again sends a new one.
+// Adds a member, and mails them a link. Until they've used it, inviting them again sends a new one,
+// and returns the role that they keep in spite of `role`.
+//
 // Checking the mail settings needs a port, which a transaction can't use. So this returns `After`,
 // and Invitation's `save` is the transaction.
-export mutation invite(_: Staff, name: UserName, email: Text, role: Role) -> After<Invitation, ()> {
+export mutation invite(
+  _: Staff,
+  name: UserName,
+  email: Text,
+  role: Role,
+) -> After<Invitation, Role?> {
   account_mail.check_can_send()
   After(Invitation { name, email, role })
 }
@@ -59,15 +66,20 @@ export mutation invite(_: Staff, name: UserName, email: Text, role: Role) -> Aft
 data Invitation { name: UserName, email: Text, role: Role }
 
 Invitation is backend.Change {
-  fn save(self, staff: Staff, edit db: State, edit tx: Tx) {
+  fn save(self, staff: Staff, edit db: State, edit tx: Tx) -> Role? {
     // Inviting someone again sets nobody's role, and no invitation changes who leads what.
     claim if (old tx).members.by_name(@email) is not none { members.set_role never called }
     claim identical(db.sections, (old db).sections)
 
     if @role is not :player { access.check_may_give_roles(staff) }
+    kept_role = tx.members.by_name(@email).map(it => roles.with_rank(it.role))
     member = password_reset.invite(edit tx, @email, members.as_staff(staff), database)
-    members.set_role(edit tx, member.id, @role.rank, members.as_staff(staff), database)
+    if kept_role is none {
+      members.set_role(edit tx, member.id, @role.rank, members.as_staff(staff), database)
+    }
+
     db.names.put(member.id, @name)
+    kept_role
   }
 }
 

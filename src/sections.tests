@@ -81,7 +81,7 @@ test "someone who is disabled stops leading their section" with scenarios {
 test "an invitee can be named as a leader, until their invitation is withdrawn" with scenarios {
   play(() => {
     admin = signed_in("admin")
-    admin.send(Server.people.invite("Ann", "ann@example.com", :player))
+    _ = admin.send(Server.people.invite("Ann", "ann@example.com", :player))
     ann = admin.send(Server.people.list()).first_where(it => it.is_invited) else panic("not listed")
     horns = admin.send(Server.sections.add(details_of("Horns", :brass, [ann.id])))
     admin.send(Server.people.withdraw(ann.id))

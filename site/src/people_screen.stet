@@ -28,9 +28,14 @@ view InvitationForm(is_admin: Bool) {
   <form
     class="card"
     on.submit={
-      await Server.people.invite(form)
+      kept_role = await Server.people.invite(form)
       form.reset()
-      toasts.show("The invitation is on its way.", kind: :success)
+      if kept_role is some(role) {
+        notice = "They had already been invited, and stay {role.with_article}."
+        toasts.show("{notice} A new link is on its way.", duration: 15s)
+      } else {
+        toasts.show("The invitation is on its way.", kind: :success)
+      }
     }
   >
     <h2>"Invite someone"</h2>
