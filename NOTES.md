@@ -1,11 +1,7 @@
 # Notes
 
 ## Open questions
-- **Is the packing count added up before the most is taken?** We take it so: add each piece's sections together, and pack for the largest piece. A chair that the horns use in one piece can seat a violist in the next.
-- **May the stage manager fill in an entry for an absent leader?** The brief only says that leaders edit their own. So they may not, unless they first name themselves as one of that section's leaders. They can undo that straight afterwards, and then only their name on the entry shows it.
-- **How do players become chairs and stands?** The brief doesn't say. Each section has a usual seating, such as a chair each and a stand between two, and a leader can give other numbers for one piece.
-- **May people change their own names?** They may, even to someone else's, and an entry shows its author's name as it is today. So a leader could pass off an entry as another's. The alternative is that only a stage manager sets names.
-- **Should there be a limit on instruments?** There's none, since everyone is invited. A leader who asked for thousands would slow each screen that shows those pieces.
+None.
 
 ## Rules that always hold
 Who may see and do what:
@@ -13,12 +9,13 @@ Who may see and do what:
 - A player sees every piece, entry and program, and changes none of them.
 - A section leader is anyone whom a stage manager has named for a section. They fill in, correct and clear its entries, and may add to the list of instruments.
 - A stage manager keeps the pieces, programs, sections and instruments, ticks off the packing, and invites players.
+- A stage manager edits entries only as a named leader, and may name themselves.
 - An admin is a stage manager who also gives out roles.
 - Inviting someone again never changes their role or the sections that they lead.
 - Only stage managers and admins see email addresses.
 
 What the orchestra relies on:
-- The packing count for each item is the most that any one piece needs, with all its sections added together. No piece is ever short, and nothing travels that no piece needs.
+- The packing count for each item is the most that any one piece needs. A piece's sections are added together before the most is taken. No piece is ever short, and nothing travels that no piece needs.
 - Every changeover leaves exactly the next piece's setup. Nothing is carried off that isn't there, and nothing is carried off only to be carried on again.
 - A blank is never mistaken for nobody. A section that isn't playing says so, and a figure that rests on a blank is marked as unfinished.
 - A packing list for one or more concerts is final just when each of them has a piece, the orchestra has sections, and none of those is blank in any of the pieces.
@@ -29,6 +26,7 @@ What the orchestra relies on:
 - No program lists a piece or has ticked an instrument that's gone, and no entry is for a piece or a section, or asks for an instrument, that's gone.
 
 ## Other rules
+- Chairs and stands come from a section's usual seating, unless the entry gives its own.
 - Chairs, high stools and benches are counted apart. A section that usually stands gets chairs if it asks for seats.
 - Stands are shared within a section, and an odd player gets their own.
 - If two sections ask for the same instrument in one piece, that's two of them. If they share one, only one should list it.
@@ -46,7 +44,8 @@ What the orchestra relies on:
 - A concert is past from the day after its date, where the reader is. It can still be edited, and its figures follow today's entries.
 - Removing a piece or a section removes its entries. A piece can't be removed while any program has it, nor an instrument while an entry asks for it or any program has it ticked. What an entry said before its correction doesn't count, and then reads "A removed instrument".
 - No two sections or instruments share a name, and no two pieces share a composer and a title, whatever the capitals or the spacing.
-- People choose their own names, and two may share one. A stage manager sees their addresses when naming a leader.
+- There's no limit on the number of instruments.
+- People choose their own names, and an entry shows its author's name as it is today. Two may share one. A stage manager sees their addresses when naming a leader.
 - An invitation lasts a week. Inviting the address again sends a new link and takes the name that was typed, and the page says which role they keep. Roles are changed from the person's menu.
 - A stage manager can only invite again someone who is a player, and as a player. An address that has joined or is disabled can't be invited.
 - Someone who is disabled stops leading their sections, and has to be named again if they come back.
