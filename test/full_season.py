@@ -14,7 +14,7 @@ import urllib.request
 from collections import Counter
 from concurrent.futures import ThreadPoolExecutor
 
-REPERTOIRE_SIZE, PROGRAM_SIZE = 300, 30
+REPERTOIRE_SIZE, PROGRAM_SIZE, BOOKED_DATES = 300, 30, 200
 LOGIN = {"email": "admin@example.com", "password": "a-long-password"}
 SEAT_NAMES = {"chair": "Chairs", "stool": "High stools", "bench": "Benches"}
 
@@ -148,6 +148,20 @@ def check_blank_counts(sections, piece_ids):
     assert call("duties/blank_count") == sum(blanks.values())
 
 
+def check_booked_dates(sections, program_ids, piece_ids):
+    """Adds concerts with no pieces to a finished tour, which reopens it but changes no count."""
+    titles = [f"Date {number}" for number in range(BOOKED_DATES)]
+    booked = [call("programs/add", details={"title": title, "venue": ""}) for title in titles]
+    began = time.monotonic()
+    tour = call("packing/of_tour", program_ids=program_ids + booked)
+    print(f"The tour took {time.monotonic() - began:.3f} s.")
+    check_truck(sections, tour, piece_ids)
+    assert not tour["is_finished"]
+    assert [concert["title"] for concert in tour["without_pieces"]] == titles
+    finished = [source["is_finished"] for source in tour["sources"]]
+    assert finished == [True] * len(program_ids) + [False] * len(booked)
+
+
 def play_season(sections):
     piece_ids = [
         call("pieces/add", details={"title": f"Dance {number}", "composer": "Haydn"})
@@ -177,6 +191,8 @@ def play_season(sections):
     other_id, other_order = add_program(piece_ids)
     tour = call("packing/of_tour", program_ids=[program_id, other_id])
     check_truck(sections, tour, order + other_order)
+    assert tour["is_finished"]
+    check_booked_dates(sections, [program_id, other_id], order + other_order)
 
 
 settings = {"ADMIN_EMAIL": LOGIN["email"], "ADMIN_PASSWORD": LOGIN["password"], "DATA": "data"}
