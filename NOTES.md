@@ -45,7 +45,7 @@ What the orchestra relies on:
 - Removing a piece or a section removes its entries. A piece can't be removed while any program has it, nor an instrument while an entry asks for it or any program has it ticked. What an entry said before its correction doesn't count, and then reads "A removed instrument".
 - No two sections or instruments share a name, and no two pieces share a composer and a title, whatever the capitals or the spacing.
 - There's no limit on the number of instruments.
-- People choose their own names, and an entry shows its author's name as it is today. Two may share one. A stage manager sees their addresses when naming a leader.
+- People choose their own names, and an entry shows its author's name as it is today. Two may share a name, so a stage manager sees their addresses when naming a leader.
 - An invitation lasts a week. Inviting the address again sends a new link and takes the name that was typed, and the page says which role they keep. Roles are changed from the person's menu.
 - A stage manager can only invite again someone who is a player, and as a player. An address that has joined or is disabled can't be invited.
 - Someone who is disabled stops leading their sections, and has to be named again if they come back.

@@ -18,7 +18,7 @@ Of what the server sends, whatever has been saved. src/facts.stet says what the 
 - A program's or a tour's packing list has one line for each item, with the most that any one of its pieces needs. Each piece or concert has a column with its own counts, and a program's list shows its ticks.
 - The changeovers follow the running order, and each leaves exactly the next piece's setup, from a bare stage and back to one. None carries off what isn't there, or carries the same thing both ways.
 - A packing list or a changeover names exactly the blank sections that it rests on. A changeover or a piece is called finished just when the orchestra has sections and none of them is blank.
-- A packing list or one of its columns is called finished just when that holds of all its pieces, and each of its concerts has a piece. So none is final for a concert about which no leader has said anything. The list gives exactly the concerts that have no pieces, and says whether there are sections.
+- A packing list or one of its columns is called finished just when that holds of all its pieces, and each of its concerts has a piece. So none is final for a concert about which no leader has said anything. The list names exactly the concerts that have no pieces, and says whether there are sections.
 - The numbers of blanks for a piece, a program and a leader all count the same thing: a section with no entry. A tacet is never one.
 - A piece's sheet, a packing list and the changeovers are given for any piece or program that exists. The repertoire lists every piece, and the list of programs every program.
 
@@ -46,7 +46,7 @@ A section with no players asks for nothing. Only a stage manager sets someone el
 - The rest of each reply: the names, wording and order of its lines, each section's own chairs and stands, the number of players, the corrections, where the intermissions fall, and a leader's own list. src/season.tests compares those with a plain model over generated seasons, and test/full_season.py runs 300 pieces through the built server.
 - Everything on the page, including its own totals, that blanks and concerts with no pieces are marked wherever they affect a figure, that the warning and the spreadsheet give the right reasons, and that a form sends all that was entered in it.
 - That a stage manager's valid changes are accepted, and that no two sections, instruments or pieces share a name.
-- That a second invitation is accepted or refused as it should be, sends a new link, takes the new name and reports the role, and that an address is recognized however it's spelled.
+- That a first invitation gives the role on the form. That a second is accepted or refused as it should be, whatever the address's capitals, and sends a new link, takes the new name and reports the role that's kept.
 - That the 64-bit fingerprint of a piece's or a section's entries changes when they do.
 - That races, lost replies and crashes lose nothing.
 - That visitors see nothing, who may manage accounts, and that no reply to a player or a leader depends on someone's email address. No table is private, since the whole orchestra may read every row. Addresses are kept with the accounts.
