@@ -3,10 +3,10 @@
 // each section names its own leaders.
 
 // The gap is for roles that are added later, since a saved rank can't change its meaning.
-pub table Role  | rank: Int | label: Str | with_article: Str {
-  player        | 0         | "Player" | "a player"
+pub table Role  | rank: Int | label: Str      | with_article: Str {
+  player        | 0         | "Player"        | "a player"
   stage_manager | 1         | "Stage manager" | "a stage manager"
-  admin         | 5         | "Admin" | "an admin"
+  admin         | 5         | "Admin"         | "an admin"
 }
 
 pub fn with_rank(rank: Int) -> Role {
