@@ -1,14 +1,12 @@
 // The dialog in which a leader says what their section needs for one piece.
 import calls
 import editing { Draft }
-import icons { Icon }
-import text_search
-import widgets/combobox { Combobox }
 import widgets/dialog
 import ../../share/needs { InstrumentNeed, Needs, Seating }
 import ../../src/entries
-import ../../src/instruments { InstrumentName }
+import ../../src/instruments
 import ../../src/lineup { Line }
+import ./instrument_picker { ChosenInstrument, InstrumentPicker, check_none_is_half_entered }
 import ./layout { Field }
 import ./parts { FormDialog, SaveOrCancel }
 
@@ -17,17 +15,6 @@ pub view EntryDialog(piece_id: Text, piece_title: Str, line: Line, on.close) {
   live decision = calls.deciding_on(@saved)
   var draft = Draft.of(@saved)
   var typed_instrument = ""
-
-  // The entry would be saved without that instrument, which then wouldn't be packed.
-  fn check_none_is_half_entered() {
-    if not Server.instruments.add.pending.is_empty() {
-      fail calls.invalid("That instrument is still being added. Save again once it's shown.")
-    }
-
-    if not @typed_instrument.is_blank() {
-      fail calls.invalid("Pick that instrument from the list, or delete it.")
-    }
-  }
 
   action clear() {
     skip if running
@@ -49,7 +36,7 @@ pub view EntryDialog(piece_id: Text, piece_title: Str, line: Line, on.close) {
       edits={edit @draft}
       key="{piece_id} {line.section_id}"
       on.submit={
-        check_none_is_half_entered()
+        check_none_is_half_entered(@typed_instrument)
         await Server.entries.save(piece_id, line.section_id, form)
         on.close()
       }
@@ -97,69 +84,23 @@ view SeatingFields(edit needs: Draft<Needs?>, seating: Seating) {
   </div>
 }
 
-// `id` is none for the offer to add what has been typed to the orchestra's list.
-data Choice { id: Text?, name: InstrumentName }
-
 view InstrumentFields(edit chosen: Draft<List<InstrumentNeed>>, edit typed: Text) {
   live loaded = Server.instruments.list()
   live listed = @loaded else []
-  live chosen_ids = @chosen.map(need => Text(need.instrument_id.text()))
 
-  action pick(choice: Choice) {
-    queue if running
-
-    id = choice.id else await Server.instruments.add(choice.name)
-    @chosen.push(Draft.of(InstrumentNeed { instrument_id: id }))
-    @typed = ""
-  }
-
-  <div class="picker">
-    <label for="instrument-search">"Large instruments"</label>
+  <InstrumentPicker
+    listed={@listed}
+    chosen_ids={@chosen.map(need => Text(need.instrument_id.text()))}
+    typed={edit @typed}
+    on.pick={@chosen.push(Draft.of(InstrumentNeed { instrument_id: value }))}
+  >
     for i, need in @chosen {
-      name = @listed.first_where(it => it.id == need.instrument_id.text())?.name else "…"
-      <div class="row instrument-need">
-        <span>{name}</span>
-        <input
-          aria-label="How many: {name}"
-          inputmode="numeric"
-          value={edit @chosen[i].count}
-          required
-        />
-        <button
-          type="button"
-          class="ghost icon"
-          aria-label="Drop {name}"
-          on.click={_ = @chosen.remove(i)}
-        >
-          <Icon name={icons.x}/>
-        </button>
-      </div>
+      <ChosenInstrument
+        listed={@listed}
+        instrument_id={need.instrument_id.text()}
+        value={edit @chosen[i].count}
+        on.remove={_ = @chosen.remove(i)}
+      />
     }
-    <Combobox
-      id="instrument-search"
-      placeholder="Add an instrument…"
-      mode={:auto_highlight}
-      text={@typed}
-      options={choices(@listed, @chosen_ids, @typed.trim())}
-      on.input={@typed = value}
-      on.pick={pick(value)}
-    >
-      view row(choice) {
-        if choice.id is none {
-          "Add “{choice.name}” to the orchestra's list"
-        } else {
-          {choice.name}
-        }
-      }
-    </Combobox>
-  </div>
-}
-
-fn choices(listed: [instruments.ListedInstrument], chosen_ids: [Text], typed: Str) -> List<Choice> {
-  var found = listed
-    .filter(it => text_search.contains(it.name, typed) and not chosen_ids.has(it.id))
-    .map(it => Choice { id: it.id, name: it.name })
-  is_new = not listed.any(it => text_search.equals_no_case(it.name, typed))
-  if is_new and InstrumentName.of(typed) is some(name) { found.push(Choice { id: none, name }) }
-  found
+  </InstrumentPicker>
 }
