@@ -5,7 +5,7 @@ import calls
 import server/backend { Staff, Tx, User }
 import ../share/needs { Needs }
 import ../share/roles { Role }
-import ./rows { Instrument, Piece, Program, Section }
+import ./rows { Hall, Instrument, Piece, Program, Section }
 import ./state { State }
 
 pub fn is_manager(user: User) -> Bool { user.role >= Role.stage_manager.rank }
@@ -60,4 +60,8 @@ pub fn piece(db: State, id: Str) -> Piece {
 
 pub fn program(db: State, id: Str) -> Program {
   db.programs.get(id) else fail calls.not_found("That program has been removed.")
+}
+
+pub fn hall(db: State, id: Str) -> Hall {
+  db.halls.get(id) else fail calls.not_found("That hall has been removed.")
 }

@@ -1,10 +1,12 @@
-import calls { Seen }
+import calls { Edit, Seen }
 import server/access_test { Customer }
 import server/scenarios { Reply, TestClient, anonymous, as_user, checkpoint }
 import server/two_worlds
 import ../share/needs { Needs }
 import ./account { joined, mailed_code, signed_in }
+import ./circuit { lending }
 import ./company { fill_in, playing }
+import ./halls { HallDetails }
 import ./main { play }
 import ./people { invited }
 import ./pieces { PieceDetails }
@@ -92,6 +94,7 @@ const not_for_players = """
   /_calls/pieces/list /_calls/pieces/one /_calls/sections/list /_calls/instruments/list
   /_calls/entries/sheet /_calls/programs/list /_calls/programs/one /_calls/cue_sheet/of_program
   /_calls/packing/of_program /_calls/duties/mine /_calls/duties/blank_count /_calls/packing/of_tour
+  /_calls/halls/list
   """
 
 const not_for_leaders = "{not_for_players} /_calls/entries/* /_calls/instruments/add"
@@ -111,6 +114,7 @@ fn set_up_users(name: Str) -> Customer {
   signed_out = signed_in(name)
   expect signed_out.post("/_calls/sign_out", "").status() == 204
   leader = leader_with_entries(manager, name)
+  plan_travel(manager, name)
   Customer {
     people: [copy leader, copy player],
     staff: [admin, copy manager],
@@ -139,4 +143,12 @@ fn leader_with_entries(manager: TestClient, name: Str) -> TestClient {
   manager.send(Server.running_order.move(gala.id, gala.slot_ids[1], gala.slot_ids[0]))
   _ = manager.send(Server.programs.add(gala.details, gala.id))
   leader
+}
+
+fn plan_travel(manager: TestClient, name: Str) {
+  instruments = ["organ", "gong"].flat_map(
+    it => lending(manager.send(Server.instruments.add("{name} {it}")), 1)
+  )
+  barn = HallDetails { name: "{name} barn", instruments }
+  _ = manager.send(Server.halls.update(manager.send(Server.halls.add(barn)), Edit.of(barn, barn)))
 }

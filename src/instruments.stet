@@ -64,6 +64,12 @@ export mutation remove(_: Staff, edit db: State, seen: Seen<ListedInstrument>) {
     fail calls.invalid("{name} is on the truck for {concert}. Untick it there first.")
   }
 
+  lenders = db.halls.all().values().filter(hall => hall.lends(id))
+  if not lenders.is_empty() {
+    halls = naming.some_of(lenders.map(hall => Text(hall.details.name)))
+    fail calls.invalid("{name} can't be removed while it's lent by {halls}.")
+  }
+
   db.instruments.remove(id)
 }
 

@@ -6,6 +6,7 @@ import ./account_mail
 import ./cue_sheet
 import ./duties
 import ./entries
+import ./halls
 import ./instruments
 import ./packing
 import ./people
@@ -30,6 +31,7 @@ pub fn add(edit router: backend.Router) {
   cue_sheet.add_routes(edit router)
   duties.add_routes(edit router)
   entries.add_routes(edit router)
+  halls.add_routes(edit router)
   instruments.add_routes(edit router)
   packing.add_routes(edit router)
   people.add_routes(edit router)

@@ -11,11 +11,16 @@ pub type UserName = Text
 pub type Name = Text
   where not it.is_blank() and it.char_count() <= 60, "Enter a name of up to 60 characters."
 
+// For a hall or a tour.
+pub type LongName = Text
+  where not it.is_blank() and it.char_count() <= 120, "Enter a name of up to 120 characters."
+
 pub type Title = Text
   where not it.is_blank() and it.char_count() <= 120, "Enter a title of up to 120 characters."
 
 pub type Venue = Text where it.char_count() <= 120, "Keep the venue to 120 characters."
 pub type Minutes = Int where 1 <= it <= 999, "Enter from 1 to 999 minutes."
+pub type Lent = Int where 0 <= it <= 999, "Enter a number from 0 to 999."
 
 pub data SectionDetails {
   name: Name,
@@ -37,6 +42,23 @@ pub data Entry { needs: Needs, previous: Needs? = none, author_id: Text, saved_a
 
 pub fn Entry.asks_for(self, instrument_id: Str) -> Bool {
   @needs.instruments.any(need => need.instrument_id == instrument_id)
+}
+
+pub data InstrumentLoan { key instrument_id: Text, count: Lent = 1 }
+
+pub data HallDetails {
+  name: LongName,
+  chairs: Lent = 0,
+  stools: Lent = 0,
+  benches: Lent = 0,
+  stands: Lent = 0,
+  instruments: List<InstrumentLoan> = [],
+}
+
+pub data Hall { details: HallDetails }
+
+pub fn Hall.lends(self, instrument_id: Str) -> Bool {
+  @details.instruments.any(loan => loan.instrument_id == instrument_id)
 }
 
 pub type Feature = piece(id: Text) | intermission

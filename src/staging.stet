@@ -72,7 +72,7 @@ fn add_part(edit counts: Counts, part: Part) {
   }
 }
 
-fn add(edit counts: Counts, item: Item, count: Size) {
+pub fn add(edit counts: Counts, item: Item, count: Size) {
   if count > 0 { counts[item] = count_of(counts, item) + count }
 }
 

@@ -4,7 +4,7 @@ import server/members
 import server/saved_state
 import server/store
 import ../share/roles { Role }
-import ./rows { Entry, Instrument, Piece, Program, Section, UserName }
+import ./rows { Entry, Hall, Instrument, Piece, Program, Section, UserName }
 
 // Everyone in the orchestra may see all of these rows, so none is private.
 pub type State {
@@ -14,6 +14,7 @@ pub type State {
   pub instruments: store.Table<Text, Instrument> = store.Table(),
   pub pieces: store.Table<Text, Piece> = store.Table(),
   pub programs: store.Table<Text, Program> = store.Table(),
+  pub halls: store.Table<Text, Hall> = store.Table(),
 
   // By piece and section. Each section has a row of its own, so leaders never write over each
   // other, and a blank is a row that isn't there.
@@ -94,7 +95,7 @@ pub State is saved_state.Stored {
   // This runs after every change, whichever mutation, job or sign-up made it. If a rule is broken,
   // nothing is saved.
   fn rules(before: State, after: State, edit tx: saved_state.Tx) {
-    State { names, sections, instruments, pieces, programs, entries } = after
+    State { names, sections, instruments, pieces, programs, halls, entries } = after
     is_manager = tx.role >= Role.stage_manager.rank
 
     only_own_name = names.all_changes(before.names, (member_id, _, _) => member_id == tx.user_id)
@@ -103,8 +104,9 @@ pub State is saved_state.Stored {
     plans_are_untouched = sections.all_changes(before.sections, (_, _, _) => false)
       and pieces.all_changes(before.pieces, (_, _, _) => false)
       and programs.all_changes(before.programs, (_, _, _) => false)
+      and halls.all_changes(before.halls, (_, _, _) => false)
     kept_plans = tx.keeps_rule(
-      "only a stage manager changes sections, pieces and programs",
+      "only a stage manager changes sections, pieces, programs and halls",
       is_manager or plans_are_untouched,
     )
     proved require kept_plans
@@ -145,7 +147,7 @@ pub State is saved_state.Stored {
 
   // Each reference takes two rules, since it can be broken from either end.
   fn invariants(before: State, after: State, edit checks: saved_state.Checks) {
-    State { sections, instruments, pieces, programs, entries, .. } = after
+    State { sections, instruments, pieces, programs, halls, entries, .. } = after
 
     entries_are_sound = entries.all_changes(before.entries, ((piece_id, section_id), _, row) => {
       entry = row else return true
@@ -165,6 +167,13 @@ pub State is saved_state.Stored {
     )
     checks.guard_rule("a program's pieces exist", programs_are_sound)
 
+    halls_are_sound = halls.all_changes(before.halls, (_, _, row) => {
+      hall = row else return true
+      hall.details.instruments.all(loan => instruments.has(loan.instrument_id))
+    })
+
+    checks.guard_rule("a hall's instruments exist", halls_are_sound)
+
     pieces_stay = pieces.all_changes(before.pieces, (id, _, piece) => {
       piece is not none
         or (entries.count_under(id) == 0 and not programs.all().values().any(it => it.plays(id)))
@@ -179,7 +188,9 @@ pub State is saved_state.Stored {
     checks.guard_rule("a section's entries go with it", sections_stay)
 
     instruments_stay = instruments.all_changes(before.instruments, (id, _, instrument) => {
-      instrument is not none or not entries.all().values().any(entry => entry.asks_for(id))
+      instrument is not none
+        or not (entries.all().values().any(entry => entry.asks_for(id))
+          or halls.all().values().any(hall => hall.lends(id)))
     })
 
     checks.guard_rule("an instrument that's in use isn't removed", instruments_stay)

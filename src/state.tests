@@ -1,18 +1,22 @@
 // These tests break each rule on purpose. The mutations never do, so nothing else would notice if a
 // rule were weakened or removed.
 import ../share/needs { InstrumentNeed, Needs, Seating }
-import ./rows { PieceDetails, ProgramDetails, SectionDetails, Slot }
+import ./rows { HallDetails, InstrumentLoan, PieceDetails, ProgramDetails, SectionDetails, Slot }
 
 // Ann leads the harps, who have filled in Boléro, and Bo leads the horns. Pat leads nothing, and
-// Sam is the stage manager.
+// Sam is the stage manager. The abbey lends an organ.
 fn sample_state() -> State {
   var sample = State {}
   sample.sections.insert("harps", section_led_by("ann"))
   sample.sections.insert("horns", section_led_by("bo"))
-  for id in ["harp", "gong"] { sample.instruments.insert(id, Instrument { name: "Large" }) }
+  for id in ["harp", "gong", "organ"] {
+    sample.instruments.insert(id, Instrument { name: "Large" })
+  }
+
   for id in ["bolero", "pavane"] { sample.pieces.insert(id, a_piece) }
   sample.entries.insert(("bolero", "harps"), entry_by("ann", 1))
   sample.programs.insert("gala", program_of("pavane"))
+  sample.halls.insert("abbey", hall_lending("organ"))
   sample
 }
 
@@ -37,6 +41,10 @@ fn program_of(piece_id: Str) -> Program {
   }
 }
 
+fn hall_lending(instrument_id: Str) -> Hall {
+  Hall { details: HallDetails { name: "A hall", instruments: [InstrumentLoan { instrument_id }] } }
+}
+
 fn is_allowed(user_id: Str, make_edit: fn(edit State)) -> Bool {
   role: Role = if user_id == "sam" { :stage_manager } else { :player }
   before = sample_state()
@@ -56,6 +64,11 @@ test "only a stage manager changes sections, pieces and programs" {
   expect is_allowed(user, db => db.sections.put("horns", section_led_by(user))) == (user == "sam")
   expect is_allowed(user, db => db.pieces.put("valse", a_piece)) == (user == "sam")
   expect is_allowed(user, db => db.programs.remove("gala")) == (user == "sam")
+}
+
+test "only a stage manager changes halls" {
+  user = each("ann", "pat", "sam")
+  expect is_allowed(user, db => db.halls.put("abbey", hall_lending("gong"))) == (user == "sam")
 }
 
 test "a leader may add an instrument, and only a stage manager does more" {
@@ -84,12 +97,13 @@ test "nothing new refers to what isn't there" {
     db => db.entries.put(("bolero", "harps"), entry_by("ann", 1, "lyre")),
   )
   expect not is_allowed("sam", db => db.programs.put("gala", program_of("valse")))
+  expect not is_allowed("sam", db => db.halls.put("abbey", hall_lending("lyre")))
 }
 
 test "nothing that's in use is removed" {
   expect not is_allowed("sam", db => db.pieces.remove(each("bolero", "pavane")))
   expect not is_allowed("sam", db => db.sections.remove("harps"))
-  expect not is_allowed("sam", db => db.instruments.remove("harp"))
+  expect not is_allowed("sam", db => db.instruments.remove(each("harp", "organ")))
 }
 
 test "an entry can go along with its piece or its section" {

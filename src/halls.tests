@@ -1,0 +1,89 @@
+import tasks
+import server/scenarios
+import ./circuit { lending, new_circuit }
+import ./main { play }
+import ./people { invited }
+import ./instruments
+
+with scenarios
+
+test "halls are listed by name with what they lend, and no two share a name" {
+  play(() => {
+    it = new_circuit()
+    expect it.sam.send(Server.halls.add(HallDetails { name: " town  HALL" })) fails e
+      and e.message == "There's already a hall called Town Hall."
+    expect it.change_hall(it.abbey, was => HallDetails { ..was, name: "TOWN hall " }) fails e
+      and e.message == "There's already a hall called Town Hall."
+    it.change_hall(it.abbey, was => HallDetails { ..was, name: "abbey", benches: 999 })
+    expect it.bo.send(Server.halls.list()).map(hall => {
+      Text("{hall.details.name}: {hall.loads.map(load => load.text).join(", ")}")
+    })
+      == [
+        "abbey: 4 chairs, 2 high stools, 999 benches, 10 stands",
+        "Town Hall: 20 chairs, 5 stands, 1 × Piano",
+      ]
+  })
+}
+
+test "an instrument stays while a hall lends it" {
+  play(() => {
+    it = new_circuit()
+    harp = it.sam.send(Server.instruments.add("Harp"))
+    it.change_hall(it.abbey, was => HallDetails { ..was, instruments: lending(harp, 1) })
+    expect it.remove_instrument(harp) fails e
+      and e.message == "Harp can't be removed while it's lent by Abbey."
+    it.change_hall(it.abbey, was => HallDetails { ..was, instruments: lending(harp, 0) })
+    it.remove_instrument(harp)
+    expect it.hall(it.abbey).details.instruments.is_empty()
+  })
+}
+
+test "a hall can't lend an instrument that's gone, or list one twice" {
+  play(() => {
+    it = new_circuit()
+    (instruments, message) = each(
+      (lending("gone", 1), "One of those instruments has been taken off the orchestra's list."),
+      (lending(it.piano, 1) + lending(it.piano, 2), "Piano is listed twice."),
+    )
+    expect it.sam.send(Server.halls.add(HallDetails { name: "Barn", instruments })) fails e
+      and e.message == message
+  })
+}
+
+test "a hall isn't saved or removed from a screen that's behind, and a form doesn't bring one back" {
+  play(() => {
+    it = new_circuit()
+    shown = it.hall(it.town_hall)
+    it.change_hall(it.town_hall, was => HallDetails { ..was, chairs: 16 })
+    change = Edit.of(shown.details, HallDetails { ..shown.details, stands: 6 })
+    expect it.sam.send(Server.halls.update(it.town_hall, change)) fails e
+      and e.code == "changed_elsewhere"
+    expect it.sam.send(Server.halls.remove(Seen.of(shown))) fails e
+      and e.code == "changed_elsewhere"
+    expect it.hall(it.town_hall).details == HallDetails { ..shown.details, chairs: 16 }
+
+    barn = HallDetails { name: "Barn" }
+    id = it.sam.send(Server.halls.add(barn))
+    it.remove_hall(id)
+    expect it.sam.send(Server.halls.update(id, Edit.of(barn, barn))) fails e
+      and e.kind is :not_found
+  })
+}
+
+test "of two stage managers who save one hall at once, one is saved and the other is told" {
+  play(() => {
+    it = new_circuit()
+    managers = [copy it.sam, invited("di", :stage_manager).0]
+    was = it.hall(it.town_hall).details
+    typed = [HallDetails { ..was, chairs: 16 }, HallDetails { ..was, stands: 6 }]
+    simulate(only: [], () => {
+      replies = tasks.map_index(2, i => {
+        managers[i].post_call(Server.halls.update(it.town_hall, Edit.of(was, typed[i])))
+      })
+
+      winner = replies.find_where(reply => reply.status() == 200) else panic("neither was saved")
+      expect replies[1 - winner].contains("changed_elsewhere")
+      expect it.hall(it.town_hall).details == typed[winner]
+    })
+  })
+}
