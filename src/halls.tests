@@ -1,4 +1,5 @@
 import tasks
+import test_tabs { css, role }
 import server/scenarios
 import ./circuit { lending, new_circuit }
 import ./main { play }
@@ -85,5 +86,60 @@ test "of two stage managers who save one hall at once, one is saved and the othe
       expect replies[1 - winner].contains("changed_elsewhere")
       expect it.hall(it.town_hall).details == typed[winner]
     })
+  })
+}
+
+test "a stage manager adds a hall, corrects it and removes it" with test_tabs {
+  play(() => {
+    (sam, _) = invited("sam", :stage_manager)
+    _ = sam.send(Server.instruments.add("Harp"))
+    tab = sam.open_tab("/")
+    tab.click("Halls")
+    tab.click("New hall")
+    tab.type("Name", "é".repeat(121))
+    tab.type("Chairs", "1000")
+    tab.click("Save")
+    expect tab.is_visible("Enter a name of up to 120 characters.")
+    expect tab.is_visible("Enter a number from 0 to 999.")
+
+    tab.type("Name", "Barn")
+    for i, field in ["Chairs", "High stools", "Benches", "Stands"] { tab.type(field, "{999 - i}") }
+    tab.type("Large instruments", "har")
+    tab.press_in("Name", "enter")  // The open list covers Save.
+    expect tab.is_visible("Pick that instrument from the list, or delete it.")
+    tab.type("Large instruments", "harp")
+    tab.click(role(:option, "Harp"))
+    tab.type("How many: Harp", "999")
+    tab.click("Save")
+    expect tab.texts(css(".halls .muted"))
+      == ["999 chairs, 998 high stools, 997 benches, 996 stands, 999 × Harp"]
+
+    tab.click("Edit Barn")
+    for field in ["Chairs", "High stools", "Benches", "Stands", "How many: Harp"] {
+      tab.type(field, "0")
+    }
+
+    tab.click("Save")
+    expect tab.texts(css(".halls .muted")) == ["Lends nothing"]
+    tab.click("Remove Barn")
+    tab.click("Remove")
+    expect tab.is_visible("There are no halls yet.")
+  })
+}
+
+test "a leader reads the halls, and changes none" with test_tabs {
+  play(() => {
+    it = new_circuit()
+    tab = it.bo.open_tab("/halls")
+    expect tab.texts(css(".halls strong")) == ["Abbey", "Town Hall"]
+    expect tab.count(css("main button")) == 0
+
+    (abbey, barn) = (it.hall(it.abbey), HallDetails { name: "Barn" })
+    replies = [
+      it.bo.post_call(Server.halls.add(barn)),
+      it.bo.post_call(Server.halls.update(it.abbey, Edit.of(abbey.details, barn))),
+      it.bo.post_call(Server.halls.remove(Seen.of(abbey))),
+    ]
+    expect replies.all(reply => reply.status() == 403)
   })
 }

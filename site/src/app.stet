@@ -4,6 +4,7 @@ import calls { CallError }
 import site
 import ./layout { Foyer, Layout }
 import ./account_screen
+import ./halls_screen
 import ./my_entries_screen
 import ./orchestra_screen
 import ./people_screen

@@ -69,6 +69,7 @@ view Navigation(me: Me, blank_count: Int) {
     }
     <NavLink href="/pieces" area="pieces"><Icon name={icons.library}/>"Repertoire"</NavLink>
     <NavLink href="/orchestra" area="orchestra"><Icon name={icons.armchair}/>"Orchestra"</NavLink>
+    <NavLink href="/halls" area="halls"><Icon name={icons.landmark}/>"Halls"</NavLink>
     if me.is_manager {
       <NavLink href="/people" area="people"><Icon name={icons.users}/>"People"</NavLink>
     }

@@ -1,0 +1,77 @@
+// The dialogs in which a stage manager adds a hall, or changes one.
+import editing { Draft }
+import ../../share/needs { Seat }
+import ../../src/halls { HallDetails, InstrumentLoan, ListedHall }
+import ../../src/instruments
+import ./instrument_picker { ChosenInstrument, InstrumentPicker, check_none_is_half_entered }
+import ./layout { Field }
+import ./parts { FormDialog, SaveOrCancel }
+
+pub view NewHallDialog(on.close) {
+  var draft = Draft<HallDetails>.blank()
+  var typed_instrument = ""
+
+  <FormDialog title="New hall" on.close={on.close()}>
+    <form
+      edits={edit @draft}
+      key="new"
+      on.submit={
+        check_none_is_half_entered(@typed_instrument)
+        _ = await Server.halls.add(form)
+        on.close()
+      }
+    >
+      <HallFields hall={edit @draft} typed_instrument={edit @typed_instrument}/>
+      <SaveOrCancel on.cancel={on.close()}/>
+    </form>
+  </FormDialog>
+}
+
+pub view HallDialog(hall: ListedHall, on.close) {
+  var draft = Draft.of(hall.details)
+  var typed_instrument = ""
+
+  <FormDialog title="Edit hall" on.close={on.close()}>
+    <form
+      edits={edit @draft}
+      key={hall.id}
+      on.submit={
+        check_none_is_half_entered(@typed_instrument)
+        await Server.halls.update(hall.id, form)
+        on.close()
+      }
+    >
+      <HallFields hall={edit @draft} typed_instrument={edit @typed_instrument}/>
+      <SaveOrCancel on.cancel={on.close()}/>
+    </form>
+  </FormDialog>
+}
+
+view HallFields(edit hall: Draft<HallDetails>, edit typed_instrument: Text) {
+  live loaded = Server.instruments.list()
+  live listed = @loaded else []
+
+  <Field label="Name" value={edit @hall.name} required autofocus autocomplete="off"/>
+  <h3>"What it lends"</h3>
+  <div class="field-row">
+    <Field label={Seat.chair.label} value={edit @hall.chairs} inputmode="numeric"/>
+    <Field label={Seat.stool.label} value={edit @hall.stools} inputmode="numeric"/>
+    <Field label={Seat.bench.label} value={edit @hall.benches} inputmode="numeric"/>
+    <Field label="Stands" value={edit @hall.stands} inputmode="numeric"/>
+  </div>
+  <InstrumentPicker
+    listed={@listed}
+    chosen_ids={@hall.instruments.map(loan => Text(loan.instrument_id.text()))}
+    typed={edit @typed_instrument}
+    on.pick={@hall.instruments.push(Draft.of(InstrumentLoan { instrument_id: value }))}
+  >
+    for i, loan in @hall.instruments {
+      <ChosenInstrument
+        listed={@listed}
+        instrument_id={loan.instrument_id.text()}
+        value={edit @hall.instruments[i].count}
+        on.remove={_ = @hall.instruments.remove(i)}
+      />
+    }
+  </InstrumentPicker>
+}
