@@ -7,6 +7,7 @@ import ./halls { HallDetails, InstrumentLoan, ListedHall }
 import ./instruments
 import ./people { invited }
 import ./pieces { PieceDetails }
+import ./programs { ProgramDetails }
 import ./running_order { program_of }
 import ./sections { SectionDetails, details_of }
 
@@ -25,7 +26,7 @@ pub data Circuit {
   york: Text,
 }
 
-// Leeds plays both pieces, and York plays Overture.
+// Leeds plays both pieces in Town Hall, and York plays Overture in Abbey.
 //
 //                      Chairs  Stools  Benches  Stands  Piano
 //     Overture needs       12                        7
@@ -60,7 +61,10 @@ pub fn new_circuit() -> Circuit {
     sam.send(Server.halls.add(HallDetails { name: "Abbey", chairs: 4, stools: 2, stands: 10 }))
   leeds = program_of(sam, [overture, concerto], "Leeds")
   york = program_of(sam, [overture], "York")
-  Circuit { sam, bo, horns, piano, overture, concerto, town_hall, abbey, leeds, york }
+  it = Circuit { sam, bo, horns, piano, overture, concerto, town_hall, abbey, leeds, york }
+  it.set_hall(it.leeds, it.town_hall)
+  it.set_hall(it.york, it.abbey)
+  it
 }
 
 fn add_piece(manager: TestClient, title: Str) -> Text {
@@ -80,6 +84,11 @@ pub fn Circuit.hall(self, id: Str) -> ListedHall {
 pub fn Circuit.change_hall(self, id: Str, changed: fn(HallDetails) -> HallDetails) {
   was = @hall(id).details
   _ = @sam.send(Server.halls.update(id, Edit.of(was, changed(was))))
+}
+
+pub fn Circuit.set_hall(self, program_id: Str, hall_id: Text?) {
+  was = @sam.send(Server.programs.one(program_id)).outline.details
+  _ = @sam.send(Server.programs.update(program_id, Edit.of(was, ProgramDetails { ..was, hall_id })))
 }
 
 pub fn Circuit.remove_hall(self, id: Str) { @sam.send(Server.halls.remove(Seen.of(@hall(id)))) }

@@ -4,15 +4,15 @@ import ./access
 import ./facts
 import ./lineup { Line }
 import ./pieces { PieceDetails }
-import ./programs { ProgramDetails }
+import ./programs { Billing }
 import ./state { State }
 
 // One of the user's sections in one piece. `concerts` are the programs that have it, by date.
-pub data Duty { piece_id: Text, piece: PieceDetails, line: Line, concerts: List<ProgramDetails> }
+pub data Duty { piece_id: Text, piece: PieceDetails, line: Line, concerts: List<Billing> }
 
 export query mine(user: User, db: State) -> List<Duty> {
   section_ids = access.led_section_ids(db, user)
-  concerts = programs.by_date(db).map(((_, program)) => program)
+  concerts = programs.by_date(db).map(((_, program)) => (program, programs.billing(db, program)))
   var duties = List<Duty>()
   for (piece_id, piece) in pieces.by_composer(db) {
     for section_id in section_ids {
@@ -20,7 +20,9 @@ export query mine(user: User, db: State) -> List<Duty> {
         piece_id,
         piece: piece.details,
         line: lineup.line_of(db, piece_id, section_id, access.section(db, section_id)),
-        concerts: concerts.filter(it => it.plays(piece_id)).map(it => it.details),
+        concerts: concerts
+          .filter(((program, _)) => program.plays(piece_id))
+          .map(((_, billing)) => billing),
       })
     }
   }

@@ -1,6 +1,6 @@
 // What the saved rows say, in the brief's words, for the claims on what the screens are sent. It's
 // never built, and reads the tables itself, so that it doesn't share a slip with the code.
-import ./rows { Piece, Program, Section }
+import ./rows { Billing, Hall, Piece, Program, Section }
 import ./staging { Item, Part, needed_by }
 import ./state { State }
 
@@ -93,4 +93,19 @@ pub spec fn names_the_blanks(db: State, piece_ids: [Text], names: [Text]) -> Boo
         and any piece_id in piece_ids { is_blank(db, piece_id, section_id) }
     }
   }
+}
+
+pub spec fn hall_of(db: State, program: Program) -> Hall? {
+  db.halls.row(try program.details.hall_id)
+}
+
+// A hall's name takes the place of a typed venue.
+pub spec fn billing(db: State, program: Program) -> Billing {
+  venue: Text = if hall_of(db, program) is some(hall) {
+    hall.details.name
+  } else {
+    program.details.venue
+  }
+
+  Billing { title: program.details.title, venue, date: program.details.date }
 }

@@ -5,7 +5,7 @@ import server/backend { Staff, Tx, User }
 import ./access
 import ./lineup { Load }
 import ./naming
-import ./rows { Hall }
+import ./rows { Hall, Program }
 import ./staging { Counts }
 import ./state { State }
 
@@ -42,7 +42,18 @@ export mutation remove(_: Staff, edit db: State, seen: Seen<ListedHall>) {
   id = seen.value.id
   hall = access.hall(db, id)
   seen.check_unchanged(listed(db, id, hall))
+  concerts = db.programs.all().values().filter(program => program.details.hall_id == id)
+  if not concerts.is_empty() {
+    booked = naming.some_of(concerts.map(program => program.details.mention()))
+    fail calls.invalid("{hall.details.name} can't be removed while it's the hall for {booked}.")
+  }
+
   db.halls.remove(id)
+}
+
+pub fn of_program(db: State, program: Program) -> Hall? {
+  id = try program.details.hall_id
+  some(db.halls.get(id) else panic("a hall isn't removed while a program has it"))
 }
 
 fn listed(db: State, id: Str, hall: Hall) -> ListedHall {

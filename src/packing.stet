@@ -4,7 +4,7 @@ import ./access
 import ./facts
 import ./lineup { Load }
 import ./programs
-import ./rows { PieceDetails, Program, ProgramDetails }
+import ./rows { Billing, PieceDetails, Program }
 import ./sections
 import ./staging { Counts, Item, Setup, count_of }
 import ./state { State }
@@ -12,7 +12,7 @@ import ./state { State }
 part proofs/packing
 
 // A piece of a program, or a concert of a tour. Each gets a column.
-pub type Subject = piece(PieceDetails) | concert(ProgramDetails)
+pub type Subject = piece(PieceDetails) | concert(Billing)
 pub data Source { subject: Subject, is_finished: Bool }
 
 // `load` is what to pack, and `needed` has a count for each source.
@@ -23,7 +23,7 @@ pub data PackingLine { load: Load, needed: List<Int>, loaded: Int }
 pub data PackingList {
   sources: List<Source>,
   lines: List<PackingLine>,
-  without_pieces: List<ProgramDetails>,
+  without_pieces: List<Billing>,
   waiting_for: List<Text>,
   has_sections: Bool,
   is_finished: Bool,
@@ -49,9 +49,9 @@ spec fn says_if_final(db: State, program_ids: [Text], list: PackingList) -> Bool
       == (facts.are_filled_in(db, facts.toured(db, program_ids))
         and every id in program_ids { not facts.lacks_pieces(db, id) })
     and list.has_sections == (db.sections.entries().size > 0)
-    and every details: ProgramDetails {
-      list.without_pieces.has(details) == any id in program_ids {
-        facts.lacks_pieces(db, id) and db.programs.row(id)?.details == details
+    and every billing: Billing {
+      list.without_pieces.has(billing) == any id in program_ids {
+        facts.lacks_pieces(db, id) and concert_at(db, id) == Subject.concert(billing)
       }
     }
 }
@@ -93,7 +93,7 @@ spec fn piece_at(db: State, id: Text) -> Subject? {
 }
 
 spec fn concert_at(db: State, id: Text) -> Subject? {
-  db.programs.row(id).map(program => Subject.concert(program.details))
+  db.programs.row(id).map(program => Subject.concert(facts.billing(db, program)))
 }
 
 // Whatever is on the truck stays on the list, with the count that was ticked.
@@ -160,7 +160,7 @@ export query of_tour(_user: User, db: State, program_ids: List<Text>) -> Packing
   on_tour = concerts.map(((_, program)) => program)
   setups = on_tour.map(program => whole_concert(db, program))
   sources = List.filled_by(setups.size, i => Source {
-    subject: :concert(on_tour[i].details),
+    subject: :concert(programs.billing(db, on_tour[i])),
     is_finished: on_tour[i].has_pieces()
       and lineup.is_finished(db, setups[i].blank_section_ids.size),
   })
@@ -280,7 +280,8 @@ fn list_for(
     any load in to_pack { load.item == item }
   }
 
-  without_pieces = concerts.filter(concert => not concert.has_pieces()).map(it => it.details)
+  without_pieces =
+    concerts.filter(concert => not concert.has_pieces()).map(it => programs.billing(db, it))
   PackingList {
     sources,
     lines: to_pack.map(load => PackingLine {

@@ -3,14 +3,16 @@ import calls { Edit, Seen }
 import server/backend { Staff, Tx, User }
 import ./access
 import ./facts
+import ./halls
 import ./pieces { ListedPiece }
 import ./rows { Program, Slot }
 import ./state { State }
 
 pub type ProgramDetails = rows.ProgramDetails
+pub type Billing = rows.Billing
 
 // What a stage manager has made of a program, and so what they decide on when they remove it.
-pub data Outline { id: Text, details: ProgramDetails, slot_ids: List<Text> }
+pub data Outline { id: Text, details: ProgramDetails, billing: Billing, slot_ids: List<Text> }
 
 // `piece` is none for an intermission.
 pub data ListedSlot { key id: Text, piece: ListedPiece? }
@@ -69,6 +71,7 @@ export mutation add(
       }
   }
 
+  if details.hall_id is some(hall_id) { _ = access.hall(db, hall_id) }
   var slots = List<Slot>()
   if same_as is some(other_id) { slots = access.program(db, other_id).slots }
   id = tx.new_id()
@@ -94,6 +97,7 @@ export mutation update(
 
   program = access.program(db, id)
   details = change.over(program.details)
+  if details.hall_id is some(hall_id) { _ = access.hall(db, hall_id) }
   db.programs.put(id, Program { ..program, details })
   details
 }
@@ -110,7 +114,7 @@ export mutation remove(_: Staff, edit db: State, seen: Seen<Outline>) {
   }
 
   id = seen.value.id
-  seen.check_unchanged(outline(id, access.program(db, id)))
+  seen.check_unchanged(outline(db, id, access.program(db, id)))
   db.programs.remove(id)
 }
 
@@ -126,8 +130,21 @@ pub fn by_date(db: State) -> List<(Text, Program)> {
   })
 }
 
-fn outline(id: Str, program: Program) -> Outline {
-  Outline { id, details: program.details, slot_ids: program.slots.map(slot => slot.id) }
+pub fn billing(db: State, program: Program) -> Billing {
+  claim result == facts.billing(db, program)
+
+  var venue: Text = program.details.venue
+  if halls.of_program(db, program) is some(hall) { venue = hall.details.name }
+  Billing { title: program.details.title, venue, date: program.details.date }
+}
+
+fn outline(db: State, id: Str, program: Program) -> Outline {
+  Outline {
+    id,
+    details: program.details,
+    billing: billing(db, program),
+    slot_ids: program.slots.map(slot => slot.id),
+  }
 }
 
 fn listed(db: State, id: Str, program: Program) -> ListedProgram {
@@ -136,7 +153,7 @@ fn listed(db: State, id: Str, program: Program) -> ListedProgram {
   }
 
   ListedProgram {
-    outline: outline(id, program),
+    outline: outline(db, id, program),
     slots: program.slots.map(slot => match slot.feature {
       :piece(piece_id) => ListedSlot { id: slot.id, piece: pieces.with_id(db, piece_id) }
       :intermission => ListedSlot { id: slot.id, piece: none }

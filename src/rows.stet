@@ -66,7 +66,16 @@ pub type Feature = piece(id: Text) | intermission
 // A place in a running order. It has an id of its own, since an encore may repeat a piece.
 pub data Slot { id: Text, feature: Feature }
 
-pub data ProgramDetails { title: Title, venue: Venue = "", date: time.Date? = none }
+// `venue` is what was typed, and is only shown while there's no hall.
+pub data ProgramDetails {
+  title: Title,
+  venue: Venue = "",
+  date: time.Date? = none,
+  hall_id: Text? = none,
+}
+
+// A concert as the screens name it. If it has a hall, `venue` is that hall's name.
+pub data Billing { title: Title, venue: Text, date: time.Date? }
 
 // For a message. It has the date, since a tour's concerts often share a title.
 pub fn ProgramDetails.mention(self) -> Text {

@@ -167,6 +167,13 @@ pub State is saved_state.Stored {
     )
     checks.guard_rule("a program's pieces exist", programs_are_sound)
 
+    halls_exist = programs.all_changes(before.programs, (_, _, program) => {
+      hall_id = program?.details.hall_id else return true
+      halls.has(hall_id)
+    })
+
+    checks.guard_rule("a program's hall exists", halls_exist)
+
     halls_are_sound = halls.all_changes(before.halls, (_, _, row) => {
       hall = row else return true
       hall.details.instruments.all(loan => instruments.has(loan.instrument_id))
@@ -186,6 +193,12 @@ pub State is saved_state.Stored {
     })
 
     checks.guard_rule("a section's entries go with it", sections_stay)
+
+    halls_stay = halls.all_changes(before.halls, (id, _, hall) => {
+      hall is not none or not programs.all().values().any(it => it.details.hall_id == id)
+    })
+
+    checks.guard_rule("a hall that's in use isn't removed", halls_stay)
 
     instruments_stay = instruments.all_changes(before.instruments, (id, _, instrument) => {
       instrument is not none

@@ -4,7 +4,7 @@ import ../share/needs { InstrumentNeed, Needs, Seating }
 import ./rows { HallDetails, InstrumentLoan, PieceDetails, ProgramDetails, SectionDetails, Slot }
 
 // Ann leads the harps, who have filled in Boléro, and Bo leads the horns. Pat leads nothing, and
-// Sam is the stage manager. The abbey lends an organ.
+// Sam is the stage manager. The gala is in the abbey, which lends an organ.
 fn sample_state() -> State {
   var sample = State {}
   sample.sections.insert("harps", section_led_by("ann"))
@@ -34,9 +34,9 @@ fn entry_by(author_id: Str, players: Int, instrument_id: Str = "harp") -> Entry 
   Entry { needs, author_id, saved_at: Moment.epoch() }
 }
 
-fn program_of(piece_id: Str) -> Program {
+fn program_of(piece_id: Str, hall_id: Str = "abbey") -> Program {
   Program {
-    details: ProgramDetails { title: "Gala" },
+    details: ProgramDetails { title: "Gala", hall_id },
     slots: [Slot { id: "1", feature: :piece(piece_id) }],
   }
 }
@@ -97,12 +97,14 @@ test "nothing new refers to what isn't there" {
     db => db.entries.put(("bolero", "harps"), entry_by("ann", 1, "lyre")),
   )
   expect not is_allowed("sam", db => db.programs.put("gala", program_of("valse")))
+  expect not is_allowed("sam", db => db.programs.put("gala", program_of("pavane", "barn")))
   expect not is_allowed("sam", db => db.halls.put("abbey", hall_lending("lyre")))
 }
 
 test "nothing that's in use is removed" {
   expect not is_allowed("sam", db => db.pieces.remove(each("bolero", "pavane")))
   expect not is_allowed("sam", db => db.sections.remove("harps"))
+  expect not is_allowed("sam", db => db.halls.remove("abbey"))
   expect not is_allowed("sam", db => db.instruments.remove(each("harp", "organ")))
 }
 

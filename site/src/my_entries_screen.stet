@@ -1,7 +1,7 @@
 // A leader's entries, beginning with the blanks that the next concert is waiting for.
 import text_search
 import ../../src/duties { Duty }
-import ../../src/programs { ProgramDetails }
+import ../../src/programs { Billing }
 import ./entry_form { EntryDialog }
 import ./entry_parts { EntryButtons, EntrySummary, PlayerCount, Signature }
 import ./layout { Shell }
@@ -98,7 +98,7 @@ view DutyRow(duty: Duty, on.open) {
 fn id_of(duty: Duty) -> (Text, Text) { (duty.piece_id, duty.line.section_id) }
 fn subject(duty: Duty) -> Text { "{duty.line.section} in {duty.piece.title}" }
 
-fn next_concert(duty: Duty) -> ProgramDetails? {
+fn next_concert(duty: Duty) -> Billing? {
   duty.concerts.first_where(concert => not is_past(concert.date))
 }
 

@@ -7,7 +7,7 @@ import locale
 import extra/data_table { Column }
 import ../../src/packing { PackingLine, PackingList, Source }
 import ../../src/pieces { PieceDetails }
-import ../../src/programs { ProgramDetails }
+import ../../src/programs { Billing }
 import ./wording
 
 // A data table wants flat rows, so `position` leads back to the line.
@@ -75,7 +75,7 @@ fn piece_of(source: Source) -> PieceDetails? {
   if source.subject is :piece(piece) { piece } else { none }
 }
 
-fn concert_of(source: Source) -> ProgramDetails? {
+fn concert_of(source: Source) -> Billing? {
   if source.subject is :concert(concert) { concert } else { none }
 }
 

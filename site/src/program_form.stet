@@ -1,12 +1,13 @@
 // The dialogs in which a stage manager adds a program, or changes its heading.
 import editing { Draft }
 import router
+import ../../src/halls { ListedHall }
 import ../../src/programs { Outline, ProgramDetails }
 import ./layout { Field }
 import ./parts { FormDialog, SaveOrCancel }
 import ./wording
 
-pub view NewProgramDialog(others: List<Outline>, on.close) {
+pub view NewProgramDialog(others: List<Outline>, all_halls: List<ListedHall>, on.close) {
   var draft = Draft<ProgramDetails>.blank()
 
   <FormDialog title="New program" on.close={on.close()}>
@@ -18,14 +19,14 @@ pub view NewProgramDialog(others: List<Outline>, on.close) {
         router.push("/programs/{id}")
       }
     >
-      <ProgramFields program={edit @draft}/>
+      <ProgramFields program={edit @draft} all_halls={all_halls}/>
       if not others.is_empty() {
         <label>
           "Copy the running order from"
           <select name="same_as">
             <option value="">"Nowhere, start empty"</option>
             for other in others key other.id {
-              <option value={other.id}>{wording.program_label(other.details)}</option>
+              <option value={other.id}>{wording.program_label(other.billing)}</option>
             }
           </select>
         </label>
@@ -35,7 +36,7 @@ pub view NewProgramDialog(others: List<Outline>, on.close) {
   </FormDialog>
 }
 
-pub view ProgramDialog(program: Outline, on.close) {
+pub view ProgramDialog(program: Outline, all_halls: List<ListedHall>, on.close) {
   var draft = Draft.of(program.details)
 
   <FormDialog title="Edit program" on.close={on.close()}>
@@ -47,16 +48,25 @@ pub view ProgramDialog(program: Outline, on.close) {
         on.close()
       }
     >
-      <ProgramFields program={edit @draft}/>
+      <ProgramFields program={edit @draft} all_halls={all_halls}/>
       <SaveOrCancel on.cancel={on.close()}/>
     </form>
   </FormDialog>
 }
 
-view ProgramFields(edit program: Draft<ProgramDetails>) {
+view ProgramFields(edit program: Draft<ProgramDetails>, all_halls: List<ListedHall>) {
   <Field label="Title" value={edit @program.title} required autofocus autocomplete="off"/>
   <div class="field-row">
-    <Field label="Venue" value={edit @program.venue} placeholder="Optional" autocomplete="off"/>
+    <label>
+      "Hall"
+      <select value={edit @program.hall_id}>
+        <option value="">"No hall"</option>
+        for hall in all_halls { <option value={hall.id}>{hall.details.name}</option> }
+      </select>
+    </label>
     <Field label="Date" type="date" value={edit @program.date}/>
   </div>
+  if @program.hall_id.text().is_empty() {
+    <Field label="Venue" value={edit @program.venue} placeholder="Optional" autocomplete="off"/>
+  }
 }

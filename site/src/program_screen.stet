@@ -5,6 +5,7 @@ import widgets/dialog
 import widgets/tabs
 import ../../src/account
 import ../../src/cue_sheet
+import ../../src/halls { ListedHall }
 import ../../src/packing
 import ../../src/programs { ListedSlot, Outline }
 import ./cue_list { CueList }
@@ -29,9 +30,10 @@ view ProgramScreen(id: Text, edit show: Pane = :changeovers) at "/programs/{id}"
   live program = await Server.programs.one(id)
   live sheet = await Server.cue_sheet.of_program(id)
   live list = await Server.packing.of_program(id)
+  live all_halls = await Server.halls.list()
 
   <title>{@program.outline.details.title}</title>
-  <ProgramHeader program={@program.outline} may_edit={@me.is_manager}/>
+  <ProgramHeader program={@program.outline} all_halls={@all_halls} may_edit={@me.is_manager}/>
   if is_past(@program.outline.details.date) {
     <p class="alert">"This concert is over. Its figures follow the entries as they are today."</p>
   }
@@ -73,7 +75,7 @@ fn playing_time(slots: [ListedSlot]) -> Text {
   "{wording.figure(lengths.sum(minutes => Int(minutes)), lengths.size == played.size)} min"
 }
 
-view ProgramHeader(program: Outline, may_edit: Bool) {
+view ProgramHeader(program: Outline, all_halls: List<ListedHall>, may_edit: Bool) {
   live title = program.details.title
   live decision = calls.deciding_on(program)
   var is_editing = false
@@ -94,13 +96,13 @@ view ProgramHeader(program: Outline, may_edit: Bool) {
   }
 
   <header>
-    <hgroup><h1>{@title}</h1><p>{wording.when_and_where(program.details)}</p></hgroup>
+    <hgroup><h1>{@title}</h1><p>{wording.when_and_where(program.billing)}</p></hgroup>
     <PrintButton/>
     if may_edit {
       <EditOrRemove name="this program" on.change={@is_editing = true} on.remove={remove()}/>
     }
   </header>
   if @is_editing {
-    <ProgramDialog program={program} on.close={@is_editing = false}/>
+    <ProgramDialog program={program} all_halls={all_halls} on.close={@is_editing = false}/>
   }
 }

@@ -1,6 +1,7 @@
 // The first screen, which has the concerts to come and then those that are over.
 import icons { Icon }
 import ../../src/account
+import ../../src/halls
 import ../../src/programs { ListedProgram }
 import ./layout { Shell }
 import ./parts { Completeness }
@@ -11,6 +12,7 @@ import ./wording
 view ProgramsScreen() at "/" in Shell {
   live me = await Server.account.me()
   live listed = await Server.programs.list()
+  live all_halls = await Server.halls.list()
   live coming = @listed.filter(program => not is_past(program.outline.details.date))
   live past = @listed.filter(program => is_past(program.outline.details.date)).reversed()
   var is_adding = false
@@ -33,6 +35,7 @@ view ProgramsScreen() at "/" in Shell {
   if @is_adding {
     <NewProgramDialog
       others={@listed.map(program => program.outline)}
+      all_halls={@all_halls}
       on.close={@is_adding = false}
     />
   }
@@ -66,13 +69,13 @@ view NoConcerts(is_first_visit: Bool) {
 
 // A program, laid out as it would be on a poster.
 view Bill(program: ListedProgram) {
-  live details = program.outline.details
+  live billing = program.outline.billing
   live played = program.slots.filter_map(slot => slot.piece)
 
   <li class="card bill">
     <hgroup>
-      <h2><a href="/programs/{program.outline.id}">{@details.title}</a></h2>
-      <p>{wording.when_and_where(@details)}</p>
+      <h2><a href="/programs/{program.outline.id}">{@billing.title}</a></h2>
+      <p>{wording.when_and_where(@billing)}</p>
     </hgroup>
     <ol>
       for slot in program.slots {

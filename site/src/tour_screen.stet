@@ -15,7 +15,7 @@ view TourScreen(edit concerts: Text = "") at "/tour" in Shell {
   live list = await Server.packing.of_tour(ids_in(@concerts))
   live options = @listed.map(program => Option {
     value: program.outline.id,
-    label: wording.program_label(program.outline.details),
+    label: wording.program_label(program.outline.billing),
   })
 
   var typed = ""

@@ -3,7 +3,7 @@ import locale
 import text_search
 import ../../src/lineup { Load }
 import ../../src/pieces { PieceDetails }
-import ../../src/programs { ProgramDetails }
+import ../../src/programs { Billing }
 
 pub fn byline(piece: PieceDetails) -> Text {
   if piece.minutes is some(minutes) {
@@ -36,15 +36,13 @@ pub fn loads(listed: [Load]) -> Text {
   if listed.is_empty() { "Nothing to set out" } else { listed.map(load => load.text).join(", ") }
 }
 
-pub fn when_and_where(program: ProgramDetails) -> Text {
+pub fn when_and_where(program: Billing) -> Text {
   day = if program.date is some(date) { locale.date(date) } else { "No date yet" }
   if program.venue.is_blank() { day } else { "{day} · {program.venue}" }
 }
 
 // A tour's concerts often share a title.
-pub fn program_label(program: ProgramDetails) -> Text {
-  "{program.title} ({when_and_where(program)})"
-}
+pub fn program_label(program: Billing) -> Text { "{program.title} ({when_and_where(program)})" }
 
 // These two give just the title, unless another of those that are shown has it too.
 pub fn piece_heading(piece: PieceDetails, shown: [PieceDetails]) -> Text {
@@ -52,7 +50,7 @@ pub fn piece_heading(piece: PieceDetails, shown: [PieceDetails]) -> Text {
   if is_shared { "{piece.title} ({piece.composer})" } else { "{piece.title}" }
 }
 
-pub fn program_heading(program: ProgramDetails, shown: [ProgramDetails]) -> Text {
+pub fn program_heading(program: Billing, shown: [Billing]) -> Text {
   is_shared = shown.count(other => text_search.equals_no_case(other.title, program.title)) > 1
   if is_shared { program_label(program) } else { "{program.title}" }
 }

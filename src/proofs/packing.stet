@@ -39,9 +39,10 @@ spec fn waits_for(db: State, concerts: [Program], setups: [Setup], list: Packing
   list.has_sections == (db.sections.entries().size > 0)
     and list.is_finished
       == (have_no_blanks(db, setups) and every concert in concerts { concert.has_pieces() })
-    and every details: ProgramDetails {
-      list.without_pieces.has(details)
-        == any concert in concerts { not concert.has_pieces() and concert.details == details }
+    and every billing: Billing {
+      list.without_pieces.has(billing) == any concert in concerts {
+        not concert.has_pieces() and facts.billing(db, concert) == billing
+      }
     }
 }
 

@@ -1,0 +1,98 @@
+// A program's venue is its hall's name, or else what was typed.
+import calls { Edit, Seen }
+import tasks
+import test_tabs { css }
+import server/scenarios
+import ./circuit { new_circuit }
+import ./company { saved_needs }
+import ./entries
+import ./halls { HallDetails }
+import ./main { play }
+import ./people { invited }
+import ./programs { ProgramDetails }
+
+with scenarios
+
+test "a hall takes the place of a typed venue, until it's taken away" with test_tabs {
+  play(() => {
+    tab = new_circuit().sam.open_tab("/")
+    tab.click("New program")
+    tab.type("Title", "Hull")
+    tab.type("Venue", "The Docks")
+    tab.type("Hall", "Abbey")
+    expect not tab.is_visible("Venue")
+    tab.click("Save")
+    expect tab.is_visible("No date yet · Abbey")
+
+    tab.click("Edit this program")
+    tab.type("Hall", "No hall")
+    tab.click("Save")
+    expect tab.is_visible("No date yet · The Docks")
+  })
+}
+
+test "a hall's new name is its concerts' venue everywhere" with test_tabs {
+  play(() => {
+    it = new_circuit()
+    again = it.sam.send(
+      Server.programs.add(ProgramDetails { title: "York", hall_id: it.town_hall }, none)
+    )
+    seen = Seen.of(saved_needs(it.bo, it.overture, it.horns))
+    it.bo.send(Server.entries.clear(it.overture, it.horns, seen))
+    it.change_hall(it.abbey, was => HallDetails { ..was, name: "Minster" })
+    (york, other) = ("York (No date yet · Minster)", "York (No date yet · Town Hall)")
+
+    tab = it.sam.open_tab("/programs/{it.york}")
+    expect tab.is_visible("No date yet · Minster")
+    tab.visit("/tour?concerts={it.york},{again}")
+    expect tab.has_text(css(".multi-select"), york) and tab.texts(css("thead th")).has(york)
+    expect tab.has_text(css(".alert"), "{other} has no pieces yet.")
+    tab.visit("/")
+    expect tab.texts(css(".bill hgroup p"))[1] == "No date yet · Minster"
+    tab.click("New program")
+    tab.type("Copy the running order from", york)
+    expect it.bo.open_tab("/my-entries").is_visible("Needed for Leeds (No date yet · Town Hall)")
+  })
+}
+
+test "a hall stays while a program has it" with test_tabs {
+  play(() => {
+    it = new_circuit()
+    tab = it.sam.open_tab("/halls")
+    tab.click("Remove Abbey")
+    tab.click("Remove")
+    expect tab.screen().contains("Abbey can't be removed while it's the hall for “York”.")
+
+    it.set_hall(it.york, it.town_hall)
+    expect it.remove_hall(it.town_hall) fails e
+      and e.message == "Town Hall can't be removed while it's the hall for “Leeds” and “York”."
+    it.remove_hall(it.abbey)
+    expect it.set_hall(it.york, it.abbey) fails e and e.message == "That hall has been removed."
+    expect it.sam.send(
+      Server.programs.add(ProgramDetails { title: "Hull", hall_id: it.abbey }, none)
+    ) fails e and e.message == "That hall has been removed."
+  })
+}
+
+test "a hall that's booked and removed at once is either booked or removed" {
+  play(() => {
+    (it, (di, _)) = (new_circuit(), invited("di", :stage_manager))
+    barn = it.hall(di.send(Server.halls.add(HallDetails { name: "Barn" })))
+    was = di.send(Server.programs.one(it.york)).outline.details
+    change = Edit.of(was, ProgramDetails { ..was, hall_id: barn.id })
+    simulate(only: [], () => {
+      replies = tasks.map_index(2, i => if i == 0 {
+        it.sam.post_call(Server.halls.remove(Seen.of(barn)))
+      } else {
+        di.post_call(Server.programs.update(it.york, change))
+      })
+
+      venue = di.send(Server.programs.one(it.york)).outline.billing.venue
+      if replies[0].status() == 200 {
+        expect replies[1].status() == 404 and venue == "Abbey"
+      } else {
+        expect replies[0].contains("York") and replies[1].status() == 200 and venue == "Barn"
+      }
+    })
+  })
+}
