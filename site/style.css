@@ -104,7 +104,7 @@ nav .badge { background: var(--blank-fill); color: var(--blank); font-weight: 70
 /* Tables with a column for each piece */
 .explanation { justify-content: space-between }
 .matrix thead th, .matrix thead th * { white-space: normal; vertical-align: bottom }
-.to-pack { font-size: 1.15rem }
+.to-pack { font-size: 1.15rem; font-weight: 600 }
 .needed { color: var(--muted-foreground) }
 .needed.is-most { color: var(--primary-text); font-weight: 700 }
 .loaded { display: inline-flex; flex-wrap: wrap; align-items: center; gap: .25rem .5rem; vertical-align: middle }

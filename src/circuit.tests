@@ -1,8 +1,10 @@
 // An orchestra on the road, for the scenes about halls, marks and saved tours.
 import calls { Edit, Seen }
+import test_tabs { BrowserTab, css }
 import server/scenarios { TestClient }
 import ../share/needs { Needs, Seating }
-import ./company { fill_in, playing }
+import ./company { fill_in, playing, saved_needs }
+import ./entries
 import ./halls { HallDetails, InstrumentLoan, ListedHall }
 import ./instruments
 import ./people { invited }
@@ -91,10 +93,30 @@ pub fn Circuit.set_hall(self, program_id: Str, hall_id: Text?) {
   _ = @sam.send(Server.programs.update(program_id, Edit.of(was, ProgramDetails { ..was, hall_id })))
 }
 
+pub fn Circuit.clear_horns(self, piece_id: Str) {
+  @bo.send(Server.entries.clear(piece_id, @horns, Seen.of(saved_needs(@bo, piece_id, @horns))))
+}
+
 pub fn Circuit.remove_hall(self, id: Str) { @sam.send(Server.halls.remove(Seen.of(@hall(id)))) }
 
 pub fn Circuit.remove_instrument(self, id: Str) {
   listed =
     @sam.send(Server.instruments.list()).first_where(it => it.id == id) else panic("not listed")
   @sam.send(Server.instruments.remove(Seen.of(listed)))
+}
+
+// ## Reading a packing list
+
+pub fn list_of(program_id: Str) -> Text { "/programs/{program_id}?show=packing" }
+pub fn tour_of(program_ids: List<Text>) -> Text { "/tour?concerts={program_ids.join(",")}" }
+
+// Each item and its totals, as in "Chairs 12 4 8 Stands 7 7 0".
+pub fn totals_in(tab: BrowserTab) -> Text {
+  tab.texts(css(".item, .need, .from-hall, .to-pack")).join(" ")
+}
+
+pub fn spreadsheet_of(tab: BrowserTab) -> List<Text> {
+  tab.click("Spreadsheet")
+  file = tab.downloads().last() else panic("nothing was downloaded")
+  file.text().replace("\u{feff}", "").lines().map(line => Text(line))
 }

@@ -3,6 +3,7 @@ import calls { Seen }
 import test_tabs { BrowserTab, css }
 import server/scenarios { TestClient, becomes_true }
 import ../share/needs { Needs }
+import ./circuit { spreadsheet_of, tour_of }
 import ./company { fill_in }
 import ./main { play }
 import ./people { invited }
@@ -43,18 +44,10 @@ fn add_piece(manager: TestClient, title: Str) -> Text {
   manager.send(Server.pieces.add(PieceDetails { title, composer: "Holst", minutes: 9 }))
 }
 
-fn tour_of(program_ids: List<Text>) -> Text { "/tour?concerts={program_ids.join(",")}" }
-
 // Each line's count to pack, and then its count in each column.
 fn table_in(tab: BrowserTab) -> Text { tab.texts(css(".to-pack, .needed")).join(" ") }
 
 fn warnings_in(tab: BrowserTab) -> List<Text> { tab.texts(css(".alert.warning")) }
-
-fn spreadsheet_of(tab: BrowserTab) -> List<Text> {
-  tab.click("Spreadsheet")
-  file = tab.downloads().last() else panic("nothing was downloaded")
-  file.text().replace("\u{feff}", "").lines().map(line => Text(line))
-}
 
 const york_is_empty = "York has no pieces yet, so these counts may grow."
 

@@ -56,6 +56,12 @@ pub fn of_program(db: State, program: Program) -> Hall? {
   some(db.halls.get(id) else panic("a hall isn't removed while a program has it"))
 }
 
+// The most of each item that a concert may borrow.
+pub fn on_offer(db: State, program: Program) -> Counts {
+  hall = of_program(db, program) else return Map()
+  lent_by(hall.details)
+}
+
 fn listed(db: State, id: Str, hall: Hall) -> ListedHall {
   ListedHall { id, details: hall.details, loads: lineup.loads(db, lent_by(hall.details)) }
 }

@@ -2,6 +2,7 @@
 import server/backend { Staff, User }
 import ./access
 import ./facts
+import ./halls
 import ./lineup { Load }
 import ./programs
 import ./rows { Billing, PieceDetails, Program }
@@ -15,18 +16,40 @@ part proofs/packing
 pub type Subject = piece(PieceDetails) | concert(Billing)
 pub data Source { subject: Subject, is_finished: Bool }
 
-// `load` is what to pack, and `needed` has a count for each source.
-pub data PackingLine { load: Load, needed: List<Int>, loaded: Int }
+// Which figures a list has. A tour's concerts each borrow a different amount, so it has no one
+// count of what's from the hall.
+pub type Borrowing = nothing | at_a_concert | on_tour
+
+// The count is final on an unfinished list too, if no more could be borrowed.
+pub data FromHall { count: Int, is_final: Bool }
+
+// `load` is what to bring. `by_source` has what each piece needs, or what each concert must bring.
+pub data PackingLine {
+  load: Load,
+  need: Int,
+  from_hall: FromHall?,
+  by_source: List<Int>,
+  loaded: Int,
+}
 
 // The counts may grow until it's finished. That waits for the concerts that are `without_pieces`,
 // for the blank sections that `waiting_for` names, and for the orchestra to have sections at all.
 pub data PackingList {
+  borrowing: Borrowing,
   sources: List<Source>,
   lines: List<PackingLine>,
   without_pieces: List<Billing>,
   waiting_for: List<Text>,
   has_sections: Bool,
   is_finished: Bool,
+}
+
+// What a list takes from its concerts' halls. `columns` has the counts for each source.
+data Haul {
+  borrowing: Borrowing,
+  to_bring: Counts,
+  columns: List<Counts>,
+  on_offer: Counts = Map(),
 }
 
 // Whatever one of the pieces needs has one line, with the most that any of them needs. The list
@@ -37,7 +60,7 @@ spec fn packs_for(db: State, piece_ids: [Text], list: PackingList) -> Bool {
       is_listed(list, item) or facts.is_most_needed(db, piece_ids, item, 0)
     })
     and (every line in list.lines {
-      facts.is_most_needed(db, piece_ids, line.load.item, line.load.count)
+      facts.is_most_needed(db, piece_ids, line.load.item, line.need)
     })
     and facts.names_the_blanks(db, piece_ids, list.waiting_for)
 }
@@ -83,7 +106,7 @@ spec fn has_column(
   subject == source.subject
     and source.is_finished == (piece_ids.size > 0 and facts.are_filled_in(db, piece_ids))
     and every line in list.lines {
-      line.needed.get(column) is some(count)
+      line.by_source.get(column) is some(count)
         and facts.is_most_needed(db, piece_ids, line.load.item, count)
     }
 }
@@ -126,7 +149,15 @@ export query of_program(_user: User, db: State, program_id: Text) -> PackingList
     is_finished: lineup.is_finished(db, setups[i].blank_section_ids.size),
   })
 
-  list = list_for(db, [program], sources, setups, program.loaded)
+  on_offer = halls.on_offer(db, program)
+  haul = Haul {
+    borrowing: if program.details.hall_id is none { :nothing } else { :at_a_concert },
+    to_bring: staging.surplus(staging.packing_for(setups), on_offer),
+    columns: setups.map(setup => setup.counts),
+    on_offer,
+  }
+
+  list = list_for(db, [program], sources, setups, haul, program.loaded)
 
   // The list is right for the setups, and they're right for the pieces.
   proof list_covers(db, facts.pieces_in(program), setups, list)
@@ -165,7 +196,7 @@ export query of_tour(_user: User, db: State, program_ids: List<Text>) -> Packing
       and lineup.is_finished(db, setups[i].blank_section_ids.size),
   })
 
-  list = list_for(db, on_tour, sources, setups, Map())
+  list = list_for(db, on_tour, sources, setups, haul_on_tour(db, on_tour, setups), Map())
   proof concerts_stand_for_tour(db, program_ids, concerts, setups)
   proof list_covers(db, facts.toured(db, program_ids), setups, list)
   proof list_waits(db, program_ids, on_tour, setups, list)
@@ -246,12 +277,35 @@ fn whole_concert(db: State, program: Program) -> Setup {
   }
 }
 
+// Each concert borrows before the most is taken, since one hall's chairs are no use in the next.
+fn haul_on_tour(db: State, concerts: [Program], setups: [Setup]) -> Haul {
+  require concerts.size == setups.size
+
+  brought = List.filled_by(setups.size, i => Setup {
+    ..setups[i],
+    counts: staging.surplus(setups[i].counts, halls.on_offer(db, concerts[i])),
+  })
+
+  Haul {
+    borrowing: if concerts.all(it => it.details.hall_id is none) { :nothing } else { :on_tour },
+    to_bring: staging.packing_for(brought),
+    columns: brought.map(setup => setup.counts),
+  }
+}
+
+fn Haul.from_hall(self, item: Item, need: Size, is_finished: Bool) -> FromHall? {
+  if @borrowing is not :at_a_concert { return none }
+  limit = count_of(@on_offer, item)
+  FromHall { count: min(need, limit), is_final: is_finished or need >= limit }
+}
+
 // The list for these concerts, with a column for each source and its setup.
 fn list_for(
   db: State,
   concerts: [Program],
   sources: [Source],
   setups: [Setup],
+  haul: Haul,
   loaded: Counts,
 ) -> PackingList {
   require sources.size == setups.size
@@ -259,17 +313,16 @@ fn list_for(
   claim waits_for(db, concerts, setups, result)
   claim shows_ticks(result, loaded)
   claim result.sources == sources
-  claim every i, setup in setups { shows_setup(result, i, setup) }
+  claim every i, counts in haul.columns { shows_counts(result, i, counts) }
 
-  var packed = staging.packing_for(setups)
-  spec most = packed
+  needs = staging.packing_for(setups)
 
-  // What's on the truck stays on the list, even once nothing needs it.
-  for item, _ in loaded { packed[item] = count_of(packed, item) }
+  // What's wholly borrowed keeps its line, and so does what's on the truck once nothing needs it.
+  var packed: Counts = Map()
+  for item in needs.keys() + loaded.keys() { packed[item] = count_of(haul.to_bring, item) }
 
   prove every item, _ in loaded { packed.has(item) }
-  prove every item: Item { count_of(packed, item) == count_of(most, item) }
-  prove every item: Item { is_most_in(setups, item, count_of(packed, item)) }
+  prove every item: Item { is_most_in(setups, item, count_of(needs, item)) }
   blank_ids = setups.flat_map(setup => setup.blank_section_ids)
   prove every id: Text {
     blank_ids.has(id) == any setup in setups { setup.blank_section_ids.has(id) }
@@ -282,16 +335,20 @@ fn list_for(
 
   without_pieces =
     concerts.filter(concert => not concert.has_pieces()).map(it => programs.billing(db, it))
+  is_finished = without_pieces.is_empty() and lineup.is_finished(db, blank_ids.size)
   PackingList {
+    borrowing: haul.borrowing,
     sources,
     lines: to_pack.map(load => PackingLine {
-      needed: setups.map(setup => Int(count_of(setup.counts, load.item))),
+      need: count_of(needs, load.item),
+      from_hall: haul.from_hall(load.item, count_of(needs, load.item), is_finished),
+      by_source: haul.columns.map(counts => Int(count_of(counts, load.item))),
       loaded: count_of(loaded, load.item),
       load,
     }),
     waiting_for: sections.names(db, blank_ids),
     has_sections: db.sections.size() > 0,
-    is_finished: without_pieces.is_empty() and lineup.is_finished(db, blank_ids.size),
+    is_finished,
     without_pieces,
   }
 }

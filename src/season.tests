@@ -244,7 +244,7 @@ fn compare_packing(
   expect list.lines.map(line => line.load.name) == things.map(thing => Text(thing.title))
   for i, thing in things {
     expect list.lines[i].load.count == season.most(works, thing)
-    expect list.lines[i].needed == columns.map(column => season.most(column.1.works(), thing))
+    expect list.lines[i].by_source == columns.map(column => season.most(column.1.works(), thing))
     expect list.lines[i].loaded == (ticks.get(thing) else 0)
   }
 

@@ -157,7 +157,7 @@ fn changeover(from: Setup, to: Setup) -> Changeover {
 }
 
 // What `counts` has beyond what `other` does.
-fn surplus(counts: Counts, other: Counts) -> Counts {
+pub fn surplus(counts: Counts, other: Counts) -> Counts {
   claim every item: Item {
     count_of(result, item) == max(0, count_of(counts, item) - count_of(other, item))
   }

@@ -4,8 +4,6 @@ import tasks
 import test_tabs { css }
 import server/scenarios
 import ./circuit { new_circuit }
-import ./company { saved_needs }
-import ./entries
 import ./halls { HallDetails }
 import ./main { play }
 import ./people { invited }
@@ -37,8 +35,7 @@ test "a hall's new name is its concerts' venue everywhere" with test_tabs {
     again = it.sam.send(
       Server.programs.add(ProgramDetails { title: "York", hall_id: it.town_hall }, none)
     )
-    seen = Seen.of(saved_needs(it.bo, it.overture, it.horns))
-    it.bo.send(Server.entries.clear(it.overture, it.horns, seen))
+    it.clear_horns(it.overture)
     it.change_hall(it.abbey, was => HallDetails { ..was, name: "Minster" })
     (york, other) = ("York (No date yet · Minster)", "York (No date yet · Town Hall)")
 

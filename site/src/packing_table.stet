@@ -11,14 +11,40 @@ import ../../src/programs { Billing }
 import ./wording
 
 // A data table wants flat rows, so `position` leads back to the line.
-data Row { position: Size, name: Text, count: Int }
+data Row { position: Size, name: Text }
 
 Row is fields.Fields
+
+// The table and the spreadsheet both take their figures from here. With no hall, what's needed and
+// what's brought are the same, and are just called Pack.
+table Total | label: Str  | class: Literal {
+  pack      | "Pack"      | "to-pack"
+  need      | "Need"      | "need"
+  from_hall | "From hall" | "from-hall"
+  bring     | "Bring"     | "to-pack"
+}
+
+fn totals_in(list: PackingList) -> List<Total> {
+  match list.borrowing {
+    :nothing => [:pack]
+    :at_a_concert => [:need, :from_hall, :bring]
+    :on_tour => [:need, :bring]
+  }
+}
+
+// Gives the count, and whether it's final.
+fn Total.on_line(self, list: PackingList, line: PackingLine) -> (Int, Bool) {
+  match self {
+    :pack | :bring => (line.load.count, list.is_finished)
+    :need => (line.need, list.is_finished)
+    :from_hall => if line.from_hall is some(it) { (it.count, it.is_final) } else { (0, true) }
+  }
+}
 
 // With a `program_id`, there's a column for what has been loaded.
 pub view PackingTable(list: PackingList, program_id: Text? = none, may_tick: Bool = false) {
   live rows = List.filled_by(list.lines.size, position => {
-    Row { position, name: list.lines[position].load.name, count: list.lines[position].load.count }
+    Row { position, name: list.lines[position].load.name }
   })
 
   live columns = columns_of(list, has_ticks: program_id is not none)
@@ -36,8 +62,9 @@ pub view PackingTable(list: PackingList, program_id: Text? = none, may_tick: Boo
       line = list.lines.get(row.position) else return
       if field.to_int() is some(source) {
         <Needed list={list} line={line} source={source}/>
-      } else if field == "count" {
-        <strong class="to-pack">{wording.figure(row.count, list.is_finished)}</strong>
+      } else if Total.from_name(field) is some(total) {
+        (count, is_final) = total.on_line(list, line)
+        <span class={total.class}>{wording.figure(count, is_final)}</span>
       } else if field == "loaded" and program_id is some(id) {
         <Loaded program_id={id} line={line} may_tick={may_tick}/>
       } else {
@@ -51,8 +78,13 @@ pub view PackingTable(list: PackingList, program_id: Text? = none, may_tick: Boo
 fn columns_of(list: PackingList, has_ticks: Bool) -> List<Column> {
   var columns: List<Column> = [
     data_table.column("name", "Item", sortable: false, cell_class: "wrap"),
-    data_table.column("count", "Pack", sortable: false, width: 72),
   ]
+  for total in totals_in(list) {
+    columns.push(
+      data_table.column(total.name, total.label, width: 72, numeric: true, has_data: false)
+    )
+  }
+
   if has_ticks {
     columns.push(data_table.column("loaded", "On the truck", width: 176, has_data: false))
   }
@@ -97,10 +129,11 @@ pub fn why_unfinished(list: PackingList) -> List<Text> {
 }
 
 view Needed(list: PackingList, line: PackingLine, source: Int) {
-  count = line.needed.get(source) else return
+  count = line.by_source.get(source) else return
   is_finished = list.sources[source].is_finished
+  most: Int = if list.borrowing is :on_tour { line.load.count } else { line.need }
 
-  <span class="needed" class.is-most={count > 0 and count == line.load.count}>
+  <span class="needed" class.is-most={count > 0 and count == most}>
     if count == 0 and is_finished { "–" } else { {wording.figure(count, is_finished)} }
   </span>
 }
@@ -112,6 +145,8 @@ view Loaded(program_id: Text, line: PackingLine, may_tick: Bool) {
   live loaded: Int = Server.packing.set_loaded.pending.last_where(
     call => call.args.program_id == program_id and call.args.item == line.load.item
   )?.args.count else line.loaded
+
+  if @wanted == 0 and line.loaded == 0 { return }
 
   <span class="loaded">
     <input
@@ -142,9 +177,14 @@ pub view DownloadButton(list: PackingList, title: Str) {
 
 fn spreadsheet(list: PackingList) -> Text {
   var sheet = csv.Writer.for_people(',', [:words])
-  sheet.write_row(["Item", if list.is_finished { "Pack" } else { "Pack at least" }])
-  for line in list.lines { sheet.write_row([line.load.name, "{line.load.count}"]) }
-  for reason in why_unfinished(list) { sheet.write_row([reason, ""]) }
+  totals = totals_in(list)
+  at_least = if list.is_finished { "" } else { " at least" }
+  sheet.write_row([Text("Item")] + totals.map(total => Text("{total.label}{at_least}")))
+  for line in list.lines {
+    sheet.write_row([line.load.name] + totals.map(total => Text("{total.on_line(list, line).0}")))
+  }
+
+  for reason in why_unfinished(list) { sheet.write_row([reason] + totals.map(_ => Text(""))) }
 
   // Without the byte-order mark, Excel garbles accented letters.
   "\u{feff}{sheet.take_text()}"

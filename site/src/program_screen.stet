@@ -60,7 +60,13 @@ view ProgramScreen(id: Text, edit show: Pane = :changeovers) at "/programs/{id}"
       :sections => <SectionGrid cues={@sheet.cues}/>
       :packing => {
         <div class="row explanation">
-          <p class="muted">"Each item is packed for the piece that needs the most of it."</p>
+          <p class="muted">
+            if @list.borrowing is :nothing {
+              "Each item is packed for the piece that needs the most of it."
+            } else {
+              "Need is the most that any one piece needs. We bring what isn't borrowed."
+            }
+          </p>
           <DownloadButton list={@list} title={@program.outline.details.title}/>
         </div>
         <PackingTable list={@list} program_id={id} may_tick={@me.is_manager}/>

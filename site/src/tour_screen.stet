@@ -37,6 +37,11 @@ view TourScreen(edit concerts: Text = "") at "/tour" in Shell {
     on.change={@concerts = value.map(option => option.value).join(",")}
   />
   <PackingSummary list={@list}/>
+  if @list.borrowing is :on_tour {
+    <p class="muted">
+      "Each concert's column has what it must bring, and the truck takes the most."
+    </p>
+  }
   <PackingTable list={@list}/>
 }
 

@@ -21,7 +21,7 @@ spec fn is_most_in(setups: [Setup], item: Item, count: Int) -> Bool {
 spec fn combines(db: State, setups: [Setup], list: PackingList) -> Bool {
   list.lines.all_distinct(line => line.load.item)
     and (every item: Item { is_listed(list, item) or is_most_in(setups, item, 0) })
-    and (every line in list.lines { is_most_in(setups, line.load.item, line.load.count) })
+    and (every line in list.lines { is_most_in(setups, line.load.item, line.need) })
     and every name: Text {
       list.waiting_for.has(name) == any (id, section) in db.sections.entries() {
         section.details.name == name and any setup in setups { setup.blank_section_ids.has(id) }
@@ -144,9 +144,9 @@ proof fn setups_stand_for_pieces(db: State, each_once: [Text], setups: [Setup], 
   prove every i in 0..setups.size { piece_ids.has(each_once[i]) }
 }
 
-spec fn shows_setup(list: PackingList, column: Int, setup: Setup) -> Bool {
+spec fn shows_counts(list: PackingList, column: Int, counts: Counts) -> Bool {
   every line in list.lines {
-    line.needed.get(column) == Int(count_of(setup.counts, line.load.item))
+    line.by_source.get(column) == Int(count_of(counts, line.load.item))
   }
 }
 
@@ -158,7 +158,7 @@ proof fn column_covers(
   piece_ids: [Text],
   setup: Setup,
 ) {
-  require covers(db, piece_ids, setup) and shows_setup(list, column, setup)
+  require covers(db, piece_ids, setup) and shows_counts(list, column, setup.counts)
   require list.sources.get(column) == Source {
     subject,
     is_finished: piece_ids.size > 0
