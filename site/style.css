@@ -108,6 +108,7 @@ nav .badge { background: var(--blank-fill); color: var(--blank); font-weight: 70
 .needed { color: var(--muted-foreground) }
 .needed.is-most { color: var(--primary-text); font-weight: 700 }
 .loaded { display: inline-flex; flex-wrap: wrap; align-items: center; gap: .25rem .5rem; vertical-align: middle }
+.mark { display: flex; align-items: center; gap: .4rem; width: fit-content; padding-block: .2rem; color: var(--muted-foreground); font-size: .8rem; font-weight: 400; white-space: nowrap }
 .correction { display: grid; gap: .15rem; padding-top: .75rem; border-top: 1px solid var(--border); overflow-wrap: anywhere }
 .correction del { color: var(--muted-foreground) }
 .correction ins { text-decoration: none }
@@ -122,7 +123,7 @@ nav .badge { background: var(--blank-fill); color: var(--blank); font-weight: 70
 }
 
 @media print {
-  main button, [role=tablist], .running-order, .shell > header > .row { display: none }
+  main button, [role=tablist], label.mark:not(:has(:checked)), .mark input, .running-order, .shell > header > .row { display: none }
   .with-aside { display: block }
 }
 

@@ -1,4 +1,4 @@
-// The halls that the orchestra plays in, and what each of them lends.
+// The halls that the orchestra plays in, what each of them lends, and what a concert may borrow.
 import calls { Edit, Seen }
 import extra/text_order
 import server/backend { Staff, Tx, User }
@@ -6,7 +6,7 @@ import ./access
 import ./lineup { Load }
 import ./naming
 import ./rows { Hall, Program }
-import ./staging { Counts }
+import ./staging { Counts, Item }
 import ./state { State }
 
 pub type HallDetails = rows.HallDetails
@@ -51,6 +51,29 @@ export mutation remove(_: Staff, edit db: State, seen: Seen<ListedHall>) {
   db.halls.remove(id)
 }
 
+// Marks an item "Bring our own" at one concert, or takes the mark off.
+export mutation set_marked(
+  _: Staff,
+  edit db: State,
+  program_id: Text,
+  item: Item,
+  is_marked: Bool,
+) {
+  var program = access.program(db, program_id)
+  if is_marked {
+    if program.details.hall_id is none {
+      fail calls.invalid("That concert has no hall, so it already brings everything.")
+    }
+
+    if item is :instrument(id) { _ = access.instrument(db, id) }
+    _ = program.marked.add(item)
+  } else {
+    _ = program.marked.swap_remove(item)
+  }
+
+  db.programs.put(program_id, program)
+}
+
 pub fn of_program(db: State, program: Program) -> Hall? {
   id = try program.details.hall_id
   some(db.halls.get(id) else panic("a hall isn't removed while a program has it"))
@@ -59,7 +82,9 @@ pub fn of_program(db: State, program: Program) -> Hall? {
 // The most of each item that a concert may borrow.
 pub fn on_offer(db: State, program: Program) -> Counts {
   hall = of_program(db, program) else return Map()
-  lent_by(hall.details)
+  var offered = lent_by(hall.details)
+  offered.retain((item, _) => not program.marked.has(item))
+  offered
 }
 
 fn listed(db: State, id: Str, hall: Hall) -> ListedHall {

@@ -2,9 +2,11 @@
 import calls { Edit, Seen }
 import extra/text_order
 import server/backend { Staff, Tx, User }
+import server/store
 import ./access
 import ./naming
-import ./rows { Instrument }
+import ./rows { Instrument, Program }
+import ./staging { Item }
 import ./state { State }
 
 pub type InstrumentName = rows.Name
@@ -70,7 +72,16 @@ export mutation remove(_: Staff, edit db: State, seen: Seen<ListedInstrument>) {
     fail calls.invalid("{name} can't be removed while it's lent by {halls}.")
   }
 
+  remove_marks(edit db.programs, :instrument(id))
   db.instruments.remove(id)
+}
+
+fn remove_marks(edit programs: store.Table<Text, Program>, item: Item) {
+  for (id, program) in programs.all().to_list() {
+    if program.marked.has(item) {
+      _ = programs.update(id, it => { _ = it.marked.swap_remove(item) })
+    }
+  }
 }
 
 pub fn by_name(db: State) -> List<ListedInstrument> {

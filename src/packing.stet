@@ -21,7 +21,7 @@ pub data Source { subject: Subject, is_finished: Bool }
 pub type Borrowing = nothing | at_a_concert | on_tour
 
 // The count is final on an unfinished list too, if no more could be borrowed.
-pub data FromHall { count: Int, is_final: Bool }
+pub data FromHall { count: Int, is_final: Bool, is_marked: Bool }
 
 // `load` is what to bring. `by_source` has what each piece needs, or what each concert must bring.
 pub data PackingLine {
@@ -50,6 +50,7 @@ data Haul {
   to_bring: Counts,
   columns: List<Counts>,
   on_offer: Counts = Map(),
+  marked: Set<Item> = Set(),
 }
 
 // Whatever one of the pieces needs has one line, with the most that any of them needs. The list
@@ -155,6 +156,7 @@ export query of_program(_user: User, db: State, program_id: Text) -> PackingList
     to_bring: staging.surplus(staging.packing_for(setups), on_offer),
     columns: setups.map(setup => setup.counts),
     on_offer,
+    marked: program.marked,
   }
 
   list = list_for(db, [program], sources, setups, haul, program.loaded)
@@ -296,7 +298,11 @@ fn haul_on_tour(db: State, concerts: [Program], setups: [Setup]) -> Haul {
 fn Haul.from_hall(self, item: Item, need: Size, is_finished: Bool) -> FromHall? {
   if @borrowing is not :at_a_concert { return none }
   limit = count_of(@on_offer, item)
-  FromHall { count: min(need, limit), is_final: is_finished or need >= limit }
+  FromHall {
+    count: min(need, limit),
+    is_final: is_finished or need >= limit,
+    is_marked: @marked.has(item),
+  }
 }
 
 // The list for these concerts, with a column for each source and its setup.

@@ -3,7 +3,7 @@
 import time
 import ../share/families { Family }
 import ../share/needs { Needs, Seating }
-import ./staging { Counts }
+import ./staging { Counts, Item }
 
 pub type UserName = Text
   where not it.is_blank() and it.char_count() <= 100, "Enter a name of up to 100 characters."
@@ -83,8 +83,13 @@ pub fn ProgramDetails.mention(self) -> Text {
 }
 
 // `loaded` has a count and not a tick for each item, so that a later correction shows up as a
-// shortfall.
-pub data Program { details: ProgramDetails, slots: List<Slot> = [], loaded: Counts = Map() }
+// shortfall. The items that are `marked` "Bring our own" aren't borrowed.
+pub data Program {
+  details: ProgramDetails,
+  slots: List<Slot> = [],
+  loaded: Counts = Map(),
+  marked: Set<Item> = Set(),
+}
 
 pub fn Program.plays(self, piece_id: Str) -> Bool {
   @slots.any(slot => slot.feature is :piece(id) and id == piece_id)

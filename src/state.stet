@@ -174,6 +174,13 @@ pub State is saved_state.Stored {
 
     checks.guard_rule("a program's hall exists", halls_exist)
 
+    marks_are_sound = programs.all_changes(before.programs, (_, _, row) => {
+      program = row else return true
+      program.marked.all(item => if item is :instrument(id) { instruments.has(id) } else { true })
+    })
+
+    checks.guard_rule("a program's marked instruments exist", marks_are_sound)
+
     halls_are_sound = halls.all_changes(before.halls, (_, _, row) => {
       hall = row else return true
       hall.details.instruments.all(loan => instruments.has(loan.instrument_id))
@@ -203,7 +210,8 @@ pub State is saved_state.Stored {
     instruments_stay = instruments.all_changes(before.instruments, (id, _, instrument) => {
       instrument is not none
         or not (entries.all().values().any(entry => entry.asks_for(id))
-          or halls.all().values().any(hall => hall.lends(id)))
+          or halls.all().values().any(hall => hall.lends(id))
+          or programs.all().values().any(program => program.marked.has(:instrument(id))))
     })
 
     checks.guard_rule("an instrument that's in use isn't removed", instruments_stay)

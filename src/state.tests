@@ -2,14 +2,16 @@
 // rule were weakened or removed.
 import ../share/needs { InstrumentNeed, Needs, Seating }
 import ./rows { HallDetails, InstrumentLoan, PieceDetails, ProgramDetails, SectionDetails, Slot }
+import ./staging { Item }
 
 // Ann leads the harps, who have filled in Boléro, and Bo leads the horns. Pat leads nothing, and
-// Sam is the stage manager. The gala is in the abbey, which lends an organ.
+// Sam is the stage manager. The gala is in the abbey, which lends an organ, and brings its own
+// piano.
 fn sample_state() -> State {
   var sample = State {}
   sample.sections.insert("harps", section_led_by("ann"))
   sample.sections.insert("horns", section_led_by("bo"))
-  for id in ["harp", "gong", "organ"] {
+  for id in ["harp", "gong", "organ", "piano"] {
     sample.instruments.insert(id, Instrument { name: "Large" })
   }
 
@@ -38,6 +40,7 @@ fn program_of(piece_id: Str, hall_id: Str = "abbey") -> Program {
   Program {
     details: ProgramDetails { title: "Gala", hall_id },
     slots: [Slot { id: "1", feature: :piece(piece_id) }],
+    marked: Set.of([Item.instrument("piano")]),
   }
 }
 
@@ -106,6 +109,13 @@ test "nothing that's in use is removed" {
   expect not is_allowed("sam", db => db.sections.remove("harps"))
   expect not is_allowed("sam", db => db.halls.remove("abbey"))
   expect not is_allowed("sam", db => db.instruments.remove(each("harp", "organ")))
+}
+
+test "a mark is only for an instrument that's there" {
+  mark = each("gong", "lyre")
+  marked = Program { ..program_of("pavane"), marked: Set.of([Item.instrument(mark)]) }
+  expect is_allowed("sam", db => db.programs.put("gala", marked)) == (mark == "gong")
+  expect not is_allowed("sam", db => db.instruments.remove("piano"))
 }
 
 test "an entry can go along with its piece or its section" {

@@ -5,6 +5,8 @@ import fields
 import icons { Icon }
 import locale
 import extra/data_table { Column }
+import ../../src/halls
+import ../../src/lineup { Load }
 import ../../src/packing { PackingLine, PackingList, Source }
 import ../../src/pieces { PieceDetails }
 import ../../src/programs { Billing }
@@ -69,6 +71,14 @@ pub view PackingTable(list: PackingList, program_id: Text? = none, may_tick: Boo
         <Loaded program_id={id} line={line} may_tick={may_tick}/>
       } else {
         <span class="item">{row.name}</span>
+        if program_id is some(id) and line.from_hall is some(from_hall) {
+          <Mark
+            program_id={id}
+            load={line.load}
+            is_saved={from_hall.is_marked}
+            may_tick={may_tick}
+          />
+        }
       }
     }
   </data_table.Table>
@@ -136,6 +146,27 @@ view Needed(list: PackingList, line: PackingLine, source: Int) {
   <span class="needed" class.is-most={count > 0 and count == most}>
     if count == 0 and is_finished { "–" } else { {wording.figure(count, is_finished)} }
   </span>
+}
+
+view Mark(program_id: Text, load: Load, is_saved: Bool, may_tick: Bool) {
+  live is_marked = Server.halls.set_marked.pending.last_where(
+    call => call.args.program_id == program_id and call.args.item == load.item
+  )?.args.is_marked else is_saved
+
+  if may_tick {
+    <label class="mark">
+      <input
+        type="checkbox"
+        role="switch"
+        aria-label="Bring our own: {load.name}"
+        checked={@is_marked}
+        on.change={Server.halls.set_marked(program_id, load.item, checked)}
+      />
+      "Bring our own"
+    </label>
+  } else if @is_marked {
+    <span class="mark">"Bring our own"</span>
+  }
 }
 
 view Loaded(program_id: Text, line: PackingLine, may_tick: Bool) {
