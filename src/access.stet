@@ -5,7 +5,7 @@ import calls
 import server/backend { Staff, Tx, User }
 import ../share/needs { Needs }
 import ../share/roles { Role }
-import ./rows { Hall, Instrument, Piece, Program, Section }
+import ./rows { Hall, Instrument, Piece, Program, Section, Tour }
 import ./state { State }
 
 pub fn is_manager(user: User) -> Bool { user.role >= Role.stage_manager.rank }
@@ -64,4 +64,8 @@ pub fn program(db: State, id: Str) -> Program {
 
 pub fn hall(db: State, id: Str) -> Hall {
   db.halls.get(id) else fail calls.not_found("That hall has been removed.")
+}
+
+pub fn tour(db: State, id: Str) -> Tour {
+  db.tours.get(id) else fail calls.not_found("That tour has been removed.")
 }

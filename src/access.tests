@@ -16,7 +16,8 @@ import ./standard_orchestra
 import ./instruments
 import ./entries
 import ./reset
-import ./programs
+import ./programs { ProgramDetails }
+import ./tours
 
 // The whole orchestra works on the same data, so what this tests is the roles. It finds each export
 // by itself, and fails if a player or someone who has left can use one that isn't listed for them.
@@ -94,7 +95,7 @@ const not_for_players = """
   /_calls/pieces/list /_calls/pieces/one /_calls/sections/list /_calls/instruments/list
   /_calls/entries/sheet /_calls/programs/list /_calls/programs/one /_calls/cue_sheet/of_program
   /_calls/packing/of_program /_calls/duties/mine /_calls/duties/blank_count /_calls/packing/of_tour
-  /_calls/halls/list
+  /_calls/halls/list /_calls/tours/list /_calls/tours/one /_calls/packing/of_saved_tour
   """
 
 const not_for_leaders = "{not_for_players} /_calls/entries/* /_calls/instruments/add"
@@ -150,5 +151,11 @@ fn plan_travel(manager: TestClient, name: Str) {
     it => lending(manager.send(Server.instruments.add("{name} {it}")), 1)
   )
   barn = HallDetails { name: "{name} barn", instruments }
-  _ = manager.send(Server.halls.update(manager.send(Server.halls.add(barn)), Edit.of(barn, barn)))
+  hall_id = manager.send(Server.halls.add(barn))
+  _ = manager.send(Server.halls.update(hall_id, Edit.of(barn, barn)))
+  concerts = ["Matinee", "Evening"].map(
+    title => manager.send(Server.programs.add(ProgramDetails { title, hall_id }, none))
+  )
+  manager.send(Server.halls.set_marked(concerts[0], :stand, true))
+  _ = manager.send(Server.tours.add(concerts, "{name} tour"))
 }

@@ -66,6 +66,12 @@ export mutation remove(_: Staff, edit db: State, seen: Seen<ListedInstrument>) {
     fail calls.invalid("{name} is on the truck for {concert}. Untick it there first.")
   }
 
+  carriers = db.tours.all().values().filter(tour => tour.loaded.has(:instrument(id)))
+  if not carriers.is_empty() {
+    tours = naming.some_of(carriers.map(tour => Text("“{tour.name}”")))
+    fail calls.invalid("{name} is on the truck for {tours}. Untick it there first.")
+  }
+
   lenders = db.halls.all().values().filter(hall => hall.lends(id))
   if not lenders.is_empty() {
     halls = naming.some_of(lenders.map(hall => Text(hall.details.name)))

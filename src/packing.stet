@@ -189,6 +189,15 @@ export query of_tour(_user: User, db: State, program_ids: List<Text>) -> Packing
     }
   }
 
+  list_for_tour(db, program_ids, Map())
+}
+
+export query of_saved_tour(_user: User, db: State, tour_id: Text) -> PackingList {
+  tour = access.tour(db, tour_id)
+  list_for_tour(db, tour.program_ids, tour.loaded)
+}
+
+fn list_for_tour(db: State, program_ids: [Text], loaded: Counts) -> PackingList {
   concerts = programs.by_date(db).filter(((id, _)) => program_ids.has(id))
   on_tour = concerts.map(((_, program)) => program)
   setups = on_tour.map(program => whole_concert(db, program))
@@ -198,7 +207,7 @@ export query of_tour(_user: User, db: State, program_ids: List<Text>) -> Packing
       and lineup.is_finished(db, setups[i].blank_section_ids.size),
   })
 
-  list = list_for(db, on_tour, sources, setups, haul_on_tour(db, on_tour, setups), Map())
+  list = list_for(db, on_tour, sources, setups, haul_on_tour(db, on_tour, setups), loaded)
   proof concerts_stand_for_tour(db, program_ids, concerts, setups)
   proof list_covers(db, facts.toured(db, program_ids), setups, list)
   proof list_waits(db, program_ids, on_tour, setups, list)
@@ -248,14 +257,29 @@ export mutation set_loaded(_: Staff, edit db: State, program_id: Text, item: Ite
   }
 
   var program = access.program(db, program_id)
+  tick(db, edit program.loaded, item, count)
+  db.programs.put(program_id, program)
+}
+
+export mutation set_loaded_on_tour(
+  _: Staff,
+  edit db: State,
+  tour_id: Text,
+  item: Item,
+  count: Size,
+) {
+  var tour = access.tour(db, tour_id)
+  tick(db, edit tour.loaded, item, count)
+  db.tours.put(tour_id, tour)
+}
+
+fn tick(db: State, edit loaded: Counts, item: Item, count: Size) {
   if count == 0 {
-    _ = program.loaded.swap_remove(item)
+    _ = loaded.swap_remove(item)
   } else {
     if item is :instrument(id) { _ = access.instrument(db, id) }
-    program.loaded[item] = count
+    loaded[item] = count
   }
-
-  db.programs.put(program_id, program)
 }
 
 fn setups_in(db: State, program: Program) -> List<Setup> {

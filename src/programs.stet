@@ -1,11 +1,12 @@
 // The concerts' programs. running_order.stet changes what's in one.
 import calls { Edit, Seen }
 import server/backend { Staff, Tx, User }
+import server/store
 import ./access
 import ./facts
 import ./halls
 import ./pieces { ListedPiece }
-import ./rows { Program, Slot }
+import ./rows { Program, Slot, Tour }
 import ./state { State }
 
 pub type ProgramDetails = rows.ProgramDetails
@@ -115,7 +116,16 @@ export mutation remove(_: Staff, edit db: State, seen: Seen<Outline>) {
 
   id = seen.value.id
   seen.check_unchanged(outline(db, id, access.program(db, id)))
+  leave_tours(edit db.tours, id)
   db.programs.remove(id)
+}
+
+fn leave_tours(edit tours: store.Table<Text, Tour>, program_id: Str) {
+  for (id, tour) in tours.all().to_list() {
+    if tour.program_ids.has(program_id) {
+      tours.put(id, Tour { ..tour, program_ids: tour.program_ids.filter(it => it != program_id) })
+    }
+  }
 }
 
 pub fn by_date(db: State) -> List<(Text, Program)> {

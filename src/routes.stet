@@ -17,6 +17,7 @@ import ./running_order
 import ./sections
 import ./standard_orchestra
 import ./state { database }
+import ./tours
 
 // To keep one user from filling the server, add `calls_per_tenant` (`stet doc OVERLOAD`).
 pub fn config() -> http.Config {
@@ -41,6 +42,7 @@ pub fn add(edit router: backend.Router) {
   running_order.add_routes(edit router)
   sections.add_routes(edit router)
   standard_orchestra.add_routes(edit router)
+  tours.add_routes(edit router)
   backend.add_sign_out(edit router, database)
   router.background(() => account_mail.send_codes(database))
   router.background(() => account_mail.send_links(database))

@@ -113,3 +113,6 @@ pub fn Program.piece_ids(self) -> List<Text> {
 
   ids
 }
+
+// Concerts that share a truck. Its ticks are its own, and work as a program's do.
+pub data Tour { name: LongName, program_ids: List<Text>, loaded: Counts = Map() }

@@ -4,7 +4,8 @@ import server/members
 import server/saved_state
 import server/store
 import ../share/roles { Role }
-import ./rows { Entry, Hall, Instrument, Piece, Program, Section, UserName }
+import ./rows { Entry, Hall, Instrument, Piece, Program, Section, Tour, UserName }
+import ./staging { Item }
 
 // Everyone in the orchestra may see all of these rows, so none is private.
 pub type State {
@@ -15,6 +16,7 @@ pub type State {
   pub pieces: store.Table<Text, Piece> = store.Table(),
   pub programs: store.Table<Text, Program> = store.Table(),
   pub halls: store.Table<Text, Hall> = store.Table(),
+  pub tours: store.Table<Text, Tour> = store.Table(),
 
   // By piece and section. Each section has a row of its own, so leaders never write over each
   // other, and a blank is a row that isn't there.
@@ -36,6 +38,10 @@ pub fn State.leads_a_section(self, user_id: Str) -> Bool {
   claim result == any (section_id, _) in @sections.entries() { @leads(user_id, section_id) }
 
   @sections.all().values().any(section => section.details.leader_ids.has(user_id))
+}
+
+fn State.knows(self, item: Item) -> Bool {
+  if item is :instrument(id) { @instruments.has(id) } else { true }
 }
 
 // No entry or program names a piece, a section or an instrument that's gone.
@@ -95,7 +101,7 @@ pub State is saved_state.Stored {
   // This runs after every change, whichever mutation, job or sign-up made it. If a rule is broken,
   // nothing is saved.
   fn rules(before: State, after: State, edit tx: saved_state.Tx) {
-    State { names, sections, instruments, pieces, programs, halls, entries } = after
+    State { names, sections, instruments, pieces, programs, halls, tours, entries } = after
     is_manager = tx.role >= Role.stage_manager.rank
 
     only_own_name = names.all_changes(before.names, (member_id, _, _) => member_id == tx.user_id)
@@ -105,8 +111,9 @@ pub State is saved_state.Stored {
       and pieces.all_changes(before.pieces, (_, _, _) => false)
       and programs.all_changes(before.programs, (_, _, _) => false)
       and halls.all_changes(before.halls, (_, _, _) => false)
+      and tours.all_changes(before.tours, (_, _, _) => false)
     kept_plans = tx.keeps_rule(
-      "only a stage manager changes sections, pieces, programs and halls",
+      "only a stage manager changes sections, pieces, programs, halls and tours",
       is_manager or plans_are_untouched,
     )
     proved require kept_plans
@@ -147,7 +154,7 @@ pub State is saved_state.Stored {
 
   // Each reference takes two rules, since it can be broken from either end.
   fn invariants(before: State, after: State, edit checks: saved_state.Checks) {
-    State { sections, instruments, pieces, programs, halls, entries, .. } = after
+    State { sections, instruments, pieces, programs, halls, tours, entries, .. } = after
 
     entries_are_sound = entries.all_changes(before.entries, ((piece_id, section_id), _, row) => {
       entry = row else return true
@@ -176,7 +183,7 @@ pub State is saved_state.Stored {
 
     marks_are_sound = programs.all_changes(before.programs, (_, _, row) => {
       program = row else return true
-      program.marked.all(item => if item is :instrument(id) { instruments.has(id) } else { true })
+      program.marked.all(item => after.knows(item))
     })
 
     checks.guard_rule("a program's marked instruments exist", marks_are_sound)
@@ -187,6 +194,20 @@ pub State is saved_state.Stored {
     })
 
     checks.guard_rule("a hall's instruments exist", halls_are_sound)
+
+    tours_are_sound = tours.all_changes(before.tours, (_, _, row) => {
+      tour = row else return true
+      tour.program_ids.all(id => programs.has(id))
+        and tour.loaded.all((item, _) => after.knows(item))
+    })
+
+    checks.guard_rule("a tour's concerts and ticked instruments exist", tours_are_sound)
+
+    programs_stay = programs.all_changes(before.programs, (id, _, program) => {
+      program is not none or not tours.all().values().any(tour => tour.program_ids.has(id))
+    })
+
+    checks.guard_rule("a program that's removed leaves its tours", programs_stay)
 
     pieces_stay = pieces.all_changes(before.pieces, (id, _, piece) => {
       piece is not none
@@ -211,7 +232,8 @@ pub State is saved_state.Stored {
       instrument is not none
         or not (entries.all().values().any(entry => entry.asks_for(id))
           or halls.all().values().any(hall => hall.lends(id))
-          or programs.all().values().any(program => program.marked.has(:instrument(id))))
+          or programs.all().values().any(program => program.marked.has(:instrument(id)))
+          or tours.all().values().any(tour => tour.loaded.has(:instrument(id))))
     })
 
     checks.guard_rule("an instrument that's in use isn't removed", instruments_stay)

@@ -2,23 +2,24 @@
 // rule were weakened or removed.
 import ../share/needs { InstrumentNeed, Needs, Seating }
 import ./rows { HallDetails, InstrumentLoan, PieceDetails, ProgramDetails, SectionDetails, Slot }
-import ./staging { Item }
 
 // Ann leads the harps, who have filled in Boléro, and Bo leads the horns. Pat leads nothing, and
 // Sam is the stage manager. The gala is in the abbey, which lends an organ, and brings its own
-// piano.
+// piano. It's on a tour that has loaded a drum.
 fn sample_state() -> State {
   var sample = State {}
   sample.sections.insert("harps", section_led_by("ann"))
   sample.sections.insert("horns", section_led_by("bo"))
-  for id in ["harp", "gong", "organ", "piano"] {
+  for id in ["harp", "gong", "organ", "piano", "drum"] {
     sample.instruments.insert(id, Instrument { name: "Large" })
   }
 
   for id in ["bolero", "pavane"] { sample.pieces.insert(id, a_piece) }
   sample.entries.insert(("bolero", "harps"), entry_by("ann", 1))
   sample.programs.insert("gala", program_of("pavane"))
+  sample.programs.insert("prom", program_of("pavane"))
   sample.halls.insert("abbey", hall_lending("organ"))
+  sample.tours.insert("spring", tour_of("gala", "drum"))
   sample
 }
 
@@ -48,6 +49,12 @@ fn hall_lending(instrument_id: Str) -> Hall {
   Hall { details: HallDetails { name: "A hall", instruments: [InstrumentLoan { instrument_id }] } }
 }
 
+fn tour_of(program_id: Str, loaded_id: Str) -> Tour {
+  var tour = Tour { name: "A tour", program_ids: [program_id] }
+  tour.loaded[:instrument(loaded_id)] = 1
+  tour
+}
+
 fn is_allowed(user_id: Str, make_edit: fn(edit State)) -> Bool {
   role: Role = if user_id == "sam" { :stage_manager } else { :player }
   before = sample_state()
@@ -66,12 +73,13 @@ test "only a stage manager changes sections, pieces and programs" {
   user = each("ann", "pat", "sam")
   expect is_allowed(user, db => db.sections.put("horns", section_led_by(user))) == (user == "sam")
   expect is_allowed(user, db => db.pieces.put("valse", a_piece)) == (user == "sam")
-  expect is_allowed(user, db => db.programs.remove("gala")) == (user == "sam")
+  expect is_allowed(user, db => db.programs.remove("prom")) == (user == "sam")
 }
 
-test "only a stage manager changes halls" {
+test "only a stage manager changes halls and tours" {
   user = each("ann", "pat", "sam")
   expect is_allowed(user, db => db.halls.put("abbey", hall_lending("gong"))) == (user == "sam")
+  expect is_allowed(user, db => db.tours.put("spring", tour_of("prom", "gong"))) == (user == "sam")
 }
 
 test "a leader may add an instrument, and only a stage manager does more" {
@@ -102,13 +110,16 @@ test "nothing new refers to what isn't there" {
   expect not is_allowed("sam", db => db.programs.put("gala", program_of("valse")))
   expect not is_allowed("sam", db => db.programs.put("gala", program_of("pavane", "barn")))
   expect not is_allowed("sam", db => db.halls.put("abbey", hall_lending("lyre")))
+  expect not is_allowed("sam", db => db.tours.put("spring", tour_of("ball", "drum")))
+  expect not is_allowed("sam", db => db.tours.put("spring", tour_of("gala", "lyre")))
 }
 
 test "nothing that's in use is removed" {
   expect not is_allowed("sam", db => db.pieces.remove(each("bolero", "pavane")))
   expect not is_allowed("sam", db => db.sections.remove("harps"))
   expect not is_allowed("sam", db => db.halls.remove("abbey"))
-  expect not is_allowed("sam", db => db.instruments.remove(each("harp", "organ")))
+  expect not is_allowed("sam", db => db.instruments.remove(each("harp", "organ", "drum")))
+  expect not is_allowed("sam", db => db.programs.remove("gala"))
 }
 
 test "a mark is only for an instrument that's there" {
