@@ -1,6 +1,7 @@
 import tasks
-import server/scenarios
-import ./circuit { Circuit, new_circuit }
+import test_tabs { css, role, wait }
+import server/scenarios { becomes_true, kill, start }
+import ./circuit { Circuit, list_of, new_circuit, spreadsheet_of, totals_in, tour_of }
 import ./halls
 import ./instruments
 import ./main { play }
@@ -98,5 +99,90 @@ test "stage managers who add a concert, take one out, tick and mark at once lose
     expect concerts_on(it, id) == [it.york]
     lines = di.send(Server.packing.of_saved_tour(id)).lines
     expect lines.map(line => (Int(line.load.count), line.loaded)) == [(8, 0), (7, 7)]
+  })
+}
+
+test "a saved tour's ticks are its own, and outlast its halls, its concerts and a restart"
+    with test_tabs {
+  play(() => {
+    it = new_circuit()
+    tab = it.sam.open_tab(tour_of([it.leeds, it.york]))
+    expect tab.count(css(".loaded")) == 0
+    tab.click("Save tour")
+    tab.type("Name", "Spring")
+    tab.click("Save")
+    expect totals_in(tab) == "Chairs 18 8 Benches 1 1 Stands 12 7 Piano 1 0"
+    expect tab.count(css(".loaded input")) == 3 and tab.count(css(".mark")) == 0
+    expect spreadsheet_of(tab)[..2] == ["Item,Need,Bring", "Chairs,18,8"]
+    tab.click("Loaded: Chairs")
+    for id in [it.leeds, it.york] {
+      expect it.sam.send(Server.packing.of_program(id)).lines.all(line => line.loaded == 0)
+    }
+
+    it.set_hall(it.york, none)
+    expect becomes_true(5s, () => totals_in(tab).starts_with("Chairs 18 12"))
+    expect tab.texts(css(".loaded .badge")) == ["4 more to load"]
+
+    remove_program(it, it.york)
+    if each(false, true) {
+      kill()
+      start([])
+    }
+
+    tab.visit("/")
+    expect tab.texts(css(".tours .muted")) == ["1 concert"]
+    tab.click("Spring")
+    expect tab.texts(css("thead th")) == ["Item", "Need", "Bring", "On the truck", "Leeds"]
+    expect totals_in(tab).starts_with("Chairs 18 0")
+      and tab.texts(css(".loaded .badge")) == ["8 loaded"]
+  })
+}
+
+test "a stage manager changes a tour's concerts, renames it and removes it" with test_tabs {
+  play(() => {
+    it = new_circuit()
+    id = it.sam.send(Server.tours.add([it.leeds], "Spring"))
+    tab = it.sam.open_tab("/tours/{id}")
+    tab.click("Loaded: Stands")
+    tab.type("Concerts", "york")
+    tab.click(role(:option, "York (No date yet · Abbey)"))
+    expect concerts_on(it, id) == [it.leeds, it.york]
+    wait(1s)
+    tab.click(css(".chip:first-child .chip-remove"))
+    expect concerts_on(it, id) == [it.york] and totals_in(tab) == "Chairs 12 8 Stands 7 0"
+
+    tab.click("Edit this tour")
+    tab.type("Name", "Easter")
+    tab.click("Save")
+    expect tab.texts(css("h1")) == ["Easter"] and tab.texts(css(".loaded .badge")) == ["7 loaded"]
+    tab.click("Remove this tour")
+    tab.click("Remove")
+    expect tab.texts(css("h1")) == ["Programs"] and tab.count(css(".tours")) == 0
+  })
+}
+
+test "a leader reads a tour, and changes nothing about it" with test_tabs {
+  play(() => {
+    it = new_circuit()
+    spring = save_spring(it)
+    it.sam.send(Server.packing.set_loaded_on_tour(spring, :seat(:chair), 8))
+    tab = it.bo.open_tab(tour_of([it.leeds]))
+    expect not tab.is_visible("Save tour")
+    tab.visit("/")
+    tab.click("Spring")
+    expect tab.texts(css(".tour-concerts li"))
+      == ["Leeds (No date yet · Town Hall)", "York (No date yet · Abbey)"]
+    expect tab.is_checked("Loaded: Chairs") and tab.is_disabled("Loaded: Chairs")
+    expect tab.texts(css("main button")) == ["Print", "Spreadsheet"]
+
+    replies = [
+      it.bo.post_call(Server.tours.add([], "Autumn")),
+      it.bo.post_call(Server.tours.rename(spring, Edit.of("Spring", "Lent"))),
+      it.bo.post_call(Server.tours.set_concert(spring, it.york, false)),
+      it.bo.post_call(Server.tours.remove(Seen.of(it.bo.send(Server.tours.one(spring))))),
+      it.bo.post_call(Server.packing.set_loaded_on_tour(spring, :stand, 1)),
+      it.bo.post_call(Server.packing.set_loaded(it.york, :stand, 1)),
+    ]
+    expect replies.all(reply => reply.status() == 403)
   })
 }

@@ -43,13 +43,16 @@ fn Total.on_line(self, list: PackingList, line: PackingLine) -> (Int, Bool) {
   }
 }
 
-// With a `program_id`, there's a column for what has been loaded.
-pub view PackingTable(list: PackingList, program_id: Text? = none, may_tick: Bool = false) {
+// Whose ticks a list has.
+pub type Truck = program(id: Text) | tour(id: Text)
+
+// With a `truck`, there's a column for what has been loaded.
+pub view PackingTable(list: PackingList, truck: Truck? = none, may_tick: Bool = false) {
   live rows = List.filled_by(list.lines.size, position => {
     Row { position, name: list.lines[position].load.name }
   })
 
-  live columns = columns_of(list, has_ticks: program_id is not none)
+  live columns = columns_of(list, has_ticks: truck is not none)
   live table =
     data_table.table(@rows, row => "{row.position} {row.name}", @columns, is_paged: false)
 
@@ -67,11 +70,11 @@ pub view PackingTable(list: PackingList, program_id: Text? = none, may_tick: Boo
       } else if Total.from_name(field) is some(total) {
         (count, is_final) = total.on_line(list, line)
         <span class={total.class}>{wording.figure(count, is_final)}</span>
-      } else if field == "loaded" and program_id is some(id) {
-        <Loaded program_id={id} line={line} may_tick={may_tick}/>
+      } else if field == "loaded" and truck is some(ticked) {
+        <Loaded truck={ticked} line={line} may_tick={may_tick}/>
       } else {
         <span class="item">{row.name}</span>
-        if program_id is some(id) and line.from_hall is some(from_hall) {
+        if truck is some(:program(id)) and line.from_hall is some(from_hall) {
           <Mark
             program_id={id}
             load={line.load}
@@ -169,13 +172,25 @@ view Mark(program_id: Text, load: Load, is_saved: Bool, may_tick: Bool) {
   }
 }
 
-view Loaded(program_id: Text, line: PackingLine, may_tick: Bool) {
+view Loaded(truck: Truck, line: PackingLine, may_tick: Bool) {
   live wanted = line.load.count
 
   // A tick shows at once, and goes back if it can't be saved.
-  live loaded: Int = Server.packing.set_loaded.pending.last_where(
-    call => call.args.program_id == program_id and call.args.item == line.load.item
-  )?.args.count else line.loaded
+  live loaded: Int = match truck {
+    :program(id) => Server.packing.set_loaded.pending.last_where(
+      call => call.args.program_id == id and call.args.item == line.load.item
+    )?.args.count else line.loaded
+    :tour(id) => Server.packing.set_loaded_on_tour.pending.last_where(
+      call => call.args.tour_id == id and call.args.item == line.load.item
+    )?.args.count else line.loaded
+  }
+
+  fn tick(count: Size) {
+    match truck {
+      :program(id) => Server.packing.set_loaded(id, line.load.item, count)
+      :tour(id) => Server.packing.set_loaded_on_tour(id, line.load.item, count)
+    }
+  }
 
   if @wanted == 0 and line.loaded == 0 { return }
 
@@ -185,11 +200,7 @@ view Loaded(program_id: Text, line: PackingLine, may_tick: Bool) {
       aria-label="Loaded: {line.load.name}"
       disabled={not may_tick}
       checked={@loaded > 0 and @loaded >= @wanted}
-      on.change={Server.packing.set_loaded(
-        program_id,
-        line.load.item,
-        if checked { @wanted } else { 0 },
-      )}
+      on.change={tick(if checked { @wanted } else { 0 })}
     />
     if 0 < @loaded < @wanted {
       <span class="badge danger">"{@wanted - @loaded} more to load"</span>

@@ -12,7 +12,7 @@ import ./cue_list { CueList }
 import ./layout { Shell }
 import ./order_editor { RunningOrder }
 import ./packing_summary { Figure, PackingSummary }
-import ./packing_table { DownloadButton, PackingTable }
+import ./packing_table { DownloadButton, PackingTable, Truck }
 import ./parts { EditOrRemove, PrintButton }
 import ./program_form { ProgramDialog }
 import ./section_grid { SectionGrid }
@@ -69,7 +69,7 @@ view ProgramScreen(id: Text, edit show: Pane = :changeovers) at "/programs/{id}"
           </p>
           <DownloadButton list={@list} title={@program.outline.details.title}/>
         </div>
-        <PackingTable list={@list} program_id={id} may_tick={@me.is_manager}/>
+        <PackingTable list={@list} truck={Truck.program(id)} may_tick={@me.is_manager}/>
       }
     }
   </tabs.Panel>

@@ -1,8 +1,9 @@
-// The first screen, which has the concerts to come and then those that are over.
+// The first screen, which has the saved tours, the concerts to come and then those that are over.
 import icons { Icon }
 import ../../src/account
 import ../../src/halls
 import ../../src/programs { ListedProgram }
+import ../../src/tours { ListedTour }
 import ./layout { Shell }
 import ./parts { Completeness }
 import ./program_form { NewProgramDialog }
@@ -13,6 +14,7 @@ view ProgramsScreen() at "/" in Shell {
   live me = await Server.account.me()
   live listed = await Server.programs.list()
   live all_halls = await Server.halls.list()
+  live all_tours = await Server.tours.list()
   live coming = @listed.filter(program => not is_past(program.outline.details.date))
   live past = @listed.filter(program => is_past(program.outline.details.date)).reversed()
   var is_adding = false
@@ -39,6 +41,7 @@ view ProgramsScreen() at "/" in Shell {
       on.close={@is_adding = false}
     />
   }
+  if not @all_tours.is_empty() { <TourList listed={@all_tours}/> }
   if @coming.is_empty() {
     <NoConcerts is_first_visit={@me.is_manager and @listed.is_empty()}/>
   }
@@ -51,6 +54,18 @@ view ProgramsScreen() at "/" in Shell {
       for program in @past key program.outline.id { <Bill program={program}/> }
     </ul>
   }
+}
+
+view TourList(listed: List<ListedTour>) {
+  <ul class="list compact tours" aria-label="Saved tours">
+    for tour in listed {
+      <li>
+        <Icon name={icons.truck}/>
+        <a class="work slot" href="/tours/{tour.id}">{tour.name}</a>
+        <span class="muted">{tour.program_ids.size.with_noun("concert", "concerts")}</span>
+      </li>
+    }
+  </ul>
 }
 
 view NoConcerts(is_first_visit: Bool) {
