@@ -107,8 +107,9 @@ nav .badge { background: var(--blank-fill); color: var(--blank); font-weight: 70
 .to-pack { font-size: 1.15rem; font-weight: 600 }
 .needed { color: var(--muted-foreground) }
 .needed.is-most { color: var(--primary-text); font-weight: 700 }
-.loaded { display: inline-flex; flex-wrap: wrap; align-items: center; gap: .25rem .5rem; vertical-align: middle }
-.mark { display: flex; align-items: center; gap: .4rem; width: fit-content; padding-block: .2rem; color: var(--muted-foreground); font-size: .8rem; font-weight: 400; white-space: nowrap }
+.loaded { display: flex; flex-wrap: wrap; width: fit-content; align-items: center; gap: .25rem .5rem }
+.packing tbody tr > :has(.mark) { padding-block: .4rem .2rem }
+.mark { display: flex; align-items: center; gap: .4rem; width: fit-content; padding-block: .2rem; color: var(--muted-foreground); font-size: .8rem; font-weight: 400 }
 .correction { display: grid; gap: .15rem; padding-top: .75rem; border-top: 1px solid var(--border); overflow-wrap: anywhere }
 .correction del { color: var(--muted-foreground) }
 .correction ins { text-decoration: none }
@@ -120,6 +121,16 @@ nav .badge { background: var(--blank-fill); color: var(--blank); font-weight: 70
   .stats .figure { font-size: 1.4rem; white-space: nowrap }
   .lines .actions { flex-direction: column-reverse; align-items: stretch }
   .carry { grid-template-columns: minmax(0, 1fr); gap: .25rem }
+
+  /* An item, its totals and its tick all fit across a phone. Only the columns after them scroll. */
+  .packing table { table-layout: auto; min-width: 0 !important }
+  .packing :is(th, td) { width: auto !important; min-width: 2.6rem !important; max-width: none !important; padding-inline: .25rem }
+  .packing tr > :first-child { min-width: calc(100vw - 15.5rem) !important; padding-inline-start: 0; overflow-wrap: anywhere }
+  .item { display: block; max-width: calc(100vw - 16rem) }
+  .mark { max-width: calc(100vw - 15.75rem); min-height: 2rem; gap: .25rem; font-size: .7rem; line-height: 1.1; overflow-wrap: normal }
+  .loaded { flex-direction: column; justify-content: center; width: 4.5rem; min-height: 3rem; padding-block: .25rem }
+  .loaded input { width: 1.6rem; height: 1.6rem }
+  .loaded .badge { height: auto; padding-inline: .3rem; white-space: normal; text-align: center }
 }
 
 @media print {

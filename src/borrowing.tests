@@ -1,13 +1,18 @@
 // The packing lists of concerts that borrow from their halls.
+import calls { Edit }
 import test_tabs { css, wait }
 import server/scenarios { becomes_true }
+import ../share/needs { Needs }
 import ./circuit { list_of, new_circuit, spreadsheet_of, totals_in, tour_of }
+import ./company { fill_in }
 import ./halls { HallDetails }
+import ./instruments
 import ./main { play }
 import ./packing
 import ./people { invited }
 import ./programs { ProgramDetails }
 import ./running_order
+import ./tours
 
 with scenarios, test_tabs
 
@@ -136,5 +141,40 @@ test "a hall's form that was left open doesn't put back the chairs" {
     expect second.has_text(css("form"), "This changed while you were editing.")
     first.visit(list_of(it.leeds))
     expect totals_in(first) == "Chairs 18 16 2 Benches 1 0 1 Stands 12 5 7 Piano 1 1 0"
+  })
+}
+
+test "a phone shows each line's totals and its tick without scrolling sideways" {
+  play(() => {
+    it = new_circuit()
+    fill_in(it.bo, it.concerto, it.horns, Needs { players: 110 })
+    it.clear_horns(it.overture)
+    _ = it.sam.send(
+      Server.instruments.rename(it.piano, Edit.of("Piano", "Concert grand piano, with its lid off"))
+    )
+    spring = it.sam.send(Server.tours.add([it.leeds, it.york], "Spring"))
+    it.sam.send(Server.packing.set_loaded(it.leeds, :stand, 2))
+    it.sam.send(Server.packing.set_loaded_on_tour(spring, :stand, 2))
+    tab = it.sam.open_tab(each(list_of(it.leeds), Text("/tours/{spring}")))
+    for width in [390, 360, 320] {
+      tab.resize(width, 1200)
+      boxes = tab.bounding_boxes(css(".item, .mark, .need, .from-hall, .to-pack, .loaded > *"))
+      expect boxes.size >= 16 and boxes.all(box => box.x >= 0 and box.x + box.width <= F64(width))
+      expect tab.bounding_boxes(css(".loaded")).all(box => box.width >= 44 and box.height >= 44)
+    }
+  })
+}
+
+test "the printed page has the same figures, and just the marks that are on" {
+  play(() => {
+    it = new_circuit()
+    it.sam.send(Server.halls.set_marked(it.leeds, :instrument(it.piano), true))
+    tab = it.sam.open_tab(list_of(it.leeds))
+    tab.resize(720, 1000)
+    tab.set_printing(true)
+    expect tab.bounding_boxes(css(".to-pack, .needed")).all(box => box.x + box.width <= 720)
+    expect totals_in(tab) == "Chairs 18 18 0 Benches 1 0 1 Stands 12 5 7 Piano 1 0 1"
+    expect tab.texts(css(".item, .mark"))
+      == ["Chairs", "Benches", "Stands", "Piano", "Bring our own"]
   })
 }

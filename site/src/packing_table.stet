@@ -61,7 +61,7 @@ pub view PackingTable(list: PackingList, truck: Truck? = none, may_tick: Bool = 
     label="Packing list"
     empty="There's nothing to pack yet."
     cards={false}
-    class="matrix pin-first"
+    class="matrix packing pin-first"
   >
     view cell(row, field) {
       line = list.lines.get(row.position) else return
@@ -194,7 +194,7 @@ view Loaded(truck: Truck, line: PackingLine, may_tick: Bool) {
 
   if @wanted == 0 and line.loaded == 0 { return }
 
-  <span class="loaded">
+  <label class="loaded">
     <input
       type="checkbox"
       aria-label="Loaded: {line.load.name}"
@@ -207,7 +207,7 @@ view Loaded(truck: Truck, line: PackingLine, may_tick: Bool) {
     } else if @loaded > @wanted {
       <span class="badge">"{@loaded} loaded"</span>
     }
-  </span>
+  </label>
 }
 
 pub view DownloadButton(list: PackingList, title: Str) {
