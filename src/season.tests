@@ -7,15 +7,19 @@ import ./company { Company, fill_in, new_company, saved_needs }
 import ./cue_sheet { StageChange }
 import ./duties
 import ./entries
+import ./halls { HallDetails, InstrumentLoan }
 import ./lineup { Line, Load }
 import ./main { play }
-import ./packing { PackingList, Subject }
+import ./packing { Borrowing, FromHall, PackingList, Subject }
 import ./pieces
-import ./programs
+import ./programs { ProgramDetails }
 import ./running_order { program_of }
-import ./season_model { Concert, Desk, Few, Request, Season, Thing, Work, in_words, once_each }
+import ./season_model {
+  Concert, Desk, Few, Request, Season, Stock, Thing, Venue, Work, in_words, once_each,
+}
 import ./sections { SectionDetails, section_with_id }
 import ./staging { Item }
+import ./tours
 
 type Night = first | second
 
@@ -29,24 +33,34 @@ type Step =
   | move(Night, from: Few, to: Few)
   | take_out(Night, at: Few)
   | tick(Night, Thing, Few)
+  | lend(Venue, [Stock; 6])
+  | book(Night, Venue?)
+  | mark(Night, Thing, Bool)
+  | put_on_tour(Night, Bool)
+  | tick_tour(Thing, Few)
   | restart
 
-type Steps = List<Step> where it.size <= 12
+type Steps = List<Step> where it.size <= 18
 
 // The server's side of a season.
-data Tour { company: Company, program_ids: List<Text> }
+data Tour { company: Company, program_ids: List<Text>, hall_ids: List<Text>, saved_id: Text }
 
 // It begins partly filled in, since a few generated steps would seldom get two pieces on one bill.
 test "the server agrees with a plain model of a season" (
   requests: [Request?; 9],
   orders: [[Work?; 4]; 2],
+  stocks: [[Stock; 6]; 2],
+  bookings: [Venue?; 2],
   steps: Steps,
 ) with scenarios {
   set_time_limit(3m)
   play(() => {
     company = new_company()
     program_ids = Night.all.map(night => program_of(company.sam, [], night.name))
-    tour = Tour { company, program_ids }
+    hall_ids =
+      Venue.all.map(venue => company.sam.send(Server.halls.add(HallDetails { name: venue.name })))
+    saved_id = company.sam.send(Server.tours.add(program_ids, "Both nights"))
+    tour = Tour { company, program_ids, hall_ids, saved_id }
     var season = Season {
       seatings: Map.of(Desk.all, desk => {
         (desk, section_with_id(tour.company.sam, tour.section(desk)).details.seating)
@@ -59,7 +73,12 @@ test "the server agrees with a plain model of a season" (
       }
     }
 
+    for venue in Venue.all {
+      take_step(tour, edit season, :lend(venue, stocks[Int(venue)]))
+    }
+
     for night in Night.all {
+      take_step(tour, edit season, :book(night, bookings[Int(night)]))
       for work in orders[Int(night)] { take_step(tour, edit season, :append(night, work)) }
     }
 
@@ -128,6 +147,31 @@ fn take_step(tour: Tour, edit season: Season, step: Step) {
       sam.send(Server.packing.set_loaded(tour.program(night), tour.item(thing), count))
       season.concerts[Int(night)].ticks[thing] = count
     }
+    :lend(venue, counts) => {
+      was = sam.send(Server.halls.list())[Int(venue)]
+      _ = sam.send(Server.halls.update(was.id, Edit.of(was.details, tour.hall(venue, counts))))
+      for i, thing in Thing.all { season.stock[(venue, thing)] = counts[i] }
+    }
+    :book(night, venue) => {
+      was = sam.send(Server.programs.one(tour.program(night))).outline.details
+      booked = ProgramDetails { ..was, hall_id: venue.map(it => tour.hall_ids[Int(it)]) }
+      _ = sam.send(Server.programs.update(tour.program(night), Edit.of(was, booked)))
+      season.concerts[Int(night)].hall = venue
+    }
+    :mark(night, thing, is_marked) => {
+      marking = Server.halls.set_marked(tour.program(night), tour.item(thing), is_marked)
+      is_allowed = not is_marked or season.concerts[Int(night)].hall is not none
+      expect (sam.post_call(marking).status() == 200) == is_allowed
+      if is_allowed { season.concerts[Int(night)].marks[thing] = is_marked }
+    }
+    :put_on_tour(night, is_on_tour) => {
+      sam.send(Server.tours.set_concert(tour.saved_id, tour.program(night), is_on_tour))
+      season.concerts[Int(night)].is_on_saved_tour = is_on_tour
+    }
+    :tick_tour(thing, count) => {
+      sam.send(Server.packing.set_loaded_on_tour(tour.saved_id, tour.item(thing), count))
+      season.tour_ticks[thing] = count
+    }
     :restart => {
       kill()
       start([])
@@ -180,6 +224,21 @@ fn Tour.needs(self, request: Request) -> Needs {
   Needs { players: request.players, seats: request.seats, stands: request.stands, instruments }
 }
 
+// The counts are in the order of Thing.
+fn Tour.hall(self, venue: Venue, counts: [Stock; 6]) -> HallDetails {
+  HallDetails {
+    name: venue.name,
+    chairs: counts[0],
+    stools: counts[1],
+    benches: counts[2],
+    stands: counts[3],
+    instruments: [
+      InstrumentLoan { instrument_id: @company.celesta, count: counts[4] },
+      InstrumentLoan { instrument_id: @company.timpani, count: counts[5] },
+    ],
+  }
+}
+
 // ## Comparing what each screen is sent
 
 fn compare(tour: Tour, season: Season) {
@@ -191,19 +250,29 @@ fn compare(tour: Tour, season: Season) {
     list = tour.company.ann.send(Server.packing.of_program(id))
     compare_packing(season, list, columns, concert.ticks)
     compare_readiness(season, list, [night])
+    compare_borrowing(season, list, [concert], :at_a_concert)
     compare_cues(tour, season, night)
     listed = tour.company.ann.send(Server.programs.one(id))
     expect listed.slots.map(slot => slot.piece?.id)
       == concert.order.map(work => work.map(it => tour.piece(it)))
+    expect listed.outline.billing.venue == (concert.hall?.name else "")
     expect listed.blank_count == works.sum(work => season.waiting_for([work]).size)
   }
 
   // A link to a tour may name a concert twice, or one that has gone.
   both =
     tour.company.ann.send(Server.packing.of_tour(tour.program_ids + tour.program_ids + ["gone"]))
-  nights = Night.all.map(night => (Text(night.name), season.concerts[Int(night)]))
-  compare_packing(season, both, nights, Map())
-  compare_readiness(season, both, Night.all)
+  compare_tour(season, both, Night.all, Map())
+  saved = tour.company.ann.send(Server.packing.of_saved_tour(tour.saved_id))
+  nights = Night.all.filter(night => season.concerts[Int(night)].is_on_saved_tour)
+  compare_tour(season, saved, nights, season.tour_ticks)
+}
+
+fn compare_tour(season: Season, list: PackingList, nights: [Night], ticks: Map<Thing, Int>) {
+  columns = nights.map(night => (Text(night.name), season.concerts[Int(night)]))
+  compare_packing(season, list, columns, ticks)
+  compare_readiness(season, list, nights)
+  compare_borrowing(season, list, columns.map(column => column.1), :on_tour)
 }
 
 fn compare_repertoire(tour: Tour, season: Season) {
@@ -233,6 +302,7 @@ fn compare_line(tour: Tour, season: Season, line: Line, work: Work, desk: Desk) 
     == written.map(it => in_words(thing => season.asked(desk, it.now, thing)))
 }
 
+// A piece's column is that of a concert with just that piece, and no hall.
 fn compare_packing(
   season: Season,
   list: PackingList,
@@ -243,14 +313,38 @@ fn compare_packing(
   things = Thing.all.filter(thing => season.most(works, thing) > 0 or (ticks.get(thing) else 0) > 0)
   expect list.lines.map(line => line.load.name) == things.map(thing => Text(thing.title))
   for i, thing in things {
-    expect list.lines[i].load.count == season.most(works, thing)
-    expect list.lines[i].by_source == columns.map(column => season.most(column.1.works(), thing))
+    expect list.lines[i].need == season.most(works, thing)
+    expect list.lines[i].by_source == columns.map(column => season.to_bring([column.1], thing))
     expect list.lines[i].loaded == (ticks.get(thing) else 0)
   }
 
   expect list.sources.map(source => (title_of(source.subject), source.is_finished))
     == columns.map(column => (column.0, season.is_final([column.1])))
   expect list.waiting_for == season.waiting_for(works)
+}
+
+// `with_a_hall` is the kind of list that it is if any of the concerts has one.
+fn compare_borrowing(
+  season: Season,
+  list: PackingList,
+  concerts: [Concert],
+  with_a_hall: Borrowing,
+) {
+  expect list.borrowing == if concerts.all(it => it.hall is none) { :nothing } else { with_a_hall }
+  for line in list.lines {
+    thing = Thing.all.first_where(it => it.title == line.load.name) else panic("no such thing")
+    expect line.load.count == season.to_bring(concerts, thing)
+    if list.borrowing is :at_a_concert {
+      count = season.most(concerts[0].works(), thing) - season.to_bring(concerts, thing)
+      expect line.from_hall == FromHall {
+        count,
+        is_final: season.is_final(concerts) or count == season.may_borrow(concerts[0], thing),
+        is_marked: concerts[0].marks.get(thing) == true,
+      }
+    } else {
+      expect line.from_hall is none
+    }
+  }
 }
 
 fn compare_readiness(season: Season, list: PackingList, nights: [Night]) {

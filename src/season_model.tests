@@ -36,8 +36,17 @@ pub fn Request.as_saved(self) -> Request {
 
 pub data Written { now: Request, before: Request? }
 
+pub type Venue = abbey | barn
+pub type Stock = Int where 0 <= it <= 15
+
 // An intermission has no work.
-pub data Concert { order: List<Work?> = [], ticks: Map<Thing, Int> = Map() }
+pub data Concert {
+  order: List<Work?> = [],
+  ticks: Map<Thing, Int> = Map(),
+  hall: Venue? = none,
+  marks: Map<Thing, Bool> = Map(),
+  is_on_saved_tour: Bool = true,
+}
 
 pub fn Concert.works(self) -> List<Work> { @order.filter_map(work => work) }
 
@@ -45,6 +54,8 @@ pub data Season {
   seatings: Map<Desk, Seating>,
   entries: Map<(Work, Desk), Written> = Map(),
   concerts: List<Concert> = [Concert {}, Concert {}],
+  stock: Map<(Venue, Thing), Int> = Map(),
+  tour_ticks: Map<Thing, Int> = Map(),
 }
 
 pub fn Season.desks(self) -> List<Desk> { Desk.all.filter(desk => @seatings.has(desk)) }
@@ -86,6 +97,23 @@ pub fn Season.on_stage(self, playing: Work?, thing: Thing) -> Int {
 
 pub fn Season.most(self, works: [Work], thing: Thing) -> Int {
   works.map(work => @on_stage(work, thing)).max() else 0
+}
+
+pub fn Season.may_borrow(self, concert: Concert, thing: Thing) -> Int {
+  hall = concert.hall else return 0
+  if concert.marks.get(thing) == true { 0 } else { @stock.get((hall, thing)) else 0 }
+}
+
+// Loads one at a time, until no piece is short at any of the concerts.
+pub fn Season.to_bring(self, concerts: [Concert], thing: Thing) -> Int {
+  var on_truck = 0
+  for concert in concerts {
+    for work in concert.works() {
+      while on_truck + @may_borrow(concert, thing) < @on_stage(work, thing) { on_truck += 1 }
+    }
+  }
+
+  on_truck
 }
 
 pub fn Season.players(self, work: Work) -> Int {
