@@ -1,6 +1,6 @@
 // What the saved rows say, in the brief's words, for the claims on what the screens are sent. It's
 // never built, and reads the tables itself, so that it doesn't share a slip with the code.
-import ./rows { Billing, Hall, Piece, Program, Section }
+import ./rows { Billing, Hall, HallDetails, InstrumentLoan, Piece, Program, Section }
 import ./staging { Item, Part, needed_by }
 import ./state { State }
 
@@ -108,4 +108,75 @@ pub spec fn billing(db: State, program: Program) -> Billing {
   }
 
   Billing { title: program.details.title, venue, date: program.details.date }
+}
+
+pub spec fn lent(hall: HallDetails, item: Item) -> Int {
+  match item {
+    :seat(:chair) => hall.chairs
+    :seat(:stool) => hall.stools
+    :seat(:bench) => hall.benches
+    :stand => hall.stands
+    :instrument(_) => lent_among(hall.instruments, item)
+  }
+}
+
+pub spec fn lent_among(loans: [InstrumentLoan], item: Item) -> Int {
+  loans.sum(loan => if item == :instrument(loan.instrument_id) { loan.count } else { 0 })
+}
+
+// A concert borrows nothing without a hall, and none of an item that it has marked.
+pub spec fn may_borrow(db: State, program_id: Text, item: Item) -> Int {
+  program = db.programs.row(program_id) else return 0
+  offered_to(db, program, item)
+}
+
+pub spec fn offered_to(db: State, program: Program, item: Item) -> Int {
+  hall = hall_of(db, program) else return 0
+  if program.marked.has(item) { 0 } else { lent(hall.details, item) }
+}
+
+// With this many on the truck and what each concert may borrow, no piece is short.
+pub spec fn is_enough(db: State, program_ids: [Text], item: Item, count: Int) -> Bool {
+  every id in program_ids {
+    every piece_id in played(db, id) {
+      needed(db, piece_id, item) <= may_borrow(db, id, item) + count
+    }
+  }
+}
+
+// With one fewer, some piece would be short.
+pub spec fn is_just_enough(db: State, program_ids: [Text], item: Item, count: Int) -> Bool {
+  is_enough(db, program_ids, item, count)
+    and (count == 0 or not is_enough(db, program_ids, item, count - 1))
+}
+
+// ## What a change leaves alone
+
+// Every program and tour that's still there has the same ticks, and a new one has none.
+pub spec fn keeps_ticks(before: State, after: State) -> Bool {
+  every id: Text {
+    (if after.programs.row(id) is some(now) {
+      if before.programs.row(id) is some(was) {
+        identical(now.loaded, was.loaded)
+      } else {
+        now.loaded.is_empty()
+      }
+    })
+      and if after.tours.row(id) is some(now) {
+        if before.tours.row(id) is some(was) {
+          identical(now.loaded, was.loaded)
+        } else {
+          now.loaded.is_empty()
+        }
+      }
+  }
+}
+
+// These are all that a setup, a changeover, or whether a list is final depends on.
+pub spec fn keeps_the_stage(before: State, after: State) -> Bool {
+  identical(after.sections, before.sections)
+    and identical(after.entries, before.entries)
+    and every id: Text {
+      after.programs.row(id)?.slots == before.programs.row(id)?.slots
+    }
 }

@@ -3,10 +3,11 @@ import calls { Edit, Seen }
 import extra/text_order
 import server/backend { Staff, Tx, User }
 import ./access
+import ./facts
 import ./lineup { Load }
 import ./naming
 import ./rows { Hall, Program }
-import ./staging { Counts, Item }
+import ./staging { Counts, Item, count_of }
 import ./state { State }
 
 pub type HallDetails = rows.HallDetails
@@ -22,6 +23,13 @@ export query list(_user: User, db: State) -> List<ListedHall> {
 }
 
 export mutation add(_: Staff, edit db: State, edit tx: Tx, details: HallDetails) -> Text {
+  claim facts.keeps_ticks(old db, db) and facts.keeps_the_stage(old db, db)
+  claim if succeeds {
+    db.halls.differs_only_at((old db).halls, result)
+      and db.halls.row(result) is some(added)
+      and is_as_typed(added.details, details)
+  }
+
   id = tx.new_id()
   db.halls.insert(id, Hall { details: checked(db, id, details) })
   id
@@ -33,12 +41,31 @@ export mutation update(
   id: Text,
   change: Edit<HallDetails>,
 ) -> HallDetails {
+  claim facts.keeps_ticks(old db, db) and facts.keeps_the_stage(old db, db)
+  claim db.halls.differs_only_at((old db).halls, id) and identical(db.programs, (old db).programs)
+
+  // The form had shown the hall as it was, and what was typed is saved.
+  claim if succeeds {
+    (old db).halls.row(id) is some(was)
+      and is_as_typed(result, change.over(was.details))
+      and db.halls.row(id)?.details == result
+  }
+
   details = checked(db, id, change.over(access.hall(db, id).details))
   db.halls.put(id, Hall { details })
   details
 }
 
 export mutation remove(_: Staff, edit db: State, seen: Seen<ListedHall>) {
+  claim facts.keeps_ticks(old db, db) and facts.keeps_the_stage(old db, db)
+
+  // Just that hall goes, and the screen had shown it as it was.
+  claim db.halls.differs_only_at((old db).halls, seen.value.id)
+  claim if succeeds {
+    db.halls.row(seen.value.id) is none
+      and (old db).halls.row(seen.value.id)?.details == seen.value.details
+  }
+
   id = seen.value.id
   hall = access.hall(db, id)
   seen.check_unchanged(listed(db, id, hall))
@@ -59,6 +86,19 @@ export mutation set_marked(
   item: Item,
   is_marked: Bool,
 ) {
+  claim facts.keeps_ticks(old db, db) and facts.keeps_the_stage(old db, db)
+
+  // It changes one item's mark, at one concert.
+  claim db.programs.differs_only_at((old db).programs, program_id)
+  claim if succeeds {
+    (old db).programs.row(program_id) is some(was)
+      and db.programs.row(program_id) is some(saved)
+      and saved.details == was.details
+      and every other: Item {
+        saved.marked.has(other) == if other == item { is_marked } else { was.marked.has(other) }
+      }
+  }
+
   var program = access.program(db, program_id)
   if is_marked {
     if program.details.hall_id is none {
@@ -81,6 +121,10 @@ pub fn of_program(db: State, program: Program) -> Hall? {
 
 // The most of each item that a concert may borrow.
 pub fn on_offer(db: State, program: Program) -> Counts {
+  claim every item: Item {
+    count_of(result, item) == facts.offered_to(db, program, item)
+  }
+
   hall = of_program(db, program) else return Map()
   var offered = lent_by(hall.details)
   offered.retain((item, _) => not program.marked.has(item))
@@ -92,8 +136,15 @@ fn listed(db: State, id: Str, hall: Hall) -> ListedHall {
 }
 
 fn lent_by(hall: HallDetails) -> Counts {
+  claim every item: Item { count_of(result, item) == facts.lent(hall, item) }
+
   var lent: Counts = Map()
-  for loan in hall.instruments {
+  for done, loan in hall.instruments {
+    invariant every item: Item {
+      count_of(lent, item)
+        == if item is :instrument(_) { facts.lent_among(hall.instruments[..done], item) } else { 0 }
+    }
+
     staging.add(edit lent, :instrument(loan.instrument_id), loan.count)
   }
 
@@ -104,8 +155,18 @@ fn lent_by(hall: HallDetails) -> Counts {
   lent
 }
 
+spec fn is_as_typed(saved: HallDetails, typed: HallDetails) -> Bool {
+  saved == HallDetails { ..typed, instruments: saved.instruments }
+    and saved.instruments == typed.instruments.filter(loan => loan.count > 0)
+}
+
 // Returns what to save. An instrument of which it lends none is left out, so that can be removed.
 fn checked(db: State, id: Str, details: HallDetails) -> HallDetails {
+  claim if succeeds {
+    is_as_typed(result, details)
+      and every loan in result.instruments { db.instruments.row(loan.instrument_id) is not none }
+  }
+
   for row in db.halls.all() {
     other = row.value().details.name
     if row.key() != id and naming.key(other) == naming.key(details.name) {

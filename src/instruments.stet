@@ -8,6 +8,7 @@ import ./naming
 import ./rows { Instrument, Program }
 import ./staging { Item }
 import ./state { State }
+import ./facts
 
 pub type InstrumentName = rows.Name
 
@@ -51,6 +52,14 @@ export mutation remove(_: Staff, edit db: State, seen: Seen<ListedInstrument>) {
       and (old db).instruments.row(seen.value.id)?.name == seen.value.name
   }
 
+  claim if succeeds {
+    every it: Text {
+      is_unmarked((old db).programs.row(it), db.programs.row(it), :instrument(seen.value.id))
+    }
+  }
+
+  claim facts.keeps_ticks(old db, db)
+
   id = seen.value.id
   name = access.instrument(db, id).name
   seen.check_unchanged(ListedInstrument { id, name })
@@ -82,11 +91,26 @@ export mutation remove(_: Staff, edit db: State, seen: Seen<ListedInstrument>) {
   db.instruments.remove(id)
 }
 
+// The item isn't marked, and nothing else about the program has changed.
+spec fn is_unmarked(before: Program?, after: Program?, item: Item) -> Bool {
+  was = before else return after is none
+  after is some(now)
+    and identical(now, Program { ..was, marked: now.marked })
+    and every it: Item { now.marked.has(it) == (was.marked.has(it) and it != item) }
+}
+
 fn remove_marks(edit programs: store.Table<Text, Program>, item: Item) {
-  for (id, program) in programs.all().to_list() {
-    if program.marked.has(item) {
-      _ = programs.update(id, it => { _ = it.marked.swap_remove(item) })
+  claim every id: Text { is_unmarked((old programs).row(id), programs.row(id), item) }
+
+  ids = programs.all().keys()
+  for done, id in ids {
+    invariant every it: Text {
+      is_unmarked((old programs).row(it), programs.row(it), item)
+        or (not ids[..done].has(it) and identical(programs.row(it), (old programs).row(it)))
     }
+
+    var program = programs.get(id) else continue
+    if program.marked.swap_remove(item) { programs.put(id, program) }
   }
 }
 

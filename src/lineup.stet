@@ -103,7 +103,10 @@ fn answer(db: State, section_id: Str, seating: Seating, needs: Needs) -> Answer 
 // Lists the seats, then the stands, and then the instruments by name.
 pub fn loads(db: State, counts: Counts) -> List<Load> {
   claim every item: Item { count_in(result, item) == count_of(counts, item) }
-  claim every load in result { load.count == count_of(counts, load.item) }
+  claim every load in result {
+    counts.has(load.item) and load.count == count_of(counts, load.item)
+  }
+
   claim every item, _ in counts {
     any load in result { load.item == item }
   }

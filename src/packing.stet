@@ -5,7 +5,7 @@ import ./facts
 import ./halls
 import ./lineup { Load }
 import ./programs
-import ./rows { Billing, PieceDetails, Program }
+import ./rows { Billing, PieceDetails, Program, Tour }
 import ./sections
 import ./staging { Counts, Item, Setup, count_of }
 import ./state { State }
@@ -26,7 +26,7 @@ pub data FromHall { count: Int, is_final: Bool, is_marked: Bool }
 // `load` is what to bring. `by_source` has what each piece needs, or what each concert must bring.
 pub data PackingLine {
   load: Load,
-  need: Int,
+  need: Size,
   from_hall: FromHall?,
   by_source: List<Int>,
   loaded: Int,
@@ -95,8 +95,35 @@ spec fn is_listed(list: PackingList, item: Item) -> Bool {
   any line in list.lines { line.load.item == item }
 }
 
-// The column gives what these pieces need, and is finished just when there are some, with no blank.
-spec fn has_column(
+// At each concert, what it borrows and what the list says to bring cover every piece. With one
+// fewer of anything, some piece would be short.
+spec fn brings_for(db: State, program_ids: [Text], list: PackingList) -> Bool {
+  every line in list.lines {
+    facts.is_just_enough(db, program_ids, line.load.item, line.load.count)
+  }
+}
+
+// From hall and Bring add up to Need, and nobody counts on more than the hall lends. That count is
+// final just when the list is, or when no more could be borrowed.
+spec fn shows_loans(db: State, program_id: Text, list: PackingList) -> Bool {
+  program = db.programs.row(program_id) else return false
+  if program.details.hall_id is none {
+    return list.borrowing is :nothing
+      and every line in list.lines { line.from_hall is none and line.load.count == line.need }
+  }
+
+  list.borrowing is :at_a_concert and every line in list.lines {
+    limit = facts.may_borrow(db, program_id, line.load.item)
+    line.from_hall is some(loan)
+      and loan.count + line.load.count == line.need
+      and 0 <= loan.count <= limit
+      and loan.is_final == (list.is_finished or loan.count == limit)
+      and loan.is_marked == program.marked.has(line.load.item)
+  }
+}
+
+// A column is finished just when it has some pieces, with no blank.
+spec fn heads_column(
   db: State,
   list: PackingList,
   column: Int,
@@ -106,10 +133,49 @@ spec fn has_column(
   source = list.sources.get(column) else return false
   subject == source.subject
     and source.is_finished == (piece_ids.size > 0 and facts.are_filled_in(db, piece_ids))
+}
+
+// The column gives what the piece needs.
+spec fn has_piece_column(db: State, list: PackingList, column: Int, id: Text) -> Bool {
+  heads_column(db, list, column, piece_at(db, id), [id]) and every line in list.lines {
+    line.by_source.get(column) is some(count)
+      and facts.is_most_needed(db, [id], line.load.item, count)
+  }
+}
+
+// The column gives what the concert must bring.
+spec fn has_concert_column(db: State, list: PackingList, column: Int, id: Text) -> Bool {
+  heads_column(db, list, column, concert_at(db, id), facts.played(db, id))
     and every line in list.lines {
       line.by_source.get(column) is some(count)
-        and facts.is_most_needed(db, piece_ids, line.load.item, count)
+        and facts.is_just_enough(db, [id], line.load.item, count)
     }
+}
+
+// Each concert has a column, and each column is one of the concerts.
+spec fn has_concert_columns(db: State, program_ids: [Text], list: PackingList) -> Bool {
+  (every id in program_ids {
+    db.programs.row(id) is none
+      or any i in 0..list.sources.size { has_concert_column(db, list, i, id) }
+  })
+    and every i in 0..list.sources.size {
+      any id in program_ids { has_concert_column(db, list, i, id) }
+    }
+}
+
+spec fn says_if_borrowing(db: State, program_ids: [Text], list: PackingList) -> Bool {
+  has_a_hall = any id in program_ids { db.programs.row(id)?.details.hall_id is not none }
+  list.borrowing == if has_a_hall { :on_tour } else { :nothing }
+}
+
+// All that holds of a tour's list, whether or not the tour has been saved.
+spec fn is_list_for_tour(db: State, program_ids: [Text], list: PackingList) -> Bool {
+  packs_for(db, facts.toured(db, program_ids), list)
+    and brings_for(db, program_ids, list)
+    and says_if_final(db, program_ids, list)
+    and rests_on_answers(db, program_ids, list)
+    and has_concert_columns(db, program_ids, list)
+    and says_if_borrowing(db, program_ids, list)
 }
 
 spec fn piece_at(db: State, id: Text) -> Subject? {
@@ -129,6 +195,8 @@ spec fn shows_ticks(list: PackingList, loaded: Counts) -> Bool {
 export query of_program(_user: User, db: State, program_id: Text) -> PackingList {
   claim if db.is_valid() { succeeds == (db.programs.row(program_id) is not none) }
   claim if succeeds { packs_for(db, facts.played(db, program_id), result) }
+  claim if succeeds { brings_for(db, [program_id], result) }
+  claim if succeeds { shows_loans(db, program_id, result) }
   claim if succeeds { says_if_final(db, [program_id], result) }
   claim if succeeds { rests_on_answers(db, [program_id], result) }
   claim if succeeds {
@@ -139,7 +207,7 @@ export query of_program(_user: User, db: State, program_id: Text) -> PackingList
   claim if succeeds {
     db.programs.row(program_id) is some(saved)
       and result.sources.size == saved.piece_ids().size
-      and every i, id in saved.piece_ids() { has_column(db, result, i, piece_at(db, id), [id]) }
+      and every i, id in saved.piece_ids() { has_piece_column(db, result, i, id) }
   }
 
   program = access.program(db, program_id)
@@ -163,41 +231,36 @@ export query of_program(_user: User, db: State, program_id: Text) -> PackingList
 
   // The list is right for the setups, and they're right for the pieces.
   proof list_covers(db, facts.pieces_in(program), setups, list)
-  prove every i, id in program.piece_ids() { has_column(db, list, i, piece_at(db, id), [id]) } by {
-    column_covers(db, list, i, subjects[i], [id], setups[i])
+  prove every i, id in program.piece_ids() { has_piece_column(db, list, i, id) } by {
+    column_is_headed(db, list, i, subjects[i], [id], setups[i])
   }
 
+  proof program_brings_enough(db, program_id, program, haul, list)
   list
 }
 
 // A program that has been removed is left out, so that an old link to a tour still works.
 export query of_tour(_user: User, db: State, program_ids: List<Text>) -> PackingList {
-  claim succeeds and packs_for(db, facts.toured(db, program_ids), result)
-  claim succeeds and says_if_final(db, program_ids, result)
-  claim succeeds and rests_on_answers(db, program_ids, result)
-
-  // Each concert has a column, and each column is one of the concerts.
-  claim succeeds and every id in program_ids {
-    db.programs.row(id) is none or any i in 0..result.sources.size {
-      has_column(db, result, i, concert_at(db, id), facts.played(db, id))
-    }
-  }
-
-  claim succeeds and every i in 0..result.sources.size {
-    any id in program_ids {
-      has_column(db, result, i, concert_at(db, id), facts.played(db, id))
-    }
-  }
+  claim succeeds and is_list_for_tour(db, program_ids, result)
 
   list_for_tour(db, program_ids, Map())
 }
 
 export query of_saved_tour(_user: User, db: State, tour_id: Text) -> PackingList {
+  claim succeeds == (db.tours.row(tour_id) is not none)
+  claim if succeeds {
+    db.tours.row(tour_id) is some(saved)
+      and is_list_for_tour(db, saved.program_ids, result)
+      and shows_ticks(result, saved.loaded)
+  }
+
   tour = access.tour(db, tour_id)
   list_for_tour(db, tour.program_ids, tour.loaded)
 }
 
 fn list_for_tour(db: State, program_ids: [Text], loaded: Counts) -> PackingList {
+  claim is_list_for_tour(db, program_ids, result) and shows_ticks(result, loaded)
+
   concerts = programs.by_date(db).filter(((id, _)) => program_ids.has(id))
   on_tour = concerts.map(((_, program)) => program)
   setups = on_tour.map(program => whole_concert(db, program))
@@ -207,53 +270,34 @@ fn list_for_tour(db: State, program_ids: [Text], loaded: Counts) -> PackingList 
       and lineup.is_finished(db, setups[i].blank_section_ids.size),
   })
 
-  list = list_for(db, on_tour, sources, setups, haul_on_tour(db, on_tour, setups), loaded)
+  haul = haul_on_tour(db, on_tour, setups)
+  list = list_for(db, on_tour, sources, setups, haul, loaded)
   proof concerts_stand_for_tour(db, program_ids, concerts, setups)
   proof list_covers(db, facts.toured(db, program_ids), setups, list)
   proof list_waits(db, program_ids, on_tour, setups, list)
   proof final_list_rests_on_answers(db, program_ids, list)
   prove every i, (id, program) in concerts {
-    program_ids.has(id) and has_column(db, list, i, concert_at(db, id), facts.played(db, id))
+    heads_column(db, list, i, concert_at(db, id), facts.played(db, id))
   } by {
-    column_covers(db, list, i, sources[i].subject, facts.pieces_in(program), setups[i])
+    column_is_headed(db, list, i, sources[i].subject, facts.pieces_in(program), setups[i])
   }
 
-  prove every id in program_ids {
-    db.programs.row(id) is none or any i in 0..list.sources.size {
-      has_column(db, list, i, concert_at(db, id), facts.played(db, id))
-    }
-  } by {
-    if db.programs.row(id) is some(program) and concerts.find((id, program)) is some(i) {
-      prove has_column(db, list, i, concert_at(db, id), facts.played(db, id))
-    }
-  }
-
-  prove every i in 0..list.sources.size {
-    any id in program_ids {
-      has_column(db, list, i, concert_at(db, id), facts.played(db, id))
-    }
-  } by {
-    spec id = concerts[i].0
-    prove program_ids.has(id) and has_column(db, list, i, concert_at(db, id), facts.played(db, id))
-  }
-
+  proof tour_columns_cover(db, program_ids, concerts, setups, haul, list)
+  proof tour_brings_enough(db, program_ids, concerts, setups, haul, list)
   list
 }
 
 // `count` is what the stage manager saw when they ticked the box. If a leader has asked for more
 // since, the list goes on showing the rest as still to load.
 export mutation set_loaded(_: Staff, edit db: State, program_id: Text, item: Item, count: Size) {
-  // A tick changes one item's count, and nothing else about any program.
+  // A tick changes one item's count, and nothing else about any program or tour.
   claim db.programs.differs_only_at((old db).programs, program_id)
+    and identical(db.tours, (old db).tours)
   claim if succeeds {
     (old db).programs.row(program_id) is some(was)
       and db.programs.row(program_id) is some(saved)
-      and saved.details == was.details
-      and saved.slots == was.slots
-      and every other: Item {
-        count_of(saved.loaded, other)
-          == if other == item { count } else { count_of(was.loaded, other) }
-      }
+      and identical(saved, Program { ..was, loaded: saved.loaded })
+      and is_ticked(was.loaded, saved.loaded, item, count)
   }
 
   var program = access.program(db, program_id)
@@ -268,9 +312,24 @@ export mutation set_loaded_on_tour(
   item: Item,
   count: Size,
 ) {
+  claim db.tours.differs_only_at((old db).tours, tour_id)
+    and identical(db.programs, (old db).programs)
+  claim if succeeds {
+    (old db).tours.row(tour_id) is some(was)
+      and db.tours.row(tour_id) is some(saved)
+      and identical(saved, Tour { ..was, loaded: saved.loaded })
+      and is_ticked(was.loaded, saved.loaded, item, count)
+  }
+
   var tour = access.tour(db, tour_id)
   tick(db, edit tour.loaded, item, count)
   db.tours.put(tour_id, tour)
+}
+
+spec fn is_ticked(before: Counts, after: Counts, item: Item, count: Size) -> Bool {
+  every other: Item {
+    count_of(after, other) == if other == item { count } else { count_of(before, other) }
+  }
 }
 
 fn tick(db: State, edit loaded: Counts, item: Item, count: Size) {
@@ -306,6 +365,7 @@ fn whole_concert(db: State, program: Program) -> Setup {
 // Each concert borrows before the most is taken, since one hall's chairs are no use in the next.
 fn haul_on_tour(db: State, concerts: [Program], setups: [Setup]) -> Haul {
   require concerts.size == setups.size
+  claim hauls_for(db, concerts, setups, result)
 
   brought = List.filled_by(setups.size, i => Setup {
     ..setups[i],
@@ -343,13 +403,18 @@ fn list_for(
   claim waits_for(db, concerts, setups, result)
   claim shows_ticks(result, loaded)
   claim result.sources == sources
+  claim shows_haul(result, haul)
   claim every i, counts in haul.columns { shows_counts(result, i, counts) }
 
   needs = staging.packing_for(setups)
 
   // What's wholly borrowed keeps its line, and so does what's on the truck once nothing needs it.
   var packed: Counts = Map()
-  for item in needs.keys() + loaded.keys() { packed[item] = count_of(haul.to_bring, item) }
+  for item in needs.keys() + loaded.keys() {
+    invariant every it, count in packed { count == count_of(haul.to_bring, it) }
+
+    packed[item] = count_of(haul.to_bring, item)
+  }
 
   prove every item, _ in loaded { packed.has(item) }
   prove every item: Item { is_most_in(setups, item, count_of(needs, item)) }

@@ -59,12 +59,13 @@ export mutation add(
   details: ProgramDetails,
   same_as: Text?,
 ) -> Text {
-  // It has the other's running order or else none, and nothing is on its truck yet.
+  // It has the other's running order or else none, and nothing is marked or on its truck yet.
   claim if succeeds {
     db.programs.differs_only_at((old db).programs, result)
       and db.programs.row(result) is some(added)
       and added.details == details
       and added.loaded.is_empty()
+      and added.marked.is_empty()
       and if same_as is some(other_id) {
         (old db).programs.row(other_id)?.slots == added.slots
       } else {
@@ -86,10 +87,11 @@ export mutation update(
   id: Text,
   change: Edit<ProgramDetails>,
 ) -> ProgramDetails {
+  claim facts.keeps_ticks(old db, db) and facts.keeps_the_stage(old db, db)
   claim db.programs.differs_only_at((old db).programs, id)
 
-  // The form had shown the heading as it was. It doesn't show the running order or the ticks, so it
-  // leaves those alone.
+  // The form had shown the heading as it was. It doesn't show the running order, the marks or the
+  // ticks, so it leaves those alone.
   claim if succeeds {
     (old db).programs.row(id) is some(was)
       and change.over(was.details) == result
@@ -114,15 +116,41 @@ export mutation remove(_: Staff, edit db: State, seen: Seen<Outline>) {
       and was.slots.map(slot => slot.id) == seen.value.slot_ids
   }
 
+  claim if succeeds {
+    every it: Text {
+      has_left((old db).tours.row(it), db.tours.row(it), seen.value.id)
+    }
+  }
+
+  claim facts.keeps_ticks(old db, db)
+
   id = seen.value.id
   seen.check_unchanged(outline(db, id, access.program(db, id)))
   leave_tours(edit db.tours, id)
   db.programs.remove(id)
 }
 
+// The concert isn't on the tour, and nothing else about that has changed.
+spec fn has_left(before: Tour?, after: Tour?, program_id: Str) -> Bool {
+  was = before else return after is none
+  after is some(now)
+    and identical(now, Tour { ..was, program_ids: now.program_ids })
+    and every it: Text {
+      now.program_ids.has(it) == (was.program_ids.has(it) and it != program_id)
+    }
+}
+
 fn leave_tours(edit tours: store.Table<Text, Tour>, program_id: Str) {
-  for (id, tour) in tours.all().to_list() {
-    if tour.program_ids.has(program_id) {
+  claim every id: Text { has_left((old tours).row(id), tours.row(id), program_id) }
+
+  ids = tours.all().keys()
+  for done, id in ids {
+    invariant every it: Text {
+      has_left((old tours).row(it), tours.row(it), program_id)
+        or (not ids[..done].has(it) and identical(tours.row(it), (old tours).row(it)))
+    }
+
+    if tours.get(id) is some(tour) and tour.program_ids.has(program_id) {
       tours.put(id, Tour { ..tour, program_ids: tour.program_ids.filter(it => it != program_id) })
     }
   }

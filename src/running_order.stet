@@ -66,12 +66,14 @@ fn append(edit db: State, program_id: Str, slot: Slot) {
   db.programs.put(program_id, program)
 }
 
-// The program keeps its heading and its ticks. No other changes, though a copy has the same slots.
+// The program keeps its heading, its marks and its ticks. No other changes, though a copy has the
+// same slots.
 spec fn keeps_the_rest(before: State, after: State, program_id: Text) -> Bool {
   (was, now) = (before.programs.row(program_id), after.programs.row(program_id))
   after.programs.differs_only_at(before.programs, program_id)
     and identical(now?.details, was?.details)
     and identical(now?.loaded, was?.loaded)
+    and identical(now?.marked, was?.marked)
 }
 
 spec fn slots(db: State, program_id: Str) -> [Slot] { db.programs.row(program_id)?.slots else [] }

@@ -78,7 +78,34 @@ spec fn State.ticks_are_named(self) -> Bool {
   }
 }
 
-pub proof fn new_state_is_valid() { claim State {}.is_valid() and State {}.ticks_are_named() }
+// No program has a hall that's gone, and no tour a concert. Nothing is lent, marked, or ticked on a
+// tour unless it's on the orchestra's list.
+spec fn State.travel_is_valid(self) -> Bool {
+  (every id: Text {
+    if @programs.row(id) is some(program) {
+      (if program.details.hall_id is some(hall_id) { @halls.row(hall_id) is not none })
+        and every it: Text {
+          if program.marked.has(:instrument(it)) { @instruments.row(it) is not none }
+        }
+    }
+  })
+    and (every id: Text {
+      if @halls.row(id) is some(hall) {
+        every loan in hall.details.instruments { @instruments.row(loan.instrument_id) is not none }
+      }
+    })
+    and every id: Text {
+      if @tours.row(id) is some(tour) {
+        (every it in tour.program_ids { @programs.row(it) is not none }) and every it: Text {
+          if tour.loaded.has(:instrument(it)) { @instruments.row(it) is not none }
+        }
+      }
+    }
+}
+
+pub proof fn new_state_is_valid() {
+  claim State {}.is_valid() and State {}.ticks_are_named() and State {}.travel_is_valid()
+}
 
 pub const database = saved_state.Database<State>.new()
 
@@ -149,6 +176,7 @@ pub State is saved_state.Stored {
     if not tx.skips_proof {
       proved require if before.is_valid() { after.is_valid() }
       proved require if before.ticks_are_named() { after.ticks_are_named() }
+      proved require if before.travel_is_valid() { after.travel_is_valid() }
     }
   }
 

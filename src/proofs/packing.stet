@@ -150,7 +150,7 @@ spec fn shows_counts(list: PackingList, column: Int, counts: Counts) -> Bool {
   }
 }
 
-proof fn column_covers(
+proof fn column_is_headed(
   db: State,
   list: PackingList,
   column: Int,
@@ -158,7 +158,7 @@ proof fn column_covers(
   piece_ids: [Text],
   setup: Setup,
 ) {
-  require covers(db, piece_ids, setup) and shows_counts(list, column, setup.counts)
+  require covers(db, piece_ids, setup)
   require list.sources.get(column) == Source {
     subject,
     is_finished: piece_ids.size > 0
@@ -166,5 +166,199 @@ proof fn column_covers(
       and setup.blank_section_ids.is_empty(),
   }
 
-  claim has_column(db, list, column, subject, piece_ids)
+  claim heads_column(db, list, column, subject, piece_ids)
+}
+
+// ## From what's needed to what's brought
+
+spec fn shows_haul(list: PackingList, haul: Haul) -> Bool {
+  list.borrowing == haul.borrowing and every line in list.lines {
+    line.load.count == count_of(haul.to_bring, line.load.item)
+      and line.from_hall == haul.from_hall(line.load.item, line.need, list.is_finished)
+  }
+}
+
+spec fn is_unborrowed(db: State, program: Program, needs: Counts, brought: Counts) -> Bool {
+  every item: Item {
+    offered = facts.offered_to(db, program, item)
+    offered >= 0 and count_of(brought, item) == max(0, count_of(needs, item) - offered)
+  }
+}
+
+// Each concert's column has what it can't borrow, and the truck has the most in any column.
+spec fn hauls_for(db: State, concerts: [Program], setups: [Setup], haul: Haul) -> Bool {
+  has_a_hall = any concert in concerts { concert.details.hall_id is not none }
+  haul.borrowing == (if has_a_hall { :on_tour } else { :nothing })
+    and haul.columns.size == concerts.size
+    and setups.size == concerts.size
+    and (every i, column in haul.columns {
+      is_unborrowed(db, concerts[i], setups[i].counts, column)
+    })
+    and every item: Item {
+      count = count_of(haul.to_bring, item)
+      (every column in haul.columns { count_of(column, item) <= count })
+        and (count == 0 or any column in haul.columns { count_of(column, item) == count })
+    }
+}
+
+proof fn rest_is_just_enough(db: State, id: Text, item: Item, need: Int, count: Int) {
+  require facts.is_most_needed(db, facts.played(db, id), item, need)
+  require facts.may_borrow(db, id, item) >= 0
+  require count == max(0, need - facts.may_borrow(db, id, item))
+  claim facts.is_just_enough(db, [id], item, count)
+}
+
+proof fn program_brings_enough(
+  db: State,
+  id: Text,
+  program: Program,
+  haul: Haul,
+  list: PackingList,
+) {
+  require db.programs.row(id) == program
+  require packs_for(db, facts.played(db, id), list) and shows_haul(list, haul)
+  require every item: Item {
+    count_of(haul.on_offer, item) == facts.offered_to(db, program, item)
+  }
+
+  require identical(haul.marked, program.marked)
+  require haul.borrowing == if program.details.hall_id is none { :nothing } else { :at_a_concert }
+  require every line in list.lines {
+    line.load.count == max(0, line.need - count_of(haul.on_offer, line.load.item))
+  }
+
+  claim brings_for(db, [id], list) and shows_loans(db, id, list)
+
+  prove every line in list.lines {
+    facts.is_just_enough(db, [id], line.load.item, line.load.count)
+  } by {
+    rest_is_just_enough(db, id, line.load.item, line.need, line.load.count)
+  }
+}
+
+// These are the tour's concerts that still exist, each with what it needs and what it must bring.
+spec fn lines_up(
+  db: State,
+  program_ids: [Text],
+  concerts: [(Text, Program)],
+  setups: [Setup],
+  haul: Haul,
+) -> Bool {
+  hauls_for(db, concerts.map(((_, program)) => program), setups, haul)
+    and (every i, (id, program) in concerts {
+      program_ids.has(id)
+        and db.programs.row(id) == program
+        and covers(db, facts.pieces_in(program), setups[i])
+    })
+    and every id in program_ids {
+      db.programs.row(id) is none or any (other, _) in concerts { other == id }
+    }
+}
+
+proof fn column_is_just_enough(
+  db: State,
+  id: Text,
+  program: Program,
+  setup: Setup,
+  column: Counts,
+) {
+  require db.programs.row(id) == program
+  require covers(db, facts.pieces_in(program), setup)
+    and is_unborrowed(db, program, setup.counts, column)
+  claim every item: Item { facts.is_just_enough(db, [id], item, count_of(column, item)) }
+
+  prove every item: Item { facts.is_just_enough(db, [id], item, count_of(column, item)) } by {
+    rest_is_just_enough(db, id, item, count_of(setup.counts, item), count_of(column, item))
+  }
+}
+
+proof fn tour_columns_cover(
+  db: State,
+  program_ids: [Text],
+  concerts: [(Text, Program)],
+  setups: [Setup],
+  haul: Haul,
+  list: PackingList,
+) {
+  require lines_up(db, program_ids, concerts, setups, haul)
+  require every i, counts in haul.columns { shows_counts(list, i, counts) }
+  require list.sources.size == concerts.size
+  require every i, (id, _) in concerts {
+    heads_column(db, list, i, concert_at(db, id), facts.played(db, id))
+  }
+
+  claim has_concert_columns(db, program_ids, list)
+
+  prove every i, (id, program) in concerts {
+    program_ids.has(id) and has_concert_column(db, list, i, id)
+  } by {
+    column_is_just_enough(db, id, program, setups[i], haul.columns[i])
+  }
+
+  prove every i in 0..list.sources.size {
+    any id in program_ids { has_concert_column(db, list, i, id) }
+  } by {
+    spec id = concerts[i].0
+    prove program_ids.has(id) and has_concert_column(db, list, i, id)
+  }
+}
+
+proof fn tour_brings_enough(
+  db: State,
+  program_ids: [Text],
+  concerts: [(Text, Program)],
+  setups: [Setup],
+  haul: Haul,
+  list: PackingList,
+) {
+  require lines_up(db, program_ids, concerts, setups, haul) and shows_haul(list, haul)
+  claim brings_for(db, program_ids, list) and says_if_borrowing(db, program_ids, list)
+
+  prove every i, (id, program) in concerts {
+    every item: Item {
+      facts.is_just_enough(db, [id], item, count_of(haul.columns[i], item))
+    }
+  } by {
+    column_is_just_enough(db, id, program, setups[i], haul.columns[i])
+  }
+
+  prove every item: Item {
+    facts.is_just_enough(db, program_ids, item, count_of(haul.to_bring, item))
+  } by {
+    most_is_just_enough(
+      db,
+      program_ids,
+      concerts,
+      haul.columns,
+      item,
+      count_of(haul.to_bring, item),
+    )
+  }
+}
+
+proof fn most_is_just_enough(
+  db: State,
+  program_ids: [Text],
+  concerts: [(Text, Program)],
+  columns: [Counts],
+  item: Item,
+  count: Int,
+) {
+  require columns.size == concerts.size
+  require every id in program_ids {
+    db.programs.row(id) is none or any (other, _) in concerts { other == id }
+  }
+
+  require every i, (id, _) in concerts {
+    program_ids.has(id)
+      and count_of(columns[i], item) <= count
+      and facts.is_just_enough(db, [id], item, count_of(columns[i], item))
+  }
+
+  require count == 0 or any column in columns { count_of(column, item) == count }
+  claim facts.is_just_enough(db, program_ids, item, count)
+
+  if columns.find_where(column => count_of(column, item) == count) is some(i) {
+    prove program_ids.has(concerts[i].0) and facts.is_just_enough(db, [concerts[i].0], item, count)
+  }
 }
