@@ -4,6 +4,7 @@
 All the sections save their entries at the same time, and leave a few blank. A crew follows a long
 program's changeovers, with only what the packing list put on the truck. The truck is ticked off,
 the leaders correct their entries and fill in the blanks, and the crew goes through it all again.
+Last, a saved tour plays a different hall each night.
 """
 import json
 import os
@@ -162,6 +163,46 @@ def check_booked_dates(sections, program_ids, piece_ids):
     assert finished == [True] * len(program_ids) + [False] * len(booked)
 
 
+def draw_hall(number, instruments):
+    """Returns a hall with the longest name, and how many it lends of each item."""
+    lent = Counter({it["name"]: dice.choice([0, 3, 999]) for it in instruments})
+    lent.update({name: dice.choice([10, 50, 999]) for name in [*SEAT_NAMES.values(), "Stands"]})
+    details = {
+        "name": f"{number} ".ljust(120, "é"),
+        "chairs": lent["Chairs"],
+        "stools": lent["High stools"],
+        "benches": lent["Benches"],
+        "stands": lent["Stands"],
+        "instruments": [{"instrument_id": it["id"], "count": lent[it["name"]]} for it in instruments],
+    }
+    return details, lent
+
+
+def check_saved_tour(sections, program_id, order):
+    """Repeats a program in many halls, with one item marked each night."""
+    packing = call("packing/of_program", program_id=program_id)
+    need, instruments = check_truck(sections, packing, order), call("instruments/list")
+    nights, columns, truck = [], [], Counter()
+    for number in range(BOOKED_DATES):
+        hall, lent = draw_hall(number, instruments)
+        details = {"title": "Again", "venue": "", "hall_id": call("halls/add", details=hall)}
+        nights.append(call("programs/add", details=details, same_as=program_id))
+        own = dice.choice(packing["lines"][1:])["load"]
+        call("halls/set_marked", program_id=nights[-1], item=own["item"], is_marked=True)
+        del lent[own["name"]]
+        columns.append(need - lent)
+        truck |= columns[-1]
+
+    tour_id = call("tours/add", program_ids=nights, name="é" * 120)
+    began = time.monotonic()
+    lines = call("packing/of_saved_tour", tour_id=tour_id)["lines"]
+    print(f"The saved tour took {time.monotonic() - began:.3f} s.")
+    assert {line["load"]["name"]: line["need"] for line in lines} == +need
+    assert +counted(line["load"] for line in lines) == truck and truck["Chairs"] < need["Chairs"]
+    for i, column in enumerate(columns):
+        assert +Counter({line["load"]["name"]: line["by_source"][i] for line in lines}) == column
+
+
 def play_season(sections):
     piece_ids = [
         call("pieces/add", details={"title": f"Dance {number}", "composer": "Haydn"})
@@ -193,6 +234,7 @@ def play_season(sections):
     check_truck(sections, tour, order + other_order)
     assert tour["is_finished"]
     check_booked_dates(sections, [program_id, other_id], order + other_order)
+    check_saved_tour(sections, program_id, order)
 
 
 settings = {"ADMIN_EMAIL": LOGIN["email"], "ADMIN_PASSWORD": LOGIN["password"], "DATA": "data"}
