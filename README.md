@@ -1,6 +1,6 @@
 # Players for the Program
 
-A touring orchestra's reference of what each piece needs on stage. Section leaders record their players and large instruments. The stage manager puts pieces in concert order, and gets a packing list to tick off, what to carry on and off between pieces, a sketch of each setup, and who has yet to answer. Several concerts can be packed as one tour. NOTES.md has the rules.
+A touring orchestra's reference of what each piece needs on stage. Section leaders record their players and large instruments. The stage manager puts pieces in concert order, and gets a packing list to tick off, what to carry on and off between pieces, a sketch of each setup, and who has yet to answer. A concert borrows what its hall lends, and brings the rest. Several concerts can be packed as one tour, which can be saved and ticked off. NOTES.md has the rules.
 
 ## Starting it
 
@@ -15,26 +15,33 @@ Open http://127.0.0.1:8081 and sign in. Invite the leaders from People, name the
 ## What's proved
 Of what the server sends, whatever has been saved. src/facts.stet says what the rows mean, and the claims are on the queries that the screens call:
 - A piece's setup is its sections' needs added together. Players who share stands get enough for an odd one out. Each section has a line with what its leader saved, or else a blank.
-- A program's or a tour's packing list has one line for each item, with the most that any one of its pieces needs. Each piece or concert has a column with its own counts, and a program's list shows its ticks.
+- A program's or a tour's packing list has one line for each item, and its Need is the most that any one of its pieces needs. Each piece has a column with what it needs, or each concert one with what it must bring. A program's or a saved tour's list shows its own ticks.
+- At every concert, what it may borrow and what the list says to bring cover each of its pieces. With one fewer of anything, some piece would be short. A concert may borrow only what its hall lends of that very item, and none that it has marked.
+- At a concert with a hall, From hall and Bring add up to Need. From hall is called final just when the list is, or when no more could be borrowed. A list is said to borrow just when one of its concerts has a hall.
 - The changeovers follow the running order, and each leaves exactly the next piece's setup, from a bare stage and back to one. None carries off what isn't there, or carries the same thing both ways.
 - A packing list or a changeover names exactly the blank sections that it rests on. A changeover or a piece is called finished just when the orchestra has sections and none of them is blank.
 - A packing list or one of its columns is called finished just when that holds of all its pieces, and each of its concerts has a piece. So none is final for a concert about which no leader has said anything. The list names exactly the concerts that have no pieces, and says whether there are sections.
 - The numbers of blanks for a piece, a program and a leader all count the same thing: a section with no entry. A tacet is never one.
-- A piece's sheet, a packing list and the changeovers are given for any piece or program that exists. The repertoire lists every piece, and the list of programs every program.
+- A piece's sheet, a packing list and the changeovers are given for any piece or program that exists, and a list for any saved tour. The repertoire lists every piece, and the list of programs every program.
 
 For every mutation, including any that's added later, in src/state.stet:
 - Only a section's leaders change its entries, unless the piece or the section itself is being removed. An entry names whoever saved it.
-- Only a stage manager or an admin changes sections, pieces and programs, or renames or removes an instrument. A leader may also add one.
+- Only a stage manager or an admin changes sections, pieces, programs, halls, marks, tours and ticks, or renames or removes an instrument. A leader may also add one.
 - No entry or running order is left naming a piece, a section or an instrument that's gone, and a server won't start on rows that do. That leaves out what an entry said before its correction.
 - No tick is left naming an instrument that's gone, provided that none did before. A server doesn't test for that when it starts.
+- No program is left with a hall that's gone, or a tour with a concert that's gone. No hall, mark or tour's tick is left naming an instrument that's gone.
 
 Of particular mutations:
 - Filling in, correcting, marking tacet and clearing each do that to the one entry, and leave every other as it was. A leader is refused only if their screen is behind, the piece has gone, the form is empty, or an instrument is unknown or given twice.
 - A form for an entry, a section, a piece, a program, an instrument or one's own name is only saved over the value that it showed, and saves what was typed. The first five change no other of their kind, and a program's form leaves its running order and ticks alone.
 - A piece that's added to a running order goes last, and one that's moved lands where it was dropped. The others keep their order, as they do when one is taken out. None of that changes the ticks, or another program.
-- A new program has the running order that was copied, or none, and no ticks.
+- A new program has the running order that was copied, or none, and no ticks or marks.
 - A piece, a section, a program or an instrument is only removed from a screen that showed what it would be sent now, and no other goes with it. A program's ticks aren't compared, and entries are compared by a fingerprint.
 - Removing a piece or a section takes only its own entries. A tick changes only its own item's count. Someone who is disabled leads nothing afterwards.
+- Adding, changing or removing a hall, giving a program one, and marking an item change no ticks, sections, entries or running orders. Those last three are all that a setup, a changeover or whether a list is final depends on. A mark changes only its own item at its own concert.
+- A hall's or a tour's form is only saved over the value that it showed, and saves what was typed, less any instrument whose count is 0. Either is only removed from a screen that showed its name, and what it lends or its concerts, as they were. No other hall or tour changes.
+- A tour is saved with just those of its concerts that exist, and no ticks. Adding or taking out a concert leaves the others. Neither that nor renaming changes a tick, and removing a tour takes only its own. A tour's ticks and a program's never change each other.
+- A concert that's removed leaves every tour, and an instrument takes its marks with it. Nothing else about those tours or programs changes.
 - Inviting an address that already has an account sets nobody's role, and no invitation changes a section or its leaders. No other mutation sets a role, apart from the one in a person's menu.
 
 The proofs stop at the server's replies, and are about calls that don't panic. They take on trust Stet's store, its sign-in and accounts, and that the page says truly what a form showed.
@@ -43,9 +50,9 @@ The proofs stop at the server's replies, and are about calls that don't panic. T
 A section with no players asks for nothing. Only a stage manager sets someone else's name.
 
 ## What's only tested
-- The rest of each reply: the names, wording and order of its lines, each section's own chairs and stands, the number of players, the corrections, where the intermissions fall, and a leader's own list. src/season.tests compares those with a plain model over generated seasons, and test/full_season.py runs 300 pieces through the built server.
-- Everything on the page, including its own totals, that blanks and concerts with no pieces are marked wherever they affect a figure, that the warning and the spreadsheet give the right reasons, and that a form sends all that was entered in it.
-- That a stage manager's valid changes are accepted, and that no two sections, instruments or pieces share a name.
+- The rest of each reply: the names, wording and order of its lines, each section's own chairs and stands, the number of players, the corrections, where the intermissions fall, a leader's own list, the lists of halls and tours, a concert's venue outside a packing list, and that a hall or a mark adds no line. src/season.tests compares most of those with a plain model over generated seasons, and test/full_season.py runs 300 pieces and a tour of 200 halls through the built server.
+- Everything on the page, including its own totals, that blanks and concerts with no pieces are marked wherever they affect a figure, that the warning and the spreadsheet give the right reasons, that the printed page and the spreadsheet have the screen's figures, that a tick records Bring, that a line fits across a phone, and that a form sends all that was entered in it.
+- That a stage manager's valid changes are accepted, that a refusal names what's in the way, and that no two sections, instruments, pieces, halls or tours share a name.
 - That a first invitation gives the role on the form. That a second is accepted or refused as it should be, whatever the address's capitals, and sends a new link, takes the new name and reports the role that's kept.
 - That the 64-bit fingerprint of a piece's or a section's entries changes when they do.
 - That races, lost replies and crashes lose nothing.
@@ -56,12 +63,13 @@ Start with src/staging.stet for the arithmetic, src/rows.stet and src/state.stet
 
 The page uses Stet's look, data table, sortable list, dialogs, tabs, menus, toasts, tooltips and comboboxes. It leaves out:
 - The table's editable grid, since an entry has a list of instruments and is saved as a whole.
+- The table's cards on a phone, since a packing list is read down its Bring column. Its totals and ticks are narrowed to fit instead.
 - zoomable, since the stage sketch fits its frame and its numbers are listed as text too.
 - diff_view, since a correction is just two short lines.
 - panes and shortcuts, since each screen is a page to read or print, with few commands.
 
 ## Putting it online
-Stet's pages are experimental.
+Stet's pages are experimental. Back up before installing the release that added halls, since earlier ones refuse the data that it saves.
 
 For a hosting service, run `stet release --verify --target x86_64-linux-gnu` and then `stet deploy docker`, which adds a Dockerfile and out/backup. Ship everything in out/, and give it these settings. `stet doc DEPLOY BACKUPS` has the rest.
 - HOST=0.0.0.0 serves other machines, and PORT is 8080 by default. HOSTS lists the names that people call it by, separated by commas, such as notes.example.com or a router's nas.lan or nas.fritz.box. The server refuses any other, apart from an address or a local name such as localhost.
