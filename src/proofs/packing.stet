@@ -104,8 +104,9 @@ proof fn final_list_rests_on_answers(db: State, program_ids: [Text], list: Packi
       or any piece_id in facts.played(db, id) { db.entries.row((piece_id, section_id)) is not none }
   } by {
     if facts.played(db, id).first() is some(piece_id) {
+      // Its first piece is one of the tour's, so no section is blank in it.
       prove facts.toured(db, program_ids).has(piece_id)
-      prove not facts.is_blank(db, piece_id, section_id)
+        and not facts.is_blank(db, piece_id, section_id)
     }
   }
 }
@@ -359,6 +360,7 @@ proof fn most_is_just_enough(
   claim facts.is_just_enough(db, program_ids, item, count)
 
   if columns.find_where(column => count_of(column, item) == count) is some(i) {
+    // This is the concert that would be short with one fewer.
     prove program_ids.has(concerts[i].0) and facts.is_just_enough(db, [concerts[i].0], item, count)
   }
 }
