@@ -128,7 +128,7 @@ nav .badge { background: var(--blank-fill); color: var(--blank); font-weight: 70
   .packing tr > :first-child { min-width: calc(100vw - 15.5rem) !important; padding-inline-start: 0; overflow-wrap: anywhere }
   .item { display: block; max-width: calc(100vw - 16rem) }
   .mark { max-width: calc(100vw - 15.75rem); min-height: 2rem; gap: .25rem; font-size: .7rem; line-height: 1.1; overflow-wrap: normal }
-  .loaded { flex-direction: column; justify-content: center; width: 4.5rem; min-height: 3rem; padding-block: .25rem }
+  .loaded { flex-flow: column; justify-content: center; width: 4.5rem; min-height: 3rem; padding-block: .25rem }
   .loaded input { width: 1.6rem; height: 1.6rem }
   .loaded .badge { height: auto; padding-inline: .3rem; white-space: normal; text-align: center }
 }
@@ -136,6 +136,10 @@ nav .badge { background: var(--blank-fill); color: var(--blank); font-weight: 70
 @media print {
   main button, [role=tablist], label.mark:not(:has(:checked)), .mark input, .running-order, .shell > header > .row { display: none }
   .with-aside { display: block }
+
+  /* Paper doesn't scroll, so a long tour's headings are turned to leave room for its columns. */
+  .packing:has(th:nth-child(9)) thead th:not(:first-child) { writing-mode: vertical-rl; height: 11rem; text-align: end; vertical-align: middle }
+  .packing:has(th:nth-child(9)) :is(th, td) { width: auto !important; padding: .25rem }
 }
 
 /* Forms in dialogs */

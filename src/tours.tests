@@ -7,7 +7,7 @@ import ./instruments
 import ./main { play }
 import ./packing
 import ./people { invited }
-import ./programs
+import ./programs { ProgramDetails }
 
 with scenarios
 
@@ -184,5 +184,22 @@ test "a leader reads a tour, and changes nothing about it" with test_tabs {
       it.bo.post_call(Server.packing.set_loaded(it.york, :stand, 1)),
     ]
     expect replies.all(reply => reply.status() == 403)
+  })
+}
+
+test "a printed tour has room for a dozen concerts" with test_tabs {
+  play(() => {
+    it = new_circuit()
+    nights = List.filled_by(12, i => {
+      it.sam.send(
+        Server.programs.add(ProgramDetails { title: "Birmingham {i}", hall_id: it.abbey }, it.york)
+      )
+    })
+
+    tab = it.sam.open_tab("/tours/{it.sam.send(Server.tours.add(nights, "Spring"))}")
+    tab.resize(720, 1000)
+    tab.set_printing(true)
+    boxes = tab.bounding_boxes(css(".needed"))
+    expect boxes.size == 24 and boxes.all(box => box.x + box.width <= 720)
   })
 }
