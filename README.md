@@ -39,7 +39,7 @@ Of particular mutations:
 - A piece, a section, a program or an instrument is only removed from a screen that showed what it would be sent now, and no other goes with it. A program's ticks aren't compared, and entries are compared by a fingerprint.
 - Removing a piece or a section takes only its own entries. A tick changes only its own item's count. Someone who is disabled leads nothing afterwards.
 - Adding, changing or removing a hall, giving a program one, and marking an item change no ticks, sections, entries or running orders. Those last three are all that a setup, a changeover or whether a list is final depends on. A mark changes only its own item at its own concert.
-- A hall's or a tour's form is only saved over the value that it showed, and saves what was typed, less any instrument whose count is 0. Either is only removed from a screen that showed its name, and what it lends or its concerts, as they were. No other hall or tour changes.
+- A hall's or a tour's form is only saved over the value that it showed, and saves what was typed, less any instrument whose count is 0. Either is only removed from a screen that showed its name, and what it lends or its concerts, as they were. No other of its kind changes.
 - A tour is saved with just those of its concerts that exist, and no ticks. Adding or taking out a concert leaves the others. Neither that nor renaming changes a tick, and removing a tour takes only its own. A tour's ticks and a program's never change each other.
 - A concert that's removed leaves every tour, and an instrument takes its marks with it. Nothing else about those tours or programs changes.
 - Inviting an address that already has an account sets nobody's role, and no invitation changes a section or its leaders. No other mutation sets a role, apart from the one in a person's menu.
