@@ -1,7 +1,7 @@
 # Notes
 
 ## Open questions
-None.
+- Should a stage manager be able to "Mark the rest tacet" for a section that they don't lead? The ticket wants it for whoever has just added the section, but the brief lets only a section's leaders edit its entries. That rule is kept, so they name themselves as a leader first, which they can do in the form that adds the section.
 
 ## Rules that always hold
 Who may see and do what:
@@ -26,6 +26,9 @@ What the orchestra relies on:
 - Saving one section's entry never changes another's, so simultaneous edits both survive.
 - No form overwrites a change that its user hasn't seen, and no entry is removed by someone whose screen is behind it.
 - A section that isn't playing needs nothing on stage.
+- "Mark the rest tacet" never changes an entry that's filled in, with its name, time and correction, or any other section's.
+- It marks all that it's going to or none, even if the server stops part way.
+- It changes no tick, and no count on a list or in a changeover. A count may only become final.
 - No program lists a piece or has ticked an instrument that's gone, and no entry is for a piece or a section, or asks for an instrument, that's gone.
 - No program has a hall that's gone, and no tour a concert. No hall lends an instrument that's gone, no concert has marked one, and no tour has ticked one.
 
@@ -41,6 +44,8 @@ What the orchestra relies on:
 - An unfinished packing list and its spreadsheet give the same reasons: each concert with no pieces, as its column is headed, and the blank sections, or that there are no sections.
 - A tour leaves out a program that has been removed. With no concerts it has nothing to pack, and is final if the orchestra has sections.
 - A new section starts blank in every piece. Changing a section's usual seating changes every piece that doesn't give its own numbers.
+- On Orchestra, a section's leaders have "Mark the rest tacet" while it has blanks anywhere in the repertoire. It asks first, with the section's name and its number of blanks. Each becomes an ordinary tacet in the name of whoever said yes, and none is a correction. A stage manager is told that they have to lead a section to use it.
+- A yes marks only the blanks that were asked about. One that's filled in while the question is open keeps that answer, and a piece that's removed is passed over. A piece that's added, or an entry that's cleared, after the question was asked is left blank.
 - A changeover is the net change for the whole stage, so a chair that passes between sections isn't carried. An intermission doesn't clear the stage.
 - A program may repeat a piece. A copied running order doesn't follow the original.
 - A hall lends from 0 to 999 of each kind of seat, of stands and of any instrument. One kind never stands in for another. An instrument that's saved as 0 leaves the hall's form.
@@ -66,3 +71,4 @@ What the orchestra relies on:
 - A reload closes a form, and only quotes what had been typed in it.
 - An entry, a hall or a section isn't saved while an instrument or a leader has been typed but not picked from the list.
 - Columns that would share a title also give their composer, or their date and venue.
+- On a phone, a tour's column headings have room for several words on a line. On Halls, a count stays on the same line as what it counts.
