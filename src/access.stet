@@ -30,17 +30,20 @@ pub fn check_may_add_instrument(db: State, tx: Tx) {
   }
 }
 
+pub fn check_leads(db: State, user_id: Str, section_id: Str) {
+  name = section(db, section_id).details.name
+  if not db.leads(user_id, section_id) {
+    fail calls.forbidden("Only a leader of {name} can change its entries.")
+  }
+}
+
 // Returns what an entry says, or none if it's blank, to someone who may change it.
 pub fn own_needs(db: State, user_id: Str, piece_id: Str, section_id: Str) -> Needs? {
   // The store's rules would all hold if every leader were refused, so this says who is let through.
   claim succeeds == (db.leads(user_id, section_id) and db.pieces.row(piece_id) is not none)
 
   _ = piece(db, piece_id)
-  name = section(db, section_id).details.name
-  if not db.leads(user_id, section_id) {
-    fail calls.forbidden("Only a leader of {name} can change its entries.")
-  }
-
+  check_leads(db, user_id, section_id)
   db.entries.get((piece_id, section_id))?.needs
 }
 

@@ -96,6 +96,7 @@ const not_for_players = """
   /_calls/entries/sheet /_calls/programs/list /_calls/programs/one /_calls/cue_sheet/of_program
   /_calls/packing/of_program /_calls/duties/mine /_calls/duties/blank_count /_calls/packing/of_tour
   /_calls/halls/list /_calls/tours/list /_calls/tours/one /_calls/packing/of_saved_tour
+  /_calls/duties/blanks
   """
 
 const not_for_leaders = "{not_for_players} /_calls/entries/* /_calls/instruments/add"

@@ -39,6 +39,17 @@ export query blank_count(user: User, db: State) -> Int {
   access.led_section_ids(db, user).sum(section_id => unanswered(db, section_id))
 }
 
+// The pieces for which a section has no entry.
+pub data Blanks { section_id: Text, piece_ids: List<Text> }
+
+// For each of the user's sections.
+export query blanks(user: User, db: State) -> List<Blanks> {
+  access.led_section_ids(db, user).map(section_id => Blanks {
+    section_id,
+    piece_ids: db.pieces.all().keys().filter(id => not db.entries.has((id, section_id))),
+  })
+}
+
 fn unanswered(db: State, section_id: Text) -> Int {
   claim if db.sections.row(section_id) is not none { result == facts.blanks_of(db, section_id) }
 

@@ -79,6 +79,22 @@ export mutation mark_tacet(edit db: State, edit tx: Tx, piece_id: Text, section_
   record(edit db, piece_id, section_id, Needs { players: 0 }, tx.user_id, tx.now)
 }
 
+// `piece_ids` are the blanks that the leader was asked about, so a piece that has been added since,
+// or an entry that has been cleared, isn't answered unseen.
+export mutation mark_rest_tacet(
+  edit db: State,
+  edit tx: Tx,
+  section_id: Text,
+  piece_ids: List<Text>,
+) {
+  access.check_leads(db, tx.user_id, section_id)
+  for piece_id in piece_ids {
+    if db.pieces.has(piece_id) and not db.entries.has((piece_id, section_id)) {
+      record(edit db, piece_id, section_id, Needs { players: 0 }, tx.user_id, tx.now)
+    }
+  }
+}
+
 // Makes an entry blank again, for a leader who is no longer sure of it.
 export mutation clear(
   edit db: State,
