@@ -37,6 +37,8 @@ h2.family::before { content: ""; display: inline-block; width: .6rem; height: .6
 .players.is-blank { border: 1.5px dashed var(--blank); background: var(--blank-fill); color: var(--blank) }
 .lines .needs, .lines q { display: block; font-size: .9em }
 .lines q { color: var(--muted-foreground); font-style: italic }
+.sections > li > div { min-width: 9rem }
+.mark-rest { margin-top: .4rem }
 .work { color: inherit; font: 600 1.1rem/1.3 var(--font-heading); text-decoration: none }
 .work:hover { text-decoration: underline }
 input.search { flex: 0 1 16rem; width: 16rem }

@@ -9,7 +9,6 @@ import ./company { fill_in }
 import ./duties { Blanks }
 import ./entries
 import ./main { play }
-import ./pieces
 import ./sections { section_with_id }
 import ./soloist { new_visit }
 

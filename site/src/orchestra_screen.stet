@@ -5,6 +5,8 @@ import locale
 import widgets/dialog
 import ../../share/families { Family }
 import ../../src/account
+import ../../src/duties
+import ../../src/entries
 import ../../src/instruments
 import ../../src/sections { ListedSection }
 import ../../src/standard_orchestra
@@ -18,6 +20,7 @@ view OrchestraScreen() at "/orchestra" in Shell {
   live me = await Server.account.me()
   live all_sections = await Server.sections.list()
   live all_instruments = await Server.instruments.list()
+  live my_blanks = await Server.duties.blanks()
   var is_adding = false
 
   // The dialog isn't in its row, which moves if the section changes family.
@@ -41,6 +44,11 @@ view OrchestraScreen() at "/orchestra" in Shell {
   <div class="with-aside">
     <div class="families">
       if @all_sections.is_empty() { <NoSections may_edit={@me.is_manager}/> }
+      if @me.is_manager and @me.led_section_ids.size < @all_sections.size {
+        <p class="muted">
+          "To mark a section tacet in all the rest, name yourself as one of its leaders."
+        </p>
+      }
       for family in Family.all key family {
         members = @all_sections.filter(section => section.details.family == family)
         if members.is_empty() { continue }
@@ -48,9 +56,11 @@ view OrchestraScreen() at "/orchestra" in Shell {
           <h2 class="family family-{family.name}">{family.label}</h2>
           <ul class="list sections">
             for section in members {
+              blanks = @my_blanks.first_where(it => it.section_id == section.id)?.piece_ids else []
               <SectionRow
                 section={section}
                 may_edit={@me.is_manager}
+                blank_piece_ids={blanks}
                 on.open={@open_id = section.id}
               />
             }
@@ -73,7 +83,8 @@ view NoSections(may_edit: Bool) {
   </div>
 }
 
-view SectionRow(section: ListedSection, may_edit: Bool, on.open) {
+// `blank_piece_ids` is empty unless the user leads the section.
+view SectionRow(section: ListedSection, may_edit: Bool, blank_piece_ids: List<Text>, on.open) {
   live name = section.details.name
   live decision = calls.deciding_on(section)
 
@@ -91,8 +102,30 @@ view SectionRow(section: ListedSection, may_edit: Bool, on.open) {
     }
   }
 
-  <li>
-    <div><strong>{@name}</strong><small>{section.details.seating.describe()}</small></div>
+  // A yes is for the blanks that the question counted, whatever has changed since.
+  action mark_rest_tacet(piece_ids: List<Text>) {
+    skip if running
+
+    question = "Mark {@name} tacet in {piece_ids.size.with_noun("piece", "pieces")}?"
+    if await dialog.confirm(question, accept: "Mark tacet") {
+      await Server.entries.mark_rest_tacet(section.id, piece_ids)
+    }
+  }
+
+  <li tabindex="-1">
+    <div>
+      <strong>{@name}</strong>
+      <small>{section.details.seating.describe()}</small>
+      if not blank_piece_ids.is_empty() {
+        <button
+          class="small mark-rest"
+          aria-label="Mark the rest tacet: {@name}"
+          on.click={mark_rest_tacet(blank_piece_ids)}
+        >
+          "Mark the rest tacet"
+        </button>
+      }
+    </div>
     if section.leader_names.is_empty() {
       <span class="leaders badge warning">"No leader"</span>
     } else {
