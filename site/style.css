@@ -60,6 +60,7 @@ nav .badge { background: var(--blank-fill); color: var(--blank); font-weight: 70
 .composer { display: block; color: var(--primary-text); font: 600 .7rem/1.5 var(--font-sans); letter-spacing: .1em; text-transform: uppercase }
 .intermission { color: var(--muted-foreground); font: italic 1rem var(--font-heading) }
 .running-order { --gap: .6rem }
+.loan { display: inline-block }
 .slot { flex: 1; display: grid; min-width: 0; overflow-wrap: anywhere }
 
 /* The cues hang from a line that runs through the concert. */
@@ -133,6 +134,14 @@ nav .badge { background: var(--blank-fill); color: var(--blank); font-weight: 70
   .loaded { flex-flow: column; justify-content: center; width: 4.5rem; min-height: 3rem; padding-block: .25rem }
   .loaded input { width: 1.6rem; height: 1.6rem }
   .loaded .badge { height: auto; padding-inline: .3rem; white-space: normal; text-align: center }
+}
+
+@media screen and (width < 36rem) {
+  /* The columns that scroll would otherwise show in the margin beside the pinned one. */
+  .of-tour { margin-inline-start: 0; padding-inline-start: 0 }
+
+  /* A concert's heading may have its date and venue, so it only wraps once it's this wide. */
+  .of-tour thead th:not(:first-child) > * { display: block; width: max-content; max-width: 9rem; margin-inline-start: auto }
 }
 
 @media print {

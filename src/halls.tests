@@ -143,3 +143,28 @@ test "a leader reads the halls, and changes none" with test_tabs {
     expect replies.all(reply => reply.status() == 403)
   })
 }
+
+test "on a phone, each count stays on one line with what it counts" with test_tabs {
+  play(() => {
+    (sam, _) = invited("sam", :stage_manager)
+    instruments =
+      ["Grand piano", "Podium"].flat_map(name => lending(sam.send(Server.instruments.add(name)), 1))
+    _ = sam.send(Server.halls.add(HallDetails {
+      name: "Barn",
+      chairs: 100,
+      stools: 4,
+      stands: 40,
+      instruments,
+    }))
+
+    tab = sam.open_tab("/halls")
+    expect tab.texts(css(".halls .muted"))
+      == ["100 chairs, 4 high stools, 40 stands, 1 × Grand piano, 1 × Podium"]
+    for width in [430, 390, 360, 320] {
+      tab.resize(width, 800)
+      boxes = tab.bounding_boxes(css(".loan"))
+      expect boxes.size == 5 and boxes[4].y > boxes[0].y
+      expect boxes.all(box => box.height == boxes[0].height and box.x + box.width <= F64(width))
+    }
+  })
+}

@@ -2,7 +2,7 @@ import tasks
 import test_tabs { css, role, wait }
 import server/scenarios { becomes_true, kill, start }
 import ./circuit { Circuit, list_of, new_circuit, spreadsheet_of, totals_in, tour_of }
-import ./halls
+import ./halls { HallDetails }
 import ./instruments
 import ./main { play }
 import ./packing
@@ -184,6 +184,26 @@ test "a leader reads a tour, and changes nothing about it" with test_tabs {
       it.bo.post_call(Server.packing.set_loaded(it.york, :stand, 1)),
     ]
     expect replies.all(reply => reply.status() == 403)
+  })
+}
+
+test "on a phone, a concert's heading takes four lines at most, and the totals still fit"
+    with test_tabs {
+  play(() => {
+    it = new_circuit()
+    it.change_hall(it.town_hall, was => HallDetails { ..was, name: "Leeds Town Hall" })
+    nights = [it.town_hall, it.abbey].map(hall_id => {
+      it.sam.send(Server.programs.add(ProgramDetails { title: "Spring tour", hall_id }, it.leeds))
+    })
+
+    id = it.sam.send(Server.tours.add(nights, "Spring"))
+    tab = it.sam.open_tab(each(Text("/tours/{id}"), tour_of(nights)))
+    tab.resize(390, 900)
+    one_line = tab.bounding_box(css("thead th > *", text: "Need")).height
+    heading = css("thead th > *", text: "Spring tour (No date yet · Leeds Town Hall)")
+    expect tab.bounding_box(heading).height <= 4 * one_line
+    boxes = tab.bounding_boxes(css(".need, .to-pack, .loaded"))
+    expect boxes.size >= 8 and boxes.all(box => box.x >= 0 and box.x + box.width <= 390)
   })
 }
 

@@ -7,7 +7,6 @@ import ../../src/halls { ListedHall }
 import ./hall_form { HallDialog, NewHallDialog }
 import ./layout { Shell }
 import ./parts { EditOrRemove }
-import ./wording
 
 view HallsScreen() at "/halls" in Shell {
   live me = await Server.account.me()
@@ -54,7 +53,16 @@ view HallRow(hall: ListedHall, may_edit: Bool, on.open) {
     <div class="slot">
       <strong>{@name}</strong>
       <span class="muted">
-        if hall.loads.is_empty() { "Lends nothing" } else { {wording.loads(hall.loads)} }
+        if hall.loads.is_empty() { "Lends nothing" }
+        for i, load in hall.loads {
+          if i > 0 { " " }
+
+          // Even a name that's too long for one line begins beside its count.
+          <span class="loan">
+            {load.text.replace(" × ", "\u{a0}×\u{a0}")}
+            if i < hall.loads.size - 1 { "," }
+          </span>
+        }
       </span>
     </div>
     if may_edit {

@@ -62,6 +62,7 @@ pub view PackingTable(list: PackingList, truck: Truck? = none, may_tick: Bool = 
     empty="There's nothing to pack yet."
     cards={false}
     class="matrix packing pin-first"
+    class.of-tour={list.sources.any(source => source.subject is :concert(_))}
   >
     view cell(row, field) {
       line = list.lines.get(row.position) else return
