@@ -26,6 +26,7 @@ type Night = first | second
 type Step =
   | fill(Work, Desk, Request)
   | tacet(Work, Desk)
+  | rest_tacet(Desk)
   | clear(Work, Desk)
   | reseat(Desk, Seating)
   | disband(Desk)
@@ -109,6 +110,12 @@ fn take_step(tour: Tour, edit season: Season, step: Step) {
       is_blank = season.seatings.has(desk) and not season.entries.has((work, desk))
       expect (tour.leader(desk).post_call(marking).status() == 200) == is_blank
       if is_blank { season.write(work, desk, season_model.tacet) }
+    }
+    :rest_tacet(desk) => if season.seatings.has(desk) {
+      piece_ids = tour.leader(desk).send(Server.duties.blanks())[0].piece_ids
+      expect piece_ids.size == Work.all.count(work => not season.entries.has((work, desk)))
+      tour.leader(desk).send(Server.entries.mark_rest_tacet(tour.section(desk), piece_ids))
+      season.mark_rest_tacet(desk)
     }
     :clear(work, desk) => if season.seatings.has(desk) {
       seen = Seen.of(saved_needs(sam, tour.piece(work), tour.section(desk)))

@@ -65,6 +65,12 @@ pub fn Season.write(edit self, work: Work, desk: Desk, request: Request) {
   if before != request { @entries[(work, desk)] = Written { now: request, before } }
 }
 
+pub fn Season.mark_rest_tacet(edit self, desk: Desk) {
+  for work in Work.all {
+    if not @entries.has((work, desk)) { @write(work, desk, tacet) }
+  }
+}
+
 pub fn Season.asked(self, desk: Desk, request: Request, thing: Thing) -> Int {
   seating = @seatings[desk]
   their_seat: Thing = match seating.seat {

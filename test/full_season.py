@@ -4,7 +4,7 @@
 All the sections save their entries at the same time, and leave a few blank. A crew follows a long
 program's changeovers, with only what the packing list put on the truck. The truck is ticked off,
 the leaders correct their entries and fill in the blanks, and the crew goes through it all again.
-Last, a saved tour plays a different hall each night.
+A saved tour plays a different hall each night. Last, a soloist joins and is marked tacet throughout.
 """
 import json
 import os
@@ -203,6 +203,21 @@ def check_saved_tour(sections, program_id, order):
         assert +Counter({line["load"]["name"]: line["by_source"][i] for line in lines}) == column
 
 
+def check_new_soloist(sections, piece_ids, program_id):
+    """Adds a section to a finished season, and marks it tacet in the whole repertoire."""
+    finished = call("packing/of_program", program_id=program_id)
+    details = {**call("sections/list")[0]["details"], "name": "Guest soloist"}
+    section_id = call("sections/add", details=details)
+    assert call("packing/of_program", program_id=program_id)["waiting_for"] == ["Guest soloist"]
+    blanks = {it["section_id"]: it["piece_ids"] for it in call("duties/blanks")}
+    assert sorted(blanks[section_id]) == sorted(piece_ids)
+    began = time.monotonic()
+    call("entries/mark_rest_tacet", section_id=section_id, piece_ids=blanks[section_id])
+    print(f"Marking the rest tacet took {time.monotonic() - began:.3f} s.")
+    assert call("packing/of_program", program_id=program_id) == finished
+    check_blank_counts(sections, piece_ids)
+
+
 def play_season(sections):
     piece_ids = [
         call("pieces/add", details={"title": f"Dance {number}", "composer": "Haydn"})
@@ -235,6 +250,7 @@ def play_season(sections):
     assert tour["is_finished"]
     check_booked_dates(sections, [program_id, other_id], order + other_order)
     check_saved_tour(sections, program_id, order)
+    check_new_soloist(sections, piece_ids, program_id)
 
 
 settings = {"ADMIN_EMAIL": LOGIN["email"], "ADMIN_PASSWORD": LOGIN["password"], "DATA": "data"}
