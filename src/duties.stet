@@ -36,7 +36,7 @@ export query blank_count(user: User, db: State) -> Int {
       if db.leads(user.id, id) { facts.blanks_of(db, id) } else { 0 }
     })
 
-  access.led_section_ids(db, user).sum(section_id => unanswered(db, section_id))
+  access.led_section_ids(db, user).sum(section_id => unanswered(db, section_id).size)
 }
 
 // The pieces for which a section has no entry.
@@ -44,14 +44,25 @@ pub data Blanks { section_id: Text, piece_ids: List<Text> }
 
 // For each of the user's sections.
 export query blanks(user: User, db: State) -> List<Blanks> {
-  access.led_section_ids(db, user).map(section_id => Blanks {
-    section_id,
-    piece_ids: db.pieces.all().keys().filter(id => not db.entries.has((id, section_id))),
-  })
+  claim succeeds and every id: Text {
+    db.leads(user.id, id) == any it in result { it.section_id == id }
+  }
+
+  claim succeeds and every it in result {
+    it.piece_ids.size == facts.blanks_of(db, it.section_id) and every id: Text {
+      it.piece_ids.has(id)
+        == (db.pieces.row(id) is not none and facts.is_blank(db, id, it.section_id))
+    }
+  }
+
+  access.led_section_ids(db, user)
+    .map(section_id => Blanks { section_id, piece_ids: unanswered(db, section_id) })
 }
 
-fn unanswered(db: State, section_id: Text) -> Int {
-  claim if db.sections.row(section_id) is not none { result == facts.blanks_of(db, section_id) }
+fn unanswered(db: State, section_id: Text) -> List<Text> {
+  claim if db.sections.row(section_id) is not none {
+    result.size == facts.blanks_of(db, section_id)
+  }
 
-  db.pieces.all().keys().count(piece_id => not db.entries.has((piece_id, section_id)))
+  db.pieces.all().keys().filter(piece_id => not db.entries.has((piece_id, section_id)))
 }

@@ -87,6 +87,29 @@ export mutation mark_rest_tacet(
   section_id: Text,
   piece_ids: List<Text>,
 ) {
+  claim succeeds == (old db).leads(old tx.user_id, section_id)
+
+  // Each of those that's still blank becomes an ordinary tacet, which isn't a correction.
+  claim if succeeds {
+    every id in piece_ids {
+      if db.pieces.row(id) is not none and facts.is_blank(old db, id, section_id) {
+        db.entries.row((id, section_id)) == tacet_by(old tx.user_id, old tx.now)
+      }
+    }
+  }
+
+  // Every answer stays just as it was, and so does every other blank.
+  claim every key: (Text, Text) {
+    identical(db.entries.row(key), (old db).entries.row(key))
+      or ((old db).entries.row(key) is none and key.1 == section_id and piece_ids.has(key.0))
+  }
+
+  // Nothing but entries changes, so no tick does. No piece needs more or less of anything.
+  claim identical(db, State { ..old db, entries: db.entries })
+  claim every id: Text {
+    every item: Item { facts.needed(db, id, item) == facts.needed(old db, id, item) }
+  }
+
   access.check_leads(db, tx.user_id, section_id)
   for piece_id in piece_ids {
     if db.pieces.has(piece_id) and not db.entries.has((piece_id, section_id)) {
@@ -151,6 +174,10 @@ fn check_instruments(db: State, needs: Needs) {
 
 spec fn needs_in(db: State, piece_id: Text, section_id: Text) -> Needs? {
   db.entries.row((piece_id, section_id))?.needs
+}
+
+spec fn tacet_by(author_id: Text, saved_at: Moment) -> Entry {
+  Entry { needs: Needs { players: 0 }, previous: none, author_id, saved_at }
 }
 
 spec fn may_edit(db: State, user_id: Str, piece_id: Str, section_id: Str) -> Bool {
