@@ -45,7 +45,7 @@ What the orchestra relies on:
 - A tour leaves out a program that has been removed. With no concerts it has nothing to pack, and is final if the orchestra has sections.
 - A new section starts blank in every piece. Changing a section's usual seating changes every piece that doesn't give its own numbers.
 - On Orchestra, a section's leaders have "Mark the rest tacet" while it has blanks anywhere in the repertoire. It asks first, with the section's name and its number of blanks. Each becomes an ordinary tacet in the name of whoever said yes, and none is a correction. A stage manager is told that they have to lead a section to use it.
-- A yes marks only the blanks that were asked about. One that's filled in while the question is open keeps that answer, and a piece that's removed is passed over. A piece that's added, or an entry that's cleared, after the question was asked is left blank.
+- A yes marks only the blanks that were asked about. One that's filled in while the question is open keeps that answer, and a piece that's removed is passed over. A piece that's added, or an entry that's cleared, after the question was asked is left blank. If the button goes or its section changes family, the question is withdrawn with a notice.
 - A changeover is the net change for the whole stage, so a chair that passes between sections isn't carried. An intermission doesn't clear the stage.
 - A program may repeat a piece. A copied running order doesn't follow the original.
 - A hall lends from 0 to 999 of each kind of seat, of stands and of any instrument. One kind never stands in for another. An instrument that's saved as 0 leaves the hall's form.

@@ -1,6 +1,6 @@
 # Players for the Program
 
-A touring orchestra's reference of what each piece needs on stage. Section leaders record their players and large instruments. The stage manager puts pieces in concert order, and gets a packing list to tick off, what to carry on and off between pieces, a sketch of each setup, and who has yet to answer. A concert borrows what its hall lends, and brings the rest. Several concerts can be packed as one tour, which can be saved and ticked off. NOTES.md has the rules.
+A touring orchestra's reference of what each piece needs on stage. Section leaders record their players and large instruments, and can mark all of their blanks tacet at once. The stage manager puts pieces in concert order, and gets a packing list to tick off, what to carry on and off between pieces, a sketch of each setup, and who has yet to answer. A concert borrows what its hall lends, and brings the rest. Several concerts can be packed as one tour, which can be saved and ticked off. NOTES.md has the rules.
 
 ## Starting it
 
@@ -21,7 +21,7 @@ Of what the server sends, whatever has been saved. src/facts.stet says what the 
 - The changeovers follow the running order, and each leaves exactly the next piece's setup, from a bare stage and back to one. None carries off what isn't there, or carries the same thing both ways.
 - A packing list or a changeover names exactly the blank sections that it rests on. A changeover or a piece is called finished just when the orchestra has sections and none of them is blank.
 - A packing list or one of its columns is called finished just when that holds of all its pieces, and each of its concerts has a piece. So none is final for a concert about which no leader has said anything. The list names exactly the concerts that have no pieces, and says whether there are sections.
-- The numbers of blanks for a piece, a program and a leader all count the same thing: a section with no entry. A tacet is never one.
+- The numbers of blanks for a piece, a program and a leader all count the same thing: a section with no entry. A tacet is never one. For "Mark the rest tacet", a leader is sent exactly the blanks of exactly the sections that they lead.
 - A piece's sheet, a packing list and the changeovers are given for any piece or program that exists, and a list for any saved tour. The repertoire lists every piece, and the list of programs every program.
 
 For every mutation, including any that's added later, in src/state.stet:
@@ -33,6 +33,7 @@ For every mutation, including any that's added later, in src/state.stet:
 
 Of particular mutations:
 - Filling in, correcting, marking tacet and clearing each do that to the one entry, and leave every other as it was. A leader is refused only if their screen is behind, the piece has gone, the form is empty, or an instrument is unknown or given twice.
+- Marking the rest tacet works just for the section's leaders. Each piece that the page names, if it exists and is still blank, gets a tacet in their name that isn't a correction. Every other entry and blank stays exactly as it was, and nothing else changes. So no tick changes, no piece needs more or less of anything, and no blank appears.
 - A form for an entry, a section, a piece, a program, an instrument or one's own name is only saved over the value that it showed, and saves what was typed. The first five change no other of their kind, and a program's form leaves its running order and ticks alone.
 - A piece that's added to a running order goes last, and one that's moved lands where it was dropped. The others keep their order, as they do when one is taken out. None of that changes the ticks, or another program.
 - A new program has the running order that was copied, or none, and no ticks or marks.
@@ -51,11 +52,11 @@ A section with no players asks for nothing. Only a stage manager sets someone el
 
 ## What's only tested
 - The rest of each reply: the names, wording and order of its lines, each section's own chairs and stands, the number of players, the corrections, where the intermissions fall, a leader's own list, the lists of halls and tours, a concert's venue outside a packing list, and that a hall or a mark adds no line. src/season.tests compares most of those with a plain model over generated seasons, and test/full_season.py runs 300 pieces and a tour of 200 halls through the built server.
-- Everything on the page, including its own totals, that blanks and concerts with no pieces are marked wherever they affect a figure, that the warning and the spreadsheet give the right reasons, that the printed page and the spreadsheet have the screen's figures, that a tick records Bring, that a line fits across a phone, and that a form sends all that was entered in it.
+- Everything on the page, including its own totals, that blanks and concerts with no pieces are marked wherever they affect a figure, that the warning and the spreadsheet give the right reasons, that the printed page and the spreadsheet have the screen's figures, that a tick records Bring, that a line fits across a phone, how headings and a hall's loans wrap there, that a form sends all that was entered in it, and that "Mark the rest tacet" asks first and sends just the blanks that it counted.
 - That a stage manager's valid changes are accepted, that a refusal names what's in the way, and that no two sections, instruments, pieces, halls or tours share a name.
 - That a first invitation gives the role on the form. That a second is accepted or refused as it should be, whatever the address's capitals, and sends a new link, takes the new name and reports the role that's kept.
 - That the 64-bit fingerprint of a piece's or a section's entries changes when they do.
-- That races, lost replies and crashes lose nothing.
+- That races, lost replies and crashes lose nothing, and that a crash leaves all of the rest marked tacet or none. That rests on the store, which saves each mutation whole.
 - That visitors see nothing, who may manage accounts, and that no reply to a player or a leader depends on someone's email address. No table is private, since the whole orchestra may read every row. Addresses are kept with the accounts.
 
 ## Reading the code
