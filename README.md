@@ -13,39 +13,39 @@ Open http://127.0.0.1:8081 and sign in. Invite the leaders from People, name the
     stet accept             # records the saved types, after they change
 
 ## What's proved
-Of what the server sends, whatever has been saved. src/facts.stet says what the rows mean, and the claims are on the queries that the screens call:
+The proofs stop at the server's replies, so nothing that the page draws, prints or sends is proved. They're about calls that don't panic, and take Stet's store, sign-in and accounts on trust.
+
+The figures, whatever has been saved. The claims are on the queries that the screens call, and src/facts.stet says what the rows mean. They cover each count as a number. Putting it into words, as in a changeover's "12 chairs", is only tested.
 - A piece's setup is its sections' needs added together. Players who share stands get enough for an odd one out. Each section has a line with what its leader saved, or else a blank.
-- A program's or a tour's packing list has one line for each item, and its Need is the most that any one of its pieces needs. Each piece has a column with what it needs, or each concert one with what it must bring. A program's or a saved tour's list shows its own ticks.
-- At every concert, what it may borrow and what the list says to bring cover each of its pieces. With one fewer of anything, some piece would be short. A concert may borrow only what its hall lends of that very item, and none that it has marked.
+- A program's or a tour's packing list has one line for each item, and its Need is the most that any one of its pieces needs. A piece's column gives what it needs, and a concert's what it must bring. A program's or a saved tour's list shows its own ticks.
+- At every concert, what it may borrow and what the list says to bring cover each of its pieces. With one fewer of anything, some piece would be short. A concert may borrow only what its hall lends of that very item, and nothing that's marked "Bring our own".
 - At a concert with a hall, From hall and Bring add up to Need. From hall is called final just when the list is, or when no more could be borrowed. A list is said to borrow just when one of its concerts has a hall.
-- The changeovers follow the running order, and each leaves exactly the next piece's setup, from a bare stage and back to one. None carries off what isn't there, or carries the same thing both ways.
-- A packing list or a changeover names exactly the blank sections that it rests on. A changeover or a piece is called finished just when the orchestra has sections and none of them is blank.
-- A packing list or one of its columns is called finished just when that holds of all its pieces, and each of its concerts has a piece. So none is final for a concert about which no leader has said anything. The list names exactly the concerts that have no pieces, and says whether there are sections.
-- The numbers of blanks for a piece, a program and a leader all count the same thing: a section with no entry. A tacet is never one. For "Mark the rest tacet", a leader is sent exactly the blanks of exactly the sections that they lead.
-- A piece's sheet, a packing list and the changeovers are given for any piece or program that exists, and a list for any saved tour. The repertoire lists every piece, and the list of programs every program.
+- The changeovers follow the running order, from a bare stage and back to one, and each leaves exactly the next piece's setup. None carries off what isn't there, or carries the same thing both ways.
+- A packing list or a changeover names exactly the blank sections that it rests on. A changeover or a piece is called finished just when the orchestra has sections and none of them is blank in it.
+- A packing list or one of its columns is called finished just when all of its pieces are, and each of its concerts has a piece. The list names exactly the concerts that have no pieces, and says whether there are sections. A tour leaves out a concert that has been removed.
+- The numbers of blanks for a piece, a program and a leader all count the same thing: a section with no entry. A tacet is never one. For "Mark the rest tacet", a leader is sent exactly the blanks of the sections that they lead.
+- Every piece has a sheet, every program a packing list and changeovers, and every saved tour a packing list. The repertoire lists every piece, and the list of programs every program.
 
-For every mutation, including any that's added later, in src/state.stet:
-- Only a section's leaders change its entries, unless the piece or the section itself is being removed. An entry names whoever saved it.
+Every change, including any kind that's added later. These are in src/state.stet:
+- Only a section's leaders change its entries, unless the piece or the section itself is being removed. An entry names whoever last changed it.
 - Only a stage manager or an admin changes sections, pieces, programs, halls, marks, tours and ticks, or renames or removes an instrument. A leader may also add one.
-- No entry or running order is left naming a piece, a section or an instrument that's gone, and a server won't start on rows that do. That leaves out what an entry said before its correction.
-- No tick is left naming an instrument that's gone, provided that none did before. A server doesn't test for that when it starts.
-- No program is left with a hall that's gone, or a tour with a concert that's gone. No hall, mark or tour's tick is left naming an instrument that's gone.
+- No entry or running order is left naming a piece, a section or an instrument that's gone, and a server won't start on rows that do. What an entry said before its correction may still name one.
+- No program is left with a hall that's gone, or a tour with a concert that's gone. No change leaves a hall, a mark or a tick naming an instrument that's gone, though a program's tick from an old release may already do so.
 
-Of particular mutations:
-- Filling in, correcting, marking tacet and clearing each do that to the one entry, and leave every other as it was. A leader is refused only if their screen is behind, the piece has gone, the form is empty, or an instrument is unknown or given twice.
-- Marking the rest tacet works just for the section's leaders. Each piece that the page names, if it exists and is still blank, gets a tacet in their name that isn't a correction. Every other entry and blank stays exactly as it was, and nothing else changes. So no tick changes, no piece needs more or less of anything, and no blank appears.
-- A form for an entry, a section, a piece, a program, an instrument or one's own name is only saved over the value that it showed, and saves what was typed. The first five change no other of their kind, and a program's form leaves its running order and ticks alone.
-- A piece that's added to a running order goes last, and one that's moved lands where it was dropped. The others keep their order, as they do when one is taken out. None of that changes the ticks, or another program.
-- A new program has the running order that was copied, or none, and no ticks or marks.
-- A piece, a section, a program or an instrument is only removed from a screen that showed what it would be sent now, and no other goes with it. A program's ticks aren't compared, and entries are compared by a fingerprint.
-- Removing a piece or a section takes only its own entries. A tick changes only its own item's count. Someone who is disabled leads nothing afterwards.
-- Adding, changing or removing a hall, giving a program one, and marking an item change no ticks, sections, entries or running orders. Those last three are all that a setup, a changeover or whether a list is final depends on. A mark changes only its own item at its own concert.
-- A hall's or a tour's form is only saved over the value that it showed, and saves what was typed, less any instrument whose count is 0. Either is only removed from a screen that showed its name, and what it lends or its concerts, as they were. No other of its kind changes.
-- A tour is saved with just those of its concerts that exist, and no ticks. Adding or taking out a concert leaves the others. Neither that nor renaming changes a tick, and removing a tour takes only its own. A tour's ticks and a program's never change each other.
-- A concert that's removed leaves every tour, and an instrument takes its marks with it. Nothing else about those tours or programs changes.
-- Inviting an address that already has an account sets nobody's role, and no invitation changes a section or its leaders. No other mutation sets a role, apart from the one in a person's menu.
-
-The proofs stop at the server's replies, and are about calls that don't panic. They take on trust Stet's store, its sign-in and accounts, and that the page says truly what a form showed.
+Particular changes:
+- Filling in, correcting, marking tacet and clearing each change the one entry, and leave every other as it was. A leader is refused only if their screen is behind, the piece has gone, or the entry isn't valid. It isn't if it's empty, is over a field's limit, asks for things with no players, or has an instrument that's unknown or given twice.
+- Only a section's leaders can mark the rest tacet. Each piece that the page names, if it exists and is still blank, gets a tacet in their name that isn't a correction. Nothing else changes: no other entry or blank, no tick, and no piece's needs.
+- Editing an entry, a section, a piece, a program, an instrument, a hall, a tour's name or one's own name saves what the form sent, less any instrument that a hall lends 0 of. It's refused unless the page had the latest saved value. Whether the person was shown that value isn't proved.
+- Editing an entry, a section, a piece, a program, an instrument, a hall or a tour changes no other of its kind. A program's form leaves its running order and ticks alone.
+- A new program, hall or tour is saved as the form sent it. The program has the running order that was copied, or none, and no ticks or marks. The tour has just those of its concerts that exist, and no ticks. That a new section, piece or instrument is saved as it was sent is only tested.
+- A piece that's added to a running order goes last, and one that's moved lands where it was dropped. The others keep their order, as they do when one is taken out. None of that changes the program's ticks, or another program.
+- A piece, a section, a program, an instrument, a hall or a tour is only removed if the page had its latest version, and no other of its kind goes with it. Ticks and marks aren't compared. Entries are compared by a fingerprint, which is only tested.
+- Removing a piece or a section takes only its own entries. A concert that's removed leaves every tour, and an instrument takes its marks with it. Nothing else about those tours or programs changes.
+- A tick changes only its own item's count, on its own program or tour. A mark changes only its own item at its own concert.
+- Adding, changing or removing a hall, giving a program one, and marking an item change no ticks, sections, entries or running orders. So they change no setup or changeover, nor whether a list is final.
+- Adding a concert to a tour, or taking one out, leaves the others. Neither that nor renaming the tour changes a tick, and removing a tour takes only its own ticks.
+- Disabling someone takes them off every section that they lead. That they can't be named again while they're disabled isn't proved.
+- Inviting an address that already has an account sets nobody's role, and no invitation changes a section or its leaders. The only other way to set a role is from a person's menu.
 
 ## What's checked on every save
 A section with no players asks for nothing. Only a stage manager sets someone else's name.
