@@ -1,7 +1,7 @@
 # Notes
 
 ## Open questions
-- Should a stage manager be able to "Mark the rest tacet" for a section that they don't lead? The ticket wants it for whoever has just added the section, but the brief lets only a section's leaders edit its entries. That rule is kept, so they name themselves as a leader first, which they can do in the form that adds the section.
+None.
 
 ## Rules that always hold
 Who may see and do what:
@@ -9,7 +9,7 @@ Who may see and do what:
 - A player sees every piece, entry, program, hall, mark and tour, and changes none of them.
 - A section leader is anyone whom a stage manager has named for a section. They fill in, correct and clear its entries, and may add to the list of instruments.
 - A stage manager keeps the pieces, programs, sections, instruments, halls, marks and tours, ticks off the packing, and invites players.
-- A stage manager edits entries only as a named leader, and may name themselves.
+- A stage manager edits entries, or marks the rest tacet, only as a named leader, and may name themselves.
 - An admin is a stage manager who also gives out roles.
 - Inviting someone again never changes their role or the sections that they lead.
 - Only stage managers and admins see email addresses.
