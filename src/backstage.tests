@@ -1,0 +1,91 @@
+// An orchestra whose people work at the same time and on a poor signal, for the scenes about that.
+import test_tabs { BrowserTab }
+import server/scenarios { TestClient }
+import ../share/needs { Needs }
+import ./company { fill_in }
+import ./halls { HallDetails }
+import ./instruments
+import ./people { invited }
+import ./pieces { PieceDetails }
+import ./programs { ProgramDetails }
+import ./running_order { program_of }
+import ./sections { details_of }
+import ./entries
+
+// Sam and Di are stage managers. Ann and Bo both lead both sections. The other fields are ids.
+pub data Backstage {
+  sam: TestClient,
+  di: TestClient,
+  ann: TestClient,
+  bo: TestClient,
+  violins: Text,
+  percussion: Text,
+  overture: Text,
+  symphony: Text,
+  march: Text,
+  town_hall: Text,
+  york: Text,
+  hull: Text,
+  leeds: Text,
+}
+
+const standard_instruments: List<Text> = [
+  "Bass drum", "Celesta", "Contrabassoon", "Double bass", "Glockenspiel", "Grand piano", "Harp",
+  "Harpsichord", "Marimba", "Podium", "Snare drum", "Tam-tam", "Timpani", "Tuba", "Tubular bells",
+  "Vibraphone", "Xylophone",
+]
+
+// York plays Overture, and Hull and Leeds play Symphony. Only Leeds has a hall, which lends 12
+// chairs.
+//
+//               Violins  Percussion
+//     Overture        6       tacet
+//     Symphony       16       tacet
+//     March           8       blank
+pub fn new_backstage() -> Backstage {
+  ((sam, _), (di, _)) = (invited("sam", :stage_manager), invited("di", :stage_manager))
+  ((ann, ann_id), (bo, bo_id)) = (invited("ann"), invited("bo"))
+  for name in standard_instruments { _ = sam.send(Server.instruments.add(name)) }
+  violins = sam.send(Server.sections.add(details_of("Violins", :strings, [ann_id, bo_id])))
+  percussion = sam.send(Server.sections.add(details_of("Percussion", :percussion, [ann_id, bo_id])))
+  (overture, symphony) = (add_piece(sam, "Overture"), add_piece(sam, "Symphony"))
+  march = add_piece(sam, "March")
+  for (piece_id, players) in [(overture, 6), (symphony, 16), (march, 8)] {
+    fill_in(ann, piece_id, violins, Needs { players })
+    if piece_id != march { ann.send(Server.entries.mark_tacet(piece_id, percussion)) }
+  }
+
+  town_hall = sam.send(Server.halls.add(HallDetails { name: "Leeds Town Hall", chairs: 12 }))
+  (york, hull) = (program_of(sam, [overture], "York"), program_of(sam, [symphony], "Hull"))
+  leeds = sam.send(Server.programs.add(ProgramDetails { title: "Leeds", hall_id: town_hall }, hull))
+  Backstage {
+    sam,
+    di,
+    ann,
+    bo,
+    violins,
+    percussion,
+    overture,
+    symphony,
+    march,
+    town_hall,
+    york,
+    hull,
+    leeds,
+  }
+}
+
+pub fn add_piece(manager: TestClient, title: Str) -> Text {
+  manager.send(Server.pieces.add(PieceDetails { title, composer: "Holst" }))
+}
+
+pub fn Backstage.instrument(self, name: Str) -> Text {
+  listed = @sam.send(Server.instruments.list())
+  listed.first_where(it => it.name == name)?.id else panic("not listed")
+}
+
+// Types a name in a picker, and takes its first offer.
+pub fn pick(tab: BrowserTab, picker: Str, typed: Str) {
+  tab.type(picker, typed)
+  tab.press("enter")
+}
