@@ -5,6 +5,8 @@ import ./backstage { Backstage, new_backstage, pick }
 import ./circuit { list_of, spreadsheet_of, totals_in, tour_of }
 import ./main { play }
 import ./tours
+import ./running_order
+import ./halls
 
 with scenarios, test_tabs
 
@@ -84,6 +86,93 @@ test "neither a tick nor a lost signal holds anything up" {
       wait(time)
       expect not is_warning(tab) and spreadsheet_of(tab)[1] == "Chairs,16,12,4"
       expect tab.downloads().size == i + 1
+    }
+  })
+}
+
+// ## Every change that a screen with a list can make
+
+type Screen = tour | saved_tour | packing | changeovers
+
+table Change     | screen: Screen {
+  add_to_link    | :tour
+  take_off_link  | :tour
+  add_to_saved   | :saved_tour
+  take_off_saved | :saved_tour
+  mark           | :packing
+  unmark         | :packing
+  leave_hall     | :packing
+  add_piece      | :changeovers
+  take_out_piece | :changeovers
+  move_piece     | :changeovers
+  intermission   | :changeovers
+}
+
+// Leeds now plays Symphony and then Overture, and brings its own stands.
+fn screen_for(it: Backstage, screen: Screen) -> BrowserTab {
+  it.sam.send(Server.running_order.add_piece(it.leeds, it.overture))
+  it.sam.send(Server.halls.set_marked(it.leeds, :stand, true))
+  it.sam.open_tab(match screen {
+    :tour => tour_of([it.york, it.leeds])
+    :saved_tour => "/tours/{it.sam.send(Server.tours.add([it.york, it.leeds], "North"))}"
+    :packing => list_of(it.leeds)
+    :changeovers => "/programs/{it.leeds}"
+  })
+}
+
+fn make(tab: BrowserTab, change: Change) {
+  match change {
+    :add_to_link | :add_to_saved => pick(tab, "Concerts", "Hull")
+    :take_off_link | :take_off_saved => tab.click("Remove: York (No date yet)")
+    :mark => tab.click("Bring our own: Chairs")
+    :unmark => tab.click("Bring our own: Stands")
+    :leave_hall => {
+      tab.click("Edit this program")
+      tab.type("Hall", "No hall")
+      tab.click("Save")
+    }
+    :add_piece => pick(tab, "Add a piece", "March")
+    :take_out_piece => tab.click("Take out Symphony")
+    :move_piece => {
+      tab.focus(css(".running-order li:last-child button:first-of-type"))
+      for key in ["enter", "arrowup", "enter"] { tab.press(key) }
+    }
+    :intermission => tab.click("Add an intermission")
+  }
+}
+
+fn figures_in(tab: BrowserTab) -> List<Text> { tab.texts(css(".stats, .cues, tr")) }
+
+// The figures that are right are those of a reload, once everything has got through.
+test "whatever the change and the signal, figures with no warning are the ones that it leads to" {
+  set_time_limit(5m)
+  play(() => {
+    (it, change) = (new_backstage(), Change.all[each(0..Change.all.size)])
+    tab = screen_for(it, change.screen)
+    if each(false, true) {
+      tab.set_network(:offline)
+    } else {
+      tab.set_network(:lost_reply(1000), only: "/_calls/")
+    }
+
+    make(tab, change)
+    var given_as_final = List<List<Text>>()
+    for step in 0..3 {
+      if step == 2 { tab.set_network(:ok) }
+      wait(if step == 2 { 8s } else { 1s })
+      if not is_warning(tab) { given_as_final.push(figures_in(tab)) }
+      if change.screen is not :changeovers and not tab.is_visible("Cancel") {
+        tab.click("Spreadsheet")
+      }
+    }
+
+    expect not is_warning(tab)
+    tab.reload()
+    expect given_as_final.all(figures => figures == figures_in(tab))
+    if change.screen is not :changeovers {
+      _ = spreadsheet_of(tab)
+      expect tab.downloads().size >= 2
+      expect tab.downloads().all(file => file == tab.downloads().last())
     }
   })
 }
