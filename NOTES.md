@@ -22,6 +22,7 @@ What the orchestra relies on:
 - Every changeover leaves exactly the next piece's setup. Nothing is carried off that isn't there, and nothing is carried off only to be carried on again.
 - A blank is never mistaken for nobody. A section that isn't playing says so, and a figure that rests on a blank is marked as unfinished.
 - A packing list for one or more concerts is final just when each of them has a piece, the orchestra has sections, and none of those is blank in any of the pieces.
+- No screen, printout or spreadsheet gives as final a count that leaves out a change which that screen shows as made.
 - Nobody edits an entry unless they lead its section, and it carries the name of whoever did.
 - Saving one section's entry never changes another's, so simultaneous edits both survive.
 - No form overwrites a change that its user hasn't seen, and no entry is removed by someone whose screen is behind it.
@@ -54,6 +55,7 @@ What the orchestra relies on:
 - A concert with a hall shows Need, From hall and Bring, and each piece's column still gives what it needs. A tour with any hall shows Need and Bring, which is the most that one concert must bring, and each concert's column gives its own Bring. Neither a hall nor a mark adds a line.
 - On an unfinished list, Bring is "4+", or "?" where the hall covers all that's known. From hall is marked likewise, unless the item is marked or the hall has no more.
 - A spreadsheet has its list's Pack, or Need, From hall and Bring, as plain numbers, with "at least" in each heading while it's unfinished. It has no ticks or marks, and no column for a piece or a concert.
+- A program's or a tour's screen and printout say that the figures are out of date, from a change to its concerts, running order, details or marks until the new figures come or the change is taken back. If a change may or may not have been saved, that lasts until the server gives the list again. Meanwhile Spreadsheet says why it makes no file, and has to be pressed again. A tick, or just having no signal, holds up nothing.
 - The ticks and the figures at the top of a page follow Bring. An item that's wholly borrowed has nothing to tick, unless some is loaded.
 - A tick on a packing list records the count that was shown, so a later correction shows how many more to load. The latest tick wins. A saved tour's ticks are its own, and go when it's removed. An unsaved tour has none.
 - A concert may be in several saved tours, once in each, and leaves them when it's removed. A tour stays, with its ticks, when its last concert goes. Adding or taking out a concert never undoes someone else's change to another.

@@ -104,6 +104,13 @@ nav .badge { background: var(--blank-fill); color: var(--blank); font-weight: 70
 .plot .is-blank text { fill: var(--blank) }
 .plot .unknown { font-size: 24px; font-weight: 700 }
 
+/* This comes and goes at each change, so it mustn't move the next tick from under a finger. */
+@media screen {
+  p.out-of-date { position: fixed; z-index: 50; inset: .1rem .25rem auto; width: fit-content; margin: 0 auto; padding-block: .3rem; box-shadow: 0 4px 18px #0003 }
+  main:has(.out-of-date) :is(.stats, .matrix span, .cues) { opacity: .65 }
+}
+@media screen and (width >= 36rem) { p.out-of-date { top: 3.4rem } }
+
 /* Tables with a column for each piece */
 .explanation { justify-content: space-between }
 .matrix thead th, .matrix thead th * { white-space: normal; vertical-align: bottom }

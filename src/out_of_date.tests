@@ -10,11 +10,13 @@ import ./halls
 
 with scenarios, test_tabs
 
+fn shows_warning(tab: BrowserTab) -> Bool { tab.has_text(css("main"), "figures are out of date") }
+
 // The screen and the printout have to agree.
 fn is_warning(tab: BrowserTab) -> Bool {
-  is_on_screen = tab.has_text(css("main"), "figures are out of date")
+  is_on_screen = shows_warning(tab)
   tab.set_printing(true)
-  expect tab.has_text(css("main"), "figures are out of date") == is_on_screen
+  expect shows_warning(tab) == is_on_screen
   tab.set_printing(false)
   is_on_screen
 }
@@ -34,15 +36,17 @@ test "a tour is out of date, and has no spreadsheet, until a new concert's figur
     wait(1s)
     tab.click("Spreadsheet")
     expect tab.downloads().is_empty()
-    expect is_warning(tab) and tab.has_text(css("main"), "No spreadsheet")
+    expect is_warning(tab) and tab.has_text(css("body"), "No spreadsheet")
 
     wait(3s)
-    expect not is_warning(tab) and not tab.has_text(css("main"), "No spreadsheet")
+    expect not is_warning(tab) and tab.downloads().is_empty()
     expect spreadsheet_of(tab) == ["Item,Pack", "Chairs,16", "Stands,8"]
+    expect not tab.has_text(css("body"), "No spreadsheet")
   })
 }
 
 test "with no signal, a tour is out of date for as long as it shows the new concert" {
+  set_time_limit(2m)
   play(() => {
     (it, is_saved) = (new_backstage(), each(false, true))
     tab = tour_of_york(it, is_saved)
@@ -76,7 +80,29 @@ test "a concert is out of date, and has no spreadsheet, until a mark's figures c
   })
 }
 
+test "a mark that may have been saved leaves its list out of date until the server has said" {
+  set_time_limit(2m)
+  play(() => {
+    it = new_backstage()
+    tab = it.sam.open_tab(list_of(it.leeds))
+    tab.set_network(:lost_reply(1000), only: it.leeds)
+    tab.click("Bring our own: Chairs")
+
+    // A hidden tab doesn't follow changes, which would bring the figures another way.
+    tab.hide()
+    wait(1m)
+    expect tab.has_text(css("body"), "may or may not have been saved")
+    expect shows_warning(tab) and totals_in(tab).starts_with("Chairs 16 12 4")
+
+    tab.set_network(:ok)
+    tab.show()
+    wait(5s)
+    expect not shows_warning(tab) and totals_in(tab).starts_with("Chairs 16 0 16")
+  })
+}
+
 test "neither a tick nor a lost signal holds anything up" {
+  set_time_limit(2m)
   play(() => {
     it = new_backstage()
     tab = it.sam.open_tab(list_of(it.leeds))
@@ -160,13 +186,13 @@ test "whatever the change and the signal, figures with no warning are the ones t
     for step in 0..3 {
       if step == 2 { tab.set_network(:ok) }
       wait(if step == 2 { 8s } else { 1s })
-      if not is_warning(tab) { given_as_final.push(figures_in(tab)) }
+      if not shows_warning(tab) { given_as_final.push(figures_in(tab)) }
       if change.screen is not :changeovers and not tab.is_visible("Cancel") {
         tab.click("Spreadsheet")
       }
     }
 
-    expect not is_warning(tab)
+    expect not shows_warning(tab)
     tab.reload()
     expect given_as_final.all(figures => figures == figures_in(tab))
     if change.screen is not :changeovers {

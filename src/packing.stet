@@ -34,7 +34,10 @@ pub data PackingLine {
 
 // The counts may grow until it's finished. That waits for the concerts that are `without_pieces`,
 // for the blank sections that `waiting_for` names, and for the orchestra to have sections at all.
+// `program_ids` are the concerts that it was asked for, since a page goes on showing one list while
+// it waits for the next.
 pub data PackingList {
+  program_ids: List<Text>,
   borrowing: Borrowing,
   sources: List<Source>,
   lines: List<PackingLine>,
@@ -170,7 +173,8 @@ spec fn says_if_borrowing(db: State, program_ids: [Text], list: PackingList) -> 
 
 // All that holds of a tour's list, whether or not the tour has been saved.
 spec fn is_list_for_tour(db: State, program_ids: [Text], list: PackingList) -> Bool {
-  packs_for(db, facts.toured(db, program_ids), list)
+  list.program_ids == program_ids
+    and packs_for(db, facts.toured(db, program_ids), list)
     and brings_for(db, program_ids, list)
     and says_if_final(db, program_ids, list)
     and rests_on_answers(db, program_ids, list)
@@ -227,7 +231,7 @@ export query of_program(_user: User, db: State, program_id: Text) -> PackingList
     marked: program.marked,
   }
 
-  list = list_for(db, [program], sources, setups, haul, program.loaded)
+  list = list_for(db, [program_id], [program], sources, setups, haul, program.loaded)
 
   // The list is right for the setups, and they're right for the pieces.
   proof list_covers(db, facts.pieces_in(program), setups, list)
@@ -271,7 +275,7 @@ fn list_for_tour(db: State, program_ids: [Text], loaded: Counts) -> PackingList 
   })
 
   haul = haul_on_tour(db, on_tour, setups)
-  list = list_for(db, on_tour, sources, setups, haul, loaded)
+  list = list_for(db, program_ids, on_tour, sources, setups, haul, loaded)
   proof concerts_stand_for_tour(db, program_ids, concerts, setups)
   proof list_covers(db, facts.toured(db, program_ids), setups, list)
   proof list_waits(db, program_ids, on_tour, setups, list)
@@ -392,6 +396,7 @@ fn Haul.from_hall(self, item: Item, need: Size, is_finished: Bool) -> FromHall? 
 // The list for these concerts, with a column for each source and its setup.
 fn list_for(
   db: State,
+  program_ids: [Text],
   concerts: [Program],
   sources: [Source],
   setups: [Setup],
@@ -402,7 +407,7 @@ fn list_for(
   claim combines(db, setups, result)
   claim waits_for(db, concerts, setups, result)
   claim shows_ticks(result, loaded)
-  claim result.sources == sources
+  claim result.sources == sources and result.program_ids == program_ids
   claim shows_haul(result, haul)
   claim every i, counts in haul.columns { shows_counts(result, i, counts) }
 
@@ -432,6 +437,7 @@ fn list_for(
     concerts.filter(concert => not concert.has_pieces()).map(it => programs.billing(db, it))
   is_finished = without_pieces.is_empty() and lineup.is_finished(db, blank_ids.size)
   PackingList {
+    program_ids,
     borrowing: haul.borrowing,
     sources,
     lines: to_pack.map(load => PackingLine {

@@ -4,13 +4,19 @@ import ../../src/packing { PackingList }
 import ./packing_table { why_unfinished }
 import ./wording
 
-// `children` are any further figures.
-pub view PackingSummary(list: PackingList, children: view()) {
+// `is_behind` says that the list hasn't caught up with a change. `children` are any further
+// figures.
+pub view PackingSummary(list: PackingList, is_behind: Bool, children: view()) {
   live loads = list.lines.map(line => line.load).filter(load => load.count > 0)
   live seats = @loads.filter(load => load.item is :seat(_))
   live stands = @loads.filter(load => load.item is :stand)
   live instruments = @loads.filter(load => load.item is :instrument(_))
 
+  if is_behind {
+    <p class="alert warning out-of-date" role="status">
+      "These figures are out of date, and may leave out the latest change."
+    </p>
+  }
   <dl class="stats">
     <Figure label="Seats to pack" value={total(@seats, list.is_finished)}>
       if @seats.size > 1 {

@@ -1,5 +1,6 @@
 // A packing list, with the counts that each of its totals was taken from.
 import browser
+import calls
 import csv
 import fields
 import icons { Icon }
@@ -211,8 +212,17 @@ view Loaded(truck: Truck, line: PackingLine, may_tick: Bool) {
   </label>
 }
 
-pub view DownloadButton(list: PackingList, title: Str) {
-  <button class="ghost" on.click={Files.download(File([spreadsheet(list)], "{title}.csv"))}>
+pub view DownloadButton(list: PackingList, is_behind: Bool, title: Str) {
+  // A press doesn't wait for the change, since its file would be short if that were taken back.
+  <button
+    class="ghost"
+    on.click={
+      if is_behind {
+        fail calls.invalid("No spreadsheet was made. Press again once the new figures have come.")
+      }
+      Files.download(File([spreadsheet(list)], "{title}.csv"))
+    }
+  >
     <Icon name={icons.download}/>
     "Spreadsheet"
   </button>

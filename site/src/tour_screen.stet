@@ -8,6 +8,7 @@ import ../../src/account
 import ../../src/packing { PackingList }
 import ../../src/programs { ListedProgram }
 import ../../src/tours { ListedTour }
+import ./catching_up { own_changes }
 import ./layout { Shell }
 import ./packing_summary { PackingSummary }
 import ./packing_table { DownloadButton, PackingTable, Truck }
@@ -22,13 +23,14 @@ view TourScreen(edit concerts: Text = "") at "/tour" in Shell {
   live me = await Server.account.me()
   live listed = await Server.programs.list()
   live list = await Server.packing.of_tour(ids_in(@concerts))
+  live is_behind = not is_for(@list, ids_in(@concerts), @listed)
   var is_saving = false
 
   <title>"Pack for a tour"</title>
   <header>
     <hgroup><h1>"Pack for a tour"</h1><p>{purpose}</p></hgroup>
     <PrintButton/>
-    <DownloadButton list={@list} title="Tour"/>
+    <DownloadButton list={@list} is_behind={@is_behind} title="Tour"/>
     if @me.is_manager {
       <button class="primary" on.click={@is_saving = true}>"Save tour"</button>
     }
@@ -41,18 +43,26 @@ view TourScreen(edit concerts: Text = "") at "/tour" in Shell {
     chosen_ids={ids_in(@concerts)}
     on.change={@concerts = value.join(",")}
   />
-  <PackingSummary list={@list}/>
+  <PackingSummary list={@list} is_behind={@is_behind}/>
   if @list.borrowing is :on_tour { <Explanation list={@list}/> }
   <PackingTable list={@list}/>
 }
 
 fn ids_in(concerts: Str) -> List<Text> { concerts.split(',').list().map(id => Text(id)) }
 
+// Whether the list is for just the concerts that are shown as chosen.
+fn is_for(list: PackingList, chosen_ids: [Text], listed: [ListedProgram]) -> Bool {
+  (packed, chosen) = (Set.of(list.program_ids), Set.of(chosen_ids))
+  listed.all(program => packed.has(program.outline.id) == chosen.has(program.outline.id))
+}
+
 view SavedTourScreen(id: Text) at "/tours/{id}" in Shell {
   live me = await Server.account.me()
   live tour = await Server.tours.one(id)
   live listed = await Server.programs.list()
   live list = await Server.packing.of_saved_tour(id)
+  live changes = own_changes(Truck.tour(id), @list)
+  live is_behind = @changes.are_on_their_way or not is_for(@list, @tour.program_ids, @listed)
 
   <title>{@tour.name}</title>
   <TourHeader tour={@tour} may_edit={@me.is_manager}/>
@@ -65,10 +75,10 @@ view SavedTourScreen(id: Text) at "/tours/{id}" in Shell {
       }
     </ul>
   }
-  <PackingSummary list={@list}/>
+  <PackingSummary list={@list} is_behind={@is_behind}/>
   <div class="row explanation">
     <Explanation list={@list}/>
-    <DownloadButton list={@list} title={@tour.name}/>
+    <DownloadButton list={@list} is_behind={@is_behind} title={@tour.name}/>
   </div>
   <PackingTable list={@list} truck={Truck.tour(id)} may_tick={@me.is_manager}/>
 }
