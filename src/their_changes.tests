@@ -1,8 +1,9 @@
 // What a form shows of someone else's change, before it can save over that or clear it.
 import calls { Edit, Seen }
 import test_tabs { BrowserTab, css, wait }
+import time
 import server/scenarios { TestClient }
-import ../share/needs { Needs }
+import ../share/needs { InstrumentNeed, Needs }
 import ./backstage { Backstage, new_backstage, pick }
 import ./circuit { lending }
 import ./company { fill_in, playing, saved_needs }
@@ -10,7 +11,11 @@ import ./entries
 import ./halls { HallDetails }
 import ./main { play }
 import ./people { invited }
+import ./pieces { PieceDetails }
+import ./programs { ProgramDetails }
 import ./sections { SectionDetails, section_with_id }
+import ./instruments
+import ./tours
 
 with scenarios, test_tabs
 
@@ -157,5 +162,139 @@ test "an entry's form says that it has been cleared, before it puts the players 
     tab.click("Keep mine")
     save_after_a_moment(tab)
     expect saved_needs(it.bo, it.march, it.violins) == Needs { players: 8, note: "Mutes" }
+  })
+}
+
+// ## Every field of every form that edits something
+
+table Form   | button: Str {
+  entry      | "Edit Percussion"
+  hall       | "Edit Leeds Town Hall"
+  section    | "Edit Percussion"
+  program    | "Edit this program"
+  piece      | "Edit this piece"
+  instrument | "Edit Harp"
+  tour       | "Edit this tour"
+}
+
+// Two people each type in one field. A blank is a change too, and is the easiest one to miss.
+table Clash   | form: Form  | field: Str          | mine: Str             | theirs: Str | shown: Str {
+  players     | :entry      | "Players"           | "3"                   | "2"         | "Players: 2"
+  seats       | :entry      | "Chairs"            | "4"                   | ""          | "Chairs: as usual"
+  stands      | :entry      | "Stands"            | "4"                   | "0"         | "Stands: 0"
+  count       | :entry      | "How many: Tuba"    | "3"                   | "4"         | "Tuba: 4"
+  note        | :entry      | "Note for the crew" | "Mine"                | ""          | "Note: none"
+  hall_name   | :hall       | "Name"              | "Mine"                | "Abbey"     | "Name: Abbey"
+  chairs      | :hall       | "Chairs"            | "3"                   | "0"         | "Chairs: 0"
+  stools      | :hall       | "High stools"       | "3"                   | "4"         | "High stools: 4"
+  benches     | :hall       | "Benches"           | "3"                   | "4"         | "Benches: 4"
+  hall_stands | :hall       | "Stands"            | "3"                   | "4"         | "Stands: 4"
+  loan        | :hall       | "How many: Tuba"    | "3"                   | "0"         | "Tuba: none"
+  name        | :section    | "Name"              | "Mine"                | "Drums"     | "Name: Drums"
+  family      | :section    | "Family"            | "Brass"               | "Strings"   | "Family: Strings"
+  seat        | :section    | "They sit on"       | "benches"             | "chairs"    | "Seating: On chairs, a stand each"
+  stand_use   | :section    | "They read from"    | "a stand between two" | "no stands" | "Seating: Standing, no stands"
+  title       | :program    | "Title"             | "Mine"                | "Gala"      | "Title: Gala"
+  hall        | :program    | "Hall"              | "Abbey Road"          | "No hall"   | "Hall: none"
+  date        | :program    | "Date"              | "2027-05-05"          | ""          | "Date: none"
+  work        | :piece      | "Title"             | "Mine"                | "Mars"      | "Title: Mars"
+  composer    | :piece      | "Composer"          | "Mine"                | "Elgar"     | "Composer: Elgar"
+  minutes     | :piece      | "Length in minutes" | "3"                   | ""          | "Minutes: none"
+  instrument  | :instrument | "Name"              | "Mine"                | "Lyre"      | ""
+  tour        | :tour       | "Name"              | "Mine"                | "South"     | ""
+}
+
+// Gives the form a value in every field, and returns its address. An entry or a hall has every
+// instrument, so that its form has to scroll.
+fn set_up(it: Backstage, form: Form) -> Text {
+  ids = it.sam.send(Server.instruments.list()).map(listed => listed.id)
+  match form {
+    :entry => {
+      instruments = ids.map(instrument_id => InstrumentNeed { instrument_id })
+      needs = Needs { players: 1, seats: 3, stands: 3, instruments, note: "Mutes" }
+      fill_in(it.bo, it.march, it.percussion, needs)
+      "/pieces/{it.march}"
+    }
+    :hall => {
+      change_hall(it, was => HallDetails { ..was, instruments: ids.flat_map(id => lending(id, 1)) })
+      "/halls"
+    }
+    :section | :instrument => "/orchestra"
+    :program => {
+      _ = it.sam.send(Server.halls.add(HallDetails { name: "Abbey Road" }))
+      date = time.Date.parse("2027-04-04")
+      details = ProgramDetails { title: "Prom", hall_id: it.town_hall, date }
+      "/programs/{it.sam.send(Server.programs.add(details, none))}"
+    }
+    :piece => {
+      details = PieceDetails { title: "Venus", composer: "Holst", minutes: 9 }
+      "/pieces/{it.sam.send(Server.pieces.add(details))}"
+    }
+    :tour => "/tours/{it.sam.send(Server.tours.add([it.york], "North"))}"
+  }
+}
+
+test "whatever two people both change, a phone shows the other's value beside Keep mine" {
+  set_time_limit(5m)
+  play(() => {
+    (it, clash) = (new_backstage(), Clash.all[each(0..Clash.all.size)])
+    address = set_up(it, clash.form)
+    (first, second) = if clash.form is :entry { (it.ann, it.bo) } else { (it.sam, it.di) }
+    (tab, other) =
+      (on_phone(first, address, clash.form.button), on_phone(second, address, clash.form.button))
+    tab.type(clash.field, clash.mine)
+    other.type(clash.field, clash.theirs)
+    typed = tab.value(clash.field)
+    other.click("Save")
+    save_after_a_moment(tab)
+    expect tab.is_visible("Keep mine") and tab.value(clash.field) == typed
+
+    // Stet's own question is enough for a form whose one field can't be blank.
+    if clash.shown.is_empty() {
+      expect tab.has_text(css("form"), "This changed to “{clash.theirs}”")
+    } else {
+      expect shows(tab, clash.shown)
+    }
+  })
+}
+
+test "a program's form shows the other's venue, though a hall has hidden that field" {
+  play(() => {
+    it = new_backstage()
+    tab = on_phone(it.sam, "/programs/{it.york}", "Edit this program")
+    tab.type("Venue", "Guildhall")
+    tab.type("Hall", "Leeds Town Hall")
+    was = it.di.send(Server.programs.one(it.york)).outline.details
+    moved = ProgramDetails { ..was, venue: "Minster" }
+    _ = it.di.send(Server.programs.update(it.york, Edit.of(was, moved)))
+    save_after_a_moment(tab)
+    expect tab.is_visible("Keep mine") and shows(tab, "Venue: Minster")
+  })
+}
+
+fn with_timpani(it: Backstage, count: Int) -> Needs {
+  if count == 0 { Needs { players: 1 } } else { playing(1, it.instrument("Timpani"), count) }
+}
+
+// The other leader saves twice, and may end where they began.
+test "however an instrument comes and goes, an entry's form shows its latest count" {
+  set_time_limit(5m)
+  play(() => {
+    (it, first, second, last) = (new_backstage(), each(0, 1), each(0, 4), each(0, 1, 5))
+    fill_in(it.bo, it.march, it.percussion, with_timpani(it, first))
+    tab = on_phone(it.ann, "/pieces/{it.march}", "Edit Percussion")
+    if first == 0 { pick(tab, "Large instruments", "Timpani") }
+    tab.type("How many: Timpani", "2")
+    for count in [second, last] {
+      fill_in(it.bo, it.march, it.percussion, with_timpani(it, count))
+      save_after_a_moment(tab)
+      if not tab.is_visible("Save") {
+        // It's only saved unasked if the other leader has changed nothing.
+        expect count == first and second == first
+        return
+      }
+
+      expect shows(tab, if count == 0 { "Timpani: none" } else { "Timpani: {count}" })
+    }
   })
 }
