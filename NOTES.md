@@ -25,7 +25,7 @@ What the orchestra relies on:
 - No screen, printout or spreadsheet gives as final a count that leaves out a change which that screen shows as made.
 - Nobody edits an entry unless they lead its section, and it carries the name of whoever did.
 - Saving one section's entry never changes another's, so simultaneous edits both survive.
-- No form overwrites a change that its user hasn't seen, and no entry is removed by someone whose screen is behind it.
+- No form saves over or clears someone else's change that it hasn't itself shown, and no entry is removed by someone whose screen is behind it.
 - A section that isn't playing needs nothing on stage.
 - "Mark the rest tacet" never changes an entry that's filled in, with its name, time and correction, or any other section's.
 - It marks all that it's going to or none, even if the server stops part way.
@@ -70,6 +70,7 @@ What the orchestra relies on:
 - An invitation lasts a week. Inviting the address again sends a new link and takes the name that was typed, and the page says which role they keep. Roles are changed from the person's menu.
 - A stage manager can only invite again someone who is a player, and as a player. An address that has joined or is disabled can't be invited.
 - Someone who is disabled stops leading their sections, and has to be named again if they come back.
+- An open form for an entry, a hall, a section, a program or a piece lists each part that has been saved since it opened, with its value now, or says that the entry has been cleared. That stays in sight as the form scrolls. "Clear entry" quotes the entry in its question, and a yes clears it only if it still says that.
 - A reload closes a form, and only quotes what had been typed in it.
 - An entry, a hall or a section isn't saved while an instrument or a leader has been typed but not picked from the list.
 - Columns that would share a title also give their composer, or their date and venue.

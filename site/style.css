@@ -168,6 +168,11 @@ nav .badge { background: var(--blank-fill); color: var(--blank); font-weight: 70
 .picker small { white-space: normal }
 .instrument-need > span { padding-inline-start: .7rem; font-weight: 600; flex: 1 }
 .instrument-need > input { flex: none; width: 4.5rem }
+/* It stays in sight, since a question may be anywhere in a form that scrolls. */
+.their-changes { position: sticky; z-index: 1; top: -1.25rem; display: block; box-shadow: 0 2px 8px #0002; max-height: 45dvh; overflow-y: auto; overflow-wrap: anywhere }
+.form-dialog:has(.their-changes) { scroll-padding-top: 8rem }
+.their-changes ul { display: flex; flex-wrap: wrap; gap: 0 1.25rem; margin: 0; padding: 0; list-style: none }
+.their-changes li { margin: 0 }
 .save-or-cancel .end { margin-inline-start: auto }
 
 /* Signing in */

@@ -138,6 +138,7 @@ test "an entry is cleared only by a question that has named its correction" {
     if is_asked_first {
       tab.click("Clear")
       expect saved_needs(it.bo, it.march, it.violins) == Needs { players: 14 }
+      expect tab.has_text(css("form"), "That wasn't cleared")
     }
 
     expect shows(tab, "Players: 14") and tab.value("Players") == "9"
@@ -289,8 +290,8 @@ test "however an instrument comes and goes, an entry's form shows its latest cou
       fill_in(it.bo, it.march, it.percussion, with_timpani(it, count))
       save_after_a_moment(tab)
       if not tab.is_visible("Save") {
-        // It's only saved unasked if the other leader has changed nothing.
-        expect count == first and second == first
+        // It's only saved unasked if the entry is as it was when the form opened.
+        expect count == first
         return
       }
 

@@ -1,32 +1,48 @@
 // The dialog in which a leader says what their section needs for one piece.
-import calls
+import calls { Seen }
 import editing { Draft }
 import widgets/dialog
 import ../../share/needs { InstrumentNeed, Needs, Seating }
 import ../../src/entries
 import ../../src/instruments
-import ../../src/lineup { Line }
+import ../../src/lineup { Answer, Line }
 import ./instrument_picker { ChosenInstrument, InstrumentPicker, check_none_is_half_entered }
 import ./layout { Field }
 import ./parts { FormDialog, SaveOrCancel }
+import ./their_changes { Part, TheirChanges, instrument_parts, part }
+import ./wording
 
 pub view EntryDialog(piece_id: Text, piece_title: Str, line: Line, on.close) {
   live saved: Needs? = line.entry?.answer.needs
-  live decision = calls.deciding_on(@saved)
   var draft = Draft.of(@saved)
   var typed_instrument = ""
 
-  action clear() {
+  // A notice at the foot of a phone would cover the form's buttons.
+  var clear_was_refused = false
+
+  // A yes clears only the answer that the question gave, whatever has been saved since.
+  action clear(answer: Answer) {
     skip if running
 
-    detail = "{line.section} will be shown as still to fill in. If you don't play, enter 0 instead."
+    @clear_was_refused = false
+    effect = "{line.section} will be shown as still to fill in. If you don't play, enter 0 instead."
     if await dialog.confirm(
       "Clear this entry?",
-      detail: detail,
+      detail: "It says “{wording.describe(answer)}”. {effect}",
       accept: "Clear",
       is_destructive: true,
     ) {
-      await Server.entries.clear(piece_id, line.section_id, @decision.seen)
+      // allow(unchecked-edit): the question quotes `answer`, which no refresh changes.
+      await Server.entries.clear(
+        piece_id,
+        line.section_id,
+        Seen.of(some(copy answer.needs)),
+      ) catch error {
+        if error.code != "changed_elsewhere" { fail error }
+        @clear_was_refused = true
+        return
+      }
+
       await on.close()
     }
   }
@@ -41,6 +57,7 @@ pub view EntryDialog(piece_id: Text, piece_title: Str, line: Line, on.close) {
         on.close()
       }
     >
+      <TheirChanges saved={parts_of(line)}/>
       <SeatingFields needs={edit @draft} seating={line.seating}/>
       <InstrumentFields chosen={edit @draft.instruments} typed={edit @typed_instrument}/>
       <Field
@@ -50,12 +67,32 @@ pub view EntryDialog(piece_id: Text, piece_title: Str, line: Line, on.close) {
         autocomplete="off"
       />
       <SaveOrCancel on.cancel={on.close()}>
-        if @saved is not none {
-          <button type="button" class="ghost" on.click={clear()}>"Clear entry"</button>
+        if line.entry is some(entry) {
+          <button type="button" class="ghost" on.click={clear(entry.answer)}>"Clear entry"</button>
         }
       </SaveOrCancel>
+      if @clear_was_refused {
+        <p class="form-error" role="alert">
+          "That wasn't cleared, because it had changed. Check it and try again."
+        </p>
+      }
     </form>
   </FormDialog>
+}
+
+fn parts_of(line: Line) -> List<Part> {
+  answer = line.entry?.answer else return []
+  Needs { players, seats, stands, instruments: _, note } = answer.needs
+  [
+    part("Players", "{players}"),
+    Part { ..part(line.seating.seat_kind().label, or_usual(seats)), id: "seats" },
+    part("Stands", or_usual(stands)),
+    part("Note", note),
+  ] + instrument_parts(answer.loads)
+}
+
+fn or_usual(count: Int?) -> Text {
+  if count is some(given) { "{given}" } else { "as usual" }
 }
 
 // The seats and stands that the players would usually get are the placeholders of their fields.

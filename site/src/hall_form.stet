@@ -6,6 +6,7 @@ import ../../src/instruments
 import ./instrument_picker { ChosenInstrument, InstrumentPicker, check_none_is_half_entered }
 import ./layout { Field }
 import ./parts { FormDialog, SaveOrCancel }
+import ./their_changes { Part, TheirChanges, instrument_parts, part }
 
 pub view NewHallDialog(on.close) {
   var draft = Draft<HallDetails>.blank()
@@ -41,10 +42,22 @@ pub view HallDialog(hall: ListedHall, on.close) {
         on.close()
       }
     >
+      <TheirChanges saved={parts_of(hall)}/>
       <HallFields hall={edit @draft} typed_instrument={edit @typed_instrument}/>
       <SaveOrCancel on.cancel={on.close()}/>
     </form>
   </FormDialog>
+}
+
+fn parts_of(hall: ListedHall) -> List<Part> {
+  HallDetails { name, chairs, stools, benches, stands, instruments: _ } = hall.details
+  [
+    part("Name", name),
+    part(Seat.chair.label, "{chairs}"),
+    part(Seat.stool.label, "{stools}"),
+    part(Seat.bench.label, "{benches}"),
+    part("Stands", "{stands}"),
+  ] + instrument_parts(hall.loads)
 }
 
 view HallFields(edit hall: Draft<HallDetails>, edit typed_instrument: Text) {

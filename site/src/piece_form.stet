@@ -4,6 +4,7 @@ import router
 import ../../src/pieces { ListedPiece, PieceDetails }
 import ./layout { Field }
 import ./parts { FormDialog, SaveOrCancel }
+import ./their_changes { Part, TheirChanges, part }
 
 pub view NewPieceDialog(on.close) {
   var draft = Draft<PieceDetails>.blank()
@@ -35,10 +36,17 @@ pub view PieceDialog(piece: ListedPiece, on.close) {
         on.close()
       }
     >
+      <TheirChanges saved={parts_of(piece.details)}/>
       <PieceFields piece={edit @draft}/>
       <SaveOrCancel on.cancel={on.close()}/>
     </form>
   </FormDialog>
+}
+
+fn parts_of(piece: PieceDetails) -> List<Part> {
+  PieceDetails { title, composer, minutes } = piece
+  length = if minutes is some(count) { "{count}" } else { "" }
+  [part("Title", title), part("Composer", composer), part("Minutes", length)]
 }
 
 view PieceFields(edit piece: Draft<PieceDetails>) {

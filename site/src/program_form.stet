@@ -1,10 +1,12 @@
 // The dialogs in which a stage manager adds a program, or changes its heading.
 import editing { Draft }
+import locale
 import router
 import ../../src/halls { ListedHall }
 import ../../src/programs { Outline, ProgramDetails }
 import ./layout { Field }
 import ./parts { FormDialog, SaveOrCancel }
+import ./their_changes { Part, TheirChanges, part }
 import ./wording
 
 pub view NewProgramDialog(others: List<Outline>, all_halls: List<ListedHall>, on.close) {
@@ -48,10 +50,21 @@ pub view ProgramDialog(program: Outline, all_halls: List<ListedHall>, on.close) 
         on.close()
       }
     >
+      <TheirChanges saved={parts_of(program)}/>
       <ProgramFields program={edit @draft} all_halls={all_halls}/>
       <SaveOrCancel on.cancel={on.close()}/>
     </form>
   </FormDialog>
+}
+
+fn parts_of(program: Outline) -> List<Part> {
+  ProgramDetails { title, venue, date, hall_id } = program.details
+  [
+    part("Title", title),
+    part("Hall", if hall_id is none { "" } else { program.billing.venue }, value: hall_id),
+    part("Date", date.map(day => locale.date(day)) else ""),
+    part("Venue", venue),
+  ]
 }
 
 view ProgramFields(edit program: Draft<ProgramDetails>, all_halls: List<ListedHall>) {

@@ -9,6 +9,7 @@ import ../../src/people { Person }
 import ../../src/sections { ListedSection, SectionDetails }
 import ./layout { Field }
 import ./parts { FormDialog, SaveOrCancel }
+import ./their_changes { Part, TheirChanges, part }
 
 pub view NewSectionDialog(on.close) {
   var draft = Draft<SectionDetails>.blank().preset((edit new) => {
@@ -35,6 +36,7 @@ pub view NewSectionDialog(on.close) {
 }
 
 pub view SectionDialog(section: ListedSection, on.close) {
+  live everyone = Server.people.list()
   var draft = Draft.of(section.details)
   var typed_leader = ""
 
@@ -48,10 +50,27 @@ pub view SectionDialog(section: ListedSection, on.close) {
         on.close()
       }
     >
+      <TheirChanges saved={parts_of(section, @everyone else [])}/>
       <SectionFields section={edit @draft} typed_leader={edit @typed_leader}/>
       <SaveOrCancel on.cancel={on.close()}/>
     </form>
   </FormDialog>
+}
+
+// A leader has just their name until `everyone` has them too.
+fn parts_of(section: ListedSection, everyone: [Person]) -> List<Part> {
+  SectionDetails { name, family, seating, leader_ids } = section.details
+  leaders = List.filled_by(leader_ids.size, i => {
+    everyone.first_where(it => it.id == leader_ids[i]).map(person => label_of(person))
+      else section.leader_names[i]
+  })
+
+  [
+    part("Name", name),
+    part("Family", family.label),
+    part("Seating", seating.describe()),
+    part("Leaders", leaders.join(", "), value: leader_ids.join(" ")),
+  ]
 }
 
 // The section would be saved without that leader.

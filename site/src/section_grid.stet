@@ -105,23 +105,12 @@ view Corrections(cues: List<Cue>) {
     for correction in @latest {
       <div class="correction">
         <strong>{correction.heading}</strong>
-        <del>{describe(correction.was)}</del>
-        <ins>{describe(correction.entry.answer)}</ins>
+        <del>{wording.describe(correction.was)}</del>
+        <ins>{wording.describe(correction.entry.answer)}</ins>
         <small class="muted">
           "{correction.entry.author}, "<RelativeTime at={correction.entry.saved_at} is_past={true}/>
         </small>
       </div>
     }
   </aside>
-}
-
-fn describe(answer: Answer) -> Text {
-  needs = answer.needs
-  summary = if needs.players == 0 {
-    "Not playing"
-  } else {
-    "{needs.players.with_noun("player", "players")}: {wording.loads(answer.loads)}"
-  }
-
-  if needs.note.is_blank() { summary } else { "{summary}. “{needs.note}”" }
 }

@@ -1,7 +1,7 @@
 // Phrases that several screens use.
 import locale
 import text_search
-import ../../src/lineup { Load }
+import ../../src/lineup { Answer, Load }
 import ../../src/pieces { PieceDetails }
 import ../../src/programs { Billing }
 
@@ -34,6 +34,17 @@ pub fn entries_go_too(count: Int) -> Text {
 
 pub fn loads(listed: [Load]) -> Text {
   if listed.is_empty() { "Nothing to set out" } else { listed.map(load => load.text).join(", ") }
+}
+
+pub fn describe(answer: Answer) -> Text {
+  needs = answer.needs
+  summary = if needs.players == 0 {
+    "Not playing"
+  } else {
+    "{needs.players.with_noun("player", "players")}: {loads(answer.loads)}"
+  }
+
+  if needs.note.is_blank() { summary } else { "{summary}. “{needs.note}”" }
 }
 
 pub fn when_and_where(program: Billing) -> Text {
