@@ -66,3 +66,54 @@ test "Add a piece doesn't say that nothing matches while the repertoire is on it
     expect tab.texts(role(:option)) == ["Holst: March"]
   })
 }
+
+// Every picker that fetches its own list. The concerts' picker has its screen's.
+table Picker | button: Str            | field: Str          | query: Str         | typed: Str | offer: Str {
+  entry      | "Edit Violins"         | "Large instruments" | "instruments/list" | "Tuba"     | "Tuba"
+  hall       | "Edit Leeds Town Hall" | "Large instruments" | "instruments/list" | "Tuba"     | "Tuba"
+  new_hall   | "New hall"             | "Large instruments" | "instruments/list" | "Tuba"     | "Tuba"
+  leader     | "Edit Violins"         | "Leaders"           | "people/list"      | "sam"      | "sam (sam@example.com)"
+  new_leader | "New section"          | "Leaders"           | "people/list"      | "sam"      | "sam (sam@example.com)"
+  piece      | "Changeovers"          | "Add a piece"       | "pieces/list"      | "March"    | "Holst: March"
+}
+
+fn screen_with(it: Backstage, picker: Picker) -> BrowserTab {
+  match picker {
+    :entry => it.ann.open_tab("/pieces/{it.march}")
+    :hall | :new_hall => it.sam.open_tab("/halls")
+    :leader | :new_leader => it.sam.open_tab("/orchestra")
+    :piece => it.sam.open_tab("/programs/{it.york}?show=packing")
+  }
+}
+
+test "until any picker has its list, it says just that it's loading, whatever is typed" {
+  set_time_limit(5m)
+  play(() => {
+    (it, picker) = (new_backstage(), Picker.all[each(0..Picker.all.size)])
+    tab = screen_with(it, picker)
+    if each(false, true) {
+      tab.set_network(:offline)
+    } else {
+      tab.set_network(:late_reply(3s), only: picker.query)
+    }
+
+    tab.click(picker.button)
+    said = tab.texts(css("body"))
+    for typed in ["Zither", picker.typed] {
+      pick(tab, picker.field, typed)
+      expect tab.texts(css("body")) == said
+      expect tab.value(picker.field) == typed and tab.is_visible("Loading…")
+    }
+
+    tab.set_network(:ok)
+    wait(6s)
+    expect not tab.is_visible("Loading…") and tab.texts(role(:option)) == [picker.offer]
+    expect instrument_count(it) == 17
+
+    // With its list, it does have something to say of a name that isn't there.
+    tab.type(picker.field, "Zither")
+    expect ["Add “Zither”", "Nobody by that name", "Nothing in the repertoire"].any(words => {
+      tab.has_text(css("body"), words)
+    })
+  })
+}
