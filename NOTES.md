@@ -72,6 +72,7 @@ What the orchestra relies on:
 - Someone who is disabled stops leading their sections, and has to be named again if they come back.
 - An open form for an entry, a hall, a section, a program or a piece lists each part that has been saved since it opened, with its value now, or says that the entry has been cleared. That stays in sight as the form scrolls. "Clear entry" quotes the entry in its question, and a yes clears it only if it still says that.
 - A reload closes a form, and only quotes what had been typed in it.
+- Until a picker of instruments, leaders or pieces has its list, it says "Loading…", offers nothing, and keeps what's typed. Enter does nothing there, and has to be pressed again once the list has come.
 - An entry, a hall or a section isn't saved while an instrument or a leader has been typed but not picked from the list.
 - Columns that would share a title also give their composer, or their date and venue.
 - On a phone, a tour's column headings have room for several words on a line. On Halls, a count stays on the same line as what it counts.

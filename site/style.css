@@ -166,6 +166,8 @@ nav .badge { background: var(--blank-fill); color: var(--blank); font-weight: 70
 .field-row { display: grid; gap: 1rem; grid-template-columns: repeat(auto-fit, minmax(5.5rem, 1fr)); align-items: start }
 .picker { display: grid; gap: .375rem }
 .picker small { white-space: normal }
+.picker-frame { position: relative; display: grid; grid-template-columns: minmax(0, 1fr) }
+.picker-frame > small { position: absolute; inset: auto .6rem .45rem auto; background: var(--background); pointer-events: none }
 .instrument-need > span { padding-inline-start: .7rem; font-weight: 600; flex: 1 }
 .instrument-need > input { flex: none; width: 4.5rem }
 /* It stays in sight, since a question may be anywhere in a form that scrolls. */

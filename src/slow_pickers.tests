@@ -1,7 +1,6 @@
 // Pickers on a poor signal.
 import test_tabs { BrowserTab, css, role, wait }
 import server/scenarios
-import ../share/needs { Needs }
 import ./backstage { Backstage, new_backstage, pick }
 import ./company { playing, saved_needs }
 import ./instruments
@@ -107,7 +106,7 @@ test "until any picker has its list, it says just that it's loading, whatever is
 
     tab.set_network(:ok)
     wait(6s)
-    expect not tab.is_visible("Loading…") and tab.texts(role(:option)) == [picker.offer]
+    expect not tab.is_visible("Loading…") and tab.texts(css("[role=option]")) == [picker.offer]
     expect instrument_count(it) == 17
 
     // With its list, it does have something to say of a name that isn't there.

@@ -122,8 +122,7 @@ view SeatingFields(edit needs: Draft<Needs?>, seating: Seating) {
 }
 
 view InstrumentFields(edit chosen: Draft<List<InstrumentNeed>>, edit typed: Text) {
-  live loaded = Server.instruments.list()
-  live listed = @loaded else []
+  live listed = Server.instruments.list()
 
   <InstrumentPicker
     listed={@listed}

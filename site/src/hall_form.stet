@@ -61,8 +61,7 @@ fn parts_of(hall: ListedHall) -> List<Part> {
 }
 
 view HallFields(edit hall: Draft<HallDetails>, edit typed_instrument: Text) {
-  live loaded = Server.instruments.list()
-  live listed = @loaded else []
+  live listed = Server.instruments.list()
 
   <Field label="Name" value={edit @hall.name} required autofocus autocomplete="off"/>
   <h3>"What it lends"</h3>

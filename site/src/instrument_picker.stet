@@ -4,13 +4,14 @@ import icons { Icon }
 import text_search
 import widgets/combobox { Combobox }
 import ../../src/instruments { InstrumentName, ListedInstrument }
+import ./parts { PickerFrame }
 
 // `id` is none for the offer to add what has been typed to the orchestra's list.
 data Choice { id: Text?, name: InstrumentName }
 
-// `children` are the rows of those that have been chosen.
+// `listed` is none until it has come. `children` are the rows of those that have been chosen.
 pub view InstrumentPicker(
-  listed: List<ListedInstrument>,
+  listed: List<ListedInstrument>?,
   chosen_ids: List<Text>,
   edit typed: Text,
   on.pick: Text,
@@ -27,28 +28,36 @@ pub view InstrumentPicker(
   <div class="picker">
     <label for="instrument-search">"Large instruments"</label>
     children()
-    <Combobox
-      id="instrument-search"
-      placeholder="Add an instrument…"
-      mode={:auto_highlight}
-      text={@typed}
-      options={choices(listed, chosen_ids, @typed.trim())}
-      on.input={@typed = value}
-      on.pick={pick(value)}
-    >
-      view row(choice) {
-        if choice.id is none {
-          "Add “{choice.name}” to the orchestra's list"
-        } else {
-          {choice.name}
+    <PickerFrame is_loading={listed is none}>
+      <Combobox
+        id="instrument-search"
+        placeholder="Add an instrument…"
+        mode={:auto_highlight}
+        text={@typed}
+        options={if listed is some(all) { choices(all, chosen_ids, @typed.trim()) } else { [] }}
+        no_options={if listed is none { "" } else { "No matches" }}
+        on.input={@typed = value}
+        on.pick={pick(value)}
+      >
+        view row(choice) {
+          if choice.id is none {
+            "Add “{choice.name}” to the orchestra's list"
+          } else {
+            {choice.name}
+          }
         }
-      }
-    </Combobox>
+      </Combobox>
+    </PickerFrame>
   </div>
 }
 
-pub view ChosenInstrument(listed: List<ListedInstrument>, instrument_id: Str, on.remove, ...input) {
-  live called = listed.first_where(it => it.id == instrument_id)?.name else "…"
+pub view ChosenInstrument(
+  listed: List<ListedInstrument>?,
+  instrument_id: Str,
+  on.remove,
+  ...input,
+) {
+  live called = listed?.first_where(it => it.id == instrument_id)?.name else "…"
 
   <div class="row instrument-need">
     <span>{@called}</span>

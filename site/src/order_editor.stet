@@ -7,6 +7,7 @@ import ../../share/ordering
 import ../../src/pieces
 import ../../src/programs { ListedSlot }
 import ../../src/running_order
+import ./parts { PickerFrame }
 import ./wording
 
 pub view RunningOrder(program_id: Text, slots: List<ListedSlot>, may_edit: Bool) {
@@ -79,19 +80,21 @@ view PiecePicker(program_id: Text) {
     @typed.words().all(word => text_search.contains(label, word))
   })
 
-  <Combobox
-    aria-label="Add a piece"
-    placeholder="Add a piece…"
-    mode={:auto_highlight}
-    no_options="Nothing in the repertoire matches."
-    text={@typed}
-    options={@matches}
-    on.input={@typed = value}
-    on.pick={
-      @typed = ""
-      Server.running_order.add_piece(program_id, value.id)
-    }
-  >
-    view row(piece) { "{piece.details.composer}: {piece.details.title}" }
-  </Combobox>
+  <PickerFrame is_loading={@repertoire is none}>
+    <Combobox
+      aria-label="Add a piece"
+      placeholder="Add a piece…"
+      mode={:auto_highlight}
+      no_options={if @repertoire is none { "" } else { "Nothing in the repertoire matches." }}
+      text={@typed}
+      options={@matches}
+      on.input={@typed = value}
+      on.pick={
+        @typed = ""
+        Server.running_order.add_piece(program_id, value.id)
+      }
+    >
+      view row(piece) { "{piece.details.composer}: {piece.details.title}" }
+    </Combobox>
+  </PickerFrame>
 }

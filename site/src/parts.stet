@@ -1,4 +1,5 @@
 // Small views that several screens use.
+import browser
 import icons { Icon }
 import widgets/dialog
 
@@ -20,6 +21,28 @@ pub view SaveOrCancel(on.cancel, children: view()) {
     <button type="button" class="end" on.click={on.cancel()}>"Cancel"</button>
     <button class="primary">"Save"</button>
   </footer>
+}
+
+// Goes around a picker that fetches its list.
+pub view PickerFrame(is_loading: Bool, children: view()) {
+  // With nothing to pick, Enter would close the list and send the form. So it's caught on its way
+  // down to the field.
+  fn hold_enter(press: KeyboardEvent) {
+    if is_loading and press.key == "Enter" and press.target?.as<HTMLInputElement>() is not none {
+      press.prevent_default()
+      press.stop_propagation()
+    }
+  }
+
+  <div
+    class="picker-frame"
+    on.mount={element.on_keydown(press => hold_enter(press), capture: true)}
+  >
+    children()
+    <small class="muted" role="status">
+      if is_loading { "Loading…" }
+    </small>
+  </div>
 }
 
 pub view EditOrRemove(name: Str, on.change, on.remove) {

@@ -8,7 +8,7 @@ import ../../share/needs { Seat, Seating, StandUse }
 import ../../src/people { Person }
 import ../../src/sections { ListedSection, SectionDetails }
 import ./layout { Field }
-import ./parts { FormDialog, SaveOrCancel }
+import ./parts { FormDialog, PickerFrame, SaveOrCancel }
 import ./their_changes { Part, TheirChanges, part }
 
 pub view NewSectionDialog(on.close) {
@@ -120,14 +120,18 @@ view LeaderPicker(edit leader_ids: Draft<List<Text>>, edit typed: Text) {
 
   <div class="picker" form-part={edit @leader_ids}>
     <label for="leaders">"Leaders"</label>
-    <MultiSelect
-      id="leaders"
-      chosen={@chosen}
-      options={@matches.map(person => Option { value: person.id, label: label_of(person) })}
-      no_options="Nobody by that name. Invite them from People."
-      on.search={@typed = value}
-      on.change={@leader_ids.set(value.map(option => option.value))}
-    />
+    <PickerFrame is_loading={@everyone is none}>
+      <MultiSelect
+        id="leaders"
+        chosen={@chosen}
+        options={@matches.map(person => Option { value: person.id, label: label_of(person) })}
+        no_options={
+          if @everyone is none { "" } else { "Nobody by that name. Invite them from People." }
+        }
+        on.search={@typed = value}
+        on.change={@leader_ids.set(value.map(option => option.value))}
+      />
+    </PickerFrame>
     <small class="muted">"Only they can fill in this section's entries."</small>
   </div>
 }
