@@ -116,3 +116,46 @@ test "until any picker has its list, it says just that it's loading, whatever is
     })
   })
 }
+
+// ## While a new instrument is being added
+
+fn type_on(tab: BrowserTab, letters: Str) {
+  for letter in letters.chars {
+    tab.press(if letter == ' ' { "space" } else { "{letter}" })
+  }
+}
+
+fn add_anvil_slowly(tab: BrowserTab) {
+  tab.set_network(:late_reply(1s), only: "instruments/add")
+  pick(tab, "Large instruments", "Anvil")
+}
+
+test "a new instrument's reply doesn't wipe the start of the next" {
+  play(() => {
+    it = new_backstage()
+    tab = it.ann.open_tab("/pieces/{it.march}")
+    fill_in_percussion(tab)
+    add_anvil_slowly(tab)
+    tab.type("Large instruments", "Har")
+    wait(1.5s)
+    type_on(tab, "p")
+    tab.press("enter")
+    tab.click("Save")
+    expect tab.texts(css(".needs"))[0] == "1 stand, 1 × Anvil, 1 × Harp"
+  })
+}
+
+test "nor all of the next, which then holds up Save" {
+  play(() => {
+    it = new_backstage()
+    tab = it.ann.open_tab("/pieces/{it.march}")
+    fill_in_percussion(tab)
+    add_anvil_slowly(tab)
+    tab.type("Large instruments", "Harp")
+    wait(1.5s)
+    expect tab.value("Large instruments") == "Harp"
+    tab.press_in("Players", "enter")
+    expect tab.has_text(css("form"), "Pick that instrument from the list, or delete it.")
+    expect saved_needs(it.ann, it.march, it.percussion) is none
+  })
+}
