@@ -5,6 +5,8 @@ import ./backstage { Backstage, new_backstage, pick }
 import ./company { playing, saved_needs }
 import ./instruments
 import ./main { play }
+import ./halls
+import ./entries
 
 with scenarios, test_tabs
 
@@ -157,5 +159,93 @@ test "nor all of the next, which then holds up Save" {
     tab.press_in("Players", "enter")
     expect tab.has_text(css("form"), "Pick that instrument from the list, or delete it.")
     expect saved_needs(it.ann, it.march, it.percussion) is none
+  })
+}
+
+// Returns a tab whose form is open and can be saved, with no instruments yet.
+fn form_for(it: Backstage, is_hall: Bool) -> BrowserTab {
+  if is_hall {
+    tab = it.sam.open_tab("/halls")
+    tab.click("Edit Leeds Town Hall")
+    return tab
+  }
+
+  tab = it.ann.open_tab("/pieces/{it.march}")
+  fill_in_percussion(tab)
+  tab
+}
+
+fn saved_instruments(it: Backstage, is_hall: Bool) -> List<Text> {
+  loads = if is_hall {
+    it.sam.send(Server.halls.list())[0].loads
+  } else {
+    it.sam.send(Server.entries.sheet(it.march)).on_stage
+  }
+
+  loads.filter(load => load.item is :instrument(_)).map(load => load.text)
+}
+
+// The next name is on the list, is new, or begins with the one that's being added.
+test "between whichever two keys the reply comes, the form saves just what was typed" {
+  set_time_limit(5m)
+  play(() => {
+    (it, is_hall, next) = (new_backstage(), each(false, true), each("Harp", "Gong", "Anvil case"))
+    keys_before_reply = each(0, next.size / 2, next.size, next.size + 1)
+    tab = form_for(it, is_hall)
+    add_anvil_slowly(tab)
+    for count in 0..=next.size + 1 {
+      if count == keys_before_reply { wait(1.5s) }
+      expect tab.value("Large instruments") == if count > next.size { "" } else { next[..count] }
+      if count < next.size { type_on(tab, next[count..count + 1]) }
+      if count == next.size { tab.press("enter") }
+    }
+
+    wait(1s)
+    tab.click("Save")
+    expect saved_instruments(it, is_hall) == ["1 × Anvil", "1 × {next}"]
+  })
+}
+
+// It fails for want of a signal, or because someone else has just added it.
+test "an instrument that couldn't be added holds up Save, until it's tried again or dropped" {
+  set_time_limit(5m)
+  play(() => {
+    (it, is_hall, is_taken) = (new_backstage(), each(false, true), each(false, true))
+    tab = form_for(it, is_hall)
+    tab.set_network(if is_taken { :late_request(1s) } else { :offline })
+    pick(tab, "Large instruments", "Anvil")
+    if is_taken { _ = it.di.send(Server.instruments.add("Anvil")) }
+    pick(tab, "Large instruments", "Harp")
+    tab.type("Large instruments", "Tub")
+    wait(if is_taken { 2s } else { 35s })
+    tab.set_network(:ok)
+    wait(2s)
+    expect tab.value("Large instruments") == "Tub"
+
+    tab.type("Large instruments", "")
+    tab.press("tab")
+    tab.click("Save")
+    expect tab.has_text(css("form"), "Anvil hasn't been added")
+    expect saved_instruments(it, is_hall).is_empty()
+
+    // One of the two forms gives up on it.
+    tab.click(if is_hall { "Drop Anvil" } else { "Try again: Anvil" })
+    wait(1s)
+    tab.click("Save")
+    expect saved_instruments(it, is_hall).join(", ")
+      == if is_hall { "1 × Harp" } else { "1 × Anvil, 1 × Harp" }
+  })
+}
+
+test "an instrument that's added for a form which has been canceled isn't given to the next" {
+  play(() => {
+    it = new_backstage()
+    tab = form_for(it, false)
+    add_anvil_slowly(tab)
+    tab.click("Cancel")
+    fill_in_percussion(tab)
+    tab.type("Large instruments", "Harp")
+    wait(2s)
+    expect tab.value("Large instruments") == "Harp" and tab.count(css(".instrument-need")) == 0
   })
 }
