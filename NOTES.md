@@ -26,6 +26,7 @@ What the orchestra relies on:
 - Nobody edits an entry unless they lead its section, and it carries the name of whoever did.
 - Saving one section's entry never changes another's, so simultaneous edits both survive.
 - No form saves over or clears someone else's change that it hasn't itself shown, and no entry is removed by someone whose screen is behind it.
+- A slow reply never gives a form an instrument that wasn't asked for, or drops one that was picked or typed.
 - A section that isn't playing needs nothing on stage.
 - "Mark the rest tacet" never changes an entry that's filled in, with its name, time and correction, or any other section's.
 - It marks all that it's going to or none, even if the server stops part way.
@@ -74,5 +75,6 @@ What the orchestra relies on:
 - A reload closes a form, and only quotes what had been typed in it.
 - Until a picker of instruments, leaders or pieces has its list, it says "Loading…", offers nothing, and keeps what's typed. Enter does nothing there, and has to be pressed again once the list has come.
 - An entry, a hall or a section isn't saved while an instrument or a leader has been typed but not picked from the list.
+- Picking an instrument empties the field at once. A new one has a row while it's being added to the orchestra's list. If that fails the row stays, and holds up Save until it's tried again or dropped.
 - Columns that would share a title also give their composer, or their date and venue.
 - On a phone, a tour's column headings have room for several words on a line. On Halls, a count stays on the same line as what it counts.

@@ -169,6 +169,7 @@ nav .badge { background: var(--blank-fill); color: var(--blank); font-weight: 70
 .picker-frame { position: relative; display: grid; grid-template-columns: minmax(0, 1fr) }
 .picker-frame > small { position: absolute; inset: auto .6rem .45rem auto; background: var(--background); pointer-events: none }
 .instrument-need > span { padding-inline-start: .7rem; font-weight: 600; flex: 1 }
+.instrument-need { min-height: 2rem }
 .instrument-need > input { flex: none; width: 4.5rem }
 /* It stays in sight, since a question may be anywhere in a form that scrolls. */
 .their-changes { position: sticky; z-index: 1; top: -1.25rem; display: block; box-shadow: 0 2px 8px #0002; max-height: 45dvh; overflow-y: auto; overflow-wrap: anywhere }

@@ -6,7 +6,9 @@ import ../../share/needs { InstrumentNeed, Needs, Seating }
 import ../../src/entries
 import ../../src/instruments
 import ../../src/lineup { Answer, Line }
-import ./instrument_picker { ChosenInstrument, InstrumentPicker, check_none_is_half_entered }
+import ./instrument_picker {
+  ChosenInstrument, InstrumentPicker, Unfinished, check_none_is_half_entered,
+}
 import ./layout { Field }
 import ./parts { FormDialog, SaveOrCancel }
 import ./their_changes { Part, TheirChanges, instrument_parts, part }
@@ -15,7 +17,7 @@ import ./wording
 pub view EntryDialog(piece_id: Text, piece_title: Str, line: Line, on.close) {
   live saved: Needs? = line.entry?.answer.needs
   var draft = Draft.of(@saved)
-  var typed_instrument = ""
+  var unfinished = Unfinished {}
 
   // A notice at the foot of a phone would cover the form's buttons.
   var clear_was_refused = false
@@ -52,14 +54,14 @@ pub view EntryDialog(piece_id: Text, piece_title: Str, line: Line, on.close) {
       edits={edit @draft}
       key="{piece_id} {line.section_id}"
       on.submit={
-        check_none_is_half_entered(@typed_instrument)
+        check_none_is_half_entered(@unfinished)
         await Server.entries.save(piece_id, line.section_id, form)
         on.close()
       }
     >
       <TheirChanges saved={parts_of(line)}/>
       <SeatingFields needs={edit @draft} seating={line.seating}/>
-      <InstrumentFields chosen={edit @draft.instruments} typed={edit @typed_instrument}/>
+      <InstrumentFields chosen={edit @draft.instruments} unfinished={edit @unfinished}/>
       <Field
         label="Note for the crew"
         value={edit @draft.note}
@@ -121,13 +123,13 @@ view SeatingFields(edit needs: Draft<Needs?>, seating: Seating) {
   </div>
 }
 
-view InstrumentFields(edit chosen: Draft<List<InstrumentNeed>>, edit typed: Text) {
+view InstrumentFields(edit chosen: Draft<List<InstrumentNeed>>, edit unfinished: Unfinished) {
   live listed = Server.instruments.list()
 
   <InstrumentPicker
     listed={@listed}
     chosen_ids={@chosen.map(need => Text(need.instrument_id.text()))}
-    typed={edit @typed}
+    unfinished={edit @unfinished}
     on.pick={@chosen.push(Draft.of(InstrumentNeed { instrument_id: value }))}
   >
     for i, need in @chosen {

@@ -3,26 +3,28 @@ import editing { Draft }
 import ../../share/needs { Seat }
 import ../../src/halls { HallDetails, InstrumentLoan, ListedHall }
 import ../../src/instruments
-import ./instrument_picker { ChosenInstrument, InstrumentPicker, check_none_is_half_entered }
+import ./instrument_picker {
+  ChosenInstrument, InstrumentPicker, Unfinished, check_none_is_half_entered,
+}
 import ./layout { Field }
 import ./parts { FormDialog, SaveOrCancel }
 import ./their_changes { Part, TheirChanges, instrument_parts, part }
 
 pub view NewHallDialog(on.close) {
   var draft = Draft<HallDetails>.blank()
-  var typed_instrument = ""
+  var unfinished = Unfinished {}
 
   <FormDialog title="New hall" on.close={on.close()}>
     <form
       edits={edit @draft}
       key="new"
       on.submit={
-        check_none_is_half_entered(@typed_instrument)
+        check_none_is_half_entered(@unfinished)
         _ = await Server.halls.add(form)
         on.close()
       }
     >
-      <HallFields hall={edit @draft} typed_instrument={edit @typed_instrument}/>
+      <HallFields hall={edit @draft} unfinished={edit @unfinished}/>
       <SaveOrCancel on.cancel={on.close()}/>
     </form>
   </FormDialog>
@@ -30,20 +32,20 @@ pub view NewHallDialog(on.close) {
 
 pub view HallDialog(hall: ListedHall, on.close) {
   var draft = Draft.of(hall.details)
-  var typed_instrument = ""
+  var unfinished = Unfinished {}
 
   <FormDialog title="Edit hall" on.close={on.close()}>
     <form
       edits={edit @draft}
       key={hall.id}
       on.submit={
-        check_none_is_half_entered(@typed_instrument)
+        check_none_is_half_entered(@unfinished)
         await Server.halls.update(hall.id, form)
         on.close()
       }
     >
       <TheirChanges saved={parts_of(hall)}/>
-      <HallFields hall={edit @draft} typed_instrument={edit @typed_instrument}/>
+      <HallFields hall={edit @draft} unfinished={edit @unfinished}/>
       <SaveOrCancel on.cancel={on.close()}/>
     </form>
   </FormDialog>
@@ -60,7 +62,7 @@ fn parts_of(hall: ListedHall) -> List<Part> {
   ] + instrument_parts(hall.loads)
 }
 
-view HallFields(edit hall: Draft<HallDetails>, edit typed_instrument: Text) {
+view HallFields(edit hall: Draft<HallDetails>, edit unfinished: Unfinished) {
   live listed = Server.instruments.list()
 
   <Field label="Name" value={edit @hall.name} required autofocus autocomplete="off"/>
@@ -74,7 +76,7 @@ view HallFields(edit hall: Draft<HallDetails>, edit typed_instrument: Text) {
   <InstrumentPicker
     listed={@listed}
     chosen_ids={@hall.instruments.map(loan => Text(loan.instrument_id.text()))}
-    typed={edit @typed_instrument}
+    unfinished={edit @unfinished}
     on.pick={@hall.instruments.push(Draft.of(InstrumentLoan { instrument_id: value }))}
   >
     for i, loan in @hall.instruments {

@@ -9,35 +9,82 @@ import ./parts { PickerFrame }
 // `id` is none for the offer to add what has been typed to the orchestra's list.
 data Choice { id: Text?, name: InstrumentName }
 
+// What has been asked for, but isn't in the form's draft. `new_names` have been picked, and are
+// being added to the orchestra's list or couldn't be.
+pub data Unfinished { typed: Text = "", new_names: List<InstrumentName> = [] }
+
 // `listed` is none until it has come. `children` are the rows of those that have been chosen.
 pub view InstrumentPicker(
   listed: List<ListedInstrument>?,
   chosen_ids: List<Text>,
-  edit typed: Text,
+  edit unfinished: Unfinished,
   on.pick: Text,
   children: view(),
 ) {
-  action pick(choice: Choice) {
-    queue if running
+  live being_added = @unfinished.new_names.filter(name => add.running_for(name))
+  live offered = if listed is some(all) {
+    choices(all, chosen_ids, @unfinished.typed.trim()).filter(choice => {
+      not @being_added.any(name => text_search.equals_no_case(name, choice.name))
+    })
+  } else {
+    []
+  }
 
-    id = choice.id else await Server.instruments.add(choice.name)
+  fn pick(choice: Choice) {
+    forget(choice.name)
+    if choice.id is some(id) {
+      if not chosen_ids.has(id) { on.pick(id) }
+    } else {
+      @unfinished.new_names.push(choice.name)
+      add(choice.name)
+    }
+  }
+
+  action add(name: InstrumentName) {
+    queue if running for name
+
+    id = await Server.instruments.add(name)
     await on.pick(id)
-    @typed = ""
+    forget(name)
+  }
+
+  fn forget(name: Str) {
+    @unfinished.new_names.retain(other => not text_search.equals_no_case(other, name))
+  }
+
+  // Someone else may have added it meanwhile.
+  fn try_again(name: InstrumentName) {
+    pick(Choice {
+      id: listed?.first_where(it => text_search.equals_no_case(it.name, name))?.id,
+      name,
+    })
   }
 
   <div class="picker">
     <label for="instrument-search">"Large instruments"</label>
     children()
+    for name in @unfinished.new_names key name {
+      <NewInstrument
+        name={name}
+        is_being_added={@being_added.has(name)}
+        on.retry={try_again(name)}
+        on.remove={forget(name)}
+      />
+    }
     <PickerFrame is_loading={listed is none}>
       <Combobox
         id="instrument-search"
         placeholder="Add an instrument…"
         mode={:auto_highlight}
-        text={@typed}
-        options={if listed is some(all) { choices(all, chosen_ids, @typed.trim()) } else { [] }}
+        text={@unfinished.typed}
+        options={@offered}
         no_options={if listed is none { "" } else { "No matches" }}
-        on.input={@typed = value}
-        on.pick={pick(value)}
+        on.input={@unfinished.typed = value}
+        on.pick={
+          // This isn't left for a reply, since by then the field may have the next name.
+          @unfinished.typed = ""
+          pick(value)
+        }
       >
         view row(choice) {
           if choice.id is none {
@@ -62,19 +109,42 @@ pub view ChosenInstrument(
   <div class="row instrument-need">
     <span>{@called}</span>
     <input aria-label="How many: {@called}" inputmode="numeric" required .../>
-    <button type="button" class="ghost icon" aria-label="Drop {@called}" on.click={on.remove()}>
-      <Icon name={icons.x}/>
-    </button>
+    <DropButton name={@called} on.remove={on.remove()}/>
   </div>
 }
 
+view NewInstrument(name: Str, is_being_added: Bool, on.retry, on.remove) {
+  <div class="row instrument-need">
+    <span>{name}</span>
+    if is_being_added {
+      <small class="muted">"Adding…"</small>
+    } else {
+      <small class="danger">"Not added"</small>
+      <button type="button" class="small" aria-label="Try again: {name}" on.click={on.retry()}>
+        "Try again"
+      </button>
+      <DropButton name={name} on.remove={on.remove()}/>
+    }
+  </div>
+}
+
+view DropButton(name: Str, on.remove) {
+  <button type="button" class="ghost icon" aria-label="Drop {name}" on.click={on.remove()}>
+    <Icon name={icons.x}/>
+  </button>
+}
+
 // The form would be saved without that instrument, and the packing lists would then be wrong.
-pub fn check_none_is_half_entered(typed: Str) {
+pub fn check_none_is_half_entered(unfinished: Unfinished) {
   if not Server.instruments.add.pending.is_empty() {
     fail calls.invalid("That instrument is still being added. Save again once it's shown.")
   }
 
-  if not typed.is_blank() {
+  if unfinished.new_names.first() is some(name) {
+    fail calls.invalid("{name} hasn't been added. Try again, or drop it.")
+  }
+
+  if not unfinished.typed.is_blank() {
     fail calls.invalid("Pick that instrument from the list, or delete it.")
   }
 }
