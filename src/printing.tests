@@ -1,15 +1,20 @@
 // Wide tables on upright A4.
+import calls { Edit }
 import test_tabs { BrowserTab, css }
 import time
 import server/scenarios
-import ../share/needs { Needs }
+import ../share/needs { InstrumentNeed, Needs }
 import ./backstage { Backstage, add_piece, new_backstage }
-import ./circuit { list_of, totals_in }
+import ./circuit { list_of, totals_in, tour_of }
 import ./company { fill_in }
 import ./main { play }
 import ./programs { ProgramDetails }
 import ./running_order { program_of }
+import ./sections { SectionDetails, section_with_id }
 import ./tours
+import ./instruments
+import ./packing
+import ./halls
 
 with scenarios, test_tabs
 
@@ -80,5 +85,74 @@ test "a short list is still printed as one table" {
     expect tab.texts(css("th"))
       == ["Item", "Need", "From hall", "Bring", "On the truck", "Symphony"]
     expect totals_in(tab) == "Chairs 16 12 4 Stands 8 0 8"
+  })
+}
+
+// ## Any number of columns, and the longest names
+
+// Each cell that shows, with its row's name and its column's heading, whichever table it's in.
+fn cells_in(tab: BrowserTab) -> List<(Text, Text, Text)> {
+  (headings, texts) = (tab.texts(css("th")), tab.texts(css("th, td")))
+  var cells = List<(Text, Text, Text)>(), columns = List<Text>(), row = List<Text>()
+  for text in texts {
+    if text == headings[0] { columns.clear() }
+    if headings.has(text) {
+      columns.push(text)
+      continue
+    }
+
+    row.push(text.replace(" Bring our own", ""))
+    if row.size == columns.size {
+      for i in 1..row.size { cells.push((row[0], columns[i], row[i])) }
+      row.clear()
+    }
+  }
+
+  cells.sorted()
+}
+
+// The widest letter, with nowhere to break a line.
+fn longest(size: Int, number: Int) -> Text { "{number}".pad_end(size, fill: 'W') }
+
+test "however many columns and rows a table has, the paper has each of the screen's cells" {
+  set_time_limit(5m)
+  play(() => {
+    (it, count) = (new_backstage(), each(1, 3, 5, 6, 7, 8, 15))
+    was = section_with_id(it.sam, it.percussion).details
+    renamed = SectionDetails { ..was, name: longest(60, 0) }
+    _ = it.sam.send(Server.sections.update(it.percussion, Edit.of(was, renamed)))
+    instruments = List.filled_by(if count == 15 { 40 } else { 2 }, i => InstrumentNeed {
+      instrument_id: it.sam.send(Server.instruments.add(longest(60, 100 + i))),
+      count: 200 - i,
+    })
+
+    piece_ids = List.filled_by(count, i => add_piece(it.sam, longest(120, i)))
+    for i, id in piece_ids {
+      fill_in(it.ann, id, it.percussion, Needs { players: 200 - i, seats: 100 + i, instruments })
+    }
+
+    nights = List.filled_by(count, i => program_of(it.sam, [piece_ids[i]], longest(120, i)))
+    gala = it.sam.send(
+      Server.programs.add(ProgramDetails { title: "Gala", hall_id: it.town_hall }, none)
+    )
+    for id in piece_ids { it.sam.send(Server.running_order.add_piece(gala, id)) }
+    it.sam.send(Server.packing.set_loaded(gala, :stand, 1))
+    it.sam.send(Server.halls.set_marked(gala, :stand, true))
+    tour = it.sam.send(Server.tours.add(nights + [gala], "Spring"))
+    for address in [
+      list_of(gala),
+      "/programs/{gala}?show=sections",
+      "/tours/{tour}",
+      tour_of(nights),
+    ] {
+      tab = it.sam.open_tab(address)
+      tab.resize(1280, 6000)
+      on_screen = cells_in(tab)
+      expect tab.texts(css("table")).size == 1 and on_screen.size >= 2 * count
+      print(tab)
+      check_is_on_paper(tab)
+      expect cells_in(tab) == on_screen
+      tab.close()
+    }
   })
 }
