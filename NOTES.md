@@ -77,4 +77,5 @@ What the orchestra relies on:
 - An entry, a hall or a section isn't saved while an instrument or a leader has been typed but not picked from the list.
 - Picking an instrument empties the field at once. A new one has a row while it's being added to the orchestra's list. If that fails the row stays, and holds up Save until it's tried again or dropped.
 - Columns that would share a title also give their composer, or their date and venue.
+- On paper, a packing list or the Sections tab has up to six pieces or concerts to a table, and fewer beside the totals and ticks. The rest follow in further tables, which name the rows again.
 - On a phone, a tour's column headings have room for several words on a line. On Halls, a count stays on the same line as what it counts.

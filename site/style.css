@@ -113,6 +113,7 @@ nav .badge { background: var(--blank-fill); color: var(--blank); font-weight: 70
 
 /* Tables with a column for each piece */
 .explanation { justify-content: space-between }
+@media screen { .continued { display: none } }
 .matrix thead th, .matrix thead th * { white-space: normal; vertical-align: bottom }
 .to-pack { font-size: 1.15rem; font-weight: 600 }
 .needed { color: var(--muted-foreground) }
@@ -155,9 +156,18 @@ nav .badge { background: var(--blank-fill); color: var(--blank); font-weight: 70
   main button, [role=tablist], label.mark:not(:has(:checked)), .mark input, .running-order, .shell > header > .row { display: none }
   .with-aside { display: block }
 
-  /* Paper doesn't scroll, so a long tour's headings are turned to leave room for its columns. */
-  .packing:has(th:nth-child(9)) thead th:not(:first-child) { writing-mode: vertical-rl; height: 11rem; text-align: end; vertical-align: middle }
-  .packing:has(th:nth-child(9)) :is(th, td) { width: auto !important; padding: .25rem }
+  /* The columns after these are in the tables that follow. See src/matrix.stet. */
+  .prints-7 tr > :nth-child(n + 8), .prints-8 tr > :nth-child(n + 9), .prints-9 tr > :nth-child(n + 10) { display: none }
+  .continued { margin-block: 1.5rem; break-inside: avoid }
+
+  /* No heading takes more than its share of what the rows' names and totals leave. */
+  .matrix { --names: 9rem; --total: 4.75rem; --padding: .75rem }
+  .matrix th.numeric > * { display: block; max-width: calc((100vw - 3rem - var(--names) - var(--totals) * var(--total)) / var(--columns) - var(--padding)); margin-inline-start: auto; overflow-wrap: break-word }
+  .matrix tr > :first-child { min-width: var(--names); overflow-wrap: anywhere }
+  .loaded .badge { flex: 0 1 auto; width: auto; height: auto; white-space: normal }
+  .is-crowded { --names: 7rem; --total: 3.5rem; --padding: .5rem }
+  .is-crowded :is(th, td) { width: auto !important; padding-inline: .25rem }
+  .is-crowded th { font-size: 8.5pt }
 }
 
 /* Forms in dialogs */

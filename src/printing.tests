@@ -152,6 +152,7 @@ test "however many columns and rows a table has, the paper has each of the scree
       print(tab)
       check_is_on_paper(tab)
       expect cells_in(tab) == on_screen
+      tab.set_printing(false)
       tab.close()
     }
   })

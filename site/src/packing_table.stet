@@ -11,6 +11,7 @@ import ../../src/lineup { Load }
 import ../../src/packing { PackingLine, PackingList, Source }
 import ../../src/pieces { PieceDetails }
 import ../../src/programs { Billing }
+import ./matrix { Matrix }
 import ./wording
 
 // A data table wants flat rows, so `position` leads back to the line.
@@ -53,16 +54,15 @@ pub view PackingTable(list: PackingList, truck: Truck? = none, may_tick: Bool = 
     Row { position, name: list.lines[position].load.name }
   })
 
-  live columns = columns_of(list, has_ticks: truck is not none)
-  live table =
-    data_table.table(@rows, row => "{row.position} {row.name}", @columns, is_paged: false)
-
-  <data_table.Table
-    table={@table}
+  <Matrix
+    rows={@rows}
+    id_of={row => "{row.position} {row.name}"}
+    names={data_table.column("name", "Item", sortable: false, cell_class: "wrap")}
+    totals={total_columns(list, has_ticks: truck is not none)}
+    columns={source_columns(list)}
     label="Packing list"
     empty="There's nothing to pack yet."
-    cards={false}
-    class="matrix packing pin-first"
+    class="packing"
     class.of-tour={list.sources.any(source => source.subject is :concert(_))}
   >
     view cell(row, field) {
@@ -76,7 +76,7 @@ pub view PackingTable(list: PackingList, truck: Truck? = none, may_tick: Bool = 
         <Loaded truck={ticked} line={line} may_tick={may_tick}/>
       } else {
         <span class="item">{row.name}</span>
-        if truck is some(:program(id)) and line.from_hall is some(from_hall) {
+        if field == "name" and truck is some(:program(id)) and line.from_hall is some(from_hall) {
           <Mark
             program_id={id}
             load={line.load}
@@ -86,14 +86,11 @@ pub view PackingTable(list: PackingList, truck: Truck? = none, may_tick: Bool = 
         }
       }
     }
-  </data_table.Table>
+  </Matrix>
 }
 
-// A source's column is named by its position.
-fn columns_of(list: PackingList, has_ticks: Bool) -> List<Column> {
-  var columns: List<Column> = [
-    data_table.column("name", "Item", sortable: false, cell_class: "wrap"),
-  ]
+fn total_columns(list: PackingList, has_ticks: Bool) -> List<Column> {
+  var columns = List<Column>()
   for total in totals_in(list) {
     columns.push(
       data_table.column(total.name, total.label, width: 72, numeric: true, has_data: false)
@@ -104,6 +101,12 @@ fn columns_of(list: PackingList, has_ticks: Bool) -> List<Column> {
     columns.push(data_table.column("loaded", "On the truck", width: 176, has_data: false))
   }
 
+  columns
+}
+
+// A source's column is named by its position.
+fn source_columns(list: PackingList) -> List<Column> {
+  var columns = List<Column>()
   works = list.sources.filter_map(source => piece_of(source))
   concerts = list.sources.filter_map(source => concert_of(source))
   for i, source in list.sources {

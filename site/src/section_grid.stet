@@ -7,6 +7,7 @@ import widgets/relative_time { RelativeTime }
 import ../../src/cue_sheet { Cue }
 import ../../src/lineup { Answer, ShownEntry }
 import ./entry_parts { PlayerCount }
+import ./matrix { Matrix }
 import ./wording
 
 // A data table wants flat rows. Every piece lists the sections in the same order, so `position`
@@ -19,15 +20,15 @@ pub view SectionGrid(cues: List<Cue>) {
   live played = once_each(cues)
   live rows = rows_of(@played)
   live columns = columns_of(@played)
-  live table = data_table.table(@rows, row => row.section, @columns, is_paged: false)
 
   <div class="with-aside">
-    <data_table.Table
-      table={@table}
+    <Matrix
+      rows={@rows}
+      id_of={row => row.section}
+      names={data_table.column("section", "Section", sortable: false, cell_class: "wrap")}
+      columns={@columns}
       label="Players in each section"
       empty="This program has no pieces yet."
-      cards={false}
-      class="matrix pin-first"
     >
       view cell(row, field) {
         if field.to_int() is some(column) {
@@ -39,7 +40,7 @@ pub view SectionGrid(cues: List<Cue>) {
           </span>
         }
       }
-    </data_table.Table>
+    </Matrix>
     <Corrections cues={@played}/>
   </div>
 }
@@ -57,9 +58,7 @@ fn rows_of(cues: [Cue]) -> List<Row> {
 
 // A piece's column is named by its position.
 fn columns_of(cues: [Cue]) -> List<Column> {
-  var columns: List<Column> = [
-    data_table.column("section", "Section", sortable: false, cell_class: "wrap"),
-  ]
+  var columns = List<Column>()
   for i, cue in cues {
     columns.push(
       data_table.column("{i}", heading_of(cue, cues), width: 116, numeric: true, has_data: false)
