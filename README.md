@@ -22,7 +22,7 @@ The figures, whatever has been saved. The claims are on the queries that the scr
 - At a concert with a hall, From hall and Bring add up to Need. From hall is called final just when the list is, or when no more could be borrowed. A list is said to borrow just when one of its concerts has a hall.
 - The changeovers follow the running order, from a bare stage and back to one, and each leaves exactly the next piece's setup. None carries off what isn't there, or carries the same thing both ways.
 - A packing list or a changeover names exactly the blank sections that it rests on. A changeover or a piece is called finished just when the orchestra has sections and none of them is blank in it.
-- A packing list or one of its columns is called finished just when all of its pieces are, and each of its concerts has a piece. The list names exactly the concerts that have no pieces, and says whether there are sections. A tour leaves out a concert that has been removed.
+- A packing list or one of its columns is called finished just when all of its pieces are, and each of its concerts has a piece. The list names exactly the concerts that have no pieces, and says whether there are sections. A tour leaves out a concert that has been removed, and its list says which concerts it was asked for.
 - The numbers of blanks for a piece, a program and a leader all count the same thing: a section with no entry. A tacet is never one. For "Mark the rest tacet", a leader is sent exactly the blanks of the sections that they lead.
 - Every piece has a sheet, every program a packing list and changeovers, and every saved tour a packing list. The repertoire lists every piece, and the list of programs every program.
 
@@ -53,6 +53,8 @@ A section with no players asks for nothing. Only a stage manager sets someone el
 ## What's only tested
 - The rest of each reply: the names, wording and order of its lines, each section's own chairs and stands, the number of players, the corrections, where the intermissions fall, a leader's own list, the lists of halls and tours, a concert's venue outside a packing list, and that a hall or a mark adds no line. src/season.tests compares most of those with a plain model over generated seasons, and test/full_season.py runs 300 pieces and a tour of 200 halls through the built server.
 - Everything on the page, including its own totals, that blanks and concerts with no pieces are marked wherever they affect a figure, that the warning and the spreadsheet give the right reasons, that the printed page and the spreadsheet have the screen's figures, that a tick records Bring, that a line fits across a phone, how headings and a hall's loans wrap there, that a form sends all that was entered in it, and that "Mark the rest tacet" asks first and sends just the blanks that it counted.
+- That a list says it's out of date, and gives no spreadsheet, until it has caught up with a change. That a form shows someone else's change before it saves over it or clears it. That a picker offers nothing until it has its list, and that a slow reply changes nothing that's typed. These scenes use the orchestra in src/backstage.tests, and go through each change, field and picker that there is today.
+- That every column of a packing list or the Sections tab is on upright A4. That's tested in Chromium's print layout, which isn't split into sheets.
 - That a stage manager's valid changes are accepted, that a refusal names what's in the way, and that no two sections, instruments, pieces, halls or tours share a name.
 - That a first invitation gives the role on the form. That a second is accepted or refused as it should be, whatever the address's capitals, and sends a new link, takes the new name and reports the role that's kept.
 - That the 64-bit fingerprint of a piece's or a section's entries changes when they do.
