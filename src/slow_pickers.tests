@@ -221,6 +221,7 @@ test "an instrument that couldn't be added holds up Save, until it's tried again
     tab.set_network(:ok)
     wait(2s)
     expect tab.value("Large instruments") == "Tub"
+    expect tab.has_text(css(".field-error"), if is_taken { "already on" } else { "be reached" })
 
     tab.type("Large instruments", "")
     tab.press("tab")

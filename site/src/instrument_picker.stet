@@ -9,9 +9,11 @@ import ./parts { PickerFrame }
 // `id` is none for the offer to add what has been typed to the orchestra's list.
 data Choice { id: Text?, name: InstrumentName }
 
-// What has been asked for, but isn't in the form's draft. `new_names` have been picked, and are
-// being added to the orchestra's list or couldn't be.
-pub data Unfinished { typed: Text = "", new_names: List<InstrumentName> = [] }
+// An instrument that's being added to the orchestra's list, or else has the reason why it wasn't.
+pub data Addition { key name: InstrumentName, failure: Text? = none }
+
+// What has been asked for, but isn't in the form's draft.
+pub data Unfinished { typed: Text = "", additions: List<Addition> = [] }
 
 // `listed` is none until it has come. `children` are the rows of those that have been chosen.
 pub view InstrumentPicker(
@@ -21,10 +23,10 @@ pub view InstrumentPicker(
   on.pick: Text,
   children: view(),
 ) {
-  live being_added = @unfinished.new_names.filter(name => add.running_for(name))
+  live being_added = @unfinished.additions.filter(it => it.failure is none)
   live offered = if listed is some(all) {
     choices(all, chosen_ids, @unfinished.typed.trim()).filter(choice => {
-      not @being_added.any(name => text_search.equals_no_case(name, choice.name))
+      not @being_added.any(it => text_search.equals_no_case(it.name, choice.name))
     })
   } else {
     []
@@ -35,21 +37,28 @@ pub view InstrumentPicker(
     if choice.id is some(id) {
       if not chosen_ids.has(id) { on.pick(id) }
     } else {
-      @unfinished.new_names.push(choice.name)
+      @unfinished.additions.push(Addition { name: choice.name })
       add(choice.name)
     }
   }
 
   action add(name: InstrumentName) {
-    queue if running for name
+    queue if running
 
-    id = await Server.instruments.add(name)
+    id = await Server.instruments.add(name) catch error {
+      for edit it in @unfinished.additions {
+        if it.name == name { it.failure = error.message }
+      }
+
+      return
+    }
+
     await on.pick(id)
     forget(name)
   }
 
   fn forget(name: Str) {
-    @unfinished.new_names.retain(other => not text_search.equals_no_case(other, name))
+    @unfinished.additions.retain(it => not text_search.equals_no_case(it.name, name))
   }
 
   // Someone else may have added it meanwhile.
@@ -63,12 +72,11 @@ pub view InstrumentPicker(
   <div class="picker">
     <label for="instrument-search">"Large instruments"</label>
     children()
-    for name in @unfinished.new_names key name {
-      <NewInstrument
-        name={name}
-        is_being_added={@being_added.has(name)}
-        on.retry={try_again(name)}
-        on.remove={forget(name)}
+    for addition in @unfinished.additions {
+      <AdditionRow
+        addition={addition}
+        on.retry={try_again(addition.name)}
+        on.remove={forget(addition.name)}
       />
     }
     <PickerFrame is_loading={listed is none}>
@@ -113,19 +121,23 @@ pub view ChosenInstrument(
   </div>
 }
 
-view NewInstrument(name: Str, is_being_added: Bool, on.retry, on.remove) {
+view AdditionRow(addition: Addition, on.retry, on.remove) {
+  name = addition.name
+
   <div class="row instrument-need">
     <span>{name}</span>
-    if is_being_added {
+    if addition.failure is none {
       <small class="muted">"Adding…"</small>
     } else {
-      <small class="danger">"Not added"</small>
       <button type="button" class="small" aria-label="Try again: {name}" on.click={on.retry()}>
         "Try again"
       </button>
       <DropButton name={name} on.remove={on.remove()}/>
     }
   </div>
+  if addition.failure is some(reason) {
+    <small class="field-error" role="alert">"Not added. {reason}"</small>
+  }
 }
 
 view DropButton(name: Str, on.remove) {
@@ -136,12 +148,12 @@ view DropButton(name: Str, on.remove) {
 
 // The form would be saved without that instrument, and the packing lists would then be wrong.
 pub fn check_none_is_half_entered(unfinished: Unfinished) {
-  if not Server.instruments.add.pending.is_empty() {
+  if unfinished.additions.any(it => it.failure is none) {
     fail calls.invalid("That instrument is still being added. Save again once it's shown.")
   }
 
-  if unfinished.new_names.first() is some(name) {
-    fail calls.invalid("{name} hasn't been added. Try again, or drop it.")
+  if unfinished.additions.first() is some(failed) {
+    fail calls.invalid("{failed.name} hasn't been added. Try again, or drop it.")
   }
 
   if not unfinished.typed.is_blank() {
