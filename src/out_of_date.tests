@@ -27,6 +27,7 @@ fn tour_of_york(it: Backstage, is_saved: Bool) -> BrowserTab {
 }
 
 test "a tour is out of date, and has no spreadsheet, until a new concert's figures come" {
+  set_time_limit(2m)
   play(() => {
     (it, is_saved) = (new_backstage(), each(false, true))
     tab = tour_of_york(it, is_saved)

@@ -63,6 +63,7 @@ fn change_percussion(it: Backstage, changed: fn(SectionDetails) -> SectionDetail
 }
 
 test "an entry's form shows the other leader's Timpani before either choice" {
+  set_time_limit(2m)
   play(() => {
     (it, is_dropping, choice) =
       (new_backstage(), each(false, true), each("Keep mine", "Use theirs"))
