@@ -3,20 +3,20 @@ import server/access_test { Customer }
 import server/scenarios { Reply, TestClient, anonymous, as_user, checkpoint }
 import server/two_worlds
 import ../share/needs { Needs }
-import ./account { joined, mailed_code, signed_in }
-import ./circuit { lending }
-import ./company { fill_in, playing }
-import ./halls { HallDetails }
-import ./main { play }
-import ./people { invited }
-import ./pieces { PieceDetails }
-import ./running_order { program_of }
-import ./sections { details_of }
-import ./standard_orchestra
-import ./instruments
+import ./account
 import ./entries
-import ./reset
+import ./halls { HallDetails }
+import ./instruments
+import ./main { play }
+import ./people
+import ./pieces { PieceDetails }
 import ./programs { ProgramDetails }
+import ./reset
+import ./running_order
+import ./sections
+import ./standard_orchestra
+import ./testing/accounts { invited, joined, mailed_code, signed_in }
+import ./testing/requests { details_of, fill_in, lending, playing, program_of }
 import ./tours
 
 // The whole orchestra works on the same data, so what this tests is the roles. It finds each export

@@ -1,16 +1,14 @@
 // An orchestra whose people work at the same time and on a poor signal, for the scenes about that.
-import test_tabs { BrowserTab }
 import server/scenarios { TestClient }
 import ../share/needs { Needs }
-import ./company { fill_in }
+import ./entries
 import ./halls { HallDetails }
 import ./instruments
-import ./people { invited }
 import ./pieces { PieceDetails }
 import ./programs { ProgramDetails }
-import ./running_order { program_of }
-import ./sections { details_of }
-import ./entries
+import ./sections
+import ./testing/accounts { invited }
+import ./testing/requests { details_of, fill_in, program_of }
 
 // Sam and Di are stage managers. Ann and Bo both lead both sections. The other fields are ids.
 pub data Backstage {
@@ -82,10 +80,4 @@ pub fn add_piece(manager: TestClient, title: Str) -> Text {
 pub fn Backstage.instrument(self, name: Str) -> Text {
   listed = @sam.send(Server.instruments.list())
   listed.first_where(it => it.name == name)?.id else panic("not listed")
-}
-
-// Types a name in a picker, and takes its first offer.
-pub fn pick(tab: BrowserTab, picker: Str, typed: Str) {
-  tab.type(picker, typed)
-  tab.press("enter")
 }

@@ -3,15 +3,16 @@ import calls { Edit }
 import test_tabs { css, wait }
 import server/scenarios { becomes_true }
 import ../share/needs { Needs }
-import ./circuit { list_of, new_circuit, spreadsheet_of, totals_in, tour_of }
-import ./company { fill_in }
+import ./circuit { new_circuit }
 import ./halls { HallDetails }
 import ./instruments
 import ./main { play }
 import ./packing
-import ./people { invited }
 import ./programs { ProgramDetails }
 import ./running_order
+import ./testing/accounts { invited }
+import ./testing/requests { fill_in }
+import ./testing/screens { list_of, spreadsheet_of, totals_in, tour_of }
 import ./tours
 
 with scenarios, test_tabs

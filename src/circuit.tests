@@ -1,17 +1,15 @@
 // An orchestra on the road, for the scenes about halls, marks and saved tours.
 import calls { Edit, Seen }
-import test_tabs { BrowserTab, css }
 import server/scenarios { TestClient }
 import ../share/needs { Needs, Seating }
-import ./company { fill_in, playing, saved_needs }
 import ./entries
-import ./halls { HallDetails, InstrumentLoan, ListedHall }
+import ./halls { HallDetails, ListedHall }
 import ./instruments
-import ./people { invited }
 import ./pieces { PieceDetails }
 import ./programs { ProgramDetails }
-import ./running_order { program_of }
-import ./sections { SectionDetails, details_of }
+import ./sections { SectionDetails }
+import ./testing/accounts { invited }
+import ./testing/requests { details_of, fill_in, lending, playing, program_of, saved_needs }
 
 // Sam is the stage manager, and leads the violins and the keyboards. Bo is a player who leads the
 // horns. The other fields are ids.
@@ -73,10 +71,6 @@ fn add_piece(manager: TestClient, title: Str) -> Text {
   manager.send(Server.pieces.add(PieceDetails { title, composer: "Holst", minutes: 9 }))
 }
 
-pub fn lending(instrument_id: Str, count: Int) -> List<InstrumentLoan> {
-  [InstrumentLoan { instrument_id, count }]
-}
-
 pub fn Circuit.hall(self, id: Str) -> ListedHall {
   @bo.send(Server.halls.list()).first_where(hall => hall.id == id) else panic("not listed")
 }
@@ -103,20 +97,4 @@ pub fn Circuit.remove_instrument(self, id: Str) {
   listed =
     @sam.send(Server.instruments.list()).first_where(it => it.id == id) else panic("not listed")
   @sam.send(Server.instruments.remove(Seen.of(listed)))
-}
-
-// ## Reading a packing list
-
-pub fn list_of(program_id: Str) -> Text { "/programs/{program_id}?show=packing" }
-pub fn tour_of(program_ids: List<Text>) -> Text { "/tour?concerts={program_ids.join(",")}" }
-
-// Each item and its totals, as in "Chairs 12 4 8 Stands 7 7 0".
-pub fn totals_in(tab: BrowserTab) -> Text {
-  tab.texts(css(".item, .need, .from-hall, .to-pack")).join(" ")
-}
-
-pub fn spreadsheet_of(tab: BrowserTab) -> List<Text> {
-  tab.click("Spreadsheet")
-  file = tab.downloads().last() else panic("nothing was downloaded")
-  file.text().replace("\u{feff}", "").lines().map(line => Text(line))
 }

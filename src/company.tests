@@ -1,12 +1,12 @@
 // A small orchestra for the scenes to share.
-import calls { Edit }
+import calls
 import server/scenarios { TestClient }
-import ../share/needs { InstrumentNeed, Needs }
-import ./entries
+import ../share/needs { Needs }
 import ./instruments
-import ./people { invited }
 import ./pieces { PieceDetails }
-import ./sections { details_of }
+import ./sections
+import ./testing/accounts { invited }
+import ./testing/requests { details_of, fill_in, playing }
 
 // Sam is the stage manager. Ann leads the violas, who share stands, Bo leads the horns, and Cy
 // leads the percussion, who play standing. The other fields are ids.
@@ -73,19 +73,4 @@ pub fn rehearsed_company() -> Company {
 
   fill_in(it.cy, it.symphony, it.percussion, Needs { ..playing(3, it.timpani, 4), stands: 7 })
   it
-}
-
-pub fn playing(players: Int, instrument_id: Str, count: Int) -> Needs {
-  Needs { players, instruments: [InstrumentNeed { instrument_id, count }] }
-}
-
-pub fn saved_needs(client: TestClient, piece_id: Str, section_id: Str) -> Needs? {
-  lines = client.send(Server.entries.sheet(piece_id)).lines
-  lines.first_where(line => line.section_id == section_id)?.entry?.answer.needs
-}
-
-// Saves an entry from a screen that's up to date.
-pub fn fill_in(leader: TestClient, piece_id: Str, section_id: Str, needs: Needs) {
-  change = Edit.of(saved_needs(leader, piece_id, section_id), some(needs))
-  _ = leader.send(Server.entries.save(piece_id, section_id, change))
 }

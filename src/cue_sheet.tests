@@ -2,10 +2,10 @@ import calls { Seen }
 import test_tabs { BrowserTab, css }
 import server/scenarios { becomes_true }
 import ../share/needs { Needs }
-import ./company { fill_in, new_company, rehearsed_company }
-import ./main { play }
-import ./running_order { program_of }
+import ./company { new_company, rehearsed_company }
 import ./entries
+import ./main { play }
+import ./testing/requests { fill_in, program_of }
 
 with scenarios, test_tabs
 

@@ -2,7 +2,7 @@ import test_tabs { css }
 import server/scenarios
 import ./company { new_company, rehearsed_company }
 import ./main { play }
-import ./running_order { program_of }
+import ./testing/requests { program_of }
 
 with scenarios, test_tabs
 

@@ -3,15 +3,15 @@ import calls { Seen }
 import test_tabs { BrowserTab, css }
 import server/scenarios { TestClient, becomes_true }
 import ../share/needs { Needs }
-import ./circuit { spreadsheet_of, tour_of }
-import ./company { fill_in }
-import ./main { play }
-import ./people { invited }
-import ./pieces { PieceDetails }
-import ./running_order { program_of }
-import ./sections { details_of }
 import ./entries
+import ./main { play }
+import ./pieces { PieceDetails }
 import ./programs
+import ./running_order
+import ./sections
+import ./testing/accounts { invited }
+import ./testing/requests { details_of, fill_in, program_of }
+import ./testing/screens { spreadsheet_of, tour_of }
 
 with scenarios, test_tabs
 

@@ -1,10 +1,11 @@
 import server/scenarios { anonymous }
-import ./account { joined, signed_in }
-import ./company { fill_in, new_company, playing, rehearsed_company, saved_needs }
+import ./company { new_company, rehearsed_company }
 import ./instruments { ListedInstrument }
 import ./main { play }
 import ./pieces
-import ./sections { section_with_id }
+import ./sections
+import ./testing/accounts { joined, signed_in }
+import ./testing/requests { fill_in, playing, saved_needs, section_with_id }
 
 with scenarios
 

@@ -2,9 +2,10 @@
 import test_tabs { BrowserTab, css, role }
 import server/scenarios
 import ../share/needs { Needs }
-import ./account { joined }
-import ./company { fill_in, new_company, rehearsed_company, saved_needs }
+import ./company { new_company, rehearsed_company }
 import ./main { play }
+import ./testing/accounts { joined }
+import ./testing/requests { fill_in, saved_needs }
 
 with scenarios, test_tabs
 

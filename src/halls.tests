@@ -1,10 +1,11 @@
 import tasks
 import test_tabs { css, role }
 import server/scenarios
-import ./circuit { lending, new_circuit }
-import ./main { play }
-import ./people { invited }
+import ./circuit { new_circuit }
 import ./instruments
+import ./main { play }
+import ./testing/accounts { invited }
+import ./testing/requests { lending }
 
 with scenarios
 

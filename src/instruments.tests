@@ -1,10 +1,10 @@
 import test_tabs { css }
 import server/scenarios
-import ./account { signed_in }
 import ./main { play }
-import ./people { invited }
-import ./sections { details_of }
+import ./sections
 import ./standard_orchestra
+import ./testing/accounts { invited, signed_in }
+import ./testing/requests { details_of }
 
 test "a stage manager adds, renames and removes an instrument" with scenarios, test_tabs {
   play(() => {

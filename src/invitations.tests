@@ -1,19 +1,17 @@
 // An invitation is renewed by inviting the same address again.
 import tasks
 import test_tabs { BrowserTab, wait }
-import server/scenarios { TestClient, anonymous, becomes_true, checkpoint }
+import server/scenarios { anonymous, becomes_true, checkpoint }
 import ../share/roles { Role }
-import ./account { mailed_code, signed_in }
+import ./account
 import ./main { play }
-import ./people { Person, invited }
+import ./people
 import ./reset
-import ./sections { details_of }
+import ./sections
+import ./testing/accounts { invited, mailed_code, person_at, signed_in }
+import ./testing/requests { details_of }
 
 with scenarios, test_tabs
-
-fn person_at(staff: TestClient, email: Str) -> Person {
-  staff.send(Server.people.list()).first_where(it => it.email == email) else panic("not listed")
-}
 
 // Returns the code in the link that's mailed to Ann.
 fn invite_ann(office: BrowserTab, name: Str, role: Str) -> Text {

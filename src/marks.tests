@@ -1,10 +1,11 @@
 // Marking an item "Bring our own".
 import test_tabs { css }
 import server/scenarios
-import ./circuit { list_of, new_circuit, totals_in, tour_of }
+import ./circuit { new_circuit }
 import ./halls
 import ./instruments
 import ./main { play }
+import ./testing/screens { list_of, totals_in, tour_of }
 
 with scenarios, test_tabs
 

@@ -3,14 +3,14 @@ import calls { Edit }
 import test_tabs { css, role }
 import server/scenarios
 import ../share/needs { Needs }
-import ./account { signed_in }
-import ./company { fill_in, new_company, rehearsed_company }
+import ./account
+import ./company { new_company, rehearsed_company }
 import ./instruments
 import ./main { play }
-import ./people { invited }
 import ./pieces { PieceDetails }
-import ./running_order { program_of }
-import ./sections { details_of, section_with_id }
+import ./sections
+import ./testing/accounts { invited, signed_in }
+import ./testing/requests { details_of, fill_in, program_of, section_with_id }
 
 with scenarios, test_tabs
 

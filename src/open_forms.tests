@@ -3,11 +3,12 @@ import calls { Edit }
 import test_tabs { BrowserTab, wait }
 import server/scenarios
 import ../share/needs { Needs, Seating }
-import ./company { Company, fill_in, new_company }
+import ./company { Company, new_company }
 import ./instruments
 import ./main { play }
 import ./pieces { PieceDetails }
-import ./sections { SectionDetails, details_of, section_with_id }
+import ./sections { SectionDetails }
+import ./testing/requests { details_of, fill_in, section_with_id }
 
 table Form    | button: Str                      | field: Str {
   piece_entry | "Fill in Percussion"             | "Note for the crew"

@@ -1,12 +1,12 @@
 // A list that's behind a change which has been made on its own screen.
 import test_tabs { BrowserTab, css, wait }
 import server/scenarios
-import ./backstage { Backstage, new_backstage, pick }
-import ./circuit { list_of, spreadsheet_of, totals_in, tour_of }
-import ./main { play }
-import ./tours
-import ./running_order
+import ./backstage { Backstage, new_backstage }
 import ./halls
+import ./main { play }
+import ./running_order
+import ./testing/screens { list_of, pick, spreadsheet_of, totals_in, tour_of }
+import ./tours
 
 with scenarios, test_tabs
 

@@ -2,14 +2,14 @@ import calls { Edit, Seen }
 import test_tabs { css, role, wait }
 import server/scenarios { becomes_true }
 import ../share/needs { Needs, Seating }
-import ./account { signed_in }
-import ./company { fill_in, rehearsed_company, saved_needs }
+import ./company { rehearsed_company }
+import ./entries
 import ./instruments { ListedInstrument }
 import ./main { play }
 import ./pieces { PieceDetails }
-import ./running_order { program_of }
-import ./sections { SectionDetails, details_of, section_with_id }
-import ./entries
+import ./sections { SectionDetails }
+import ./testing/accounts { signed_in }
+import ./testing/requests { details_of, fill_in, program_of, saved_needs, section_with_id }
 
 with scenarios, test_tabs
 

@@ -1,10 +1,10 @@
 // The fields in which someone types a name, and then picks it from a list.
 import test_tabs { css, role, wait }
 import server/scenarios
-import ./company { new_company, playing, saved_needs }
+import ./company { new_company }
 import ./entries
 import ./main { play }
-import ./sections { section_with_id }
+import ./testing/requests { playing, saved_needs, section_with_id }
 
 with scenarios, test_tabs
 

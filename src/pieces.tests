@@ -1,7 +1,7 @@
 import test_tabs { open_tab, role }
 import server/scenarios { anonymous }
-import ./account { join_by_form, signed_in }
 import ./main { play }
+import ./testing/accounts { join_by_form, signed_in }
 
 test "a visitor can't read the repertoire" with scenarios {
   play(() => {

@@ -4,17 +4,17 @@ import test_tabs { BrowserTab, css }
 import time
 import server/scenarios
 import ../share/needs { InstrumentNeed, Needs }
-import ./backstage { Backstage, add_piece, new_backstage }
-import ./circuit { list_of, totals_in, tour_of }
-import ./company { fill_in }
-import ./main { play }
-import ./programs { ProgramDetails }
-import ./running_order { program_of }
-import ./sections { SectionDetails, section_with_id }
-import ./tours
-import ./instruments
-import ./packing
+import ./backstage { add_piece, new_backstage }
 import ./halls
+import ./instruments
+import ./main { play }
+import ./packing
+import ./programs { ProgramDetails }
+import ./running_order
+import ./sections { SectionDetails }
+import ./testing/requests { fill_in, program_of, section_with_id }
+import ./testing/screens { list_of, totals_in, tour_of }
+import ./tours
 
 with scenarios, test_tabs
 

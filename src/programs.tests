@@ -1,12 +1,8 @@
 import test_tabs { css, wait }
-import time
-import server/scenarios { TestClient }
-import ./account { signed_in }
+import server/scenarios
 import ./main { play }
-
-pub fn add_program(manager: TestClient, title: Str, date: Str = "") -> Text {
-  manager.send(Server.programs.add(ProgramDetails { title, date: time.Date.parse(date) }, none))
-}
+import ./testing/accounts { signed_in }
+import ./testing/requests { add_program }
 
 test "a stage manager adds a program, changes its venue, and removes it" with scenarios, test_tabs {
   play(() => {

@@ -4,13 +4,13 @@ import tasks
 import test_tabs { wait }
 import server/scenarios { anonymous, kill, start }
 import ../share/needs { Needs }
-import ./account { joined, signed_in }
-import ./company { fill_in }
 import ./duties { Blanks }
 import ./entries
 import ./main { play }
-import ./sections { section_with_id }
+import ./sections
 import ./soloist { new_visit }
+import ./testing/accounts { joined, signed_in }
+import ./testing/requests { fill_in, section_with_id }
 
 with scenarios
 

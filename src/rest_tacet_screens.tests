@@ -4,15 +4,15 @@ import test_tabs { BrowserTab, css, role, wait }
 import server/scenarios { TestClient, kill, start }
 import ../share/needs { Needs }
 import ./account
-import ./circuit { list_of, totals_in }
-import ./company { fill_in }
+import ./duties
 import ./entries
 import ./main { play }
-import ./people { invited }
 import ./pieces
-import ./sections { SectionDetails, section_with_id }
+import ./sections { SectionDetails }
 import ./soloist { Visit, add_piece, new_visit }
-import ./duties
+import ./testing/accounts { invited }
+import ./testing/requests { fill_in, section_with_id }
+import ./testing/screens { list_of, totals_in }
 
 with scenarios, test_tabs
 

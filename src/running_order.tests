@@ -1,34 +1,11 @@
 import calls { Seen }
 import test_tabs { css, role, wait }
-import server/scenarios { TestClient }
+import server/scenarios
 import ./company { new_company, rehearsed_company }
 import ./main { play }
 import ./pieces { PieceDetails }
-import ./programs { add_program }
-
-// Adds a program of these pieces, where "" stands for an intermission, and returns its id.
-pub fn program_of(
-  manager: TestClient,
-  piece_ids: List<Text>,
-  title: Str = "Gala",
-  date: Str = "",
-) -> Text {
-  id = add_program(manager, title, date)
-  for piece_id in piece_ids {
-    if piece_id.is_empty() {
-      manager.send(Server.running_order.add_intermission(id))
-    } else {
-      manager.send(Server.running_order.add_piece(id, piece_id))
-    }
-  }
-
-  id
-}
-
-pub fn titles_in(client: TestClient, program_id: Str) -> List<Text> {
-  slots = client.send(Server.programs.one(program_id)).slots
-  slots.map(slot => Text(slot.piece?.details.title else "Intermission"))
-}
+import ./programs
+import ./testing/requests { program_of, titles_in }
 
 test "a stage manager adds pieces, reorders them, and takes one out" with scenarios, test_tabs {
   play(() => {

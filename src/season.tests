@@ -3,7 +3,7 @@
 import calls { Edit, Seen }
 import server/scenarios { TestClient, kill, start }
 import ../share/needs { InstrumentNeed, Needs, Seating }
-import ./company { Company, fill_in, new_company, saved_needs }
+import ./company { Company, new_company }
 import ./cue_sheet { StageChange }
 import ./duties
 import ./entries
@@ -13,12 +13,13 @@ import ./main { play }
 import ./packing { Borrowing, FromHall, PackingList, Subject }
 import ./pieces
 import ./programs { ProgramDetails }
-import ./running_order { program_of }
+import ./running_order
 import ./season_model {
   Concert, Desk, Few, Request, Season, Stock, Thing, Venue, Work, in_words, once_each,
 }
-import ./sections { SectionDetails, section_with_id }
+import ./sections { SectionDetails }
 import ./staging { Item }
+import ./testing/requests { fill_in, program_of, saved_needs, section_with_id }
 import ./tours
 
 type Night = first | second

@@ -1,24 +1,9 @@
 import test_tabs { css, role }
-import server/scenarios { TestClient }
-import ../share/families { Family }
-import ../share/needs { Seating }
-import ./account { signed_in }
+import server/scenarios
 import ./main { play }
-import ./people { invited }
-
-pub fn details_of(name: Str, family: Family, leader_ids: List<Text> = []) -> SectionDetails {
-  seating = match family {
-    :strings => Seating { seat: :chair, stands: :shared }
-    :percussion => Seating { seat: none, stands: :own }
-    else => Seating { seat: :chair, stands: :own }
-  }
-
-  SectionDetails { name, family, seating, leader_ids }
-}
-
-pub fn section_with_id(client: TestClient, id: Str) -> ListedSection {
-  client.send(Server.sections.list()).first_where(it => it.id == id) else panic("not listed")
-}
+import ./people
+import ./testing/accounts { invited, signed_in }
+import ./testing/requests { details_of, section_with_id }
 
 test "a stage manager adds a section, names its leader, and removes it" with scenarios, test_tabs {
   play(() => {

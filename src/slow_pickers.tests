@@ -1,12 +1,13 @@
 // Pickers on a poor signal.
 import test_tabs { BrowserTab, css, role, wait }
 import server/scenarios
-import ./backstage { Backstage, new_backstage, pick }
-import ./company { playing, saved_needs }
+import ./backstage { Backstage, new_backstage }
+import ./entries
+import ./halls
 import ./instruments
 import ./main { play }
-import ./halls
-import ./entries
+import ./testing/requests { playing, saved_needs }
+import ./testing/screens { pick }
 
 with scenarios, test_tabs
 

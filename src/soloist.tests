@@ -1,16 +1,16 @@
 // An orchestra with a guest soloist, for the scenes about marking the rest tacet.
 import server/scenarios { TestClient }
 import ../share/needs { Needs, Seating }
-import ./company { fill_in }
 import ./duties
 import ./entries
 import ./halls { HallDetails }
 import ./lineup { ShownEntry }
-import ./people { invited }
 import ./pieces { PieceDetails }
 import ./programs { ProgramDetails }
-import ./running_order { program_of }
-import ./sections { SectionDetails, details_of }
+import ./running_order
+import ./sections { SectionDetails }
+import ./testing/accounts { invited }
+import ./testing/requests { details_of, fill_in, program_of }
 
 // Sam is the stage manager, and leads Solo cello along with Bo. Ann leads the violins. The other
 // fields are ids.

@@ -4,16 +4,17 @@ import test_tabs { css }
 import server/scenarios { move_clock }
 import ../share/needs { Needs, Seating }
 import ./account
-import ./company { Company, fill_in, new_company, rehearsed_company, saved_needs }
+import ./company { Company, new_company, rehearsed_company }
 import ./entries
 import ./instruments { ListedInstrument }
 import ./main { play }
 import ./packing
-import ./people { invited }
 import ./pieces { PieceDetails }
 import ./programs { ProgramDetails }
-import ./running_order { program_of, titles_in }
-import ./sections { SectionDetails, section_with_id }
+import ./running_order
+import ./sections { SectionDetails }
+import ./testing/accounts { invited }
+import ./testing/requests { fill_in, program_of, saved_needs, section_with_id, titles_in }
 
 with scenarios
 

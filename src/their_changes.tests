@@ -4,17 +4,17 @@ import test_tabs { BrowserTab, css, wait }
 import time
 import server/scenarios { TestClient }
 import ../share/needs { InstrumentNeed, Needs }
-import ./backstage { Backstage, new_backstage, pick }
-import ./circuit { lending }
-import ./company { fill_in, playing, saved_needs }
+import ./backstage { Backstage, new_backstage }
 import ./entries
 import ./halls { HallDetails }
+import ./instruments
 import ./main { play }
-import ./people { invited }
 import ./pieces { PieceDetails }
 import ./programs { ProgramDetails }
-import ./sections { SectionDetails, section_with_id }
-import ./instruments
+import ./sections { SectionDetails }
+import ./testing/accounts { invited }
+import ./testing/requests { fill_in, lending, playing, saved_needs, section_with_id }
+import ./testing/screens { pick }
 import ./tours
 
 with scenarios, test_tabs

@@ -5,16 +5,16 @@ import tasks
 import test_tabs { css, role, wait }
 import server/scenarios { TestClient, kill, start }
 import ../share/needs { Needs }
-import ./account { joined }
-import ./company { Company, fill_in, new_company, rehearsed_company, saved_needs }
+import ./company { Company, new_company, rehearsed_company }
 import ./cue_sheet
 import ./entries
 import ./main { play }
 import ./packing
-import ./people { invited }
 import ./pieces
-import ./running_order { program_of, titles_in }
-import ./sections { SectionDetails, section_with_id }
+import ./running_order
+import ./sections { SectionDetails }
+import ./testing/accounts { invited, joined }
+import ./testing/requests { fill_in, program_of, saved_needs, section_with_id, titles_in }
 
 with scenarios
 

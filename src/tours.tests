@@ -1,13 +1,14 @@
 import tasks
 import test_tabs { css, role, wait }
 import server/scenarios { becomes_true, kill, start }
-import ./circuit { Circuit, list_of, new_circuit, spreadsheet_of, totals_in, tour_of }
+import ./circuit { Circuit, new_circuit }
 import ./halls { HallDetails }
 import ./instruments
 import ./main { play }
 import ./packing
-import ./people { invited }
 import ./programs { ProgramDetails }
+import ./testing/accounts { invited }
+import ./testing/screens { spreadsheet_of, totals_in, tour_of }
 
 with scenarios
 

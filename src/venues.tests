@@ -6,8 +6,8 @@ import server/scenarios
 import ./circuit { new_circuit }
 import ./halls { HallDetails }
 import ./main { play }
-import ./people { invited }
 import ./programs { ProgramDetails }
+import ./testing/accounts { invited }
 
 with scenarios
 
