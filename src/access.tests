@@ -1,4 +1,4 @@
-import calls { Edit, Seen }
+import calls
 import server/access_test { Customer }
 import server/scenarios { Reply, TestClient, anonymous, as_user, checkpoint }
 import server/two_worlds
@@ -9,14 +9,14 @@ import ./halls { HallDetails }
 import ./instruments
 import ./main { play }
 import ./people
-import ./pieces { PieceDetails }
-import ./programs { ProgramDetails }
+import ./programs
 import ./reset
 import ./running_order
-import ./sections
 import ./standard_orchestra
 import ./testing/accounts { invited, joined, mailed_code, signed_in }
-import ./testing/requests { details_of, fill_in, lending, playing, program_of }
+import ./testing/requests {
+  add_piece, add_program, add_section, change_hall, clear_entry, fill_in, lending, playing,
+}
 import ./tours
 
 // The whole orchestra works on the same data, so what this tests is the roles. It finds each export
@@ -60,10 +60,10 @@ test "nor can a player or a leader tell a leader's address" with scenarios {
       )
       ann = admin.send(Server.people.list()).first_where(it => it.name == "Ann")
         else panic("not listed")
-      violas = admin.send(Server.sections.add(details_of("Violas", :strings, [ann.id])))
-      _ = admin.send(Server.sections.add(details_of("Horns", :brass, [bo_id])))
-      piece = admin.send(Server.pieces.add(PieceDetails { title: "Pavane", composer: "Ravel" }))
-      _ = program_of(admin, [piece])
+      violas = add_section(admin, "Violas", :strings, [ann.id])
+      _ = add_section(admin, "Horns", :brass, [bo_id])
+      piece = add_piece(admin, "Pavane", "Ravel")
+      _ = add_program(admin, [piece])
       fill_in(as_user("ann").with_login(login), piece, violas, Needs { players: 9 })
       for other in [bo, pat] {
         expect other.post_call(Server.entries.mark_tacet(piece, violas)).status() == 403
@@ -134,14 +134,13 @@ fn set_up_users(name: Str) -> Customer {
 fn leader_with_entries(manager: TestClient, name: Str) -> TestClient {
   (leader, leader_id) = invited("leader-{name}")
   (_, deputy_id) = invited("deputy-{name}")
-  section =
-    manager.send(Server.sections.add(details_of("{name} horns", :brass, [leader_id, deputy_id])))
-  piece = manager.send(Server.pieces.add(PieceDetails { title: "{name} suite", composer: name }))
+  section = add_section(manager, "{name} horns", :brass, [leader_id, deputy_id])
+  piece = add_piece(manager, "{name} suite", name)
   alphorn = leader.send(Server.instruments.add("{name} alphorn"))
   leader.send(Server.entries.mark_tacet(piece, section))
-  leader.send(Server.entries.clear(piece, section, Seen.of(some(Needs { players: 0 }))))
+  clear_entry(leader, piece, section)
   fill_in(leader, piece, section, playing(1, alphorn, 1))
-  gala = manager.send(Server.programs.one(program_of(manager, [piece, ""]))).outline
+  gala = manager.send(Server.programs.one(add_program(manager, [piece, ""]))).outline
   manager.send(Server.running_order.move(gala.id, gala.slot_ids[1], gala.slot_ids[0]))
   _ = manager.send(Server.programs.add(gala.details, gala.id))
   leader
@@ -153,10 +152,8 @@ fn plan_travel(manager: TestClient, name: Str) {
   )
   barn = HallDetails { name: "{name} barn", instruments }
   hall_id = manager.send(Server.halls.add(barn))
-  _ = manager.send(Server.halls.update(hall_id, Edit.of(barn, barn)))
-  concerts = ["Matinee", "Evening"].map(
-    title => manager.send(Server.programs.add(ProgramDetails { title, hall_id }, none))
-  )
+  change_hall(manager, hall_id, _ => barn)
+  concerts = ["Matinee", "Evening"].map(title => add_program(manager, [], title, hall_id: hall_id))
   manager.send(Server.halls.set_marked(concerts[0], :stand, true))
   _ = manager.send(Server.tours.add(concerts, "{name} tour"))
 }

@@ -4,11 +4,9 @@ import ../share/needs { Needs }
 import ./entries
 import ./halls { HallDetails }
 import ./instruments
-import ./pieces { PieceDetails }
 import ./programs { ProgramDetails }
-import ./sections
 import ./testing/accounts { invited }
-import ./testing/requests { details_of, fill_in, program_of }
+import ./testing/requests { add_piece, add_program, add_section, fill_in }
 
 // Sam and Di are stage managers. Ann and Bo both lead both sections. The other fields are ids.
 pub data Backstage {
@@ -44,8 +42,8 @@ pub fn new_backstage() -> Backstage {
   ((sam, _), (di, _)) = (invited("sam", :stage_manager), invited("di", :stage_manager))
   ((ann, ann_id), (bo, bo_id)) = (invited("ann"), invited("bo"))
   for name in standard_instruments { _ = sam.send(Server.instruments.add(name)) }
-  violins = sam.send(Server.sections.add(details_of("Violins", :strings, [ann_id, bo_id])))
-  percussion = sam.send(Server.sections.add(details_of("Percussion", :percussion, [ann_id, bo_id])))
+  violins = add_section(sam, "Violins", :strings, [ann_id, bo_id])
+  percussion = add_section(sam, "Percussion", :percussion, [ann_id, bo_id])
   (overture, symphony) = (add_piece(sam, "Overture"), add_piece(sam, "Symphony"))
   march = add_piece(sam, "March")
   for (piece_id, players) in [(overture, 6), (symphony, 16), (march, 8)] {
@@ -54,7 +52,7 @@ pub fn new_backstage() -> Backstage {
   }
 
   town_hall = sam.send(Server.halls.add(HallDetails { name: "Leeds Town Hall", chairs: 12 }))
-  (york, hull) = (program_of(sam, [overture], "York"), program_of(sam, [symphony], "Hull"))
+  (york, hull) = (add_program(sam, [overture], "York"), add_program(sam, [symphony], "Hull"))
   leeds = sam.send(Server.programs.add(ProgramDetails { title: "Leeds", hall_id: town_hall }, hull))
   Backstage {
     sam,
@@ -71,13 +69,4 @@ pub fn new_backstage() -> Backstage {
     hull,
     leeds,
   }
-}
-
-pub fn add_piece(manager: TestClient, title: Str) -> Text {
-  manager.send(Server.pieces.add(PieceDetails { title, composer: "Holst" }))
-}
-
-pub fn Backstage.instrument(self, name: Str) -> Text {
-  listed = @sam.send(Server.instruments.list())
-  listed.first_where(it => it.name == name)?.id else panic("not listed")
 }

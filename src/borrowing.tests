@@ -11,7 +11,7 @@ import ./packing
 import ./programs { ProgramDetails }
 import ./running_order
 import ./testing/accounts { invited }
-import ./testing/requests { fill_in }
+import ./testing/requests { add_program, change_hall, clear_entry, fill_in }
 import ./testing/screens { list_of, spreadsheet_of, totals_in, tour_of }
 import ./tours
 
@@ -79,11 +79,11 @@ test "a tick stays as it was when the hall lends less, or more" {
     it = new_circuit()
     tab = it.sam.open_tab(list_of(it.leeds))
     tab.click("Loaded: Stands")
-    it.change_hall(it.town_hall, was => HallDetails { ..was, stands: 2 })
+    change_hall(it.sam, it.town_hall, was => HallDetails { ..was, stands: 2 })
     expect becomes_true(5s, () => totals_in(tab).contains("Stands 12 2 10"))
     expect tab.texts(css(".loaded .badge")) == ["3 more to load"]
 
-    it.change_hall(it.town_hall, was => HallDetails { ..was, stands: 12 })
+    change_hall(it.sam, it.town_hall, was => HallDetails { ..was, stands: 12 })
     expect becomes_true(5s, () => totals_in(tab).contains("Stands 12 12 0"))
     expect tab.texts(css(".loaded .badge")) == ["7 loaded"] and tab.is_checked("Loaded: Stands")
     wait(1s)
@@ -95,7 +95,7 @@ test "a tick stays as it was when the hall lends less, or more" {
 test "on an unfinished list, only what the hall has no more of is final" {
   play(() => {
     it = new_circuit()
-    it.clear_horns(it.concerto)
+    clear_entry(it.bo, it.concerto, it.horns)
     tab = it.sam.open_tab(list_of(it.leeds))
     expect totals_in(tab) == "Chairs 14+ 14+ ? Benches 1+ 0 1+ Stands 8+ 5 3+ Piano 1+ 1 ?"
     expect tab.texts(css(".stats .figure")) == ["1+", "3+", "?", "18 min"]
@@ -119,8 +119,7 @@ test "on an unfinished list, only what the hall has no more of is final" {
 test "a hall doesn't finish a concert that has no pieces" {
   play(() => {
     it = new_circuit()
-    hull =
-      it.sam.send(Server.programs.add(ProgramDetails { title: "Hull", hall_id: it.abbey }, none))
+    hull = add_program(it.sam, [], "Hull", hall_id: it.abbey)
     it.sam.send(Server.packing.set_loaded(hull, :stand, 3))
     tab = it.sam.open_tab(list_of(hull))
     expect totals_in(tab) == "Stands ? ? ?"
@@ -149,7 +148,7 @@ test "a phone shows each line's totals and its tick without scrolling sideways" 
   play(() => {
     it = new_circuit()
     fill_in(it.bo, it.concerto, it.horns, Needs { players: 110 })
-    it.clear_horns(it.overture)
+    clear_entry(it.bo, it.overture, it.horns)
     _ = it.sam.send(
       Server.instruments.rename(it.piano, Edit.of("Piano", "Concert grand piano, with its lid off"))
     )

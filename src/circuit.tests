@@ -1,15 +1,14 @@
 // An orchestra on the road, for the scenes about halls, marks and saved tours.
-import calls { Edit, Seen }
+import calls
 import server/scenarios { TestClient }
 import ../share/needs { Needs, Seating }
-import ./entries
-import ./halls { HallDetails, ListedHall }
+import ./halls { HallDetails }
 import ./instruments
-import ./pieces { PieceDetails }
-import ./programs { ProgramDetails }
 import ./sections { SectionDetails }
 import ./testing/accounts { invited }
-import ./testing/requests { details_of, fill_in, lending, playing, program_of, saved_needs }
+import ./testing/requests {
+  add_piece, add_program, add_section, fill_in, lending, playing, usual_section,
+}
 
 // Sam is the stage manager, and leads the violins and the keyboards. Bo is a player who leads the
 // horns. The other fields are ids.
@@ -35,15 +34,16 @@ pub data Circuit {
 //     Abbey lends           4       2               10
 pub fn new_circuit() -> Circuit {
   ((sam, sam_id), (bo, bo_id)) = (invited("sam", :stage_manager), invited("bo"))
-  violins = sam.send(Server.sections.add(details_of("Violins", :strings, [sam_id])))
-  horns = sam.send(Server.sections.add(details_of("Horns", :brass, [bo_id])))
+  violins = add_section(sam, "Violins", :strings, [sam_id])
+  horns = add_section(sam, "Horns", :brass, [bo_id])
   keyboards = sam.send(Server.sections.add(SectionDetails {
-    ..details_of("Keyboards", :keyboards, [sam_id]),
+    ..usual_section("Keyboards", :keyboards, [sam_id]),
     seating: Seating { seat: :bench, stands: :own },
   }))
 
   piano = sam.send(Server.instruments.add("Piano"))
-  (overture, concerto) = (add_piece(sam, "Overture"), add_piece(sam, "Concerto"))
+  overture = add_piece(sam, "Overture", minutes: 9)
+  concerto = add_piece(sam, "Concerto", minutes: 9)
   fill_in(sam, overture, violins, Needs { players: 10 })
   fill_in(bo, overture, horns, Needs { players: 2 })
   fill_in(sam, overture, keyboards, Needs { players: 0 })
@@ -59,42 +59,7 @@ pub fn new_circuit() -> Circuit {
 
   abbey =
     sam.send(Server.halls.add(HallDetails { name: "Abbey", chairs: 4, stools: 2, stands: 10 }))
-  leeds = program_of(sam, [overture, concerto], "Leeds")
-  york = program_of(sam, [overture], "York")
-  it = Circuit { sam, bo, horns, piano, overture, concerto, town_hall, abbey, leeds, york }
-  it.set_hall(it.leeds, it.town_hall)
-  it.set_hall(it.york, it.abbey)
-  it
-}
-
-fn add_piece(manager: TestClient, title: Str) -> Text {
-  manager.send(Server.pieces.add(PieceDetails { title, composer: "Holst", minutes: 9 }))
-}
-
-pub fn Circuit.hall(self, id: Str) -> ListedHall {
-  @bo.send(Server.halls.list()).first_where(hall => hall.id == id) else panic("not listed")
-}
-
-// ## Changes from a screen that's up to date
-
-pub fn Circuit.change_hall(self, id: Str, changed: fn(HallDetails) -> HallDetails) {
-  was = @hall(id).details
-  _ = @sam.send(Server.halls.update(id, Edit.of(was, changed(was))))
-}
-
-pub fn Circuit.set_hall(self, program_id: Str, hall_id: Text?) {
-  was = @sam.send(Server.programs.one(program_id)).outline.details
-  _ = @sam.send(Server.programs.update(program_id, Edit.of(was, ProgramDetails { ..was, hall_id })))
-}
-
-pub fn Circuit.clear_horns(self, piece_id: Str) {
-  @bo.send(Server.entries.clear(piece_id, @horns, Seen.of(saved_needs(@bo, piece_id, @horns))))
-}
-
-pub fn Circuit.remove_hall(self, id: Str) { @sam.send(Server.halls.remove(Seen.of(@hall(id)))) }
-
-pub fn Circuit.remove_instrument(self, id: Str) {
-  listed =
-    @sam.send(Server.instruments.list()).first_where(it => it.id == id) else panic("not listed")
-  @sam.send(Server.instruments.remove(Seen.of(listed)))
+  leeds = add_program(sam, [overture, concerto], "Leeds", hall_id: town_hall)
+  york = add_program(sam, [overture], "York", hall_id: abbey)
+  Circuit { sam, bo, horns, piano, overture, concerto, town_hall, abbey, leeds, york }
 }

@@ -3,10 +3,8 @@ import calls
 import server/scenarios { TestClient }
 import ../share/needs { Needs }
 import ./instruments
-import ./pieces { PieceDetails }
-import ./sections
 import ./testing/accounts { invited }
-import ./testing/requests { details_of, fill_in, playing }
+import ./testing/requests { add_piece, add_section, fill_in, playing }
 
 // Sam is the stage manager. Ann leads the violas, who share stands, Bo leads the horns, and Cy
 // leads the percussion, who play standing. The other fields are ids.
@@ -30,9 +28,9 @@ pub fn new_company() -> Company {
   (sam, _) = invited("sam", :stage_manager)
   ((ann, ann_id), (bo, bo_id), (cy, cy_id)) = (invited("ann"), invited("bo"), invited("cy"))
   Company {
-    violas: sam.send(Server.sections.add(details_of("Violas", :strings, [ann_id]))),
-    horns: sam.send(Server.sections.add(details_of("Horns", :brass, [bo_id]))),
-    percussion: sam.send(Server.sections.add(details_of("Percussion", :percussion, [cy_id]))),
+    violas: add_section(sam, "Violas", :strings, [ann_id]),
+    horns: add_section(sam, "Horns", :brass, [bo_id]),
+    percussion: add_section(sam, "Percussion", :percussion, [cy_id]),
     timpani: sam.send(Server.instruments.add("Timpani")),
     celesta: sam.send(Server.instruments.add("Celesta")),
     overture: add_piece(sam, "Overture", "Weber", 10),
@@ -43,10 +41,6 @@ pub fn new_company() -> Company {
     bo,
     cy,
   }
-}
-
-fn add_piece(manager: TestClient, title: Str, composer: Str, minutes: Int) -> Text {
-  manager.send(Server.pieces.add(PieceDetails { title, composer, minutes }))
 }
 
 // Every entry is filled in. No one piece needs the most of everything, and each section's largest

@@ -1,11 +1,9 @@
-import calls { Seen }
 import test_tabs { BrowserTab, css }
 import server/scenarios { becomes_true }
 import ../share/needs { Needs }
 import ./company { new_company, rehearsed_company }
-import ./entries
 import ./main { play }
-import ./testing/requests { fill_in, program_of }
+import ./testing/requests { add_program, clear_entry, fill_in }
 
 with scenarios, test_tabs
 
@@ -17,7 +15,7 @@ fn listed(tab: BrowserTab, change: Int, list: Str) -> List<Text> {
 test "the crew goes from a bare stage, through each piece's setup, and back" {
   play(() => {
     it = rehearsed_company()
-    gala = program_of(it.sam, [it.overture, it.nocturne, "", it.symphony])
+    gala = add_program(it.sam, [it.overture, it.nocturne, "", it.symphony])
     tab = it.bo.open_tab("/programs/{gala}")
     expect tab.texts(css(".change h3"))
       == ["Before the concert", "Changeover", "During the intermission", "After the concert"]
@@ -41,8 +39,8 @@ test "the crew goes from a bare stage, through each piece's setup, and back" {
 test "the changes on both sides of a blank are provisional until it's filled in" {
   play(() => {
     it = rehearsed_company()
-    it.bo.send(Server.entries.clear(it.overture, it.horns, Seen.of(some(Needs { players: 4 }))))
-    gala = program_of(it.sam, [it.nocturne, it.overture, it.symphony])
+    clear_entry(it.bo, it.overture, it.horns)
+    gala = add_program(it.sam, [it.nocturne, it.overture, it.symphony])
     tab = it.bo.open_tab("/programs/{gala}")
     expect tab.texts(css(".is-provisional h3")) == ["Changeover", "Changeover"]
     expect tab.texts(css(".provisional"))[0] == "Provisional: still waiting for Horns."
@@ -58,7 +56,7 @@ test "the changes on both sides of a blank are provisional until it's filled in"
 test "a repeated piece needs no change" {
   play(() => {
     it = rehearsed_company()
-    tab = it.bo.open_tab("/programs/{program_of(it.sam, [it.overture, it.overture])}")
+    tab = it.bo.open_tab("/programs/{add_program(it.sam, [it.overture, it.overture])}")
     expect tab.is_visible("Nothing is carried on or off.") and tab.count(css(".cue")) == 2
   })
 }
@@ -66,7 +64,7 @@ test "a repeated piece needs no change" {
 test "two pieces that nobody has filled in aren't said to need no change" {
   play(() => {
     it = new_company()
-    tab = it.bo.open_tab("/programs/{program_of(it.sam, [it.overture, it.symphony])}")
+    tab = it.bo.open_tab("/programs/{add_program(it.sam, [it.overture, it.symphony])}")
     expect not tab.is_visible("Nothing is carried on or off.")
     expect tab.texts(css(".provisional"))[1]
       == "Provisional: still waiting for Horns, Percussion, and Violas."
@@ -77,13 +75,13 @@ test "two pieces that nobody has filled in aren't said to need no change" {
 test "the sections' grid tells blanks from tacets, and lists corrections newest first" {
   play(() => {
     it = rehearsed_company()
-    it.ann.send(Server.entries.clear(it.overture, it.violas, Seen.of(some(Needs { players: 9 }))))
+    clear_entry(it.ann, it.overture, it.violas)
     fill_in(it.ann, it.symphony, it.violas, Needs { players: 8 })
     fill_in(it.bo, it.overture, it.horns, Needs { players: 5 })
     fill_in(it.bo, it.symphony, it.horns, Needs { players: 0 })  // This changes nothing.
     fill_in(it.bo, it.nocturne, it.horns, Needs { players: 1 })  // This isn't in the program.
 
-    gala = program_of(it.sam, [it.overture, it.symphony, it.overture])
+    gala = add_program(it.sam, [it.overture, it.symphony, it.overture])
     tab = it.sam.open_tab("/programs/{gala}?show=sections")
     expect tab.texts(css("thead th")) == ["Section", "Overture", "Symphony"]
     expect tab.texts(css("tbody small")) == ["bo", "cy", "ann"]
@@ -104,7 +102,7 @@ test "of nine corrections, the oldest isn't shown" {
       fill_in(it.cy, piece_id, it.percussion, Needs { players: 20 })
     }
 
-    tab = it.sam.open_tab("/programs/{program_of(it.sam, piece_ids)}?show=sections")
+    tab = it.sam.open_tab("/programs/{add_program(it.sam, piece_ids)}?show=sections")
     shown = tab.texts(css(".correction strong"))
     expect shown.size == 8 and shown[0] == "Percussion, Symphony" and shown[7] == "Horns, Overture"
   })

@@ -2,16 +2,16 @@ import test_tabs { css }
 import server/scenarios
 import ./company { new_company, rehearsed_company }
 import ./main { play }
-import ./testing/requests { program_of }
+import ./testing/requests { add_program }
 
 with scenarios, test_tabs
 
 test "a leader's blanks are listed by their next concert, and a past one doesn't count" {
   play(() => {
     it = new_company()
-    _ = program_of(it.sam, [it.nocturne, it.overture], "Winter", "2027-01-10")
-    _ = program_of(it.sam, [it.overture], "Summer", "2027-07-01")
-    _ = program_of(it.sam, [it.symphony], "Spring", "2027-03-20")
+    _ = add_program(it.sam, [it.nocturne, it.overture], "Winter", "2027-01-10")
+    _ = add_program(it.sam, [it.overture], "Summer", "2027-07-01")
+    _ = add_program(it.sam, [it.symphony], "Spring", "2027-03-20")
     tab = it.ann.open_tab("/")
     expect tab.texts(css("nav .badge")) == ["3"]
     tab.click(css("nav a[href='/my-entries']"))

@@ -1,17 +1,18 @@
 // Dates are booked before their programs are chosen, so a concert may have no pieces yet.
-import calls { Seen }
+import calls
 import test_tabs { BrowserTab, css }
 import server/scenarios { TestClient, becomes_true }
 import ../share/needs { Needs }
 import ./entries
 import ./main { play }
-import ./pieces { PieceDetails }
 import ./programs
 import ./running_order
 import ./sections
 import ./testing/accounts { invited }
-import ./testing/requests { details_of, fill_in, program_of }
-import ./testing/screens { spreadsheet_of, tour_of }
+import ./testing/requests {
+  add_piece, add_program, add_section, fill_in, remove_program, remove_section,
+}
+import ./testing/screens { list_of, spreadsheet_of, tour_of }
 
 with scenarios, test_tabs
 
@@ -30,18 +31,14 @@ data Booking {
 // Leeds plays Overture, and York has no pieces.
 fn booking() -> Booking {
   (sam, sam_id) = invited("sam", :stage_manager)
-  violins = sam.send(Server.sections.add(details_of("Violins", :strings, [sam_id])))
-  horns = sam.send(Server.sections.add(details_of("Horns", :brass, [sam_id])))
+  violins = add_section(sam, "Violins", :strings, [sam_id])
+  horns = add_section(sam, "Horns", :brass, [sam_id])
   (overture, symphony) = (add_piece(sam, "Overture"), add_piece(sam, "Symphony"))
   fill_in(sam, overture, violins, Needs { players: 10 })
   fill_in(sam, overture, horns, Needs { players: 2 })
   fill_in(sam, symphony, violins, Needs { players: 14 })
-  (leeds, york) = (program_of(sam, [overture], "Leeds"), program_of(sam, [], "York"))
+  (leeds, york) = (add_program(sam, [overture], "Leeds"), add_program(sam, [], "York"))
   Booking { sam, violins, horns, overture, symphony, leeds, york }
-}
-
-fn add_piece(manager: TestClient, title: Str) -> Text {
-  manager.send(Server.pieces.add(PieceDetails { title, composer: "Holst", minutes: 9 }))
 }
 
 // Each line's count to pack, and then its count in each column.
@@ -68,7 +65,7 @@ test "a concert's own figures are unknown until it has a piece, and an intermiss
   play(() => {
     it = booking()
     if each(false, true) { it.sam.send(Server.running_order.add_intermission(it.york)) }
-    tab = it.sam.open_tab("/programs/{it.york}?show=packing")
+    tab = it.sam.open_tab(list_of(it.york))
     expect tab.texts(css(".stats .figure")) == ["?", "?", "?", "0 min"]
     expect warnings_in(tab) == [york_is_empty]
     expect spreadsheet_of(tab) == ["Item,Pack at least", "York has no pieces yet,"]
@@ -84,7 +81,7 @@ test "a concert's own figures are unknown until it has a piece, and an intermiss
 test "a tour's warning names both a concert with no pieces and a blank section" {
   play(() => {
     it = booking()
-    hull = program_of(it.sam, [it.symphony], "Hull")
+    hull = add_program(it.sam, [it.symphony], "Hull")
     tab = it.sam.open_tab(tour_of([it.leeds, it.york, hull]))
     expect table_in(tab) == "14+ 12 ? 14+ 7+ 7 ? 7+"
     expect warnings_in(tab)
@@ -113,7 +110,7 @@ test "a concert in which every section is tacet is finished" {
 test "what's on the truck stays listed when a concert's last piece is taken out" {
   play(() => {
     it = booking()
-    tab = it.sam.open_tab("/programs/{it.leeds}?show=packing")
+    tab = it.sam.open_tab(list_of(it.leeds))
     tab.click("Loaded: Chairs")
     slot_id = it.sam.send(Server.programs.one(it.leeds)).outline.slot_ids[0]
     it.sam.send(Server.running_order.remove(it.leeds, slot_id))
@@ -126,7 +123,7 @@ test "what's on the truck stays listed when a concert's last piece is taken out"
 test "a tour doesn't wait for a concert that has been removed" {
   play(() => {
     it = booking()
-    it.sam.send(Server.programs.remove(Seen.of(it.sam.send(Server.programs.one(it.york)).outline)))
+    remove_program(it.sam, it.york)
     tab = it.sam.open_tab(tour_of([it.leeds, it.york]))
     expect table_in(tab) == "12 12 7 7" and warnings_in(tab).is_empty()
   })
@@ -143,7 +140,7 @@ test "a tour with no concerts has nothing to pack, and no warning" {
 test "a spreadsheet doesn't run a concert's title as a formula" {
   play(() => {
     it = booking()
-    tab = it.sam.open_tab(tour_of([it.york, program_of(it.sam, [], "=1+1", "2027-04-01")]))
+    tab = it.sam.open_tab(tour_of([it.york, add_program(it.sam, [], "=1+1", "2027-04-01")]))
     expect spreadsheet_of(tab)[1].contains("'=1+1 and York have no pieces yet")
   })
 }
@@ -153,12 +150,10 @@ test "whichever concerts are chosen, a tour gives just the reasons that it isn't
   set_time_limit(3m)
   play(() => {
     (it, has_sections) = (booking(), each(true, false))
-    hull = program_of(it.sam, ["", it.symphony], "Hull")
-    return_visit = program_of(it.sam, ["", ""], "Leeds", "2027-04-01")
+    hull = add_program(it.sam, ["", it.symphony], "Hull")
+    return_visit = add_program(it.sam, ["", ""], "Leeds", "2027-04-01")
     if not has_sections {
-      for section in it.sam.send(Server.sections.list()) {
-        it.sam.send(Server.sections.remove(Seen.of(section)))
-      }
+      for section in it.sam.send(Server.sections.list()) { remove_section(it.sam, section.id) }
     }
 
     concerts = [it.leeds, it.york, hull, return_visit]

@@ -1,11 +1,11 @@
 import server/scenarios { anonymous }
 import ./company { new_company, rehearsed_company }
-import ./instruments { ListedInstrument }
 import ./main { play }
 import ./pieces
-import ./sections
 import ./testing/accounts { joined, signed_in }
-import ./testing/requests { fill_in, playing, saved_needs, section_with_id }
+import ./testing/requests {
+  fill_in, playing, remove_instrument, remove_piece, remove_section, saved_needs,
+}
 
 with scenarios
 
@@ -47,20 +47,18 @@ test "an entry's instruments have to be on the list, and each is given once" {
 test "an instrument stays on the list while an entry asks for it" {
   play(() => {
     it = rehearsed_company()
-    removal =
-      Server.instruments.remove(Seen.of(ListedInstrument { id: it.celesta, name: "Celesta" }))
-    expect it.sam.send(removal) fails e
+    expect remove_instrument(it.sam, it.celesta) fails e
       and e.message == "Celesta can't be removed while Nocturne (Boulanger) needs it."
     fill_in(it.cy, it.nocturne, it.percussion, Needs { players: 1 })
-    it.sam.send(removal)
+    remove_instrument(it.sam, it.celesta)
   })
 }
 
 test "removing a piece or a section takes its entries, and no others" {
   play(() => {
     it = rehearsed_company()
-    it.sam.send(Server.pieces.remove(Seen.of(it.sam.send(Server.pieces.one(it.symphony)))))
-    it.sam.send(Server.sections.remove(Seen.of(section_with_id(it.sam, it.horns))))
+    remove_piece(it.sam, it.symphony)
+    remove_section(it.sam, it.horns)
     expect it.sam.send(Server.pieces.list()).map(piece => (piece.players, piece.blank_count))
       == [(14, 0), (10, 0)]
     expect it.ann.send(Server.entries.mark_tacet(it.symphony, it.violas)) fails e

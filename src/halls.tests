@@ -5,7 +5,7 @@ import ./circuit { new_circuit }
 import ./instruments
 import ./main { play }
 import ./testing/accounts { invited }
-import ./testing/requests { lending }
+import ./testing/requests { change_hall, hall_with_id, lending, remove_hall, remove_instrument }
 
 with scenarios
 
@@ -14,9 +14,9 @@ test "halls are listed by name with what they lend, and no two share a name" {
     it = new_circuit()
     expect it.sam.send(Server.halls.add(HallDetails { name: " town  HALL" })) fails e
       and e.message == "There's already a hall called Town Hall."
-    expect it.change_hall(it.abbey, was => HallDetails { ..was, name: "TOWN hall " }) fails e
+    expect change_hall(it.sam, it.abbey, was => HallDetails { ..was, name: "TOWN hall " }) fails e
       and e.message == "There's already a hall called Town Hall."
-    it.change_hall(it.abbey, was => HallDetails { ..was, name: "abbey", benches: 999 })
+    change_hall(it.sam, it.abbey, was => HallDetails { ..was, name: "abbey", benches: 999 })
     expect it.bo.send(Server.halls.list()).map(hall => {
       Text("{hall.details.name}: {hall.loads.map(load => load.text).join(", ")}")
     })
@@ -31,12 +31,12 @@ test "an instrument stays while a hall lends it" {
   play(() => {
     it = new_circuit()
     harp = it.sam.send(Server.instruments.add("Harp"))
-    it.change_hall(it.abbey, was => HallDetails { ..was, instruments: lending(harp, 1) })
-    expect it.remove_instrument(harp) fails e
+    change_hall(it.sam, it.abbey, was => HallDetails { ..was, instruments: lending(harp, 1) })
+    expect remove_instrument(it.sam, harp) fails e
       and e.message == "Harp can't be removed while it's lent by Abbey."
-    it.change_hall(it.abbey, was => HallDetails { ..was, instruments: lending(harp, 0) })
-    it.remove_instrument(harp)
-    expect it.hall(it.abbey).details.instruments.is_empty()
+    change_hall(it.sam, it.abbey, was => HallDetails { ..was, instruments: lending(harp, 0) })
+    remove_instrument(it.sam, harp)
+    expect hall_with_id(it.bo, it.abbey).details.instruments.is_empty()
   })
 }
 
@@ -55,18 +55,18 @@ test "a hall can't lend an instrument that's gone, or list one twice" {
 test "a hall isn't saved or removed from a screen that's behind, and a form doesn't bring one back" {
   play(() => {
     it = new_circuit()
-    shown = it.hall(it.town_hall)
-    it.change_hall(it.town_hall, was => HallDetails { ..was, chairs: 16 })
+    shown = hall_with_id(it.bo, it.town_hall)
+    change_hall(it.sam, it.town_hall, was => HallDetails { ..was, chairs: 16 })
     change = Edit.of(shown.details, HallDetails { ..shown.details, stands: 6 })
     expect it.sam.send(Server.halls.update(it.town_hall, change)) fails e
       and e.code == "changed_elsewhere"
     expect it.sam.send(Server.halls.remove(Seen.of(shown))) fails e
       and e.code == "changed_elsewhere"
-    expect it.hall(it.town_hall).details == HallDetails { ..shown.details, chairs: 16 }
+    expect hall_with_id(it.bo, it.town_hall).details == HallDetails { ..shown.details, chairs: 16 }
 
     barn = HallDetails { name: "Barn" }
     id = it.sam.send(Server.halls.add(barn))
-    it.remove_hall(id)
+    remove_hall(it.sam, id)
     expect it.sam.send(Server.halls.update(id, Edit.of(barn, barn))) fails e
       and e.kind is :not_found
   })
@@ -76,7 +76,7 @@ test "of two stage managers who save one hall at once, one is saved and the othe
   play(() => {
     it = new_circuit()
     managers = [copy it.sam, invited("di", :stage_manager).0]
-    was = it.hall(it.town_hall).details
+    was = hall_with_id(it.bo, it.town_hall).details
     typed = [HallDetails { ..was, chairs: 16 }, HallDetails { ..was, stands: 6 }]
     simulate(only: [], () => {
       replies = tasks.map_index(2, i => {
@@ -85,7 +85,7 @@ test "of two stage managers who save one hall at once, one is saved and the othe
 
       winner = replies.find_where(reply => reply.status() == 200) else panic("neither was saved")
       expect replies[1 - winner].contains("changed_elsewhere")
-      expect it.hall(it.town_hall).details == typed[winner]
+      expect hall_with_id(it.bo, it.town_hall).details == typed[winner]
     })
   })
 }
@@ -135,7 +135,7 @@ test "a leader reads the halls, and changes none" with test_tabs {
     expect tab.texts(css(".halls strong")) == ["Abbey", "Town Hall"]
     expect tab.count(css("main button")) == 0
 
-    (abbey, barn) = (it.hall(it.abbey), HallDetails { name: "Barn" })
+    (abbey, barn) = (hall_with_id(it.bo, it.abbey), HallDetails { name: "Barn" })
     replies = [
       it.bo.post_call(Server.halls.add(barn)),
       it.bo.post_call(Server.halls.update(it.abbey, Edit.of(abbey.details, barn))),

@@ -1,10 +1,9 @@
 import test_tabs { css }
 import server/scenarios
 import ./main { play }
-import ./sections
 import ./standard_orchestra
 import ./testing/accounts { invited, signed_in }
-import ./testing/requests { details_of }
+import ./testing/requests { add_section }
 
 test "a stage manager adds, renames and removes an instrument" with scenarios, test_tabs {
   play(() => {
@@ -28,7 +27,7 @@ test "a stage manager adds, renames and removes an instrument" with scenarios, t
 test "a leader can add an instrument, and a player can't" with scenarios {
   play(() => {
     ((ann, ann_id), (pat, _)) = (invited("ann"), invited("pat"))
-    _ = signed_in("admin").send(Server.sections.add(details_of("Horns", :brass, [ann_id])))
+    _ = add_section(signed_in("admin"), "Horns", :brass, [ann_id])
     _ = ann.send(Server.instruments.add("Alphorn"))
     expect pat.send(Server.instruments.add("Cannon")) fails e and e.kind is :forbidden
   })

@@ -9,7 +9,7 @@ import ./people
 import ./reset
 import ./sections
 import ./testing/accounts { invited, mailed_code, person_at, signed_in }
-import ./testing/requests { details_of }
+import ./testing/requests { add_section }
 
 with scenarios, test_tabs
 
@@ -36,7 +36,7 @@ test "a stage manager who is invited again as a player joins as a stage manager,
     old_code = invite_ann(office, "An", "Stage manager")
     expect office.is_visible(sent)
     ann_id = person_at(admin, "ann@example.com").id
-    horns = admin.send(Server.sections.add(details_of("Horns", :brass, [ann_id])))
+    horns = add_section(admin, "Horns", :brass, [ann_id])
 
     new_code = invite_ann(office, "Ann", "Player")
     expect person_at(admin, "ann@example.com").role is :stage_manager
@@ -131,7 +131,7 @@ test "whoever invites someone again, as whatever role, changes no more than thei
     expect admin.send(Server.people.invite("Zoë", "zoe@example.com", held)) is none
     (zoe, code) = (person_at(admin, "zoe@example.com"), mailed_code("zoe", since))
     expect zoe.role == held
-    _ = admin.send(Server.sections.add(details_of("Horns", :brass, [zoe.id])))
+    _ = add_section(admin, "Horns", :brass, [zoe.id])
     match standing {
       :pending => {}
       :expired => wait(192h)

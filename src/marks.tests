@@ -5,6 +5,7 @@ import ./circuit { new_circuit }
 import ./halls
 import ./instruments
 import ./main { play }
+import ./testing/requests { clear_entry, remove_instrument, set_hall }
 import ./testing/screens { list_of, totals_in, tour_of }
 
 with scenarios, test_tabs
@@ -19,8 +20,8 @@ test "a marked item isn't borrowed, wherever the concert moves, until the mark i
     tab.visit(tour_of([it.leeds, it.york]))
     expect totals_in(tab).ends_with("Piano 1 1")
 
-    it.set_hall(it.leeds, each(some(it.abbey), none))
-    it.set_hall(it.leeds, it.town_hall)
+    set_hall(it.sam, it.leeds, each(some(it.abbey), none))
+    set_hall(it.sam, it.leeds, it.town_hall)
     tab.visit(list_of(it.leeds))
     expect totals_in(tab).ends_with("Piano 1 0 1") and tab.is_checked("Bring our own: Piano")
 
@@ -54,7 +55,7 @@ test "a leader reads a mark and can't change it, and it's final on an unfinished
   play(() => {
     it = new_circuit()
     it.sam.send(Server.halls.set_marked(it.leeds, :seat(:chair), true))
-    it.clear_horns(it.concerto)
+    clear_entry(it.bo, it.concerto, it.horns)
     expect it.bo.send(Server.halls.set_marked(it.leeds, :seat(:chair), false)) fails e
       and e.kind is :forbidden
     tab = it.bo.open_tab(list_of(it.leeds))
@@ -77,7 +78,7 @@ test "a mark adds no line, and goes with its instrument while the others stay" {
     tab = it.sam.open_tab(list_of(it.york))
     expect totals_in(tab) == "Chairs 12 4 8 Stands 7 0 7"
 
-    it.remove_instrument(harp)
+    remove_instrument(it.sam, harp)
     tab.reload()
     expect totals_in(tab) == "Chairs 12 4 8 Stands 7 0 7"
     expect it.sam.send(Server.halls.set_marked(it.york, :instrument(harp), true)) fails e
@@ -88,7 +89,7 @@ test "a mark adds no line, and goes with its instrument while the others stay" {
 test "nothing is marked at a concert with no hall" {
   play(() => {
     it = new_circuit()
-    it.set_hall(it.york, none)
+    set_hall(it.sam, it.york, none)
     expect it.sam.send(Server.halls.set_marked(it.york, :stand, true)) fails e
       and e.message == "That concert has no hall, so it already brings everything."
   })

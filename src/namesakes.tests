@@ -10,7 +10,8 @@ import ./main { play }
 import ./pieces { PieceDetails }
 import ./sections
 import ./testing/accounts { invited, signed_in }
-import ./testing/requests { details_of, fill_in, program_of, section_with_id }
+import ./testing/requests { add_piece, add_program, fill_in, section_with_id, usual_section }
+import ./testing/screens { list_of, tour_of }
 
 with scenarios, test_tabs
 
@@ -48,14 +49,14 @@ test "whatever people call themselves, picking by an address names its owner as 
 test "two composers' symphonies get a column each, and so do two nights of a gala" {
   play(() => {
     it = rehearsed_company()
-    other = it.sam.send(Server.pieces.add(PieceDetails { title: "Symphony", composer: "Beach" }))
+    other = add_piece(it.sam, "Symphony", "Beach")
     fill_in(it.ann, it.symphony, it.violas, Needs { players: 8 })
-    friday = program_of(it.sam, [it.overture, it.symphony, other], "Gala", "2027-03-12")
-    _ = program_of(it.sam, [it.overture], "Gala", "2027-03-13")
-    _ = program_of(it.sam, [it.overture], "Prom", "2027-03-14")
+    friday = add_program(it.sam, [it.overture, it.symphony, other], "Gala", "2027-03-12")
+    _ = add_program(it.sam, [it.overture], "Gala", "2027-03-13")
+    _ = add_program(it.sam, [it.overture], "Prom", "2027-03-14")
 
     headings: List<Text> = ["Overture", "Symphony (Price)", "Symphony (Beach)"]
-    tab = it.sam.open_tab("/programs/{friday}?show=packing")
+    tab = it.sam.open_tab(list_of(friday))
     expect tab.texts(css("thead th"))[3..] == headings
     tab.click("Sections")
     expect tab.texts(css("thead th"))[1..] == headings
@@ -74,15 +75,15 @@ test "no two columns have the same heading, whichever pieces and concerts share 
     var piece_ids = List<Text>(), program_ids = List<Text>()
     for i, composer in ["Bach", "Grieg", "Holst"] {
       title = each("Suite", "Dances")
-      piece_ids.push(it.sam.send(Server.pieces.add(PieceDetails { title, composer })))
-      program_ids.push(program_of(it.sam, piece_ids, title, "2027-04-0{i + 1}"))
+      piece_ids.push(add_piece(it.sam, title, composer))
+      program_ids.push(add_program(it.sam, piece_ids, title, "2027-04-0{i + 1}"))
     }
 
     tab = it.sam.open_tab("/")
     for address in [
-      "/programs/{program_ids[2]}?show=packing",
+      list_of(program_ids[2]),
       "/programs/{program_ids[2]}?show=sections",
-      "/tour?concerts={program_ids.join(",")}",
+      tour_of(program_ids),
     ] {
       tab.visit(address)
       headings = tab.texts(css("thead th"))
@@ -131,7 +132,7 @@ test "two names are the same just when their words are, however they're spaced" 
     ] {
       replies = [
         admin.post_call(Server.instruments.add(name)),
-        admin.post_call(Server.sections.add(details_of(name, :brass))),
+        admin.post_call(Server.sections.add(usual_section(name, :brass))),
         admin.post_call(Server.pieces.add(PieceDetails { title: name, composer: "Ives" })),
         admin.post_call(Server.pieces.add(PieceDetails { title: "Suite", composer: name })),
       ]

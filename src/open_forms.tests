@@ -8,7 +8,7 @@ import ./instruments
 import ./main { play }
 import ./pieces { PieceDetails }
 import ./sections { SectionDetails }
-import ./testing/requests { details_of, fill_in, section_with_id }
+import ./testing/requests { add_section, change_piece, change_section, fill_in }
 
 table Form    | button: Str                      | field: Str {
   piece_entry | "Fill in Percussion"             | "Note for the crew"
@@ -42,22 +42,14 @@ fn screen_with(it: Company, form: Form) -> BrowserTab {
 
 fn make(it: Company, change: Change) {
   match change {
-    :family => change_percussion(it, was => SectionDetails { ..was, family: :keyboards })
-    :seating => change_percussion(it, was => {
+    :family =>
+      change_section(it.sam, it.percussion, was => SectionDetails { ..was, family: :keyboards })
+    :seating => change_section(it.sam, it.percussion, was => {
       SectionDetails { ..was, seating: Seating { seat: :stool, stands: :shared } }
     })
-    :new_section => _ = it.sam.send(Server.sections.add(details_of("Flutes", :woodwind)))
+    :new_section => _ = add_section(it.sam, "Flutes", :woodwind)
     :new_instrument => _ = it.sam.send(Server.instruments.add("Anvil"))
-    :composer => {
-      was = it.sam.send(Server.pieces.one(it.overture)).details
-      renamed = PieceDetails { ..was, composer: "Auber" }
-      _ = it.sam.send(Server.pieces.update(it.overture, Edit.of(was, renamed)))
-    }
+    :composer => change_piece(it.sam, it.overture, was => PieceDetails { ..was, composer: "Auber" })
     :entry => fill_in(it.cy, it.overture, it.percussion, Needs { players: 2 })
   }
-}
-
-fn change_percussion(it: Company, changed: fn(SectionDetails) -> SectionDetails) {
-  was = section_with_id(it.sam, it.percussion).details
-  _ = it.sam.send(Server.sections.update(it.percussion, Edit.of(was, changed(was))))
 }

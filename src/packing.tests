@@ -1,22 +1,23 @@
-import calls { Edit, Seen }
+import calls { Edit }
 import test_tabs { css, role, wait }
 import server/scenarios { becomes_true }
 import ../share/needs { Needs, Seating }
 import ./company { rehearsed_company }
-import ./entries
-import ./instruments { ListedInstrument }
+import ./instruments
 import ./main { play }
-import ./pieces { PieceDetails }
 import ./sections { SectionDetails }
 import ./testing/accounts { signed_in }
-import ./testing/requests { details_of, fill_in, program_of, saved_needs, section_with_id }
+import ./testing/requests {
+  add_piece, add_program, add_section, change_section, clear_entry, fill_in, remove_instrument,
+}
+import ./testing/screens { list_of, tour_of }
 
 with scenarios, test_tabs
 
 test "each item is packed for the piece that needs the most of it" {
   play(() => {
     it = rehearsed_company()
-    gala = program_of(it.sam, [it.overture, it.nocturne, "", it.symphony, it.overture])
+    gala = add_program(it.sam, [it.overture, it.nocturne, "", it.symphony, it.overture])
     tab = it.ann.open_tab("/programs/{gala}")
     expect tab.texts(css(".stats .figure")) == ["15", "11", "5", "82 min"]
     tab.click("Packing list")
@@ -36,9 +37,9 @@ test "each item is packed for the piece that needs the most of it" {
 test "a section that's added later reopens a finished list, on screen and in its spreadsheet" {
   play(() => {
     it = rehearsed_company()
-    gala = program_of(it.sam, [it.overture, it.nocturne])
-    _ = it.sam.send(Server.sections.add(details_of("Harps", :keyboards)))
-    tab = it.sam.open_tab("/programs/{gala}?show=packing")
+    gala = add_program(it.sam, [it.overture, it.nocturne])
+    _ = add_section(it.sam, "Harps", :keyboards)
+    tab = it.sam.open_tab(list_of(gala))
     expect tab.texts(css(".to-pack")) == ["15+", "10+", "1+", "2+"]
     expect tab.texts(css(".stats .figure")) == ["15+", "10+", "3+", "17 min"]
     expect tab.texts(css(".needed")).join(" ") == "13+ 15+ 10+ 9+ ? 1+ 2+ ?"
@@ -53,7 +54,7 @@ test "a section that's added later reopens a finished list, on screen and in its
 test "a correction after loading shows what's still to load" {
   play(() => {
     it = rehearsed_company()
-    tab = it.sam.open_tab("/programs/{program_of(it.sam, [it.nocturne])}?show=packing")
+    tab = it.sam.open_tab(list_of(add_program(it.sam, [it.nocturne])))
     tab.click("Loaded: Chairs")
     tab.click("Loaded: Celesta")
     tab.reload()
@@ -77,16 +78,10 @@ test "a correction after loading shows what's still to load" {
 test "a tour packs for the largest piece in the concerts that are chosen" {
   play(() => {
     it = rehearsed_company()
-    it.bo.send(
-      Server.entries.clear(
-        it.nocturne,
-        it.horns,
-        Seen.of(saved_needs(it.bo, it.nocturne, it.horns)),
-      )
-    )
-    _ = program_of(it.sam, [it.nocturne, it.overture], "York", "2027-01-10")
-    _ = program_of(it.sam, [it.overture, it.symphony], "Leeds", "2027-03-12")
-    _ = program_of(it.sam, [it.overture], "Hull", "2027-03-10")
+    clear_entry(it.bo, it.nocturne, it.horns)
+    _ = add_program(it.sam, [it.nocturne, it.overture], "York", "2027-01-10")
+    _ = add_program(it.sam, [it.overture, it.symphony], "Leeds", "2027-03-12")
+    _ = add_program(it.sam, [it.overture], "Hull", "2027-03-10")
     tab = it.sam.open_tab("/")
     tab.click("Pack for a tour")
     expect tab.texts(css("thead th"))[2..] == ["Hull", "Leeds"]
@@ -102,10 +97,9 @@ test "a tour packs for the largest piece in the concerts that are chosen" {
 test "stools are counted apart from chairs, and follow a change to a section's seating" {
   play(() => {
     it = rehearsed_company()
-    details = section_with_id(it.sam, it.violas).details
-    on_stools = SectionDetails { ..details, seating: Seating { seat: :stool, stands: :own } }
-    _ = it.sam.send(Server.sections.update(it.violas, Edit.of(details, on_stools)))
-    tab = it.sam.open_tab("/programs/{program_of(it.sam, [it.overture, it.nocturne])}")
+    on_stools = Seating { seat: :stool, stands: :own }
+    change_section(it.sam, it.violas, was => SectionDetails { ..was, seating: on_stools })
+    tab = it.sam.open_tab("/programs/{add_program(it.sam, [it.overture, it.nocturne])}")
     expect tab.texts(css(".stats .figure")) == ["16", "15", "3", "17 min"]
     expect tab.texts(css(".stats .kinds")) == ["4 chairs, 12 high stools"]
   })
@@ -114,8 +108,8 @@ test "stools are counted apart from chairs, and follow a change to a section's s
 test "with no sections nobody has answered, so no screen says that nothing is needed" {
   play(() => {
     admin = signed_in("admin")
-    pavane = admin.send(Server.pieces.add(PieceDetails { title: "Pavane", composer: "Ravel" }))
-    gala = program_of(admin, [pavane])
+    pavane = add_piece(admin, "Pavane", "Ravel")
+    gala = add_program(admin, [pavane])
     tab = admin.open_tab("/")
     expect tab.texts(css(".bill .badge")) == ["No sections yet"]
 
@@ -123,7 +117,7 @@ test "with no sections nobody has answered, so no screen says that nothing is ne
     expect tab.texts(css(".totals dd")) == ["?"]
 
     awaited = "the orchestra's sections to be set up"
-    tab.visit("/tour?concerts={gala}")
+    tab.visit(tour_of([gala]))
     expect tab.texts(css(".stats .figure")) == ["?", "?", "?"]
     tab.visit("/programs/{gala}")
     expect tab.texts(css(".stats .figure")) == ["?", "?", "?", "? min"]
@@ -141,18 +135,16 @@ test "with no sections nobody has answered, so no screen says that nothing is ne
 test "an instrument stays on the orchestra's list while it's on a truck" {
   play(() => {
     it = rehearsed_company()
-    gala = program_of(it.sam, [it.nocturne], "Gala", "2027-03-12")
+    gala = add_program(it.sam, [it.nocturne], "Gala", "2027-03-12")
     it.sam.send(Server.packing.set_loaded(gala, :instrument(it.celesta), 1))
     fill_in(it.cy, it.nocturne, it.percussion, Needs { players: 0 })
-    removing =
-      Server.instruments.remove(Seen.of(ListedInstrument { id: it.celesta, name: "Celesta" }))
-    expect it.sam.send(removing) fails e
+    expect remove_instrument(it.sam, it.celesta) fails e
       and e.message == "Celesta is on the truck for “Gala” (2027-03-12). Untick it there first."
 
-    tab = it.sam.open_tab("/programs/{gala}?show=packing")
+    tab = it.sam.open_tab(list_of(gala))
     tab.click("Loaded: Celesta")
     expect becomes_true(5s, () => tab.texts(css(".item")) == ["Chairs", "Stands"])
-    it.sam.send(removing)
+    remove_instrument(it.sam, it.celesta)
   })
 }
 
@@ -162,8 +154,8 @@ test "a phone shows the whole name of each item and section, since two may diffe
     _ = it.sam.send(
       Server.instruments.rename(it.timpani, Edit.of("Timpani", "Pedal timpani, 32 inch"))
     )
-    _ = it.sam.send(Server.sections.add(details_of("Offstage trumpets, left", :brass)))
-    gala = program_of(it.sam, [it.overture, it.nocturne, it.symphony])
+    _ = add_section(it.sam, "Offstage trumpets, left", :brass)
+    gala = add_program(it.sam, [it.overture, it.nocturne, it.symphony])
     (pane, name) = each(("packing", ".item"), ("sections", ".slot strong"))
     tab = it.sam.open_tab("/programs/{gala}?show={pane}")
     tab.resize(390, 800)

@@ -2,6 +2,7 @@ import test_tabs { open_tab, role }
 import server/scenarios { anonymous }
 import ./main { play }
 import ./testing/accounts { join_by_form, signed_in }
+import ./testing/requests { add_piece }
 
 test "a visitor can't read the repertoire" with scenarios {
   play(() => {
@@ -46,12 +47,10 @@ test "a stage manager adds a piece, corrects it, and removes it" with scenarios,
 test "a piece is listed once, though two composers can share a title" with scenarios {
   play(() => {
     admin = signed_in("admin")
-    _ = admin.send(Server.pieces.add(PieceDetails { title: "Pavane", composer: "Ravel" }))
-    _ = admin.send(Server.pieces.add(PieceDetails { title: "Pavane", composer: "Fauré" }))
-    expect admin.send(Server.pieces.add(PieceDetails {
-      title: "pavane ",
-      composer: "FAURÉ",
-    })) fails e and e.message == "That piece is already in the repertoire."
+    _ = add_piece(admin, "Pavane", "Ravel")
+    _ = add_piece(admin, "Pavane", "Fauré")
+    expect add_piece(admin, "pavane ", "FAURÉ") fails e
+      and e.message == "That piece is already in the repertoire."
 
     expect admin.send(Server.pieces.list()).map(it => Text(it.details.composer))
       == ["Fauré", "Ravel"]

@@ -1,18 +1,17 @@
 // Wide tables on upright A4.
-import calls { Edit }
+import calls
 import test_tabs { BrowserTab, css }
 import time
 import server/scenarios
 import ../share/needs { InstrumentNeed, Needs }
-import ./backstage { add_piece, new_backstage }
+import ./backstage { new_backstage }
 import ./halls
 import ./instruments
 import ./main { play }
 import ./packing
 import ./programs { ProgramDetails }
-import ./running_order
 import ./sections { SectionDetails }
-import ./testing/requests { fill_in, program_of, section_with_id }
+import ./testing/requests { add_piece, add_program, change_section, fill_in }
 import ./testing/screens { list_of, totals_in, tour_of }
 import ./tours
 
@@ -68,7 +67,7 @@ test "a printed gala has all 14 pieces, on its Sections tab and its packing list
     })
 
     pane = each("sections", "packing")
-    tab = it.sam.open_tab("/programs/{program_of(it.sam, piece_ids)}?show={pane}")
+    tab = it.sam.open_tab("/programs/{add_program(it.sam, piece_ids)}?show={pane}")
     print(tab)
     check_is_on_paper(tab)
     expect tab.texts(css("th")).filter(heading => heading.starts_with("Slavonic")) == titles
@@ -118,9 +117,7 @@ test "however many columns and rows a table has, the paper has each of the scree
   set_time_limit(5m)
   play(() => {
     (it, count) = (new_backstage(), each(1, 3, 5, 6, 7, 8, 15))
-    was = section_with_id(it.sam, it.percussion).details
-    renamed = SectionDetails { ..was, name: longest(60, 0) }
-    _ = it.sam.send(Server.sections.update(it.percussion, Edit.of(was, renamed)))
+    change_section(it.sam, it.percussion, was => SectionDetails { ..was, name: longest(60, 0) })
     instruments = List.filled_by(if count == 15 { 40 } else { 2 }, i => InstrumentNeed {
       instrument_id: it.sam.send(Server.instruments.add(longest(60, 100 + i))),
       count: 200 - i,
@@ -131,11 +128,8 @@ test "however many columns and rows a table has, the paper has each of the scree
       fill_in(it.ann, id, it.percussion, Needs { players: 200 - i, seats: 100 + i, instruments })
     }
 
-    nights = List.filled_by(count, i => program_of(it.sam, [piece_ids[i]], longest(120, i)))
-    gala = it.sam.send(
-      Server.programs.add(ProgramDetails { title: "Gala", hall_id: it.town_hall }, none)
-    )
-    for id in piece_ids { it.sam.send(Server.running_order.add_piece(gala, id)) }
+    nights = List.filled_by(count, i => add_program(it.sam, [piece_ids[i]], longest(120, i)))
+    gala = add_program(it.sam, piece_ids, hall_id: it.town_hall)
     it.sam.send(Server.packing.set_loaded(gala, :stand, 1))
     it.sam.send(Server.halls.set_marked(gala, :stand, true))
     tour = it.sam.send(Server.tours.add(nights + [gala], "Spring"))

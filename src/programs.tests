@@ -25,10 +25,10 @@ test "concerts are listed by date, and one is past from the day after it"
     with scenarios, test_tabs {
   play(() => {
     admin = signed_in("admin")
-    _ = add_program(admin, "Someday")
-    _ = add_program(admin, "Next year", "2028-01-05")
-    _ = add_program(admin, "Tonight", "2027-03-01")
-    _ = add_program(admin, "Last night", "2027-02-28")
+    _ = add_program(admin, [], "Someday")
+    _ = add_program(admin, [], "Next year", "2028-01-05")
+    _ = add_program(admin, [], "Tonight", "2027-03-01")
+    _ = add_program(admin, [], "Last night", "2027-02-28")
     tab = admin.open_tab("/")
     expect tab.texts(css(".coming h2")) == ["Tonight", "Next year", "Someday"]
     expect tab.texts(css(".past h2")) == ["Last night"]

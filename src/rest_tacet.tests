@@ -1,5 +1,5 @@
 // Marking all of a section's blanks tacet in one call.
-import calls { Edit, Seen }
+import calls { Edit }
 import tasks
 import test_tabs { wait }
 import server/scenarios { anonymous, kill, start }
@@ -7,10 +7,9 @@ import ../share/needs { Needs }
 import ./duties { Blanks }
 import ./entries
 import ./main { play }
-import ./sections
 import ./soloist { new_visit }
 import ./testing/accounts { joined, signed_in }
-import ./testing/requests { fill_in, section_with_id }
+import ./testing/requests { fill_in, remove_section }
 
 with scenarios
 
@@ -60,7 +59,7 @@ test "nobody marks the rest of a section that they don't lead, not even a stage 
 
     expect anonymous().send(marking) fails e and e.kind is :signed_out
     expect it.players_of(it.violins) == "10 14 16 8 ?"
-    it.sam.send(Server.sections.remove(Seen.of(section_with_id(it.sam, it.violins))))
+    remove_section(it.sam, it.violins)
     expect it.ann.send(marking) fails e and e.message == "That section has been removed."
   })
 }

@@ -1,17 +1,17 @@
 // Orchestra's "Mark the rest tacet", and what it does to the other screens.
-import calls { Edit, Seen }
+import calls { Edit }
 import test_tabs { BrowserTab, css, role, wait }
 import server/scenarios { TestClient, kill, start }
 import ../share/needs { Needs }
 import ./account
 import ./duties
-import ./entries
 import ./main { play }
-import ./pieces
 import ./sections { SectionDetails }
-import ./soloist { Visit, add_piece, new_visit }
+import ./soloist { Visit, new_visit }
 import ./testing/accounts { invited }
-import ./testing/requests { fill_in, section_with_id }
+import ./testing/requests {
+  add_piece, change_section, clear_entry, fill_in, remove_piece, saved_entry, saved_needs,
+}
 import ./testing/screens { list_of, totals_in }
 
 with scenarios, test_tabs
@@ -36,10 +36,6 @@ fn changeover_at_leeds(it: Visit) -> (List<Text>, Bool) {
   change = ".cues > li:nth-child(3)"
   expect tab.count(css("{change} .carry.off")) == 0
   (tab.texts(css("{change} .carry.on li")), tab.count(css("{change} .provisional")) > 0)
-}
-
-fn clear_tacet(it: Visit, piece_id: Str) {
-  it.bo.send(Server.entries.clear(piece_id, it.cello, Seen.of(some(Needs { players: 0 }))))
 }
 
 test "a no changes nothing, and a yes makes the counts final and keeps the ticks" {
@@ -87,11 +83,11 @@ test "a correction keeps its name and time, and is the only one that's listed" {
   play(() => {
     it = new_visit()
     fill_in(it.bo, it.concerto, it.cello, Needs { players: 2 })
-    corrected = it.entry(it.concerto, it.cello)
+    corrected = saved_entry(it.ann, it.concerto, it.cello)
     wait(1m)
     tab = ask_about_cello(it.sam)
     tab.click("Mark tacet")
-    expect it.entry(it.concerto, it.cello) == corrected and corrected?.author == "bo"
+    expect saved_entry(it.ann, it.concerto, it.cello) == corrected and corrected?.author == "bo"
     tab.visit(list_of(it.leeds))
     expect totals_in(tab) == "Chairs 16 12 4 Stands 7 2 5"
     tab.click("Sections")
@@ -116,13 +112,14 @@ test "each tacet can be cleared or corrected by itself, and a new piece starts b
     it = new_visit()
     tab = ask_about_cello(it.sam)
     tab.click("Mark tacet")
-    clear_tacet(it, it.overture)
+    expect saved_needs(it.bo, it.overture, it.cello) == Needs { players: 0 }
+    clear_entry(it.bo, it.overture, it.cello)
     tab.visit(list_of(it.leeds))
     expect totals_in(tab) == "Chairs 15+ 12 3+ Stands 7+ 2 5+"
     ask_about_cello(it.sam, "1 piece").click("Cancel")
 
     waltz = add_piece(it.sam, "Waltz")
-    expect it.entry(waltz, it.cello) is none
+    expect saved_entry(it.ann, waltz, it.cello) is none
     ask_about_cello(it.sam, "2 pieces").click("Cancel")
     fill_in(it.bo, it.march, it.cello, Needs { players: 1 })
     expect it.players_of(it.cello) == "? 1 0 1 0"
@@ -148,8 +145,8 @@ test "a yes is only for the blanks that were asked about" {
     it = new_visit()
     tab = ask_about_cello(it.sam)
     waltz = add_piece(it.sam, "Waltz")
-    it.bo.send(Server.entries.clear(it.concerto, it.cello, Seen.of(some(Needs { players: 1 }))))
-    it.sam.send(Server.pieces.remove(Seen.of(it.sam.send(Server.pieces.one(it.march)))))
+    clear_entry(it.bo, it.concerto, it.cello)
+    remove_piece(it.sam, it.march)
     wait(each(0s, 5s))
     tab.click("Mark tacet")
     expect it.cello_blanks() == [it.concerto, waltz]
@@ -162,9 +159,7 @@ test "a leader who is replaced while the question is open is told so" {
   play(() => {
     it = new_visit()
     tab = ask_about_cello(it.bo)
-    was = section_with_id(it.sam, it.cello).details
-    replaced = SectionDetails { ..was, leader_ids: [] }
-    _ = it.sam.send(Server.sections.update(it.cello, Edit.of(was, replaced)))
+    change_section(it.sam, it.cello, was => SectionDetails { ..was, leader_ids: [] })
     tab.click("Mark tacet")
     expect tab.is_visible("Only a leader of Solo cello can change its entries.")
     expect it.players_of(it.cello) == "? 1 ? ? ?"
@@ -175,10 +170,12 @@ test "if its button goes or moves, the question is withdrawn with a notice" {
   play(() => {
     it = new_visit()
     tab = ask_about_cello(it.bo)
-    was = section_with_id(it.sam, it.cello).details
-    changed =
-      each(SectionDetails { ..was, leader_ids: [] }, SectionDetails { ..was, family: :strings })
-    _ = it.sam.send(Server.sections.update(it.cello, Edit.of(was, changed)))
+    if each(true, false) {
+      change_section(it.sam, it.cello, was => SectionDetails { ..was, leader_ids: [] })
+    } else {
+      change_section(it.sam, it.cello, was => SectionDetails { ..was, family: :strings })
+    }
+
     wait(5s)
     expect not tab.is_visible("Mark tacet") and it.players_of(it.cello) == "? 1 ? ? ?"
     expect tab.screen().contains("This page changed before you could answer")

@@ -3,14 +3,14 @@ import test_tabs { css, role, wait }
 import server/scenarios
 import ./company { new_company, rehearsed_company }
 import ./main { play }
-import ./pieces { PieceDetails }
+import ./pieces
 import ./programs
-import ./testing/requests { program_of, titles_in }
+import ./testing/requests { add_piece, add_program, titles_in }
 
 test "a stage manager adds pieces, reorders them, and takes one out" with scenarios, test_tabs {
   play(() => {
     it = new_company()
-    gala = program_of(it.sam, [it.symphony])
+    gala = add_program(it.sam, [it.symphony])
     tab = it.sam.open_tab("/programs/{gala}")
     tab.click("Add an intermission")
     tab.type("Add a piece", "over web")
@@ -32,7 +32,7 @@ test "a new program can copy another's running order, and then goes its own way"
     with scenarios, test_tabs {
   play(() => {
     it = new_company()
-    gala = program_of(it.sam, [it.overture, "", it.symphony, it.overture])
+    gala = add_program(it.sam, [it.overture, "", it.symphony, it.overture])
     tab = it.sam.open_tab("/")
     expect tab.texts(css(".bill li"))
       == ["Weber Overture", "Intermission", "Price Symphony", "Weber Overture"]
@@ -51,7 +51,7 @@ test "a new program can copy another's running order, and then goes its own way"
 test "a move from a screen that's behind keeps a newer piece, or else is refused" with scenarios {
   play(() => {
     it = new_company()
-    gala = program_of(it.sam, [it.overture, it.symphony])
+    gala = add_program(it.sam, [it.overture, it.symphony])
     slots = it.sam.send(Server.programs.one(gala)).outline.slot_ids
     it.sam.send(Server.running_order.add_piece(gala, it.nocturne))
     it.sam.send(Server.running_order.move(gala, slots[1], slots[0]))
@@ -66,7 +66,7 @@ test "a move from a screen that's behind keeps a newer piece, or else is refused
 test "a piece stays in the repertoire while a program has it" with scenarios {
   play(() => {
     it = rehearsed_company()
-    _ = program_of(it.sam, [it.overture])
+    _ = add_program(it.sam, [it.overture])
     seen = Seen.of(it.sam.send(Server.pieces.one(it.overture)))
     expect it.sam.send(Server.pieces.remove(seen)) fails e
       and e.message == "Take it out of “Gala” first."
@@ -76,7 +76,7 @@ test "a piece stays in the repertoire while a program has it" with scenarios {
 test "a program isn't removed by someone who hasn't seen its newest piece" with scenarios {
   play(() => {
     it = new_company()
-    gala = program_of(it.sam, [])
+    gala = add_program(it.sam, [])
     seen = Seen.of(it.sam.send(Server.programs.one(gala)).outline)
     it.sam.send(Server.running_order.add_piece(gala, it.overture))
     expect it.sam.send(Server.programs.remove(seen)) fails e and e.code == "changed_elsewhere"
@@ -86,8 +86,8 @@ test "a program isn't removed by someone who hasn't seen its newest piece" with 
 test "a piece of unknown length leaves the playing time open" with scenarios, test_tabs {
   play(() => {
     it = new_company()
-    encore = it.sam.send(Server.pieces.add(PieceDetails { title: "Encore", composer: "Elgar" }))
-    tab = it.sam.open_tab("/programs/{program_of(it.sam, [it.overture, encore])}")
+    encore = add_piece(it.sam, "Encore", "Elgar")
+    tab = it.sam.open_tab("/programs/{add_program(it.sam, [it.overture, encore])}")
     expect tab.is_visible("10+ min")
   })
 }
@@ -95,7 +95,7 @@ test "a piece of unknown length leaves the playing time open" with scenarios, te
 test "a leader isn't offered a stage manager's buttons" with scenarios, test_tabs {
   play(() => {
     it = new_company()
-    _ = program_of(it.sam, [it.overture])
+    _ = add_program(it.sam, [it.overture])
     tab = it.ann.open_tab("/")
     expect not tab.is_visible("New program") and not tab.is_visible("People")
     tab.click("Gala")

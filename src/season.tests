@@ -1,6 +1,6 @@
 // Plays generated seasons on the server and on the model. It reads back what the claims leave out
 // as well: the wording and order of each list, the players, the corrections and the intermissions.
-import calls { Edit, Seen }
+import calls
 import server/scenarios { TestClient, kill, start }
 import ../share/needs { InstrumentNeed, Needs, Seating }
 import ./company { Company, new_company }
@@ -12,14 +12,17 @@ import ./lineup { Line, Load }
 import ./main { play }
 import ./packing { Borrowing, FromHall, PackingList, Subject }
 import ./pieces
-import ./programs { ProgramDetails }
+import ./programs
 import ./running_order
 import ./season_model {
   Concert, Desk, Few, Request, Season, Stock, Thing, Venue, Work, in_words, once_each,
 }
 import ./sections { SectionDetails }
 import ./staging { Item }
-import ./testing/requests { fill_in, program_of, saved_needs, section_with_id }
+import ./testing/requests {
+  add_program, change_hall, change_section, clear_entry, fill_in, remove_section, section_with_id,
+  set_hall,
+}
 import ./tours
 
 type Night = first | second
@@ -58,7 +61,7 @@ test "the server agrees with a plain model of a season" (
   set_time_limit(3m)
   play(() => {
     company = new_company()
-    program_ids = Night.all.map(night => program_of(company.sam, [], night.name))
+    program_ids = Night.all.map(night => add_program(company.sam, [], night.name))
     hall_ids =
       Venue.all.map(venue => company.sam.send(Server.halls.add(HallDetails { name: venue.name })))
     saved_id = company.sam.send(Server.tours.add(program_ids, "Both nights"))
@@ -119,18 +122,15 @@ fn take_step(tour: Tour, edit season: Season, step: Step) {
       season.mark_rest_tacet(desk)
     }
     :clear(work, desk) => if season.seatings.has(desk) {
-      seen = Seen.of(saved_needs(sam, tour.piece(work), tour.section(desk)))
-      tour.leader(desk).send(Server.entries.clear(tour.piece(work), tour.section(desk), seen))
+      clear_entry(tour.leader(desk), tour.piece(work), tour.section(desk))
       _ = season.entries.swap_remove((work, desk))
     }
     :reseat(desk, seating) => if season.seatings.has(desk) {
-      was = section_with_id(sam, tour.section(desk)).details
-      change = Edit.of(was, SectionDetails { ..was, seating })
-      _ = sam.send(Server.sections.update(tour.section(desk), change))
+      change_section(sam, tour.section(desk), was => SectionDetails { ..was, seating })
       season.seatings[desk] = seating
     }
     :disband(desk) => if season.seatings.swap_remove(desk) is not none {
-      sam.send(Server.sections.remove(Seen.of(section_with_id(sam, tour.section(desk)))))
+      remove_section(sam, tour.section(desk))
     }
     :append(night, work) => {
       if work is some(piece) {
@@ -156,14 +156,11 @@ fn take_step(tour: Tour, edit season: Season, step: Step) {
       season.concerts[Int(night)].ticks[thing] = count
     }
     :lend(venue, counts) => {
-      was = sam.send(Server.halls.list())[Int(venue)]
-      _ = sam.send(Server.halls.update(was.id, Edit.of(was.details, tour.hall(venue, counts))))
+      change_hall(sam, tour.hall_ids[Int(venue)], _ => tour.hall(venue, counts))
       for i, thing in Thing.all { season.stock[(venue, thing)] = counts[i] }
     }
     :book(night, venue) => {
-      was = sam.send(Server.programs.one(tour.program(night))).outline.details
-      booked = ProgramDetails { ..was, hall_id: venue.map(it => tour.hall_ids[Int(it)]) }
-      _ = sam.send(Server.programs.update(tour.program(night), Edit.of(was, booked)))
+      set_hall(sam, tour.program(night), venue.map(it => tour.hall_ids[Int(it)]))
       season.concerts[Int(night)].hall = venue
     }
     :mark(night, thing, is_marked) => {

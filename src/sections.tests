@@ -3,7 +3,7 @@ import server/scenarios
 import ./main { play }
 import ./people
 import ./testing/accounts { invited, signed_in }
-import ./testing/requests { details_of, section_with_id }
+import ./testing/requests { add_section, section_with_id, usual_section }
 
 test "a stage manager adds a section, names its leader, and removes it" with scenarios, test_tabs {
   play(() => {
@@ -32,7 +32,8 @@ test "a player sees the sections in score order, with no buttons" with scenarios
   play(() => {
     admin = signed_in("admin")
     for details in [
-      details_of("Violas", :strings), details_of("Horns", :brass), details_of("Cellos", :strings),
+      usual_section("Violas", :strings), usual_section("Horns", :brass),
+      usual_section("Cellos", :strings),
     ] {
       _ = admin.send(Server.sections.add(details))
     }
@@ -46,10 +47,10 @@ test "a player sees the sections in score order, with no buttons" with scenarios
 test "a section needs a name of its own, and leaders who can sign in" with scenarios {
   play(() => {
     admin = signed_in("admin")
-    _ = admin.send(Server.sections.add(details_of("Horns", :brass)))
-    expect admin.send(Server.sections.add(details_of(" HORNS", :brass))) fails e
+    _ = add_section(admin, "Horns", :brass)
+    expect add_section(admin, " HORNS", :brass) fails e
       and e.message == "There's already a section called Horns."
-    expect admin.send(Server.sections.add(details_of("Tuba", :brass, ["nobody"]))) fails e
+    expect add_section(admin, "Tuba", :brass, ["nobody"]) fails e
       and e.message.contains("can no longer sign in")
   })
 }
@@ -57,7 +58,7 @@ test "a section needs a name of its own, and leaders who can sign in" with scena
 test "someone who is disabled stops leading their section" with scenarios {
   play(() => {
     (admin, (_, ann_id), (_, bo_id)) = (signed_in("admin"), invited("ann"), invited("bo"))
-    horns = admin.send(Server.sections.add(details_of("Horns", :brass, [ann_id, bo_id])))
+    horns = add_section(admin, "Horns", :brass, [ann_id, bo_id])
     admin.send(Server.people.set_disabled(ann_id, true))
     expect section_with_id(admin, horns).leader_names == ["bo"]
   })
@@ -68,7 +69,7 @@ test "an invitee can be named as a leader, until their invitation is withdrawn" 
     admin = signed_in("admin")
     _ = admin.send(Server.people.invite("Ann", "ann@example.com", :player))
     ann = admin.send(Server.people.list()).first_where(it => it.is_invited) else panic("not listed")
-    horns = admin.send(Server.sections.add(details_of("Horns", :brass, [ann.id])))
+    horns = add_section(admin, "Horns", :brass, [ann.id])
     admin.send(Server.people.withdraw(ann.id))
     expect section_with_id(admin, horns).leader_names.is_empty()
   })
@@ -77,13 +78,13 @@ test "an invitee can be named as a leader, until their invitation is withdrawn" 
 test "a section can't be renamed to another's name, or given the same leader twice" with scenarios {
   play(() => {
     (admin, (_, ann_id)) = (signed_in("admin"), invited("ann"))
-    _ = admin.send(Server.sections.add(details_of("Horns", :brass)))
-    was = details_of("Tubas", :brass)
+    _ = add_section(admin, "Horns", :brass)
+    was = usual_section("Tubas", :brass)
     tubas = admin.send(Server.sections.add(was))
     expect admin.send(
-      Server.sections.update(tubas, Edit.of(was, details_of("horns", :brass)))
+      Server.sections.update(tubas, Edit.of(was, usual_section("horns", :brass)))
     ) fails e and e.message == "There's already a section called Horns."
-    twice = details_of("Tubas", :brass, [ann_id, ann_id])
+    twice = usual_section("Tubas", :brass, [ann_id, ann_id])
     expect admin.send(Server.sections.update(tubas, Edit.of(was, twice))) fails e
       and e.message == "Name each leader only once."
   })

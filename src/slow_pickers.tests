@@ -6,8 +6,8 @@ import ./entries
 import ./halls
 import ./instruments
 import ./main { play }
-import ./testing/requests { playing, saved_needs }
-import ./testing/screens { pick }
+import ./testing/requests { instrument_called, playing, saved_needs }
+import ./testing/screens { list_of, pick }
 
 with scenarios, test_tabs
 
@@ -34,7 +34,7 @@ test "Enter picks nothing while the instruments are loading, and then picks the 
     tab.press("enter")
     tab.click("Save")
     expect saved_needs(it.ann, it.march, it.percussion)
-      == playing(1, it.instrument("Grand piano"), 1)
+      == playing(1, instrument_called(it.sam, "Grand piano"), 1)
     expect instrument_count(it) == 17
   })
 }
@@ -57,7 +57,7 @@ test "with no signal, half a name doesn't become an instrument" {
 test "Add a piece doesn't say that nothing matches while the repertoire is on its way" {
   play(() => {
     it = new_backstage()
-    tab = it.sam.open_tab("/programs/{it.york}?show=packing")
+    tab = it.sam.open_tab(list_of(it.york))
     tab.set_network(:late_reply(3s), only: "pieces/list")
     tab.click("Changeovers")
     tab.type("Add a piece", "March")
@@ -84,7 +84,7 @@ fn screen_with(it: Backstage, picker: Picker) -> BrowserTab {
     :entry => it.ann.open_tab("/pieces/{it.march}")
     :hall | :new_hall => it.sam.open_tab("/halls")
     :leader | :new_leader => it.sam.open_tab("/orchestra")
-    :piece => it.sam.open_tab("/programs/{it.york}?show=packing")
+    :piece => it.sam.open_tab(list_of(it.york))
   }
 }
 

@@ -2,15 +2,13 @@
 import server/scenarios { TestClient }
 import ../share/needs { Needs, Seating }
 import ./duties
-import ./entries
 import ./halls { HallDetails }
 import ./lineup { ShownEntry }
-import ./pieces { PieceDetails }
-import ./programs { ProgramDetails }
-import ./running_order
 import ./sections { SectionDetails }
 import ./testing/accounts { invited }
-import ./testing/requests { details_of, fill_in, program_of }
+import ./testing/requests {
+  add_piece, add_program, add_section, fill_in, saved_entry, usual_section,
+}
 
 // Sam is the stage manager, and leads Solo cello along with Bo. Ann leads the violins. The other
 // fields are ids.
@@ -38,9 +36,9 @@ pub data Visit {
 pub fn new_visit() -> Visit {
   (sam, sam_id) = invited("sam", :stage_manager)
   ((ann, ann_id), (bo, bo_id)) = (invited("ann"), invited("bo"))
-  violins = sam.send(Server.sections.add(details_of("Violins", :strings, [ann_id])))
+  violins = add_section(sam, "Violins", :strings, [ann_id])
   cello = sam.send(Server.sections.add(SectionDetails {
-    ..details_of("Solo cello", :soloists, [sam_id, bo_id]),
+    ..usual_section("Solo cello", :soloists, [sam_id, bo_id]),
     seating: Seating { seat: :chair, stands: :from_memory },
   }))
 
@@ -53,27 +51,17 @@ pub fn new_visit() -> Visit {
 
   fill_in(bo, concerto, cello, Needs { players: 1 })
   hall_id = sam.send(Server.halls.add(HallDetails { name: "Town Hall", chairs: 12, stands: 2 }))
-  leeds = sam.send(Server.programs.add(ProgramDetails { title: "Leeds", hall_id }, none))
-  for id in [overture, concerto] { sam.send(Server.running_order.add_piece(leeds, id)) }
-  york = program_of(sam, [symphony, encore], "York")
+  leeds = add_program(sam, [overture, concerto], "Leeds", hall_id: hall_id)
+  york = add_program(sam, [symphony, encore], "York")
   Visit { sam, ann, bo, violins, cello, overture, concerto, symphony, march, encore, leeds, york }
-}
-
-pub fn add_piece(manager: TestClient, title: Str) -> Text {
-  manager.send(Server.pieces.add(PieceDetails { title, composer: "Elgar" }))
 }
 
 // What a leader of Solo cello would be asked about.
 pub fn Visit.cello_blanks(self) -> List<Text> { @bo.send(Server.duties.blanks())[0].piece_ids }
 
-pub fn Visit.entry(self, piece_id: Str, section_id: Str) -> ShownEntry? {
-  lines = @ann.send(Server.entries.sheet(piece_id)).lines
-  lines.first_where(line => line.section_id == section_id)?.entry
-}
-
 // In the order of the table above.
 pub fn Visit.entries_of(self, section_id: Str) -> List<ShownEntry?> {
-  [@overture, @concerto, @symphony, @march, @encore].map(id => @entry(id, section_id))
+  [@overture, @concerto, @symphony, @march, @encore].map(id => saved_entry(@ann, id, section_id))
 }
 
 // A row of that table, as in "? 1 0 0 0".

@@ -14,7 +14,9 @@ import ./programs { ProgramDetails }
 import ./running_order
 import ./sections { SectionDetails }
 import ./testing/accounts { invited }
-import ./testing/requests { fill_in, program_of, saved_needs, section_with_id, titles_in }
+import ./testing/requests {
+  add_program, change_section, clear_entry, fill_in, section_with_id, titles_in, usual_section,
+}
 
 with scenarios
 
@@ -41,9 +43,8 @@ test "a section's dialog that was left open doesn't put back the leader either" 
     tab = it.sam.open_tab("/orchestra")
     tab.click("Edit Violas")
     tab.type("They sit on", "high stools")
-    was = section_with_id(it.sam, it.violas).details
-    replaced = SectionDetails { ..was, leader_ids: [di_id] }
-    _ = it.sam.send(Server.sections.update(it.violas, Edit.of(was, replaced)))
+    replaced = usual_section("Violas", :strings, [di_id])
+    change_section(it.sam, it.violas, _ => replaced)
     tab.click("Save")
     expect section_with_id(it.sam, it.violas).details == replaced
 
@@ -71,7 +72,7 @@ test "a piece's form doesn't undo a change that it hasn't shown" {
 test "a program's form doesn't undo a new heading, a new piece or a tick" {
   play(() => {
     it = new_company()
-    gala = program_of(it.sam, [it.overture])
+    gala = add_program(it.sam, [it.overture])
     was = it.sam.send(Server.programs.one(gala)).outline.details
     it.sam.send(Server.running_order.add_piece(gala, it.symphony))
     it.sam.send(Server.packing.set_loaded(gala, :stand, 3))
@@ -113,7 +114,7 @@ test "someone's second tab doesn't undo their new name" {
 test "a form doesn't bring back what has been removed" {
   play(() => {
     it = new_company()
-    gala = program_of(it.sam, [])
+    gala = add_program(it.sam, [])
     (section, piece) =
       (section_with_id(it.sam, it.horns), it.sam.send(Server.pieces.one(it.overture)))
     program = it.sam.send(Server.programs.one(gala)).outline
@@ -157,7 +158,7 @@ test "another section's entry holds up a removal, even if it says the same at th
     move_clock(-30s)
     it.bo.send(Server.entries.mark_tacet(it.overture, it.horns))
     piece = Seen.of(it.sam.send(Server.pieces.one(it.overture)))
-    it.bo.send(Server.entries.clear(it.overture, it.horns, Seen.of(some(Needs { players: 0 }))))
+    clear_entry(it.bo, it.overture, it.horns)
     it.ann.send(Server.entries.mark_tacet(it.overture, it.violas))
     expect it.sam.send(Server.pieces.remove(piece)) fails e and e.code == "changed_elsewhere"
   })
@@ -173,8 +174,7 @@ fn answer_with(it: Company, answers: Answers) {
       if answers[row][column] is some(players) {
         fill_in(leader, piece_id, section_id, Needs { players })
       } else {
-        seen = Seen.of(saved_needs(leader, piece_id, section_id))
-        leader.send(Server.entries.clear(piece_id, section_id, seen))
+        clear_entry(leader, piece_id, section_id)
       }
     }
   }

@@ -1,19 +1,19 @@
 // What a form shows of someone else's change, before it can save over that or clear it.
-import calls { Edit, Seen }
+import calls { Edit }
 import test_tabs { BrowserTab, css, wait }
-import time
 import server/scenarios { TestClient }
 import ../share/needs { InstrumentNeed, Needs }
 import ./backstage { Backstage, new_backstage }
-import ./entries
 import ./halls { HallDetails }
 import ./instruments
 import ./main { play }
-import ./pieces { PieceDetails }
 import ./programs { ProgramDetails }
 import ./sections { SectionDetails }
 import ./testing/accounts { invited }
-import ./testing/requests { fill_in, lending, playing, saved_needs, section_with_id }
+import ./testing/requests {
+  add_piece, add_program, change_hall, change_program, change_section, clear_entry, fill_in,
+  hall_with_id, instrument_called, lending, playing, saved_needs, section_with_id,
+}
 import ./testing/screens { pick }
 import ./tours
 
@@ -45,29 +45,12 @@ fn save_after_a_moment(tab: BrowserTab) {
   wait(1s)
 }
 
-fn clear_entry(it: Backstage, section_id: Str) {
-  seen = Seen.of(saved_needs(it.bo, it.march, section_id))
-  it.bo.send(Server.entries.clear(it.march, section_id, seen))
-}
-
-fn saved_hall(it: Backstage) -> HallDetails { it.di.send(Server.halls.list())[0].details }
-
-fn change_hall(it: Backstage, changed: fn(HallDetails) -> HallDetails) {
-  was = saved_hall(it)
-  _ = it.di.send(Server.halls.update(it.town_hall, Edit.of(was, changed(was))))
-}
-
-fn change_percussion(it: Backstage, changed: fn(SectionDetails) -> SectionDetails) {
-  was = section_with_id(it.di, it.percussion).details
-  _ = it.di.send(Server.sections.update(it.percussion, Edit.of(was, changed(was))))
-}
-
 test "an entry's form shows the other leader's Timpani before either choice" {
   set_time_limit(2m)
   play(() => {
     (it, is_dropping, choice) =
       (new_backstage(), each(false, true), each("Keep mine", "Use theirs"))
-    timpani = it.instrument("Timpani")
+    timpani = instrument_called(it.sam, "Timpani")
     if is_dropping {
       fill_in(it.bo, it.march, it.percussion, playing(1, timpani, 2))
     }
@@ -98,17 +81,17 @@ test "an entry's form shows the other leader's Timpani before either choice" {
 test "a hall's form shows the other stage manager's Timpani" {
   play(() => {
     it = new_backstage()
-    timpani = it.instrument("Timpani")
+    timpani = instrument_called(it.sam, "Timpani")
     tab = on_phone(it.sam, "/halls", "Edit Leeds Town Hall")
     pick(tab, "Large instruments", "Timpani")
     tab.type("How many: Timpani", "2")
-    change_hall(it, was => HallDetails { ..was, instruments: lending(timpani, 4) })
+    change_hall(it.di, it.town_hall, was => HallDetails { ..was, instruments: lending(timpani, 4) })
     save_after_a_moment(tab)
     expect shows(tab, "Timpani: 4")
 
     tab.click("Keep mine")
     save_after_a_moment(tab)
-    expect saved_hall(it).instruments == lending(timpani, 2)
+    expect hall_with_id(it.di, it.town_hall).details.instruments == lending(timpani, 2)
   })
 }
 
@@ -118,7 +101,11 @@ test "a section's form names a new leader, with their address, before it takes t
     tab = on_phone(it.sam, "/orchestra", "Edit Percussion")
     tab.click("Remove: bo (bo@example.com)")
     (_, cy_id) = invited("cy")
-    change_percussion(it, was => SectionDetails { ..was, leader_ids: was.leader_ids + [cy_id] })
+    change_section(it.di, it.percussion, was => SectionDetails {
+      ..was,
+      leader_ids: was.leader_ids + [cy_id],
+    })
+
     save_after_a_moment(tab)
     expect shows(tab, "Leaders: ann (ann@example.com), bo (bo@example.com), cy (cy@example.com)")
 
@@ -156,7 +143,7 @@ test "an entry's form says that it has been cleared, before it puts the players 
     it = new_backstage()
     tab = on_phone(it.ann, "/pieces/{it.march}", "Edit Violins")
     tab.type("Note for the crew", "Mutes")
-    clear_entry(it, it.violins)
+    clear_entry(it.bo, it.march, it.violins)
     save_after_a_moment(tab)
     expect shows(tab, "This entry has been cleared since you opened it.")
     expect saved_needs(it.bo, it.march, it.violins) is none
@@ -218,20 +205,19 @@ fn set_up(it: Backstage, form: Form) -> Text {
       "/pieces/{it.march}"
     }
     :hall => {
-      change_hall(it, was => HallDetails { ..was, instruments: ids.flat_map(id => lending(id, 1)) })
+      change_hall(it.di, it.town_hall, was => HallDetails {
+        ..was,
+        instruments: ids.flat_map(id => lending(id, 1)),
+      })
+
       "/halls"
     }
     :section | :instrument => "/orchestra"
     :program => {
       _ = it.sam.send(Server.halls.add(HallDetails { name: "Abbey Road" }))
-      date = time.Date.parse("2027-04-04")
-      details = ProgramDetails { title: "Prom", hall_id: it.town_hall, date }
-      "/programs/{it.sam.send(Server.programs.add(details, none))}"
+      "/programs/{add_program(it.sam, [], "Prom", "2027-04-04", it.town_hall)}"
     }
-    :piece => {
-      details = PieceDetails { title: "Venus", composer: "Holst", minutes: 9 }
-      "/pieces/{it.sam.send(Server.pieces.add(details))}"
-    }
+    :piece => "/pieces/{add_piece(it.sam, "Venus", minutes: 9)}"
     :tour => "/tours/{it.sam.send(Server.tours.add([it.york], "North"))}"
   }
 }
@@ -266,16 +252,18 @@ test "a program's form shows the other's venue, though a hall has hidden that fi
     tab = on_phone(it.sam, "/programs/{it.york}", "Edit this program")
     tab.type("Venue", "Guildhall")
     tab.type("Hall", "Leeds Town Hall")
-    was = it.di.send(Server.programs.one(it.york)).outline.details
-    moved = ProgramDetails { ..was, venue: "Minster" }
-    _ = it.di.send(Server.programs.update(it.york, Edit.of(was, moved)))
+    change_program(it.di, it.york, was => ProgramDetails { ..was, venue: "Minster" })
     save_after_a_moment(tab)
     expect tab.is_visible("Keep mine") and shows(tab, "Venue: Minster")
   })
 }
 
 fn with_timpani(it: Backstage, count: Int) -> Needs {
-  if count == 0 { Needs { players: 1 } } else { playing(1, it.instrument("Timpani"), count) }
+  if count == 0 {
+    Needs { players: 1 }
+  } else {
+    playing(1, instrument_called(it.sam, "Timpani"), count)
+  }
 }
 
 // The other leader saves twice, and may end where they began.

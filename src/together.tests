@@ -14,20 +14,20 @@ import ./pieces
 import ./running_order
 import ./sections { SectionDetails }
 import ./testing/accounts { invited, joined }
-import ./testing/requests { fill_in, program_of, saved_needs, section_with_id, titles_in }
+import ./testing/requests {
+  add_program, change_section, fill_in, saved_needs, section_with_id, titles_in,
+}
 
 with scenarios
-
-fn set_viola_leaders(it: Company, leader_ids: List<Text>) {
-  details = section_with_id(it.sam, it.violas).details
-  change = Edit.of(details, SectionDetails { ..details, leader_ids })
-  _ = it.sam.send(Server.sections.update(it.violas, change))
-}
 
 // Di leads the violas along with Ann.
 fn co_leader(it: Company) -> TestClient {
   (di, di_id) = invited("di")
-  set_viola_leaders(it, section_with_id(it.sam, it.violas).details.leader_ids + [di_id])
+  change_section(it.sam, it.violas, was => SectionDetails {
+    ..was,
+    leader_ids: was.leader_ids + [di_id],
+  })
+
   di
 }
 
@@ -144,7 +144,7 @@ test "a leader who is replaced while their form is open is told so" with test_ta
     tab = it.ann.open_tab("/pieces/{it.overture}")
     tab.click("Edit Violas")
     tab.type("Players", "1")
-    set_viola_leaders(it, [])
+    change_section(it.sam, it.violas, was => SectionDetails { ..was, leader_ids: [] })
     tab.click("Save")
     expect tab.is_visible("Only a leader of Violas can change its entries.")
     expect saved_needs(it.sam, it.overture, it.violas)?.players == 9
@@ -154,7 +154,7 @@ test "a leader who is replaced while their form is open is told so" with test_ta
 test "a piece is added once, whatever the network does" with test_tabs {
   play(() => {
     it = new_company()
-    gala = program_of(it.sam, [])
+    gala = add_program(it.sam, [])
     tab = it.sam.open_tab("/programs/{gala}")
     tab.type("Add a piece", "weber")
     tab.set_network(each(:lost_request(1), :lost_reply(1), :repeat(5s)))
@@ -179,7 +179,7 @@ test "a correction is saved once through crashes and disk faults" {
 test "a program's changeovers and ticks are the same after a restart" {
   play(() => {
     it = rehearsed_company()
-    gala = program_of(it.sam, [it.symphony, "", it.overture])
+    gala = add_program(it.sam, [it.symphony, "", it.overture])
     it.sam.send(Server.packing.set_loaded(gala, :stand, 11))
     before = it.sam.send(Server.cue_sheet.of_program(gala))
     kill()
@@ -192,7 +192,7 @@ test "a program's changeovers and ticks are the same after a restart" {
 test "a player who makes a stage manager's call is told why it's refused" {
   play(() => {
     it = new_company()
-    gala = program_of(it.sam, [])
+    gala = add_program(it.sam, [])
     expect joined("pat").send(Server.running_order.add_piece(gala, it.overture)) fails e
       and e.message == "You don't have permission to do that."
   })
@@ -204,9 +204,7 @@ test "a leader's form stays open when their section moves to another family" wit
     tab = it.cy.open_tab("/pieces/{it.overture}")
     tab.click("Fill in Percussion")
     tab.type("Players", "5")
-    was = section_with_id(it.sam, it.percussion).details
-    moved = SectionDetails { ..was, family: :keyboards }
-    _ = it.sam.send(Server.sections.update(it.percussion, Edit.of(was, moved)))
+    change_section(it.sam, it.percussion, was => SectionDetails { ..was, family: :keyboards })
     wait(5s)
     expect tab.is_visible("Save")
     tab.click("Save")

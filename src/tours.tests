@@ -8,6 +8,7 @@ import ./main { play }
 import ./packing
 import ./programs { ProgramDetails }
 import ./testing/accounts { invited }
+import ./testing/requests { change_hall, remove_instrument, remove_program, set_hall }
 import ./testing/screens { spreadsheet_of, totals_in, tour_of }
 
 with scenarios
@@ -15,10 +16,6 @@ with scenarios
 fn save_spring(it: Circuit) -> Text { it.sam.send(Server.tours.add([it.leeds, it.york], "Spring")) }
 
 fn concerts_on(it: Circuit, id: Str) -> List<Text> { it.bo.send(Server.tours.one(id)).program_ids }
-
-fn remove_program(it: Circuit, id: Str) {
-  it.sam.send(Server.programs.remove(Seen.of(it.sam.send(Server.programs.one(id)).outline)))
-}
 
 test "tours are listed by name, and no two share one" {
   play(() => {
@@ -41,7 +38,7 @@ test "a concert is in a tour once, and leaves all of its tours when it's removed
     it.sam.send(Server.tours.set_concert(autumn, it.york, true))
     expect concerts_on(it, autumn) == [it.york]
 
-    remove_program(it, it.york)
+    remove_program(it.sam, it.york)
     expect concerts_on(it, spring) == [it.leeds] and concerts_on(it, autumn).is_empty()
     expect it.sam.send(Server.tours.set_concert(spring, it.york, true)) fails e
       and e.message == "That program has been removed."
@@ -73,10 +70,10 @@ test "an instrument stays while a tour has it ticked" {
     it = new_circuit()
     (spring, harp) = (save_spring(it), it.sam.send(Server.instruments.add("Harp")))
     it.sam.send(Server.packing.set_loaded_on_tour(spring, :instrument(harp), 1))
-    expect it.remove_instrument(harp) fails e
+    expect remove_instrument(it.sam, harp) fails e
       and e.message == "Harp is on the truck for “Spring”. Untick it there first."
     it.sam.send(Server.packing.set_loaded_on_tour(spring, :instrument(harp), 0))
-    it.remove_instrument(harp)
+    remove_instrument(it.sam, harp)
     expect it.sam.send(Server.packing.set_loaded_on_tour(spring, :instrument(harp), 1)) fails e
       and e.kind is :not_found
   })
@@ -120,11 +117,11 @@ test "a saved tour's ticks are its own, and outlast its halls, its concerts and 
       expect it.sam.send(Server.packing.of_program(id)).lines.all(line => line.loaded == 0)
     }
 
-    it.set_hall(it.york, none)
+    set_hall(it.sam, it.york, none)
     expect becomes_true(5s, () => totals_in(tab).starts_with("Chairs 18 12"))
     expect tab.texts(css(".loaded .badge")) == ["4 more to load"]
 
-    remove_program(it, it.york)
+    remove_program(it.sam, it.york)
     if each(false, true) {
       kill()
       start([])
@@ -192,7 +189,7 @@ test "on a phone, a concert's heading takes four lines at most, and the totals s
     with test_tabs {
   play(() => {
     it = new_circuit()
-    it.change_hall(it.town_hall, was => HallDetails { ..was, name: "Leeds Town Hall" })
+    change_hall(it.sam, it.town_hall, was => HallDetails { ..was, name: "Leeds Town Hall" })
     nights = [it.town_hall, it.abbey].map(hall_id => {
       it.sam.send(Server.programs.add(ProgramDetails { title: "Spring tour", hall_id }, it.leeds))
     })

@@ -8,6 +8,10 @@ import ./halls { HallDetails }
 import ./main { play }
 import ./programs { ProgramDetails }
 import ./testing/accounts { invited }
+import ./testing/requests {
+  add_program, change_hall, clear_entry, hall_with_id, remove_hall, set_hall,
+}
+import ./testing/screens { tour_of }
 
 with scenarios
 
@@ -32,16 +36,14 @@ test "a hall takes the place of a typed venue, until it's taken away" with test_
 test "a hall's new name is its concerts' venue everywhere" with test_tabs {
   play(() => {
     it = new_circuit()
-    again = it.sam.send(
-      Server.programs.add(ProgramDetails { title: "York", hall_id: it.town_hall }, none)
-    )
-    it.clear_horns(it.overture)
-    it.change_hall(it.abbey, was => HallDetails { ..was, name: "Minster" })
+    again = add_program(it.sam, [], "York", hall_id: it.town_hall)
+    clear_entry(it.bo, it.overture, it.horns)
+    change_hall(it.sam, it.abbey, was => HallDetails { ..was, name: "Minster" })
     (york, other) = ("York (No date yet · Minster)", "York (No date yet · Town Hall)")
 
     tab = it.sam.open_tab("/programs/{it.york}")
     expect tab.is_visible("No date yet · Minster")
-    tab.visit("/tour?concerts={it.york},{again}")
+    tab.visit(tour_of([it.york, again]))
     expect tab.has_text(css(".multi-select"), york) and tab.texts(css("thead th")).has(york)
     expect tab.has_text(css(".alert"), "{other} has no pieces yet.")
     tab.visit("/")
@@ -60,21 +62,21 @@ test "a hall stays while a program has it" with test_tabs {
     tab.click("Remove")
     expect tab.screen().contains("Abbey can't be removed while it's the hall for “York”.")
 
-    it.set_hall(it.york, it.town_hall)
-    expect it.remove_hall(it.town_hall) fails e
+    set_hall(it.sam, it.york, it.town_hall)
+    expect remove_hall(it.sam, it.town_hall) fails e
       and e.message == "Town Hall can't be removed while it's the hall for “Leeds” and “York”."
-    it.remove_hall(it.abbey)
-    expect it.set_hall(it.york, it.abbey) fails e and e.message == "That hall has been removed."
-    expect it.sam.send(
-      Server.programs.add(ProgramDetails { title: "Hull", hall_id: it.abbey }, none)
-    ) fails e and e.message == "That hall has been removed."
+    remove_hall(it.sam, it.abbey)
+    expect set_hall(it.sam, it.york, it.abbey) fails e
+      and e.message == "That hall has been removed."
+    expect add_program(it.sam, [], "Hull", hall_id: it.abbey) fails e
+      and e.message == "That hall has been removed."
   })
 }
 
 test "a hall that's booked and removed at once is either booked or removed" {
   play(() => {
     (it, (di, _)) = (new_circuit(), invited("di", :stage_manager))
-    barn = it.hall(di.send(Server.halls.add(HallDetails { name: "Barn" })))
+    barn = hall_with_id(it.bo, di.send(Server.halls.add(HallDetails { name: "Barn" })))
     was = di.send(Server.programs.one(it.york)).outline.details
     change = Edit.of(was, ProgramDetails { ..was, hall_id: barn.id })
     simulate(only: [], () => {
