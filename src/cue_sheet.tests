@@ -1,8 +1,8 @@
 import test_tabs { BrowserTab, css }
 import server/scenarios { becomes_true }
 import ../share/needs { Needs }
-import ./company { new_company, rehearsed_company }
 import ./main { play }
+import ./testing/orchestras { new_company, rehearsed_company }
 import ./testing/requests { add_program, clear_entry, fill_in }
 
 with scenarios, test_tabs

@@ -1,7 +1,7 @@
 import test_tabs { css }
 import server/scenarios
-import ./company { new_company, rehearsed_company }
 import ./main { play }
+import ./testing/orchestras { new_company, rehearsed_company }
 import ./testing/requests { add_program }
 
 with scenarios, test_tabs

@@ -1,44 +1,24 @@
 // Dates are booked before their programs are chosen, so a concert may have no pieces yet.
 import calls
 import test_tabs { BrowserTab, css }
-import server/scenarios { TestClient, becomes_true }
-import ../share/needs { Needs }
+import server/scenarios { becomes_true }
 import ./entries
 import ./main { play }
 import ./programs
 import ./running_order
 import ./sections
-import ./testing/accounts { invited }
-import ./testing/requests {
-  add_piece, add_program, add_section, fill_in, remove_program, remove_section,
-}
+import ./testing/orchestras { Backstage, new_backstage }
+import ./testing/requests { add_piece, add_program, remove_program, remove_section }
 import ./testing/screens { list_of, spreadsheet_of, tour_of }
 
 with scenarios, test_tabs
 
-// Sam is the stage manager, and leads both sections. The other fields are ids.
-data Booking {
-  sam: TestClient,
-  violins: Text,
-  horns: Text,
-  overture: Text,
-  symphony: Text,
-  leeds: Text,
-  york: Text,
-}
-
-// Overture takes 12 chairs and 7 stands. Symphony takes 14 and 7 so far, since its horns are blank.
-// Leeds plays Overture, and York has no pieces.
-fn booking() -> Booking {
-  (sam, sam_id) = invited("sam", :stage_manager)
-  violins = add_section(sam, "Violins", :strings, [sam_id])
-  horns = add_section(sam, "Horns", :brass, [sam_id])
-  (overture, symphony) = (add_piece(sam, "Overture"), add_piece(sam, "Symphony"))
-  fill_in(sam, overture, violins, Needs { players: 10 })
-  fill_in(sam, overture, horns, Needs { players: 2 })
-  fill_in(sam, symphony, violins, Needs { players: 14 })
-  (leeds, york) = (add_program(sam, [overture], "Leeds"), add_program(sam, [], "York"))
-  Booking { sam, violins, horns, overture, symphony, leeds, york }
+// Also gives the id of Bath, which has no pieces. York's Overture takes 6 chairs and 3 stands.
+// March takes 8 and 4 so far, since its percussion is blank.
+fn with_empty_concert() -> (Backstage, Text) {
+  it = new_backstage()
+  bath = add_program(it.sam, [], "Bath")
+  (it, bath)
 }
 
 // Each line's count to pack, and then its count in each column.
@@ -46,92 +26,92 @@ fn table_in(tab: BrowserTab) -> Text { tab.texts(css(".to-pack, .needed")).join(
 
 fn warnings_in(tab: BrowserTab) -> List<Text> { tab.texts(css(".alert.warning")) }
 
-const york_is_empty = "York has no pieces yet, so these counts may grow."
+const bath_is_empty = "Bath has no pieces yet, so these counts may grow."
 
 test "a tour is unfinished while one of its concerts has no pieces" {
   play(() => {
-    it = booking()
-    tab = it.sam.open_tab(tour_of([it.leeds, it.york]))
-    expect tab.texts(css(".stats .figure")) == ["12+", "7+", "?"]
-    expect tab.texts(css("thead th"))[2..] == ["Leeds", "York"]
-    expect table_in(tab) == "12+ 12 ? 7+ 7 ?"
-    expect warnings_in(tab) == [york_is_empty]
+    (it, bath) = with_empty_concert()
+    tab = it.sam.open_tab(tour_of([it.york, bath]))
+    expect tab.texts(css(".stats .figure")) == ["6+", "3+", "?"]
+    expect tab.texts(css("thead th"))[2..] == ["York", "Bath"]
+    expect table_in(tab) == "6+ 6 ? 3+ 3 ?"
+    expect warnings_in(tab) == [bath_is_empty]
     expect spreadsheet_of(tab)
-      == ["Item,Pack at least", "Chairs,12", "Stands,7", "York has no pieces yet,"]
+      == ["Item,Pack at least", "Chairs,6", "Stands,3", "Bath has no pieces yet,"]
   })
 }
 
 test "a concert's own figures are unknown until it has a piece, and an intermission isn't one" {
   play(() => {
-    it = booking()
-    if each(false, true) { it.sam.send(Server.running_order.add_intermission(it.york)) }
-    tab = it.sam.open_tab(list_of(it.york))
+    (it, bath) = with_empty_concert()
+    if each(false, true) { it.sam.send(Server.running_order.add_intermission(bath)) }
+    tab = it.sam.open_tab(list_of(bath))
     expect tab.texts(css(".stats .figure")) == ["?", "?", "?", "0 min"]
-    expect warnings_in(tab) == [york_is_empty]
-    expect spreadsheet_of(tab) == ["Item,Pack at least", "York has no pieces yet,"]
-    tab.visit(tour_of([it.leeds, it.york]))
-    expect table_in(tab) == "12+ 12 ? 7+ 7 ?" and warnings_in(tab) == [york_is_empty]
+    expect warnings_in(tab) == [bath_is_empty]
+    expect spreadsheet_of(tab) == ["Item,Pack at least", "Bath has no pieces yet,"]
+    tab.visit(tour_of([it.york, bath]))
+    expect table_in(tab) == "6+ 6 ? 3+ 3 ?" and warnings_in(tab) == [bath_is_empty]
 
-    it.sam.send(Server.running_order.add_piece(it.york, it.overture))
-    expect becomes_true(5s, () => table_in(tab) == "12 12 12 7 7 7")
+    it.sam.send(Server.running_order.add_piece(bath, it.overture))
+    expect becomes_true(5s, () => table_in(tab) == "6 6 6 3 3 3")
     expect warnings_in(tab).is_empty()
   })
 }
 
 test "a tour's warning names both a concert with no pieces and a blank section" {
   play(() => {
-    it = booking()
-    hull = add_program(it.sam, [it.symphony], "Hull")
-    tab = it.sam.open_tab(tour_of([it.leeds, it.york, hull]))
-    expect table_in(tab) == "14+ 12 ? 14+ 7+ 7 ? 7+"
+    (it, bath) = with_empty_concert()
+    derby = add_program(it.sam, [it.march], "Derby")
+    tab = it.sam.open_tab(tour_of([it.york, bath, derby]))
+    expect table_in(tab) == "8+ 6 ? 8+ 4+ 3 ? 4+"
     expect warnings_in(tab)
-      == ["York has no pieces yet. Still waiting for Horns, so these counts may grow."]
-    expect spreadsheet_of(tab)[3..] == ["York has no pieces yet,", "Still waiting for Horns,"]
+      == ["Bath has no pieces yet. Still waiting for Percussion, so these counts may grow."]
+    expect spreadsheet_of(tab)[3..] == ["Bath has no pieces yet,", "Still waiting for Percussion,"]
 
-    tab.visit(tour_of([it.leeds, hull]))
-    expect warnings_in(tab) == ["Still waiting for Horns, so these counts may grow."]
+    tab.visit(tour_of([it.york, derby]))
+    expect warnings_in(tab) == ["Still waiting for Percussion, so these counts may grow."]
   })
 }
 
 test "a concert in which every section is tacet is finished" {
   play(() => {
-    it = booking()
+    (it, bath) = with_empty_concert()
     silence = add_piece(it.sam, "Silence")
-    for section in [it.violins, it.horns] {
-      it.sam.send(Server.entries.mark_tacet(silence, section))
+    for section in [it.violins, it.percussion] {
+      it.ann.send(Server.entries.mark_tacet(silence, section))
     }
 
-    it.sam.send(Server.running_order.add_piece(it.york, silence))
-    tab = it.sam.open_tab(tour_of([it.leeds, it.york]))
-    expect table_in(tab) == "12 12 – 7 7 –" and warnings_in(tab).is_empty()
+    it.sam.send(Server.running_order.add_piece(bath, silence))
+    tab = it.sam.open_tab(tour_of([it.york, bath]))
+    expect table_in(tab) == "6 6 – 3 3 –" and warnings_in(tab).is_empty()
   })
 }
 
 test "what's on the truck stays listed when a concert's last piece is taken out" {
   play(() => {
-    it = booking()
-    tab = it.sam.open_tab(list_of(it.leeds))
+    it = new_backstage()
+    tab = it.sam.open_tab(list_of(it.york))
     tab.click("Loaded: Chairs")
-    slot_id = it.sam.send(Server.programs.one(it.leeds)).outline.slot_ids[0]
-    it.sam.send(Server.running_order.remove(it.leeds, slot_id))
+    slot_id = it.sam.send(Server.programs.one(it.york)).outline.slot_ids[0]
+    it.sam.send(Server.running_order.remove(it.york, slot_id))
     expect becomes_true(5s, () => tab.texts(css(".item")) == ["Chairs"])
-    expect table_in(tab) == "?" and tab.texts(css(".loaded .badge")) == ["12 loaded"]
-    expect warnings_in(tab) == ["Leeds has no pieces yet, so these counts may grow."]
+    expect table_in(tab) == "?" and tab.texts(css(".loaded .badge")) == ["6 loaded"]
+    expect warnings_in(tab) == ["York has no pieces yet, so these counts may grow."]
   })
 }
 
 test "a tour doesn't wait for a concert that has been removed" {
   play(() => {
-    it = booking()
-    remove_program(it.sam, it.york)
-    tab = it.sam.open_tab(tour_of([it.leeds, it.york]))
-    expect table_in(tab) == "12 12 7 7" and warnings_in(tab).is_empty()
+    (it, bath) = with_empty_concert()
+    remove_program(it.sam, bath)
+    tab = it.sam.open_tab(tour_of([it.york, bath]))
+    expect table_in(tab) == "6 6 3 3" and warnings_in(tab).is_empty()
   })
 }
 
 test "a tour with no concerts has nothing to pack, and no warning" {
   play(() => {
-    tab = booking().sam.open_tab("/tour")
+    tab = with_empty_concert().0.sam.open_tab("/tour")
     expect tab.texts(css(".stats .figure")) == ["0", "0", "0"] and warnings_in(tab).is_empty()
     expect spreadsheet_of(tab) == ["Item,Pack"]
   })
@@ -139,9 +119,9 @@ test "a tour with no concerts has nothing to pack, and no warning" {
 
 test "a spreadsheet doesn't run a concert's title as a formula" {
   play(() => {
-    it = booking()
-    tab = it.sam.open_tab(tour_of([it.york, add_program(it.sam, [], "=1+1", "2027-04-01")]))
-    expect spreadsheet_of(tab)[1].contains("'=1+1 and York have no pieces yet")
+    (it, bath) = with_empty_concert()
+    tab = it.sam.open_tab(tour_of([bath, add_program(it.sam, [], "=1+1", "2027-04-01")]))
+    expect spreadsheet_of(tab)[1].contains("'=1+1 and Bath have no pieces yet")
   })
 }
 
@@ -149,14 +129,14 @@ test "a spreadsheet doesn't run a concert's title as a formula" {
 test "whichever concerts are chosen, a tour gives just the reasons that it isn't final" {
   set_time_limit(3m)
   play(() => {
-    (it, has_sections) = (booking(), each(true, false))
-    hull = add_program(it.sam, ["", it.symphony], "Hull")
-    return_visit = add_program(it.sam, ["", ""], "Leeds", "2027-04-01")
+    ((it, bath), has_sections) = (with_empty_concert(), each(true, false))
+    derby = add_program(it.sam, ["", it.march], "Derby")
+    return_visit = add_program(it.sam, ["", ""], "York", "2027-04-01")
     if not has_sections {
       for section in it.sam.send(Server.sections.list()) { remove_section(it.sam, section.id) }
     }
 
-    concerts = [it.leeds, it.york, hull, return_visit]
+    concerts = [it.york, bath, derby, return_visit]
     tab = it.sam.open_tab("/")
     for choice in 0..16 {
       var chosen = List<Text>()
@@ -165,14 +145,14 @@ test "whichever concerts are chosen, a tour gives just the reasons that it isn't
       }
 
       tab.visit(tour_of(chosen))
-      return_heading = if chosen.has(it.leeds) { "Leeds (Apr 1, 2027)" } else { "Leeds" }
+      return_heading = if chosen.has(it.york) { "York (Apr 1, 2027)" } else { "York" }
       reasons: [(Text, Bool)] = [
         (return_heading, chosen.has(return_visit)),
-        ("York", chosen.has(it.york)),
-        ("no pieces yet", chosen.has(return_visit) or chosen.has(it.york)),
-        ("Horns", has_sections and chosen.has(hull)),
+        ("Bath", chosen.has(bath)),
+        ("no pieces yet", chosen.has(return_visit) or chosen.has(bath)),
+        ("Percussion", has_sections and chosen.has(derby)),
         ("sections to be set up", not has_sections),
-        ("Hull", false),
+        ("Derby", false),
         ("Violins", false),
       ]
 

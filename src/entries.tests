@@ -1,8 +1,8 @@
 import server/scenarios { anonymous }
-import ./company { new_company, rehearsed_company }
 import ./main { play }
 import ./pieces
 import ./testing/accounts { joined, signed_in }
+import ./testing/orchestras { new_company, rehearsed_company }
 import ./testing/requests {
   fill_in, playing, remove_instrument, remove_piece, remove_section, saved_needs,
 }

@@ -2,9 +2,9 @@
 import test_tabs { BrowserTab, css, role }
 import server/scenarios
 import ../share/needs { Needs }
-import ./company { new_company, rehearsed_company }
 import ./main { play }
 import ./testing/accounts { joined }
+import ./testing/orchestras { new_company, rehearsed_company }
 import ./testing/requests { fill_in, saved_needs }
 
 with scenarios, test_tabs

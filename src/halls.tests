@@ -1,10 +1,10 @@
 import tasks
 import test_tabs { css, role }
 import server/scenarios
-import ./circuit { new_circuit }
 import ./instruments
 import ./main { play }
 import ./testing/accounts { invited }
+import ./testing/orchestras { new_circuit }
 import ./testing/requests { change_hall, hall_with_id, lending, remove_hall, remove_instrument }
 
 with scenarios

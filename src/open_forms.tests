@@ -3,11 +3,11 @@ import calls { Edit }
 import test_tabs { BrowserTab, wait }
 import server/scenarios
 import ../share/needs { Needs, Seating }
-import ./company { Company, new_company }
 import ./instruments
 import ./main { play }
 import ./pieces { PieceDetails }
 import ./sections { SectionDetails }
+import ./testing/orchestras { Company, new_company }
 import ./testing/requests { add_section, change_piece, change_section, fill_in }
 
 table Form    | button: Str                      | field: Str {

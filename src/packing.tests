@@ -2,11 +2,11 @@ import calls { Edit }
 import test_tabs { css, role, wait }
 import server/scenarios { becomes_true }
 import ../share/needs { Needs, Seating }
-import ./company { rehearsed_company }
 import ./instruments
 import ./main { play }
 import ./sections { SectionDetails }
 import ./testing/accounts { signed_in }
+import ./testing/orchestras { rehearsed_company }
 import ./testing/requests {
   add_piece, add_program, add_section, change_section, clear_entry, fill_in, remove_instrument,
 }

@@ -7,8 +7,8 @@ import ../share/needs { Needs }
 import ./duties { Blanks }
 import ./entries
 import ./main { play }
-import ./soloist { new_visit }
 import ./testing/accounts { joined, signed_in }
+import ./testing/orchestras { new_visit }
 import ./testing/requests { fill_in, remove_section }
 
 with scenarios

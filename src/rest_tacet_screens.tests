@@ -7,8 +7,8 @@ import ./account
 import ./duties
 import ./main { play }
 import ./sections { SectionDetails }
-import ./soloist { Visit, new_visit }
 import ./testing/accounts { invited }
+import ./testing/orchestras { Visit, new_visit }
 import ./testing/requests {
   add_piece, change_section, clear_entry, fill_in, remove_piece, saved_entry, saved_needs,
 }

@@ -1,10 +1,10 @@
 import calls { Seen }
 import test_tabs { css, role, wait }
 import server/scenarios
-import ./company { new_company, rehearsed_company }
 import ./main { play }
 import ./pieces
 import ./programs
+import ./testing/orchestras { new_company, rehearsed_company }
 import ./testing/requests { add_piece, add_program, titles_in }
 
 test "a stage manager adds pieces, reorders them, and takes one out" with scenarios, test_tabs {

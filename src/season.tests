@@ -3,7 +3,6 @@
 import calls
 import server/scenarios { TestClient, kill, start }
 import ../share/needs { InstrumentNeed, Needs, Seating }
-import ./company { Company, new_company }
 import ./cue_sheet { StageChange }
 import ./duties
 import ./entries
@@ -19,6 +18,7 @@ import ./season_model {
 }
 import ./sections { SectionDetails }
 import ./staging { Item }
+import ./testing/orchestras { Company, new_company }
 import ./testing/requests {
   add_program, change_hall, change_section, clear_entry, fill_in, remove_section, section_with_id,
   set_hall,
@@ -47,8 +47,8 @@ type Step =
 
 type Steps = List<Step> where it.size <= 18
 
-// The server's side of a season.
-data Tour { company: Company, program_ids: List<Text>, hall_ids: List<Text>, saved_id: Text }
+// The server's side of a season, with the ids that stand for the model's names.
+data RealSeason { company: Company, program_ids: List<Text>, hall_ids: List<Text>, tour_id: Text }
 
 // It begins partly filled in, since a few generated steps would seldom get two pieces on one bill.
 test "the server agrees with a plain model of a season" (
@@ -64,117 +64,117 @@ test "the server agrees with a plain model of a season" (
     program_ids = Night.all.map(night => add_program(company.sam, [], night.name))
     hall_ids =
       Venue.all.map(venue => company.sam.send(Server.halls.add(HallDetails { name: venue.name })))
-    saved_id = company.sam.send(Server.tours.add(program_ids, "Both nights"))
-    tour = Tour { company, program_ids, hall_ids, saved_id }
+    tour_id = company.sam.send(Server.tours.add(program_ids, "Both nights"))
+    real = RealSeason { company, program_ids, hall_ids, tour_id }
     var season = Season {
       seatings: Map.of(Desk.all, desk => {
-        (desk, section_with_id(tour.company.sam, tour.section(desk)).details.seating)
+        (desk, section_with_id(real.company.sam, real.section(desk)).details.seating)
       }),
     }
 
     for i, given in requests {
       if given is some(request) {
-        take_step(tour, edit season, :fill(Work.all[i / 3], Desk.all[i % 3], request))
+        take_step(real, edit season, :fill(Work.all[i / 3], Desk.all[i % 3], request))
       }
     }
 
     for venue in Venue.all {
-      take_step(tour, edit season, :lend(venue, stocks[Int(venue)]))
+      take_step(real, edit season, :lend(venue, stocks[Int(venue)]))
     }
 
     for night in Night.all {
-      take_step(tour, edit season, :book(night, bookings[Int(night)]))
-      for work in orders[Int(night)] { take_step(tour, edit season, :append(night, work)) }
+      take_step(real, edit season, :book(night, bookings[Int(night)]))
+      for work in orders[Int(night)] { take_step(real, edit season, :append(night, work)) }
     }
 
-    compare(tour, season)
+    compare(real, season)
     for step in steps {
-      take_step(tour, edit season, step)
-      compare(tour, season)
+      take_step(real, edit season, step)
+      compare(real, season)
     }
   })
 }
 
 // ## Taking a step on both sides
 
-fn take_step(tour: Tour, edit season: Season, step: Step) {
-  sam = tour.company.sam
+fn take_step(real: RealSeason, edit season: Season, step: Step) {
+  sam = real.company.sam
   match step {
     :fill(work, desk, request) => if season.seatings.has(desk) {
       fill_in(
-        tour.leader(desk),
-        tour.piece(work),
-        tour.section(desk),
-        tour.needs(request.as_saved()),
+        real.leader(desk),
+        real.piece(work),
+        real.section(desk),
+        real.needs(request.as_saved()),
       )
       season.write(work, desk, request.as_saved())
     }
     :tacet(work, desk) => {
-      marking = Server.entries.mark_tacet(tour.piece(work), tour.section(desk))
+      marking = Server.entries.mark_tacet(real.piece(work), real.section(desk))
       is_blank = season.seatings.has(desk) and not season.entries.has((work, desk))
-      expect (tour.leader(desk).post_call(marking).status() == 200) == is_blank
+      expect (real.leader(desk).post_call(marking).status() == 200) == is_blank
       if is_blank { season.write(work, desk, season_model.tacet) }
     }
     :rest_tacet(desk) => if season.seatings.has(desk) {
-      piece_ids = tour.leader(desk).send(Server.duties.blanks())[0].piece_ids
+      piece_ids = real.leader(desk).send(Server.duties.blanks())[0].piece_ids
       expect piece_ids.size == Work.all.count(work => not season.entries.has((work, desk)))
-      tour.leader(desk).send(Server.entries.mark_rest_tacet(tour.section(desk), piece_ids))
+      real.leader(desk).send(Server.entries.mark_rest_tacet(real.section(desk), piece_ids))
       season.mark_rest_tacet(desk)
     }
     :clear(work, desk) => if season.seatings.has(desk) {
-      clear_entry(tour.leader(desk), tour.piece(work), tour.section(desk))
+      clear_entry(real.leader(desk), real.piece(work), real.section(desk))
       _ = season.entries.swap_remove((work, desk))
     }
     :reseat(desk, seating) => if season.seatings.has(desk) {
-      change_section(sam, tour.section(desk), was => SectionDetails { ..was, seating })
+      change_section(sam, real.section(desk), was => SectionDetails { ..was, seating })
       season.seatings[desk] = seating
     }
     :disband(desk) => if season.seatings.swap_remove(desk) is not none {
-      remove_section(sam, tour.section(desk))
+      remove_section(sam, real.section(desk))
     }
     :append(night, work) => {
       if work is some(piece) {
-        sam.send(Server.running_order.add_piece(tour.program(night), tour.piece(piece)))
+        sam.send(Server.running_order.add_piece(real.program(night), real.piece(piece)))
       } else {
-        sam.send(Server.running_order.add_intermission(tour.program(night)))
+        sam.send(Server.running_order.add_intermission(real.program(night)))
       }
 
       season.concerts[Int(night)].order.push(work)
     }
-    :move(night, from, to) => if tour.slot_ids(night).get(from) is some(id) and from != to {
-      sam.send(Server.running_order.move(tour.program(night), id, tour.slot_ids(night).get(to)))
+    :move(night, from, to) => if real.slot_ids(night).get(from) is some(id) and from != to {
+      sam.send(Server.running_order.move(real.program(night), id, real.slot_ids(night).get(to)))
       edit order = season.concerts[Int(night)].order
       moving = order.remove(from)
       order.insert(min(if to > from { to - 1 } else { to }, order.size), moving)
     }
-    :take_out(night, at) => if tour.slot_ids(night).get(at) is some(id) {
-      sam.send(Server.running_order.remove(tour.program(night), id))
+    :take_out(night, at) => if real.slot_ids(night).get(at) is some(id) {
+      sam.send(Server.running_order.remove(real.program(night), id))
       _ = season.concerts[Int(night)].order.remove(at)
     }
     :tick(night, thing, count) => {
-      sam.send(Server.packing.set_loaded(tour.program(night), tour.item(thing), count))
+      sam.send(Server.packing.set_loaded(real.program(night), real.item(thing), count))
       season.concerts[Int(night)].ticks[thing] = count
     }
     :lend(venue, counts) => {
-      change_hall(sam, tour.hall_ids[Int(venue)], _ => tour.hall(venue, counts))
+      change_hall(sam, real.hall_ids[Int(venue)], _ => real.hall(venue, counts))
       for i, thing in Thing.all { season.stock[(venue, thing)] = counts[i] }
     }
     :book(night, venue) => {
-      set_hall(sam, tour.program(night), venue.map(it => tour.hall_ids[Int(it)]))
+      set_hall(sam, real.program(night), venue.map(it => real.hall_ids[Int(it)]))
       season.concerts[Int(night)].hall = venue
     }
     :mark(night, thing, is_marked) => {
-      marking = Server.halls.set_marked(tour.program(night), tour.item(thing), is_marked)
+      marking = Server.halls.set_marked(real.program(night), real.item(thing), is_marked)
       is_allowed = not is_marked or season.concerts[Int(night)].hall is not none
       expect (sam.post_call(marking).status() == 200) == is_allowed
       if is_allowed { season.concerts[Int(night)].marks[thing] = is_marked }
     }
     :put_on_tour(night, is_on_tour) => {
-      sam.send(Server.tours.set_concert(tour.saved_id, tour.program(night), is_on_tour))
+      sam.send(Server.tours.set_concert(real.tour_id, real.program(night), is_on_tour))
       season.concerts[Int(night)].is_on_saved_tour = is_on_tour
     }
     :tick_tour(thing, count) => {
-      sam.send(Server.packing.set_loaded_on_tour(tour.saved_id, tour.item(thing), count))
+      sam.send(Server.packing.set_loaded_on_tour(real.tour_id, real.item(thing), count))
       season.tour_ticks[thing] = count
     }
     :restart => {
@@ -184,21 +184,21 @@ fn take_step(tour: Tour, edit season: Season, step: Step) {
   }
 }
 
-fn Tour.program(self, night: Night) -> Text { @program_ids[Int(night)] }
+fn RealSeason.program(self, night: Night) -> Text { @program_ids[Int(night)] }
 
-fn Tour.slot_ids(self, night: Night) -> List<Text> {
+fn RealSeason.slot_ids(self, night: Night) -> List<Text> {
   @company.sam.send(Server.programs.one(@program(night))).outline.slot_ids
 }
 
-fn Tour.piece(self, work: Work) -> Text {
+fn RealSeason.piece(self, work: Work) -> Text {
   [@company.nocturne, @company.symphony, @company.overture][Int(work)]
 }
 
-fn Tour.section(self, desk: Desk) -> Text {
+fn RealSeason.section(self, desk: Desk) -> Text {
   [@company.horns, @company.percussion, @company.violas][Int(desk)]
 }
 
-fn Tour.leader(self, desk: Desk) -> TestClient {
+fn RealSeason.leader(self, desk: Desk) -> TestClient {
   match desk {
     :horns => copy @company.bo
     :percussion => copy @company.cy
@@ -206,7 +206,7 @@ fn Tour.leader(self, desk: Desk) -> TestClient {
   }
 }
 
-fn Tour.item(self, thing: Thing) -> Item {
+fn RealSeason.item(self, thing: Thing) -> Item {
   match thing {
     :chair => :seat(:chair)
     :stool => :seat(:stool)
@@ -217,7 +217,7 @@ fn Tour.item(self, thing: Thing) -> Item {
   }
 }
 
-fn Tour.needs(self, request: Request) -> Needs {
+fn RealSeason.needs(self, request: Request) -> Needs {
   var instruments = List<InstrumentNeed>()
   for (instrument_id, count) in [
     (@company.timpani, request.timpani),
@@ -230,7 +230,7 @@ fn Tour.needs(self, request: Request) -> Needs {
 }
 
 // The counts are in the order of Thing.
-fn Tour.hall(self, venue: Venue, counts: [Stock; 6]) -> HallDetails {
+fn RealSeason.hall(self, venue: Venue, counts: [Stock; 6]) -> HallDetails {
   HallDetails {
     name: venue.name,
     chairs: counts[0],
@@ -246,29 +246,29 @@ fn Tour.hall(self, venue: Venue, counts: [Stock; 6]) -> HallDetails {
 
 // ## Comparing what each screen is sent
 
-fn compare(tour: Tour, season: Season) {
-  compare_repertoire(tour, season)
+fn compare(real: RealSeason, season: Season) {
+  compare_repertoire(real, season)
   for night in Night.all {
-    (id, concert) = (tour.program(night), season.concerts[Int(night)])
+    (id, concert) = (real.program(night), season.concerts[Int(night)])
     works = once_each(concert.works())
     columns = works.map(work => (Text(work.title), Concert { order: [some(work)] }))
-    list = tour.company.ann.send(Server.packing.of_program(id))
+    list = real.company.ann.send(Server.packing.of_program(id))
     compare_packing(season, list, columns, concert.ticks)
     compare_readiness(season, list, [night])
     compare_borrowing(season, list, [concert], :at_a_concert)
-    compare_cues(tour, season, night)
-    listed = tour.company.ann.send(Server.programs.one(id))
+    compare_cues(real, season, night)
+    listed = real.company.ann.send(Server.programs.one(id))
     expect listed.slots.map(slot => slot.piece?.id)
-      == concert.order.map(work => work.map(it => tour.piece(it)))
+      == concert.order.map(work => work.map(it => real.piece(it)))
     expect listed.outline.billing.venue == (concert.hall?.name else "")
     expect listed.blank_count == works.sum(work => season.waiting_for([work]).size)
   }
 
   // A link to a tour may name a concert twice, or one that has gone.
   both =
-    tour.company.ann.send(Server.packing.of_tour(tour.program_ids + tour.program_ids + ["gone"]))
+    real.company.ann.send(Server.packing.of_tour(real.program_ids + real.program_ids + ["gone"]))
   compare_tour(season, both, Night.all, Map())
-  saved = tour.company.ann.send(Server.packing.of_saved_tour(tour.saved_id))
+  saved = real.company.ann.send(Server.packing.of_saved_tour(real.tour_id))
   nights = Night.all.filter(night => season.concerts[Int(night)].is_on_saved_tour)
   compare_tour(season, saved, nights, season.tour_ticks)
 }
@@ -280,29 +280,29 @@ fn compare_tour(season: Season, list: PackingList, nights: [Night], ticks: Map<T
   compare_borrowing(season, list, columns.map(column => column.1), :on_tour)
 }
 
-fn compare_repertoire(tour: Tour, season: Season) {
-  listed = tour.company.sam.send(Server.pieces.list())
+fn compare_repertoire(real: RealSeason, season: Season) {
+  listed = real.company.sam.send(Server.pieces.list())
   expect listed.map(piece => (piece.id, piece.players, piece.blank_count)) == Work.all.map(
-    work => (tour.piece(work), season.players(work), Int(season.waiting_for([work]).size))
+    work => (real.piece(work), season.players(work), Int(season.waiting_for([work]).size))
   )
   expect listed.map(piece => piece.is_finished) == Work.all.map(work => season.is_finished([work]))
 
   for desk in Desk.all {
     works = Work.all.filter(_ => season.seatings.has(desk))
     blanks = works.filter(work => not season.entries.has((work, desk)))
-    expect tour.leader(desk).send(Server.duties.blank_count()) == blanks.size
-    mine = tour.leader(desk).send(Server.duties.mine())
-    expect mine.map(duty => duty.piece_id) == works.map(work => tour.piece(work))
-    for i, work in works { compare_line(tour, season, mine[i].line, work, desk) }
+    expect real.leader(desk).send(Server.duties.blank_count()) == blanks.size
+    mine = real.leader(desk).send(Server.duties.mine())
+    expect mine.map(duty => duty.piece_id) == works.map(work => real.piece(work))
+    for i, work in works { compare_line(real, season, mine[i].line, work, desk) }
   }
 }
 
-fn compare_line(tour: Tour, season: Season, line: Line, work: Work, desk: Desk) {
+fn compare_line(real: RealSeason, season: Season, line: Line, work: Work, desk: Desk) {
   written = season.entries.get((work, desk))
   expect line.section == desk.title
   expect line.entry?.author == written.map(_ => Text(desk.leader))
-  expect line.entry?.answer.needs == written.map(it => tour.needs(it.now))
-  expect line.entry?.previous?.needs == written?.before.map(it => tour.needs(it))
+  expect line.entry?.answer.needs == written.map(it => real.needs(it.now))
+  expect line.entry?.previous?.needs == written?.before.map(it => real.needs(it))
   expect line.entry.map(it => texts(it.answer.loads))
     == written.map(it => in_words(thing => season.asked(desk, it.now, thing)))
 }
@@ -366,9 +366,9 @@ fn title_of(subject: Subject) -> Text {
   }
 }
 
-fn compare_cues(tour: Tour, season: Season, night: Night) {
+fn compare_cues(real: RealSeason, season: Season, night: Night) {
   concert = season.concerts[Int(night)]
-  sheet = tour.company.ann.send(Server.cue_sheet.of_program(tour.program(night)))
+  sheet = real.company.ann.send(Server.cue_sheet.of_program(real.program(night)))
   expect sheet.cues.size == concert.works().size
 
   var position = 0, playing: Work? = none, is_interval = false
@@ -377,7 +377,7 @@ fn compare_cues(tour: Tour, season: Season, night: Night) {
       cue = sheet.cues[position]
       expect cue.piece.details.title == work.title and cue.follows_intermission == is_interval
       expect texts(cue.on_stage) == in_words(thing => season.on_stage(work, thing))
-      for i, desk in season.desks() { compare_line(tour, season, cue.lines[i], work, desk) }
+      for i, desk in season.desks() { compare_line(real, season, cue.lines[i], work, desk) }
       compare_change(season, cue.change, playing, work)
       position += 1
       playing = work

@@ -1,11 +1,11 @@
 // Pickers on a poor signal.
 import test_tabs { BrowserTab, css, role, wait }
 import server/scenarios
-import ./backstage { Backstage, new_backstage }
 import ./entries
 import ./halls
 import ./instruments
 import ./main { play }
+import ./testing/orchestras { Backstage, new_backstage }
 import ./testing/requests { instrument_called, playing, saved_needs }
 import ./testing/screens { list_of, pick }
 

@@ -1,13 +1,13 @@
 import tasks
 import test_tabs { css, role, wait }
 import server/scenarios { becomes_true, kill, start }
-import ./circuit { Circuit, new_circuit }
 import ./halls { HallDetails }
 import ./instruments
 import ./main { play }
 import ./packing
 import ./programs { ProgramDetails }
 import ./testing/accounts { invited }
+import ./testing/orchestras { Circuit, new_circuit }
 import ./testing/requests { change_hall, remove_instrument, remove_program, set_hall }
 import ./testing/screens { spreadsheet_of, totals_in, tour_of }
 
