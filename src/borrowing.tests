@@ -164,17 +164,3 @@ test "a phone shows each line's totals and its tick without scrolling sideways" 
     }
   })
 }
-
-test "the printed page has the same figures, and just the marks that are on" {
-  play(() => {
-    it = new_circuit()
-    it.sam.send(Server.halls.set_marked(it.leeds, :instrument(it.piano), true))
-    tab = it.sam.open_tab(list_of(it.leeds))
-    tab.resize(720, 1000)
-    tab.set_printing(true)
-    expect tab.bounding_boxes(css(".to-pack, .needed")).all(box => box.x + box.width <= 720)
-    expect totals_in(tab) == "Chairs 18 18 0 Benches 1 0 1 Stands 12 5 7 Piano 1 0 1"
-    expect tab.texts(css(".item, .mark"))
-      == ["Chairs", "Benches", "Stands", "Piano", "Bring our own"]
-  })
-}

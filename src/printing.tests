@@ -1,4 +1,4 @@
-// Wide tables on upright A4.
+// What fits on paper, which is always upright A4.
 import calls
 import test_tabs { BrowserTab, css }
 import time
@@ -10,7 +10,7 @@ import ./main { play }
 import ./packing
 import ./programs { ProgramDetails }
 import ./sections { SectionDetails }
-import ./testing/orchestras { new_backstage }
+import ./testing/orchestras { new_backstage, new_circuit }
 import ./testing/requests { add_piece, add_program, change_section, fill_in }
 import ./testing/screens { list_of, totals_in, tour_of }
 import ./tours
@@ -26,8 +26,8 @@ fn print(tab: BrowserTab) {
 }
 
 fn check_is_on_paper(tab: BrowserTab) {
-  expect tab.bounding_boxes(css("th, td"))
-    .all(box => { box.x >= 0 and box.x + box.width <= F64(paper_width) })
+  boxes = tab.bounding_boxes(css("th, td, .to-pack, .needed"))
+  expect boxes.all(box => box.x >= 0 and box.x + box.width <= F64(paper_width))
   expect not tab.overflows_horizontally(css("html, th, td"))
 
   // Type of 8 points is nearly 11 pixels, and its line is more than 12.
@@ -84,6 +84,35 @@ test "a short list is still printed as one table" {
     expect tab.texts(css("th"))
       == ["Item", "Need", "From hall", "Bring", "On the truck", "Symphony"]
     expect totals_in(tab) == "Chairs 16 12 4 Stands 8 0 8"
+  })
+}
+
+test "the printed page has the same figures, and just the marks that are on" {
+  play(() => {
+    it = new_circuit()
+    it.sam.send(Server.halls.set_marked(it.leeds, :instrument(it.piano), true))
+    tab = it.sam.open_tab(list_of(it.leeds))
+    print(tab)
+    check_is_on_paper(tab)
+    expect totals_in(tab) == "Chairs 18 18 0 Benches 1 0 1 Stands 12 5 7 Piano 1 0 1"
+    expect tab.texts(css(".item, .mark"))
+      == ["Chairs", "Benches", "Stands", "Piano", "Bring our own"]
+  })
+}
+
+test "a printed tour has room for a dozen concerts" {
+  play(() => {
+    it = new_circuit()
+    nights = List.filled_by(12, i => {
+      it.sam.send(
+        Server.programs.add(ProgramDetails { title: "Birmingham {i}", hall_id: it.abbey }, it.york)
+      )
+    })
+
+    tab = it.sam.open_tab("/tours/{it.sam.send(Server.tours.add(nights, "Spring"))}")
+    print(tab)
+    check_is_on_paper(tab)
+    expect tab.bounding_boxes(css(".needed")).size == 24
   })
 }
 

@@ -204,20 +204,3 @@ test "on a phone, a concert's heading takes four lines at most, and the totals s
     expect boxes.size >= 8 and boxes.all(box => box.x >= 0 and box.x + box.width <= 390)
   })
 }
-
-test "a printed tour has room for a dozen concerts" with test_tabs {
-  play(() => {
-    it = new_circuit()
-    nights = List.filled_by(12, i => {
-      it.sam.send(
-        Server.programs.add(ProgramDetails { title: "Birmingham {i}", hall_id: it.abbey }, it.york)
-      )
-    })
-
-    tab = it.sam.open_tab("/tours/{it.sam.send(Server.tours.add(nights, "Spring"))}")
-    tab.resize(720, 1000)
-    tab.set_printing(true)
-    boxes = tab.bounding_boxes(css(".needed"))
-    expect boxes.size == 24 and boxes.all(box => box.x + box.width <= 720)
-  })
-}
