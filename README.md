@@ -51,9 +51,9 @@ Particular changes:
 A section with no players asks for nothing. Only a stage manager sets someone else's name.
 
 ## What's only tested
-- The rest of each reply: the names, wording and order of its lines, each section's own chairs and stands, the number of players, the corrections, where the intermissions fall, a leader's own list, the lists of halls and tours, a concert's venue outside a packing list, and that a hall or a mark adds no line. src/season.tests compares most of those with a plain model over generated seasons, and test/full_season.py runs 300 pieces and a tour of 200 halls through the built server.
+- The rest of each reply: the names, wording and order of its lines, each section's own chairs and stands, the number of players, the corrections, where the intermissions fall, a leader's own list, the lists of halls and tours, a concert's venue outside a packing list, and that a hall or a mark adds no line. src/scenes/season.tests compares most of those with a plain model over generated seasons, and test/full_season.py runs 300 pieces and a tour of 200 halls through the built server.
 - Everything on the page, including its own totals, that blanks and concerts with no pieces are marked wherever they affect a figure, that the warning and the spreadsheet give the right reasons, that the printed page and the spreadsheet have the screen's figures, that a tick records Bring, that a line fits across a phone, how headings and a hall's loans wrap there, that a form sends all that was entered in it, and that "Mark the rest tacet" asks first and sends just the blanks that it counted.
-- That a list says it's out of date, and gives no spreadsheet, until it has caught up with a change. That a form shows someone else's change before it saves over it or clears it. That a picker offers nothing until it has its list, and that a slow reply changes nothing that's typed. These scenes use the orchestra in src/backstage.tests, and go through each change, field and picker that there is today.
+- That a list says it's out of date, and gives no spreadsheet, until it has caught up with a change. That a form shows someone else's change before it saves over it or clears it. That a picker offers nothing until it has its list, and that a slow reply changes nothing that's typed. These scenes use the orchestra in src/testing/orchestras.tests, and go through each change, field and picker that there is today.
 - That every column of a packing list or the Sections tab is on upright A4. That's tested in Chromium's print layout, which isn't split into sheets.
 - That a stage manager's valid changes are accepted, that a refusal names what's in the way, and that no two sections, instruments, pieces, halls or tours share a name.
 - That a first invitation gives the role on the form. That a second is accepted or refused as it should be, whatever the address's capitals, and sends a new link, takes the new name and reports the role that's kept.
@@ -62,7 +62,7 @@ A section with no players asks for nothing. Only a stage manager sets someone el
 - That visitors see nothing, who may manage accounts, and that no reply to a player or a leader depends on someone's email address. No table is private, since the whole orchestra may read every row. Addresses are kept with the accounts.
 
 ## Reading the code
-Start with src/staging.stet for the arithmetic, src/rows.stet and src/state.stet for the data and its rules, and src/access.stet for who may do what. The other files in src/ export what the screens in site/src/ call, and both sides use share/. src/proofs/ has only the steps of proofs. src/company.tests is the small orchestra that most tests play with.
+Start with src/staging.stet for the arithmetic, src/rows.stet and src/state.stet for the data and its rules, and src/access.stet for who may do what. The other files in src/ export what the screens in site/src/ call, and both sides use share/. src/proofs/ has only the steps of proofs. src/testing/ has the orchestras and helpers that the tests share.
 
 The page uses Stet's look, data table, sortable list, dialogs, tabs, menus, toasts, tooltips and comboboxes. It leaves out:
 - The table's editable grid, since an entry has a list of instruments and is saved as a whole.

@@ -2,16 +2,16 @@
 import calls { Edit }
 import test_tabs { css, role }
 import server/scenarios
-import ../share/needs { Needs }
-import ./account
-import ./instruments
-import ./main { play }
-import ./pieces { PieceDetails }
-import ./sections
-import ./testing/accounts { invited, signed_in }
-import ./testing/orchestras { new_company, rehearsed_company }
-import ./testing/requests { add_piece, add_program, fill_in, section_with_id, usual_section }
-import ./testing/screens { list_of, tour_of }
+import ../../share/needs { Needs }
+import ../account
+import ../instruments
+import ../main { play }
+import ../pieces { PieceDetails }
+import ../sections
+import ../testing/accounts { invited, signed_in }
+import ../testing/orchestras { new_company, rehearsed_company }
+import ../testing/requests { add_piece, add_program, fill_in, section_with_id, usual_section }
+import ../testing/screens { list_of, tour_of }
 
 with scenarios, test_tabs
 

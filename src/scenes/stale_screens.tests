@@ -2,19 +2,19 @@
 import calls { Edit, Seen }
 import test_tabs { css }
 import server/scenarios { move_clock }
-import ../share/needs { Needs, Seating }
-import ./account
-import ./entries
-import ./instruments { ListedInstrument }
-import ./main { play }
-import ./packing
-import ./pieces { PieceDetails }
-import ./programs { ProgramDetails }
-import ./running_order
-import ./sections { SectionDetails }
-import ./testing/accounts { invited }
-import ./testing/orchestras { Company, new_company, rehearsed_company }
-import ./testing/requests {
+import ../../share/needs { Needs, Seating }
+import ../account
+import ../entries
+import ../instruments { ListedInstrument }
+import ../main { play }
+import ../packing
+import ../pieces { PieceDetails }
+import ../programs { ProgramDetails }
+import ../running_order
+import ../sections { SectionDetails }
+import ../testing/accounts { invited }
+import ../testing/orchestras { Company, new_company, rehearsed_company }
+import ../testing/requests {
   add_program, change_section, clear_entry, fill_in, section_with_id, titles_in, usual_section,
 }
 

@@ -1,13 +1,13 @@
 // Pickers on a poor signal.
 import test_tabs { BrowserTab, css, role, wait }
 import server/scenarios
-import ./entries
-import ./halls
-import ./instruments
-import ./main { play }
-import ./testing/orchestras { Backstage, new_backstage }
-import ./testing/requests { instrument_called, playing, saved_needs }
-import ./testing/screens { list_of, pick }
+import ../entries
+import ../halls
+import ../instruments
+import ../main { play }
+import ../testing/orchestras { Backstage, new_backstage }
+import ../testing/requests { instrument_called, playing, saved_needs }
+import ../testing/screens { list_of, pick }
 
 with scenarios, test_tabs
 

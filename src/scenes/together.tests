@@ -4,17 +4,17 @@ import calls { Edit, Seen }
 import tasks
 import test_tabs { css, role, wait }
 import server/scenarios { TestClient, kill, start }
-import ../share/needs { Needs }
-import ./cue_sheet
-import ./entries
-import ./main { play }
-import ./packing
-import ./pieces
-import ./running_order
-import ./sections { SectionDetails }
-import ./testing/accounts { invited, joined }
-import ./testing/orchestras { Company, new_company, rehearsed_company }
-import ./testing/requests {
+import ../../share/needs { Needs }
+import ../cue_sheet
+import ../entries
+import ../main { play }
+import ../packing
+import ../pieces
+import ../running_order
+import ../sections { SectionDetails }
+import ../testing/accounts { invited, joined }
+import ../testing/orchestras { Company, new_company, rehearsed_company }
+import ../testing/requests {
   add_program, change_section, fill_in, saved_needs, section_with_id, titles_in,
 }
 

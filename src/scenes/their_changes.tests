@@ -2,20 +2,20 @@
 import calls { Edit }
 import test_tabs { BrowserTab, css, wait }
 import server/scenarios { TestClient }
-import ../share/needs { InstrumentNeed, Needs }
-import ./halls { HallDetails }
-import ./instruments
-import ./main { play }
-import ./programs { ProgramDetails }
-import ./sections { SectionDetails }
-import ./testing/accounts { invited }
-import ./testing/orchestras { Backstage, new_backstage }
-import ./testing/requests {
+import ../../share/needs { InstrumentNeed, Needs }
+import ../halls { HallDetails }
+import ../instruments
+import ../main { play }
+import ../programs { ProgramDetails }
+import ../sections { SectionDetails }
+import ../testing/accounts { invited }
+import ../testing/orchestras { Backstage, new_backstage }
+import ../testing/requests {
   add_piece, add_program, change_hall, change_program, change_section, clear_entry, fill_in,
   hall_with_id, instrument_called, lending, playing, saved_needs, section_with_id,
 }
-import ./testing/screens { pick }
-import ./tours
+import ../testing/screens { pick }
+import ../tours
 
 with scenarios, test_tabs
 

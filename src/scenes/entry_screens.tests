@@ -1,11 +1,11 @@
 // Leaders at work on a piece's screen.
 import test_tabs { BrowserTab, css, role }
 import server/scenarios
-import ../share/needs { Needs }
-import ./main { play }
-import ./testing/accounts { joined }
-import ./testing/orchestras { new_company, rehearsed_company }
-import ./testing/requests { fill_in, saved_needs }
+import ../../share/needs { Needs }
+import ../main { play }
+import ../testing/accounts { joined }
+import ../testing/orchestras { new_company, rehearsed_company }
+import ../testing/requests { fill_in, saved_needs }
 
 with scenarios, test_tabs
 

@@ -1,12 +1,12 @@
 // Marking an item "Bring our own".
 import test_tabs { css }
 import server/scenarios
-import ./halls
-import ./instruments
-import ./main { play }
-import ./testing/orchestras { new_circuit }
-import ./testing/requests { clear_entry, remove_instrument, set_hall }
-import ./testing/screens { list_of, totals_in, tour_of }
+import ../halls
+import ../instruments
+import ../main { play }
+import ../testing/orchestras { new_circuit }
+import ../testing/requests { clear_entry, remove_instrument, set_hall }
+import ../testing/screens { list_of, totals_in, tour_of }
 
 with scenarios, test_tabs
 

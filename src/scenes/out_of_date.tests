@@ -1,12 +1,12 @@
 // A list that's behind a change which has been made on its own screen.
 import test_tabs { BrowserTab, css, wait }
 import server/scenarios
-import ./halls
-import ./main { play }
-import ./running_order
-import ./testing/orchestras { Backstage, new_backstage }
-import ./testing/screens { list_of, pick, spreadsheet_of, totals_in, tour_of }
-import ./tours
+import ../halls
+import ../main { play }
+import ../running_order
+import ../testing/orchestras { Backstage, new_backstage }
+import ../testing/screens { list_of, pick, spreadsheet_of, totals_in, tour_of }
+import ../tours
 
 with scenarios, test_tabs
 

@@ -1,5 +1,5 @@
 // A plain model of a season, written from SPEC.md and NOTES.md. It calls none of the server's code.
-import ../share/needs { Seating }
+import ../../share/needs { Seating }
 
 // In the order that each is listed.
 pub table Desk | title: Str   | leader: Str {

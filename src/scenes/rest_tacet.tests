@@ -3,13 +3,13 @@ import calls { Edit }
 import tasks
 import test_tabs { wait }
 import server/scenarios { anonymous, kill, start }
-import ../share/needs { Needs }
-import ./duties { Blanks }
-import ./entries
-import ./main { play }
-import ./testing/accounts { joined, signed_in }
-import ./testing/orchestras { new_visit }
-import ./testing/requests { fill_in, remove_section }
+import ../../share/needs { Needs }
+import ../duties { Blanks }
+import ../entries
+import ../main { play }
+import ../testing/accounts { joined, signed_in }
+import ../testing/orchestras { new_visit }
+import ../testing/requests { fill_in, remove_section }
 
 with scenarios
 

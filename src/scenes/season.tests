@@ -2,28 +2,28 @@
 // as well: the wording and order of each list, the players, the corrections and the intermissions.
 import calls
 import server/scenarios { TestClient, kill, start }
-import ../share/needs { InstrumentNeed, Needs, Seating }
-import ./cue_sheet { StageChange }
-import ./duties
-import ./entries
-import ./halls { HallDetails, InstrumentLoan }
-import ./lineup { Line, Load }
-import ./main { play }
-import ./packing { Borrowing, FromHall, PackingList, Subject }
-import ./pieces
-import ./programs
-import ./running_order
+import ../../share/needs { InstrumentNeed, Needs, Seating }
+import ../cue_sheet { StageChange }
+import ../duties
+import ../entries
+import ../halls { HallDetails, InstrumentLoan }
+import ../lineup { Line, Load }
+import ../main { play }
+import ../packing { Borrowing, FromHall, PackingList, Subject }
+import ../pieces
+import ../programs
+import ../running_order
 import ./season_model {
   Concert, Desk, Few, Request, Season, Stock, Thing, Venue, Work, in_words, once_each,
 }
-import ./sections { SectionDetails }
-import ./staging { Item }
-import ./testing/orchestras { Company, new_company }
-import ./testing/requests {
+import ../sections { SectionDetails }
+import ../staging { Item }
+import ../testing/orchestras { Company, new_company }
+import ../testing/requests {
   add_program, change_hall, change_section, clear_entry, fill_in, remove_section, section_with_id,
   set_hall,
 }
-import ./tours
+import ../tours
 
 type Night = first | second
 

@@ -2,18 +2,18 @@
 import calls { Edit }
 import test_tabs { css, wait }
 import server/scenarios { becomes_true }
-import ../share/needs { Needs }
-import ./halls { HallDetails }
-import ./instruments
-import ./main { play }
-import ./packing
-import ./programs { ProgramDetails }
-import ./running_order
-import ./testing/accounts { invited }
-import ./testing/orchestras { new_circuit }
-import ./testing/requests { add_program, change_hall, clear_entry, fill_in }
-import ./testing/screens { list_of, spreadsheet_of, totals_in, tour_of }
-import ./tours
+import ../../share/needs { Needs }
+import ../halls { HallDetails }
+import ../instruments
+import ../main { play }
+import ../packing
+import ../programs { ProgramDetails }
+import ../running_order
+import ../testing/accounts { invited }
+import ../testing/orchestras { new_circuit }
+import ../testing/requests { add_program, change_hall, clear_entry, fill_in }
+import ../testing/screens { list_of, spreadsheet_of, totals_in, tour_of }
+import ../tours
 
 with scenarios, test_tabs
 

@@ -2,14 +2,14 @@
 import tasks
 import test_tabs { BrowserTab, wait }
 import server/scenarios { anonymous, becomes_true, checkpoint }
-import ../share/roles { Role }
-import ./account
-import ./main { play }
-import ./people
-import ./reset
-import ./sections
-import ./testing/accounts { invited, mailed_code, person_at, signed_in }
-import ./testing/requests { add_section }
+import ../../share/roles { Role }
+import ../account
+import ../main { play }
+import ../people
+import ../reset
+import ../sections
+import ../testing/accounts { invited, mailed_code, person_at, signed_in }
+import ../testing/requests { add_section }
 
 with scenarios, test_tabs
 

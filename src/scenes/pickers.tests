@@ -1,10 +1,10 @@
 // The fields in which someone types a name, and then picks it from a list.
 import test_tabs { css, role, wait }
 import server/scenarios
-import ./entries
-import ./main { play }
-import ./testing/orchestras { new_company }
-import ./testing/requests { playing, saved_needs, section_with_id }
+import ../entries
+import ../main { play }
+import ../testing/orchestras { new_company }
+import ../testing/requests { playing, saved_needs, section_with_id }
 
 with scenarios, test_tabs
 

@@ -2,17 +2,17 @@
 import calls { Edit }
 import test_tabs { BrowserTab, css, role, wait }
 import server/scenarios { TestClient, kill, start }
-import ../share/needs { Needs }
-import ./account
-import ./duties
-import ./main { play }
-import ./sections { SectionDetails }
-import ./testing/accounts { invited }
-import ./testing/orchestras { Visit, new_visit }
-import ./testing/requests {
+import ../../share/needs { Needs }
+import ../account
+import ../duties
+import ../main { play }
+import ../sections { SectionDetails }
+import ../testing/accounts { invited }
+import ../testing/orchestras { Visit, new_visit }
+import ../testing/requests {
   add_piece, change_section, clear_entry, fill_in, remove_piece, saved_entry, saved_needs,
 }
-import ./testing/screens { list_of, totals_in }
+import ../testing/screens { list_of, totals_in }
 
 with scenarios, test_tabs
 

@@ -3,15 +3,15 @@ import calls { Edit, Seen }
 import tasks
 import test_tabs { css }
 import server/scenarios
-import ./halls { HallDetails }
-import ./main { play }
-import ./programs { ProgramDetails }
-import ./testing/accounts { invited }
-import ./testing/orchestras { new_circuit }
-import ./testing/requests {
+import ../halls { HallDetails }
+import ../main { play }
+import ../programs { ProgramDetails }
+import ../testing/accounts { invited }
+import ../testing/orchestras { new_circuit }
+import ../testing/requests {
   add_program, change_hall, clear_entry, hall_with_id, remove_hall, set_hall,
 }
-import ./testing/screens { tour_of }
+import ../testing/screens { tour_of }
 
 with scenarios
 

@@ -3,17 +3,17 @@ import calls
 import test_tabs { BrowserTab, css }
 import time
 import server/scenarios
-import ../share/needs { InstrumentNeed, Needs }
-import ./halls
-import ./instruments
-import ./main { play }
-import ./packing
-import ./programs { ProgramDetails }
-import ./sections { SectionDetails }
-import ./testing/orchestras { new_backstage, new_circuit }
-import ./testing/requests { add_piece, add_program, change_section, fill_in }
-import ./testing/screens { list_of, totals_in, tour_of }
-import ./tours
+import ../../share/needs { InstrumentNeed, Needs }
+import ../halls
+import ../instruments
+import ../main { play }
+import ../packing
+import ../programs { ProgramDetails }
+import ../sections { SectionDetails }
+import ../testing/orchestras { new_backstage, new_circuit }
+import ../testing/requests { add_piece, add_program, change_section, fill_in }
+import ../testing/screens { list_of, totals_in, tour_of }
+import ../tours
 
 with scenarios, test_tabs
 

@@ -2,13 +2,13 @@
 import calls { Edit }
 import test_tabs { BrowserTab, wait }
 import server/scenarios
-import ../share/needs { Needs, Seating }
-import ./instruments
-import ./main { play }
-import ./pieces { PieceDetails }
-import ./sections { SectionDetails }
-import ./testing/orchestras { Company, new_company }
-import ./testing/requests { add_section, change_piece, change_section, fill_in }
+import ../../share/needs { Needs, Seating }
+import ../instruments
+import ../main { play }
+import ../pieces { PieceDetails }
+import ../sections { SectionDetails }
+import ../testing/orchestras { Company, new_company }
+import ../testing/requests { add_section, change_piece, change_section, fill_in }
 
 table Form    | button: Str                      | field: Str {
   piece_entry | "Fill in Percussion"             | "Note for the crew"

@@ -2,14 +2,14 @@
 import calls
 import test_tabs { BrowserTab, css }
 import server/scenarios { becomes_true }
-import ./entries
-import ./main { play }
-import ./programs
-import ./running_order
-import ./sections
-import ./testing/orchestras { Backstage, new_backstage }
-import ./testing/requests { add_piece, add_program, remove_program, remove_section }
-import ./testing/screens { list_of, spreadsheet_of, tour_of }
+import ../entries
+import ../main { play }
+import ../programs
+import ../running_order
+import ../sections
+import ../testing/orchestras { Backstage, new_backstage }
+import ../testing/requests { add_piece, add_program, remove_program, remove_section }
+import ../testing/screens { list_of, spreadsheet_of, tour_of }
 
 with scenarios, test_tabs
 
