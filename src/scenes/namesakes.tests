@@ -9,9 +9,10 @@ import ../main { play }
 import ../pieces { PieceDetails }
 import ../sections
 import ../testing/accounts { invited, signed_in }
-import ../testing/orchestras { new_company, rehearsed_company }
+import ../testing/orchestras { new_backstage, new_company, rehearsed_company }
 import ../testing/requests { add_piece, add_program, fill_in, section_with_id, usual_section }
 import ../testing/screens { list_of, tour_of }
+import ../tours
 
 with scenarios, test_tabs
 
@@ -89,6 +90,60 @@ test "no two columns have the same heading, whichever pieces and concerts share 
       headings = tab.texts(css("thead th"))
       expect headings.size > 3 and Set.of(headings).size == headings.size
     }
+  })
+}
+
+test "a tour or an instrument isn't renamed to another's name, and its dialog stays as typed" {
+  play(() => {
+    it = new_backstage()
+    tour_ids = ["North", "South"].map(name => it.sam.send(Server.tours.add([it.york], name)))
+    (address, button, heading, typed, refusal) = each(
+      (
+        Text("/tours/{tour_ids[0]}"),
+        "Edit this tour",
+        "Rename tour",
+        "south",
+        "There's already a tour called South.",
+      ),
+      (
+        Text("/orchestra"),
+        "Edit Harp",
+        "Rename instrument",
+        "tuba",
+        "Tuba is already on the list.",
+      ),
+    )
+    tab = it.sam.open_tab(address)
+    tab.click(button)
+    tab.type("Name", typed)
+    tab.click("Save")
+    expect tab.texts(css("dialog h2")) == [heading] and tab.has_text(css("dialog"), refusal)
+    expect tab.value("Name") == typed
+  })
+}
+
+test "a tour may be renamed to a longer name than an instrument" {
+  play(() => {
+    it = new_backstage()
+    north = it.sam.send(Server.tours.add([it.york], "North"))
+    (address, button, limit) =
+      each((Text("/tours/{north}"), "Edit this tour", 120), (Text("/orchestra"), "Edit Harp", 60))
+    tab = it.sam.open_tab(address)
+    tab.click(button)
+    tab.type("Name", "H".repeat(limit + 1))
+    tab.click("Save")
+    expect tab.is_visible("Enter a name of up to {limit} characters.")
+    tab.type("Name", "H".repeat(limit))
+    tab.click("Save")
+    expect tab.is_visible("H".repeat(limit)) and not tab.is_visible("Save")
+  })
+}
+
+test "No. 5 and No.5 are two pieces" {
+  play(() => {
+    admin = signed_in("admin")
+    for title in ["No. 5", "No.5"] { _ = add_piece(admin, title) }
+    expect admin.send(Server.pieces.list()).size == 2
   })
 }
 

@@ -9,6 +9,7 @@ import ../instruments
 import ../main { play }
 import ../packing
 import ../programs { ProgramDetails }
+import ../running_order
 import ../sections { SectionDetails }
 import ../testing/orchestras { new_backstage, new_circuit }
 import ../testing/requests { add_piece, add_program, change_section, fill_in }
@@ -84,6 +85,29 @@ test "a short list is still printed as one table" {
     expect tab.texts(css("th"))
       == ["Item", "Need", "From hall", "Bring", "On the truck", "Symphony"]
     expect totals_in(tab) == "Chairs 16 12 4 Stands 8 0 8"
+  })
+}
+
+test "a fifth piece goes in a second table beside a hall's totals, but not on the Sections tab" {
+  play(() => {
+    it = new_backstage()
+    for id in [it.march] + ["Waltz", "Polka", "Galop"].map(title => add_piece(it.sam, title)) {
+      it.sam.send(Server.running_order.add_piece(it.leeds, id))
+    }
+
+    tab = it.sam.open_tab(list_of(it.leeds))
+    expect tab.texts(css("table")).size == 1
+    print(tab)
+    check_is_on_paper(tab)
+    expect tab.texts(css("thead tr"))
+      == ["Item Need From hall Bring On the truck Symphony March Waltz Polka", "Item Galop"]
+    expect tab.texts(css("tbody tr"))
+      == ["Chairs 16+ 12 4+ 16 8+ ? ?", "Stands 8+ 0 8+ 8 4+ ? ?", "Chairs ?", "Stands ?"]
+
+    tab.visit("/programs/{it.leeds}?show=sections")
+    print(tab)
+    check_is_on_paper(tab)
+    expect tab.texts(css("thead tr")) == ["Section Symphony March Waltz Polka Galop"]
   })
 }
 

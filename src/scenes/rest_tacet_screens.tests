@@ -8,7 +8,7 @@ import ../duties
 import ../main { play }
 import ../sections { SectionDetails }
 import ../testing/accounts { invited }
-import ../testing/orchestras { Visit, new_visit }
+import ../testing/orchestras { Visit, new_backstage, new_visit }
 import ../testing/requests {
   add_piece, change_section, clear_entry, fill_in, remove_piece, saved_entry, saved_needs,
 }
@@ -152,6 +152,22 @@ test "a yes is only for the blanks that were asked about" {
     expect it.cello_blanks() == [it.concerto, waltz]
     tab.click(cello_button)
     expect tab.is_visible("Mark Solo cello tacet in 2 pieces?")
+  })
+}
+
+test "a blank that's filled in and cleared while the question is open is marked" {
+  play(() => {
+    it = new_backstage()
+    waltz = add_piece(it.sam, "Waltz")
+    tab = ask(it.ann, "Percussion", "Mark Percussion tacet in 2 pieces?")
+    fill_in(it.bo, it.march, it.percussion, Needs { players: 2 })
+    wait(each(0s, 5s))
+    clear_entry(it.bo, it.march, it.percussion)
+    wait(each(0s, 5s))
+    tab.click("Mark tacet")
+    for piece_id in [it.march, waltz] {
+      expect saved_needs(it.bo, piece_id, it.percussion) == Needs { players: 0 }
+    }
   })
 }
 

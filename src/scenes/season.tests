@@ -13,9 +13,6 @@ import ../packing { Borrowing, FromHall, PackingList, Subject }
 import ../pieces
 import ../programs
 import ../running_order
-import ./season_model {
-  Concert, Desk, Few, Request, Season, Stock, Thing, Venue, Work, in_words, once_each,
-}
 import ../sections { SectionDetails }
 import ../staging { Item }
 import ../testing/orchestras { Company, new_company }
@@ -24,6 +21,9 @@ import ../testing/requests {
   set_hall,
 }
 import ../tours
+import ./season_model {
+  Concert, Desk, Few, Request, Season, Stock, Thing, Venue, Work, in_words, once_each,
+}
 
 type Night = first | second
 
