@@ -1,18 +1,18 @@
 // The few figures that head a packing list, and a warning if they aren't final.
 import ../../src/lineup { Load }
 import ../../src/packing { PackingList }
+import ./catching_up { list_status }
 import ./packing_table { why_unfinished }
 import ./wording
 
-// `is_behind` says that the list hasn't caught up with a change. `children` are any further
-// figures.
-pub view PackingSummary(list: PackingList, is_behind: Bool, children: view()) {
+// `children` are any further figures.
+pub view PackingSummary(list: PackingList, status: list_status, children: view()) {
   live loads = list.lines.map(line => line.load).filter(load => load.count > 0)
   live seats = @loads.filter(load => load.item is :seat(_))
   live stands = @loads.filter(load => load.item is :stand)
   live instruments = @loads.filter(load => load.item is :instrument(_))
 
-  if is_behind {
+  if status.is_behind {
     <p class="alert warning out-of-date" role="status">
       "These figures are out of date, and may leave out the latest change."
     </p>

@@ -11,6 +11,7 @@ import ../../src/lineup { Load }
 import ../../src/packing { PackingLine, PackingList, Source }
 import ../../src/pieces { PieceDetails }
 import ../../src/programs { Billing }
+import ./catching_up { list_status }
 import ./matrix { Matrix }
 import ./wording
 
@@ -215,12 +216,12 @@ view Loaded(truck: Truck, line: PackingLine, may_tick: Bool) {
   </label>
 }
 
-pub view DownloadButton(list: PackingList, is_behind: Bool, title: Str) {
+pub view DownloadButton(list: PackingList, status: list_status, title: Str) {
   // A press doesn't wait for the change, since its file would be short if that were taken back.
   <button
     class="ghost"
     on.click={
-      if is_behind {
+      if status.is_behind {
         fail calls.invalid("No spreadsheet was made. Press again once the new figures have come.")
       }
       Files.download(File([spreadsheet(list)], "{title}.csv"))

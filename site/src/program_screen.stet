@@ -8,7 +8,7 @@ import ../../src/cue_sheet
 import ../../src/halls { ListedHall }
 import ../../src/packing
 import ../../src/programs { ListedSlot, Outline }
-import ./catching_up { own_changes }
+import ./catching_up { Screen, list_status }
 import ./cue_list { CueList }
 import ./layout { Shell }
 import ./order_editor { RunningOrder }
@@ -32,14 +32,14 @@ view ProgramScreen(id: Text, edit show: Pane = :changeovers) at "/programs/{id}"
   live sheet = await Server.cue_sheet.of_program(id)
   live list = await Server.packing.of_program(id)
   live all_halls = await Server.halls.list()
-  live changes = own_changes(Truck.program(id), @list)
+  live status = list_status(@list, Screen.program(id))
 
   <title>{@program.outline.details.title}</title>
   <ProgramHeader program={@program.outline} all_halls={@all_halls} may_edit={@me.is_manager}/>
   if is_past(@program.outline.details.date) {
     <p class="alert">"This concert is over. Its figures follow the entries as they are today."</p>
   }
-  <PackingSummary list={@list} is_behind={@changes.are_on_their_way}>
+  <PackingSummary list={@list} status={@status}>
     <Figure label="Music" value={playing_time(@program.slots)}/>
   </PackingSummary>
   <tabs.Tabs
@@ -69,11 +69,7 @@ view ProgramScreen(id: Text, edit show: Pane = :changeovers) at "/programs/{id}"
               "Need is the most that any one piece needs. We bring what isn't borrowed."
             }
           </p>
-          <DownloadButton
-            list={@list}
-            is_behind={@changes.are_on_their_way}
-            title={@program.outline.details.title}
-          />
+          <DownloadButton list={@list} status={@status} title={@program.outline.details.title}/>
         </div>
         <PackingTable list={@list} truck={Truck.program(id)} may_tick={@me.is_manager}/>
       }

@@ -8,7 +8,7 @@ import ../../src/account
 import ../../src/packing { PackingList }
 import ../../src/programs { ListedProgram }
 import ../../src/tours { ListedTour }
-import ./catching_up { own_changes }
+import ./catching_up { Screen, list_status }
 import ./layout { Shell }
 import ./packing_summary { PackingSummary }
 import ./packing_table { DownloadButton, PackingTable, Truck }
@@ -23,14 +23,14 @@ view TourScreen(edit concerts: Text = "") at "/tour" in Shell {
   live me = await Server.account.me()
   live listed = await Server.programs.list()
   live list = await Server.packing.of_tour(ids_in(@concerts))
-  live is_behind = not is_for(@list, ids_in(@concerts), @listed)
+  live status = list_status(@list, Screen.tour_link(ids_in(@concerts), @listed))
   var is_saving = false
 
   <title>"Pack for a tour"</title>
   <header>
     <hgroup><h1>"Pack for a tour"</h1><p>{purpose}</p></hgroup>
     <PrintButton/>
-    <DownloadButton list={@list} is_behind={@is_behind} title="Tour"/>
+    <DownloadButton list={@list} status={@status} title="Tour"/>
     if @me.is_manager {
       <button class="primary" on.click={@is_saving = true}>"Save tour"</button>
     }
@@ -43,26 +43,19 @@ view TourScreen(edit concerts: Text = "") at "/tour" in Shell {
     chosen_ids={ids_in(@concerts)}
     on.change={@concerts = value.join(",")}
   />
-  <PackingSummary list={@list} is_behind={@is_behind}/>
+  <PackingSummary list={@list} status={@status}/>
   if @list.borrowing is :on_tour { <Explanation list={@list}/> }
   <PackingTable list={@list}/>
 }
 
 fn ids_in(concerts: Str) -> List<Text> { concerts.split(',').list().map(id => Text(id)) }
 
-// Whether the list is for just the concerts that are shown as chosen.
-fn is_for(list: PackingList, chosen_ids: [Text], listed: [ListedProgram]) -> Bool {
-  (packed, chosen) = (Set.of(list.program_ids), Set.of(chosen_ids))
-  listed.all(program => packed.has(program.outline.id) == chosen.has(program.outline.id))
-}
-
 view SavedTourScreen(id: Text) at "/tours/{id}" in Shell {
   live me = await Server.account.me()
   live tour = await Server.tours.one(id)
   live listed = await Server.programs.list()
   live list = await Server.packing.of_saved_tour(id)
-  live changes = own_changes(Truck.tour(id), @list)
-  live is_behind = @changes.are_on_their_way or not is_for(@list, @tour.program_ids, @listed)
+  live status = list_status(@list, Screen.saved_tour(@tour, @listed))
 
   <title>{@tour.name}</title>
   <TourHeader tour={@tour} may_edit={@me.is_manager}/>
@@ -75,10 +68,10 @@ view SavedTourScreen(id: Text) at "/tours/{id}" in Shell {
       }
     </ul>
   }
-  <PackingSummary list={@list} is_behind={@is_behind}/>
+  <PackingSummary list={@list} status={@status}/>
   <div class="row explanation">
     <Explanation list={@list}/>
-    <DownloadButton list={@list} is_behind={@is_behind} title={@tour.name}/>
+    <DownloadButton list={@list} status={@status} title={@tour.name}/>
   </div>
   <PackingTable list={@list} truck={Truck.tour(id)} may_tick={@me.is_manager}/>
 }
