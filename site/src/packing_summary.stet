@@ -2,7 +2,6 @@
 import ../../src/lineup { Load }
 import ../../src/packing { PackingList }
 import ./catching_up { list_status }
-import ./packing_table { why_unfinished }
 import ./wording
 
 // `children` are any further figures.
@@ -31,7 +30,9 @@ pub view PackingSummary(list: PackingList, status: list_status, children: view()
     children()
   </dl>
   if not list.is_finished {
-    <p class="alert warning">"{why_unfinished(list).join(". ")}, so these counts may grow."</p>
+    <p class="alert warning">
+      "{wording.why_unfinished(list).join(". ")}, so these counts may grow."
+    </p>
   }
 }
 

@@ -12,8 +12,10 @@ import ./catching_up { Screen, list_status }
 import ./cue_list { CueList }
 import ./layout { Shell }
 import ./order_editor { RunningOrder }
+import ./packing_spreadsheet { SpreadsheetButton }
 import ./packing_summary { Figure, PackingSummary }
-import ./packing_table { DownloadButton, PackingTable, Truck }
+import ./packing_table { PackingTable }
+import ./packing_ticks { Truck }
 import ./parts { EditOrRemove, PrintButton }
 import ./program_form { ProgramDialog }
 import ./section_grid { SectionGrid }
@@ -69,7 +71,7 @@ view ProgramScreen(id: Text, edit show: Pane = :changeovers) at "/programs/{id}"
               "Need is the most that any one piece needs. We bring what isn't borrowed."
             }
           </p>
-          <DownloadButton list={@list} status={@status} title={@program.outline.details.title}/>
+          <SpreadsheetButton list={@list} status={@status} title={@program.outline.details.title}/>
         </div>
         <PackingTable list={@list} truck={Truck.program(id)} may_tick={@me.is_manager}/>
       }

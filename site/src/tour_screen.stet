@@ -10,8 +10,10 @@ import ../../src/programs { ListedProgram }
 import ../../src/tours { ListedTour }
 import ./catching_up { Screen, list_status }
 import ./layout { Shell }
+import ./packing_spreadsheet { SpreadsheetButton }
 import ./packing_summary { PackingSummary }
-import ./packing_table { DownloadButton, PackingTable, Truck }
+import ./packing_table { PackingTable }
+import ./packing_ticks { Truck }
 import ./parts { EditOrRemove, PrintButton }
 import ./tour_form { RenameTourDialog, SaveTourDialog }
 import ./wording
@@ -30,7 +32,7 @@ view TourScreen(edit concerts: Text = "") at "/tour" in Shell {
   <header>
     <hgroup><h1>"Pack for a tour"</h1><p>{purpose}</p></hgroup>
     <PrintButton/>
-    <DownloadButton list={@list} status={@status} title="Tour"/>
+    <SpreadsheetButton list={@list} status={@status} title="Tour"/>
     if @me.is_manager {
       <button class="primary" on.click={@is_saving = true}>"Save tour"</button>
     }
@@ -71,7 +73,7 @@ view SavedTourScreen(id: Text) at "/tours/{id}" in Shell {
   <PackingSummary list={@list} status={@status}/>
   <div class="row explanation">
     <Explanation list={@list}/>
-    <DownloadButton list={@list} status={@status} title={@tour.name}/>
+    <SpreadsheetButton list={@list} status={@status} title={@tour.name}/>
   </div>
   <PackingTable list={@list} truck={Truck.tour(id)} may_tick={@me.is_manager}/>
 }

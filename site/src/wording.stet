@@ -2,6 +2,7 @@
 import locale
 import text_search
 import ../../src/lineup { Answer, Load }
+import ../../src/packing { PackingList, Source }
 import ../../src/pieces { PieceDetails }
 import ../../src/programs { Billing }
 
@@ -64,4 +65,41 @@ pub fn piece_heading(piece: PieceDetails, shown: [PieceDetails]) -> Text {
 pub fn program_heading(program: Billing, shown: [Billing]) -> Text {
   is_shared = shown.count(other => text_search.equals_no_case(other.title, program.title)) > 1
   if is_shared { program_label(program) } else { "{program.title}" }
+}
+
+// ## Packing lists
+
+// The heading of each piece's or concert's column.
+pub fn source_headings(list: PackingList) -> List<Text> {
+  works = list.sources.filter_map(source => piece_of(source))
+  concerts = list.sources.filter_map(source => concert_of(source))
+  list.sources.map(source => match source.subject {
+    :piece(piece) => piece_heading(piece, works)
+    :concert(concert) => program_heading(concert, concerts)
+  })
+}
+
+// The sentences, without their periods, that both the page and the spreadsheet give.
+pub fn why_unfinished(list: PackingList) -> List<Text> {
+  var reasons = List<Text>()
+  concerts = list.sources.filter_map(source => concert_of(source))
+  headings = list.without_pieces.map(concert => program_heading(concert, concerts))
+  if not headings.is_empty() {
+    verb = if headings.size == 1 { "has" } else { "have" }
+    reasons.push("{locale.list(headings)} {verb} no pieces yet")
+  }
+
+  if not list.has_sections or not list.waiting_for.is_empty() {
+    reasons.push("Still waiting for {awaited(list.waiting_for)}")
+  }
+
+  reasons
+}
+
+fn piece_of(source: Source) -> PieceDetails? {
+  if source.subject is :piece(piece) { piece } else { none }
+}
+
+fn concert_of(source: Source) -> Billing? {
+  if source.subject is :concert(concert) { concert } else { none }
 }
