@@ -156,8 +156,8 @@ nav .badge { background: var(--blank-fill); color: var(--blank); font-weight: 70
   main button, [role=tablist], label.mark:not(:has(:checked)), .mark input, .running-order, .shell > header > .row { display: none }
   .with-aside { display: block }
 
-  /* The columns after these are in the tables that follow. See src/matrix.stet. */
-  .prints-7 tr > :nth-child(n + 8), .prints-8 tr > :nth-child(n + 9), .prints-9 tr > :nth-child(n + 10) { display: none }
+  /* The columns after that one are in the tables that follow. See src/matrix.stet. */
+  .last-on-paper ~ * { display: none }
   .continued { margin-block: 1.5rem; break-inside: avoid }
 
   /* No heading takes more than its share of what the rows' names and totals leave. */

@@ -4,7 +4,7 @@ import ../../src/packing { PackingLine }
 // Whose ticks a list has.
 pub type Truck = program(id: Text) | tour(id: Text)
 
-pub view Tick(truck: Truck, line: PackingLine, may_tick: Bool) {
+pub view Tick(truck: Truck, line: PackingLine, may_edit: Bool) {
   live wanted = line.load.count
 
   // A tick shows at once, and goes back if it can't be saved.
@@ -30,7 +30,7 @@ pub view Tick(truck: Truck, line: PackingLine, may_tick: Bool) {
     <input
       type="checkbox"
       aria-label="Loaded: {line.load.name}"
-      disabled={not may_tick}
+      disabled={not may_edit}
       checked={@loaded > 0 and @loaded >= @wanted}
       on.change={tick(if checked { @wanted } else { 0 })}
     />

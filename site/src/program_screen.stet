@@ -73,7 +73,7 @@ view ProgramScreen(id: Text, edit show: Pane = :changeovers) at "/programs/{id}"
           </p>
           <SpreadsheetButton list={@list} status={@status} title={@program.outline.details.title}/>
         </div>
-        <PackingTable list={@list} truck={Truck.program(id)} may_tick={@me.is_manager}/>
+        <PackingTable list={@list} truck={Truck.program(id)} may_edit={@me.is_manager}/>
       }
     }
   </tabs.Panel>

@@ -1,44 +1,38 @@
 // How many each section has in each of a program's pieces, with who has yet to say and what has
 // been corrected.
-import fields
 import locale
-import extra/data_table { Column }
 import widgets/relative_time { RelativeTime }
 import ../../src/cue_sheet { Cue }
-import ../../src/lineup { Answer, ShownEntry }
+import ../../src/lineup { Answer, Line, ShownEntry }
 import ./entry_parts { PlayerCount }
-import ./matrix { Matrix }
+import ./matrix { Column, Matrix }
 import ./wording
-
-// A data table wants flat rows. Every piece lists the sections in the same order, so `position`
-// finds this one's line in each.
-data Row { position: Size, section: Text, leaders: Text }
-
-Row is fields.Fields
 
 pub view SectionGrid(cues: List<Cue>) {
   live played = once_each(cues)
-  live rows = rows_of(@played)
   live columns = columns_of(@played)
+
+  // Every piece lists the sections in the same order, so a row's position finds its line in each.
+  live sections: List<Line> = @played.first()?.lines else []
 
   <div class="with-aside">
     <Matrix
-      rows={@rows}
-      id_of={row => row.section}
-      names={data_table.column("section", "Section", sortable: false, cell_class: "wrap")}
+      names_label="Section"
+      names={@sections.map(line => line.section)}
       columns={@columns}
       label="Players in each section"
       empty="This program has no pieces yet."
     >
-      view cell(row, field) {
-        if field.to_int() is some(column) {
-          line = @played.get(column)?.lines.get(row.position) else return
-          <PlayerCount players={line.entry?.answer.needs.players}/>
-        } else {
-          <span class="slot">
-            <strong>{row.section}</strong><small class="muted">{row.leaders}</small>
-          </span>
-        }
+      view name(row, _) {
+        line = @sections.get(row) else return
+        <span class="slot">
+          <strong>{line.section}</strong><small class="muted">{leaders_of(line)}</small>
+        </span>
+      }
+
+      view cell(row, piece) {
+        line = @played.get(piece)?.lines.get(row) else return
+        <PlayerCount players={line.entry?.answer.needs.players}/>
       }
     </Matrix>
     <Corrections cues={@played}/>
@@ -47,25 +41,17 @@ pub view SectionGrid(cues: List<Cue>) {
 
 fn once_each(cues: [Cue]) -> List<Cue> { Map.of(cues, cue => (cue.piece.id, cue)).values() }
 
-fn rows_of(cues: [Cue]) -> List<Row> {
-  lines = cues.first()?.lines else return []
-  List.filled_by(lines.size, position => {
-    names = lines[position].leader_names
-    leaders = if names.is_empty() { "No leader" } else { locale.list(names) }
-    Row { position, section: lines[position].section, leaders }
-  })
+fn leaders_of(line: Line) -> Text {
+  if line.leader_names.is_empty() { "No leader" } else { locale.list(line.leader_names) }
 }
 
-// A piece's column is named by its position.
-fn columns_of(cues: [Cue]) -> List<Column> {
-  var columns = List<Column>()
-  for i, cue in cues {
-    columns.push(
-      data_table.column("{i}", heading_of(cue, cues), width: 116, numeric: true, has_data: false)
-    )
-  }
-
-  columns
+// A column shows the piece at that position.
+fn columns_of(cues: [Cue]) -> List<Column<Int>> {
+  List.filled_by(cues.size, i => Column {
+    shows: Int(i),
+    label: heading_of(cues[i], cues),
+    width: 116,
+  })
 }
 
 fn heading_of(cue: Cue, cues: [Cue]) -> Text {

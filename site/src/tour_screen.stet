@@ -75,7 +75,7 @@ view SavedTourScreen(id: Text) at "/tours/{id}" in Shell {
     <Explanation list={@list}/>
     <SpreadsheetButton list={@list} status={@status} title={@tour.name}/>
   </div>
-  <PackingTable list={@list} truck={Truck.tour(id)} may_tick={@me.is_manager}/>
+  <PackingTable list={@list} truck={Truck.tour(id)} may_edit={@me.is_manager}/>
 }
 
 view TourHeader(tour: ListedTour, may_edit: Bool) {
