@@ -11,7 +11,7 @@ import ./instrument_picker {
 }
 import ./layout { Field }
 import ./parts { FormDialog, SaveOrCancel }
-import ./their_changes { Part, TheirChanges, instrument_parts, part }
+import ./their_changes { SavedField, TheirChanges, saved_field, saved_instruments }
 import ./wording
 
 pub view EntryDialog(piece_id: Text, piece_title: Str, line: Line, on.close) {
@@ -59,7 +59,7 @@ pub view EntryDialog(piece_id: Text, piece_title: Str, line: Line, on.close) {
         on.close()
       }
     >
-      <TheirChanges saved={parts_of(line)}/>
+      <TheirChanges saved={fields_of(line)}/>
       <SeatingFields needs={edit @draft} seating={line.seating}/>
       <InstrumentFields chosen={edit @draft.instruments} unfinished={edit @unfinished}/>
       <Field
@@ -82,15 +82,15 @@ pub view EntryDialog(piece_id: Text, piece_title: Str, line: Line, on.close) {
   </FormDialog>
 }
 
-fn parts_of(line: Line) -> List<Part> {
+fn fields_of(line: Line) -> List<SavedField> {
   answer = line.entry?.answer else return []
   Needs { players, seats, stands, instruments: _, note } = answer.needs
   [
-    part("Players", "{players}"),
-    Part { ..part(line.seating.seat_kind().label, or_usual(seats)), id: "seats" },
-    part("Stands", or_usual(stands)),
-    part("Note", note),
-  ] + instrument_parts(answer.loads)
+    saved_field("Players", "{players}"),
+    SavedField { ..saved_field(line.seating.seat_kind().label, or_usual(seats)), id: "seats" },
+    saved_field("Stands", or_usual(stands)),
+    saved_field("Note", note),
+  ] + saved_instruments(answer.loads)
 }
 
 fn or_usual(count: Int?) -> Text {

@@ -8,7 +8,7 @@ import ./instrument_picker {
 }
 import ./layout { Field }
 import ./parts { FormDialog, SaveOrCancel }
-import ./their_changes { Part, TheirChanges, instrument_parts, part }
+import ./their_changes { SavedField, TheirChanges, saved_field, saved_instruments }
 
 pub view NewHallDialog(on.close) {
   var draft = Draft<HallDetails>.blank()
@@ -44,22 +44,22 @@ pub view HallDialog(hall: ListedHall, on.close) {
         on.close()
       }
     >
-      <TheirChanges saved={parts_of(hall)}/>
+      <TheirChanges saved={fields_of(hall)}/>
       <HallFields hall={edit @draft} unfinished={edit @unfinished}/>
       <SaveOrCancel on.cancel={on.close()}/>
     </form>
   </FormDialog>
 }
 
-fn parts_of(hall: ListedHall) -> List<Part> {
+fn fields_of(hall: ListedHall) -> List<SavedField> {
   HallDetails { name, chairs, stools, benches, stands, instruments: _ } = hall.details
   [
-    part("Name", name),
-    part(Seat.chair.label, "{chairs}"),
-    part(Seat.stool.label, "{stools}"),
-    part(Seat.bench.label, "{benches}"),
-    part("Stands", "{stands}"),
-  ] + instrument_parts(hall.loads)
+    saved_field("Name", name),
+    saved_field(Seat.chair.label, "{chairs}"),
+    saved_field(Seat.stool.label, "{stools}"),
+    saved_field(Seat.bench.label, "{benches}"),
+    saved_field("Stands", "{stands}"),
+  ] + saved_instruments(hall.loads)
 }
 
 view HallFields(edit hall: Draft<HallDetails>, edit unfinished: Unfinished) {

@@ -4,7 +4,7 @@ import router
 import ../../src/pieces { ListedPiece, PieceDetails }
 import ./layout { Field }
 import ./parts { FormDialog, SaveOrCancel }
-import ./their_changes { Part, TheirChanges, part }
+import ./their_changes { SavedField, TheirChanges, saved_field }
 
 pub view NewPieceDialog(on.close) {
   var draft = Draft<PieceDetails>.blank()
@@ -36,17 +36,17 @@ pub view PieceDialog(piece: ListedPiece, on.close) {
         on.close()
       }
     >
-      <TheirChanges saved={parts_of(piece.details)}/>
+      <TheirChanges saved={fields_of(piece.details)}/>
       <PieceFields piece={edit @draft}/>
       <SaveOrCancel on.cancel={on.close()}/>
     </form>
   </FormDialog>
 }
 
-fn parts_of(piece: PieceDetails) -> List<Part> {
+fn fields_of(piece: PieceDetails) -> List<SavedField> {
   PieceDetails { title, composer, minutes } = piece
   length = if minutes is some(count) { "{count}" } else { "" }
-  [part("Title", title), part("Composer", composer), part("Minutes", length)]
+  [saved_field("Title", title), saved_field("Composer", composer), saved_field("Minutes", length)]
 }
 
 view PieceFields(edit piece: Draft<PieceDetails>) {

@@ -6,7 +6,7 @@ import ../../src/halls { ListedHall }
 import ../../src/programs { Outline, ProgramDetails }
 import ./layout { Field }
 import ./parts { FormDialog, SaveOrCancel }
-import ./their_changes { Part, TheirChanges, part }
+import ./their_changes { SavedField, TheirChanges, saved_field }
 import ./wording
 
 pub view NewProgramDialog(others: List<Outline>, all_halls: List<ListedHall>, on.close) {
@@ -50,20 +50,20 @@ pub view ProgramDialog(program: Outline, all_halls: List<ListedHall>, on.close) 
         on.close()
       }
     >
-      <TheirChanges saved={parts_of(program)}/>
+      <TheirChanges saved={fields_of(program)}/>
       <ProgramFields program={edit @draft} all_halls={all_halls}/>
       <SaveOrCancel on.cancel={on.close()}/>
     </form>
   </FormDialog>
 }
 
-fn parts_of(program: Outline) -> List<Part> {
+fn fields_of(program: Outline) -> List<SavedField> {
   ProgramDetails { title, venue, date, hall_id } = program.details
   [
-    part("Title", title),
-    part("Hall", if hall_id is none { "" } else { program.billing.venue }, value: hall_id),
-    part("Date", date.map(day => locale.date(day)) else ""),
-    part("Venue", venue),
+    saved_field("Title", title),
+    saved_field("Hall", if hall_id is none { "" } else { program.billing.venue }, value: hall_id),
+    saved_field("Date", date.map(day => locale.date(day)) else ""),
+    saved_field("Venue", venue),
   ]
 }
 

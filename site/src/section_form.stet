@@ -9,7 +9,7 @@ import ../../src/people { Person }
 import ../../src/sections { ListedSection, SectionDetails }
 import ./layout { Field }
 import ./parts { FormDialog, PickerFrame, SaveOrCancel }
-import ./their_changes { Part, TheirChanges, part }
+import ./their_changes { SavedField, TheirChanges, saved_field }
 
 pub view NewSectionDialog(on.close) {
   var draft = Draft<SectionDetails>.blank().preset((edit new) => {
@@ -50,7 +50,7 @@ pub view SectionDialog(section: ListedSection, on.close) {
         on.close()
       }
     >
-      <TheirChanges saved={parts_of(section, @everyone else [])}/>
+      <TheirChanges saved={fields_of(section, @everyone else [])}/>
       <SectionFields section={edit @draft} typed_leader={edit @typed_leader}/>
       <SaveOrCancel on.cancel={on.close()}/>
     </form>
@@ -58,7 +58,7 @@ pub view SectionDialog(section: ListedSection, on.close) {
 }
 
 // A leader has just their name until `everyone` has them too.
-fn parts_of(section: ListedSection, everyone: [Person]) -> List<Part> {
+fn fields_of(section: ListedSection, everyone: [Person]) -> List<SavedField> {
   SectionDetails { name, family, seating, leader_ids } = section.details
   leaders = List.filled_by(leader_ids.size, i => {
     everyone.first_where(it => it.id == leader_ids[i]).map(person => label_of(person))
@@ -66,10 +66,10 @@ fn parts_of(section: ListedSection, everyone: [Person]) -> List<Part> {
   })
 
   [
-    part("Name", name),
-    part("Family", family.label),
-    part("Seating", seating.describe()),
-    part("Leaders", leaders.join(", "), value: leader_ids.join(" ")),
+    saved_field("Name", name),
+    saved_field("Family", family.label),
+    saved_field("Seating", seating.describe()),
+    saved_field("Leaders", leaders.join(", "), value: leader_ids.join(" ")),
   ]
 }
 

@@ -2,26 +2,27 @@
 // person's if it's the text of a field that's drawn, and so never a list or a blank.
 import ../../src/lineup { Load }
 
-// One part of a saved value. `value` is what's compared, so that an id's new name isn't a change.
-pub data Part { key id: Text, label: Text, words: Text, value: Text }
+// What has been saved in one of a form's fields. `value` is what's compared, so that an id's new
+// name isn't a change.
+pub data SavedField { key id: Text, label: Text, words: Text, value: Text }
 
-pub fn part(label: Str, words: Str, value: Str? = none) -> Part {
+pub fn saved_field(label: Str, words: Str, value: Str? = none) -> SavedField {
   shown = if words.is_blank() { "none" } else { words }
-  Part { id: label, label, words: shown, value: value else words }
+  SavedField { id: label, label, words: shown, value: value else words }
 }
 
-pub fn instrument_parts(loads: [Load]) -> List<Part> {
+pub fn saved_instruments(loads: [Load]) -> List<SavedField> {
   loads.filter_map(load => {
     :instrument(id) = load.item else return none
-    Part { id, label: load.name, words: "{load.count}", value: "{load.count}" }
+    SavedField { id, label: load.name, words: "{load.count}", value: "{load.count}" }
   })
 }
 
-// `saved` is the value as it is now. If it has no parts at all, it has been cleared.
-pub view TheirChanges(saved: List<Part>) {
-  // A part that's changed back stays listed, since the form may still ask about it.
-  var versions: List<List<Part>> = [saved]
-  live changed = changed_parts(@versions, saved)
+// `saved` is the value as it is now. If it has no fields at all, it has been cleared.
+pub view TheirChanges(saved: List<SavedField>) {
+  // A field that's changed back stays listed, since the form may still ask about it.
+  var versions: List<List<SavedField>> = [saved]
+  live changed = changed_fields(@versions, saved)
 
   task remember {
     restart on saved
@@ -43,15 +44,17 @@ pub view TheirChanges(saved: List<Part>) {
   </div>
 }
 
-fn changed_parts(versions: [List<Part>], saved: [Part]) -> List<Part> {
-  var parts = Map.of(saved, it => (it.id, it))
+fn changed_fields(versions: [List<SavedField>], saved: [SavedField]) -> List<SavedField> {
+  var fields = Map.of(saved, it => (it.id, it))
   for version in versions {
     for was in version {
-      if not parts.has(was.id) { parts[was.id] = Part { ..was, words: "none", value: "" } }
+      if not fields.has(was.id) {
+        fields[was.id] = SavedField { ..was, words: "none", value: "" }
+      }
     }
   }
 
-  parts.values().filter(now => {
+  fields.values().filter(now => {
     versions.any(
       version => (version.first_where(was => was.id == now.id)?.value else "") != now.value
     )
