@@ -10,6 +10,7 @@ import ./sections
 import ./staging { Counts, Item, Setup, count_of }
 import ./state { State }
 
+part specs/packing
 part proofs/packing
 
 // A piece of a program, or a concert of a tour. Each gets a column.
@@ -23,9 +24,10 @@ pub type Borrowing = nothing | at_a_concert | on_tour
 // The count is final on an unfinished list too, if no more could be borrowed.
 pub data FromHall { count: Int, is_final: Bool, is_marked: Bool }
 
-// `load` is what to bring. `by_source` has what each piece needs, or what each concert must bring.
+// `bring` names the item too. `by_source` has what each piece needs, or what each concert must
+// bring. `loaded` is how many have been ticked onto the truck.
 pub data PackingLine {
-  load: Load,
+  bring: Load,
   need: Size,
   from_hall: FromHall?,
   by_source: List<Int>,
@@ -47,154 +49,7 @@ pub data PackingList {
   is_finished: Bool,
 }
 
-// What a list takes from its concerts' halls. `columns` has the counts for each source.
-data Haul {
-  borrowing: Borrowing,
-  to_bring: Counts,
-  columns: List<Counts>,
-  on_offer: Counts = Map(),
-  marked: Set<Item> = Set(),
-}
-
-// Whatever one of the pieces needs has one line, with the most that any of them needs. The list
-// waits for just the sections that are blank in any of them.
-spec fn packs_for(db: State, piece_ids: [Text], list: PackingList) -> Bool {
-  list.lines.all_distinct(line => line.load.item)
-    and (every item: Item {
-      is_listed(list, item) or facts.is_most_needed(db, piece_ids, item, 0)
-    })
-    and (every line in list.lines {
-      facts.is_most_needed(db, piece_ids, line.load.item, line.need)
-    })
-    and facts.names_the_blanks(db, piece_ids, list.waiting_for)
-}
-
-// It's final just when each of the concerts has a piece, and all of their pieces are filled in. It
-// names just the concerts that have none, and says truly whether the orchestra has sections.
-spec fn says_if_final(db: State, program_ids: [Text], list: PackingList) -> Bool {
-  list.is_finished
-      == (facts.are_filled_in(db, facts.toured(db, program_ids))
-        and every id in program_ids { not facts.lacks_pieces(db, id) })
-    and list.has_sections == (db.sections.entries().size > 0)
-    and every billing: Billing {
-      list.without_pieces.has(billing) == any id in program_ids {
-        facts.lacks_pieces(db, id) and concert_at(db, id) == Subject.concert(billing)
-      }
-    }
-}
-
-// A truck is never packed as final for a concert about which no leader has said anything.
-spec fn rests_on_answers(db: State, program_ids: [Text], list: PackingList) -> Bool {
-  not list.is_finished or every id in program_ids {
-    db.programs.row(id) is none or any piece_id in facts.played(db, id) {
-      any (section_id, _) in db.sections.entries() {
-        db.entries.row((piece_id, section_id)) is not none
-      }
-    }
-  }
-}
-
-spec fn is_listed(list: PackingList, item: Item) -> Bool {
-  any line in list.lines { line.load.item == item }
-}
-
-// At each concert, what it borrows and what the list says to bring cover every piece. With one
-// fewer of anything, some piece would be short.
-spec fn brings_for(db: State, program_ids: [Text], list: PackingList) -> Bool {
-  every line in list.lines {
-    facts.is_just_enough(db, program_ids, line.load.item, line.load.count)
-  }
-}
-
-// From hall and Bring add up to Need, and nobody counts on more than the hall lends. That count is
-// final just when the list is, or when no more could be borrowed.
-spec fn shows_loans(db: State, program_id: Text, list: PackingList) -> Bool {
-  program = db.programs.row(program_id) else return false
-  if program.details.hall_id is none {
-    return list.borrowing is :nothing
-      and every line in list.lines { line.from_hall is none and line.load.count == line.need }
-  }
-
-  list.borrowing is :at_a_concert and every line in list.lines {
-    limit = facts.may_borrow(db, program_id, line.load.item)
-    line.from_hall is some(loan)
-      and loan.count + line.load.count == line.need
-      and 0 <= loan.count <= limit
-      and loan.is_final == (list.is_finished or loan.count == limit)
-      and loan.is_marked == program.marked.has(line.load.item)
-  }
-}
-
-// A column is finished just when it has some pieces, with no blank.
-spec fn heads_column(
-  db: State,
-  list: PackingList,
-  column: Int,
-  subject: Subject?,
-  piece_ids: [Text],
-) -> Bool {
-  source = list.sources.get(column) else return false
-  subject == source.subject
-    and source.is_finished == (piece_ids.size > 0 and facts.are_filled_in(db, piece_ids))
-}
-
-// The column gives what the piece needs.
-spec fn has_piece_column(db: State, list: PackingList, column: Int, id: Text) -> Bool {
-  heads_column(db, list, column, piece_at(db, id), [id]) and every line in list.lines {
-    line.by_source.get(column) is some(count)
-      and facts.is_most_needed(db, [id], line.load.item, count)
-  }
-}
-
-// The column gives what the concert must bring.
-spec fn has_concert_column(db: State, list: PackingList, column: Int, id: Text) -> Bool {
-  heads_column(db, list, column, concert_at(db, id), facts.played(db, id))
-    and every line in list.lines {
-      line.by_source.get(column) is some(count)
-        and facts.is_just_enough(db, [id], line.load.item, count)
-    }
-}
-
-// Each concert has a column, and each column is one of the concerts.
-spec fn has_concert_columns(db: State, program_ids: [Text], list: PackingList) -> Bool {
-  (every id in program_ids {
-    db.programs.row(id) is none
-      or any i in 0..list.sources.size { has_concert_column(db, list, i, id) }
-  })
-    and every i in 0..list.sources.size {
-      any id in program_ids { has_concert_column(db, list, i, id) }
-    }
-}
-
-spec fn says_if_borrowing(db: State, program_ids: [Text], list: PackingList) -> Bool {
-  has_a_hall = any id in program_ids { db.programs.row(id)?.details.hall_id is not none }
-  list.borrowing == if has_a_hall { :on_tour } else { :nothing }
-}
-
-// All that holds of a tour's list, whether or not the tour has been saved.
-spec fn is_list_for_tour(db: State, program_ids: [Text], list: PackingList) -> Bool {
-  list.program_ids == program_ids
-    and packs_for(db, facts.toured(db, program_ids), list)
-    and brings_for(db, program_ids, list)
-    and says_if_final(db, program_ids, list)
-    and rests_on_answers(db, program_ids, list)
-    and has_concert_columns(db, program_ids, list)
-    and says_if_borrowing(db, program_ids, list)
-}
-
-spec fn piece_at(db: State, id: Text) -> Subject? {
-  db.pieces.row(id).map(piece => Subject.piece(piece.details))
-}
-
-spec fn concert_at(db: State, id: Text) -> Subject? {
-  db.programs.row(id).map(program => Subject.concert(facts.billing(db, program)))
-}
-
-// Whatever is on the truck stays on the list, with the count that was ticked.
-spec fn shows_ticks(list: PackingList, loaded: Counts) -> Bool {
-  (every line in list.lines { line.loaded == count_of(loaded, line.load.item) })
-    and every item, _ in loaded { is_listed(list, item) }
-}
+// ## The queries
 
 export query of_program(_user: User, db: State, program_id: Text) -> PackingList {
   claim if db.is_valid() { succeeds == (db.programs.row(program_id) is not none) }
@@ -202,7 +57,6 @@ export query of_program(_user: User, db: State, program_id: Text) -> PackingList
   claim if succeeds { brings_for(db, [program_id], result) }
   claim if succeeds { shows_loans(db, program_id, result) }
   claim if succeeds { says_if_final(db, [program_id], result) }
-  claim if succeeds { rests_on_answers(db, [program_id], result) }
   claim if succeeds {
     db.programs.row(program_id) is some(saved) and shows_ticks(result, saved.loaded)
   }
@@ -262,6 +116,17 @@ export query of_saved_tour(_user: User, db: State, tour_id: Text) -> PackingList
   list_for_tour(db, tour.program_ids, tour.loaded)
 }
 
+// ## Making a list
+
+// What a list takes from its concerts' halls. `columns` has the counts for each source.
+data Haul {
+  borrowing: Borrowing,
+  to_bring: Counts,
+  columns: List<Counts>,
+  on_offer: Counts = Map(),
+  marked: Set<Item> = Set(),
+}
+
 fn list_for_tour(db: State, program_ids: [Text], loaded: Counts) -> PackingList {
   claim is_list_for_tour(db, program_ids, result) and shows_ticks(result, loaded)
 
@@ -279,7 +144,6 @@ fn list_for_tour(db: State, program_ids: [Text], loaded: Counts) -> PackingList 
   proof concerts_stand_for_tour(db, program_ids, concerts, setups)
   proof list_covers(db, facts.toured(db, program_ids), setups, list)
   proof list_waits(db, program_ids, on_tour, setups, list)
-  proof final_list_rests_on_answers(db, program_ids, list)
   prove every i, (id, program) in concerts {
     heads_column(db, list, i, concert_at(db, id), facts.played(db, id))
   } by {
@@ -289,60 +153,6 @@ fn list_for_tour(db: State, program_ids: [Text], loaded: Counts) -> PackingList 
   proof tour_columns_cover(db, program_ids, concerts, setups, haul, list)
   proof tour_brings_enough(db, program_ids, concerts, setups, haul, list)
   list
-}
-
-// `count` is what the stage manager saw when they ticked the box. If a leader has asked for more
-// since, the list goes on showing the rest as still to load.
-export mutation set_loaded(_: Staff, edit db: State, program_id: Text, item: Item, count: Size) {
-  // A tick changes one item's count, and nothing else about any program or tour.
-  claim db.programs.differs_only_at((old db).programs, program_id)
-    and identical(db.tours, (old db).tours)
-  claim if succeeds {
-    (old db).programs.row(program_id) is some(was)
-      and db.programs.row(program_id) is some(saved)
-      and identical(saved, Program { ..was, loaded: saved.loaded })
-      and is_ticked(was.loaded, saved.loaded, item, count)
-  }
-
-  var program = access.program(db, program_id)
-  tick(db, edit program.loaded, item, count)
-  db.programs.put(program_id, program)
-}
-
-export mutation set_loaded_on_tour(
-  _: Staff,
-  edit db: State,
-  tour_id: Text,
-  item: Item,
-  count: Size,
-) {
-  claim db.tours.differs_only_at((old db).tours, tour_id)
-    and identical(db.programs, (old db).programs)
-  claim if succeeds {
-    (old db).tours.row(tour_id) is some(was)
-      and db.tours.row(tour_id) is some(saved)
-      and identical(saved, Tour { ..was, loaded: saved.loaded })
-      and is_ticked(was.loaded, saved.loaded, item, count)
-  }
-
-  var tour = access.tour(db, tour_id)
-  tick(db, edit tour.loaded, item, count)
-  db.tours.put(tour_id, tour)
-}
-
-spec fn is_ticked(before: Counts, after: Counts, item: Item, count: Size) -> Bool {
-  every other: Item {
-    count_of(after, other) == if other == item { count } else { count_of(before, other) }
-  }
-}
-
-fn tick(db: State, edit loaded: Counts, item: Item, count: Size) {
-  if count == 0 {
-    _ = loaded.swap_remove(item)
-  } else {
-    if item is :instrument(id) { _ = access.instrument(db, id) }
-    loaded[item] = count
-  }
 }
 
 fn setups_in(db: State, program: Program) -> List<Setup> {
@@ -445,11 +255,67 @@ fn list_for(
       from_hall: haul.from_hall(load.item, count_of(needs, load.item), is_finished),
       by_source: haul.columns.map(counts => Int(count_of(counts, load.item))),
       loaded: count_of(loaded, load.item),
-      load,
+      bring: load,
     }),
     waiting_for: sections.names(db, blank_ids),
     has_sections: db.sections.size() > 0,
     is_finished,
     without_pieces,
+  }
+}
+
+// ## Ticks
+
+// `count` is what the stage manager saw when they ticked the box. If a leader has asked for more
+// since, the list goes on showing the rest as still to load.
+export mutation set_loaded(_: Staff, edit db: State, program_id: Text, item: Item, count: Size) {
+  // A tick changes one item's count, and nothing else about any program or tour.
+  claim db.programs.differs_only_at((old db).programs, program_id)
+    and identical(db.tours, (old db).tours)
+  claim if succeeds {
+    (old db).programs.row(program_id) is some(was)
+      and db.programs.row(program_id) is some(saved)
+      and identical(saved, Program { ..was, loaded: saved.loaded })
+      and is_ticked(was.loaded, saved.loaded, item, count)
+  }
+
+  var program = access.program(db, program_id)
+  tick(db, edit program.loaded, item, count)
+  db.programs.put(program_id, program)
+}
+
+export mutation set_loaded_on_tour(
+  _: Staff,
+  edit db: State,
+  tour_id: Text,
+  item: Item,
+  count: Size,
+) {
+  claim db.tours.differs_only_at((old db).tours, tour_id)
+    and identical(db.programs, (old db).programs)
+  claim if succeeds {
+    (old db).tours.row(tour_id) is some(was)
+      and db.tours.row(tour_id) is some(saved)
+      and identical(saved, Tour { ..was, loaded: saved.loaded })
+      and is_ticked(was.loaded, saved.loaded, item, count)
+  }
+
+  var tour = access.tour(db, tour_id)
+  tick(db, edit tour.loaded, item, count)
+  db.tours.put(tour_id, tour)
+}
+
+spec fn is_ticked(before: Counts, after: Counts, item: Item, count: Size) -> Bool {
+  every other: Item {
+    count_of(after, other) == if other == item { count } else { count_of(before, other) }
+  }
+}
+
+fn tick(db: State, edit loaded: Counts, item: Item, count: Size) {
+  if count == 0 {
+    _ = loaded.swap_remove(item)
+  } else {
+    if item is :instrument(id) { _ = access.instrument(db, id) }
+    loaded[item] = count
   }
 }

@@ -96,7 +96,7 @@ test "stage managers who add a concert, take one out, tick and mark at once lose
 
     expect concerts_on(it, id) == [it.york]
     lines = di.send(Server.packing.of_saved_tour(id)).lines
-    expect lines.map(line => (Int(line.load.count), line.loaded)) == [(8, 0), (7, 7)]
+    expect lines.map(line => (Int(line.bring.count), line.loaded)) == [(8, 0), (7, 7)]
   })
 }
 

@@ -112,7 +112,7 @@ def add_program(piece_ids):
 
 
 def check_truck(sections, packing, piece_ids):
-    truck = counted(line["load"] for line in packing["lines"])
+    truck = counted(line["bring"] for line in packing["lines"])
     most = Counter()
     for piece_id in piece_ids:
         most |= setup_of(sections, piece_id)
@@ -187,7 +187,7 @@ def check_saved_tour(sections, program_id, order):
         hall, lent = draw_hall(number, instruments)
         details = {"title": "Again", "venue": "", "hall_id": call("halls/add", details=hall)}
         nights.append(call("programs/add", details=details, same_as=program_id))
-        own = dice.choice(packing["lines"][1:])["load"]
+        own = dice.choice(packing["lines"][1:])["bring"]
         call("halls/set_marked", program_id=nights[-1], item=own["item"], is_marked=True)
         del lent[own["name"]]
         columns.append(need - lent)
@@ -197,10 +197,10 @@ def check_saved_tour(sections, program_id, order):
     began = time.monotonic()
     lines = call("packing/of_saved_tour", tour_id=tour_id)["lines"]
     print(f"The saved tour took {time.monotonic() - began:.3f} s.")
-    assert {line["load"]["name"]: line["need"] for line in lines} == +need
-    assert +counted(line["load"] for line in lines) == truck and truck["Chairs"] < need["Chairs"]
+    assert {line["bring"]["name"]: line["need"] for line in lines} == +need
+    assert +counted(line["bring"] for line in lines) == truck and truck["Chairs"] < need["Chairs"]
     for i, column in enumerate(columns):
-        assert +Counter({line["load"]["name"]: line["by_source"][i] for line in lines}) == column
+        assert +Counter({line["bring"]["name"]: line["by_source"][i] for line in lines}) == column
 
 
 def check_new_soloist(sections, piece_ids, program_id):
@@ -229,7 +229,7 @@ def play_season(sections):
     program_id, order = add_program(piece_ids)
     ticked = check_concert(sections, program_id, order)
     assert 0 < len(ticked["waiting_for"]) < len(sections)
-    for load in (line["load"] for line in ticked["lines"]):
+    for load in (line["bring"] for line in ticked["lines"]):
         call("packing/set_loaded", program_id=program_id, item=load["item"], count=load["count"])
 
     revisited = [
@@ -240,9 +240,9 @@ def play_season(sections):
     save_entries(sections, revisited)
     check_blank_counts(sections, piece_ids)
     lines = check_concert(sections, program_id, order)["lines"]
-    on_truck = Counter({line["load"]["name"]: line["loaded"] for line in lines})
-    assert +on_truck == counted(line["load"] for line in ticked["lines"])
-    assert any(line["loaded"] < line["load"]["count"] for line in lines)
+    on_truck = Counter({line["bring"]["name"]: line["loaded"] for line in lines})
+    assert +on_truck == counted(line["bring"] for line in ticked["lines"])
+    assert any(line["loaded"] < line["bring"]["count"] for line in lines)
 
     other_id, other_order = add_program(piece_ids)
     tour = call("packing/of_tour", program_ids=[program_id, other_id])

@@ -30,7 +30,7 @@ fn spreadsheet(list: PackingList) -> Text {
   at_least = if list.is_finished { "" } else { " at least" }
   sheet.write_row([Text("Item")] + totals.map(total => Text("{total.label}{at_least}")))
   for line in list.lines {
-    sheet.write_row([line.load.name] + totals.map(total => Text("{total.on_line(list, line).0}")))
+    sheet.write_row([line.bring.name] + totals.map(total => Text("{total.on_line(list, line).0}")))
   }
 
   for reason in wording.why_unfinished(list) {

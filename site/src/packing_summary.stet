@@ -6,7 +6,7 @@ import ./wording
 
 // `children` are any further figures.
 pub view PackingSummary(list: PackingList, status: list_status, children: view()) {
-  live loads = list.lines.map(line => line.load).filter(load => load.count > 0)
+  live loads = list.lines.map(line => line.bring).filter(load => load.count > 0)
   live seats = @loads.filter(load => load.item is :seat(_))
   live stands = @loads.filter(load => load.item is :stand)
   live instruments = @loads.filter(load => load.item is :instrument(_))

@@ -13,7 +13,7 @@ type Shows = total(Total) | ticks(Truck) | source(Int)
 pub view PackingTable(list: PackingList, truck: Truck? = none, may_edit: Bool = false) {
   <Matrix
     names_label="Item"
-    names={list.lines.map(line => line.load.name)}
+    names={list.lines.map(line => line.bring.name)}
     totals={total_columns(list, truck)}
     columns={source_columns(list)}
     label="Packing list"
@@ -23,9 +23,9 @@ pub view PackingTable(list: PackingList, truck: Truck? = none, may_edit: Bool = 
   >
     view name(row, is_repeated) {
       line = list.lines.get(row) else return
-      <span class="item">{line.load.name}</span>
+      <span class="item">{line.bring.name}</span>
       if not is_repeated and truck is some(:program(id)) and line.from_hall is some(from_hall) {
-        <Mark program_id={id} load={line.load} is_saved={from_hall.is_marked} may_edit={may_edit}/>
+        <Mark program_id={id} load={line.bring} is_saved={from_hall.is_marked} may_edit={may_edit}/>
       }
     }
 
@@ -65,7 +65,7 @@ fn source_columns(list: PackingList) -> List<Column<Shows>> {
 
 // The total that's the largest of the counts for the line's pieces or concerts.
 fn most_on(list: PackingList, line: PackingLine) -> Int {
-  if list.borrowing is :on_tour { line.load.count } else { line.need }
+  if list.borrowing is :on_tour { line.bring.count } else { line.need }
 }
 
 fn figure_or_dash(count: Int, is_finished: Bool) -> Text {

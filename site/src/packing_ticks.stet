@@ -5,22 +5,22 @@ import ../../src/packing { PackingLine }
 pub type Truck = program(id: Text) | tour(id: Text)
 
 pub view Tick(truck: Truck, line: PackingLine, may_edit: Bool) {
-  live wanted = line.load.count
+  live wanted = line.bring.count
 
   // A tick shows at once, and goes back if it can't be saved.
   live loaded: Int = match truck {
     :program(id) => Server.packing.set_loaded.pending.last_where(
-      call => call.args.program_id == id and call.args.item == line.load.item
+      call => call.args.program_id == id and call.args.item == line.bring.item
     )?.args.count else line.loaded
     :tour(id) => Server.packing.set_loaded_on_tour.pending.last_where(
-      call => call.args.tour_id == id and call.args.item == line.load.item
+      call => call.args.tour_id == id and call.args.item == line.bring.item
     )?.args.count else line.loaded
   }
 
   fn tick(count: Size) {
     match truck {
-      :program(id) => Server.packing.set_loaded(id, line.load.item, count)
-      :tour(id) => Server.packing.set_loaded_on_tour(id, line.load.item, count)
+      :program(id) => Server.packing.set_loaded(id, line.bring.item, count)
+      :tour(id) => Server.packing.set_loaded_on_tour(id, line.bring.item, count)
     }
   }
 
@@ -29,7 +29,7 @@ pub view Tick(truck: Truck, line: PackingLine, may_edit: Bool) {
   <label class="loaded">
     <input
       type="checkbox"
-      aria-label="Loaded: {line.load.name}"
+      aria-label="Loaded: {line.bring.name}"
       disabled={not may_edit}
       checked={@loaded > 0 and @loaded >= @wanted}
       on.change={tick(if checked { @wanted } else { 0 })}

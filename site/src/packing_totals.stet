@@ -21,7 +21,7 @@ pub fn totals_in(list: PackingList) -> List<Total> {
 // Gives the count, and whether it's final.
 pub fn Total.on_line(self, list: PackingList, line: PackingLine) -> (Int, Bool) {
   match self {
-    :pack | :bring => (line.load.count, list.is_finished)
+    :pack | :bring => (line.bring.count, list.is_finished)
     :need => (line.need, list.is_finished)
     :from_hall => if line.from_hall is some(it) { (it.count, it.is_final) } else { (0, true) }
   }

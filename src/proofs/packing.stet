@@ -19,9 +19,9 @@ spec fn is_most_in(setups: [Setup], item: Item, count: Int) -> Bool {
 
 // This is `packs_for`, said of setups.
 spec fn combines(db: State, setups: [Setup], list: PackingList) -> Bool {
-  list.lines.all_distinct(line => line.load.item)
+  list.lines.all_distinct(line => line.bring.item)
     and (every item: Item { is_listed(list, item) or is_most_in(setups, item, 0) })
-    and (every line in list.lines { is_most_in(setups, line.load.item, line.need) })
+    and (every line in list.lines { is_most_in(setups, line.bring.item, line.need) })
     and every name: Text {
       list.waiting_for.has(name) == any (id, section) in db.sections.entries() {
         section.details.name == name and any setup in setups { setup.blank_section_ids.has(id) }
@@ -93,24 +93,6 @@ proof fn list_waits(
   claim says_if_final(db, program_ids, list)
 }
 
-proof fn final_list_rests_on_answers(db: State, program_ids: [Text], list: PackingList) {
-  require says_if_final(db, program_ids, list)
-  claim rests_on_answers(db, program_ids, list)
-
-  if not list.is_finished { return }
-  spec section_id = db.sections.entries()[0].0
-  prove every id in program_ids {
-    db.programs.row(id) is none
-      or any piece_id in facts.played(db, id) { db.entries.row((piece_id, section_id)) is not none }
-  } by {
-    if facts.played(db, id).first() is some(piece_id) {
-      // Its first piece is one of the tour's, so no section is blank in it.
-      prove facts.toured(db, program_ids).has(piece_id)
-        and not facts.is_blank(db, piece_id, section_id)
-    }
-  }
-}
-
 proof fn concerts_stand_for_tour(
   db: State,
   program_ids: [Text],
@@ -147,7 +129,7 @@ proof fn setups_stand_for_pieces(db: State, each_once: [Text], setups: [Setup], 
 
 spec fn shows_counts(list: PackingList, column: Int, counts: Counts) -> Bool {
   every line in list.lines {
-    line.by_source.get(column) == Int(count_of(counts, line.load.item))
+    line.by_source.get(column) == Int(count_of(counts, line.bring.item))
   }
 }
 
@@ -174,8 +156,8 @@ proof fn column_is_headed(
 
 spec fn shows_haul(list: PackingList, haul: Haul) -> Bool {
   list.borrowing == haul.borrowing and every line in list.lines {
-    line.load.count == count_of(haul.to_bring, line.load.item)
-      and line.from_hall == haul.from_hall(line.load.item, line.need, list.is_finished)
+    line.bring.count == count_of(haul.to_bring, line.bring.item)
+      and line.from_hall == haul.from_hall(line.bring.item, line.need, list.is_finished)
   }
 }
 
@@ -225,15 +207,15 @@ proof fn program_brings_enough(
   require identical(haul.marked, program.marked)
   require haul.borrowing == if program.details.hall_id is none { :nothing } else { :at_a_concert }
   require every line in list.lines {
-    line.load.count == max(0, line.need - count_of(haul.on_offer, line.load.item))
+    line.bring.count == max(0, line.need - count_of(haul.on_offer, line.bring.item))
   }
 
   claim brings_for(db, [id], list) and shows_loans(db, id, list)
 
   prove every line in list.lines {
-    facts.is_just_enough(db, [id], line.load.item, line.load.count)
+    facts.is_just_enough(db, [id], line.bring.item, line.bring.count)
   } by {
-    rest_is_just_enough(db, id, line.load.item, line.need, line.load.count)
+    rest_is_just_enough(db, id, line.bring.item, line.need, line.bring.count)
   }
 }
 

@@ -316,7 +316,7 @@ fn compare_packing(
 ) {
   works = columns.flat_map(column => column.1.works())
   things = Thing.all.filter(thing => season.most(works, thing) > 0 or (ticks.get(thing) else 0) > 0)
-  expect list.lines.map(line => line.load.name) == things.map(thing => Text(thing.title))
+  expect list.lines.map(line => line.bring.name) == things.map(thing => Text(thing.title))
   for i, thing in things {
     expect list.lines[i].need == season.most(works, thing)
     expect list.lines[i].by_source == columns.map(column => season.to_bring([column.1], thing))
@@ -337,8 +337,8 @@ fn compare_borrowing(
 ) {
   expect list.borrowing == if concerts.all(it => it.hall is none) { :nothing } else { with_a_hall }
   for line in list.lines {
-    thing = Thing.all.first_where(it => it.title == line.load.name) else panic("no such thing")
-    expect line.load.count == season.to_bring(concerts, thing)
+    thing = Thing.all.first_where(it => it.title == line.bring.name) else panic("no such thing")
+    expect line.bring.count == season.to_bring(concerts, thing)
     if list.borrowing is :at_a_concert {
       count = season.most(concerts[0].works(), thing) - season.to_bring(concerts, thing)
       expect line.from_hall == FromHall {
