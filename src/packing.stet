@@ -1,4 +1,5 @@
-// What has to travel, and how much of it is on the truck.
+// What has to travel, and how much of it is on the truck. Each query works out a `Haul`, for a
+// concert or a tour, and `list_for` lays that out. specs/packing.stet defines the claims' terms.
 import server/backend { Staff, User }
 import ./access
 import ./facts
@@ -69,39 +70,16 @@ export query of_program(_user: User, db: State, program_id: Text) -> PackingList
   }
 
   program = access.program(db, program_id)
-  subjects = program.piece_ids().map(id => Subject.piece(access.piece(db, id).details))
-  setups = setups_in(db, program)
-  sources = List.filled_by(setups.size, i => Source {
-    subject: subjects[i],
-    is_finished: lineup.is_finished(db, setups[i].blank_section_ids.size),
-  })
-
-  on_offer = halls.on_offer(db, program)
-  haul = Haul {
-    borrowing: if program.details.hall_id is none { :nothing } else { :at_a_concert },
-    to_bring: staging.surplus(staging.packing_for(setups), on_offer),
-    columns: setups.map(setup => setup.counts),
-    on_offer,
-    marked: program.marked,
-  }
-
-  list = list_for(db, [program_id], [program], sources, setups, haul, program.loaded)
-
-  // The list is right for the setups, and they're right for the pieces.
-  proof list_covers(db, facts.pieces_in(program), setups, list)
-  prove every i, id in program.piece_ids() { has_piece_column(db, list, i, id) } by {
-    column_is_headed(db, list, i, subjects[i], [id], setups[i])
-  }
-
-  proof program_brings_enough(db, program_id, program, haul, list)
-  list
+  haul = haul_at_concert(db, program)
+  proof concert_is_hauled(db, program_id, program, haul)
+  list_for(db, [program_id], haul, program.loaded)
 }
 
 // A program that has been removed is left out, so that an old link to a tour still works.
 export query of_tour(_user: User, db: State, program_ids: List<Text>) -> PackingList {
   claim succeeds and is_list_for_tour(db, program_ids, result)
 
-  list_for_tour(db, program_ids, Map())
+  list_for(db, program_ids, haul_on_tour(db, program_ids), Map())
 }
 
 export query of_saved_tour(_user: User, db: State, tour_id: Text) -> PackingList {
@@ -113,48 +91,75 @@ export query of_saved_tour(_user: User, db: State, tour_id: Text) -> PackingList
   }
 
   tour = access.tour(db, tour_id)
-  list_for_tour(db, tour.program_ids, tour.loaded)
+  list_for(db, tour.program_ids, haul_on_tour(db, tour.program_ids), tour.loaded)
 }
 
-// ## Making a list
+// ## Working out what travels
 
-// What a list takes from its concerts' halls. `columns` has the counts for each source.
+// `needs` has the most that any one piece needs of each item, and the blanks in all of the pieces.
 data Haul {
-  borrowing: Borrowing,
+  needs: Setup,
   to_bring: Counts,
-  columns: List<Counts>,
-  on_offer: Counts = Map(),
-  marked: Set<Item> = Set(),
+  lender: Lender,
+  columns: List<Column>,
+  without_pieces: List<Billing>,
 }
 
-fn list_for_tour(db: State, program_ids: [Text], loaded: Counts) -> PackingList {
-  claim is_list_for_tour(db, program_ids, result) and shows_ticks(result, loaded)
+// What a piece needs, or what a concert must bring.
+data Column { source: Source, counts: Counts }
 
-  concerts = programs.by_date(db).filter(((id, _)) => program_ids.has(id))
-  on_tour = concerts.map(((_, program)) => program)
-  setups = on_tour.map(program => whole_concert(db, program))
-  sources = List.filled_by(setups.size, i => Source {
-    subject: :concert(programs.billing(db, on_tour[i])),
-    is_finished: on_tour[i].has_pieces()
-      and lineup.is_finished(db, setups[i].blank_section_ids.size),
-  })
+type Lender = nobody | one_hall(Offer) | halls_on_tour
 
-  haul = haul_on_tour(db, on_tour, setups)
-  list = list_for(db, program_ids, on_tour, sources, setups, haul, loaded)
-  proof concerts_stand_for_tour(db, program_ids, concerts, setups)
-  proof list_covers(db, facts.toured(db, program_ids), setups, list)
-  proof list_waits(db, program_ids, on_tour, setups, list)
-  prove every i, (id, program) in concerts {
-    heads_column(db, list, i, concert_at(db, id), facts.played(db, id))
-  } by {
-    column_is_headed(db, list, i, sources[i].subject, facts.pieces_in(program), setups[i])
+// `limits` has the most of each item that a concert may borrow.
+data Offer { limits: Counts, marked: Set<Item> }
+
+fn haul_at_concert(db: State, program: Program) -> Haul {
+  claim if succeeds { is_concert_haul(db, program, result) }
+
+  subjects = program.piece_ids().map(id => Subject.piece(access.piece(db, id).details))
+  setups = setups_in(db, program)
+  needs = most_of(setups)
+  prove every i, id in program.piece_ids() { tells_if_filled_in(db, [id], setups[i]) } by {
+    blanks_tell(db, [id], setups[i])
   }
 
-  proof tour_columns_cover(db, program_ids, concerts, setups, haul, list)
-  proof tour_brings_enough(db, program_ids, concerts, setups, haul, list)
-  list
+  offer = Offer { limits: halls.on_offer(db, program), marked: program.marked }
+  Haul {
+    to_bring: staging.surplus(needs.counts, offer.limits),
+    lender: if program.details.hall_id is none { :nobody } else { :one_hall(offer) },
+    columns: List.filled_by(setups.size, i => column_for(db, subjects[i], setups[i])),
+    without_pieces: without_pieces(db, [program]),
+    needs,
+  }
 }
 
+// Each concert borrows before the most is taken, since one hall's chairs are no use in the next.
+fn haul_on_tour(db: State, program_ids: [Text]) -> Haul {
+  claim is_tour_haul(db, program_ids, result)
+
+  concerts = programs.by_date(db).filter(((id, _)) => program_ids.has(id)).map(((_, it)) => it)
+  needs = concerts.map(concert => most_of(setups_in(db, concert)))
+  brought = List.filled_by(concerts.size, i => Setup {
+    ..needs[i],
+    counts: staging.surplus(needs[i].counts, halls.on_offer(db, concerts[i])),
+  })
+
+  haul = Haul {
+    needs: most_of(needs),
+    to_bring: staging.packing_for(brought),
+    lender: if concerts.all(it => it.details.hall_id is none) { :nobody } else { :halls_on_tour },
+    columns: List.filled_by(concerts.size, i => {
+      subject = Subject.concert(programs.billing(db, concerts[i]))
+      column_for(db, subject, brought[i], has_pieces: concerts[i].has_pieces())
+    }),
+    without_pieces: without_pieces(db, concerts),
+  }
+
+  proof tour_is_hauled(db, program_ids, concerts, needs, brought, haul)
+  haul
+}
+
+// One for each of the program's pieces, however often it's played.
 fn setups_in(db: State, program: Program) -> List<Setup> {
   claim stand_for(db, result, facts.pieces_in(program))
   claim result.size == program.piece_ids().size
@@ -166,101 +171,89 @@ fn setups_in(db: State, program: Program) -> List<Setup> {
   setups
 }
 
-fn whole_concert(db: State, program: Program) -> Setup {
-  claim covers(db, facts.pieces_in(program), result)
+fn most_of(setups: [Setup]) -> Setup {
+  claim is_most_of(setups, result)
 
-  setups = setups_in(db, program)
   Setup {
     counts: staging.packing_for(setups),
     blank_section_ids: setups.flat_map(setup => setup.blank_section_ids),
   }
 }
 
-// Each concert borrows before the most is taken, since one hall's chairs are no use in the next.
-fn haul_on_tour(db: State, concerts: [Program], setups: [Setup]) -> Haul {
-  require concerts.size == setups.size
-  claim hauls_for(db, concerts, setups, result)
-
-  brought = List.filled_by(setups.size, i => Setup {
-    ..setups[i],
-    counts: staging.surplus(setups[i].counts, halls.on_offer(db, concerts[i])),
-  })
-
-  Haul {
-    borrowing: if concerts.all(it => it.details.hall_id is none) { :nothing } else { :on_tour },
-    to_bring: staging.packing_for(brought),
-    columns: brought.map(setup => setup.counts),
-  }
+fn column_for(db: State, subject: Subject, setup: Setup, has_pieces: Bool = true) -> Column {
+  is_finished = has_pieces and lineup.is_finished(db, setup.blank_section_ids.size)
+  Column { source: Source { subject, is_finished }, counts: setup.counts }
 }
 
-fn Haul.from_hall(self, item: Item, need: Size, is_finished: Bool) -> FromHall? {
-  if @borrowing is not :at_a_concert { return none }
-  limit = count_of(@on_offer, item)
-  FromHall {
-    count: min(need, limit),
-    is_final: is_finished or need >= limit,
-    is_marked: @marked.has(item),
-  }
+fn without_pieces(db: State, concerts: [Program]) -> List<Billing> {
+  claim names_the_empty(db, concerts, result)
+
+  concerts.filter(concert => not concert.has_pieces()).map(it => programs.billing(db, it))
 }
 
-// The list for these concerts, with a column for each source and its setup.
-fn list_for(
-  db: State,
-  program_ids: [Text],
-  concerts: [Program],
-  sources: [Source],
-  setups: [Setup],
-  haul: Haul,
-  loaded: Counts,
-) -> PackingList {
-  require sources.size == setups.size
-  claim combines(db, setups, result)
-  claim waits_for(db, concerts, setups, result)
+// ## Laying it out as a list
+
+fn list_for(db: State, program_ids: [Text], haul: Haul, loaded: Counts) -> PackingList {
+  claim lays_out(db, haul, result) and result.program_ids == program_ids
+  claim if is_haul_for(db, program_ids, haul) { says_if_final(db, program_ids, result) }
+  claim if is_tour_haul(db, program_ids, haul) { has_concert_columns(db, program_ids, result) }
   claim shows_ticks(result, loaded)
-  claim result.sources == sources and result.program_ids == program_ids
-  claim shows_haul(result, haul)
-  claim every i, counts in haul.columns { shows_counts(result, i, counts) }
-
-  needs = staging.packing_for(setups)
 
   // What's wholly borrowed keeps its line, and so does what's on the truck once nothing needs it.
   var packed: Counts = Map()
-  for item in needs.keys() + loaded.keys() {
+  for item in haul.needs.counts.keys() + loaded.keys() {
     invariant every it, count in packed { count == count_of(haul.to_bring, it) }
 
     packed[item] = count_of(haul.to_bring, item)
   }
 
   prove every item, _ in loaded { packed.has(item) }
-  prove every item: Item { is_most_in(setups, item, count_of(needs, item)) }
-  blank_ids = setups.flat_map(setup => setup.blank_section_ids)
-  prove every id: Text {
-    blank_ids.has(id) == any setup in setups { setup.blank_section_ids.has(id) }
-  }
-
   to_pack = lineup.loads(db, packed)
   prove every item, _ in loaded {
     any load in to_pack { load.item == item }
   }
 
-  without_pieces =
-    concerts.filter(concert => not concert.has_pieces()).map(it => programs.billing(db, it))
-  is_finished = without_pieces.is_empty() and lineup.is_finished(db, blank_ids.size)
-  PackingList {
+  blank_ids = haul.needs.blank_section_ids
+  is_finished = haul.without_pieces.is_empty() and lineup.is_finished(db, blank_ids.size)
+  list = PackingList {
     program_ids,
-    borrowing: haul.borrowing,
-    sources,
-    lines: to_pack.map(load => PackingLine {
-      need: count_of(needs, load.item),
-      from_hall: haul.from_hall(load.item, count_of(needs, load.item), is_finished),
-      by_source: haul.columns.map(counts => Int(count_of(counts, load.item))),
-      loaded: count_of(loaded, load.item),
-      bring: load,
+    borrowing: haul.lender.borrowing(),
+    sources: haul.columns.map(column => column.source),
+    lines: to_pack.map(bring => {
+      need = count_of(haul.needs.counts, bring.item)
+      PackingLine {
+        need,
+        from_hall: haul.lender.from_hall(bring.item, need, is_finished),
+        by_source: haul.columns.map(column => Int(count_of(column.counts, bring.item))),
+        loaded: count_of(loaded, bring.item),
+        bring,
+      }
     }),
+    without_pieces: haul.without_pieces,
     waiting_for: sections.names(db, blank_ids),
     has_sections: db.sections.size() > 0,
     is_finished,
-    without_pieces,
+  }
+
+  proof list_follows_haul(db, program_ids, haul, list)
+  list
+}
+
+fn Lender.borrowing(self) -> Borrowing {
+  match self {
+    :nobody => :nothing
+    :one_hall(_) => :at_a_concert
+    :halls_on_tour => :on_tour
+  }
+}
+
+fn Lender.from_hall(self, item: Item, need: Size, is_finished: Bool) -> FromHall? {
+  :one_hall(offer) = self else return none
+  limit = count_of(offer.limits, item)
+  FromHall {
+    count: min(need, limit),
+    is_final: is_finished or need >= limit,
+    is_marked: offer.marked.has(item),
   }
 }
 

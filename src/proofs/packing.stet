@@ -1,6 +1,8 @@
 // The steps from the arithmetic's claims, which are about setups, to those about saved entries.
 part of packing
 
+// ## Setups
+
 // The setup is enough for each of these pieces and no more, and has all of their blanks.
 spec fn covers(db: State, piece_ids: [Text], setup: Setup) -> Bool {
   (every item: Item {
@@ -17,33 +19,10 @@ spec fn is_most_in(setups: [Setup], item: Item, count: Int) -> Bool {
     and (count == 0 or any setup in setups { count_of(setup.counts, item) == count })
 }
 
-// This is `packs_for`, said of setups.
-spec fn combines(db: State, setups: [Setup], list: PackingList) -> Bool {
-  list.lines.all_distinct(line => line.bring.item)
-    and (every item: Item { is_listed(list, item) or is_most_in(setups, item, 0) })
-    and (every line in list.lines { is_most_in(setups, line.bring.item, line.need) })
-    and every name: Text {
-      list.waiting_for.has(name) == any (id, section) in db.sections.entries() {
-        section.details.name == name and any setup in setups { setup.blank_section_ids.has(id) }
-      }
-    }
-}
-
-// This is `facts.are_filled_in`, said of setups.
-spec fn have_no_blanks(db: State, setups: [Setup]) -> Bool {
-  db.sections.entries().size > 0 and every setup in setups { setup.blank_section_ids.is_empty() }
-}
-
-// This is `says_if_final`, said of programs and their setups.
-spec fn waits_for(db: State, concerts: [Program], setups: [Setup], list: PackingList) -> Bool {
-  list.has_sections == (db.sections.entries().size > 0)
-    and list.is_finished
-      == (have_no_blanks(db, setups) and every concert in concerts { concert.has_pieces() })
-    and every billing: Billing {
-      list.without_pieces.has(billing) == any concert in concerts {
-        not concert.has_pieces() and facts.billing(db, concert) == billing
-      }
-    }
+spec fn is_most_of(setups: [Setup], most: Setup) -> Bool {
+  (every item: Item { is_most_in(setups, item, count_of(most.counts, item)) }) and every id: Text {
+    most.blank_section_ids.has(id) == any setup in setups { setup.blank_section_ids.has(id) }
+  }
 }
 
 // The setups have the same largest counts, and the same blanks, as the pieces do.
@@ -59,65 +38,6 @@ spec fn stand_for(db: State, setups: [Setup], piece_ids: [Text]) -> Bool {
     }
 }
 
-proof fn list_covers(db: State, piece_ids: [Text], setups: [Setup], list: PackingList) {
-  require stand_for(db, setups, piece_ids) and combines(db, setups, list)
-  claim packs_for(db, piece_ids, list)
-  claim facts.are_filled_in(db, piece_ids) == have_no_blanks(db, setups)
-
-  prove every setup in setups {
-    setup.blank_section_ids.is_empty() or not facts.are_filled_in(db, piece_ids)
-  } by {
-    if setup.blank_section_ids.first() is some(id) {
-      prove any piece_id in piece_ids { facts.is_blank(db, piece_id, id) }
-    }
-  }
-}
-
-proof fn list_waits(
-  db: State,
-  program_ids: [Text],
-  concerts: [Program],
-  setups: [Setup],
-  list: PackingList,
-) {
-  require every concert in concerts {
-    any id in program_ids { db.programs.row(id) == concert }
-  }
-
-  require every id in program_ids {
-    if db.programs.row(id) is some(program) { concerts.has(program) }
-  }
-
-  require facts.are_filled_in(db, facts.toured(db, program_ids)) == have_no_blanks(db, setups)
-  require waits_for(db, concerts, setups, list)
-  claim says_if_final(db, program_ids, list)
-}
-
-proof fn concerts_stand_for_tour(
-  db: State,
-  program_ids: [Text],
-  concerts: [(Text, Program)],
-  setups: [Setup],
-) {
-  require every (id, program) in concerts { program_ids.has(id) and db.programs.row(id) == program }
-  require every id in program_ids {
-    if db.programs.row(id) is some(program) { concerts.has((id, program)) }
-  }
-
-  require setups.size == concerts.size
-  require every i, setup in setups { covers(db, facts.pieces_in(concerts[i].1), setup) }
-  claim stand_for(db, setups, facts.toured(db, program_ids))
-
-  spec tour = facts.toured(db, program_ids)
-  prove every piece_id in tour {
-    any i in 0..setups.size { facts.pieces_in(concerts[i].1).has(piece_id) }
-  }
-
-  prove every i in 0..setups.size {
-    every piece_id in facts.pieces_in(concerts[i].1) { tour.has(piece_id) }
-  }
-}
-
 proof fn setups_stand_for_pieces(db: State, each_once: [Text], setups: [Setup], piece_ids: [Text]) {
   require every id: Text { each_once.has(id) == piece_ids.has(id) }
   require setups.size == each_once.size
@@ -127,38 +47,46 @@ proof fn setups_stand_for_pieces(db: State, each_once: [Text], setups: [Setup], 
   prove every i in 0..setups.size { piece_ids.has(each_once[i]) }
 }
 
-spec fn shows_counts(list: PackingList, column: Int, counts: Counts) -> Bool {
-  every line in list.lines {
-    line.by_source.get(column) == Int(count_of(counts, line.bring.item))
-  }
+spec fn tells_if_filled_in(db: State, piece_ids: [Text], setup: Setup) -> Bool {
+  facts.are_filled_in(db, piece_ids)
+    == (db.sections.entries().size > 0 and setup.blank_section_ids.is_empty())
 }
 
-proof fn column_is_headed(
-  db: State,
-  list: PackingList,
-  column: Int,
-  subject: Subject,
-  piece_ids: [Text],
-  setup: Setup,
-) {
+proof fn blanks_tell(db: State, piece_ids: [Text], setup: Setup) {
   require covers(db, piece_ids, setup)
-  require list.sources.get(column) == Source {
-    subject,
-    is_finished: piece_ids.size > 0
-      and db.sections.entries().size > 0
-      and setup.blank_section_ids.is_empty(),
-  }
+  claim tells_if_filled_in(db, piece_ids, setup)
 
-  claim heads_column(db, list, column, subject, piece_ids)
+  if setup.blank_section_ids.first() is some(id) {
+    prove any piece_id in piece_ids { facts.is_blank(db, piece_id, id) }
+  }
 }
 
-// ## From what's needed to what's brought
+// ## Hauls
 
-spec fn shows_haul(list: PackingList, haul: Haul) -> Bool {
-  list.borrowing == haul.borrowing and every line in list.lines {
-    line.bring.count == count_of(haul.to_bring, line.bring.item)
-      and line.from_hall == haul.from_hall(line.bring.item, line.need, list.is_finished)
+spec fn names_the_empty(db: State, concerts: [Program], billings: [Billing]) -> Bool {
+  every billing: Billing {
+    billings.has(billing) == any concert in concerts {
+      not concert.has_pieces() and facts.billing(db, concert) == billing
+    }
   }
+}
+
+// What holds of a concert's haul and a tour's alike.
+spec fn is_haul_for(db: State, program_ids: [Text], haul: Haul) -> Bool {
+  covers(db, facts.toured(db, program_ids), haul.needs)
+    and (every item: Item {
+      facts.is_just_enough(db, program_ids, item, count_of(haul.to_bring, item))
+    })
+    and every billing: Billing {
+      haul.without_pieces.has(billing) == any id in program_ids {
+        facts.lacks_pieces(db, id) and concert_at(db, id) == Subject.concert(billing)
+      }
+    }
+}
+
+spec fn is_headed(db: State, column: Column, subject: Subject?, piece_ids: [Text]) -> Bool {
+  subject == column.source.subject
+    and column.source.is_finished == (piece_ids.size > 0 and facts.are_filled_in(db, piece_ids))
 }
 
 spec fn is_unborrowed(db: State, program: Program, needs: Counts, brought: Counts) -> Bool {
@@ -168,181 +96,242 @@ spec fn is_unborrowed(db: State, program: Program, needs: Counts, brought: Count
   }
 }
 
-// Each concert's column has what it can't borrow, and the truck has the most in any column.
-spec fn hauls_for(db: State, concerts: [Program], setups: [Setup], haul: Haul) -> Bool {
-  has_a_hall = any concert in concerts { concert.details.hall_id is not none }
-  haul.borrowing == (if has_a_hall { :on_tour } else { :nothing })
-    and haul.columns.size == concerts.size
-    and setups.size == concerts.size
-    and (every i, column in haul.columns {
-      is_unborrowed(db, concerts[i], setups[i].counts, column)
+spec fn is_concert_haul(db: State, program: Program, haul: Haul) -> Bool {
+  covers(db, facts.pieces_in(program), haul.needs)
+    and is_unborrowed(db, program, haul.needs.counts, haul.to_bring)
+    and names_the_empty(db, [program], haul.without_pieces)
+    and (if program.details.hall_id is none {
+      haul.lender is :nobody
+    } else {
+      haul.lender is :one_hall(offer)
+        and identical(offer.marked, program.marked)
+        and every item: Item {
+          count_of(offer.limits, item) == facts.offered_to(db, program, item)
+        }
     })
-    and every item: Item {
-      count = count_of(haul.to_bring, item)
-      (every column in haul.columns { count_of(column, item) <= count })
-        and (count == 0 or any column in haul.columns { count_of(column, item) == count })
+    and haul.columns.size == program.piece_ids().size
+    and every i, id in program.piece_ids() {
+      is_headed(db, haul.columns[i], piece_at(db, id), [id]) and every item: Item {
+        count_of(haul.columns[i].counts, item) == facts.needed(db, id, item)
+      }
     }
 }
 
-proof fn rest_is_just_enough(db: State, id: Text, item: Item, need: Int, count: Int) {
-  require facts.is_most_needed(db, facts.played(db, id), item, need)
-  require facts.may_borrow(db, id, item) >= 0
-  require count == max(0, need - facts.may_borrow(db, id, item))
-  claim facts.is_just_enough(db, [id], item, count)
-}
+proof fn rest_is_just_enough(db: State, id: Text, program: Program, needs: Setup, rest: Counts) {
+  require db.programs.row(id) == program and covers(db, facts.pieces_in(program), needs)
+  require is_unborrowed(db, program, needs.counts, rest)
+  claim every item: Item { facts.is_just_enough(db, [id], item, count_of(rest, item)) }
 
-proof fn program_brings_enough(
-  db: State,
-  id: Text,
-  program: Program,
-  haul: Haul,
-  list: PackingList,
-) {
-  require db.programs.row(id) == program
-  require packs_for(db, facts.played(db, id), list) and shows_haul(list, haul)
-  require every item: Item {
-    count_of(haul.on_offer, item) == facts.offered_to(db, program, item)
-  }
-
-  require identical(haul.marked, program.marked)
-  require haul.borrowing == if program.details.hall_id is none { :nothing } else { :at_a_concert }
-  require every line in list.lines {
-    line.bring.count == max(0, line.need - count_of(haul.on_offer, line.bring.item))
-  }
-
-  claim brings_for(db, [id], list) and shows_loans(db, id, list)
-
-  prove every line in list.lines {
-    facts.is_just_enough(db, [id], line.bring.item, line.bring.count)
-  } by {
-    rest_is_just_enough(db, id, line.bring.item, line.need, line.bring.count)
+  prove every item: Item { facts.is_just_enough(db, [id], item, count_of(rest, item)) } by {
+    prove facts.is_most_needed(db, facts.played(db, id), item, count_of(needs.counts, item))
+    prove facts.may_borrow(db, id, item) == facts.offered_to(db, program, item)
   }
 }
 
-// These are the tour's concerts that still exist, each with what it needs and what it must bring.
-spec fn lines_up(
-  db: State,
-  program_ids: [Text],
-  concerts: [(Text, Program)],
-  setups: [Setup],
-  haul: Haul,
-) -> Bool {
-  hauls_for(db, concerts.map(((_, program)) => program), setups, haul)
-    and (every i, (id, program) in concerts {
-      program_ids.has(id)
-        and db.programs.row(id) == program
-        and covers(db, facts.pieces_in(program), setups[i])
-    })
+proof fn concert_is_hauled(db: State, id: Text, program: Program, haul: Haul) {
+  require db.programs.row(id) == program and is_concert_haul(db, program, haul)
+  claim is_haul_for(db, [id], haul)
+
+  rest_is_just_enough(db, id, program, haul.needs, haul.to_bring)
+}
+
+spec fn is_concert_column(db: State, id: Text, column: Column) -> Bool {
+  is_headed(db, column, concert_at(db, id), facts.played(db, id)) and every item: Item {
+    facts.is_just_enough(db, [id], item, count_of(column.counts, item))
+  }
+}
+
+spec fn has_columns_for(db: State, program_ids: [Text], columns: [Column]) -> Bool {
+  (every id in program_ids {
+    db.programs.row(id) is none or any column in columns { is_concert_column(db, id, column) }
+  })
+    and every column in columns {
+      any id in program_ids { is_concert_column(db, id, column) }
+    }
+}
+
+spec fn is_tour_haul(db: State, program_ids: [Text], haul: Haul) -> Bool {
+  has_a_hall = any id in program_ids { db.programs.row(id)?.details.hall_id is not none }
+  is_haul_for(db, program_ids, haul)
+    and has_columns_for(db, program_ids, haul.columns)
+    and if has_a_hall { haul.lender is :halls_on_tour } else { haul.lender is :nobody }
+}
+
+// These are the tour's concerts that still exist.
+spec fn are_on_tour(db: State, program_ids: [Text], concerts: [Program]) -> Bool {
+  (every concert in concerts {
+    any id in program_ids { db.programs.row(id) == concert }
+  })
     and every id in program_ids {
-      db.programs.row(id) is none or any (other, _) in concerts { other == id }
+      if db.programs.row(id) is some(program) { concerts.has(program) }
     }
 }
 
-proof fn column_is_just_enough(
+proof fn concerts_stand_for_tour(
   db: State,
-  id: Text,
-  program: Program,
-  setup: Setup,
-  column: Counts,
+  program_ids: [Text],
+  concerts: [Program],
+  needs: [Setup],
 ) {
-  require db.programs.row(id) == program
-  require covers(db, facts.pieces_in(program), setup)
-    and is_unborrowed(db, program, setup.counts, column)
-  claim every item: Item { facts.is_just_enough(db, [id], item, count_of(column, item)) }
+  require are_on_tour(db, program_ids, concerts) and needs.size == concerts.size
+  require every i, concert in concerts { covers(db, facts.pieces_in(concert), needs[i]) }
+  claim stand_for(db, needs, facts.toured(db, program_ids))
 
-  prove every item: Item { facts.is_just_enough(db, [id], item, count_of(column, item)) } by {
-    rest_is_just_enough(db, id, item, count_of(setup.counts, item), count_of(column, item))
+  spec tour = facts.toured(db, program_ids)
+  prove every piece_id in tour {
+    any i in 0..needs.size { facts.pieces_in(concerts[i]).has(piece_id) }
+  }
+
+  prove every i in 0..needs.size {
+    every piece_id in facts.pieces_in(concerts[i]) { tour.has(piece_id) }
   }
 }
 
-proof fn tour_columns_cover(
+// The truck has the most in any concert's column.
+proof fn most_is_just_enough(
   db: State,
   program_ids: [Text],
-  concerts: [(Text, Program)],
-  setups: [Setup],
-  haul: Haul,
-  list: PackingList,
+  concerts: [Program],
+  brought: [Setup],
+  item: Item,
+  count: Int,
 ) {
-  require lines_up(db, program_ids, concerts, setups, haul)
-  require every i, counts in haul.columns { shows_counts(list, i, counts) }
-  require list.sources.size == concerts.size
-  require every i, (id, _) in concerts {
-    heads_column(db, list, i, concert_at(db, id), facts.played(db, id))
+  require are_on_tour(db, program_ids, concerts) and brought.size == concerts.size
+  require is_most_in(brought, item, count)
+  require every i, concert in concerts {
+    every id in program_ids {
+      if db.programs.row(id) == concert {
+        facts.is_just_enough(db, [id], item, count_of(brought[i].counts, item))
+      }
+    }
   }
 
-  claim has_concert_columns(db, program_ids, list)
+  claim facts.is_just_enough(db, program_ids, item, count)
 
-  prove every i, (id, program) in concerts {
-    program_ids.has(id) and has_concert_column(db, list, i, id)
-  } by {
-    column_is_just_enough(db, id, program, setups[i], haul.columns[i])
+  prove every id in program_ids { facts.is_enough(db, [id], item, count) } by {
+    if db.programs.row(id) is some(program) and concerts.find(program) is some(i) {
+      prove facts.is_enough(db, [id], item, count_of(brought[i].counts, item))
+    }
   }
 
-  prove every i in 0..list.sources.size {
-    any id in program_ids { has_concert_column(db, list, i, id) }
-  } by {
-    spec id = concerts[i].0
-    prove program_ids.has(id) and has_concert_column(db, list, i, id)
+  if brought.find_where(setup => count_of(setup.counts, item) == count) is some(i) {
+    // This is the concert that would be short with one fewer.
+    if program_ids.first_where(id => db.programs.row(id) == concerts[i]) is some(id) {
+      prove program_ids.has(id) and facts.is_just_enough(db, [id], item, count)
+    }
   }
 }
 
-proof fn tour_brings_enough(
+proof fn tour_is_hauled(
   db: State,
   program_ids: [Text],
-  concerts: [(Text, Program)],
-  setups: [Setup],
+  concerts: [Program],
+  needs: [Setup],
+  brought: [Setup],
   haul: Haul,
-  list: PackingList,
 ) {
-  require lines_up(db, program_ids, concerts, setups, haul) and shows_haul(list, haul)
-  claim brings_for(db, program_ids, list) and says_if_borrowing(db, program_ids, list)
+  require are_on_tour(db, program_ids, concerts)
+  require needs.size == concerts.size and brought.size == concerts.size
+  require haul.columns.size == concerts.size
+  require every i, concert in concerts {
+    subject = Subject.concert(facts.billing(db, concert))
+    covers(db, facts.pieces_in(concert), needs[i])
+      and is_unborrowed(db, concert, needs[i].counts, brought[i].counts)
+      and identical(haul.columns[i].counts, brought[i].counts)
+      and haul.columns[i].source == Source {
+        subject,
+        is_finished: concert.has_pieces()
+          and db.sections.entries().size > 0
+          and needs[i].blank_section_ids.is_empty(),
+      }
+  }
 
-  prove every i, (id, program) in concerts {
-    every item: Item {
-      facts.is_just_enough(db, [id], item, count_of(haul.columns[i], item))
+  require is_most_of(needs, haul.needs) and names_the_empty(db, concerts, haul.without_pieces)
+  require every item: Item { is_most_in(brought, item, count_of(haul.to_bring, item)) }
+  claim is_haul_for(db, program_ids, haul) and has_columns_for(db, program_ids, haul.columns)
+
+  concerts_stand_for_tour(db, program_ids, concerts, needs)
+  prove every i, concert in concerts {
+    every id in program_ids {
+      if db.programs.row(id) == concert { is_concert_column(db, id, haul.columns[i]) }
     }
   } by {
-    column_is_just_enough(db, id, program, setups[i], haul.columns[i])
+    blanks_tell(db, facts.pieces_in(concert), needs[i])
+    if db.programs.row(id) == concert {
+      rest_is_just_enough(db, id, concert, needs[i], brought[i].counts)
+    }
+  }
+
+  prove every id in program_ids {
+    db.programs.row(id) is none or any column in haul.columns { is_concert_column(db, id, column) }
+  } by {
+    if db.programs.row(id) is some(program) and concerts.find(program) is some(i) {
+      prove is_concert_column(db, id, haul.columns[i])
+    }
   }
 
   prove every item: Item {
     facts.is_just_enough(db, program_ids, item, count_of(haul.to_bring, item))
   } by {
-    most_is_just_enough(
-      db,
-      program_ids,
-      concerts,
-      haul.columns,
-      item,
-      count_of(haul.to_bring, item),
-    )
+    most_is_just_enough(db, program_ids, concerts, brought, item, count_of(haul.to_bring, item))
   }
 }
 
-proof fn most_is_just_enough(
-  db: State,
-  program_ids: [Text],
-  concerts: [(Text, Program)],
-  columns: [Counts],
-  item: Item,
-  count: Int,
-) {
-  require columns.size == concerts.size
-  require every id in program_ids {
-    db.programs.row(id) is none or any (other, _) in concerts { other == id }
+// ## Lists
+
+spec fn lays_out(db: State, haul: Haul, list: PackingList) -> Bool {
+  list.lines.all_distinct(line => line.bring.item)
+    and (every item: Item {
+      is_listed(list, item) or count_of(haul.needs.counts, item) == 0
+    })
+    and (every line in list.lines {
+      line.need == count_of(haul.needs.counts, line.bring.item)
+        and line.bring.count == count_of(haul.to_bring, line.bring.item)
+        and line.from_hall == haul.lender.from_hall(line.bring.item, line.need, list.is_finished)
+    })
+    and list.borrowing == haul.lender.borrowing()
+    and list.sources.size == haul.columns.size
+    and (every i, column in haul.columns {
+      list.sources[i] == column.source and every line in list.lines {
+        line.by_source.get(i) == Int(count_of(column.counts, line.bring.item))
+      }
+    })
+    and list.without_pieces == haul.without_pieces
+    and list.has_sections == (db.sections.entries().size > 0)
+    and list.is_finished
+      == (list.has_sections
+        and haul.needs.blank_section_ids.is_empty()
+        and haul.without_pieces.is_empty())
+    and every name: Text {
+      list.waiting_for.has(name) == any (id, section) in db.sections.entries() {
+        section.details.name == name and haul.needs.blank_section_ids.has(id)
+      }
+    }
+}
+
+proof fn list_follows_haul(db: State, program_ids: [Text], haul: Haul, list: PackingList) {
+  require lays_out(db, haul, list)
+  claim if is_haul_for(db, program_ids, haul) { says_if_final(db, program_ids, list) }
+  claim if has_columns_for(db, program_ids, haul.columns) {
+    has_concert_columns(db, program_ids, list)
   }
 
-  require every i, (id, _) in concerts {
-    program_ids.has(id)
-      and count_of(columns[i], item) <= count
-      and facts.is_just_enough(db, [id], item, count_of(columns[i], item))
+  if is_haul_for(db, program_ids, haul) {
+    blanks_tell(db, facts.toured(db, program_ids), haul.needs)
+    if haul.without_pieces.first() is some(billing) {
+      prove any id in program_ids { facts.lacks_pieces(db, id) }
+    }
+
+    prove every id in program_ids {
+      if facts.lacks_pieces(db, id) and db.programs.row(id) is some(program) {
+        haul.without_pieces.has(facts.billing(db, program))
+      }
+    }
   }
 
-  require count == 0 or any column in columns { count_of(column, item) == count }
-  claim facts.is_just_enough(db, program_ids, item, count)
-
-  if columns.find_where(column => count_of(column, item) == count) is some(i) {
-    // This is the concert that would be short with one fewer.
-    prove program_ids.has(concerts[i].0) and facts.is_just_enough(db, [concerts[i].0], item, count)
+  prove every i, column in haul.columns {
+    every id in program_ids {
+      if is_concert_column(db, id, column) { has_concert_column(db, list, i, id) }
+    }
   }
 }
