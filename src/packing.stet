@@ -119,9 +119,7 @@ fn haul_at_concert(db: State, program: Program) -> Haul {
   subjects = program.piece_ids().map(id => Subject.piece(access.piece(db, id).details))
   setups = setups_in(db, program)
   needs = most_of(setups)
-  prove every i, id in program.piece_ids() { tells_if_filled_in(db, [id], setups[i]) } by {
-    blanks_tell(db, [id], setups[i])
-  }
+  prove every i, id in program.piece_ids() { tells_if_filled_in(db, [id], setups[i]) }
 
   offer = Offer { limits: halls.on_offer(db, program), marked: program.marked }
   Haul {

@@ -123,7 +123,6 @@ proof fn rest_is_just_enough(db: State, id: Text, program: Program, needs: Setup
   claim every item: Item { facts.is_just_enough(db, [id], item, count_of(rest, item)) }
 
   prove every item: Item { facts.is_just_enough(db, [id], item, count_of(rest, item)) } by {
-    prove facts.is_most_needed(db, facts.played(db, id), item, count_of(needs.counts, item))
     prove facts.may_borrow(db, id, item) == facts.offered_to(db, program, item)
   }
 }
