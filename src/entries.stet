@@ -4,6 +4,7 @@ import server/backend { Tx, User }
 import ../share/needs { Needs }
 import ./access
 import ./facts
+import ./instruments
 import ./lineup { Line, Load, count_in }
 import ./rows { Entry }
 import ./staging { Item }
@@ -80,7 +81,7 @@ export mutation mark_tacet(edit db: State, edit tx: Tx, piece_id: Text, section_
 }
 
 // `piece_ids` are the blanks that the leader was asked about, so a piece that has been added since,
-// or an entry that has been cleared, isn't answered unseen.
+// or that had an entry then, isn't answered unseen.
 export mutation mark_rest_tacet(
   edit db: State,
   edit tx: Tx,
@@ -151,25 +152,12 @@ fn record(
   claim if succeeds { db.entries.row((piece_id, section_id))?.needs == needs }
   claim db.entries.differs_only_at((old db).entries, (piece_id, section_id))
 
-  check_instruments(db, needs)
+  instruments.check_picked(db, needs.instruments.map(need => need.instrument_id))
   previous = db.entries.get((piece_id, section_id))?.needs
 
   // Saving the form as it was isn't a correction.
   if previous == needs { return }
   db.entries.put((piece_id, section_id), Entry { needs, previous, author_id, saved_at: now })
-}
-
-fn check_instruments(db: State, needs: Needs) {
-  claim succeeds == has_known_instruments(db, needs)
-
-  var listed = Set<Text>()
-  for need in needs.instruments {
-    instrument = db.instruments.get(need.instrument_id)
-      else fail calls.invalid("One of those instruments has been taken off the orchestra's list.")
-    if not listed.add(need.instrument_id) {
-      fail calls.invalid("{instrument.name} is listed twice.")
-    }
-  }
 }
 
 spec fn needs_in(db: State, piece_id: Text, section_id: Text) -> Needs? {

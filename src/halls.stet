@@ -4,6 +4,7 @@ import extra/text_order
 import server/backend { Staff, Tx, User }
 import ./access
 import ./facts
+import ./instruments
 import ./lineup { Load }
 import ./naming
 import ./rows { Hall, Program }
@@ -31,7 +32,9 @@ export mutation add(_: Staff, edit db: State, edit tx: Tx, details: HallDetails)
   }
 
   id = tx.new_id()
-  db.halls.insert(id, Hall { details: checked(db, id, details) })
+  saved = without_empty_loans(details)
+  check_details(db, id, saved)
+  db.halls.insert(id, Hall { details: saved })
   id
 }
 
@@ -51,7 +54,8 @@ export mutation update(
       and db.halls.row(id)?.details == result
   }
 
-  details = checked(db, id, change.over(access.hall(db, id).details))
+  details = without_empty_loans(change.over(access.hall(db, id).details))
+  check_details(db, id, details)
   db.halls.put(id, Hall { details })
   details
 }
@@ -160,29 +164,22 @@ spec fn is_as_typed(saved: HallDetails, typed: HallDetails) -> Bool {
     and saved.instruments == typed.instruments.filter(loan => loan.count > 0)
 }
 
-// Returns what to save. An instrument of which it lends none is left out, so that can be removed.
-fn checked(db: State, id: Str, details: HallDetails) -> HallDetails {
+// A hall that lends none of an instrument mustn't keep it on the orchestra's list. This comes
+// before the check, so such a loan doesn't hold up a form if its instrument has just been removed.
+fn without_empty_loans(details: HallDetails) -> HallDetails {
+  claim is_as_typed(result, details)
+
+  HallDetails { ..details, instruments: details.instruments.filter(loan => loan.count > 0) }
+}
+
+fn check_details(db: State, id: Str, details: HallDetails) {
   claim if succeeds {
-    is_as_typed(result, details)
-      and every loan in result.instruments { db.instruments.row(loan.instrument_id) is not none }
+    every loan in details.instruments { db.instruments.row(loan.instrument_id) is not none }
   }
 
-  for row in db.halls.all() {
-    other = row.value().details.name
-    if row.key() != id and naming.key(other) == naming.key(details.name) {
-      fail calls.invalid("There's already a hall called {other}.", field: "name")
-    }
+  if naming.taken(db.halls, it => it.details.name, details.name, id) is some(other) {
+    fail calls.invalid("There's already a hall called {other}.", field: "name")
   }
 
-  instruments = details.instruments.filter(loan => loan.count > 0)
-  var earlier = Set<Text>()
-  for loan in instruments {
-    instrument = db.instruments.get(loan.instrument_id)
-      else fail calls.invalid("One of those instruments has been taken off the orchestra's list.")
-    if not earlier.add(loan.instrument_id) {
-      fail calls.invalid("{instrument.name} is listed twice.")
-    }
-  }
-
-  HallDetails { ..details, instruments }
+  instruments.check_picked(db, details.instruments.map(loan => loan.instrument_id))
 }

@@ -14,7 +14,12 @@ pub type InstrumentName = rows.Name
 
 pub data ListedInstrument { key id: Text, name: InstrumentName }
 
-export query list(_user: User, db: State) -> List<ListedInstrument> { by_name(db) }
+export query list(_user: User, db: State) -> List<ListedInstrument> {
+  var listed =
+    db.instruments.all().map(row => ListedInstrument { id: row.key(), name: row.value().name })
+  text_order.sort_by(edit listed, instrument => instrument.name)
+  listed
+}
 
 export mutation add(edit db: State, edit tx: Tx, name: InstrumentName) -> Text {
   access.check_may_add_instrument(db, tx)
@@ -114,20 +119,22 @@ fn remove_marks(edit programs: store.Table<Text, Program>, item: Item) {
   }
 }
 
-pub fn by_name(db: State) -> List<ListedInstrument> {
-  var listed =
-    db.instruments.all().map(row => ListedInstrument { id: row.key(), name: row.value().name })
-  text_order.sort_by(edit listed, instrument => instrument.name)
-  listed
-}
-
-pub fn called(db: State, name: Str) -> ListedInstrument? {
-  by_name(db).first_where(it => naming.key(it.name) == naming.key(name))
-}
-
 // An instrument that was listed twice would be packed twice.
 fn check_name(db: State, id: Str, name: Str) {
-  if called(db, name) is some(other) and other.id != id {
-    fail calls.invalid("{other.name} is already on the list.")
+  if naming.taken(db.instruments, it => it.name, name, id) is some(other) {
+    fail calls.invalid("{other} is already on the list.")
+  }
+}
+
+// For the instruments that an entry asks for, or that a hall lends.
+pub fn check_picked(db: State, ids: [Text]) {
+  claim succeeds
+    == (ids.all_distinct(id => id) and every id in ids { db.instruments.row(id) is not none })
+
+  var earlier = Set<Text>()
+  for id in ids {
+    instrument = db.instruments.get(id)
+      else fail calls.invalid("One of those instruments has been taken off the orchestra's list.")
+    if not earlier.add(id) { fail calls.invalid("{instrument.name} is listed twice.") }
   }
 }

@@ -124,11 +124,8 @@ fn listed(db: State, id: Str, section: Section) -> ListedSection {
 }
 
 fn check_details(db: State, tx: Tx, id: Str, details: SectionDetails) {
-  for row in db.sections.all() {
-    name = row.value().details.name
-    if row.key() != id and naming.key(name) == naming.key(details.name) {
-      fail calls.invalid("There's already a section called {name}.", field: "name")
-    }
+  if naming.taken(db.sections, it => it.details.name, details.name, id) is some(other) {
+    fail calls.invalid("There's already a section called {other}.", field: "name")
   }
 
   if Set.of(details.leader_ids).size < details.leader_ids.size {

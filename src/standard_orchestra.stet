@@ -4,7 +4,7 @@ import calls
 import server/backend { Staff, Tx }
 import ../share/families { Family }
 import ../share/needs { Seat, Seating, StandUse }
-import ./instruments
+import ./naming
 import ./rows { Instrument, Name, Section, SectionDetails }
 import ./state { State }
 
@@ -47,7 +47,7 @@ export mutation set_up(_: Staff, edit db: State, edit tx: Tx) {
   if db.sections.size() > 0 { fail calls.invalid("The orchestra already has sections.") }
   for details in standard_sections { db.sections.insert(tx.new_id(), Section { details }) }
   for name in standard_instruments {
-    if instruments.called(db, name) is none {
+    if naming.taken(db.instruments, it => it.name, name) is none {
       db.instruments.insert(tx.new_id(), Instrument { name })
     }
   }

@@ -121,10 +121,7 @@ fn listed(id: Str, tour: Tour) -> ListedTour {
 }
 
 fn check_name(db: State, id: Str, name: Str) {
-  for row in db.tours.all() {
-    other = row.value().name
-    if row.key() != id and naming.key(other) == naming.key(name) {
-      fail calls.invalid("There's already a tour called {other}.")
-    }
+  if naming.taken(db.tours, it => it.name, name, id) is some(other) {
+    fail calls.invalid("There's already a tour called {other}.")
   }
 }
