@@ -1,7 +1,6 @@
 // The halls, and what each of them lends.
 import calls
 import icons { Icon }
-import widgets/dialog
 import ../../src/account
 import ../../src/halls { ListedHall }
 import ./hall_form { HallDialog, NewHallDialog }
@@ -41,14 +40,6 @@ view HallRow(hall: ListedHall, may_edit: Bool, on.open) {
   live name = hall.details.name
   live decision = calls.deciding_on(hall)
 
-  action remove() {
-    skip if running
-
-    if await dialog.confirm("Remove {@name}?", accept: "Remove", is_destructive: true) {
-      await Server.halls.remove(@decision.seen)
-    }
-  }
-
   <li>
     <div class="slot">
       <strong>{@name}</strong>
@@ -66,7 +57,11 @@ view HallRow(hall: ListedHall, may_edit: Bool, on.open) {
       </span>
     </div>
     if may_edit {
-      <EditOrRemove name={@name} on.change={on.open()} on.remove={remove()}/>
+      <EditOrRemove
+        name={@name}
+        on.change={on.open()}
+        on.remove={await Server.halls.remove(@decision.seen)}
+      />
     }
   </li>
 }

@@ -1,7 +1,6 @@
 // The list of large instruments, beside the sections on the orchestra's screen.
 import calls
 import editing { Draft }
-import widgets/dialog
 import ../../src/account { Me }
 import ../../src/instruments { ListedInstrument }
 import ./layout { Field }
@@ -40,18 +39,14 @@ view InstrumentRow(instrument: ListedInstrument, may_edit: Bool) {
   live decision = calls.deciding_on(instrument)
   var is_editing = false
 
-  action remove() {
-    skip if running
-
-    if await dialog.confirm("Remove {instrument.name}?", accept: "Remove", is_destructive: true) {
-      await Server.instruments.remove(@decision.seen)
-    }
-  }
-
   <li>
     <div>{instrument.name}</div>
     if may_edit {
-      <EditOrRemove name={instrument.name} on.change={@is_editing = true} on.remove={remove()}/>
+      <EditOrRemove
+        name={instrument.name}
+        on.change={@is_editing = true}
+        on.remove={await Server.instruments.remove(@decision.seen)}
+      />
     }
     if @is_editing {
       <RenameDialog instrument={instrument} on.close={@is_editing = false}/>

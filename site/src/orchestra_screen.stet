@@ -88,20 +88,6 @@ view SectionRow(section: ListedSection, may_edit: Bool, blank_piece_ids: List<Te
   live name = section.details.name
   live decision = calls.deciding_on(section)
 
-  action remove() {
-    skip if running
-
-    detail = wording.entries_go_too(section.entry_count)
-    if await dialog.confirm(
-      "Remove {@name}?",
-      detail: detail,
-      accept: "Remove",
-      is_destructive: true,
-    ) {
-      await Server.sections.remove(@decision.seen)
-    }
-  }
-
   // A yes is for the blanks that the question counted, whatever has changed since.
   action mark_rest_tacet(piece_ids: List<Text>) {
     skip if running
@@ -132,7 +118,12 @@ view SectionRow(section: ListedSection, may_edit: Bool, blank_piece_ids: List<Te
       <span class="leaders">{locale.list(section.leader_names)}</span>
     }
     if may_edit {
-      <EditOrRemove name={@name} on.change={on.open()} on.remove={remove()}/>
+      <EditOrRemove
+        name={@name}
+        detail={wording.entries_go_too(section.entry_count)}
+        on.change={on.open()}
+        on.remove={await Server.sections.remove(@decision.seen)}
+      />
     }
   </li>
 }

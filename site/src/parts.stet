@@ -45,12 +45,30 @@ pub view PickerFrame(is_loading: Bool, children: view()) {
   </div>
 }
 
-pub view EditOrRemove(name: Str, on.change, on.remove) {
+// `label` tells these buttons from the screen's others. Remove first asks about `name`, and adds
+// `detail`. Read the row's `calls.deciding_on` in `on.remove`, so that a change which comes while
+// the question is open is noticed.
+pub view EditOrRemove(name: Str, label: Str? = none, detail: Str = "", on.change, on.remove) {
+  live called = label else name
+
+  action remove() {
+    skip if running
+
+    if await dialog.confirm(
+      "Remove {name}?",
+      detail: detail,
+      accept: "Remove",
+      is_destructive: true,
+    ) {
+      await on.remove()
+    }
+  }
+
   <span class="actions">
-    <button class="ghost icon" aria-label="Edit {name}" data-tip="Edit" on.click={on.change()}>
+    <button class="ghost icon" aria-label="Edit {@called}" data-tip="Edit" on.click={on.change()}>
       <Icon name={icons.pencil}/>
     </button>
-    <button class="ghost icon" aria-label="Remove {name}" data-tip="Remove" on.click={on.remove()}>
+    <button class="ghost icon" aria-label="Remove {@called}" data-tip="Remove" on.click={remove()}>
       <Icon name={icons.trash_2}/>
     </button>
   </span>

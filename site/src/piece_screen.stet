@@ -2,7 +2,6 @@
 import calls
 import locale
 import router
-import widgets/dialog
 import ../../share/families { Family }
 import ../../src/account
 import ../../src/entries { Sheet }
@@ -65,25 +64,19 @@ view PieceHeader(piece: ListedPiece, may_edit: Bool) {
   live decision = calls.deciding_on(piece)
   var is_editing = false
 
-  action remove() {
-    skip if running
-
-    detail = wording.entries_go_too(piece.entry_count)
-    if await dialog.confirm(
-      "Remove {@title}?",
-      detail: detail,
-      accept: "Remove",
-      is_destructive: true,
-    ) {
-      await Server.pieces.remove(@decision.seen)
-      router.replace("/pieces")
-    }
-  }
-
   <header>
     <hgroup><h1>{@title}</h1><p>{wording.byline(piece.details)}</p></hgroup>
     if may_edit {
-      <EditOrRemove name="this piece" on.change={@is_editing = true} on.remove={remove()}/>
+      <EditOrRemove
+        name={@title}
+        label="this piece"
+        detail={wording.entries_go_too(piece.entry_count)}
+        on.change={@is_editing = true}
+        on.remove={
+          await Server.pieces.remove(@decision.seen)
+          router.replace("/pieces")
+        }
+      />
     }
   </header>
   if @is_editing {

@@ -1,7 +1,6 @@
 // One program: its running order, its changeovers and its packing list.
 import calls
 import router
-import widgets/dialog
 import widgets/tabs
 import ../../src/account
 import ../../src/cue_sheet
@@ -90,26 +89,20 @@ view ProgramHeader(program: Outline, all_halls: List<ListedHall>, may_edit: Bool
   live decision = calls.deciding_on(program)
   var is_editing = false
 
-  action remove() {
-    skip if running
-
-    detail = "Its pieces and their entries stay in the repertoire."
-    if await dialog.confirm(
-      "Remove {@title}?",
-      detail: detail,
-      accept: "Remove",
-      is_destructive: true,
-    ) {
-      await Server.programs.remove(@decision.seen)
-      router.replace("/")
-    }
-  }
-
   <header>
     <hgroup><h1>{@title}</h1><p>{wording.when_and_where(program.billing)}</p></hgroup>
     <PrintButton/>
     if may_edit {
-      <EditOrRemove name="this program" on.change={@is_editing = true} on.remove={remove()}/>
+      <EditOrRemove
+        name={@title}
+        label="this program"
+        detail="Its pieces and their entries stay in the repertoire."
+        on.change={@is_editing = true}
+        on.remove={
+          await Server.programs.remove(@decision.seen)
+          router.replace("/")
+        }
+      />
     }
   </header>
   if @is_editing {

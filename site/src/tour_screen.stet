@@ -3,7 +3,6 @@ import calls
 import router
 import text_search
 import widgets/combobox { MultiSelect, Option }
-import widgets/dialog
 import ../../src/account
 import ../../src/packing { PackingList }
 import ../../src/programs { ListedProgram }
@@ -82,26 +81,20 @@ view TourHeader(tour: ListedTour, may_edit: Bool) {
   live decision = calls.deciding_on(tour)
   var is_editing = false
 
-  action remove() {
-    skip if running
-
-    detail = "Its ticks will go too. Its concerts stay."
-    if await dialog.confirm(
-      "Remove {tour.name}?",
-      detail: detail,
-      accept: "Remove",
-      is_destructive: true,
-    ) {
-      await Server.tours.remove(@decision.seen)
-      router.replace("/")
-    }
-  }
-
   <header>
     <hgroup><h1>{tour.name}</h1><p>{purpose}</p></hgroup>
     <PrintButton/>
     if may_edit {
-      <EditOrRemove name="this tour" on.change={@is_editing = true} on.remove={remove()}/>
+      <EditOrRemove
+        name={tour.name}
+        label="this tour"
+        detail="Its ticks will go too. Its concerts stay."
+        on.change={@is_editing = true}
+        on.remove={
+          await Server.tours.remove(@decision.seen)
+          router.replace("/")
+        }
+      />
     }
   </header>
   if @is_editing {
