@@ -3,8 +3,8 @@ import calls
 import editing { Draft }
 import ../../src/account { Me }
 import ../../src/instruments { ListedInstrument }
-import ./layout { Field }
-import ./parts { EditOrRemove, FormDialog, SaveOrCancel }
+import ./name_form { NameDialog, NameField }
+import ./parts { EditOrRemove }
 
 pub view InstrumentList(listed: List<ListedInstrument>, me: Me) {
   <aside class="card stack">
@@ -57,17 +57,16 @@ view InstrumentRow(instrument: ListedInstrument, may_edit: Bool) {
 view RenameDialog(instrument: ListedInstrument, on.close) {
   var draft = Draft.of(instrument.name)
 
-  <FormDialog title="Rename instrument" on.close={on.close()}>
-    <form
-      edits={edit @draft}
-      key={instrument.id}
-      on.submit={
-        await Server.instruments.rename(instrument.id, form)
-        on.close()
-      }
-    >
-      <Field label="Name" value={edit @draft} required autofocus autocomplete="off"/>
-      <SaveOrCancel on.cancel={on.close()}/>
-    </form>
-  </FormDialog>
+  <NameDialog
+    title="Rename instrument"
+    edits={edit @draft}
+    key={instrument.id}
+    on.close={on.close()}
+    on.submit={
+      await Server.instruments.rename(instrument.id, form)
+      on.close()
+    }
+  >
+    <NameField value={edit @draft}/>
+  </NameDialog>
 }

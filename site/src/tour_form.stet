@@ -2,41 +2,35 @@
 import editing { Draft }
 import router
 import ../../src/tours { ListedTour }
-import ./layout { Field }
-import ./parts { FormDialog, SaveOrCancel }
+import ./name_form { NameDialog, NameField }
 
 pub view SaveTourDialog(program_ids: List<Text>, on.close) {
-  <FormDialog
+  <NameDialog
     title="Save this tour"
     subtitle="It will be listed on Programs, and can be ticked off."
     on.close={on.close()}
+    on.submit={
+      id = await Server.tours.add(program_ids, form)
+      router.push("/tours/{id}")
+    }
   >
-    <form
-      on.submit={
-        id = await Server.tours.add(program_ids, form)
-        router.push("/tours/{id}")
-      }
-    >
-      <Field label="Name" name="name" required autofocus autocomplete="off"/>
-      <SaveOrCancel on.cancel={on.close()}/>
-    </form>
-  </FormDialog>
+    <NameField name="name"/>
+  </NameDialog>
 }
 
 pub view RenameTourDialog(tour: ListedTour, on.close) {
   var draft = Draft.of(tour.name)
 
-  <FormDialog title="Rename tour" on.close={on.close()}>
-    <form
-      edits={edit @draft}
-      key={tour.id}
-      on.submit={
-        await Server.tours.rename(tour.id, form)
-        on.close()
-      }
-    >
-      <Field label="Name" value={edit @draft} required autofocus autocomplete="off"/>
-      <SaveOrCancel on.cancel={on.close()}/>
-    </form>
-  </FormDialog>
+  <NameDialog
+    title="Rename tour"
+    edits={edit @draft}
+    key={tour.id}
+    on.close={on.close()}
+    on.submit={
+      await Server.tours.rename(tour.id, form)
+      on.close()
+    }
+  >
+    <NameField value={edit @draft}/>
+  </NameDialog>
 }

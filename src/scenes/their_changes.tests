@@ -258,6 +258,35 @@ test "a program's form shows the other's venue, though a hall has hidden that fi
   })
 }
 
+test "a tour's or an instrument's new name isn't typed over without a choice" {
+  play(() => {
+    it = new_backstage()
+    north = it.sam.send(Server.tours.add([it.york], "North"))
+    is_tour = each(false, true)
+    tab = if is_tour {
+      on_phone(it.sam, "/tours/{north}", "Edit this tour")
+    } else {
+      on_phone(it.sam, "/orchestra", "Edit Harp")
+    }
+
+    tab.type("Name", "Mine")
+    if is_tour {
+      _ = it.di.send(Server.tours.rename(north, Edit.of("North", "Hers")))
+    } else {
+      _ = it.di.send(
+        Server.instruments.rename(instrument_called(it.di, "Harp"), Edit.of("Harp", "Hers"))
+      )
+    }
+
+    save_after_a_moment(tab)
+    expect tab.is_visible("Keep mine") and tab.value("Name") == "Mine"
+
+    tab.click("Keep mine")
+    save_after_a_moment(tab)
+    expect tab.is_visible("Mine") and not tab.is_visible("Hers") and not tab.is_visible("Save")
+  })
+}
+
 fn with_timpani(it: Backstage, count: Int) -> Needs {
   if count == 0 {
     Needs { players: 1 }
