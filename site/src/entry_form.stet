@@ -4,11 +4,8 @@ import editing { Draft }
 import widgets/dialog
 import ../../share/needs { InstrumentNeed, Needs, Seating }
 import ../../src/entries
-import ../../src/instruments
 import ../../src/lineup { Answer, Line }
-import ./instrument_picker {
-  ChosenInstrument, InstrumentPicker, Unfinished, check_none_is_half_entered,
-}
+import ./instrument_picker { CountField, InstrumentPicker, Unfinished, check_none_is_half_entered }
 import ./layout { Field }
 import ./parts { FormDialog, SaveOrCancel }
 import ./their_changes { SavedField, TheirChanges, saved_field, saved_instruments }
@@ -61,7 +58,16 @@ pub view EntryDialog(piece_id: Text, piece_title: Str, line: Line, on.close) {
     >
       <TheirChanges saved={fields_of(line)}/>
       <SeatingFields needs={edit @draft} seating={line.seating}/>
-      <InstrumentFields chosen={edit @draft.instruments} unfinished={edit @unfinished}/>
+      <InstrumentPicker
+        chosen_ids={@draft.instruments.map(need => Text(need.instrument_id.text()))}
+        unfinished={edit @unfinished}
+        on.pick={@draft.instruments.push(Draft.of(InstrumentNeed { instrument_id: value }))}
+        on.drop={_ = @draft.instruments.remove(value)}
+      >
+        view count(i, label) {
+          <CountField label={label} value={edit @draft.instruments[i].count}/>
+        }
+      </InstrumentPicker>
       <Field
         label="Note for the crew"
         value={edit @draft.note}
@@ -121,24 +127,4 @@ view SeatingFields(edit needs: Draft<Needs?>, seating: Seating) {
       "{seating.describe()}, unless you type other numbers. Enter 0 players if you're tacet."
     </small>
   </div>
-}
-
-view InstrumentFields(edit chosen: Draft<List<InstrumentNeed>>, edit unfinished: Unfinished) {
-  live listed = Server.instruments.list()
-
-  <InstrumentPicker
-    listed={@listed}
-    chosen_ids={@chosen.map(need => Text(need.instrument_id.text()))}
-    unfinished={edit @unfinished}
-    on.pick={@chosen.push(Draft.of(InstrumentNeed { instrument_id: value }))}
-  >
-    for i, need in @chosen {
-      <ChosenInstrument
-        listed={@listed}
-        instrument_id={need.instrument_id.text()}
-        value={edit @chosen[i].count}
-        on.remove={_ = @chosen.remove(i)}
-      />
-    }
-  </InstrumentPicker>
 }

@@ -2,10 +2,7 @@
 import editing { Draft }
 import ../../share/needs { Seat }
 import ../../src/halls { HallDetails, InstrumentLoan, ListedHall }
-import ../../src/instruments
-import ./instrument_picker {
-  ChosenInstrument, InstrumentPicker, Unfinished, check_none_is_half_entered,
-}
+import ./instrument_picker { CountField, InstrumentPicker, Unfinished, check_none_is_half_entered }
 import ./layout { Field }
 import ./parts { FormDialog, SaveOrCancel }
 import ./their_changes { SavedField, TheirChanges, saved_field, saved_instruments }
@@ -63,8 +60,6 @@ fn fields_of(hall: ListedHall) -> List<SavedField> {
 }
 
 view HallFields(edit hall: Draft<HallDetails>, edit unfinished: Unfinished) {
-  live listed = Server.instruments.list()
-
   <Field label="Name" value={edit @hall.name} required autofocus autocomplete="off"/>
   <h3>"What it lends"</h3>
   <div class="field-row">
@@ -74,18 +69,13 @@ view HallFields(edit hall: Draft<HallDetails>, edit unfinished: Unfinished) {
     <Field label="Stands" value={edit @hall.stands} inputmode="numeric"/>
   </div>
   <InstrumentPicker
-    listed={@listed}
     chosen_ids={@hall.instruments.map(loan => Text(loan.instrument_id.text()))}
     unfinished={edit @unfinished}
     on.pick={@hall.instruments.push(Draft.of(InstrumentLoan { instrument_id: value }))}
+    on.drop={_ = @hall.instruments.remove(value)}
   >
-    for i, loan in @hall.instruments {
-      <ChosenInstrument
-        listed={@listed}
-        instrument_id={loan.instrument_id.text()}
-        value={edit @hall.instruments[i].count}
-        on.remove={_ = @hall.instruments.remove(i)}
-      />
+    view count(i, label) {
+      <CountField label={label} value={edit @hall.instruments[i].count}/>
     }
   </InstrumentPicker>
 }

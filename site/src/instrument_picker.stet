@@ -15,16 +15,18 @@ pub data Addition { key name: InstrumentName, failure: Text? = none }
 // What has been asked for, but isn't in the form's draft.
 pub data Unfinished { typed: Text = "", additions: List<Addition> = [] }
 
-// `listed` is none until it has come. `children` are the rows of those that have been chosen.
+// `count` draws the CountField for that place in `chosen_ids`, with the label that it's given.
+// `on.drop` gets a place too.
 pub view InstrumentPicker(
-  listed: List<ListedInstrument>?,
   chosen_ids: List<Text>,
   edit unfinished: Unfinished,
   on.pick: Text,
-  children: view(),
+  on.drop: Int,
+  count: view(Int, Text),
 ) {
+  live listed = Server.instruments.list()
   live being_added = @unfinished.additions.filter(it => it.failure is none)
-  live offered = if listed is some(all) {
+  live offered = if @listed is some(all) {
     choices(all, chosen_ids, @unfinished.typed.trim()).filter(choice => {
       not @being_added.any(it => text_search.equals_no_case(it.name, choice.name))
     })
@@ -64,14 +66,21 @@ pub view InstrumentPicker(
   // Someone else may have added it meanwhile.
   fn try_again(name: InstrumentName) {
     pick(Choice {
-      id: listed?.first_where(it => text_search.equals_no_case(it.name, name))?.id,
+      id: @listed?.first_where(it => text_search.equals_no_case(it.name, name))?.id,
       name,
     })
   }
 
   <div class="picker">
     <label for="instrument-search">"Large instruments"</label>
-    children()
+    for i, id in chosen_ids key id {
+      called = @listed?.first_where(it => it.id == id)?.name else "…"
+      <div class="row instrument-need">
+        <span>{called}</span>
+        count(i, "How many: {called}")
+        <DropButton name={called} on.remove={on.drop(i)}/>
+      </div>
+    }
     for addition in @unfinished.additions {
       <AdditionRow
         addition={addition}
@@ -79,14 +88,14 @@ pub view InstrumentPicker(
         on.remove={forget(addition.name)}
       />
     }
-    <PickerFrame is_loading={listed is none}>
+    <PickerFrame is_loading={@listed is none}>
       <Combobox
         id="instrument-search"
         placeholder="Add an instrument…"
         mode={:auto_highlight}
         text={@unfinished.typed}
         options={@offered}
-        no_options={if listed is none { "" } else { "No matches" }}
+        no_options={if @listed is none { "" } else { "No matches" }}
         on.input={@unfinished.typed = value}
         on.pick={
           // This isn't left for a reply, since by then the field may have the next name.
@@ -106,19 +115,8 @@ pub view InstrumentPicker(
   </div>
 }
 
-pub view ChosenInstrument(
-  listed: List<ListedInstrument>?,
-  instrument_id: Str,
-  on.remove,
-  ...input,
-) {
-  live called = listed?.first_where(it => it.id == instrument_id)?.name else "…"
-
-  <div class="row instrument-need">
-    <span>{@called}</span>
-    <input aria-label="How many: {@called}" inputmode="numeric" required .../>
-    <DropButton name={@called} on.remove={on.remove()}/>
-  </div>
+pub view CountField(label: Str, ...input) {
+  <input aria-label={label} inputmode="numeric" required .../>
 }
 
 view AdditionRow(addition: Addition, on.retry, on.remove) {

@@ -3,8 +3,11 @@ import test_tabs { css, role, wait }
 import server/scenarios
 import ../entries
 import ../main { play }
-import ../testing/orchestras { new_company }
-import ../testing/requests { playing, saved_needs, section_with_id }
+import ../testing/orchestras { new_backstage, new_company }
+import ../testing/requests {
+  hall_with_id, instrument_called, lending, playing, saved_needs, section_with_id,
+}
+import ../testing/screens { pick }
 
 with scenarios, test_tabs
 
@@ -42,6 +45,29 @@ test "nor without one that's still being added to the orchestra's list" {
 
     tab.click("Save")
     expect tab.is_visible("2 stands, 1 × Anvil")
+  })
+}
+
+test "a double click drops one instrument, and the next keeps its count" {
+  play(() => {
+    (it, is_hall) = (new_backstage(), each(false, true))
+    tab = if is_hall { it.sam.open_tab("/halls") } else { it.ann.open_tab("/pieces/{it.march}") }
+    tab.click(if is_hall { "Edit Leeds Town Hall" } else { "Fill in Percussion" })
+    if not is_hall { tab.type("Players", "1") }
+    for name in ["Harp", "Timpani"] { pick(tab, "Large instruments", name) }
+    tab.type("How many: Timpani", "3")
+    tab.double_click("Drop Harp")
+    expect tab.texts(css(".instrument-need")) == ["Timpani"]
+    expect tab.value("How many: Timpani") == "3"
+
+    tab.type("How many: Timpani", "4")
+    tab.click("Save")
+    timpani = instrument_called(it.sam, "Timpani")
+    if is_hall {
+      expect hall_with_id(it.sam, it.town_hall).details.instruments == lending(timpani, 4)
+    } else {
+      expect saved_needs(it.ann, it.march, it.percussion) == playing(1, timpani, 4)
+    }
   })
 }
 
