@@ -88,29 +88,31 @@ pub view InstrumentPicker(
         on.remove={forget(addition.name)}
       />
     }
-    <PickerFrame is_loading={@listed is none}>
-      <Combobox
-        id="instrument-search"
-        placeholder="Add an instrument…"
-        mode={:auto_highlight}
-        text={@unfinished.typed}
-        options={@offered}
-        no_options={if @listed is none { "" } else { "No matches" }}
-        on.input={@unfinished.typed = value}
-        on.pick={
-          // This isn't left for a reply, since by then the field may have the next name.
-          @unfinished.typed = ""
-          pick(value)
-        }
-      >
-        view row(choice) {
-          if choice.id is none {
-            "Add “{choice.name}” to the orchestra's list"
-          } else {
-            {choice.name}
+    <PickerFrame is_loading={@listed is none} no_matches="No matches">
+      view picker(no_options) {
+        <Combobox
+          id="instrument-search"
+          placeholder="Add an instrument…"
+          mode={:auto_highlight}
+          text={@unfinished.typed}
+          options={@offered}
+          no_options={no_options}
+          on.input={@unfinished.typed = value}
+          on.pick={
+            // This isn't left for a reply, since by then the field may have the next name.
+            @unfinished.typed = ""
+            pick(value)
           }
-        }
-      </Combobox>
+        >
+          view row(choice) {
+            if choice.id is none {
+              "Add “{choice.name}” to the orchestra's list"
+            } else {
+              {choice.name}
+            }
+          }
+        </Combobox>
+      }
     </PickerFrame>
   </div>
 }

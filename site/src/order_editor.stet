@@ -80,21 +80,23 @@ view PiecePicker(program_id: Text) {
     @typed.words().all(word => text_search.contains(label, word))
   })
 
-  <PickerFrame is_loading={@repertoire is none}>
-    <Combobox
-      aria-label="Add a piece"
-      placeholder="Add a piece…"
-      mode={:auto_highlight}
-      no_options={if @repertoire is none { "" } else { "Nothing in the repertoire matches." }}
-      text={@typed}
-      options={@matches}
-      on.input={@typed = value}
-      on.pick={
-        @typed = ""
-        Server.running_order.add_piece(program_id, value.id)
-      }
-    >
-      view row(piece) { "{piece.details.composer}: {piece.details.title}" }
-    </Combobox>
+  <PickerFrame is_loading={@repertoire is none} no_matches="Nothing in the repertoire matches.">
+    view picker(no_options) {
+      <Combobox
+        aria-label="Add a piece"
+        placeholder="Add a piece…"
+        mode={:auto_highlight}
+        no_options={no_options}
+        text={@typed}
+        options={@matches}
+        on.input={@typed = value}
+        on.pick={
+          @typed = ""
+          Server.running_order.add_piece(program_id, value.id)
+        }
+      >
+        view row(piece) { "{piece.details.composer}: {piece.details.title}" }
+      </Combobox>
+    }
   </PickerFrame>
 }

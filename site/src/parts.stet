@@ -23,8 +23,9 @@ pub view SaveOrCancel(on.cancel, children: view()) {
   </footer>
 }
 
-// Goes around a picker that fetches its list.
-pub view PickerFrame(is_loading: Bool, children: view()) {
+// Goes around a picker that fetches its list. `picker` is given its `no_options`, which is empty
+// until the list has come, since nobody knows yet whether anything matches.
+pub view PickerFrame(is_loading: Bool, no_matches: Str, picker: view(Str)) {
   // With nothing to pick, Enter would close the list and send the form. So it's caught on its way
   // down to the field.
   fn hold_enter(press: KeyboardEvent) {
@@ -38,7 +39,7 @@ pub view PickerFrame(is_loading: Bool, children: view()) {
     class="picker-frame"
     on.mount={element.on_keydown(press => hold_enter(press), capture: true)}
   >
-    children()
+    picker(if is_loading { "" } else { no_matches })
     <small class="muted" role="status">
       if is_loading { "Loading…" }
     </small>

@@ -120,17 +120,20 @@ view LeaderPicker(edit leader_ids: Draft<List<Text>>, edit typed: Text) {
 
   <div class="picker" form-part={edit @leader_ids}>
     <label for="leaders">"Leaders"</label>
-    <PickerFrame is_loading={@everyone is none}>
-      <MultiSelect
-        id="leaders"
-        chosen={@chosen}
-        options={@matches.map(person => Option { value: person.id, label: label_of(person) })}
-        no_options={
-          if @everyone is none { "" } else { "Nobody by that name. Invite them from People." }
-        }
-        on.search={@typed = value}
-        on.change={@leader_ids.set(value.map(option => option.value))}
-      />
+    <PickerFrame
+      is_loading={@everyone is none}
+      no_matches="Nobody by that name. Invite them from People."
+    >
+      view picker(no_options) {
+        <MultiSelect
+          id="leaders"
+          chosen={@chosen}
+          options={@matches.map(person => Option { value: person.id, label: label_of(person) })}
+          no_options={no_options}
+          on.search={@typed = value}
+          on.change={@leader_ids.set(value.map(option => option.value))}
+        />
+      }
     </PickerFrame>
     <small class="muted">"Only they can fill in this section's entries."</small>
   </div>
