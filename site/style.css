@@ -198,4 +198,3 @@ nav .badge { background: var(--blank-fill); color: var(--blank); font-weight: 70
 .sign-in-again[open] { display: grid; gap: 1rem }
 .sign-in-again > .row { order: -1 }
 .sign-in-again::backdrop { background: var(--background) }
-fieldset[name=code] { display: contents }

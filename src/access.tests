@@ -13,7 +13,7 @@ import ./programs
 import ./reset
 import ./running_order
 import ./standard_orchestra
-import ./testing/accounts { invited, joined, mailed_code, signed_in }
+import ./testing/accounts { invited, mailed_code, signed_in }
 import ./testing/requests {
   add_piece, add_program, add_section, change_hall, clear_entry, fill_in, lending, playing,
 }
@@ -109,7 +109,7 @@ const not_for_visitors = """
 // This is called for each of two players, on one server. If the test can't make an export work, it
 // prints a line to add here.
 fn set_up_users(name: Str) -> Customer {
-  (player, admin) = (joined(name), signed_in("admin"))
+  (player, admin) = (invited(name).0, signed_in("admin"))
   (manager, _) = invited("manager-{name}", :stage_manager)
   (leaver, leaver_id) = invited("left-{name}", :stage_manager)
   admin.send(Server.people.set_disabled(leaver_id, true))

@@ -1,11 +1,11 @@
 import test_tabs { open_tab }
-import server/scenarios { anonymous, checkpoint }
+import server/scenarios { anonymous, becomes_true, checkpoint }
 import ./main { play }
-import ./testing/accounts { joined, mailed_code, post_join, sign_in_by_form, signed_in }
+import ./testing/accounts { invited, sign_in_by_form, signed_in }
 
 test "signing in takes the right password, which its owner can change" with scenarios, test_tabs {
   play(() => {
-    (_, tab) = (joined("ann"), open_tab("/"))
+    (_, tab) = (invited("ann"), open_tab("/"))
     sign_in_by_form(tab, "ann", "a-wrong-one")
     expect tab.is_visible("Those details don't match an account.")
     sign_in_by_form(tab, "ann", "a-password")
@@ -17,13 +17,13 @@ test "signing in takes the right password, which its owner can change" with scen
   })
 }
 
-test "nobody joins without the code that was mailed to their address" with scenarios {
+test "a call to join is refused, with a code or without, and mails nothing" with scenarios {
   play(() => {
     since = checkpoint()
-    _ = post_join("ann", none)
-    code = if anyone_may_join { mailed_code("ann", since) } else { "" }
-    refusal = if anyone_may_join { "That code is wrong" } else { "You need an invitation" }
-    expect post_join("bo", code).contains(refusal)
+    joining = Server.account.join("bo", "bo@example.com", "a-password", each(none, "", "123456"))
+    reply = anonymous().post_call(joining)
+    expect reply.status() == 403 and reply.contains("You need an invitation to join.")
+    expect not becomes_true(20s, () => not since.outgoing_calls("MAIL bo@example.com").is_empty())
     expect anonymous().send(Server.account.sign_in("bo@example.com", "a-password")) fails _
   })
 }

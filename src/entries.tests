@@ -1,7 +1,7 @@
 import server/scenarios { anonymous }
 import ./main { play }
 import ./pieces
-import ./testing/accounts { joined, signed_in }
+import ./testing/accounts { invited, signed_in }
 import ./testing/orchestras { new_company, rehearsed_company }
 import ./testing/requests {
   fill_in, playing, remove_instrument, remove_piece, remove_section, saved_needs,
@@ -15,7 +15,7 @@ test "nobody but a section's leader can fill in, correct or clear its entry" {
     nine = some(Needs { players: 9 })
     fill_in(it.ann, it.overture, it.violas, Needs { players: 9 })
     refusal = "Only a leader of Violas can change its entries."
-    for other in [copy it.bo, copy it.sam, signed_in("admin"), joined("pat")] {
+    for other in [copy it.bo, copy it.sam, signed_in("admin"), invited("pat").0] {
       expect fill_in(other, it.overture, it.violas, Needs { players: 1 }) fails e
         and e.message == refusal
       expect other.send(Server.entries.mark_tacet(it.nocturne, it.violas)) fails e

@@ -1,7 +1,7 @@
 import test_tabs { open_tab, role }
 import server/scenarios { anonymous }
 import ./main { play }
-import ./testing/accounts { join_by_form, signed_in }
+import ./testing/accounts { invited, sign_in_by_form, signed_in }
 import ./testing/requests { add_piece }
 
 test "a visitor can't read the repertoire" with scenarios {
@@ -13,7 +13,8 @@ test "a visitor can't read the repertoire" with scenarios {
 test "the repertoire starts empty, and a sign-out clears every tab" with scenarios, test_tabs {
   play(() => {
     tab = open_tab("/pieces")
-    join_by_form(tab, "ann")
+    _ = invited("ann")
+    sign_in_by_form(tab, "ann", "a-password")
     expect tab.is_visible("There are no pieces yet.")
     open_tab("/pieces").click("Sign out")
     expect tab.is_visible("Sign in") and not tab.is_visible("There are no pieces yet.")

@@ -3,7 +3,7 @@ import test_tabs { BrowserTab, css, role }
 import server/scenarios
 import ../../share/needs { Needs }
 import ../main { play }
-import ../testing/accounts { joined }
+import ../testing/accounts { invited }
 import ../testing/orchestras { new_company, rehearsed_company }
 import ../testing/requests { fill_in, saved_needs }
 
@@ -17,7 +17,7 @@ fn pick_instrument(tab: BrowserTab, typed: Str, option: Str) {
 test "a piece's screen shows each section's needs, and adds them up" {
   play(() => {
     it = rehearsed_company()
-    tab = joined("pat").open_tab("/pieces/{it.nocturne}")
+    tab = invited("pat").0.open_tab("/pieces/{it.nocturne}")
     expect tab.texts(css(".lines strong")) == ["Horns", "Percussion", "Violas"]
     expect tab.texts(css(".lines .players")) == ["2", "2", "12"]
     expect tab.texts(css(".lines .needs"))

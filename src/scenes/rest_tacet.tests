@@ -7,7 +7,7 @@ import ../../share/needs { Needs }
 import ../duties { Blanks }
 import ../entries
 import ../main { play }
-import ../testing/accounts { joined, signed_in }
+import ../testing/accounts { invited, signed_in }
 import ../testing/orchestras { new_visit }
 import ../testing/requests { fill_in, remove_section }
 
@@ -52,7 +52,7 @@ test "nobody marks the rest of a section that they don't lead, not even a stage 
   play(() => {
     it = new_visit()
     marking = Server.entries.mark_rest_tacet(it.violins, [it.encore])
-    for other in [copy it.bo, copy it.sam, signed_in("admin"), joined("pat")] {
+    for other in [copy it.bo, copy it.sam, signed_in("admin"), invited("pat").0] {
       expect other.send(marking) fails e
         and e.message == "Only a leader of Violins can change its entries."
     }

@@ -12,7 +12,7 @@ import ../packing
 import ../pieces
 import ../running_order
 import ../sections { SectionDetails }
-import ../testing/accounts { invited, joined }
+import ../testing/accounts { invited }
 import ../testing/orchestras { Company, new_company, rehearsed_company }
 import ../testing/requests {
   add_program, change_section, fill_in, saved_needs, section_with_id, titles_in,
@@ -193,7 +193,7 @@ test "a player who makes a stage manager's call is told why it's refused" {
   play(() => {
     it = new_company()
     gala = add_program(it.sam, [])
-    expect joined("pat").send(Server.running_order.add_piece(gala, it.overture)) fails e
+    expect invited("pat").0.send(Server.running_order.add_piece(gala, it.overture)) fails e
       and e.message == "You don't have permission to do that."
   })
 }
