@@ -44,9 +44,15 @@ fn State.knows(self, item: Item) -> Bool {
   if item is :instrument(id) { @instruments.has(id) } else { true }
 }
 
-// No entry or program names a piece, a section or an instrument that's gone.
+// No row names another that's gone, leaving aside a program's ticks, which are in
+// `ticks_are_named`. A server needs this in order to start.
 pub spec fn State.is_valid(self) -> Bool {
-  (every piece_id: Text {
+  @entries_are_valid() and @programs_are_valid() and @halls_are_valid() and @tours_are_valid()
+}
+
+// An entry's piece, its section and the instruments that it asks for are there.
+spec fn State.entries_are_valid(self) -> Bool {
+  every piece_id: Text {
     every section_id: Text {
       if @entries.row((piece_id, section_id)) is some(entry) {
         @pieces.row(piece_id) is not none
@@ -56,18 +62,46 @@ pub spec fn State.is_valid(self) -> Bool {
           }
       }
     }
-  })
-    and every program_id: Text {
-      if @programs.row(program_id) is some(program) {
-        every slot in program.slots {
-          if slot.feature is :piece(id) { @pieces.row(id) is not none }
-        }
-      }
-    }
+  }
 }
 
-// Whatever is on a truck still has a name. This isn't part of `is_valid`, which a server needs in
-// order to start, since earlier releases didn't keep it.
+// So are a program's pieces, its hall and its marked instruments.
+spec fn State.programs_are_valid(self) -> Bool {
+  every program_id: Text {
+    if @programs.row(program_id) is some(program) {
+      (every slot in program.slots {
+        if slot.feature is :piece(id) { @pieces.row(id) is not none }
+      })
+        and (if program.details.hall_id is some(id) { @halls.row(id) is not none })
+        and every id: Text {
+          if program.marked.has(:instrument(id)) { @instruments.row(id) is not none }
+        }
+    }
+  }
+}
+
+// So are the instruments that a hall lends.
+spec fn State.halls_are_valid(self) -> Bool {
+  every hall_id: Text {
+    if @halls.row(hall_id) is some(hall) {
+      every loan in hall.details.instruments { @instruments.row(loan.instrument_id) is not none }
+    }
+  }
+}
+
+// So are a tour's concerts and its ticked instruments.
+spec fn State.tours_are_valid(self) -> Bool {
+  every tour_id: Text {
+    if @tours.row(tour_id) is some(tour) {
+      (every id in tour.program_ids { @programs.row(id) is not none }) and every id: Text {
+        if tour.loaded.has(:instrument(id)) { @instruments.row(id) is not none }
+      }
+    }
+  }
+}
+
+// Whatever is ticked on a program still has a name. This isn't part of `is_valid`, since earlier
+// releases didn't keep it, and their data has to open.
 spec fn State.ticks_are_named(self) -> Bool {
   every program_id: Text {
     every id: Text {
@@ -78,34 +112,7 @@ spec fn State.ticks_are_named(self) -> Bool {
   }
 }
 
-// No program has a hall that's gone, and no tour a concert. Nothing is lent, marked, or ticked on a
-// tour unless it's on the orchestra's list.
-spec fn State.travel_is_valid(self) -> Bool {
-  (every id: Text {
-    if @programs.row(id) is some(program) {
-      (if program.details.hall_id is some(hall_id) { @halls.row(hall_id) is not none })
-        and every it: Text {
-          if program.marked.has(:instrument(it)) { @instruments.row(it) is not none }
-        }
-    }
-  })
-    and (every id: Text {
-      if @halls.row(id) is some(hall) {
-        every loan in hall.details.instruments { @instruments.row(loan.instrument_id) is not none }
-      }
-    })
-    and every id: Text {
-      if @tours.row(id) is some(tour) {
-        (every it in tour.program_ids { @programs.row(it) is not none }) and every it: Text {
-          if tour.loaded.has(:instrument(it)) { @instruments.row(it) is not none }
-        }
-      }
-    }
-}
-
-pub proof fn new_state_is_valid() {
-  claim State {}.is_valid() and State {}.ticks_are_named() and State {}.travel_is_valid()
-}
+pub proof fn new_state_is_valid() { claim State {}.is_valid() and State {}.ticks_are_named() }
 
 pub const database = saved_state.Database<State>.new()
 
@@ -174,9 +181,11 @@ pub State is saved_state.Stored {
 
     // Every mutation keeps the references whole by itself, without being stopped by `invariants`.
     if not tx.skips_proof {
-      proved require if before.is_valid() { after.is_valid() }
+      proved require if before.entries_are_valid() { after.entries_are_valid() }
+      proved require if before.programs_are_valid() { after.programs_are_valid() }
+      proved require if before.halls_are_valid() { after.halls_are_valid() }
+      proved require if before.tours_are_valid() { after.tours_are_valid() }
       proved require if before.ticks_are_named() { after.ticks_are_named() }
-      proved require if before.travel_is_valid() { after.travel_is_valid() }
     }
   }
 
