@@ -1,5 +1,4 @@
 // Dates are booked before their programs are chosen, so a concert may have no pieces yet.
-import calls
 import test_tabs { BrowserTab, css }
 import server/scenarios { becomes_true }
 import ../entries

@@ -1,5 +1,4 @@
 // What fits on paper, which is always upright A4.
-import calls
 import test_tabs { BrowserTab, css }
 import time
 import server/scenarios

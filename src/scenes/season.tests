@@ -1,6 +1,5 @@
 // Plays generated seasons on the server and on the model. It reads back what the claims leave out
 // as well: the wording and order of each list, the players, the corrections and the intermissions.
-import calls
 import server/scenarios { TestClient, kill, start }
 import ../../share/needs { InstrumentNeed, Needs, Seating }
 import ../cue_sheet { StageChange }
