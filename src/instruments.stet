@@ -119,10 +119,13 @@ fn remove_marks(edit programs: store.Table<Text, Program>, item: Item) {
   }
 }
 
-// An instrument that was listed twice would be packed twice.
+// An instrument that was listed twice would be packed twice. If an old release did list it twice,
+// the name belongs to the one that comes first.
 fn check_name(db: State, id: Str, name: Str) {
-  if naming.taken(db.instruments, it => it.name, name, id) is some(other) {
-    fail calls.invalid("{other} is already on the list.")
+  var holders = naming.holders(db.instruments, it => it.name, name)
+  text_order.sort_by(edit holders, holder => holder.name)
+  if holders.first() is some(other) and other.id != id {
+    fail calls.invalid("{other.name} is already on the list.")
   }
 }
 

@@ -57,3 +57,12 @@ test "an instrument can't take another's name, but can have its own capitals men
     expect admin.send(Server.instruments.rename(tuba, Edit.of("tuba", "Tuba"))) == "Tuba"
   })
 }
+
+test "of two old names that differ only in their spaces, the first on the list may be respelled" {
+  var db = State {}
+  db.instruments.insert("a", Instrument { name: "Bass drum" })
+  db.instruments.insert("b", Instrument { name: "Bass  drum" })
+  check_name(db, "b", "bass drum")
+  expect check_name(db, each("a", "new"), "bass drum") fails e
+    and e.message == "Bass  drum is already on the list."
+}

@@ -5,6 +5,21 @@ import server/store
 // It ignores capitals, and takes any run of spaces as one, since that's how a page shows it.
 pub fn key(name: Str) -> Text { unicode.name_key(unicode.words(name).join(" ")) }
 
+// A row that has some name, and how it spells that.
+pub data Holder { id: Text, name: Text }
+
+// There's at most one, unless an old release saved names that differ only in their spaces.
+pub fn holders<T: Owned + Copy>(
+  rows: store.Table<Text, T>,
+  name_of: fn(T) -> Text,
+  name: Str,
+) -> List<Holder> {
+  wanted = key(name)
+  rows.all()
+    .map(row => Holder { id: row.key(), name: name_of(row.value()) })
+    .filter(holder => key(holder.name) == wanted)
+}
+
 // If a row other than `own_id` has this name, gives it as that row spells it.
 pub fn taken<T: Owned + Copy>(
   rows: store.Table<Text, T>,
@@ -12,13 +27,7 @@ pub fn taken<T: Owned + Copy>(
   name: Str,
   own_id: Str? = none,
 ) -> Text? {
-  wanted = key(name)
-  for row in rows.all() {
-    other = name_of(row.value())
-    if row.key() != own_id and key(other) == wanted { return other }
-  }
-
-  none
+  holders(rows, name_of, name).first_where(holder => holder.id != own_id)?.name
 }
 
 // A hall may have years of concerts, which would be too many to read.
